@@ -1,0 +1,25 @@
+// The tables. Every statement in the program is checked against them when the tests run.
+import server/db
+
+pub type Migrations {}
+
+// At startup the server runs any of these that it hasn't run before. To change a table, add a step
+// at the end, and never edit one that has run.
+pub Migrations is db.Schema {
+  steps = [
+    db.app_id("ab0e76a669eb1f77"),
+    db.step(
+      "create_account",
+      """
+        create table account (
+          id bigserial primary key,
+          name text not null,
+          name_key text not null unique,
+          role text not null check (role in ('student', 'collaborator', 'owner')),
+          token_hash bytea unique,
+          constraint one_owner check ((role = 'owner') = (id = 1)));
+        insert into account (name, name_key, role) values ('the owner', 'the owner', 'owner')
+        """,
+    ),
+  ]
+}

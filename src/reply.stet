@@ -1,0 +1,56 @@
+// Every reply carries plain sentences. A client that accepts only text/plain gets just those, one
+// on each line, so that a screen reader has no markup to read out. Others get them inside JSON.
+import error
+import format { Flat }
+import json { Json }
+import server/http
+
+data Spoken<T> { sentences: List<Text>, fields: Flat<T> }
+Spoken<T: Json> is Json
+
+pub fn send<T: Json>(
+  request: http.Request,
+  take fields: T,
+  take sentences: List<Text>,
+  status: u16 = 200,
+) -> http.Response {
+  response = if prefers_text(request) {
+    http.text(status, sentences.join("\n") + "\n")
+  } else {
+    http.json(status, json.encode(Spoken { sentences, fields: Flat(fields) }))
+  }
+
+  response.header("vary", "accept")
+}
+
+// An error has to be sent even if the request's accept header can't be read.
+fn prefers_text(request: http.Request) -> Bool {
+  preferred = request.accepts(["application/json", "text/plain"]) catch _ { return false }
+  preferred == "text/plain"
+}
+
+pub table Refusal | status: u16 {
+  not_found       | 404
+  name_taken      | 409
+}
+
+// The sentences may quote what people typed, so they go to the client and stay out of the log.
+pub fn refuse(refusal: Refusal, sentences: Str) -> error.Error {
+  failure = error.new(refusal.status, code: "{refusal}")
+  error.with_sentence(failure, `{sentences}`, [("sentences", copy sentences)])
+}
+
+data Failure is Json { error: Text, code: Text? }
+
+// Makes the response for every failure, including the library's.
+pub fn for_error(request: http.Request, failure: error.Error) -> http.Response {
+  message = failure.public_message()
+  sentences = if failure.sentence() is some((_, [("sentences", text)])) { text } else { message }
+  code: Text? = if failure.code.is_empty() { none } else { failure.code }
+  send(
+    request,
+    Failure { error: message, code },
+    sentences.lines().map(line => copy line),
+    failure.status,
+  )
+}
