@@ -9,7 +9,13 @@ import ./access { Owner, Role }
 import ./names { Name }
 import ./reply
 
-pub fn add_routes(edit router: http.Router<Text>) { router.change("POST /accounts", add) }
+pub fn add_routes(edit router: http.Router<Text>) {
+  router.change("POST /accounts", add)
+  router.query("GET /accounts", list)
+  router.change("PUT /accounts/:id/role", change_role)
+  router.change("POST /accounts/:id/token", replace_token)
+  router.change("DELETE /accounts/:id/token", revoke_token)
+}
 
 type GrantedRole = Role where it is not :owner, "must be student or collaborator"
 
@@ -26,4 +32,48 @@ fn add(owner: Owner, edit tx: Tx, new: NewAccount) -> http.Response {
     else fail reply.refuse(:name_taken, "There is already an account named {new.name}.")
 
   http.json(201, json.encode(account)).with_token("token", token)
+}
+
+fn Account.sentence(self) -> Text { "Account {@id}: {@name} is a {@role}." }
+
+fn list(owner: Owner, edit tx: Tx, request: http.Request, paging: reply.Paging) -> http.Response {
+  page = tx.page<Account>(access.managed_accounts(owner), "id", paging.page())
+  reply.send_page(request, page, "account", "accounts", account => account.sentence())
+}
+
+data NewRole is Json { role: GrantedRole }
+
+fn change_role(
+  owner: Owner,
+  edit tx: Tx,
+  request: http.Request,
+  id: Int,
+  new: NewRole,
+) -> http.Response {
+  account = update(owner, edit tx, id, "role = {new.role}")
+  reply.send(request, account, [account.sentence()])
+}
+
+// The account's last token stops working.
+fn replace_token(owner: Owner, edit tx: Tx, id: Int) -> http.Response {
+  token = auth.new_token()
+  account = update(owner, edit tx, id, "token_hash = {token.hash}")
+  http.json(201, json.encode(account)).with_token("token", token)
+}
+
+// The account itself stays, since the cabinet says who recorded each entry.
+fn revoke_token(owner: Owner, edit tx: Tx, request: http.Request, id: Int) -> http.Response {
+  account = update(owner, edit tx, id, "token_hash = null")
+  reply.send(request, account, ["{account.name} can no longer sign in."])
+}
+
+fn update(
+  owner: Owner,
+  edit tx: Tx,
+  id: Int,
+  change: sql.Assign<access.Accounts, sql.Everyone>,
+) -> Account {
+  tx.execute_one<Account>(
+    "update {access.managed_accounts(owner)} set {change} where id = {id} returning *"
+  ) else fail reply.refuse(:not_found, "No student or collaborator has account {id}.")
 }

@@ -52,3 +52,26 @@ test "a refusal is a plain sentence, alone or inside JSON" {
     expect refused.text_at("sentences.0") == "There is already an account named ann."
   })
 }
+
+test "a token stops working when it's replaced or revoked" {
+  with_server(() => {
+    first = add_account("Ann", :student)
+    expect first.get("/accounts").status() == 403
+
+    second = with_token("Ann", owner().post("/accounts/2/token", "").text_at("token"))
+    expect first.get("/accounts").status() == 401 and second.get("/accounts").status() == 403
+
+    expect listener().delete("/accounts/2/token").body == "Ann can no longer sign in.\n"
+    expect second.get("/accounts").status() == 401
+  })
+}
+
+test "the owner changes anyone's role but her own" {
+  with_server(() => {
+    _ = add_account("Ann", :student)
+    expect owner().put("/accounts/2/role", `{"role":"collaborator"}`).status() == 200
+    expect owner().put("/accounts/1/role", `{"role":"student"}`).status() == 404
+    expect listener().get("/accounts").body
+      == "Listing 1 account.\nAccount 2: Ann is a collaborator.\n"
+  })
+}

@@ -3,7 +3,9 @@
 import error
 import format { Flat }
 import json { Json }
+import server/db { Page }
 import server/http
+import server/owned
 
 data Spoken<T> { sentences: List<Text>, fields: Flat<T> }
 Spoken<T: Json> is Json
@@ -21,6 +23,23 @@ pub fn send<T: Json>(
   }
 
   response.header("vary", "accept")
+}
+
+// Reads a list's `after` and `limit` from the query string.
+pub type Paging = owned.Wanted<100>
+
+// Says how long the list is before reading it out.
+pub fn send_page<T: Json>(
+  request: http.Request,
+  take page: Page<T>,
+  singular: Str,
+  plural: Str,
+  sentence: fn(T) -> Text,
+) -> http.Response {
+  var sentences: List<Text> = ["Listing {page.items.size.with_noun(singular, plural)}."]
+  for item in page.items { sentences.push(sentence(item)) }
+  if page.next is some(next) { sentences.push("For more, ask again with after={next}") }
+  send(request, page, sentences)
 }
 
 // An error has to be sent even if the request's accept header can't be read.

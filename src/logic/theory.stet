@@ -1,0 +1,126 @@
+// Theorems, and all that follows from some properties by applying them.
+
+pub type Property = Int
+
+// Whatever has all of the premises has the conclusion.
+pub data Theorem { number: Int, premises: List<Property>, conclusion: Property }
+  where not premises.is_empty()
+
+// One way that an object could be: it has these properties, and lacks every other. The claims
+// define "follows" by worlds, so they don't depend on how the code deduces things.
+pub type World = Set<Property>
+
+pub spec fn has_all(world: World, properties: [Property]) -> Bool {
+  every property in properties { world.has(property) }
+}
+
+pub spec fn is_within(smaller: World, larger: World) -> Bool {
+  every property: Property {
+    if smaller.has(property) { larger.has(property) }
+  }
+}
+
+pub spec fn obeys(world: World, theorems: [Theorem]) -> Bool {
+  every theorem in theorems {
+    if has_all(world, theorem.premises) { world.has(theorem.conclusion) }
+  }
+}
+
+// `by_premise` has the positions of the theorems that each property is a premise of.
+pub type Theory { pub readonly theorems: List<Theorem>, by_premise: Map<Property, List<Size>> }
+  claim every at, theorem in @theorems {
+    every premise in theorem.premises { is_listed(@by_premise, premise, at) }
+  }
+
+spec fn is_listed(by_premise: Map<Property, List<Size>>, premise: Property, at: Int) -> Bool {
+  by_premise.get(premise) is some(positions) and positions.has(at)
+}
+
+pub fn Theory.new(take theorems: List<Theorem>) -> Theory {
+  claim result.theorems == theorems
+
+  var by_premise = Map<Property, List<Size>>()
+  for at, theorem in theorems {
+    invariant every i in 0..at {
+      every premise in theorems[i].premises { is_listed(by_premise, premise, i) }
+    }
+
+    for done, premise in theorem.premises {
+      invariant every i in 0..at {
+        every each in theorems[i].premises { is_listed(by_premise, each, i) }
+      }
+
+      invariant every each in theorem.premises[..done] { is_listed(by_premise, each, at) }
+
+      by_premise.get_or_insert(premise, []).push(at)
+    }
+  }
+
+  Theory { theorems, by_premise }
+}
+
+// Some properties and all that follow from them. `applied` has the position of each theorem that
+// added one, in the order that they were applied.
+pub data Closure { properties: World = Set(), applied: List<Size> = [] }
+
+// Returns the smallest world that obeys the theorems and has both `start` and `added`.
+pub fn Theory.close(self, start: Closure, added: [Property]) -> Closure {
+  proved require obeys(start.properties, @theorems)
+  claim obeys(result.properties, @theorems)
+  claim is_within(start.properties, result.properties) and has_all(result.properties, added)
+  claim every world: World {
+    if obeys(world, @theorems) and is_within(start.properties, world) and has_all(world, added) {
+      is_within(result.properties, world)
+    }
+  }
+
+  // `pending` has the properties whose theorems haven't been tried since they were found.
+  var found = copy start.properties, applied = copy start.applied, pending = List<Property>()
+  for done, property in added {
+    invariant is_within(start.properties, found) and has_all(found, added[..done])
+    invariant every each: Property {
+      if found.has(each) {
+        start.properties.has(each) or (added.has(each) and pending.has(each))
+      }
+    }
+
+    if found.add(property) { pending.push(property) }
+  }
+
+  while pending.pop() is some(premise) {
+    invariant is_within(start.properties, found) and has_all(found, added)
+    invariant is_forced(found, @theorems, start.properties, added)
+    invariant every theorem in @theorems { is_met_or_pending(theorem, found, pending) }
+
+    positions = @by_premise.get(premise) else continue
+    for done, at in positions {
+      invariant is_within(start.properties, found) and has_all(found, added)
+      invariant is_forced(found, @theorems, start.properties, added)
+      invariant every i, each in @theorems {
+        is_met_or_pending(each, found, pending) or positions[done..].has(i)
+      }
+
+      theorem = @theorems[at]
+      if not found.has(theorem.conclusion) and theorem.premises.all(each => found.has(each)) {
+        found.add(theorem.conclusion)
+        pending.push(theorem.conclusion)
+        applied.push(at)
+      }
+    }
+  }
+
+  Closure { properties: found, applied }
+}
+
+spec fn is_forced(found: World, theorems: [Theorem], start: World, added: [Property]) -> Bool {
+  every world: World {
+    if obeys(world, theorems) and is_within(start, world) and has_all(world, added) {
+      is_within(found, world)
+    }
+  }
+}
+
+spec fn is_met_or_pending(theorem: Theorem, found: World, pending: [Property]) -> Bool {
+  found.has(theorem.conclusion)
+    or any premise in theorem.premises { not found.has(premise) or pending.has(premise) }
+}
