@@ -1,0 +1,56 @@
+// A slow model of what follows from what, by truth tables. It calls none of the real code.
+import ./knowledge { Description, Fit, Verdict }
+import ./theory { Property, Theorem }
+
+// With so few properties, generated theorems and facts often meet.
+pub const property_count = 5
+pub type Small = Int where 0 <= it < property_count
+
+pub data Rule { premise: Small, second: Small?, third: Small?, conclusion: Small }
+
+pub fn theorems_of(rules: [Rule]) -> List<Theorem> {
+  List.filled_by(rules.size, i => {
+    var premises: List<Property> = [rules[i].premise]
+    if rules[i].second is some(second) { premises.push(second) }
+    if rules[i].third is some(third) { premises.push(third) }
+    Theorem { number: i + 1, premises, conclusion: rules[i].conclusion }
+  })
+}
+
+// What a description says of each property.
+pub type Marks = [Verdict; property_count]
+
+pub fn description_of(marks: Marks) -> Description {
+  all = List.filled_by(property_count, i => Int(i))
+  Description { has: all.filter(i => marks[i] is :has), lacks: all.filter(i => marks[i] is :lacks) }
+}
+
+// A row of the truth table has a bit for each property.
+fn holds(row: Int, property: Property) -> Bool { ((row >> property) & 1) == 1 }
+
+fn row_fits(row: Int, description: Description) -> Bool {
+  description.has.all(each => holds(row, each))
+    and description.lacks.all(each => not holds(row, each))
+}
+
+// Returns none if no object could fit `given`.
+pub fn fit(theorems: [Theorem], given: Description, wanted: Description) -> Fit? {
+  rows = List
+    .filled_by(1 << property_count, row => Int(row))
+    .filter(row => row_fits(row, given))
+    .filter(row => theorems.all(theorem => {
+      holds(row, theorem.conclusion) or theorem.premises.any(each => not holds(row, each))
+    }))
+
+  if rows.is_empty() { return none }
+  fitting = rows.count(row => row_fits(row, wanted))
+  if fitting == rows.size { :matches } else if fitting == 0 { :excluded } else { :undecided }
+}
+
+pub fn verdict(theorems: [Theorem], given: Description, property: Property) -> Verdict? {
+  match try fit(theorems, given, Description { has: [property] }) {
+    :matches => :has
+    :excluded => :lacks
+    :undecided => :unknown
+  }
+}
