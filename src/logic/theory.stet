@@ -74,7 +74,7 @@ pub fn Theory.close(self, start: Closure, added: [Property]) -> Closure {
     }
   }
 
-  // `pending` has the properties whose theorems haven't been tried since they were found.
+  // Each property that's found waits in `pending` for its theorems to be tried.
   var found = copy start.properties, applied = copy start.applied, pending = List<Property>()
   for done, property in added {
     invariant is_within(start.properties, found) and has_all(found, added[..done])
@@ -87,17 +87,22 @@ pub fn Theory.close(self, start: Closure, added: [Property]) -> Closure {
     if found.add(property) { pending.push(property) }
   }
 
-  while pending.pop() is some(premise) {
+  // Taking the oldest first finds short chains of theorems, which are quicker to listen to.
+  var next: Size = 0
+  while next < pending.size {
+    invariant next <= pending.size
     invariant is_within(start.properties, found) and has_all(found, added)
     invariant is_forced(found, @theorems, start.properties, added)
-    invariant every theorem in @theorems { is_met_or_pending(theorem, found, pending) }
+    invariant every theorem in @theorems { is_met_or_pending(theorem, found, pending[next..]) }
 
+    premise = pending[next]
+    next += 1
     positions = @by_premise.get(premise) else continue
     for done, at in positions {
       invariant is_within(start.properties, found) and has_all(found, added)
       invariant is_forced(found, @theorems, start.properties, added)
       invariant every i, each in @theorems {
-        is_met_or_pending(each, found, pending) or positions[done..].has(i)
+        is_met_or_pending(each, found, pending[next..]) or positions[done..].has(i)
       }
 
       theorem = @theorems[at]

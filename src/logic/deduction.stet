@@ -1,0 +1,177 @@
+// Deductions that a person can check, one step at a time.
+import ./knowledge { Description, is_possible }
+import ./theory { Closure, Property, Theorem, Theory, World }
+
+// It's on record that an object has a property, or that it lacks it.
+pub data Fact { number: Int, property: Property, holds: Bool }
+
+// `steps` has the position of the step that gives each of the theorem's premises.
+pub type Reason = fact(number: Int) | assumption | theorem(number: Int, steps: List<Size>)
+
+pub data Step { property: Property, holds: Bool, reason: Reason }
+
+// What a deduction may start from.
+pub data Grounds { facts: List<Fact> = [], assumed: Description = Description {} }
+
+pub spec fn is_justified(
+  step: Step,
+  earlier: [Step],
+  theorems: [Theorem],
+  grounds: Grounds,
+) -> Bool {
+  match step.reason {
+    :fact(number) => any fact in grounds.facts {
+      fact.number == number and fact.property == step.property and fact.holds == step.holds
+    }
+    :assumption => if step.holds {
+      grounds.assumed.has.has(step.property)
+    } else {
+      grounds.assumed.lacks.has(step.property)
+    }
+    :theorem(number, cited) => step.holds and any theorem in theorems {
+      theorem.number == number
+        and theorem.conclusion == step.property
+        and gives(earlier, cited, theorem.premises)
+    }
+  }
+}
+
+pub spec fn gives(earlier: [Step], cited: [Size], premises: [Property]) -> Bool {
+  cited.size == premises.size and every i, at in cited {
+    at < earlier.size and earlier[at].holds and earlier[at].property == premises[i]
+  }
+}
+
+pub spec fn is_valid(steps: [Step], theorems: [Theorem], grounds: Grounds) -> Bool {
+  every at, step in steps { is_justified(step, steps[..at], theorems, grounds) }
+}
+
+pub spec fn ends_in_contradiction(steps: [Step]) -> Bool {
+  steps is [.., yes, no] and yes.property == no.property and yes.holds and not no.holds
+}
+
+pub fn Grounds.description(self) -> Description {
+  claim every property: Property {
+    result.has.has(property)
+      == (@assumed.has.has(property)
+        or any fact in @facts { fact.property == property and fact.holds })
+  }
+
+  claim every property: Property {
+    result.lacks.has(property)
+      == (@assumed.lacks.has(property)
+        or any fact in @facts { fact.property == property and not fact.holds })
+  }
+
+  Description {
+    has: @assumed.has + @facts.filter(fact => fact.holds).map(fact => fact.property),
+    lacks: @assumed.lacks + @facts.filter(fact => not fact.holds).map(fact => fact.property),
+  }
+}
+
+// Returns steps that end with `goal`, or none if the theorems don't lead there.
+pub fn derive(theory: Theory, grounds: Grounds, goal: Property) -> List<Step>? {
+  claim if result is some(steps) {
+    is_valid(steps, theory.theorems, grounds)
+      and steps is [.., last]
+      and last.property == goal
+      and last.holds
+  }
+
+  closure = theory.close(Closure {}, grounds.description().has)
+  if not closure.properties.has(goal) { return none }
+  steps_to(goal, theory.theorems, grounds, closure)
+}
+
+// Returns steps whose last two contradict each other, or none if the grounds are consistent.
+pub fn refute(theory: Theory, grounds: Grounds) -> List<Step>? {
+  claim (result is none)
+    == any world: World { is_possible(world, theory.theorems, grounds.description()) }
+  claim if result is some(steps) {
+    is_valid(steps, theory.theorems, grounds) and ends_in_contradiction(steps)
+  }
+
+  given = grounds.description()
+  closure = theory.close(Closure {}, given.has)
+
+  // The clash that was found first is at the end of the shortest chain.
+  clashes = given.lacks.filter(property => closure.properties.has(property))
+  prove if clashes.is_empty() { is_possible(closure.properties, theory.theorems, given) }
+  clash = try clashes.min_by(
+    property => closure.properties.position(property) else panic("it's in the closure")
+  )
+
+  var steps = steps_to(clash, theory.theorems, grounds, closure)
+  add(
+    edit steps,
+    grounds.cite(clash, false) else panic("the clash is one of the grounds"),
+    theory.theorems,
+    grounds,
+  )
+  steps
+}
+
+// A fact is cited in preference to an assumption.
+fn Grounds.cite(self, property: Property, holds: Bool) -> Step? {
+  if @facts.first_where(fact => fact.property == property and fact.holds == holds) is some(fact) {
+    return Step { property, holds, reason: :fact(fact.number) }
+  }
+
+  is_assumed = if holds { @assumed.has.has(property) } else { @assumed.lacks.has(property) }
+  if is_assumed { Step { property, holds, reason: :assumption } } else { none }
+}
+
+fn add(edit steps: List<Step>, take step: Step, theorems: [Theorem], grounds: Grounds) {
+  proved require is_valid(steps, theorems, grounds), is_justified(step, steps, theorems, grounds)
+  claim steps == old steps + [old step] and is_valid(steps, theorems, grounds)
+
+  steps.push(step)
+}
+
+// Retraces how the grounds' closure came to have `goal`, leaving out whatever didn't lead to it.
+fn steps_to(goal: Property, theorems: [Theorem], grounds: Grounds, closure: Closure) -> List<Step> {
+  claim is_valid(result, theorems, grounds)
+  claim result is [.., last] and last.property == goal and last.holds
+
+  var needed = Set.of([goal]), theorem_for = Map<Property, Size>()
+  for at in reverse closure.applied {
+    if needed.has(theorems[at].conclusion) {
+      needed.extend(theorems[at].premises)
+      theorem_for[theorems[at].conclusion] = at
+    }
+  }
+
+  var steps = List<Step>()
+  for property in closure.properties {
+    invariant is_valid(steps, theorems, grounds)
+
+    if not needed.has(property) { continue }
+
+    step = match theorem_for.get(property) {
+      some(at) => apply(theorems[at], steps)
+      none => grounds.cite(property, true) else panic("what no theorem added is one of the grounds")
+    }
+
+    add(edit steps, step, theorems, grounds)
+    if step.property == goal { return steps }
+  }
+
+  panic("the goal is in the closure")
+}
+
+fn apply(theorem: Theorem, earlier: [Step]) -> Step {
+  claim result.holds and result.property == theorem.conclusion
+  claim result.reason is :theorem(number, cited)
+    and number == theorem.number
+    and gives(earlier, cited, theorem.premises)
+
+  var cited = List<Size>()
+  for done, premise in theorem.premises {
+    invariant gives(earlier, cited, theorem.premises[..done])
+
+    at = earlier.find_where(step => step.holds and step.property == premise)
+    cited.push(at else panic("a premise is found before its conclusion"))
+  }
+
+  Step { property: theorem.conclusion, holds: true, reason: :theorem(theorem.number, cited) }
+}
