@@ -1,12 +1,16 @@
 // Who is calling, and which rows they may reach. A statement takes each table from one of these
 // functions, so a handler can't write to a table without the caller that it asks for.
 
+import error
 import json { Json }
 import keys
 import sql { Row }
 import server/auth
-import server/http { Staff }
+import server/db { Tx }
+import server/http { SignedIn, Staff }
+import server/row
 import server/tables
+import server/verbs
 
 // ## Callers
 
@@ -15,7 +19,33 @@ pub type Role = student | collaborator | owner
 pub Role is Json
 pub Role is Row
 
+// Anyone who has an account, including a student.
+pub type Reader = SignedIn<Text>
+
 pub type Owner = Staff<Text>
+
+// A collaborator or the owner, whose transaction holds the cabinet's lock. Editors take turns,
+// across all copies of the server, so what one has checked is still true when it commits.
+pub check Editor { pub readonly account_id: Int }
+
+pub Editor is verbs.Caller<Text> {
+  checks = ["collaborator"]
+  role = Int(Role.collaborator)
+
+  fn admit(take by: Reader, _given: (), edit tx: Tx) -> Editor {
+    _ = row.required(tx.one<Int>("select id from {CabinetLock.rows()} for update"))
+
+    // They may have been made a student, or lost their token, while they waited for their turn.
+    editors =
+      Accounts.rows().where("role = 'owner' or (role = 'collaborator' and token_hash is not null)")
+    id = tx.one<Int>("select id from {editors} where id = {account_id(by)} for share")
+    Editor { account_id: id else fail error.forbidden() }
+  }
+}
+
+fn account_id(reader: Reader) -> Int {
+  reader.id.to_int() else panic("sign_in gives an account's id")
+}
 
 // The first migration adds this account.
 const owner_id: Str = "1"
@@ -40,6 +70,9 @@ pub fn sign_in(request: http.SignInRequest, owner_token: keys.Key) -> auth.SignI
 
 // ## Tables
 
+type CabinetLock {}
+CabinetLock is tables.Shared { name = "cabinet" }
+
 pub type Accounts {}
 Accounts is tables.Shared { name = "account" }
 
@@ -47,3 +80,9 @@ Accounts is tables.Shared { name = "account" }
 pub fn managed_accounts(_: Owner) -> sql.Writable<Accounts, sql.Everyone> {
   Accounts.rows().where("role <> 'owner'")
 }
+
+pub type Properties {}
+Properties is tables.Shared { name = "property" }
+
+pub fn properties() -> sql.Rows<Properties> { Properties.rows().read_only() }
+pub fn Editor.properties(self) -> sql.Writable<Properties, sql.Everyone> { Properties.rows() }

@@ -21,5 +21,23 @@ pub Migrations is db.Schema {
         insert into account (name, name_key, role) values ('the owner', 'the owner', 'owner')
         """,
     ),
+    // Its one row is the lock that editors take turns by.
+    db.step(
+      "create_cabinet",
+      "create table cabinet (id int primary key check (id = 1)); insert into cabinet values (1)",
+    ),
+    db.step(
+      "create_property",
+      """
+        create table property (
+          id bigserial primary key,
+          name text not null,
+          name_key text not null unique,
+          description text not null,
+          affirmed text,
+          denied text,
+          constraint both_phrases check ((affirmed is null) = (denied is null)))
+        """,
+    ),
   ]
 }

@@ -10,6 +10,7 @@ import server/http
 import ./access { Role }
 import ./accounts
 import ./database
+import ./properties
 import ./reply
 
 fn add_routes(edit router: http.Router<Text>) {
@@ -17,6 +18,7 @@ fn add_routes(edit router: http.Router<Text>) {
   router.ignore_idempotency_keys()
 
   accounts.add_routes(edit router)
+  properties.add_routes(edit router)
   router.health("/healthz", () => true)
 }
 

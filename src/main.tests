@@ -75,3 +75,51 @@ test "the owner changes anyone's role but her own" {
       == "Listing 1 account.\nAccount 2: Ann is a collaborator.\n"
   })
 }
+
+// ## Properties and objects
+
+fn named(name: Str) -> Text { json.object().put("name", name).finish() }
+
+fn add_properties(names: [Str]) {
+  for name in names {
+    expect owner().post("/properties", named(name)).status() == 201
+  }
+}
+
+test "a property is found by its name, whatever the case and spacing" {
+  with_server(() => {
+    add_properties(["locally  compact", "T1/2"])
+    expect owner().post("/properties", named(" Locally Compact")).status() == 409
+    expect owner().get("/properties/t1%2F2").text_at("name") == "T1/2"
+    expect listener().get("/properties/LOCALLY%20compact").body
+      == "The property locally compact: an object either is locally compact or is not locally compact.\n"
+    expect listener().get("/properties/tiny").body == "There is no property named tiny.\n"
+    expect owner().post("/properties", named("one\n2. two")).status() == 400
+  })
+}
+
+test "properties are listed in order, a page at a time" {
+  with_server(() => {
+    add_properties(["normal", "Hausdorff", "compact"])
+    next = owner().get("/properties?limit=2").text_at("next")
+    expect listener().get("/properties?limit=2").body.lines() == [
+      "Listing 2 properties.",
+      "compact.",
+      "Hausdorff.",
+      "For more, ask again with after={next}",
+    ]
+    expect listener().get("/properties?after={next}").body == "Listing 1 property.\nnormal.\n"
+  })
+}
+
+test "a property can be renamed and reworded" {
+  with_server(() => {
+    add_properties(["fpp", "compact"])
+    expect owner().patch("/properties/fpp", named("Compact")).status() == 409
+    expect owner().patch("/properties/fpp", `{"affirmed":"has a fixed point"}`).status() == 400
+
+    changes = `{"name":"FPP","affirmed":"has a fixed point","denied":"has no fixed point"}`
+    expect listener().patch("/properties/fpp", changes).body
+      == "The property FPP: an object either has a fixed point or has no fixed point.\n"
+  })
+}

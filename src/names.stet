@@ -13,6 +13,10 @@ pub type Name = Text
   where it.char_count() <= 100 and is_one_line(it) and has_substance(it),
     "must be one line of 1 to 100 characters, and not only spaces or dots"
 
+// A definition, or the source of a fact or a theorem.
+pub type Remark = Text
+  where it.char_count() <= 2_000 and is_one_line(it), "must be one line of at most 2000 characters"
+
 // Two names that have the same key are the same name. A listener can't hear case or spacing.
 pub fn key(name: Str) -> Text { unicode.name_key(tidy(name)) }
 

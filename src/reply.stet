@@ -51,6 +51,7 @@ fn prefers_text(request: http.Request) -> Bool {
 pub table Refusal | status: u16 {
   not_found       | 404
   name_taken      | 409
+  quota_reached   | 409
 }
 
 // The sentences may quote what people typed, so they go to the client and stay out of the log.

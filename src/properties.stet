@@ -1,0 +1,114 @@
+// The properties that objects may have, and the words that sentences use for them.
+import error
+import json { Json }
+import sql { Row }
+import server/db { Tx }
+import server/http { Request, Response, WithSlashes }
+import server/row
+import server/verbs { Verbs }
+import ./access { Editor, Reader }
+import ./names { Name, Remark }
+import ./quotas { Quota }
+import ./reply { Paging }
+
+pub fn add_routes(edit router: http.Router<Text>) {
+  router.change("POST /properties", add)
+  router.query("GET /properties", list)
+  router.query("GET /properties/:name*", show)
+  router.change("PATCH /properties/:name*", amend)
+}
+
+// `affirmed` and `denied` are for a property that doesn't read well after "is" and "is not", as in
+// "has a fixed point" and "has no fixed point".
+pub data NewProperty is Json {
+  name: Name,
+  description: Remark = "",
+  affirmed: Name? = none,
+  denied: Name? = none,
+} where (affirmed is none) == (denied is none), "needs both affirmed and denied, or neither"
+
+pub data Property is Row {
+  id: Int,
+  name: Text,
+  name_key: Text = "",
+  description: Text,
+  affirmed: Text?,
+  denied: Text?,
+}
+
+pub Property is Json { skip name_key }
+
+// What follows an object's name to say that it has this property, or that it lacks it.
+pub fn Property.phrase(self, holds: Bool) -> Text {
+  if holds { @affirmed else "is {@name}" } else { @denied else "is not {@name}" }
+}
+
+fn find(edit tx: Tx, name: Str) -> Property? {
+  tx.one<Property>("select * from {access.properties()} where name_key = {names.key(name)}")
+}
+
+pub fn named(edit tx: Tx, name: Str) -> Property {
+  find(edit tx, name)
+    else fail reply.refuse(:not_found, "There is no property named {names.tidy(name)}.")
+}
+
+fn name_taken(holder: Property) -> error.Error {
+  reply.refuse(:name_taken, "There is already a property named {holder.name}.")
+}
+
+pub fn add(editor: Editor, edit tx: Tx, request: Request, new: NewProperty) -> Response {
+  if find(edit tx, new.name) is some(holder) { fail name_taken(holder) }
+  Quota.properties.check_room(
+    row.required(tx.one<Int>("select count(*) from {access.properties()}"))
+  )
+
+  added = row.required(tx.execute_one<Property>("""
+    insert into {editor.properties()} (name, name_key, description, affirmed, denied)
+    values ({names.tidy(new.name)}, {names.key(new.name)}, {new.description},
+      {new.affirmed}, {new.denied})
+    returning *
+    """))
+
+  reply.send(request, added, ["Recorded the property {added.name}."], status: 201)
+}
+
+fn list(_: Reader, edit tx: Tx, request: Request, paging: Paging) -> Response {
+  page = tx.page<Property>(access.properties(), "name_key", paging.page())
+  reply.send_page(request, page, "property", "properties", property => "{property.name}.")
+}
+
+fn show(_: Reader, edit tx: Tx, request: Request, name: WithSlashes) -> Response {
+  send(request, named(edit tx, name.text))
+}
+
+fn send(request: Request, property: Property) -> Response {
+  var sentences: List<Text> = [
+    "The property {property.name}: an object either {property.phrase(true)} or {property.phrase(false)}.",
+  ]
+
+  if not property.description.is_blank() { sentences.push("Description: {property.description}") }
+  reply.send(request, property, sentences)
+}
+
+// Facts and theorems refer to a property by its id, so they follow a change of name.
+fn amend(
+  editor: Editor,
+  edit tx: Tx,
+  request: Request,
+  name: WithSlashes,
+  patch: http.Patch<NewProperty>,
+) -> Response {
+  Property { id, name: current, name_key: _, description, affirmed, denied } =
+    named(edit tx, name.text)
+  new = patch.applied_to(NewProperty { name: current, description, affirmed, denied })
+  if find(edit tx, new.name) is some(holder) and holder.id != id { fail name_taken(holder) }
+
+  amended = row.required(tx.execute_one<Property>("""
+    update {editor.properties()}
+    set name = {names.tidy(new.name)}, name_key = {names.key(new.name)},
+      description = {new.description}, affirmed = {new.affirmed}, denied = {new.denied}
+    where id = {id} returning *
+    """))
+
+  send(request, amended)
+}
