@@ -86,3 +86,9 @@ Properties is tables.Shared { name = "property" }
 
 pub fn properties() -> sql.Rows<Properties> { Properties.rows().read_only() }
 pub fn Editor.properties(self) -> sql.Writable<Properties, sql.Everyone> { Properties.rows() }
+
+pub type Objects {}
+Objects is tables.Shared { name = "object" }
+
+pub fn objects() -> sql.Rows<Objects> { Objects.rows().read_only() }
+pub fn Editor.objects(self) -> sql.Writable<Objects, sql.Everyone> { Objects.rows() }

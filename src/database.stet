@@ -39,5 +39,15 @@ pub Migrations is db.Schema {
           constraint both_phrases check ((affirmed is null) = (denied is null)))
         """,
     ),
+    db.step(
+      "create_object",
+      """
+        create table object (
+          id bigserial primary key,
+          name text not null,
+          name_key text not null unique,
+          description text not null)
+        """,
+    ),
   ]
 }

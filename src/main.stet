@@ -10,6 +10,7 @@ import server/http
 import ./access { Role }
 import ./accounts
 import ./database
+import ./objects
 import ./properties
 import ./reply
 
@@ -19,6 +20,7 @@ fn add_routes(edit router: http.Router<Text>) {
 
   accounts.add_routes(edit router)
   properties.add_routes(edit router)
+  objects.add_routes(edit router)
   router.health("/healthz", () => true)
 }
 

@@ -123,3 +123,28 @@ test "a property can be renamed and reworded" {
       == "The property FPP: an object either has a fixed point or has no fixed point.\n"
   })
 }
+
+fn add_objects(names: [Str]) {
+  for name in names { expect owner().post("/objects", named(name)).status() == 201 }
+}
+
+test "objects are recorded once, renamed and listed" {
+  with_server(() => {
+    add_objects(["the real lien", "ℤ/2ℤ"])
+    expect listener().post("/objects", named("ℤ/2ℤ")).body
+      == "There is already an object named ℤ/2ℤ.\n"
+    expect owner().patch("/objects/the%20real%20lien", named("ℤ/2ℤ")).status() == 409
+    expect owner().patch("/objects/the%20real%20lien", named("the real line")).status() == 200
+    expect listener().get("/objects").body == "Listing 2 objects.\nthe real line.\nℤ/2ℤ.\n"
+  })
+}
+
+test "a collaborator who's made a student can still read, but can't record" {
+  with_server(() => {
+    ann = add_account("Ann", :collaborator)
+    expect ann.post("/objects", named("the circle")).status() == 201
+    expect owner().put("/accounts/2/role", `{"role":"student"}`).status() == 200
+    expect ann.post("/objects", named("the torus")).status() == 403
+    expect ann.get("/objects").int_at("items.size") == 1
+  })
+}

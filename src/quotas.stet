@@ -3,6 +3,7 @@ import ./reply
 
 pub table Quota | most: Int | what: Str {
   properties    | 1_000     | "properties"
+  objects       | 2_000     | "objects"
 }
 
 pub fn Quota.check_room(self, used: Int) {

@@ -1,0 +1,74 @@
+// The objects in the cabinet: its examples and counterexamples.
+import error
+import json { Json }
+import sql { Row }
+import server/db { Tx }
+import server/http { Request, Response, WithSlashes }
+import server/row
+import server/verbs { Verbs }
+import ./access { Editor, Reader }
+import ./names { Name, Remark }
+import ./quotas { Quota }
+import ./reply { Paging }
+
+pub fn add_routes(edit router: http.Router<Text>) {
+  router.change("POST /objects", add)
+  router.query("GET /objects", list)
+  router.change("PATCH /objects/:name*", amend)
+}
+
+pub data NewObject is Json { name: Name, description: Remark = "" }
+
+pub data Object is Row { id: Int, name: Text, name_key: Text = "", description: Text }
+pub Object is Json { skip name_key }
+
+fn find(edit tx: Tx, name: Str) -> Object? {
+  tx.one<Object>("select * from {access.objects()} where name_key = {names.key(name)}")
+}
+
+pub fn named(edit tx: Tx, name: Str) -> Object {
+  find(edit tx, name)
+    else fail reply.refuse(:not_found, "There is no object named {names.tidy(name)}.")
+}
+
+fn name_taken(holder: Object) -> error.Error {
+  reply.refuse(:name_taken, "There is already an object named {holder.name}.")
+}
+
+pub fn add(editor: Editor, edit tx: Tx, request: Request, new: NewObject) -> Response {
+  if find(edit tx, new.name) is some(holder) { fail name_taken(holder) }
+  Quota.objects.check_room(row.required(tx.one<Int>("select count(*) from {access.objects()}")))
+
+  added = row.required(tx.execute_one<Object>("""
+    insert into {editor.objects()} (name, name_key, description)
+    values ({names.tidy(new.name)}, {names.key(new.name)}, {new.description}) returning *
+    """))
+
+  reply.send(request, added, ["Recorded the object {added.name}."], status: 201)
+}
+
+fn list(_: Reader, edit tx: Tx, request: Request, paging: Paging) -> Response {
+  page = tx.page<Object>(access.objects(), "name_key", paging.page())
+  reply.send_page(request, page, "object", "objects", object => "{object.name}.")
+}
+
+fn amend(
+  editor: Editor,
+  edit tx: Tx,
+  request: Request,
+  name: WithSlashes,
+  patch: http.Patch<NewObject>,
+) -> Response {
+  current = named(edit tx, name.text)
+  new = patch.applied_to(NewObject { name: current.name, description: current.description })
+  if find(edit tx, new.name) is some(holder) and holder.id != current.id { fail name_taken(holder) }
+
+  amended = row.required(tx.execute_one<Object>("""
+    update {editor.objects()}
+    set name = {names.tidy(new.name)}, name_key = {names.key(new.name)},
+      description = {new.description}
+    where id = {current.id} returning *
+    """))
+
+  reply.send(request, amended, ["Amended the object {amended.name}."])
+}
