@@ -81,6 +81,10 @@ pub fn managed_accounts(_: Owner) -> sql.Writable<Accounts, sql.Everyone> {
   Accounts.rows().where("role <> 'owner'")
 }
 
+pub data AccountName is Row { id: Int, name: Text }
+
+pub fn account_names() -> sql.Rows<AccountName> { "select id, name from {Accounts.rows()}" }
+
 pub type Properties {}
 Properties is tables.Shared { name = "property" }
 
@@ -92,3 +96,15 @@ Objects is tables.Shared { name = "object" }
 
 pub fn objects() -> sql.Rows<Objects> { Objects.rows().read_only() }
 pub fn Editor.objects(self) -> sql.Writable<Objects, sql.Everyone> { Objects.rows() }
+
+pub type Theorems {}
+Theorems is tables.Shared { name = "theorem" }
+
+pub fn theorems() -> sql.Rows<Theorems> { Theorems.rows().read_only() }
+pub fn Editor.theorems(self) -> sql.Writable<Theorems, sql.Everyone> { Theorems.rows() }
+
+pub type Premises {}
+Premises is tables.Shared { name = "premise" }
+
+pub fn premises() -> sql.Rows<Premises> { Premises.rows().read_only() }
+pub fn Editor.premises(self) -> sql.Writable<Premises, sql.Everyone> { Premises.rows() }

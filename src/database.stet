@@ -49,5 +49,22 @@ pub Migrations is db.Schema {
           description text not null)
         """,
     ),
+    // A withdrawn theorem keeps its row, so that a number in someone's notes can be looked up.
+    db.step(
+      "create_theorem",
+      """
+        create table theorem (
+          number bigserial primary key,
+          conclusion_id bigint not null references property,
+          source text not null,
+          recorded_by bigint not null references account,
+          withdrawn_by bigint references account);
+        create table premise (
+          theorem_number bigint not null references theorem,
+          property_id bigint not null references property,
+          primary key (theorem_number, property_id));
+        create index premise_by_property on premise (property_id)
+        """,
+    ),
   ]
 }

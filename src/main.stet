@@ -13,6 +13,7 @@ import ./database
 import ./objects
 import ./properties
 import ./reply
+import ./theorems
 
 fn add_routes(edit router: http.Router<Text>) {
   // A write that is sent twice is refused as a duplicate, so retries need no keys.
@@ -21,6 +22,7 @@ fn add_routes(edit router: http.Router<Text>) {
   accounts.add_routes(edit router)
   properties.add_routes(edit router)
   objects.add_routes(edit router)
+  theorems.add_routes(edit router)
   router.health("/healthz", () => true)
 }
 

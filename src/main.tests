@@ -2,7 +2,7 @@
 import json
 import keys { FakeKeys }
 import server/db { Schema }
-import server/scenarios { TestClient, anonymous, as_user }
+import server/scenarios { Reply, TestClient, anonymous, as_user }
 import server/test_db
 
 with scenarios
@@ -146,5 +146,64 @@ test "a collaborator who's made a student can still read, but can't record" {
     expect owner().put("/accounts/2/role", `{"role":"student"}`).status() == 200
     expect ann.post("/objects", named("the torus")).status() == 403
     expect ann.get("/objects").int_at("items.size") == 1
+  })
+}
+
+// ## Theorems
+
+fn theorem(premises: [Str], conclusion: Str) -> Text {
+  json.object().put("premises", premises).put("conclusion", conclusion).finish()
+}
+
+fn add_theorem(premises: [Str], conclusion: Str) {
+  expect owner().post("/theorems", theorem(premises, conclusion)).status() == 201
+}
+
+fn with_topology(scene: fn()) {
+  with_server(() => {
+    add_properties(["compact", "Hausdorff", "normal", "metrizable"])
+    add_objects(["the circle", "the line", "the Sorgenfrey plane"])
+    add_theorem(["compact", "Hausdorff"], "normal")
+    add_theorem(["metrizable"], "Hausdorff")
+    scene()
+  })
+}
+
+test "theorems are read out as sentences, with who recorded them" {
+  with_topology(() => {
+    body = `{"premises":["metrizable"],"conclusion":"normal","source":"Munkres, 32.2"}`
+    expect add_account("Ann", :collaborator).post("/theorems", body).int_at("number") == 3
+    expect listener().get("/theorems/3").body.lines() == [
+      "Theorem 3: If an object is metrizable, then it is normal.",
+      "Recorded by Ann. Source: Munkres, 32.2",
+    ]
+    expect listener().get("/theorems?about=hausdorff").body.lines() == [
+      "Listing 2 theorems.",
+      "Theorem 1: If an object is compact and is Hausdorff, then it is normal.",
+      "Theorem 2: If an object is metrizable, then it is Hausdorff.",
+    ]
+  })
+}
+
+test "a theorem is refused if it's a repeat, empty or trivial, or names an unknown property" {
+  with_topology(() => {
+    again = theorem(["hausdorff", "compact", "Compact"], "normal")
+    expect listener().post("/theorems", again).body == "That is already theorem 1.\n"
+    expect owner().post("/theorems", theorem([], "normal")).status() == 400
+    expect owner().post("/theorems", theorem(["Normal"], "normal")).status() == 400
+    expect owner().post("/theorems", theorem(["tiny"], "normal")).status() == 404
+    expect owner().get("/theorems").int_at("items.size") == 2
+  })
+}
+
+test "a withdrawn theorem keeps its number, and can be recorded afresh" {
+  with_topology(() => {
+    expect owner().delete("/theorems/2").status() == 200
+    expect owner().delete("/theorems/2").text_at("code") == "already_withdrawn"
+    expect owner().delete("/theorems/3").status() == 404
+    expect owner().get("/theorems").int_at("items.size") == 1
+    expect owner().get("/theorems/2").text_at("sentences.0")
+      == "Theorem 2, withdrawn by the owner: If an object is metrizable, then it is Hausdorff."
+    expect owner().post("/theorems", theorem(["metrizable"], "Hausdorff")).int_at("number") == 3
   })
 }

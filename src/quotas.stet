@@ -4,6 +4,7 @@ import ./reply
 pub table Quota | most: Int | what: Str {
   properties    | 1_000     | "properties"
   objects       | 2_000     | "objects"
+  theorems      | 5_000     | "theorems"
 }
 
 pub fn Quota.check_room(self, used: Int) {

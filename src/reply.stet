@@ -48,10 +48,13 @@ fn prefers_text(request: http.Request) -> Bool {
   preferred == "text/plain"
 }
 
-pub table Refusal | status: u16 {
-  not_found       | 404
-  name_taken      | 409
-  quota_reached   | 409
+pub table Refusal   | status: u16 {
+  trivial           | 400
+  not_found         | 404
+  name_taken        | 409
+  already_recorded  | 409
+  already_withdrawn | 409
+  quota_reached     | 409
 }
 
 // The sentences may quote what people typed, so they go to the client and stay out of the log.

@@ -1,0 +1,143 @@
+// Recording, reading and withdrawing theorems.
+import json { Json }
+import sql { Row }
+import server/db { Page, Tx }
+import server/http { Request, Response }
+import server/row
+import server/verbs { Verbs }
+import ./access { Editor, Reader }
+import ./cabinet
+import ./names { Name, Remark }
+import ./properties
+import ./quotas { Quota }
+import ./reply { Paging }
+import ./wording { Wording }
+
+pub fn add_routes(edit router: http.Router<Text>) {
+  router.change("POST /theorems", add)
+  router.query("GET /theorems", list)
+  router.query("GET /theorems/:number", show)
+  router.change("DELETE /theorems/:number", withdraw)
+}
+
+pub type PremiseNames = List<Name> where 1 <= it.size <= 10, "must name 1 to 10 properties"
+
+pub data NewTheorem is Json { premises: PremiseNames, conclusion: Name, source: Remark = "" }
+
+pub fn add(editor: Editor, edit tx: Tx, request: Request, new: NewTheorem) -> Response {
+  var premises = new.premises.map(name => properties.named(edit tx, name).id).sorted()
+  premises.dedup()
+  conclusion = properties.named(edit tx, new.conclusion).id
+  if premises.has(conclusion) {
+    fail reply.refuse(:trivial, "A theorem's conclusion can't be one of its premises.")
+  }
+
+  theory = cabinet.standing_theory(edit tx)
+  twin =
+    theory.theorems.first_where(each => each.premises == premises and each.conclusion == conclusion)
+  if twin is some(same) {
+    fail reply.refuse(:already_recorded, "That is already theorem {same.number}.")
+  }
+
+  Quota.theorems.check_room(theory.theorems.size)
+
+  number = row.required(tx.execute_one<Int>("""
+    insert into {editor.theorems()} (conclusion_id, source, recorded_by)
+    values ({conclusion}, {new.source}, {editor.account_id}) returning number
+    """))
+
+  for premise in premises {
+    tx.execute(
+      "insert into {editor.premises()} (theorem_number, property_id) values ({number}, {premise})"
+    )
+  }
+
+  added = numbered(edit tx, number)
+  reply.send(request, added, ["Recorded theorem {number}: {added.statement}"], status: 201)
+}
+
+fn withdraw(editor: Editor, edit tx: Tx, request: Request, number: Int) -> Response {
+  if numbered(edit tx, number).withdrawn_by is some(name) {
+    fail reply.refuse(:already_withdrawn, "Theorem {number} was already withdrawn by {name}.")
+  }
+
+  tx.must_change(
+    "update {editor.theorems()} set withdrawn_by = {editor.account_id} where number = {number}"
+  )
+  withdrawn = numbered(edit tx, number)
+  reply.send(request, withdrawn, ["Withdrew theorem {number}: {withdrawn.statement}"])
+}
+
+data Filter is http.Query { about: Name? = none }
+
+fn list(_: Reader, edit tx: Tx, request: Request, filter: Filter, paging: Paging) -> Response {
+  var listed = rows().where("withdrawn_by is null")
+  if filter.about is some(name) {
+    id = properties.named(edit tx, name).id
+    listed = listed.where("conclusion_id = {id} or {id} = any(premises)")
+  }
+
+  page = tx.page<TheoremRow>(listed, "number", paging.page())
+  words = Wording.load(edit tx)
+  views = Page { items: page.items.map(each => each.view(words)), next: page.next }
+  reply.send_page(request, views, "theorem", "theorems", view => view.sentence())
+}
+
+fn show(_: Reader, edit tx: Tx, request: Request, number: Int) -> Response {
+  view = numbered(edit tx, number)
+  reply.send(request, view, [view.sentence(), wording.provenance(view.recorded_by, view.source)])
+}
+
+data TheoremRow is Row {
+  number: Int,
+  premises: List<Int>,
+  conclusion_id: Int,
+  source: Text,
+  recorded_by: Text,
+  withdrawn_by: Text?,
+}
+
+fn rows() -> sql.Rows<TheoremRow> {
+  """
+    select number, conclusion_id, source, recorder.name as recorded_by,
+      withdrawer.name as withdrawn_by,
+      array(
+        select property_id from {access.premises()}
+        where theorem_number = theorem.number order by property_id) as premises
+    from {access.theorems()}
+    join {access.account_names()} recorder on recorder.id = theorem.recorded_by
+    left join {access.account_names()} withdrawer on withdrawer.id = theorem.withdrawn_by
+    """
+}
+
+fn numbered(edit tx: Tx, number: Int) -> TheoremView {
+  found = tx.one<TheoremRow>("select * from {rows()} found where number = {number}")
+    else fail reply.refuse(:not_found, "There is no theorem {number}.")
+  found.view(Wording.load(edit tx))
+}
+
+data TheoremView is Json {
+  number: Int,
+  statement: Text,
+  premises: List<Text>,
+  conclusion: Text,
+  source: Text,
+  recorded_by: Text,
+  withdrawn_by: Text?,
+}
+
+fn TheoremRow.view(self, words: Wording) -> TheoremView {
+  TheoremView {
+    number: @number,
+    statement: words.implication(@premises, @conclusion_id),
+    premises: words.names(@premises),
+    conclusion: words.name(@conclusion_id),
+    source: @source,
+    recorded_by: @recorded_by,
+    withdrawn_by: @withdrawn_by,
+  }
+}
+
+fn TheoremView.sentence(self) -> Text {
+  "{wording.heading("Theorem", @number, @withdrawn_by)} {@statement}"
+}

@@ -1,0 +1,55 @@
+// Puts the logic's findings into English. The sentences are meant to be heard, so they have no
+// symbols, and each can be understood without going back to an earlier one.
+import server/db { Tx }
+import ./access
+import ./properties { Property }
+
+pub type Wording { properties: Map<Int, Property> }
+
+// No sentence here uses a property's description, which may be long.
+pub fn Wording.load(edit tx: Tx) -> Wording {
+  all = tx.all<Property>(
+    "select id, name, name_key, '' as description, affirmed, denied from {access.properties()}"
+  )
+  Wording { properties: Map.of(all, property => (property.id, property)) }
+}
+
+fn Wording.property(self, id: Int) -> read Property {
+  @properties.get(id) else panic("foreign keys keep every property that's in use")
+}
+
+pub fn Wording.name(self, id: Int) -> Text { @property(id).name }
+
+pub fn Wording.names(self, ids: [Int]) -> List<Text> { ids.map(id => @name(id)) }
+
+pub fn Wording.phrase(self, id: Int, holds: Bool = true) -> Text { @property(id).phrase(holds) }
+
+pub fn Wording.implication(self, premises: [Int], conclusion: Int) -> Text {
+  "If an object {series(premises.map(id => @phrase(id)))}, then it {@phrase(conclusion)}."
+}
+
+pub fn series(items: [Text], conjunction: Str = "and") -> Text {
+  if items.size <= 2 { return items.join(" {conjunction} ") }
+  "{items[..items.size - 1].join(", ")}, {conjunction} {items[items.size - 1]}"
+}
+
+expect series(["a"]) == "a" and series(["a", "b"]) == "a and b"
+expect series(["a", "b", "c"], "or") == "a, b, or c"
+
+// Says where a fact or a theorem came from.
+pub fn provenance(recorded_by: Str, source: Str) -> Text {
+  if source.is_blank() {
+    "Recorded by {recorded_by}."
+  } else {
+    "Recorded by {recorded_by}. Source: {source}"
+  }
+}
+
+// Goes before a fact's or a theorem's statement, so that a withdrawn one isn't heard as true.
+pub fn heading(kind: Str, number: Int, withdrawn_by: Text?) -> Text {
+  if withdrawn_by is some(name) {
+    "{kind} {number}, withdrawn by {name}:"
+  } else {
+    "{kind} {number}:"
+  }
+}
