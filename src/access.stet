@@ -108,3 +108,9 @@ Premises is tables.Shared { name = "premise" }
 
 pub fn premises() -> sql.Rows<Premises> { Premises.rows().read_only() }
 pub fn Editor.premises(self) -> sql.Writable<Premises, sql.Everyone> { Premises.rows() }
+
+pub type Facts {}
+Facts is tables.Shared { name = "fact" }
+
+pub fn facts() -> sql.Rows<Facts> { Facts.rows().read_only() }
+pub fn Editor.facts(self) -> sql.Writable<Facts, sql.Everyone> { Facts.rows() }

@@ -3,7 +3,10 @@
 import sql { Row }
 import server/db { Tx }
 import ./access
+import ./logic/deduction { Fact, Grounds }
+import ./logic/knowledge { Knowledge }
 import ./logic/theory { Theorem, Theory }
+import ./objects { Object }
 
 data TheoremRow is Row { number: Int, premises: List<Int>, conclusion_id: Int }
 
@@ -20,4 +23,33 @@ pub fn standing_theory(edit tx: Tx) -> Theory {
     premises: row.premises,
     conclusion: row.conclusion_id,
   }))
+}
+
+// An object, with the facts about it that haven't been withdrawn.
+pub data Example { name: Text, facts: List<Fact> }
+
+data FactRow is Row { number: Int, object_id: Int, property_id: Int, holds: Bool }
+
+fn FactRow.fact(self) -> Fact {
+  Fact { number: @number, property: @property_id, holds: @holds }
+}
+
+fn standing_facts() -> sql.Rows<FactRow> {
+  "select number, object_id, property_id, holds from {access.facts()} where withdrawn_by is null"
+}
+
+pub fn example(edit tx: Tx, object: Object) -> Example {
+  rows = tx.all<FactRow>(
+    "select * from {standing_facts()} standing where object_id = {object.id} order by number"
+  )
+  Example { name: object.name, facts: rows.map(row => row.fact()) }
+}
+
+pub fn Example.fact_about(self, property: Int) -> Fact? {
+  @facts.first_where(fact => fact.property == property)
+}
+
+pub fn Example.knowledge(self, theory: Theory) -> Knowledge {
+  Knowledge.of(theory, Grounds { facts: @facts }.description())
+    else panic("a fact or a theorem is refused if it would contradict the cabinet")
 }

@@ -66,5 +66,21 @@ pub Migrations is db.Schema {
         create index premise_by_property on premise (property_id)
         """,
     ),
+    // A property that has no row for an object isn't false of it. That takes a row that says so.
+    db.step(
+      "create_fact",
+      """
+        create table fact (
+          number bigserial primary key,
+          object_id bigint not null references object,
+          property_id bigint not null references property,
+          holds boolean not null,
+          source text not null,
+          recorded_by bigint not null references account,
+          withdrawn_by bigint references account);
+        create unique index one_standing_fact on fact (object_id, property_id)
+          where withdrawn_by is null
+        """,
+    ),
   ]
 }

@@ -10,6 +10,7 @@ import server/http
 import ./access { Role }
 import ./accounts
 import ./database
+import ./facts
 import ./objects
 import ./properties
 import ./reply
@@ -23,6 +24,7 @@ fn add_routes(edit router: http.Router<Text>) {
   properties.add_routes(edit router)
   objects.add_routes(edit router)
   theorems.add_routes(edit router)
+  facts.add_routes(edit router)
   router.health("/healthz", () => true)
 }
 

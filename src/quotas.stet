@@ -5,6 +5,7 @@ pub table Quota | most: Int | what: Str {
   properties    | 1_000     | "properties"
   objects       | 2_000     | "objects"
   theorems      | 5_000     | "theorems"
+  facts         | 100_000   | "facts"
 }
 
 pub fn Quota.check_room(self, used: Int) {

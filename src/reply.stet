@@ -54,13 +54,15 @@ pub table Refusal   | status: u16 {
   name_taken        | 409
   already_recorded  | 409
   already_withdrawn | 409
+  contradiction     | 409
   quota_reached     | 409
 }
 
 // The sentences may quote what people typed, so they go to the client and stay out of the log.
-pub fn refuse(refusal: Refusal, sentences: Str) -> error.Error {
+pub fn refuse(refusal: Refusal, sentence: Str, reasons: [Text] = []) -> error.Error {
+  sentences = "{sentence}\n{reasons.join("\n")}"
   failure = error.new(refusal.status, code: "{refusal}")
-  error.with_sentence(failure, `{sentences}`, [("sentences", copy sentences)])
+  error.with_sentence(failure, `{sentences}`, [("sentences", sentences)])
 }
 
 data Failure is Json { error: Text, code: Text? }

@@ -112,7 +112,9 @@ pub fn refute(theory: Theory, grounds: Grounds) -> List<Step>? {
 }
 
 // A fact is cited in preference to an assumption.
-fn Grounds.cite(self, property: Property, holds: Bool) -> Step? {
+pub fn Grounds.cite(self, property: Property, holds: Bool) -> Step? {
+  claim if result is some(step) { is_justified(step, [], [], self) }
+
   if @facts.first_where(fact => fact.property == property and fact.holds == holds) is some(fact) {
     return Step { property, holds, reason: :fact(fact.number) }
   }

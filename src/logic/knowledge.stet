@@ -60,6 +60,14 @@ fn Knowledge.allows(self, wanted: Description) -> Bool {
 
 pub type Verdict = has | lacks | unknown
 
+pub fn Verdict.holds(self) -> Bool? {
+  match self {
+    :has => true
+    :lacks => false
+    :unknown => none
+  }
+}
+
 pub fn Knowledge.verdict(self, property: Property) -> Verdict {
   claim (result is :has) == every world: World {
     if @may_be(world) { world.has(property) }

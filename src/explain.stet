@@ -1,0 +1,52 @@
+// Tells a deduction as numbered sentences.
+import ./cabinet { Example }
+import ./logic/deduction { Grounds, Step }
+import ./logic/knowledge { Description }
+import ./logic/theory { Theory }
+import ./wording { Wording, series }
+
+// Says why the object has or lacks a property. That has to be known.
+pub fn why(
+  words: Wording,
+  theory: Theory,
+  example: Example,
+  property: Int,
+  holds: Bool,
+) -> List<Text> {
+  grounds = Grounds { facts: example.facts }
+  if grounds.cite(property, holds) is some(step) { return numbered(words, example.name, [step]) }
+  if holds {
+    steps = deduction.derive(theory, grounds, property) else panic("it's known to have it")
+    return numbered(words, example.name, steps)
+  }
+
+  supposed = Grounds { ..grounds, assumed: Description { has: [property] } }
+  steps = deduction.refute(theory, supposed) else panic("it's known to lack it")
+  refutation(words, example.name, steps, "{example.name} {words.phrase(property, false)}")
+}
+
+// Tells steps that end in a contradiction, and what that shows.
+pub fn refutation(words: Wording, subject: Str, steps: [Step], conclusion: Str) -> List<Text> {
+  var sentences = numbered(words, subject, steps)
+  sentences.push("Steps {steps.size - 1} and {steps.size} contradict each other, so {conclusion}.")
+  sentences
+}
+
+fn numbered(words: Wording, subject: Str, steps: [Step]) -> List<Text> {
+  List.filled_by(steps.size, at => "{at + 1}. {sentence(words, subject, steps[at], steps[..at])}")
+}
+
+fn sentence(words: Wording, subject: Str, step: Step, earlier: [Step]) -> Text {
+  phrase = words.phrase(step.property, step.holds)
+  match step.reason {
+    :fact(number) => "By fact {number}, {subject} {phrase}."
+    :assumption => "Assume that {subject} {phrase}."
+    :theorem(number, cited) => {
+      in_order = cited.sorted()
+      noun = if cited.size == 1 { "step" } else { "steps" }
+      numbers = series(in_order.map(at => "{at + 1}"))
+      premises = series(in_order.map(at => words.phrase(earlier[at].property)))
+      "By theorem {number} applied to {noun} {numbers}, since {subject} {premises}, it {phrase}."
+    }
+  }
+}

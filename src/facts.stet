@@ -1,0 +1,103 @@
+// Recording, reading and withdrawing facts. Each says that one object has or lacks one property.
+import json { Json }
+import sql { Row }
+import server/db { Tx }
+import server/http { Request, Response }
+import server/row
+import server/verbs { Verbs }
+import ./access { Editor, Reader }
+import ./cabinet
+import ./explain
+import ./names { Name, Remark }
+import ./objects
+import ./properties
+import ./quotas { Quota }
+import ./reply
+import ./wording { Wording }
+
+pub fn add_routes(edit router: http.Router<Text>) {
+  router.change("POST /facts", add)
+  router.query("GET /facts/:number", show)
+  router.change("DELETE /facts/:number", withdraw)
+}
+
+// `holds` has no default, so that nothing is recorded as true or false by being left out.
+pub data NewFact is Json { object: Name, property: Name, holds: Bool, source: Remark = "" }
+
+// What already follows from the theorems may be recorded too, and then outlasts them.
+pub fn add(editor: Editor, edit tx: Tx, request: Request, new: NewFact) -> Response {
+  object = objects.named(edit tx, new.object)
+  property = properties.named(edit tx, new.property)
+  example = cabinet.example(edit tx, object)
+  theory = cabinet.standing_theory(edit tx)
+
+  if example.knowledge(theory).verdict(property.id).holds() is some(known) and known != new.holds {
+    reasons = explain.why(Wording.load(edit tx), theory, example, property.id, known)
+    objection = "That can't be recorded, because {object.name} {property.phrase(known)}."
+    fail reply.refuse(:contradiction, objection, reasons)
+  }
+
+  if example.fact_about(property.id) is some(same) {
+    fail reply.refuse(:already_recorded, "That is already fact {same.number}.")
+  }
+
+  standing = tx.one<Int>("select count(*) from {access.facts()} where withdrawn_by is null")
+  Quota.facts.check_room(row.required(standing))
+
+  number = row.required(tx.execute_one<Int>("""
+    insert into {editor.facts()} (object_id, property_id, holds, source, recorded_by)
+    values ({object.id}, {property.id}, {new.holds}, {new.source}, {editor.account_id})
+    returning number
+    """))
+
+  (added, statement) = numbered(edit tx, number)
+  reply.send(request, added, ["Recorded fact {number}: {statement}"], status: 201)
+}
+
+fn withdraw(editor: Editor, edit tx: Tx, request: Request, number: Int) -> Response {
+  (current, _) = numbered(edit tx, number)
+  if current.withdrawn_by is some(name) {
+    fail reply.refuse(:already_withdrawn, "Fact {number} was already withdrawn by {name}.")
+  }
+
+  tx.must_change(
+    "update {editor.facts()} set withdrawn_by = {editor.account_id} where number = {number}"
+  )
+  (withdrawn, statement) = numbered(edit tx, number)
+  reply.send(request, withdrawn, ["Withdrew fact {number}: {statement}"])
+}
+
+fn show(_: Reader, edit tx: Tx, request: Request, number: Int) -> Response {
+  (fact, statement) = numbered(edit tx, number)
+  reply.send(request, fact, [
+    "{wording.heading("Fact", number, fact.withdrawn_by)} {statement}",
+    wording.provenance(fact.recorded_by, fact.source),
+  ])
+}
+
+data FactView is Json, Row {
+  number: Int,
+  object: Text,
+  property: Text,
+  holds: Bool,
+  source: Text,
+  recorded_by: Text,
+  withdrawn_by: Text?,
+}
+
+// Returns a fact, and the sentence that states it.
+fn numbered(edit tx: Tx, number: Int) -> (FactView, Text) {
+  fact = tx.one<FactView>("""
+    select number, object.name as object, property.name as property, holds, source,
+      recorder.name as recorded_by, withdrawer.name as withdrawn_by
+    from {access.facts()}
+    join {access.objects()} on object.id = fact.object_id
+    join {access.properties()} on property.id = fact.property_id
+    join {access.account_names()} recorder on recorder.id = fact.recorded_by
+    left join {access.account_names()} withdrawer on withdrawer.id = fact.withdrawn_by
+    where number = {number}
+    """)
+    else fail reply.refuse(:not_found, "There is no fact {number}.")
+
+  (fact, "{fact.object} {properties.named(edit tx, fact.property).phrase(fact.holds)}.")
+}
