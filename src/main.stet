@@ -13,6 +13,7 @@ import ./database
 import ./facts
 import ./objects
 import ./properties
+import ./questions
 import ./reply
 import ./theorems
 
@@ -25,6 +26,7 @@ fn add_routes(edit router: http.Router<Text>) {
   objects.add_routes(edit router)
   theorems.add_routes(edit router)
   facts.add_routes(edit router)
+  questions.add_routes(edit router)
   router.health("/healthz", () => true)
 }
 

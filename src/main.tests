@@ -90,10 +90,10 @@ test "a property is found by its name, whatever the case and spacing" {
   with_server(() => {
     add_properties(["locally  compact", "T1/2"])
     expect owner().post("/properties", named(" Locally Compact")).status() == 409
-    expect owner().get("/properties/t1%2F2").text_at("name") == "T1/2"
-    expect listener().get("/properties/LOCALLY%20compact").body
+    expect owner().get("/property?name=t1%2F2").text_at("name") == "T1/2"
+    expect listener().get("/property?name=LOCALLY+compact").body
       == "The property locally compact: an object either is locally compact or is not locally compact.\n"
-    expect listener().get("/properties/tiny").body == "There is no property named tiny.\n"
+    expect listener().get("/property?name=tiny").body == "There is no property named tiny.\n"
     expect owner().post("/properties", named("one\n2. two")).status() == 400
   })
 }
@@ -115,11 +115,11 @@ test "properties are listed in order, a page at a time" {
 test "a property can be renamed and reworded" {
   with_server(() => {
     add_properties(["fpp", "compact"])
-    expect owner().patch("/properties/fpp", named("Compact")).status() == 409
-    expect owner().patch("/properties/fpp", `{"affirmed":"has a fixed point"}`).status() == 400
+    expect owner().patch("/property?name=fpp", named("Compact")).status() == 409
+    expect owner().patch("/property?name=fpp", `{"affirmed":"has a fixed point"}`).status() == 400
 
     changes = `{"name":"FPP","affirmed":"has a fixed point","denied":"has no fixed point"}`
-    expect listener().patch("/properties/fpp", changes).body
+    expect listener().patch("/property?name=fpp", changes).body
       == "The property FPP: an object either has a fixed point or has no fixed point.\n"
   })
 }
@@ -133,8 +133,8 @@ test "objects are recorded once, renamed and listed" {
     add_objects(["the real lien", "ℤ/2ℤ"])
     expect listener().post("/objects", named("ℤ/2ℤ")).body
       == "There is already an object named ℤ/2ℤ.\n"
-    expect owner().patch("/objects/the%20real%20lien", named("ℤ/2ℤ")).status() == 409
-    expect owner().patch("/objects/the%20real%20lien", named("the real line")).status() == 200
+    expect owner().patch("/object?name=the+real+lien", named("ℤ/2ℤ")).status() == 409
+    expect owner().patch("/object?name=the+real+lien", named("the real line")).status() == 200
     expect listener().get("/objects").body == "Listing 2 objects.\nthe real line.\nℤ/2ℤ.\n"
   })
 }
@@ -252,5 +252,78 @@ test "a fact that contradicts the theorems is refused, with the deduction" {
       "4. By fact 2, the Sorgenfrey plane is not normal.",
       "Steps 3 and 4 contradict each other, so the Sorgenfrey plane is not compact.",
     ]
+  })
+}
+
+// ## Questions about one object
+
+fn question(object: Str, property: Str) -> Text {
+  "/ask?object={object.percent_encode()}&property={property.percent_encode()}"
+}
+
+fn verdict(object: Str, property: Str) -> Text {
+  owner().get(question(object, property)).text_at("verdict")
+}
+
+test "a deduced property is explained from the facts up" {
+  with_topology(() => {
+    add_fact("the circle", "compact", true)
+    add_fact("the circle", "metrizable", true)
+    expect listener().get(question("the circle", "normal")).body.lines() == [
+      "Yes, the circle is normal.",
+      "1. By fact 1, the circle is compact.",
+      "2. By fact 2, the circle is metrizable.",
+      "3. By theorem 2 applied to step 2, since the circle is metrizable, it is Hausdorff.",
+      "4. By theorem 1 applied to steps 1 and 3, since the circle is compact and is Hausdorff, it is normal.",
+    ]
+
+    expect owner().delete("/facts/1").status() == 200
+    expect listener().get(question("the circle", "normal")).body
+      == "It is not known whether the circle is normal.\n"
+  })
+}
+
+test "lacking a theorem's premise says nothing about its conclusion" {
+  with_topology(() => {
+    add_fact("the line", "compact", false)
+    expect listener().get(question("the line", "compact")).body
+      == "No, the line is not compact.\n1. By fact 1, the line is not compact.\n"
+    expect verdict("the line", "normal") == "unknown"
+  })
+}
+
+test "an object's profile tells recorded from deduced, and lacking from unknown" {
+  with_topology(() => {
+    add_objects(["ℝ/ℚ"])
+    add_fact("ℝ/ℚ", "Hausdorff", false)
+    add_fact("ℝ/ℚ", "compact", true)
+    expect listener().get("/object?name={"ℝ/ℚ".percent_encode()}").body.lines() == [
+      "As far as is known, ℝ/ℚ has 1 property and lacks 2, with 1 undecided.",
+      "1. It is compact, by fact 2.",
+      "2. It is not Hausdorff, by fact 1.",
+      "3. It is not metrizable, by deduction.",
+      "4. It is not known whether it is normal.",
+    ]
+  })
+}
+
+test "any name that can be recorded can be asked about" {
+  with_server(() => {
+    for name in [
+      `\mathbb{R}^\omega`,
+      "../x",
+      "..",
+      "%2e%2e",
+      "50% + 1?",
+      "a//b",
+      "/",
+      "it's \"so\"; #1",
+      "%2F",
+    ] {
+      add_properties([name])
+      add_objects([name])
+      add_fact(name, name, true)
+      expect owner().get(question(name, name)).text_at("sentences.0") == "Yes, {name} is {name}."
+    }
   })
 }

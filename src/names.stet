@@ -1,17 +1,20 @@
 // The text that people type, which ends up inside sentences that are read aloud.
 import unicode
+import server/http
 
 // A line break would let a name pass itself off as a step of an explanation.
 fn is_one_line(text: Str) -> Bool { not text.chars.any(c => c.is_unsafe_to_print()) }
 
-// A name of nothing but dots couldn't be put in a URL, and an invisible one couldn't be heard.
-fn has_substance(text: Str) -> Bool {
-  text.chars.any(c => c != '.' and not c.is_space() and not unicode.is_default_ignorable(c))
+fn is_audible(text: Str) -> Bool {
+  text.chars.any(c => not c.is_space() and not unicode.is_default_ignorable(c))
 }
 
 pub type Name = Text
-  where it.char_count() <= 100 and is_one_line(it) and has_substance(it),
-    "must be one line of 1 to 100 characters, and not only spaces or dots"
+  where it.char_count() <= 100 and is_one_line(it) and is_audible(it),
+    "must be one line of 1 to 100 characters, and not blank"
+
+// Names go in a URL's query, because a path can't hold one such as X//G.
+pub data Named is http.Query { name: Name }
 
 // A definition, or the source of a fact or a theorem.
 pub type Remark = Text
@@ -24,4 +27,4 @@ pub fn tidy(text: Str) -> Text { unicode.words(text).join(" ") }
 
 expect key("  Sierpin\u{301}ski   SPACE") == key("sierpiński space")
 expect ["ℤ/2ℤ", "∅", "T3.5"].all(name => Name.of(name) is not none)
-expect ["", " ", "..", "\u{200b}", "a\n2. b", "a\u{2028}b"].all(name => Name.of(name) is none)
+expect ["", " ", "\u{200b}", "a\n2. b", "a\u{2028}b"].all(name => Name.of(name) is none)

@@ -3,18 +3,18 @@ import error
 import json { Json }
 import sql { Row }
 import server/db { Tx }
-import server/http { Request, Response, WithSlashes }
+import server/http { Request, Response }
 import server/row
 import server/verbs { Verbs }
 import ./access { Editor, Reader }
-import ./names { Name, Remark }
+import ./names { Name, Named, Remark }
 import ./quotas { Quota }
 import ./reply { Paging }
 
 pub fn add_routes(edit router: http.Router<Text>) {
   router.change("POST /objects", add)
   router.query("GET /objects", list)
-  router.change("PATCH /objects/:name*", amend)
+  router.change("PATCH /object", amend)
 }
 
 pub data NewObject is Json { name: Name, description: Remark = "" }
@@ -56,10 +56,10 @@ fn amend(
   editor: Editor,
   edit tx: Tx,
   request: Request,
-  name: WithSlashes,
+  which: Named,
   patch: http.Patch<NewObject>,
 ) -> Response {
-  current = named(edit tx, name.text)
+  current = named(edit tx, which.name)
   new = patch.applied_to(NewObject { name: current.name, description: current.description })
   if find(edit tx, new.name) is some(holder) and holder.id != current.id { fail name_taken(holder) }
 

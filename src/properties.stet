@@ -3,19 +3,19 @@ import error
 import json { Json }
 import sql { Row }
 import server/db { Tx }
-import server/http { Request, Response, WithSlashes }
+import server/http { Request, Response }
 import server/row
 import server/verbs { Verbs }
 import ./access { Editor, Reader }
-import ./names { Name, Remark }
+import ./names { Name, Named, Remark }
 import ./quotas { Quota }
 import ./reply { Paging }
 
 pub fn add_routes(edit router: http.Router<Text>) {
   router.change("POST /properties", add)
   router.query("GET /properties", list)
-  router.query("GET /properties/:name*", show)
-  router.change("PATCH /properties/:name*", amend)
+  router.query("GET /property", show)
+  router.change("PATCH /property", amend)
 }
 
 // `affirmed` and `denied` are for a property that doesn't read well after "is" and "is not", as in
@@ -77,8 +77,8 @@ fn list(_: Reader, edit tx: Tx, request: Request, paging: Paging) -> Response {
   reply.send_page(request, page, "property", "properties", property => "{property.name}.")
 }
 
-fn show(_: Reader, edit tx: Tx, request: Request, name: WithSlashes) -> Response {
-  send(request, named(edit tx, name.text))
+fn show(_: Reader, edit tx: Tx, request: Request, which: Named) -> Response {
+  send(request, named(edit tx, which.name))
 }
 
 fn send(request: Request, property: Property) -> Response {
@@ -95,11 +95,11 @@ fn amend(
   editor: Editor,
   edit tx: Tx,
   request: Request,
-  name: WithSlashes,
+  which: Named,
   patch: http.Patch<NewProperty>,
 ) -> Response {
   Property { id, name: current, name_key: _, description, affirmed, denied } =
-    named(edit tx, name.text)
+    named(edit tx, which.name)
   new = patch.applied_to(NewProperty { name: current, description, affirmed, denied })
   if find(edit tx, new.name) is some(holder) and holder.id != id { fail name_taken(holder) }
 

@@ -8,11 +8,15 @@ pub type Wording { properties: Map<Int, Property> }
 
 // No sentence here uses a property's description, which may be long.
 pub fn Wording.load(edit tx: Tx) -> Wording {
-  all = tx.all<Property>(
-    "select id, name, name_key, '' as description, affirmed, denied from {access.properties()}"
-  )
+  all = tx.all<Property>("""
+    select id, name, name_key, '' as description, affirmed, denied
+    from {access.properties()} order by name_key
+    """)
   Wording { properties: Map.of(all, property => (property.id, property)) }
 }
+
+// Returns every property, in order of name.
+pub fn Wording.ids(self) -> List<Int> { @properties.keys() }
 
 fn Wording.property(self, id: Int) -> read Property {
   @properties.get(id) else panic("foreign keys keep every property that's in use")

@@ -1,0 +1,106 @@
+// What's known about one object, and why.
+import json { Json }
+import server/db
+import server/http { Request, Response }
+import server/verbs { Verbs }
+import ./access { Reader }
+import ./cabinet { Example }
+import ./explain
+import ./logic/knowledge { Verdict }
+import ./logic/theory { Theory }
+import ./names { Name, Named }
+import ./objects { Object }
+import ./properties
+import ./reply
+import ./wording { Wording }
+
+pub fn add_routes(edit router: http.Router<Text>) {
+  router.read("GET /object", describe)
+  router.read("GET /ask", ask)
+}
+
+// `fact` is the number of the fact that says so, unless it's deduced or unknown.
+data Finding is Json { property: Text, verdict: Verdict, fact: Int? }
+data Profile is Json { name: Text, description: Text, properties: List<Finding> }
+
+fn describe(_: Reader, request: Request, which: Named) -> Response {
+  (object, example, theory, words) = db.snapshot(tx => {
+    found = objects.named(edit tx, which.name)
+    (
+      found,
+      cabinet.example(edit tx, found),
+      cabinet.standing_theory(edit tx),
+      Wording.load(edit tx),
+    )
+  })
+
+  (fields, sentences) = request.compute(() => profile(words, theory, object, example))
+  reply.send(request, fields, sentences)
+}
+
+// What the object has comes first, then what it lacks, and last what's unknown.
+fn profile(
+  words: Wording,
+  theory: Theory,
+  object: Object,
+  example: Example,
+) -> (Profile, List<Text>) {
+  known = example.knowledge(theory)
+  verdicts =
+    words.ids().map(id => (id, known.verdict(id))).sorted_by(((_, verdict)) => Int(verdict))
+
+  var findings = List<Finding>(), items = List<Text>()
+  for at, (id, verdict) in verdicts {
+    fact = example.fact_about(id)?.number
+    findings.push(Finding { property: words.name(id), verdict, fact })
+    items.push("{at + 1}. {finding_sentence(words, id, verdict, fact)}")
+  }
+
+  has = findings.count(each => each.verdict is :has)
+  lacks = findings.count(each => each.verdict is :lacks)
+  counts = "has {has.with_noun("property", "properties")} and lacks {lacks}"
+  var sentences: List<Text> = [
+    "As far as is known, {object.name} {counts}, with {findings.size - has - lacks} undecided.",
+  ]
+  if not object.description.is_blank() { sentences.push("Description: {object.description}") }
+
+  (
+    Profile { name: object.name, description: object.description, properties: findings },
+    sentences + items,
+  )
+}
+
+fn finding_sentence(words: Wording, id: Int, verdict: Verdict, fact: Int?) -> Text {
+  holds = verdict.holds() else return "It is not known whether it {words.phrase(id)}."
+  basis: Text = if fact is some(number) { "fact {number}" } else { "deduction" }
+  "It {words.phrase(id, holds)}, by {basis}."
+}
+
+data Question is http.Query { object: Name, property: Name }
+data Answer is Json { object: Text, property: Text, verdict: Verdict }
+
+fn ask(_: Reader, request: Request, question: Question) -> Response {
+  (example, property, theory, words) = db.snapshot(
+    tx => (
+      cabinet.example(edit tx, objects.named(edit tx, question.object)),
+      properties.named(edit tx, question.property),
+      cabinet.standing_theory(edit tx),
+      Wording.load(edit tx),
+    )
+  )
+
+  verdict = example.knowledge(theory).verdict(property.id)
+  var sentences: List<Text> = [
+    match verdict {
+      :has => "Yes, {example.name} {property.phrase(true)}."
+      :lacks => "No, {example.name} {property.phrase(false)}."
+      :unknown => "It is not known whether {example.name} {property.phrase(true)}."
+    },
+  ]
+
+  if verdict.holds() is some(holds) {
+    sentences += explain.why(words, theory, example, property.id, holds)
+  }
+
+  reply.send(request, Answer { object: example.name, property: property.name, verdict }, sentences)
+}
