@@ -45,6 +45,19 @@ pub fn example(edit tx: Tx, object: Object) -> Example {
   Example { name: object.name, facts: rows.map(row => row.fact()) }
 }
 
+data ObjectName is Row { id: Int, name: Text }
+
+// Returns every object, in order of name.
+pub fn all_examples(edit tx: Tx) -> List<Example> {
+  var facts = Map<Int, List<Fact>>()
+  for row in tx.all<FactRow>("select * from {standing_facts()} standing order by number") {
+    facts.get_or_insert(row.object_id, []).push(row.fact())
+  }
+
+  tx.all<ObjectName>("select id, name from {access.objects()} order by name_key")
+    .map(object => Example { name: object.name, facts: facts.swap_remove(object.id) else [] })
+}
+
 pub fn Example.fact_about(self, property: Int) -> Fact? {
   @facts.first_where(fact => fact.property == property)
 }

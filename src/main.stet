@@ -15,6 +15,7 @@ import ./objects
 import ./properties
 import ./questions
 import ./reply
+import ./search
 import ./theorems
 
 fn add_routes(edit router: http.Router<Text>) {
@@ -27,6 +28,7 @@ fn add_routes(edit router: http.Router<Text>) {
   theorems.add_routes(edit router)
   facts.add_routes(edit router)
   questions.add_routes(edit router)
+  search.add_routes(edit router)
   router.health("/healthz", () => true)
 }
 

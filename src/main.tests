@@ -327,3 +327,66 @@ test "any name that can be recorded can be asked about" {
     }
   })
 }
+
+// ## Searching
+
+fn with_examples(scene: fn()) {
+  with_topology(() => {
+    add_fact("the circle", "compact", true)
+    add_fact("the circle", "metrizable", true)
+    add_fact("the Sorgenfrey plane", "Hausdorff", true)
+    add_fact("the Sorgenfrey plane", "normal", false)
+    scene()
+  })
+}
+
+test "a search gives matches, then undecided candidates, and leaves out the rest" {
+  with_examples(() => {
+    expect listener().get("/search?has=Hausdorff&lacks=compact").body.lines() == [
+      "Found 1 match and 1 undecided candidate for an object that is Hausdorff but is not compact.",
+      "1. the Sorgenfrey plane matches.",
+      "2. the line is undecided: it is not known whether it is Hausdorff or whether it is compact.",
+    ]
+
+    first = owner().get("/search?lacks=compact&limit=1")
+    expect first.text_at("outcome") == "found" and first.int_at("next") == 1
+    expect first.json_at("matches") == `["the Sorgenfrey plane"]`
+      and first.int_at("undecided.size") == 0
+
+    second = owner().get("/search?lacks=compact&limit=1&after=1")
+    expect second.json_at("undecided") == `[{"name":"the line","unknown":["compact"]}]`
+    expect second.int_at("matches.size") == 0 and not second.contains("next")
+  })
+}
+
+test "a request that the theorems rule out gets the deduction" {
+  with_examples(() => {
+    expect listener().get("/search?has=compact&has=metrizable&lacks=normal").body.lines() == [
+      "There can be no object that is compact and is metrizable but is not normal.",
+      "1. Assume that the object is compact.",
+      "2. Assume that the object is metrizable.",
+      "3. By theorem 2 applied to step 2, since the object is metrizable, it is Hausdorff.",
+      "4. By theorem 1 applied to steps 1 and 3, since the object is compact and is Hausdorff, it is normal.",
+      "5. Assume that the object is not normal.",
+      "Steps 4 and 5 contradict each other, so there is no such object.",
+    ]
+    expect owner().get("/search?has=normal&lacks=Normal").text_at("outcome") == "impossible"
+  })
+}
+
+test "having no example isn't taken to mean that there can't be one" {
+  with_examples(() => {
+    expect owner().get("/search?lacks=Hausdorff").text_at("outcome") == "undecided"
+    add_fact("the line", "metrizable", true)
+    expect listener().get("/search?lacks=Hausdorff").body
+      == "No recorded object is not Hausdorff, though the theorems do not rule one out.\n"
+  })
+}
+
+test "a search for nothing, or for a misspelled property, is refused" {
+  with_examples(() => {
+    expect owner().get("/search").status() == 400
+    expect owner().get("/search?has=compact&after=-1").status() == 400
+    expect listener().get("/search?lacks=compcat").body == "There is no property named compcat.\n"
+  })
+}

@@ -52,6 +52,13 @@ pub fn named(edit tx: Tx, name: Str) -> Property {
     else fail reply.refuse(:not_found, "There is no property named {names.tidy(name)}.")
 }
 
+// Returns the ids in order, with no repeats.
+pub fn ids_of(edit tx: Tx, listed: [Name]) -> List<Int> {
+  var ids = listed.map(name => named(edit tx, name).id).sorted()
+  ids.dedup()
+  ids
+}
+
 fn name_taken(holder: Property) -> error.Error {
   reply.refuse(:name_taken, "There is already a property named {holder.name}.")
 }

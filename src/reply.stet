@@ -38,9 +38,12 @@ pub fn send_page<T: Json>(
 ) -> http.Response {
   var sentences: List<Text> = ["Listing {page.items.size.with_noun(singular, plural)}."]
   for item in page.items { sentences.push(sentence(item)) }
-  if page.next is some(next) { sentences.push("For more, ask again with after={next}") }
+  if page.next is some(next) { sentences.push(more_after(next)) }
   send(request, page, sentences)
 }
+
+// It has no full stop, which could be taken for a part of `next`.
+pub fn more_after(next: Str) -> Text { "For more, ask again with after={next}" }
 
 // An error has to be sent even if the request's accept header can't be read.
 fn prefers_text(request: http.Request) -> Bool {

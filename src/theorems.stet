@@ -25,8 +25,7 @@ pub type PremiseNames = List<Name> where 1 <= it.size <= 10, "must name 1 to 10 
 pub data NewTheorem is Json { premises: PremiseNames, conclusion: Name, source: Remark = "" }
 
 pub fn add(editor: Editor, edit tx: Tx, request: Request, new: NewTheorem) -> Response {
-  var premises = new.premises.map(name => properties.named(edit tx, name).id).sorted()
-  premises.dedup()
+  premises = properties.ids_of(edit tx, new.premises)
   conclusion = properties.named(edit tx, new.conclusion).id
   if premises.has(conclusion) {
     fail reply.refuse(:trivial, "A theorem's conclusion can't be one of its premises.")

@@ -2,6 +2,7 @@
 // symbols, and each can be understood without going back to an earlier one.
 import server/db { Tx }
 import ./access
+import ./logic/knowledge { Description }
 import ./properties { Property }
 
 pub type Wording { properties: Map<Int, Property> }
@@ -30,6 +31,24 @@ pub fn Wording.phrase(self, id: Int, holds: Bool = true) -> Text { @property(id)
 
 pub fn Wording.implication(self, premises: [Int], conclusion: Int) -> Text {
   "If an object {series(premises.map(id => @phrase(id)))}, then it {@phrase(conclusion)}."
+}
+
+// As in "is compact and is normal but is not metrizable".
+pub fn Wording.description(self, wanted: Description) -> Text {
+  has = series(wanted.has.map(id => @phrase(id)))
+  lacks = series(wanted.lacks.map(id => @phrase(id, false)))
+  if wanted.has.is_empty() {
+    lacks
+  } else if wanted.lacks.is_empty() {
+    has
+  } else {
+    "{has} but {lacks}"
+  }
+}
+
+pub fn Wording.undecided(self, object: Str, unknown: [Int]) -> Text {
+  questions = series(unknown.map(id => "whether it {@phrase(id)}"), "or")
+  "{object} is undecided: it is not known {questions}."
 }
 
 pub fn series(items: [Text], conjunction: Str = "and") -> Text {

@@ -111,3 +111,7 @@ pub fn Knowledge.fit(self, wanted: Description) -> Fit {
     and wanted.lacks.all(property => @verdict(property) is :lacks)
   if is_settled { :matches } else { :undecided }
 }
+
+pub fn Knowledge.unknown_among(self, wanted: Description) -> List<Property> {
+  (wanted.has + wanted.lacks).filter(property => @verdict(property) is :unknown)
+}

@@ -1,0 +1,130 @@
+// Finds objects that have some properties and lack others.
+import json { Json }
+import server/db { Tx }
+import server/http { Request, Response }
+import server/verbs { Verbs }
+import ./access { Reader }
+import ./cabinet { Example }
+import ./explain
+import ./logic/deduction { Grounds }
+import ./logic/knowledge { Description }
+import ./logic/theory { Theory }
+import ./names { Name }
+import ./properties
+import ./reply
+import ./wording { Wording }
+
+pub fn add_routes(edit router: http.Router<Text>) { router.read("GET /search", search) }
+
+type WantedNames = List<Name> where it.size <= 10, "can name at most 10 properties"
+
+data Wanted is http.Query { has: WantedNames = [], lacks: WantedNames = [] }
+
+fn Wanted.look_up(self, edit tx: Tx) -> Description {
+  if @has.is_empty() and @lacks.is_empty() {
+    fail reply.refuse(:trivial, "Name at least one property that the object has or lacks.")
+  }
+
+  Description { has: properties.ids_of(edit tx, @has), lacks: properties.ids_of(edit tx, @lacks) }
+}
+
+type PageSize = Int where 1 <= it <= 100
+
+// `after` is the number of the last result that the caller has heard.
+data Window is http.Query { after: Size = 0, limit: PageSize = 10 }
+
+fn Window.shows(self, number: Int) -> Bool { @after < number <= @after + @limit }
+
+// With `no_example`, the theorems allow such an object, but every recorded one is excluded.
+type Outcome = found | undecided | no_example | impossible
+
+data Candidate is Json { name: Text, unknown: List<Text> }
+
+data Results is Json {
+  outcome: Outcome,
+  match_count: Int = 0,
+  undecided_count: Int = 0,
+  matches: List<Text> = [],
+  undecided: List<Candidate> = [],
+  next: Int? = none,
+}
+
+fn search(_: Reader, request: Request, asked: Wanted, window: Window) -> Response {
+  (wanted, examples, theory, words) = db.snapshot(
+    tx => (
+      asked.look_up(edit tx),
+      cabinet.all_examples(edit tx),
+      cabinet.standing_theory(edit tx),
+      Wording.load(edit tx),
+    )
+  )
+
+  (results, sentences) = request.compute(() => {
+    steps = deduction.refute(theory, Grounds { assumed: wanted })
+      else return survey(words, theory, examples, wanted, window)
+
+    var lines: List<Text> = ["There can be no object that {words.description(wanted)}."]
+    lines += explain.refutation(words, "the object", steps, "there is no such object")
+    (Results { outcome: :impossible }, lines)
+  })
+
+  reply.send(request, results, sentences)
+}
+
+// Matches come first and undecided candidates after them, under one run of numbers.
+fn survey(
+  words: Wording,
+  theory: Theory,
+  examples: [Example],
+  wanted: Description,
+  window: Window,
+) -> (Results, List<Text>) {
+  var matches = List<Example>(), undecided = List<Example>()
+  for example in examples {
+    match example.knowledge(theory).fit(wanted) {
+      :matches => matches.push(example)
+      :undecided => undecided.push(example)
+      :excluded => {}
+    }
+  }
+
+  if matches.is_empty() and undecided.is_empty() {
+    sentence =
+      "No recorded object {words.description(wanted)}, though the theorems do not rule one out."
+    return (Results { outcome: :no_example }, [sentence])
+  }
+
+  var results = Results {
+    outcome: if matches.is_empty() { :undecided } else { :found },
+    match_count: matches.size,
+    undecided_count: undecided.size,
+  }
+
+  certain = matches.size.with_noun("match", "matches")
+  possible = undecided.size.with_noun("undecided candidate", "undecided candidates")
+  var sentences: List<Text> = [
+    "Found {certain} and {possible} for an object that {words.description(wanted)}.",
+  ]
+
+  for at, example in matches {
+    if not window.shows(at + 1) { continue }
+    results.matches.push(example.name)
+    sentences.push("{at + 1}. {example.name} matches.")
+  }
+
+  for at, example in undecided {
+    number = matches.size + at + 1
+    if not window.shows(number) { continue }
+    unknown = example.knowledge(theory).unknown_among(wanted)
+    results.undecided.push(Candidate { name: example.name, unknown: words.names(unknown) })
+    sentences.push("{number}. {words.undecided(example.name, unknown)}")
+  }
+
+  last = window.after + window.limit
+  if last < matches.size + undecided.size {
+    results.next = last
+    sentences.push(reply.more_after("{last}"))
+  }
+
+  (results, sentences)
+}
