@@ -25,6 +25,33 @@ pub fn why(
   refutation(words, example.name, steps, "{example.name} {words.phrase(property, false)}")
 }
 
+// Says why the object matches, with a deduction for each property.
+pub fn why_it_matches(
+  words: Wording,
+  theory: Theory,
+  example: Example,
+  wanted: Description,
+) -> List<Text> {
+  var sentences = List<Text>()
+  for (property, holds) in wanted.has.map(id => (id, true)) + wanted.lacks.map(id => (id, false)) {
+    sentences.push("Here is why it {words.phrase(property, holds)}.")
+    sentences += why(words, theory, example, property, holds)
+  }
+
+  sentences
+}
+
+pub fn why_it_is_excluded(
+  words: Wording,
+  theory: Theory,
+  example: Example,
+  wanted: Description,
+) -> List<Text> {
+  supposed = Grounds { facts: example.facts, assumed: wanted }
+  steps = deduction.refute(theory, supposed) else panic("it's known to be excluded")
+  refutation(words, example.name, steps, "{example.name} does not match")
+}
+
 // Tells steps that end in a contradiction, and what that shows.
 pub fn refutation(words: Wording, subject: Str, steps: [Step], conclusion: Str) -> List<Text> {
   var sentences = numbered(words, subject, steps)

@@ -390,3 +390,27 @@ test "a search for nothing, or for a misspelled property, is refused" {
     expect listener().get("/search?lacks=compcat").body == "There is no property named compcat.\n"
   })
 }
+
+test "a search's treatment of each object can be explained" {
+  with_examples(() => {
+    asking = "/why?has=Hausdorff&lacks=compact&object="
+    expect listener().get("{asking}the+Sorgenfrey+plane").body.lines() == [
+      "the Sorgenfrey plane matches.",
+      "Here is why it is Hausdorff.",
+      "1. By fact 3, the Sorgenfrey plane is Hausdorff.",
+      "Here is why it is not compact.",
+      "1. Assume that the Sorgenfrey plane is compact.",
+      "2. By fact 3, the Sorgenfrey plane is Hausdorff.",
+      "3. By theorem 1 applied to steps 1 and 2, since the Sorgenfrey plane is compact and is Hausdorff, it is normal.",
+      "4. By fact 4, the Sorgenfrey plane is not normal.",
+      "Steps 3 and 4 contradict each other, so the Sorgenfrey plane is not compact.",
+    ]
+    expect listener().get("{asking}the+circle").body.lines() == [
+      "the circle does not match.",
+      "1. By fact 1, the circle is compact.",
+      "2. Assume that the circle is not compact.",
+      "Steps 1 and 2 contradict each other, so the circle does not match.",
+    ]
+    expect owner().get("{asking}the+line").text_at("fit") == "undecided"
+  })
+}

@@ -7,14 +7,18 @@ import ./access { Reader }
 import ./cabinet { Example }
 import ./explain
 import ./logic/deduction { Grounds }
-import ./logic/knowledge { Description }
+import ./logic/knowledge { Description, Fit }
 import ./logic/theory { Theory }
 import ./names { Name }
+import ./objects
 import ./properties
 import ./reply
 import ./wording { Wording }
 
-pub fn add_routes(edit router: http.Router<Text>) { router.read("GET /search", search) }
+pub fn add_routes(edit router: http.Router<Text>) {
+  router.read("GET /search", search)
+  router.read("GET /why", explain_result)
+}
 
 type WantedNames = List<Name> where it.size <= 10, "can name at most 10 properties"
 
@@ -127,4 +131,32 @@ fn survey(
   }
 
   (results, sentences)
+}
+
+data Subject is http.Query { object: Name }
+data Explained is Json { object: Text, fit: Fit }
+
+// Says why a search lists one object as it does, or leaves it out.
+fn explain_result(_: Reader, request: Request, asked: Wanted, subject: Subject) -> Response {
+  (wanted, example, theory, words) = db.snapshot(tx => {
+    example = cabinet.example(edit tx, objects.named(edit tx, subject.object))
+    (asked.look_up(edit tx), example, cabinet.standing_theory(edit tx), Wording.load(edit tx))
+  })
+
+  known = example.knowledge(theory)
+  fit = known.fit(wanted)
+  answer = match fit {
+    :matches => "{example.name} matches."
+    :undecided => words.undecided(example.name, known.unknown_among(wanted))
+    :excluded => "{example.name} does not match."
+  }
+
+  var sentences: List<Text> = [answer]
+  sentences += request.compute(() => match fit {
+    :matches => explain.why_it_matches(words, theory, example, wanted)
+    :undecided => List<Text>()
+    :excluded => explain.why_it_is_excluded(words, theory, example, wanted)
+  })
+
+  reply.send(request, Explained { object: example.name, fit }, sentences)
 }
