@@ -31,9 +31,9 @@ pub fn add(editor: Editor, edit tx: Tx, request: Request, new: NewFact) -> Respo
   example = cabinet.example(edit tx, object)
   theory = cabinet.standing_theory(edit tx)
 
-  if example.knowledge(theory).verdict(property.id).holds() is some(known) and known != new.holds {
-    reasons = explain.why(Wording.load(edit tx), theory, example, property.id, known)
-    objection = "That can't be recorded, because {object.name} {property.phrase(known)}."
+  if example.knowledge(theory).refutes_fact(property.id, new.holds) {
+    reasons = explain.why(Wording.load(edit tx), theory, example, property.id, not new.holds)
+    objection = "That can't be recorded, because {object.name} {property.phrase(not new.holds)}."
     fail reply.refuse(:contradiction, objection, reasons)
   }
 

@@ -1,6 +1,7 @@
 // These tests run the real server beside an empty database, on a simulated network and clock.
 import json
 import keys { FakeKeys }
+import tasks
 import server/db { Schema }
 import server/scenarios { Reply, TestClient, anonymous, as_user }
 import server/test_db
@@ -412,5 +413,38 @@ test "a search's treatment of each object can be explained" {
       "Steps 1 and 2 contradict each other, so the circle does not match.",
     ]
     expect owner().get("{asking}the+line").text_at("fit") == "undecided"
+  })
+}
+
+// ## The cabinet never contradicts itself
+
+test "a theorem is refused if the cabinet has a counterexample, even a deduced one" {
+  with_examples(() => {
+    refused = owner().post("/theorems", theorem(["Hausdorff"], "compact"))
+    expect refused.status() == 409 and refused.text_at("code") == "contradiction"
+    expect refused.text_at("sentences.0")
+      == "That can't be recorded, because the Sorgenfrey plane is a counterexample."
+    expect refused.text_at("sentences.8")
+      == "Steps 3 and 4 contradict each other, so the Sorgenfrey plane is not compact."
+    expect owner().get("/theorems").int_at("items.size") == 2
+  })
+}
+
+test "of three entries that can't all be true, sent at once, exactly two are recorded" {
+  set_time_limit(5m)
+  with_topology(() => {
+    editors = [owner(), add_account("Ann", :collaborator), add_account("Bo", :collaborator)]
+    entries = [
+      ("/facts", fact("the line", "normal", true)),
+      ("/facts", fact("the line", "compact", false)),
+      ("/theorems", theorem(["normal"], "compact")),
+    ]
+
+    statuses = simulate(
+      only: [],
+      () => tasks.map_index(3, i => editors[i].post(entries[i].0, entries[i].1).status()),
+    )
+    expect statuses.sorted() == [201, 201, 409]
+    expect owner().get("/object?name=the+line").status() == 200
   })
 }

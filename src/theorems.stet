@@ -7,6 +7,9 @@ import server/row
 import server/verbs { Verbs }
 import ./access { Editor, Reader }
 import ./cabinet
+import ./explain
+import ./logic/knowledge
+import ./logic/theory { Theory }
 import ./names { Name, Remark }
 import ./properties
 import ./quotas { Quota }
@@ -39,6 +42,7 @@ pub fn add(editor: Editor, edit tx: Tx, request: Request, new: NewTheorem) -> Re
   }
 
   Quota.theorems.check_room(theory.theorems.size)
+  check_for_counterexample(edit tx, theory, premises, conclusion)
 
   number = row.required(tx.execute_one<Int>("""
     insert into {editor.theorems()} (conclusion_id, source, recorded_by)
@@ -53,6 +57,17 @@ pub fn add(editor: Editor, edit tx: Tx, request: Request, new: NewTheorem) -> Re
 
   added = numbered(edit tx, number)
   reply.send(request, added, ["Recorded theorem {number}: {added.statement}"], status: 201)
+}
+
+fn check_for_counterexample(edit tx: Tx, theory: Theory, premises: [Int], conclusion: Int) {
+  for example in cabinet.all_examples(edit tx) {
+    if not example.knowledge(theory).refutes_theorem(premises, conclusion) { continue }
+
+    wanted = knowledge.counterexample_to(premises, conclusion)
+    reasons = explain.why_it_matches(Wording.load(edit tx), theory, example, wanted)
+    objection = "That can't be recorded, because {example.name} is a counterexample."
+    fail reply.refuse(:contradiction, objection, reasons)
+  }
 }
 
 fn withdraw(editor: Editor, edit tx: Tx, request: Request, number: Int) -> Response {

@@ -115,3 +115,23 @@ pub fn Knowledge.fit(self, wanted: Description) -> Fit {
 pub fn Knowledge.unknown_among(self, wanted: Description) -> List<Property> {
   (wanted.has + wanted.lacks).filter(property => @verdict(property) is :unknown)
 }
+
+// Returns whether recording this fact would leave no way for the object to be.
+pub fn Knowledge.refutes_fact(self, property: Property, holds: Bool) -> Bool {
+  claim result == every world: World { not (@may_be(world) and world.has(property) == holds) }
+
+  @verdict(property).holds() == some(not holds)
+}
+
+// Returns whether recording this theorem would leave no way for the object to be.
+pub fn Knowledge.refutes_theorem(self, premises: [Property], conclusion: Property) -> Bool {
+  claim result == every world: World {
+    if @may_be(world) { has_all(world, premises) and not world.has(conclusion) }
+  }
+
+  @fit(counterexample_to(premises, conclusion)) is :matches
+}
+
+pub fn counterexample_to(premises: [Property], conclusion: Property) -> Description {
+  Description { has: premises, lacks: [conclusion] }
+}
