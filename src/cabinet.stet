@@ -4,7 +4,7 @@ import sql { Row }
 import server/db { Tx }
 import ./access
 import ./logic/deduction { Fact, Grounds }
-import ./logic/knowledge { Knowledge }
+import ./logic/knowledge { Description, Knowledge }
 import ./logic/theory { Theorem, Theory }
 import ./objects { Object }
 
@@ -62,7 +62,9 @@ pub fn Example.fact_about(self, property: Int) -> Fact? {
   @facts.first_where(fact => fact.property == property)
 }
 
+pub fn Example.description(self) -> Description { Grounds { facts: @facts }.description() }
+
 pub fn Example.knowledge(self, theory: Theory) -> Knowledge {
-  Knowledge.of(theory, Grounds { facts: @facts }.description())
+  Knowledge.of(theory, @description())
     else panic("a fact or a theorem is refused if it would contradict the cabinet")
 }

@@ -10,6 +10,7 @@ import server/http
 import ./access { Role }
 import ./accounts
 import ./database
+import ./dependents
 import ./facts
 import ./objects
 import ./properties
@@ -29,6 +30,7 @@ fn add_routes(edit router: http.Router<Text>) {
   facts.add_routes(edit router)
   questions.add_routes(edit router)
   search.add_routes(edit router)
+  dependents.add_routes(edit router)
   router.health("/healthz", () => true)
 }
 

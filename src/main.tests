@@ -448,3 +448,49 @@ test "of three entries that can't all be true, sent at once, exactly two are rec
     expect owner().get("/object?name=the+line").status() == 200
   })
 }
+
+// ## Withdrawing a theorem
+
+test "withdrawing a theorem removes exactly the conclusions that have no other support" {
+  with_examples(() => {
+    add_theorem(["metrizable"], "normal")
+    add_objects(["the long segment", "the Cantor set"])
+    for object in ["the long segment", "the Cantor set"] {
+      add_fact(object, "compact", true)
+      add_fact(object, "Hausdorff", true)
+    }
+
+    add_fact("the Cantor set", "normal", true)
+    expect listener().get("/theorems/1/dependents").body.lines() == [
+      "Withdrawing theorem 1 would remove conclusions about 2 objects.",
+      "1. It would no longer follow that the long segment is normal.",
+      "2. It would no longer follow that the Sorgenfrey plane is not compact.",
+    ]
+
+    expect owner().delete("/theorems/1").status() == 200
+    expect verdict("the long segment", "normal") == "unknown"
+    expect verdict("the Sorgenfrey plane", "compact") == "unknown"
+    expect verdict("the Cantor set", "normal") == "has"
+    expect owner().get(question("the circle", "normal")).text_at("sentences.2")
+      == "2. By theorem 3 applied to step 1, since the circle is metrizable, it is normal."
+    expect owner().get("/search?has=compact&has=Hausdorff&lacks=normal").text_at("outcome")
+      == "undecided"
+    expect owner().get("/theorems/1/dependents").status() == 404
+  })
+}
+
+test "a theorem's dependents come a page at a time" {
+  with_topology(() => {
+    for n in 10..=30 {
+      add_objects(["sphere {n}"])
+      add_fact("sphere {n}", "metrizable", true)
+    }
+
+    first = owner().get("/theorems/2/dependents")
+    expect first.int_at("items.size") == 20
+    expect listener().get("/theorems/2/dependents?after={first.int_at("next")}").body.lines() == [
+      "Withdrawing theorem 2 would remove conclusions about 1 object on this page.",
+      "1. It would no longer follow that sphere 30 is Hausdorff.",
+    ]
+  })
+}

@@ -1,0 +1,87 @@
+// Which conclusions would go if a theorem were withdrawn.
+import ./knowledge { Description, Knowledge, counterexample_to, is_possible }
+import ./theory { Property, Theorem, Theory, World, has_all, obeys }
+
+pub spec fn follows(
+  theorems: [Theorem],
+  given: Description,
+  property: Property,
+  holds: Bool,
+) -> Bool {
+  every world: World {
+    if is_possible(world, theorems, given) { world.has(property) == holds }
+  }
+}
+
+pub type Withdrawal { theorem: Theorem, pub readonly before: Theory, pub readonly after: Theory }
+  claim every world: World {
+    obeys(world, @before.theorems)
+      == (obeys(world, @after.theorems)
+        and (world.has(@theorem.conclusion) or not has_all(world, @theorem.premises)))
+  }
+
+// Returns none if the theory has no such theorem.
+pub fn Withdrawal.of(before: Theory, number: Int) -> Withdrawal? {
+  claim (result is none) == every theorem in before.theorems { theorem.number != number }
+  claim if result is some(withdrawal) {
+    withdrawal.before.theorems == before.theorems and any at, theorem in before.theorems {
+      theorem.number == number and withdrawal.after.theorems == before.theorems.without(at)
+    }
+  }
+
+  at = try before.theorems.find_where(theorem => theorem.number == number)
+  var others = copy before.theorems
+  withdrawn = others.remove(at)
+  Withdrawal { theorem: withdrawn, before, after: Theory(others) }
+}
+
+// Returns what would no longer be known of an object, among these properties.
+pub fn Withdrawal.losses(self, given: Description, properties: [Property]) -> Description {
+  claim every property in properties { result.has.has(property) == @loses(given, property, true) }
+  claim every property in properties {
+    result.lacks.has(property) == @loses(given, property, false)
+  }
+
+  before = Knowledge.of(@before, given) else panic("the cabinet is consistent")
+  after = Knowledge.of(@after, given) else panic("fewer theorems can't make it inconsistent")
+
+  // The other theorems already make this one true of the object, so it adds nothing.
+  if after.fit(counterexample_to(@theorem.premises, @theorem.conclusion)) is :excluded {
+    prove every world: World { before.may_be(world) == after.may_be(world) }
+    return Description {}
+  }
+
+  var lost = Description {}
+  for done, property in properties {
+    invariant every each: Property {
+      lost.has.has(each) == (properties[..done].has(each) and @loses(given, each, true))
+    }
+
+    invariant every each: Property {
+      lost.lacks.has(each) == (properties[..done].has(each) and @loses(given, each, false))
+    }
+
+    verdict = before.verdict(property)
+    if verdict is :unknown or after.verdict(property) == verdict { continue }
+    if verdict is :has { lost.has.push(property) } else { lost.lacks.push(property) }
+  }
+
+  lost
+}
+
+pub spec fn Withdrawal.loses(self, given: Description, property: Property, holds: Bool) -> Bool {
+  follows(@before.theorems, given, property, holds)
+    and not follows(@after.theorems, given, property, holds)
+}
+
+// A withdrawal can only turn an answer into "unknown". It never makes a yes a no, or a no a yes.
+pub proof fn never_gives_a_new_answer(
+  withdrawal: Withdrawal,
+  given: Description,
+  property: Property,
+  holds: Bool,
+) {
+  claim if follows(withdrawal.after.theorems, given, property, holds) {
+    follows(withdrawal.before.theorems, given, property, holds)
+  }
+}
