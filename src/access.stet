@@ -43,6 +43,18 @@ pub Editor is verbs.Caller<Text> {
   }
 }
 
+// Anyone who has an account. Its row is locked, so that one person's suggestions take turns.
+pub check Suggester { pub readonly account_id: Int }
+
+pub Suggester is verbs.Caller<Text> {
+  checks = []
+
+  fn admit(take by: Reader, _given: (), edit tx: Tx) -> Suggester {
+    id = tx.one<Int>("select id from {Accounts.rows()} where id = {account_id(by)} for update")
+    Suggester { account_id: row.required(id) }
+  }
+}
+
 fn account_id(reader: Reader) -> Int {
   reader.id.to_int() else panic("sign_in gives an account's id")
 }
@@ -114,3 +126,17 @@ Facts is tables.Shared { name = "fact" }
 
 pub fn facts() -> sql.Rows<Facts> { Facts.rows().read_only() }
 pub fn Editor.facts(self) -> sql.Writable<Facts, sql.Everyone> { Facts.rows() }
+
+pub type Suggestions {}
+
+Suggestions is tables.Shared {
+  name = "suggestion"
+  fixed = ["entry", "suggested_by"]
+}
+
+pub fn suggestions() -> sql.Rows<Suggestions> { Suggestions.rows().read_only() }
+pub fn Editor.suggestions(self) -> sql.Writable<Suggestions, sql.Everyone> { Suggestions.rows() }
+
+pub fn Suggester.pending_suggestions(self) -> sql.Writable<Suggestions, sql.Everyone> {
+  Suggestions.rows().restrict_to("suggested_by = {@account_id} and status = 'pending'")
+}

@@ -82,5 +82,20 @@ pub Migrations is db.Schema {
           where withdrawn_by is null
         """,
     ),
+    db.step(
+      "create_suggestion",
+      """
+        create table suggestion (
+          number bigserial primary key,
+          entry jsonb not null,
+          suggested_by bigint not null references account,
+          status text not null default 'pending',
+          decided_by bigint references account,
+          reason text not null default '',
+          constraint decided_by_someone check ((status = 'pending') = (decided_by is null)));
+        create index suggestion_by_status on suggestion (status, number);
+        create index pending_by_author on suggestion (suggested_by) where status = 'pending'
+        """,
+    ),
   ]
 }

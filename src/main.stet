@@ -17,6 +17,7 @@ import ./properties
 import ./questions
 import ./reply
 import ./search
+import ./suggestions
 import ./theorems
 
 fn add_routes(edit router: http.Router<Text>) {
@@ -31,6 +32,7 @@ fn add_routes(edit router: http.Router<Text>) {
   questions.add_routes(edit router)
   search.add_routes(edit router)
   dependents.add_routes(edit router)
+  suggestions.add_routes(edit router)
   router.health("/healthz", () => true)
 }
 

@@ -494,3 +494,76 @@ test "a theorem's dependents come a page at a time" {
     ]
   })
 }
+
+// ## Students
+
+fn suggest(author: TestClient, kind: Str, entry: Str) -> Reply {
+  author.post("/suggestions", "\{\"kind\":\"{kind}\",{entry[1..]}")
+}
+
+test "a suggestion changes nothing until it's accepted" {
+  with_topology(() => {
+    sam = add_account("Sam", :student)
+    _ = suggest(sam, "object", named("the torus"))
+    _ = suggest(sam, "property", named("Lindelöf"))
+    _ = suggest(sam, "fact", fact("the torus", "compact", true))
+    _ = suggest(sam, "theorem", theorem(["compact"], "Lindelöf"))
+    expect listener().get("/suggestions").body.lines() == [
+      "Listing 4 suggestions.",
+      "Suggestion 1, from Sam, is pending. A new object, the torus.",
+      "Suggestion 2, from Sam, is pending. A new property, Lindelöf.",
+      "Suggestion 3, from Sam, is pending. A fact, that the torus has the property compact.",
+      "Suggestion 4, from Sam, is pending. A theorem, that compact implies Lindelöf.",
+    ]
+
+    expect sam.post("/suggestions/1/accept", "").status() == 403
+    expect listener().post("/suggestions/3/accept", "").body
+      == "There is no object named the torus.\n"
+    for number in 1..=3 {
+      expect owner().post("/suggestions/{number}/accept", "").status() == 201
+    }
+
+    expect verdict("the torus", "Lindelöf") == "unknown"
+
+    expect owner().post("/suggestions/4/accept", "").status() == 201
+    expect verdict("the torus", "Lindelöf") == "has"
+    expect sam.get("/suggestions?status=accepted").int_at("items.size") == 4
+  })
+}
+
+test "a suggestion that contradicts the cabinet can only be declined" {
+  with_examples(() => {
+    _ = suggest(add_account("Sam", :student), "fact", fact("the circle", "normal", false))
+    expect owner().post("/suggestions/1/accept", "").text_at("code") == "contradiction"
+    expect listener().post("/suggestions/1/decline", `{"reason":"See theorem 1."}`).body
+      == "Suggestion 1, from Sam, was declined by the owner. A fact, that the circle lacks the property normal. Reason: See theorem 1.\n"
+    expect owner().post("/suggestions/1/accept", "").text_at("code") == "already_decided"
+  })
+}
+
+test "when one editor accepts as another declines, only one of them decides" {
+  with_topology(() => {
+    editors = [owner(), add_account("Ann", :collaborator)]
+    _ = suggest(add_account("Sam", :student), "fact", fact("the line", "normal", true))
+
+    paths = ["/suggestions/1/accept", "/suggestions/1/decline"]
+    statuses =
+      simulate(only: [], () => tasks.map_index(2, i => editors[i].post(paths[i], `{}`).status()))
+    is_recorded = verdict("the line", "normal") == "has"
+    expect statuses == if is_recorded { [201, 409] } else { [409, 200] }
+  })
+}
+
+test "a student can't repeat a waiting suggestion, or pass their quota by sending several at once" {
+  set_time_limit(5m)
+  with_server(() => {
+    sam = add_account("Sam", :student)
+    for n in 1..=99 { _ = suggest(sam, "object", named("knot {n}")) }
+    expect suggest(sam, "object", named("knot 7")).text_at("sentences.0")
+      == "That is already suggestion 7."
+
+    statuses = tasks.map_index(3, i => suggest(sam, "object", named("link {i}")).status())
+    expect statuses.sorted() == [201, 409, 409]
+    expect suggest(add_account("Tia", :student), "object", named("knot 7")).status() == 201
+  })
+}

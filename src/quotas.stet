@@ -6,6 +6,7 @@ pub table Quota | most: Int | what: Str {
   objects       | 2_000     | "objects"
   theorems      | 5_000     | "theorems"
   facts         | 100_000   | "facts"
+  suggestions   | 100       | "suggestions of yours waiting"
 }
 
 pub fn Quota.check_room(self, used: Int) {

@@ -57,6 +57,8 @@ pub table Refusal   | status: u16 {
   name_taken        | 409
   already_recorded  | 409
   already_withdrawn | 409
+  already_suggested | 409
+  already_decided   | 409
   contradiction     | 409
   quota_reached     | 409
 }
