@@ -567,3 +567,25 @@ test "a student can't repeat a waiting suggestion, or pass their quota by sendin
     expect suggest(add_account("Tia", :student), "object", named("knot 7")).status() == 201
   })
 }
+
+// ## Removing mistakes
+
+test "an object or a property is removed only once nothing that stands mentions it" {
+  with_examples(() => {
+    (circle, metrizable) = ("/object?name=the+circle", "/property?name=metrizable")
+    expect listener().delete(circle).body == "Fact 1 is about the circle. Withdraw it first.\n"
+    expect listener().delete(metrizable).body == "Fact 2 mentions metrizable. Withdraw it first.\n"
+
+    for number in 1..=2 { expect owner().delete("/facts/{number}").status() == 200 }
+    expect listener().delete(metrizable).body
+      == "Theorem 2 mentions metrizable. Withdraw it first.\n"
+    expect owner().delete("/theorems/2").status() == 200
+
+    for path in [metrizable, circle] {
+      expect owner().delete(path).status() == 200
+      expect owner().get(path).status() == 404
+    }
+
+    expect verdict("the Sorgenfrey plane", "compact") == "lacks"
+  })
+}

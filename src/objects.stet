@@ -15,6 +15,7 @@ pub fn add_routes(edit router: http.Router<Text>) {
   router.change("POST /objects", add)
   router.query("GET /objects", list)
   router.change("PATCH /object", amend)
+  router.change("DELETE /object", remove)
 }
 
 pub data NewObject is Json { name: Name, description: Remark = "" }
@@ -71,4 +72,19 @@ fn amend(
     """))
 
   reply.send(request, amended, ["Amended the object {amended.name}."])
+}
+
+// Its withdrawn facts go with it.
+fn remove(editor: Editor, edit tx: Tx, request: Request, which: Named) -> Response {
+  object = named(edit tx, which.name)
+  its_facts = editor.facts().where("object_id = {object.id}")
+  standing =
+    tx.one<Int>("select number from {its_facts} where withdrawn_by is null order by number limit 1")
+  if standing is some(number) {
+    fail reply.refuse(:in_use, "Fact {number} is about {object.name}. Withdraw it first.")
+  }
+
+  tx.execute("delete from {its_facts} where withdrawn_by is not null")
+  tx.must_change("delete from {editor.objects()} where id = {object.id}")
+  reply.send(request, object, ["Removed the object {object.name}."])
 }

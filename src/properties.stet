@@ -16,6 +16,7 @@ pub fn add_routes(edit router: http.Router<Text>) {
   router.query("GET /properties", list)
   router.query("GET /property", show)
   router.change("PATCH /property", amend)
+  router.change("DELETE /property", remove)
 }
 
 // `affirmed` and `denied` are for a property that doesn't read well after "is" and "is not", as in
@@ -118,4 +119,30 @@ fn amend(
     """))
 
   send(request, amended)
+}
+
+// The withdrawn facts and theorems that mention it go with it.
+fn remove(editor: Editor, edit tx: Tx, request: Request, which: Named) -> Response {
+  property = named(edit tx, which.name)
+  its_facts = editor.facts().where("property_id = {property.id}")
+  its_theorems = tx.all<Int>("""
+    select number from {access.theorems()} where conclusion_id = {property.id}
+    union select theorem_number from {access.premises()} where property_id = {property.id}
+    """)
+
+  standing = tx.one<Text>("""
+    select 'Fact ' || number from {its_facts} where withdrawn_by is null
+    union all select 'Theorem ' || number from {access.theorems()}
+      where number = any({its_theorems}) and withdrawn_by is null
+    order by 1 limit 1
+    """)
+  if standing is some(entry) {
+    fail reply.refuse(:in_use, "{entry} mentions {property.name}. Withdraw it first.")
+  }
+
+  tx.execute("delete from {its_facts} where withdrawn_by is not null")
+  tx.execute("delete from {editor.premises()} where theorem_number = any({its_theorems})")
+  tx.execute("delete from {editor.theorems()} where number = any({its_theorems})")
+  tx.must_change("delete from {editor.properties()} where id = {property.id}")
+  reply.send(request, property, ["Removed the property {property.name}."])
 }

@@ -59,6 +59,7 @@ pub table Refusal   | status: u16 {
   already_withdrawn | 409
   already_suggested | 409
   already_decided   | 409
+  in_use            | 409
   contradiction     | 409
   quota_reached     | 409
 }
