@@ -1,10 +1,15 @@
 // These tests run the real server beside an empty database, on a simulated network and clock.
 import json
 import keys { FakeKeys }
+import random
 import tasks
+import server/access_test { Customer }
 import server/db { Schema }
 import server/scenarios { Reply, TestClient, anonymous, as_user }
 import server/test_db
+import ./logic/knowledge { Description }
+import ./logic/model { Marks }
+import ./logic/theory { Theorem }
 
 with scenarios
 
@@ -587,5 +592,154 @@ test "an object or a property is removed only once nothing that stands mentions 
     }
 
     expect verdict("the Sorgenfrey plane", "compact") == "lacks"
+  })
+}
+
+// ## The whole service
+
+fn set_up_group(name: Str) -> Customer {
+  (editor, student) = (add_account(name, :collaborator), add_account("{name} junior", :student))
+  for each in [name, "{name}2", "{name}3"] {
+    for path in ["/properties", "/objects"] { _ = editor.post(path, named(each)) }
+  }
+
+  _ = editor.post("/theorems", theorem([name], "{name}2"))
+  _ = editor.post("/facts", fact(name, name, true))
+  _ = suggest(student, "object", named("{name}4"))
+  for path in ["/object", "/property"] {
+    _ = editor.get("{path}?name={name}")
+    _ = editor.patch("{path}?name={name}", `{"description":"amended"}`)
+    _ = editor.delete("{path}?name={name}3")
+  }
+
+  for path in ["/search?has=", "/why?has={name}&object=", "/ask?object={name}&property="] {
+    _ = editor.get("{path}{name}")
+  }
+
+  Customer {
+    people: [editor, student],
+    staff: [owner()],
+    staff_only: ["/accounts/*"],
+    never_changes: [
+      ([student], "select * from object"),
+      ([student], "select * from property"),
+      ([student], "select * from fact"),
+      ([student], "select * from theorem"),
+      ([student], "select * from premise"),
+      ([student], "select id, name, role, token_hash::text from account"),
+    ],
+    refused: [(student, "POST PUT PATCH DELETE /* except /suggestions")],
+  }
+}
+
+// This finds each route by itself, including any that's added later.
+test "no route lets a student change the cabinet" {
+  set_time_limit(5m)
+  access_test.run(with_server, set_up_group, [:shared("/*")], read_rows: test_db.rows)
+}
+
+test "whatever fails, a theorem that's sent again is recorded once and whole" {
+  set_time_limit(5m)
+  with_server(() => {
+    add_properties(["compact", "Hausdorff", "normal"])
+    body = theorem(["compact", "Hausdorff"], "normal")
+    first = simulate(() => owner().post("/theorems", body))
+
+    again = owner().post("/theorems", body)
+    if first.end is :status(201) { expect again.text_at("code") == "already_recorded" }
+
+    listed = owner().get("/theorems")
+    expect listed.int_at("items.size") == 1 and listed.int_at("items.0.premises.size") == 2
+  })
+}
+
+// What the cabinet should hold. It has one object, "x", and properties named by their numbers.
+type Expected {
+  theorems: List<Theorem> = [],
+  marks: Marks = [:unknown; model.property_count],
+  fact_numbers: Map<Int, Int> = Map(),
+}
+
+fn Expected.is_consistent(self) -> Bool {
+  model.fit(@theorems, model.description_of(@marks), Description {}) is not none
+}
+
+fn Expected.try_theorem(edit self, premises: [Int], conclusion: Int) {
+  answer = owner().post(
+    "/theorems",
+    json.object()
+      .put("premises", premises.map(each => "{each}"))
+      .put("conclusion", "{conclusion}")
+      .finish(),
+  )
+  is_repeat = @theorems.any(
+    each => Set.of(each.premises) == Set.of(premises) and each.conclusion == conclusion
+  )
+  proposed = Theorem { number: 0, premises, conclusion }
+  is_refused =
+    is_repeat or not Expected { ..self, theorems: @theorems + [proposed] }.is_consistent()
+
+  expect answer.status()
+    == if premises.has(conclusion) { 400 } else if is_refused { 409 } else { 201 }
+  if answer.status() == 201 {
+    @theorems.push(Theorem { ..proposed, number: answer.int_at("number") })
+  }
+}
+
+// Withdraws the fact about this property, or tries to record one if there's none.
+fn Expected.toggle_fact(edit self, property: Int, holds: Bool) {
+  if @fact_numbers.swap_remove(property) is some(number) {
+    expect owner().delete("/facts/{number}").status() == 200
+    @marks[property] = :unknown
+    return
+  }
+
+  answer = owner().post("/facts", fact("x", "{property}", holds))
+  @marks[property] = if holds { :has } else { :lacks }
+  if @is_consistent() {
+    @fact_numbers[property] = answer.int_at("number")
+  } else {
+    expect answer.text_at("code") == "contradiction"
+    @marks[property] = :unknown
+  }
+}
+
+fn Expected.compare(self, has: Int, lacks: Int) {
+  (given, wanted) = (model.description_of(@marks), Description { has: [has], lacks: [lacks] })
+  expect model.verdict(@theorems, given, has)?.name == verdict("x", "{has}")
+
+  is_impossible = model.fit(@theorems, Description {}, wanted) == :excluded
+  outcome = match model.fit(@theorems, given, wanted) else panic("it's consistent") {
+    :matches => "found"
+    :undecided => "undecided"
+    :excluded => if is_impossible { "impossible" } else { "no_example" }
+  }
+
+  expect owner().get("/search?has={has}&lacks={lacks}").text_at("outcome") == outcome
+}
+
+test "as entries come and go, the service's answers agree with truth tables" {
+  set_time_limit(5m)
+  var rng = random.new(each(1, 2, 3))
+  with_server(() => {
+    add_objects(["x"])
+    add_properties(["0", "1", "2", "3", "4"])
+
+    var expected = Expected {}
+    for _ in 0..80 {
+      [a, b, c, d, e] =
+        List.filled_by(5, _ => rng.below(model.property_count))[..] else panic("there are five")
+      match rng.below(6) {
+        0 | 1 => expected.try_theorem([a], b)
+        2 => expected.try_theorem([a, b], c)
+        3 | 4 => expected.toggle_fact(a, rng.below(2) == 0)
+        else => if not expected.theorems.is_empty() {
+          withdrawn = expected.theorems.remove(rng.below(expected.theorems.size))
+          expect owner().delete("/theorems/{withdrawn.number}").status() == 200
+        }
+      }
+
+      expected.compare(d, e)
+    }
   })
 }
