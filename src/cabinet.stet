@@ -30,32 +30,36 @@ pub data Example { name: Text, facts: List<Fact> }
 
 data FactRow is Row { number: Int, object_id: Int, property_id: Int, holds: Bool }
 
-fn FactRow.fact(self) -> Fact {
-  Fact { number: @number, property: @property_id, holds: @holds }
+pub data ObjectName is Row { id: Int, name: Text }
+
+// Returns every object, in order of name.
+pub fn all_objects(edit tx: Tx) -> List<ObjectName> {
+  tx.all<ObjectName>("select id, name from {access.objects()} order by name_key")
 }
 
-fn standing_facts() -> sql.Rows<FactRow> {
-  "select number, object_id, property_id, holds from {access.facts()} where withdrawn_by is null"
+pub fn examples(edit tx: Tx, chosen: [ObjectName]) -> List<Example> {
+  rows = tx.all<FactRow>("""
+    select number, object_id, property_id, holds from {access.facts()}
+    where withdrawn_by is null and object_id = any({chosen.map(object => object.id)})
+    order by number
+    """)
+
+  var facts = Map<Int, List<Fact>>()
+  for row in rows {
+    fact = Fact { number: row.number, property: row.property_id, holds: row.holds }
+    facts.get_or_insert(row.object_id, []).push(fact)
+  }
+
+  chosen.map(object => Example { name: object.name, facts: facts.swap_remove(object.id) else [] })
+}
+
+pub fn all_examples(edit tx: Tx) -> List<Example> {
+  all = all_objects(edit tx)
+  examples(edit tx, all)
 }
 
 pub fn example(edit tx: Tx, object: Object) -> Example {
-  rows = tx.all<FactRow>(
-    "select * from {standing_facts()} standing where object_id = {object.id} order by number"
-  )
-  Example { name: object.name, facts: rows.map(row => row.fact()) }
-}
-
-data ObjectName is Row { id: Int, name: Text }
-
-// Returns every object, in order of name.
-pub fn all_examples(edit tx: Tx) -> List<Example> {
-  var facts = Map<Int, List<Fact>>()
-  for row in tx.all<FactRow>("select * from {standing_facts()} standing order by number") {
-    facts.get_or_insert(row.object_id, []).push(row.fact())
-  }
-
-  tx.all<ObjectName>("select id, name from {access.objects()} order by name_key")
-    .map(object => Example { name: object.name, facts: facts.swap_remove(object.id) else [] })
+  examples(edit tx, [ObjectName { id: object.id, name: object.name }])[0]
 }
 
 pub fn Example.fact_about(self, property: Int) -> Fact? {

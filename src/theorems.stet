@@ -59,9 +59,15 @@ pub fn add(editor: Editor, edit tx: Tx, request: Request, new: NewTheorem) -> Re
   reply.send(request, added, ["Recorded theorem {number}: {added.statement}"], status: 201)
 }
 
+// A full cabinet is too much to check without a pause, so the objects are read a few at a time.
+// Other requests get their turn during each read, and the transaction never looks idle.
 fn check_for_counterexample(edit tx: Tx, theory: Theory, premises: [Int], conclusion: Int) {
-  for example in cabinet.all_examples(edit tx) {
-    if not example.knowledge(theory).refutes_theorem(premises, conclusion) { continue }
+  all = cabinet.all_objects(edit tx)
+  for batch in all.chunks(20) {
+    examples = cabinet.examples(edit tx, batch)
+    example = examples.first_where(
+      each => each.knowledge(theory).refutes_theorem(premises, conclusion)
+    ) else continue
 
     wanted = knowledge.counterexample_to(premises, conclusion)
     reasons = explain.why_it_matches(Wording.load(edit tx), theory, example, wanted)

@@ -1,0 +1,125 @@
+#!/usr/bin/env python3
+"""Runs the built program on a cabinet that's at its limits, and made to be hard to reason about.
+
+Properties 15 to 964 form one chain. Each link has five or six theorems, with ten premises each: the
+link before it, and nine of properties 1 to 14, which every object has. Even objects have the start
+of the chain, and odd ones lack its end. Every name has 100 characters.
+"""
+import json
+import os
+import subprocess
+import time
+import urllib.error
+import urllib.parse
+import urllib.request
+
+TOKEN = "the-owners-token-for-this-script"
+
+# This leaves room for one more entry of each kind.
+FILL = """
+insert into property (name, name_key, description)
+  select name, name, repeat('d', 2000) from generate_series(1, 999) n, lpad(n::text, 100, '0') name;
+insert into object (name, name_key, description)
+  select name, name, repeat('d', 2000) from generate_series(1, 1999) n, lpad(n::text, 100, '0') name;
+insert into theorem (conclusion_id, source, recorded_by)
+  select 16 + n % 949, '', 1 from generate_series(0, 4998) n;
+insert into premise
+  select number, conclusion_id - 1 from theorem
+  union all select number, (number - 1) / 949 + n from theorem, generate_series(1, 9) n;
+insert into fact (object_id, property_id, holds, source, recorded_by)
+  select object.id, property.id, property.id <= 15, '', 1 from object, property
+  where property.id not between 15 and 964
+    or property.id = case when object.id % 2 = 0 then 15 else 964 end
+    or (object.id = 1999 and property.id between 915 and 963);
+analyze property, object, theorem, premise, fact;
+"""
+
+
+def name(number):
+    return f"{number:0100}"
+
+
+def names(first, count=10):
+    return [name(number) for number in range(first, first + count)]
+
+
+def call(status, method, path, body=None, **query):
+    request = urllib.request.Request(
+        f"{os.environ['URL']}{path}?{urllib.parse.urlencode(query, doseq=True)}",
+        method=method,
+        data=None if body is None else json.dumps(body).encode(),
+        headers={"Authorization": f"Bearer {TOKEN}", "Content-Type": "application/json"},
+    )
+    started = time.monotonic()
+    try:
+        response = urllib.request.urlopen(request, timeout=120)
+    except urllib.error.HTTPError as refusal:
+        response = refusal
+    text = response.read()
+    print(f"{time.monotonic() - started:6.2f} s {len(text):9} bytes  {method} {path}", flush=True)
+    assert response.status == status, (response.status, text[:300])
+    return json.loads(text)
+
+
+def wait_for_server():
+    for _ in range(300):
+        try:
+            return call(200, "GET", "/objects")
+        except urllib.error.URLError:
+            time.sleep(0.1)
+    raise SystemExit("the server didn't start")
+
+
+def reach_the_limits():
+    refuted = {"premises": names(955), "conclusion": name(999)}
+    assert call(409, "POST", "/theorems", refuted)["code"] == "contradiction"
+
+    for path, last, too_many in [
+        ("/properties", {"name": name(1000)}, {"name": "more"}),
+        ("/objects", {"name": name(2000)}, {"name": "more"}),
+        ("/theorems", {"premises": names(955), "conclusion": name(1000)}, {"premises": names(1)}),
+        ("/facts", {"object": name(2000), "property": name(1), "holds": True}, {"property": name(2)}),
+    ]:
+        call(201, "POST", path, last)
+        assert call(409, "POST", path, last | too_many)["code"] == "quota_reached"
+
+
+def ask_questions():
+    found = call(200, "GET", "/search", has=names(1), lacks=names(15), limit=100)
+    assert (found["match_count"], found["undecided_count"]) == (1000, 1)
+    assert call(200, "GET", "/search", has=names(1, 9) + [name(15)], lacks=name(964))["outcome"] == "impossible"
+    assert call(200, "GET", "/why", object=name(1), has=names(1), lacks=names(15))["fit"] == "matches"
+
+    answer = call(200, "GET", "/ask", object=name(2), property=name(964))
+    assert answer["sentences"][-1].startswith("959. By theorem 949 ")
+
+    profile = call(200, "GET", "/object", name=name(1))
+    assert sum(each["verdict"] == "lacks" for each in profile["properties"]) == 985
+
+    for path in ["/properties", "/objects", "/theorems"]:
+        assert len(call(200, "GET", path)["items"]) == 100
+    assert len(call(200, "GET", "/theorems", about=name(1000))["items"]) == 1
+
+
+def withdraw():
+    assert call(200, "GET", "/theorems/1/dependents")["items"] == []
+    dependents = call(200, "GET", "/theorems/5000/dependents")
+    assert dependents["items"][0] == {"object": name(2), "has": [name(1000)], "lacks": []}
+
+    call(200, "DELETE", "/theorems/5000")
+    assert call(200, "GET", "/ask", object=name(2), property=name(1000))["verdict"] == "unknown"
+    call(200, "DELETE", "/property", name=name(1000))
+    call(200, "DELETE", "/facts/100000")
+    call(200, "DELETE", "/object", name=name(2000))
+
+
+server = subprocess.Popen([os.environ["PROGRAM"]], env=os.environ | {"OWNER_TOKEN": TOKEN})
+try:
+    wait_for_server()
+    subprocess.run(["psql", "-q", os.environ["DATABASE_URL"], "-c", FILL], check=True)
+    reach_the_limits()
+    ask_questions()
+    withdraw()
+finally:
+    server.terminate()
+    server.wait()
