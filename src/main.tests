@@ -385,7 +385,7 @@ test "having no example isn't taken to mean that there can't be one" {
     expect owner().get("/search?lacks=Hausdorff").text_at("outcome") == "undecided"
     add_fact("the line", "metrizable", true)
     expect listener().get("/search?lacks=Hausdorff").body
-      == "No recorded object is not Hausdorff, though the theorems do not rule one out.\n"
+      == "The cabinet has no object that is not Hausdorff, but its theorems allow one.\n"
   })
 }
 
@@ -606,13 +606,24 @@ fn set_up_group(name: Str) -> Customer {
   _ = editor.post("/theorems", theorem([name], "{name}2"))
   _ = editor.post("/facts", fact(name, name, true))
   _ = suggest(student, "object", named("{name}4"))
+
+  worded =
+    json.object().put("name", "{name}5").put("affirmed", "spins").put("denied", "rests").finish()
+  _ = suggest(student, "property", worded)
+  _ = editor.post("/properties", worded)
+  _ = editor.patch("/property?name={name}5", worded)
+
   for path in ["/object", "/property"] {
     _ = editor.get("{path}?name={name}")
     _ = editor.patch("{path}?name={name}", `{"description":"amended"}`)
     _ = editor.delete("{path}?name={name}3")
   }
 
-  for path in ["/search?has=", "/why?has={name}&object=", "/ask?object={name}&property="] {
+  for path in [
+    "/search?after=0&limit=5&has=",
+    "/why?has={name}&object=",
+    "/ask?object={name}&property=",
+  ] {
     _ = editor.get("{path}{name}")
   }
 

@@ -20,7 +20,7 @@ pub fn add_routes(edit router: http.Router<Text>) {
 
 pub data NewObject is Json { name: Name, description: Remark = "" }
 
-pub data Object is Row { id: Int, name: Text, name_key: Text = "", description: Text }
+pub data Object is Row { id: Int, name: Name, name_key: Text = "", description: Remark }
 pub Object is Json { skip name_key }
 
 fn find(edit tx: Tx, name: Str) -> Object? {

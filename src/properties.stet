@@ -30,11 +30,11 @@ pub data NewProperty is Json {
 
 pub data Property is Row {
   id: Int,
-  name: Text,
+  name: Name,
   name_key: Text = "",
-  description: Text,
-  affirmed: Text?,
-  denied: Text?,
+  description: Remark,
+  affirmed: Name?,
+  denied: Name?,
 }
 
 pub Property is Json { skip name_key }

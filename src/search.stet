@@ -94,7 +94,7 @@ fn survey(
 
   if matches.is_empty() and undecided.is_empty() {
     sentence =
-      "No recorded object {words.description(wanted)}, though the theorems do not rule one out."
+      "The cabinet has no object that {words.description(wanted)}, but its theorems allow one."
     return (Results { outcome: :no_example }, [sentence])
   }
 
