@@ -12,3 +12,16 @@
 4. Withdrawing a theorem removes exactly the conclusions that have no other support.
 5. The cabinet never contradicts itself, even when several of us write at once.
 6. A student can only suggest. Nothing changes until a collaborator or the owner accepts it.
+
+## Other rules
+- Names that differ only in case or spacing are the same name, since they sound alike. A name keeps its case even at the start of a sentence.
+- A name has up to 100 characters, and a description, a source or a reason up to 2,000. Each is one line.
+- The cabinet holds up to 1,000 properties, 2,000 objects, 5,000 theorems and 100,000 facts, not counting withdrawn ones. Each person may have 100 suggestions waiting.
+- A theorem has 1 to 10 premises, none of which is its conclusion. A search names up to 10 properties to have and 10 to lack, and at least one.
+- A name that isn't recorded gets 404. It's never created on the way, or taken as unknown.
+- Recording what's already recorded gets 409, so a lost reply is safe to retry. What's only deduced can still be recorded, and then outlasts the theorems that gave it.
+- A search gives 10 results at a time: matches and then undecided candidates, each in order of name. An object is left out if it can't fit the whole request, even when each property alone is unknown.
+- A withdrawn fact or theorem can still be read by its number, and no number is used twice.
+- An object or a property can only be removed once every fact and theorem that mentions it is withdrawn. Those are then deleted with it.
+- A page of a theorem's dependents ends after 20 objects or five seconds, so one may be empty and still have a next.
+- Everyone can read all suggestions. A suggestion's names are looked up when it's accepted, and the entry is recorded under the name of whoever accepts it. If the entry is refused, the suggestion stays pending.
