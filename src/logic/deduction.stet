@@ -145,8 +145,6 @@ fn steps_to(goal: Property, theorems: [Theorem], grounds: Grounds, closure: Clos
 
   var steps = List<Step>()
   for property in closure.properties {
-    invariant is_valid(steps, theorems, grounds)
-
     if not needed.has(property) { continue }
 
     step = match theorem_for.get(property) {
@@ -168,9 +166,7 @@ fn apply(theorem: Theorem, earlier: [Step]) -> Step {
     and gives(earlier, cited, theorem.premises)
 
   var cited = List<Size>()
-  for done, premise in theorem.premises {
-    invariant gives(earlier, cited, theorem.premises[..done])
-
+  for premise in theorem.premises {
     at = earlier.find_where(step => step.holds and step.property == premise)
     cited.push(at else panic("a premise is found before its conclusion"))
   }

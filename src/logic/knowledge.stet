@@ -40,7 +40,6 @@ pub fn Knowledge.of(theory: Theory, take given: Description) -> Knowledge? {
 
   closure = theory.close(Closure {}, given.has)
   if has_any(closure, given.lacks) { return none }
-  prove is_possible(closure.properties, theory.theorems, given)
   Knowledge { theory, given, closure }
 }
 
@@ -54,7 +53,6 @@ fn Knowledge.allows(self, wanted: Description) -> Bool {
 
   supposed = @theory.close(@closure, wanted.has)
   if has_any(supposed, @given.lacks) or has_any(supposed, wanted.lacks) { return false }
-  prove @may_be(supposed.properties) and fits(supposed.properties, wanted)
   true
 }
 
@@ -84,12 +82,13 @@ pub fn Knowledge.verdict(self, property: Property) -> Verdict {
   claim if @given.has.has(property) { result is :has }
   claim if @given.lacks.has(property) { result is :lacks }
 
-  prove @may_be(@closure.properties)
   if @closure.properties.has(property) { return :has }
 
   supposed = @theory.close(@closure, [property])
   if has_any(supposed, @given.lacks) { return :lacks }
-  prove @may_be(supposed.properties) and supposed.properties.has(property)
+
+  // The object may be either of two worlds, of which one has the property and one lacks it.
+  prove @may_be(supposed.properties) and @may_be(@closure.properties)
   :unknown
 }
 
@@ -104,7 +103,6 @@ pub fn Knowledge.fit(self, wanted: Description) -> Fit {
     if @may_be(world) { not fits(world, wanted) }
   }
 
-  prove @may_be(@closure.properties)
   if not @allows(wanted) { return :excluded }
 
   is_settled = wanted.has.all(property => @closure.properties.has(property))

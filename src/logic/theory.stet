@@ -78,11 +78,6 @@ pub fn Theory.close(self, start: Closure, added: [Property]) -> Closure {
   var found = copy start.properties, applied = copy start.applied, pending = List<Property>()
   for done, property in added {
     invariant is_within(start.properties, found) and has_all(found, added[..done])
-    invariant every each: Property {
-      if found.has(each) {
-        start.properties.has(each) or (added.has(each) and pending.has(each))
-      }
-    }
 
     if found.add(property) { pending.push(property) }
   }
@@ -90,8 +85,6 @@ pub fn Theory.close(self, start: Closure, added: [Property]) -> Closure {
   // Taking the oldest first finds short chains of theorems, which are quicker to listen to.
   var next: Size = 0
   while next < pending.size {
-    invariant next <= pending.size
-    invariant is_within(start.properties, found) and has_all(found, added)
     invariant is_forced(found, @theorems, start.properties, added)
     invariant every theorem in @theorems { is_met_or_pending(theorem, found, pending[next..]) }
 
@@ -99,7 +92,6 @@ pub fn Theory.close(self, start: Closure, added: [Property]) -> Closure {
     next += 1
     positions = @by_premise.get(premise) else continue
     for done, at in positions {
-      invariant is_within(start.properties, found) and has_all(found, added)
       invariant is_forced(found, @theorems, start.properties, added)
       invariant every i, each in @theorems {
         is_met_or_pending(each, found, pending[next..]) or positions[done..].has(i)

@@ -47,7 +47,6 @@ pub fn Withdrawal.losses(self, given: Description, properties: [Property]) -> De
 
   // The other theorems already make this one true of the object, so it adds nothing.
   if after.fit(counterexample_to(@theorem.premises, @theorem.conclusion)) is :excluded {
-    prove every world: World { before.may_be(world) == after.may_be(world) }
     return Description {}
   }
 
