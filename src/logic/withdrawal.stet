@@ -37,6 +37,7 @@ pub fn Withdrawal.of(before: Theory, number: Int) -> Withdrawal? {
 
 // Returns what would no longer be known of an object, among these properties.
 pub fn Withdrawal.losses(self, given: Description, properties: [Property]) -> Description {
+  claim every property in result.has + result.lacks { properties.has(property) }
   claim every property in properties { result.has.has(property) == @loses(given, property, true) }
   claim every property in properties {
     result.lacks.has(property) == @loses(given, property, false)
