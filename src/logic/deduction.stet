@@ -1,6 +1,6 @@
 // Deductions that a person can check, one step at a time.
 import ./knowledge { Description, is_possible }
-import ./theory { Closure, Property, Theorem, Theory, World }
+import ./theory { Closure, Property, Theorem, Theory, World, has_all, obeys }
 
 // It's on record that an object has a property, or that it lacks it.
 pub data Fact { number: Int, property: Property, holds: Bool }
@@ -71,6 +71,12 @@ pub fn Grounds.description(self) -> Description {
 
 // Returns steps that end with `goal`, or none if the theorems don't lead there.
 pub fn derive(theory: Theory, grounds: Grounds, goal: Property) -> List<Step>? {
+  claim (result is not none) == every world: World {
+    if obeys(world, theory.theorems) and has_all(world, grounds.description().has) {
+      world.has(goal)
+    }
+  }
+
   claim if result is some(steps) {
     is_valid(steps, theory.theorems, grounds)
       and steps is [.., last]
@@ -113,7 +119,11 @@ pub fn refute(theory: Theory, grounds: Grounds) -> List<Step>? {
 
 // A fact is cited in preference to an assumption.
 pub fn Grounds.cite(self, property: Property, holds: Bool) -> Step? {
-  claim if result is some(step) { is_justified(step, [], [], self) }
+  claim (result is not none)
+    == if holds { @description().has.has(property) } else { @description().lacks.has(property) }
+  claim if result is some(step) {
+    step.property == property and step.holds == holds and is_justified(step, [], [], self)
+  }
 
   if @facts.first_where(fact => fact.property == property and fact.holds == holds) is some(fact) {
     return Step { property, holds, reason: :fact(fact.number) }

@@ -110,7 +110,22 @@ pub fn Knowledge.fit(self, wanted: Description) -> Fit {
   if is_settled { :matches } else { :undecided }
 }
 
+// The object may have the property, and it may lack it.
+pub spec fn Knowledge.leaves_open(self, property: Property) -> Bool {
+  (any world: World { @may_be(world) and world.has(property) })
+    and any world: World { @may_be(world) and not world.has(property) }
+}
+
+// Returns the properties that `wanted` names and that could still go either way.
 pub fn Knowledge.unknown_among(self, wanted: Description) -> List<Property> {
+  claim every property: Property {
+    result.has(property)
+      == ((wanted.has.has(property) or wanted.lacks.has(property)) and @leaves_open(property))
+  }
+
+  // Nobody is told that a candidate is undecided without hearing what's left to find out.
+  claim if @fit(wanted) is :undecided { not result.is_empty() }
+
   (wanted.has + wanted.lacks).filter(property => @verdict(property) is :unknown)
 }
 
