@@ -42,7 +42,7 @@ fn list(_: Reader, request: Request, number: Int, position: Position) -> Respons
     }
 
     example = examples[at]
-    lost = request.compute(() => withdrawal.losses(example.description(), words.ids()))
+    lost = request.compute(() => withdrawal.losses(example.knowledge(theory), words.ids()))
     if lost.has.is_empty() and lost.lacks.is_empty() { continue }
 
     page.items.push(Dependent {

@@ -1,6 +1,8 @@
 // Deductions that a person can check, one step at a time.
 import ./knowledge { Description, is_possible }
-import ./theory { Closure, Property, Theorem, Theory, World, has_all, obeys }
+import ./theory {
+  Closure, Property, Theorem, Theory, World, has_all, is_chain, is_reached, is_traced, obeys,
+}
 
 // It's on record that an object has a property, or that it lacks it.
 pub data Fact { number: Int, property: Property, holds: Bool }
@@ -71,6 +73,8 @@ pub fn Grounds.description(self) -> Description {
 
 // Returns steps that end with `goal`, or none if the theorems don't lead there.
 pub fn derive(theory: Theory, grounds: Grounds, goal: Property) -> List<Step>? {
+  claim never panics
+  claim terminates
   claim (result is not none) == every world: World {
     if obeys(world, theory.theorems) and has_all(world, grounds.description().has) {
       world.has(goal)
@@ -91,6 +95,8 @@ pub fn derive(theory: Theory, grounds: Grounds, goal: Property) -> List<Step>? {
 
 // Returns steps whose last two contradict each other, or none if the grounds are consistent.
 pub fn refute(theory: Theory, grounds: Grounds) -> List<Step>? {
+  claim never panics
+  claim terminates
   claim (result is none)
     == any world: World { is_possible(world, theory.theorems, grounds.description()) }
   claim if result is some(steps) {
@@ -142,34 +148,99 @@ fn add(edit steps: List<Step>, take step: Step, theorems: [Theorem], grounds: Gr
 
 // Retraces how the grounds' closure came to have `goal`, leaving out whatever didn't lead to it.
 fn steps_to(goal: Property, theorems: [Theorem], grounds: Grounds, closure: Closure) -> List<Step> {
+  proved require closure.properties.has(goal)
+  proved require is_traced(closure.properties, grounds.description().has, closure.applied, theorems)
   claim is_valid(result, theorems, grounds)
   claim result is [.., last] and last.property == goal and last.holds
 
-  var needed = Set.of([goal]), theorem_for = Map<Property, Size>()
-  for at in reverse closure.applied {
-    if needed.has(theorems[at].conclusion) {
-      needed.extend(theorems[at].premises)
-      theorem_for[theorems[at].conclusion] = at
-    }
-  }
+  roots = grounds.description().has
+  (needed, chain) = retrace(goal, roots, closure.applied, theorems)
 
   var steps = List<Step>()
-  for property in closure.properties {
-    if not needed.has(property) { continue }
-
-    step = match theorem_for.get(property) {
-      some(at) => apply(theorems[at], steps)
-      none => grounds.cite(property, true) else panic("what no theorem added is one of the grounds")
+  for done, root in roots {
+    invariant is_valid(steps, theorems, grounds)
+    invariant every each in roots[..done] {
+      if needed.has(each) { shows(steps, each) }
     }
 
+    invariant every step in steps { step.holds and needed.has(step.property) }
+
+    if not needed.has(root) or steps.any(step => step.holds and step.property == root) { continue }
+    step = grounds.cite(root, true) else panic("a root is one of the grounds")
     add(edit steps, step, theorems, grounds)
-    if step.property == goal { return steps }
   }
 
-  panic("the goal is in the closure")
+  for done, at in chain {
+    invariant is_valid(steps, theorems, grounds)
+    invariant every each: Property {
+      if is_reached(each, needed.keys(), chain[..done], theorems) { shows(steps, each) }
+    }
+
+    invariant if chain.is_empty() { steps is [.., last] and last.property == goal and last.holds }
+    invariant if done > 0 {
+      steps is [.., last] and last.property == theorems[chain[done - 1]].conclusion and last.holds
+    }
+
+    add(edit steps, apply(theorems[at], steps), theorems, grounds)
+  }
+
+  steps
+}
+
+spec fn shows(steps: [Step], property: Property) -> Bool {
+  any step in steps { step.holds and step.property == property }
+}
+
+// Returns the roots that the goal needs, and the theorems that lead from those to it.
+fn retrace(
+  goal: Property,
+  roots: [Property],
+  applied: [Size],
+  theorems: [Theorem],
+) -> (Set<Property>, List<Size>) {
+  proved require is_chain(roots, applied, theorems), is_reached(goal, roots, applied, theorems)
+  claim has_only(result.0, roots) and is_chain(result.0.keys(), result.1, theorems)
+  claim ends_with(goal, result.0, result.1, theorems)
+
+  var needed = Set.of([goal]), chain = List<Size>()
+  for i, at in reverse applied {
+    invariant every each: Property {
+      if needed.has(each) { is_reached(each, roots, applied[..i], theorems) }
+    }
+
+    invariant is_chain(needed.keys(), chain, theorems)
+    invariant ends_with(goal, needed, chain, theorems)
+
+    if needed.swap_remove(theorems[at].conclusion) {
+      needed.extend(theorems[at].premises)
+      chain.insert(0, at)
+    }
+  }
+
+  (needed, chain)
+}
+
+spec fn has_only(needed: Set<Property>, roots: [Property]) -> Bool {
+  every each: Property {
+    if needed.has(each) { roots.has(each) }
+  }
+}
+
+spec fn ends_with(
+  goal: Property,
+  needed: Set<Property>,
+  chain: [Size],
+  theorems: [Theorem],
+) -> Bool {
+  if chain is [.., at] {
+    at < theorems.size and theorems[at].conclusion == goal
+  } else {
+    every each: Property { needed.has(each) == (each == goal) }
+  }
 }
 
 fn apply(theorem: Theorem, earlier: [Step]) -> Step {
+  proved require every premise in theorem.premises { shows(earlier, premise) }
   claim result.holds and result.property == theorem.conclusion
   claim result.reason is :theorem(number, cited)
     and number == theorem.number

@@ -33,6 +33,8 @@ pub spec fn Knowledge.may_be(self, world: World) -> Bool {
 
 // Returns none if the theorems rule the description out.
 pub fn Knowledge.of(theory: Theory, take given: Description) -> Knowledge? {
+  claim never panics
+  claim terminates
   claim (result is none) == every world: World { not is_possible(world, theory.theorems, given) }
   claim if result is some(known) {
     known.theory.theorems == theory.theorems and known.given == given
@@ -67,6 +69,8 @@ pub fn Verdict.holds(self) -> Bool? {
 }
 
 pub fn Knowledge.verdict(self, property: Property) -> Verdict {
+  claim never panics
+  claim terminates
   claim (result is :has) == every world: World {
     if @may_be(world) { world.has(property) }
   }
@@ -95,6 +99,8 @@ pub fn Knowledge.verdict(self, property: Property) -> Verdict {
 pub type Fit = matches | undecided | excluded
 
 pub fn Knowledge.fit(self, wanted: Description) -> Fit {
+  claim never panics
+  claim terminates
   claim (result is :matches) == every world: World {
     if @may_be(world) { fits(world, wanted) }
   }
@@ -118,6 +124,8 @@ pub spec fn Knowledge.leaves_open(self, property: Property) -> Bool {
 
 // Returns the properties that `wanted` names and that could still go either way.
 pub fn Knowledge.unknown_among(self, wanted: Description) -> List<Property> {
+  claim never panics
+  claim terminates
   claim every property: Property {
     result.has(property)
       == ((wanted.has.has(property) or wanted.lacks.has(property)) and @leaves_open(property))
@@ -131,6 +139,8 @@ pub fn Knowledge.unknown_among(self, wanted: Description) -> List<Property> {
 
 // Returns whether recording this fact would leave no way for the object to be.
 pub fn Knowledge.refutes_fact(self, property: Property, holds: Bool) -> Bool {
+  claim never panics
+  claim terminates
   claim result == every world: World { not (@may_be(world) and world.has(property) == holds) }
 
   @verdict(property).holds() == some(not holds)
@@ -138,6 +148,8 @@ pub fn Knowledge.refutes_fact(self, property: Property, holds: Bool) -> Bool {
 
 // Returns whether recording this theorem would leave no way for the object to be.
 pub fn Knowledge.refutes_theorem(self, premises: [Property], conclusion: Property) -> Bool {
+  claim never panics
+  claim terminates
   claim result == every world: World {
     if @may_be(world) { has_all(world, premises) and not world.has(conclusion) }
   }

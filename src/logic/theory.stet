@@ -32,20 +32,34 @@ pub type Theory { pub readonly theorems: List<Theorem>, by_premise: Map<Property
     every premise in theorem.premises { is_listed(@by_premise, premise, at) }
   }
 
+  claim lists_only_below(@by_premise, @theorems.size)
+
 spec fn is_listed(by_premise: Map<Property, List<Size>>, premise: Property, at: Int) -> Bool {
   by_premise.get(premise) is some(positions) and positions.has(at)
 }
 
+spec fn lists_only_below(by_premise: Map<Property, List<Size>>, end: Int) -> Bool {
+  every premise: Property {
+    if by_premise.get(premise) is some(positions) {
+      every at in positions { at < end }
+    }
+  }
+}
+
 pub fn Theory.new(take theorems: List<Theorem>) -> Theory {
+  claim never panics
+  claim terminates
   claim result.theorems == theorems
 
   var by_premise = Map<Property, List<Size>>()
   for at, theorem in theorems {
+    invariant lists_only_below(by_premise, theorems.size)
     invariant every i in 0..at {
       every premise in theorems[i].premises { is_listed(by_premise, premise, i) }
     }
 
     for done, premise in theorem.premises {
+      invariant lists_only_below(by_premise, theorems.size)
       invariant every i in 0..at {
         every each in theorems[i].premises { is_listed(by_premise, each, i) }
       }
@@ -63,6 +77,38 @@ pub fn Theory.new(take theorems: List<Theorem>) -> Theory {
 // added one, in the order that they were applied.
 pub data Closure { properties: World = Set(), applied: List<Size> = [] }
 
+// The property is one of the roots, or the conclusion of a theorem that was applied.
+pub spec fn is_reached(
+  property: Property,
+  roots: [Property],
+  applied: [Size],
+  theorems: [Theorem],
+) -> Bool {
+  roots.has(property)
+    or any at in applied { at < theorems.size and theorems[at].conclusion == property }
+}
+
+// Each theorem's premises had been reached by the time that it was applied.
+pub spec fn is_chain(roots: [Property], applied: [Size], theorems: [Theorem]) -> Bool {
+  every i, at in applied {
+    at < theorems.size and every premise in theorems[at].premises {
+      is_reached(premise, roots, applied[..i], theorems)
+    }
+  }
+}
+
+// `applied` shows how to get from the roots to each property that was found.
+pub spec fn is_traced(
+  found: World,
+  roots: [Property],
+  applied: [Size],
+  theorems: [Theorem],
+) -> Bool {
+  is_chain(roots, applied, theorems) and every property: Property {
+    if found.has(property) { is_reached(property, roots, applied, theorems) }
+  }
+}
+
 // Returns the smallest world that obeys the theorems and has both `start` and `added`.
 pub fn Theory.close(self, start: Closure, added: [Property]) -> Closure {
   proved require obeys(start.properties, @theorems)
@@ -74,10 +120,19 @@ pub fn Theory.close(self, start: Closure, added: [Property]) -> Closure {
     }
   }
 
+  spec is_fresh = start.properties.is_empty() and start.applied.is_empty()
+  claim if is_fresh {
+    is_traced(result.properties, added, result.applied, @theorems)
+  }
+
+  claim never panics
+  claim terminates
+
   // Each property that's found waits in `pending` for its theorems to be tried.
   var found = copy start.properties, applied = copy start.applied, pending = List<Property>()
   for done, property in added {
     invariant is_within(start.properties, found) and has_all(found, added[..done])
+    invariant if is_fresh { is_traced(found, added, applied, @theorems) }
 
     if found.add(property) { pending.push(property) }
   }
@@ -85,13 +140,18 @@ pub fn Theory.close(self, start: Closure, added: [Property]) -> Closure {
   // Taking the oldest first finds short chains of theorems, which are quicker to listen to.
   var next: Size = 0
   while next < pending.size {
+    decreases pending.size - next + unmet_count(@theorems, found)
+    invariant if is_fresh { is_traced(found, added, applied, @theorems) }
     invariant is_forced(found, @theorems, start.properties, added)
     invariant every theorem in @theorems { is_met_or_pending(theorem, found, pending[next..]) }
 
     premise = pending[next]
     next += 1
     positions = @by_premise.get(premise) else continue
+    spec work_left = pending.size + unmet_count(@theorems, found)
     for done, at in positions {
+      invariant pending.size + unmet_count(@theorems, found) <= work_left
+      invariant if is_fresh { is_traced(found, added, applied, @theorems) }
       invariant is_forced(found, @theorems, start.properties, added)
       invariant every i, each in @theorems {
         is_met_or_pending(each, found, pending[next..]) or positions[done..].has(i)
@@ -120,4 +180,8 @@ spec fn is_forced(found: World, theorems: [Theorem], start: World, added: [Prope
 spec fn is_met_or_pending(theorem: Theorem, found: World, pending: [Property]) -> Bool {
   found.has(theorem.conclusion)
     or any premise in theorem.premises { not found.has(premise) or pending.has(premise) }
+}
+
+spec fn unmet_count(theorems: [Theorem], found: World) -> Int {
+  theorems.count(theorem => not found.has(theorem.conclusion))
 }

@@ -22,6 +22,8 @@ pub type Withdrawal { theorem: Theorem, pub readonly before: Theory, pub readonl
 
 // Returns none if the theory has no such theorem.
 pub fn Withdrawal.of(before: Theory, number: Int) -> Withdrawal? {
+  claim never panics
+  claim terminates
   claim (result is none) == every theorem in before.theorems { theorem.number != number }
   claim if result is some(withdrawal) {
     withdrawal.before.theorems == before.theorems and any at, theorem in before.theorems {
@@ -36,15 +38,20 @@ pub fn Withdrawal.of(before: Theory, number: Int) -> Withdrawal? {
 }
 
 // Returns what would no longer be known of an object, among these properties.
-pub fn Withdrawal.losses(self, given: Description, properties: [Property]) -> Description {
+pub fn Withdrawal.losses(self, known: Knowledge, properties: [Property]) -> Description {
+  proved require known.theory.theorems == @before.theorems
+  claim never panics
+  claim terminates
   claim every property in result.has + result.lacks { properties.has(property) }
-  claim every property in properties { result.has.has(property) == @loses(given, property, true) }
   claim every property in properties {
-    result.lacks.has(property) == @loses(given, property, false)
+    result.has.has(property) == @loses(known.given, property, true)
   }
 
-  before = Knowledge.of(@before, given) else panic("the cabinet is consistent")
-  after = Knowledge.of(@after, given) else panic("fewer theorems can't make it inconsistent")
+  claim every property in properties {
+    result.lacks.has(property) == @loses(known.given, property, false)
+  }
+
+  after = Knowledge.of(@after, known.given) else panic("fewer theorems can't make it inconsistent")
 
   // The other theorems already make this one true of the object, so it adds nothing.
   if after.fit(counterexample_to(@theorem.premises, @theorem.conclusion)) is :excluded {
@@ -54,14 +61,14 @@ pub fn Withdrawal.losses(self, given: Description, properties: [Property]) -> De
   var lost = Description {}
   for done, property in properties {
     invariant every each: Property {
-      lost.has.has(each) == (properties[..done].has(each) and @loses(given, each, true))
+      lost.has.has(each) == (properties[..done].has(each) and @loses(known.given, each, true))
     }
 
     invariant every each: Property {
-      lost.lacks.has(each) == (properties[..done].has(each) and @loses(given, each, false))
+      lost.lacks.has(each) == (properties[..done].has(each) and @loses(known.given, each, false))
     }
 
-    verdict = before.verdict(property)
+    verdict = known.verdict(property)
     if verdict is :unknown or after.verdict(property) == verdict { continue }
     if verdict is :has { lost.has.push(property) } else { lost.lacks.push(property) }
   }
