@@ -143,6 +143,16 @@ fn explain_result(_: Reader, request: Request, asked: Wanted, subject: Subject) 
     (asked.look_up(edit tx), example, cabinet.standing_theory(edit tx), Wording.load(edit tx))
   })
 
+  (fit, sentences) = request.compute(() => judge(words, theory, example, wanted))
+  reply.send(request, Explained { object: example.name, fit }, sentences)
+}
+
+fn judge(
+  words: Wording,
+  theory: Theory,
+  example: Example,
+  wanted: Description,
+) -> (Fit, List<Text>) {
   known = example.knowledge(theory)
   fit = known.fit(wanted)
   answer = match fit {
@@ -152,11 +162,11 @@ fn explain_result(_: Reader, request: Request, asked: Wanted, subject: Subject) 
   }
 
   var sentences: List<Text> = [answer]
-  sentences += request.compute(() => match fit {
+  sentences += match fit {
     :matches => explain.why_it_matches(words, theory, example, wanted)
     :undecided => List<Text>()
     :excluded => explain.why_it_is_excluded(words, theory, example, wanted)
-  })
+  }
 
-  reply.send(request, Explained { object: example.name, fit }, sentences)
+  (fit, sentences)
 }
