@@ -13,6 +13,10 @@ pub fn Wording.load(edit tx: Tx) -> Wording {
     select id, name, name_key, '' as description, affirmed, denied
     from {access.properties()} order by name_key
     """)
+  Wording.of(all)
+}
+
+pub fn Wording.of(all: [Property]) -> Wording {
   Wording { properties: Map.of(all, property => (property.id, property)) }
 }
 

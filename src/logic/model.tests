@@ -1,4 +1,5 @@
 // A slow model of what follows from what, by truth tables. It calls none of the real code.
+import ./deduction { Fact }
 import ./knowledge { Description, Fit, Verdict }
 import ./theory { Property, Theorem }
 
@@ -25,6 +26,28 @@ pub fn description_of(marks: Marks) -> Description {
   Description { has: all.filter(i => marks[i] is :has), lacks: all.filter(i => marks[i] is :lacks) }
 }
 
+pub fn recorded(facts: [Fact]) -> Description {
+  Description {
+    has: facts.filter(fact => fact.holds).map(fact => fact.property),
+    lacks: facts.filter(fact => not fact.holds).map(fact => fact.property),
+  }
+}
+
+// Returns every search for one or two properties, and some for three. A few contradict themselves.
+pub fn searches() -> List<Description> {
+  var all = List<Description>()
+  for a in 0..property_count {
+    all += [Description { has: [a] }, Description { lacks: [a] }]
+    for b in 0..property_count { all.push(Description { has: [a], lacks: [b] }) }
+    for b in a + 1..property_count {
+      all += [Description { has: [a, b] }, Description { lacks: [a, b] }]
+      all.push(Description { has: [a, b], lacks: [(b + 1) % property_count] })
+    }
+  }
+
+  all
+}
+
 // A row of the truth table has a bit for each property.
 fn holds(row: Int, property: Property) -> Bool { ((row >> property) & 1) == 1 }
 
@@ -45,6 +68,10 @@ pub fn fit(theorems: [Theorem], given: Description, wanted: Description) -> Fit?
   if rows.is_empty() { return none }
   fitting = rows.count(row => row_fits(row, wanted))
   if fitting == rows.size { :matches } else if fitting == 0 { :excluded } else { :undecided }
+}
+
+pub fn is_consistent(theorems: [Theorem], given: Description) -> Bool {
+  fit(theorems, given, Description {}) is not none
 }
 
 pub fn verdict(theorems: [Theorem], given: Description, property: Property) -> Verdict? {

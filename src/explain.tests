@@ -1,0 +1,104 @@
+import ./listener { Listener }
+import ./logic/deduction { Fact }
+import ./logic/model { Rule, Small }
+import ./logic/theory { Theorem }
+import ./properties { Property }
+import ./vocabulary
+
+fn words_for(count: Int) -> Wording {
+  Wording.of(List.filled_by(count, id => Property {
+    id,
+    name: vocabulary.name(id),
+    description: "",
+    affirmed: if id == vocabulary.worded { vocabulary.phrase(id, true) } else { none },
+    denied: if id == vocabulary.worded { vocabulary.phrase(id, false) } else { none },
+  }))
+}
+
+// Facts and theorems have numbers that can't be mistaken for each other's, or for a step's.
+fn theory_of(rules: [Rule]) -> Theory {
+  Theory(model.theorems_of(rules).map(each => Theorem { ..each, number: 1_000 + each.number }))
+}
+
+// Like the service, this leaves out a fact that repeats or contradicts the earlier ones.
+fn example_of(theory: Theory, drawn: [(Small, Bool)]) -> Example {
+  var facts = List<Fact>()
+  for (property, holds) in drawn {
+    more = facts + [Fact { number: 100 + facts.size, property, holds }]
+    is_new = facts.all(fact => fact.property != property)
+    if is_new and model.is_consistent(theory.theorems, model.recorded(more)) { facts = more }
+  }
+
+  Example { name: "the line", facts }
+}
+
+fn listener_to(theory: Theory, example: Example, take sentences: List<Text>) -> Listener {
+  Listener {
+    subject: example.name,
+    facts: example.facts,
+    theorems: theory.theorems,
+    unheard: sentences,
+  }
+}
+
+test "every yes and every no can be checked by ear" (
+  rules: List<Rule>,
+  facts: List<(Small, Bool)>,
+) {
+  (words, theory) = (words_for(model.property_count), theory_of(rules))
+
+  // The fewer facts there are, the more has to be deduced.
+  for count in 0..=min(facts.size, 5) {
+    example = example_of(theory, facts[..count])
+    for property in 0..model.property_count {
+      verdict = model.verdict(theory.theorems, model.recorded(example.facts), property)
+      if verdict == :unknown { continue }
+
+      holds = verdict == :has
+      var listener = listener_to(theory, example, why(words, theory, example, property, holds))
+      listener.hears_why(property, holds)
+      listener.hears_no_more()
+    }
+  }
+}
+
+test "why an object matches, or doesn't, can be checked by ear" (
+  rules: List<Rule>,
+  facts: List<(Small, Bool)>,
+) {
+  (words, theory) = (words_for(model.property_count), theory_of(rules))
+  example = example_of(theory, facts.first_items(3))
+
+  for wanted in model.searches() {
+    fit = model.fit(theory.theorems, model.recorded(example.facts), wanted)
+    if fit == :matches {
+      var listener = listener_to(theory, example, why_it_matches(words, theory, example, wanted))
+      listener.hears_why_it_matches(wanted)
+      listener.hears_no_more()
+    } else if fit == :excluded {
+      var listener =
+        listener_to(theory, example, why_it_is_excluded(words, theory, example, wanted))
+      listener.hears_refutation(wanted, "the line does not match")
+      listener.hears_no_more()
+    }
+  }
+}
+
+test "a theorem with ten premises is read out whole, past step 9" {
+  // The premises are in the opposite order to the facts that give them.
+  theory = Theory([
+    Theorem { number: 1_001, premises: List.filled_by(10, i => 9 - i), conclusion: 10 },
+    Theorem { number: 1_002, premises: [10, 1], conclusion: 11 },
+  ])
+
+  facts = List.filled_by(9, i => Fact { number: 100 + i, property: i, holds: true })
+    + [Fact { number: 109, property: 11, holds: false }]
+  example = Example { name: "the line", facts }
+  sentences = why(words_for(12), theory, example, 9, false)
+  expect sentences.last() == "Steps 12 and 13 contradict each other, so the line is not T9."
+  expect sentences[11].starts_with("12. By theorem 1002 applied to steps 3 and 11, since ")
+
+  var listener = listener_to(theory, example, sentences)
+  listener.hears_why(9, false)
+  listener.hears_no_more()
+}
