@@ -1,15 +1,16 @@
 // These tests run the real server beside an empty database, on a simulated network and clock.
 import json
 import keys { FakeKeys }
-import random
+import random { Rng }
 import tasks
 import server/access_test { Customer }
 import server/db { Schema }
 import server/scenarios { Reply, TestClient, anonymous, as_user }
 import server/test_db
+import ./audit { Audit }
 import ./logic/knowledge { Description }
-import ./logic/model { Marks }
-import ./logic/theory { Theorem }
+import ./logic/model
+import ./notebook
 
 with scenarios
 
@@ -664,93 +665,40 @@ test "whatever fails, a theorem that's sent again is recorded once and whole" {
   })
 }
 
-// What the cabinet should hold. It has one object, "x", and properties named by their numbers.
-type Expected {
-  theorems: List<Theorem> = [],
-  marks: Marks = [:unknown; model.property_count],
-  fact_numbers: Map<Int, Int> = Map(),
-}
+// ## The service against a notebook and truth tables
 
-fn Expected.is_consistent(self) -> Bool {
-  model.fit(@theorems, model.description_of(@marks), Description {}) is not none
-}
-
-fn Expected.try_theorem(edit self, premises: [Int], conclusion: Int) {
-  answer = owner().post(
-    "/theorems",
-    json.object()
-      .put("premises", premises.map(each => "{each}"))
-      .put("conclusion", "{conclusion}")
-      .finish(),
-  )
-  is_repeat = @theorems.any(
-    each => Set.of(each.premises) == Set.of(premises) and each.conclusion == conclusion
-  )
-  proposed = Theorem { number: 0, premises, conclusion }
-  is_refused =
-    is_repeat or not Expected { ..self, theorems: @theorems + [proposed] }.is_consistent()
-
-  expect answer.status()
-    == if premises.has(conclusion) { 400 } else if is_refused { 409 } else { 201 }
-  if answer.status() == 201 {
-    @theorems.push(Theorem { ..proposed, number: answer.int_at("number") })
-  }
-}
-
-// Withdraws the fact about this property, or tries to record one if there's none.
-fn Expected.toggle_fact(edit self, property: Int, holds: Bool) {
-  if @fact_numbers.swap_remove(property) is some(number) {
-    expect owner().delete("/facts/{number}").status() == 200
-    @marks[property] = :unknown
-    return
-  }
-
-  answer = owner().post("/facts", fact("x", "{property}", holds))
-  @marks[property] = if holds { :has } else { :lacks }
-  if @is_consistent() {
-    @fact_numbers[property] = answer.int_at("number")
-  } else {
-    expect answer.text_at("code") == "contradiction"
-    @marks[property] = :unknown
-  }
-}
-
-fn Expected.compare(self, has: Int, lacks: Int) {
-  (given, wanted) = (model.description_of(@marks), Description { has: [has], lacks: [lacks] })
-  expect model.verdict(@theorems, given, has)?.name == verdict("x", "{has}")
-
-  is_impossible = model.fit(@theorems, Description {}, wanted) == :excluded
-  outcome = match model.fit(@theorems, given, wanted) else panic("it's consistent") {
-    :matches => "found"
-    :undecided => "undecided"
-    :excluded => if is_impossible { "impossible" } else { "no_example" }
-  }
-
-  expect owner().get("/search?has={has}&lacks={lacks}").text_at("outcome") == outcome
+fn draw_search(edit rng: Rng) -> Description {
+  all = model.searches()
+  all[rng.below(all.size)]
 }
 
 test "as entries come and go, the service's answers agree with truth tables" {
   set_time_limit(5m)
   var rng = random.new(each(1, 2, 3))
   with_server(() => {
-    add_objects(["x"])
-    add_properties(["0", "1", "2", "3", "4"])
-
-    var expected = Expected {}
+    var audit = Audit.begin(owner(), notebook.object_count)
     for _ in 0..80 {
-      [a, b, c, d, e] =
-        List.filled_by(5, _ => rng.below(model.property_count))[..] else panic("there are five")
-      match rng.below(6) {
-        0 | 1 => expected.try_theorem([a], b)
-        2 => expected.try_theorem([a, b], c)
-        3 | 4 => expected.toggle_fact(a, rng.below(2) == 0)
-        else => if not expected.theorems.is_empty() {
-          withdrawn = expected.theorems.remove(rng.below(expected.theorems.size))
-          expect owner().delete("/theorems/{withdrawn.number}").status() == 200
-        }
-      }
+      audit.act(audit.notes.draw_action(edit rng))
+      audit.check_ask(rng.below(notebook.object_count), notebook.draw_property(edit rng))
+      audit.check_search(draw_search(edit rng), 1 + rng.below(4))
+    }
+  })
+}
 
-      expected.compare(d, e)
+test "a long answer lists each object once, on the right page" {
+  set_time_limit(5m)
+  var rng = random.new(1)
+  with_server(() => {
+    var audit = Audit.begin(owner(), 50)
+    audit.act(:record(:theorem([0], 1)))
+    for object in 0..50 {
+      if object % 8 != 0 { audit.act(:record(:fact(object, 0, true))) }
+      audit.act(:record(notebook.draw_fact(edit rng, object)))
+    }
+
+    for limit in [none, 7, 100] {
+      audit.check_search(Description { has: [1] }, limit)
+      audit.check_search(Description { has: [1, 2], lacks: [3] }, limit)
     }
   })
 }

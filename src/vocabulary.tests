@@ -1,11 +1,16 @@
-// The properties that generated tests use, and how each should sound. It calls none of the real
-// code.
+// The objects and properties of generated tests, and how each should sound. It calls none of the
+// real code.
+import ./logic/knowledge { Description }
 
 // The names aren't in order, and their case varies. Property 3 has words of its own.
 const names: List<Text> = ["normal", "Hausdorff", "compact", "FPP", "locally compact"]
 pub const worded = 3
 
 pub fn name(property: Int) -> Text { names.get(property) else "T{property}" }
+
+const object_names: List<Text> = ["the line", "Zorn's space", "a circle", "the Moore plane"]
+
+pub fn object_name(object: Int) -> Text { object_names.get(object) else "sphere {object}" }
 
 pub data Statement { property: Int, holds: Bool }
 
@@ -15,6 +20,26 @@ pub fn phrase(property: Int, holds: Bool = true) -> Text {
   }
 
   if holds { "is {name(property)}" } else { "is not {name(property)}" }
+}
+
+pub fn series(parts: [Text], conjunction: Str = "and") -> Text {
+  var text = ""
+  for at, part in parts {
+    if at > 0 {
+      text += if parts.size > 2 { ", " } else { " " }
+    }
+
+    if at > 0 and at == parts.size - 1 { text += "{conjunction} " }
+    text += part
+  }
+
+  text
+}
+
+pub fn description(wanted: Description) -> Text {
+  has = series(wanted.has.map(each => phrase(each, true)))
+  lacks = series(wanted.lacks.map(each => phrase(each, false)))
+  [has, lacks].filter(part => not part.is_empty()).join(" but ")
 }
 
 // Reads a phrase back. No test has more than 20 properties.

@@ -1,0 +1,206 @@
+// Takes actions on the running service, and holds what it says against a Notebook.
+import json { Json }
+import server/scenarios { Reply, TestClient }
+import ./listener { Listener }
+import ./logic/knowledge { Description }
+import ./logic/model
+import ./notebook { Action, Entry, Notebook }
+import ./vocabulary { name, object_name, phrase }
+
+// ## Requests
+
+fn body_of(entry: Entry) -> Text {
+  match entry {
+    :property(property) if property == vocabulary.worded => json.object()
+      .put("name", name(property))
+      .put("affirmed", phrase(property, true))
+      .put("denied", phrase(property, false))
+      .finish()
+    :property(property) => json.object().put("name", name(property)).finish()
+    :object(object) => json.object().put("name", object_name(object)).finish()
+    :fact(object, property, holds) => json.object()
+      .put("object", object_name(object))
+      .put("property", name(property))
+      .put("holds", holds)
+      .finish()
+    :theorem(premises, conclusion) => json.object()
+      .put("premises", premises.map(each => name(each)))
+      .put("conclusion", name(conclusion))
+      .finish()
+  }
+}
+
+table path_of(entry: Entry) -> Str {
+  :property(_)   => "/properties"
+  :object(_)     => "/objects"
+  :fact(_, _, _) => "/facts"
+  :theorem(_, _) => "/theorems"
+}
+
+pub fn send(client: TestClient, action: Action) -> Reply {
+  match action {
+    :record(entry) => client.post(path_of(entry), body_of(entry))
+    :withdraw_fact(number) => client.delete("/facts/{number}")
+    :withdraw_theorem(number) => client.delete("/theorems/{number}")
+  }
+}
+
+// Returns the name of a notebook's Outcome.
+pub fn outcome_of(reply: Reply) -> Text {
+  if reply.status() is 200 | 201 { return "done" }
+  code = reply.text_at("code")
+  expect reply.status()
+    == if code == "trivial" { 400 } else if code == "not_found" { 404 } else { 409 }
+  code
+}
+
+fn query_of(wanted: Description) -> Text {
+  has = wanted.has.map(each => "has={name(each).percent_encode()}")
+  (has + wanted.lacks.map(each => "lacks={name(each).percent_encode()}")).join("&")
+}
+
+fn sentences_of(reply: Reply) -> List<Text> { json.decode<List<Text>>(reply.json_at("sentences")) }
+
+// ## The audit
+
+pub data Audit { client: TestClient, notes: Notebook = Notebook {} }
+
+pub fn Audit.act(edit self, action: Action) {
+  expect outcome_of(send(@client, action)) == @notes.apply(action).name
+}
+
+// Records the properties and the objects, in an order that isn't that of their names or numbers.
+pub fn Audit.begin(client: TestClient, object_count: Int) -> Audit {
+  var audit = Audit { client }
+  for property in [3, 0, 4, 2, 1] { audit.act(:record(:property(property))) }
+  for object in reverse 0..object_count { audit.act(:record(:object(object))) }
+  audit
+}
+
+// A reply names the properties of a request in the order that they were recorded.
+fn Audit.as_told(self, wanted: Description) -> Description {
+  Description {
+    has: @notes.properties.filter(each => wanted.has.has(each)),
+    lacks: @notes.properties.filter(each => wanted.lacks.has(each)),
+  }
+}
+
+fn Audit.unknown_among(self, object: Int, wanted: Description) -> List<Int> {
+  (wanted.has + wanted.lacks).filter(each => @notes.verdict(object, each) is :unknown)
+}
+
+fn Audit.undecided(self, object: Int, wanted: Description) -> Text {
+  questions = @unknown_among(object, wanted).map(each => "whether it {phrase(each)}")
+  "{object_name(object)} is undecided: it is not known {vocabulary.series(questions, "or")}."
+}
+
+// ## Searches
+
+data Candidate is Json { name: Text, unknown: List<Text> }
+
+data SearchPage is Json {
+  sentences: List<Text>,
+  outcome: Text,
+  match_count: Int = 0,
+  undecided_count: Int = 0,
+  matches: List<Text> = [],
+  undecided: List<Candidate> = [],
+  next: Int? = none,
+}
+
+// Reads every page of a search. With no `limit`, a page should have ten results.
+pub fn Audit.check_search(self, asked: Description, limit: Int?) {
+  var path = "/search?{query_of(asked)}"
+  if limit is some(size) { path += "&limit={size}" }
+
+  wanted = @as_told(asked)
+  var page = json.decode<SearchPage>(@client.get(path).body)
+  if model.fit(@notes.theorems(), Description {}, wanted) == :excluded {
+    expect page == SearchPage { sentences: page.sentences, outcome: "impossible" }
+    var listener = Listener {
+      subject: "the object",
+      facts: [],
+      theorems: @notes.theorems(),
+      unheard: page.sentences,
+    }
+
+    listener.hears("There can be no object that {vocabulary.description(wanted)}.")
+    listener.hears_refutation(wanted, "there is no such object")
+    return listener.hears_no_more()
+  }
+
+  var heard = 0
+  loop {
+    expect page == @search_page(wanted, heard, limit else 10)
+    heard = page.next else return
+    page = json.decode<SearchPage>(@client.get("{path}&after={heard}").body)
+  }
+}
+
+fn Audit.search_page(self, wanted: Description, heard: Int, size: Int) -> SearchPage {
+  matches = @notes.objects_by_name().filter(each => @notes.fit(each, wanted) is :matches)
+  undecided = @notes.objects_by_name().filter(each => @notes.fit(each, wanted) is :undecided)
+  (all, sought) = (matches + undecided, "object that {vocabulary.description(wanted)}")
+  if all.is_empty() {
+    sentence = "The cabinet has no {sought}, but its theorems allow one."
+    return SearchPage { sentences: [sentence], outcome: "no_example" }
+  }
+
+  certain = matches.size.with_noun("match", "matches")
+  possible = undecided.size.with_noun("undecided candidate", "undecided candidates")
+  var page = SearchPage {
+    sentences: ["Found {certain} and {possible} for an {sought}."],
+    outcome: if matches.is_empty() { "undecided" } else { "found" },
+    match_count: matches.size,
+    undecided_count: undecided.size,
+  }
+
+  for at, object in all[heard..].first_items(size) {
+    if matches.has(object) {
+      page.matches.push(object_name(object))
+      page.sentences.push("{heard + at + 1}. {object_name(object)} matches.")
+    } else {
+      unknown = @unknown_among(object, wanted).map(each => name(each))
+      page.undecided.push(Candidate { name: object_name(object), unknown })
+      page.sentences.push("{heard + at + 1}. {@undecided(object, wanted)}")
+    }
+  }
+
+  if all[heard..].size > size {
+    page.next = heard + size
+    page.sentences.push("For more, ask again with after={heard + size}")
+  }
+
+  page
+}
+
+// ## Questions about one object
+
+pub fn Audit.check_ask(self, object: Int, property: Int) {
+  subject = object_name(object)
+  reply =
+    @client.get("/ask?object={subject.percent_encode()}&property={name(property).percent_encode()}")
+
+  verdict = @notes.verdict(object, property)
+  expect reply.text_at("verdict") == verdict.name
+  expect reply.text_at("object") == subject and reply.text_at("property") == name(property)
+
+  var listener = @listener_about(object, reply)
+  match verdict {
+    :has => listener.hears("Yes, {subject} {phrase(property, true)}.")
+    :lacks => listener.hears("No, {subject} {phrase(property, false)}.")
+    :unknown => listener.hears("It is not known whether {subject} {phrase(property)}.")
+  }
+
+  if verdict is not :unknown { listener.hears_why(property, verdict is :has) }
+  listener.hears_no_more()
+}
+
+fn Audit.listener_about(self, object: Int, reply: Reply) -> Listener {
+  Listener {
+    subject: object_name(object),
+    facts: @notes.facts(object),
+    theorems: @notes.theorems(),
+    unheard: sentences_of(reply),
+  }
+}

@@ -1,0 +1,162 @@
+// What the cabinet should hold after each action, going by SPEC.md and NOTES.md. It calls none of
+// the real code. Objects and properties go by their numbers in vocabulary.tests.
+import random { Rng }
+import ./logic/deduction { Fact }
+import ./logic/knowledge { Description, Fit, Verdict }
+import ./logic/model
+import ./logic/theory { Theorem }
+import ./vocabulary
+
+pub type Entry =
+  | property(Int)
+  | object(Int)
+  | fact(object: Int, property: Int, holds: Bool)
+  | theorem(premises: List<Int>, conclusion: Int)
+
+pub type Action = record(Entry) | withdraw_fact(Int) | withdraw_theorem(Int)
+
+// All but `done` are the codes of refusals.
+pub type Outcome =
+  | done
+  | trivial
+  | not_found
+  | name_taken
+  | already_recorded
+  | already_withdrawn
+  | contradiction
+
+pub data FactLine { object: Int, fact: Fact, stands: Bool = true }
+pub data TheoremLine { theorem: Theorem, stands: Bool = true }
+
+// Each list is in the order of recording.
+pub data Notebook {
+  properties: List<Int> = [],
+  objects: List<Int> = [],
+  fact_lines: List<FactLine> = [],
+  theorem_lines: List<TheoremLine> = [],
+  last_fact: Int = 0,
+  last_theorem: Int = 0,
+}
+
+// ## What's known
+
+pub fn Notebook.theorems(self) -> List<Theorem> {
+  @theorem_lines.filter(line => line.stands).map(line => line.theorem)
+}
+
+pub fn Notebook.facts(self, object: Int) -> List<Fact> {
+  @fact_lines.filter(line => line.stands and line.object == object).map(line => line.fact)
+}
+
+pub fn Notebook.objects_by_name(self) -> List<Int> {
+  @objects.sorted_by(object => vocabulary.object_name(object).lower_ascii())
+}
+
+pub fn Notebook.fit(self, object: Int, wanted: Description) -> Fit {
+  model.fit(@theorems(), model.recorded(@facts(object)), wanted) else panic("it's consistent")
+}
+
+pub fn Notebook.verdict(self, object: Int, property: Int) -> Verdict {
+  model.verdict(@theorems(), model.recorded(@facts(object)), property) else panic("it's consistent")
+}
+
+fn Notebook.is_consistent(self) -> Bool {
+  @objects.all(object => model.is_consistent(@theorems(), model.recorded(@facts(object))))
+}
+
+// ## Actions
+
+// An action that's refused changes nothing.
+pub fn Notebook.apply(edit self, action: Action) -> Outcome {
+  var changed = copy self
+  outcome = match action {
+    :record(entry) => changed.record(entry)
+    :withdraw_fact(number) => changed.withdraw_fact(number)
+    :withdraw_theorem(number) => changed.withdraw_theorem(number)
+  }
+
+  if outcome is not :done { return outcome }
+  if not changed.is_consistent() { return :contradiction }
+  self = changed
+  :done
+}
+
+fn Notebook.record(edit self, entry: Entry) -> Outcome {
+  match entry {
+    :property(property) => {
+      if @properties.has(property) { return :name_taken }
+      @properties.push(property)
+    }
+    :object(object) => {
+      if @objects.has(object) { return :name_taken }
+      @objects.push(object)
+    }
+    :fact(object, property, holds) => {
+      if not @objects.has(object) or not @properties.has(property) { return :not_found }
+      if @facts(object).any(fact => fact.property == property and fact.holds == holds) {
+        return :already_recorded
+      }
+
+      @last_fact += 1
+      @fact_lines.push(FactLine { object, fact: Fact { number: @last_fact, property, holds } })
+    }
+    :theorem(premises, conclusion) => {
+      if not (premises + [conclusion]).all(each => @properties.has(each)) { return :not_found }
+      if premises.has(conclusion) { return :trivial }
+      is_repeat = @theorems()
+        .any(each => Set.of(each.premises) == Set.of(premises) and each.conclusion == conclusion)
+      if is_repeat { return :already_recorded }
+
+      @last_theorem += 1
+      theorem = Theorem { number: @last_theorem, premises, conclusion }
+      @theorem_lines.push(TheoremLine { theorem })
+    }
+  }
+
+  :done
+}
+
+fn Notebook.withdraw_fact(edit self, number: Int) -> Outcome {
+  edit line = @fact_lines.first_where(each => each.fact.number == number) else return :not_found
+  if replace(edit line.stands, false) { :done } else { :already_withdrawn }
+}
+
+fn Notebook.withdraw_theorem(edit self, number: Int) -> Outcome {
+  edit line =
+    @theorem_lines.first_where(each => each.theorem.number == number) else return :not_found
+  if replace(edit line.stands, false) { :done } else { :already_withdrawn }
+}
+
+// ## Drawing actions
+
+pub const object_count = 4
+
+pub fn draw_property(edit rng: Rng) -> Int { rng.below(model.property_count) }
+
+pub fn draw_fact(edit rng: Rng, object: Int) -> Entry {
+  :fact(object, draw_property(edit rng), rng.below(2) == 0)
+}
+
+// Its premises may repeat, or include its conclusion.
+pub fn draw_theorem(edit rng: Rng) -> Entry {
+  size = [1, 1, 1, 2, 2, 3][rng.below(6)]
+  :theorem(List.filled_by(size, _ => draw_property(edit rng)), draw_property(edit rng))
+}
+
+// Most are numbers from `likely`. The rest are any up to `last`, or the one after it.
+fn draw_number(edit rng: Rng, likely: [Int], last: Int) -> Int {
+  if likely.is_empty() or rng.below(5) == 0 { return 1 + rng.below(last + 1) }
+  likely[rng.below(likely.size)]
+}
+
+pub fn Notebook.draw_action(self, edit rng: Rng) -> Action {
+  facts = @objects.flat_map(object => @facts(object)).map(fact => fact.number)
+  theorems = @theorems().map(theorem => theorem.number)
+  object = rng.below(object_count)
+  match rng.below(12) {
+    0..=3 => :record(draw_fact(edit rng, object))
+    4..=8 => :record(draw_theorem(edit rng))
+    9 | 10 => :withdraw_fact(draw_number(edit rng, facts, @last_fact))
+    else => :withdraw_theorem(draw_number(edit rng, theorems, @last_theorem))
+  }
+}
