@@ -2,7 +2,7 @@
 import json { Json }
 import server/scenarios { Reply, TestClient }
 import ./listener { Listener }
-import ./logic/knowledge { Description }
+import ./logic/knowledge { Description, Verdict }
 import ./logic/model
 import ./notebook { Action, Entry, Notebook }
 import ./vocabulary { name, object_name, phrase }
@@ -66,7 +66,36 @@ fn sentences_of(reply: Reply) -> List<Text> { json.decode<List<Text>>(reply.json
 pub data Audit { client: TestClient, notes: Notebook = Notebook {} }
 
 pub fn Audit.act(edit self, action: Action) {
-  expect outcome_of(send(@client, action)) == @notes.apply(action).name
+  reply = send(@client, action)
+  outcome = @notes.apply(action)
+  expect outcome_of(reply) == outcome.name
+  if outcome is :contradiction and action is :record(entry) { @check_objection(entry, reply) }
+}
+
+// An entry that's refused as a contradiction comes with the deduction that refutes it.
+fn Audit.check_objection(self, entry: Entry, reply: Reply) {
+  match entry {
+    :fact(object, property, holds) => {
+      var listener = @listener_about(object, reply)
+      listener.hears(
+        "That can't be recorded, because {object_name(object)} {phrase(property, not holds)}."
+      )
+      listener.hears_why(property, not holds)
+      listener.hears_no_more()
+    }
+    :theorem(premises, conclusion) => {
+      object = @notes.objects.first_where(
+        each => reply.text_at("sentences.0")
+          == "That can't be recorded, because {object_name(each)} is a counterexample."
+      ) else panic("it should name a counterexample")
+
+      var listener = @listener_about(object, reply)
+      listener.unheard.remove(0)
+      listener.hears_why_it_matches(@as_told(Description { has: premises, lacks: [conclusion] }))
+      listener.hears_no_more()
+    }
+    :property(_) | :object(_) => panic("a name contradicts nothing")
+  }
 }
 
 // Records the properties and the objects, in an order that isn't that of their names or numbers.
@@ -196,6 +225,59 @@ pub fn Audit.check_ask(self, object: Int, property: Int) {
   listener.hears_no_more()
 }
 
+pub fn Audit.check_why(self, object: Int, asked: Description) {
+  (subject, wanted) = (object_name(object), @as_told(asked))
+  reply = @client.get("/why?{query_of(asked)}&object={subject.percent_encode()}")
+  fit = @notes.fit(object, wanted)
+  expect reply.text_at("fit") == fit.name and reply.text_at("object") == subject
+
+  var listener = @listener_about(object, reply)
+  match fit {
+    :matches => {
+      listener.hears("{subject} matches.")
+      listener.hears_why_it_matches(wanted)
+    }
+    :undecided => listener.hears(@undecided(object, wanted))
+    :excluded => {
+      listener.hears("{subject} does not match.")
+      listener.hears_refutation(wanted, "{subject} does not match")
+    }
+  }
+
+  listener.hears_no_more()
+}
+
+data Finding is Json { property: Text, verdict: Text, fact: Int? = none }
+data Profile is Json { sentences: List<Text>, name: Text, properties: List<Finding> }
+
+pub fn Audit.check_profile(self, object: Int) {
+  subject = object_name(object)
+  [has, lacks, unknown] = Verdict.all.map(verdict => {
+    @notes.properties_by_name().filter(each => @notes.verdict(object, each) == verdict)
+  })[..] else panic("there are three verdicts")
+
+  counts = "has {has.size.with_noun("property", "properties")} and lacks {lacks.size}"
+  var expected = Profile {
+    sentences: ["As far as is known, {subject} {counts}, with {unknown.size} undecided."],
+    name: subject,
+    properties: [],
+  }
+
+  for at, property in has + lacks + unknown {
+    verdict = @notes.verdict(object, property)
+    fact = @notes.facts(object).first_where(each => each.property == property)?.number
+    expected.properties.push(Finding { property: name(property), verdict: verdict.name, fact })
+    expected.sentences.push(match (verdict, fact) {
+      (:unknown, _) => "{at + 1}. It is not known whether it {phrase(property)}."
+      (_, none) => "{at + 1}. It {phrase(property, verdict is :has)}, by deduction."
+      (_, some(number)) => "{at + 1}. It {phrase(property, verdict is :has)}, by fact {number}."
+    })
+  }
+
+  reply = @client.get("/object?name={subject.percent_encode()}")
+  expect json.decode<Profile>(reply.body) == expected
+}
+
 fn Audit.listener_about(self, object: Int, reply: Reply) -> Listener {
   Listener {
     subject: object_name(object),
@@ -203,4 +285,69 @@ fn Audit.listener_about(self, object: Int, reply: Reply) -> Listener {
     theorems: @notes.theorems(),
     unheard: sentences_of(reply),
   }
+}
+
+// ## A theorem's dependents
+
+data Dependent is Json { object: Text, has: List<Text>, lacks: List<Text> }
+
+data DependentsPage is Json {
+  sentences: List<Text>,
+  items: List<Dependent> = [],
+  next: Int? = none,
+}
+
+// Reads every page, and compares them with what withdrawing the theorem does to the notebook.
+pub fn Audit.check_dependents(self, number: Int) {
+  var after = copy @notes
+  expect after.apply(:withdraw_theorem(number)) is :done
+
+  var expected = List<(Dependent, Text)>()
+  for object in @notes.objects_by_name() {
+    lost = @notes.properties_by_name()
+      .filter(each => after.verdict(object, each) != @notes.verdict(object, each))
+    if lost.is_empty() { continue }
+
+    has = lost.filter(each => @notes.verdict(object, each) is :has)
+    lacks = lost.filter(each => @notes.verdict(object, each) is :lacks)
+    phrases = has.map(each => phrase(each, true)) + lacks.map(each => phrase(each, false))
+    expected.push(
+      (
+        Dependent {
+          object: object_name(object),
+          has: has.map(each => name(each)),
+          lacks: lacks.map(each => name(each)),
+        },
+        "It would no longer follow that {object_name(object)} {phrases.join(", or that it ")}.",
+      )
+    )
+  }
+
+  var position = 0
+  loop {
+    reply = @client.get("/theorems/{number}/dependents?after={position}")
+    page = json.decode<DependentsPage>(reply.body)
+    shown = copy expected.first_items(20)
+    expected.remove_range(0, shown.size)
+    expect page.items == shown.map(((dependent, _)) => dependent)
+
+    scope = if position == 0 and page.next is none { "" } else { " on this page" }
+    affected = shown.size.with_noun("object", "objects")
+    var sentences: List<Text> = [
+      "Withdrawing theorem {number} would remove conclusions about {affected}{scope}.",
+    ]
+    for at, (_, sentence) in shown { sentences.push("{at + 1}. {sentence}") }
+    if page.next is some(next) { sentences.push("For more, ask again with after={next}") }
+    expect page.sentences == sentences
+
+    position = page.next else break
+  }
+
+  expect expected == []
+}
+
+// Checks all that's known of each object, and all that rests on each theorem.
+pub fn Audit.check_everything(self) {
+  for object in @notes.objects { @check_profile(object) }
+  for theorem in @notes.theorems() { @check_dependents(theorem.number) }
 }

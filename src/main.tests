@@ -677,11 +677,34 @@ test "as entries come and go, the service's answers agree with truth tables" {
   var rng = random.new(each(1, 2, 3))
   with_server(() => {
     var audit = Audit.begin(owner(), notebook.object_count)
-    for _ in 0..80 {
-      audit.act(audit.notes.draw_action(edit rng))
-      audit.check_ask(rng.below(notebook.object_count), notebook.draw_property(edit rng))
+    for step in 1..=80 {
+      action = audit.notes.draw_action(edit rng)
+      audit.act(action)
+
+      object = rng.below(notebook.object_count)
+      audit.check_ask(object, notebook.draw_property(edit rng))
+      audit.check_why(object, draw_search(edit rng))
       audit.check_search(draw_search(edit rng), 1 + rng.below(4))
+      if action is :withdraw_theorem(_) or step % 10 == 0 { audit.check_everything() }
     }
+  })
+}
+
+// The objects are checked against a new theorem 20 at a time.
+test "a counterexample is found wherever it comes among the objects" {
+  set_time_limit(5m)
+  with_server(() => {
+    var audit = Audit.begin(owner(), 41)
+    for object in audit.notes.objects_by_name() {
+      audit.act(:record(:fact(object, 0, true)))
+      audit.act(:record(:fact(object, 1, false)))
+      audit.act(:record(:theorem([0], 1)))
+      audit.act(:withdraw_fact(audit.notes.last_fact))
+    }
+
+    expect audit.notes.theorems().is_empty()
+    audit.act(:record(:theorem([0], 1)))
+    expect audit.notes.theorems().size == 1
   })
 }
 
@@ -700,5 +723,7 @@ test "a long answer lists each object once, on the right page" {
       audit.check_search(Description { has: [1] }, limit)
       audit.check_search(Description { has: [1, 2], lacks: [3] }, limit)
     }
+
+    audit.check_dependents(1)
   })
 }

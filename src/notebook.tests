@@ -48,6 +48,10 @@ pub fn Notebook.facts(self, object: Int) -> List<Fact> {
   @fact_lines.filter(line => line.stands and line.object == object).map(line => line.fact)
 }
 
+pub fn Notebook.properties_by_name(self) -> List<Int> {
+  @properties.sorted_by(property => vocabulary.name(property).lower_ascii())
+}
+
 pub fn Notebook.objects_by_name(self) -> List<Int> {
   @objects.sorted_by(object => vocabulary.object_name(object).lower_ascii())
 }
