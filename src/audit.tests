@@ -4,7 +4,7 @@ import server/scenarios { Reply, TestClient }
 import ./listener { Listener }
 import ./logic/knowledge { Description, Verdict }
 import ./logic/model
-import ./notebook { Action, Entry, Notebook }
+import ./notebook { Action, Entry, Notebook, Status }
 import ./vocabulary { name, object_name, phrase }
 
 // ## Requests
@@ -30,18 +30,25 @@ fn body_of(entry: Entry) -> Text {
   }
 }
 
-table path_of(entry: Entry) -> Str {
-  :property(_)   => "/properties"
-  :object(_)     => "/objects"
-  :fact(_, _, _) => "/facts"
-  :theorem(_, _) => "/theorems"
+table kind_of(entry: Entry) -> Str {
+  :property(_)   => "property"
+  :object(_)     => "object"
+  :fact(_, _, _) => "fact"
+  :theorem(_, _) => "theorem"
 }
 
-pub fn send(client: TestClient, action: Action) -> Reply {
+pub fn send(editor: TestClient, student: TestClient, action: Action) -> Reply {
   match action {
-    :record(entry) => client.post(path_of(entry), body_of(entry))
-    :withdraw_fact(number) => client.delete("/facts/{number}")
-    :withdraw_theorem(number) => client.delete("/theorems/{number}")
+    :record(entry) if entry is :property(_) => editor.post("/properties", body_of(entry))
+    :record(entry) => editor.post("/{kind_of(entry)}s", body_of(entry))
+    :withdraw_fact(number) => editor.delete("/facts/{number}")
+    :withdraw_theorem(number) => editor.delete("/theorems/{number}")
+    :remove_object(object) => editor.delete("/object?name={object_name(object).percent_encode()}")
+    :remove_property(property) => editor.delete("/property?name={name(property).percent_encode()}")
+    :suggest(entry) =>
+      student.post("/suggestions", "\{\"kind\":\"{kind_of(entry)}\",{body_of(entry)[1..]}")
+    :accept(number) => editor.post("/suggestions/{number}/accept", "")
+    :decline(number) => editor.post("/suggestions/{number}/decline", `{}`)
   }
 }
 
@@ -63,13 +70,20 @@ fn sentences_of(reply: Reply) -> List<Text> { json.decode<List<Text>>(reply.json
 
 // ## The audit
 
-pub data Audit { client: TestClient, notes: Notebook = Notebook {} }
+// The student also asks all of the questions.
+pub data Audit { editor: TestClient, student: TestClient, notes: Notebook = Notebook {} }
 
 pub fn Audit.act(edit self, action: Action) {
-  reply = send(@client, action)
+  reply = send(@editor, @student, action)
   outcome = @notes.apply(action)
   expect outcome_of(reply) == outcome.name
-  if outcome is :contradiction and action is :record(entry) { @check_objection(entry, reply) }
+  if outcome is not :contradiction { return }
+
+  match action {
+    :record(entry) => @check_objection(entry, reply)
+    :accept(number) => @check_objection(@notes.suggestions[number - 1].entry, reply)
+    else => panic("only a new entry can contradict the cabinet")
+  }
 }
 
 // An entry that's refused as a contradiction comes with the deduction that refutes it.
@@ -99,11 +113,19 @@ fn Audit.check_objection(self, entry: Entry, reply: Reply) {
 }
 
 // Records the properties and the objects, in an order that isn't that of their names or numbers.
-pub fn Audit.begin(client: TestClient, object_count: Int) -> Audit {
-  var audit = Audit { client }
+pub fn Audit.begin(editor: TestClient, student: TestClient, object_count: Int) -> Audit {
+  var audit = Audit { editor, student }
   for property in [3, 0, 4, 2, 1] { audit.act(:record(:property(property))) }
   for object in reverse 0..object_count { audit.act(:record(:object(object))) }
   audit
+}
+
+// A question gets 404 if it names something that isn't recorded.
+fn Audit.is_refused(self, reply: Reply, objects: [Int], properties: [Int]) -> Bool {
+  is_missing = objects.any(each => not @notes.objects.has(each))
+    or properties.any(each => not @notes.properties.has(each))
+  expect outcome_of(reply) == if is_missing { "not_found" } else { "done" }
+  is_missing
 }
 
 // A reply names the properties of a request in the order that they were recorded.
@@ -142,8 +164,11 @@ pub fn Audit.check_search(self, asked: Description, limit: Int?) {
   var path = "/search?{query_of(asked)}"
   if limit is some(size) { path += "&limit={size}" }
 
+  reply = @student.get(path)
+  if @is_refused(reply, [], asked.has + asked.lacks) { return }
+
   wanted = @as_told(asked)
-  var page = json.decode<SearchPage>(@client.get(path).body)
+  var page = json.decode<SearchPage>(reply.body)
   if model.fit(@notes.theorems(), Description {}, wanted) == :excluded {
     expect page == SearchPage { sentences: page.sentences, outcome: "impossible" }
     var listener = Listener {
@@ -162,7 +187,7 @@ pub fn Audit.check_search(self, asked: Description, limit: Int?) {
   loop {
     expect page == @search_page(wanted, heard, limit else 10)
     heard = page.next else return
-    page = json.decode<SearchPage>(@client.get("{path}&after={heard}").body)
+    page = json.decode<SearchPage>(@student.get("{path}&after={heard}").body)
   }
 }
 
@@ -207,8 +232,11 @@ fn Audit.search_page(self, wanted: Description, heard: Int, size: Int) -> Search
 
 pub fn Audit.check_ask(self, object: Int, property: Int) {
   subject = object_name(object)
-  reply =
-    @client.get("/ask?object={subject.percent_encode()}&property={name(property).percent_encode()}")
+  reply = @student.get(
+    "/ask?object={subject.percent_encode()}&property={name(property).percent_encode()}"
+  )
+
+  if @is_refused(reply, [object], [property]) { return }
 
   verdict = @notes.verdict(object, property)
   expect reply.text_at("verdict") == verdict.name
@@ -227,7 +255,9 @@ pub fn Audit.check_ask(self, object: Int, property: Int) {
 
 pub fn Audit.check_why(self, object: Int, asked: Description) {
   (subject, wanted) = (object_name(object), @as_told(asked))
-  reply = @client.get("/why?{query_of(asked)}&object={subject.percent_encode()}")
+  reply = @student.get("/why?{query_of(asked)}&object={subject.percent_encode()}")
+  if @is_refused(reply, [object], asked.has + asked.lacks) { return }
+
   fit = @notes.fit(object, wanted)
   expect reply.text_at("fit") == fit.name and reply.text_at("object") == subject
 
@@ -274,7 +304,7 @@ pub fn Audit.check_profile(self, object: Int) {
     })
   }
 
-  reply = @client.get("/object?name={subject.percent_encode()}")
+  reply = @student.get("/object?name={subject.percent_encode()}")
   expect json.decode<Profile>(reply.body) == expected
 }
 
@@ -325,7 +355,7 @@ pub fn Audit.check_dependents(self, number: Int) {
 
   var position = 0
   loop {
-    reply = @client.get("/theorems/{number}/dependents?after={position}")
+    reply = @student.get("/theorems/{number}/dependents?after={position}")
     page = json.decode<DependentsPage>(reply.body)
     shown = copy expected.first_items(20)
     expected.remove_range(0, shown.size)
@@ -346,8 +376,83 @@ pub fn Audit.check_dependents(self, number: Int) {
   expect expected == []
 }
 
+// ## What's on record
+
+data FactView is Json { object: Text, property: Text, holds: Bool, withdrawn_by: Text? }
+data TheoremView is Json { premises: List<Text>, conclusion: Text, withdrawn_by: Text? }
+data Listed is Json { name: Text }
+data Numbered is Json { number: Int }
+
+// The facts and theorems include the withdrawn ones.
+pub data Contents {
+  properties: List<Text> = [],
+  objects: List<Text> = [],
+  facts: Map<Int, (Text, Text, Bool)> = Map(),
+  theorems: Map<Int, (Set<Text>, Text)> = Map(),
+  withdrawn: Set<(Text, Int)> = Set(),
+  suggestions: Map<Int, Text> = Map(),
+}
+
+pub fn contents_of(notes: Notebook) -> Contents {
+  var contents = Contents {
+    properties: notes.properties_by_name().map(each => name(each)),
+    objects: notes.objects_by_name().map(each => object_name(each)),
+  }
+
+  for line in notes.fact_lines {
+    contents.facts[line.fact.number] =
+      (object_name(line.object), name(line.fact.property), line.fact.holds)
+    if not line.stands { contents.withdrawn.add(("fact", line.fact.number)) }
+  }
+
+  for line in notes.theorem_lines {
+    premises = Set.of(line.theorem.premises.map(each => name(each)))
+    contents.theorems[line.theorem.number] = (premises, name(line.theorem.conclusion))
+    if not line.stands { contents.withdrawn.add(("theorem", line.theorem.number)) }
+  }
+
+  for at, line in notes.suggestions { contents.suggestions[at + 1] = line.status.name }
+  contents
+}
+
+// Facts and theorems are looked for up to `spare` numbers past the last in the notebook.
+pub fn Audit.read_contents(self, spare: Int) -> Contents {
+  var contents = Contents {
+    properties: @list<Listed>("/properties").map(each => each.name),
+    objects: @list<Listed>("/objects").map(each => each.name),
+  }
+
+  for number in 1..=@notes.last_fact + spare {
+    reply = @student.get("/facts/{number}")
+    if reply.status() == 404 { continue }
+    fact = json.decode<FactView>(reply.body)
+    contents.facts[number] = (fact.object, fact.property, fact.holds)
+    if fact.withdrawn_by is not none { contents.withdrawn.add(("fact", number)) }
+  }
+
+  for number in 1..=@notes.last_theorem + spare {
+    reply = @student.get("/theorems/{number}")
+    if reply.status() == 404 { continue }
+    theorem = json.decode<TheoremView>(reply.body)
+    contents.theorems[number] = (Set.of(theorem.premises), theorem.conclusion)
+    if theorem.withdrawn_by is not none { contents.withdrawn.add(("theorem", number)) }
+  }
+
+  for status in Status.all {
+    for each in @list<Numbered>("/suggestions?status={status}") {
+      contents.suggestions[each.number] = status.name
+    }
+  }
+
+  contents
+}
+
+fn Audit.list<T: Json + Owned>(self, path: Str) -> List<T> {
+  json.decode<List<T>>(@student.get(path).json_at("items"))
+}
+
 // Checks all that's known of each object, and all that rests on each theorem.
-pub fn Audit.check_everything(self) {
+pub fn Audit.check_conclusions(self) {
   for object in @notes.objects { @check_profile(object) }
   for theorem in @notes.theorems() { @check_dependents(theorem.number) }
 }

@@ -7,7 +7,7 @@ import server/access_test { Customer }
 import server/db { Schema }
 import server/scenarios { Reply, TestClient, anonymous, as_user }
 import server/test_db
-import ./audit { Audit }
+import ./audit { Audit, contents_of }
 import ./logic/knowledge { Description }
 import ./logic/model
 import ./notebook
@@ -667,25 +667,55 @@ test "whatever fails, a theorem that's sent again is recorded once and whole" {
 
 // ## The service against a notebook and truth tables
 
+fn begin_audit(object_count: Int) -> Audit {
+  Audit.begin(owner(), add_account("Sam", :student), object_count)
+}
+
 fn draw_search(edit rng: Rng) -> Description {
   all = model.searches()
   all[rng.below(all.size)]
+}
+
+fn ask_drawn_questions(audit: Audit, edit rng: Rng) {
+  object = rng.below(notebook.object_count)
+  audit.check_ask(object, notebook.draw_property(edit rng))
+  audit.check_why(object, draw_search(edit rng))
+  audit.check_search(draw_search(edit rng), 1 + rng.below(4))
 }
 
 test "as entries come and go, the service's answers agree with truth tables" {
   set_time_limit(5m)
   var rng = random.new(each(1, 2, 3))
   with_server(() => {
-    var audit = Audit.begin(owner(), notebook.object_count)
+    var audit = begin_audit(notebook.object_count)
     for step in 1..=80 {
-      action = audit.notes.draw_action(edit rng)
-      audit.act(action)
+      change = audit.notes.draw_change(edit rng)
+      audit.act(change)
+      ask_drawn_questions(audit, edit rng)
+      if change is :withdraw_theorem(_) or step % 10 == 0 { audit.check_conclusions() }
+    }
+  })
+}
 
-      object = rng.below(notebook.object_count)
-      audit.check_ask(object, notebook.draw_property(edit rng))
-      audit.check_why(object, draw_search(edit rng))
-      audit.check_search(draw_search(edit rng), 1 + rng.below(4))
-      if action is :withdraw_theorem(_) or step % 10 == 0 { audit.check_everything() }
+test "suggestions and removals do to the cabinet just what they do to a notebook" {
+  set_time_limit(5m)
+  var rng = random.new(each(1..=12))
+  with_server(() => {
+    var audit = begin_audit(notebook.object_count)
+    for step in 1..=60 {
+      action = audit.notes.draw_action(edit rng)
+
+      // Few removals would get through if the way were never cleared for them.
+      if rng.below(3) == 0 {
+        for withdrawal in audit.notes.withdrawals_before(action) { audit.act(withdrawal) }
+      }
+
+      audit.act(action)
+      ask_drawn_questions(audit, edit rng)
+      if step % 20 == 0 {
+        expect audit.read_contents(spare: 1) == contents_of(audit.notes)
+        audit.check_conclusions()
+      }
     }
   })
 }
@@ -694,7 +724,7 @@ test "as entries come and go, the service's answers agree with truth tables" {
 test "a counterexample is found wherever it comes among the objects" {
   set_time_limit(5m)
   with_server(() => {
-    var audit = Audit.begin(owner(), 41)
+    var audit = begin_audit(41)
     for object in audit.notes.objects_by_name() {
       audit.act(:record(:fact(object, 0, true)))
       audit.act(:record(:fact(object, 1, false)))
@@ -712,7 +742,7 @@ test "a long answer lists each object once, on the right page" {
   set_time_limit(5m)
   var rng = random.new(1)
   with_server(() => {
-    var audit = Audit.begin(owner(), 50)
+    var audit = begin_audit(50)
     audit.act(:record(:theorem([0], 1)))
     for object in 0..50 {
       if object % 8 != 0 { audit.act(:record(:fact(object, 0, true))) }

@@ -13,7 +13,15 @@ pub type Entry =
   | fact(object: Int, property: Int, holds: Bool)
   | theorem(premises: List<Int>, conclusion: Int)
 
-pub type Action = record(Entry) | withdraw_fact(Int) | withdraw_theorem(Int)
+pub type Action =
+  | record(Entry)
+  | withdraw_fact(Int)
+  | withdraw_theorem(Int)
+  | remove_object(Int)
+  | remove_property(Int)
+  | suggest(Entry)
+  | accept(Int)
+  | decline(Int)
 
 // All but `done` are the codes of refusals.
 pub type Outcome =
@@ -23,17 +31,28 @@ pub type Outcome =
   | name_taken
   | already_recorded
   | already_withdrawn
+  | already_suggested
+  | already_decided
+  | in_use
   | contradiction
 
 pub data FactLine { object: Int, fact: Fact, stands: Bool = true }
 pub data TheoremLine { theorem: Theorem, stands: Bool = true }
 
-// Each list is in the order of recording.
+pub type Status = pending | accepted | declined
+pub data SuggestionLine { entry: Entry, status: Status = :pending }
+
+fn TheoremLine.mentions(self, property: Int) -> Bool {
+  @theorem.conclusion == property or @theorem.premises.has(property)
+}
+
+// Each list is in the order of recording. One student makes all of the suggestions.
 pub data Notebook {
   properties: List<Int> = [],
   objects: List<Int> = [],
   fact_lines: List<FactLine> = [],
   theorem_lines: List<TheoremLine> = [],
+  suggestions: List<SuggestionLine> = [],
   last_fact: Int = 0,
   last_theorem: Int = 0,
 }
@@ -77,6 +96,11 @@ pub fn Notebook.apply(edit self, action: Action) -> Outcome {
     :record(entry) => changed.record(entry)
     :withdraw_fact(number) => changed.withdraw_fact(number)
     :withdraw_theorem(number) => changed.withdraw_theorem(number)
+    :remove_object(object) => changed.remove_object(object)
+    :remove_property(property) => changed.remove_property(property)
+    :suggest(entry) => changed.suggest(entry)
+    :accept(number) => changed.decide(number, :accepted)
+    :decline(number) => changed.decide(number, :declined)
   }
 
   if outcome is not :done { return outcome }
@@ -131,6 +155,48 @@ fn Notebook.withdraw_theorem(edit self, number: Int) -> Outcome {
   if replace(edit line.stands, false) { :done } else { :already_withdrawn }
 }
 
+// Returns the withdrawals that have to come before a removal.
+pub fn Notebook.withdrawals_before(self, removal: Action) -> List<Action> {
+  match removal {
+    :remove_object(object) => @facts(object).map(fact => Action.withdraw_fact(fact.number))
+    :remove_property(property) => {
+      facts = @fact_lines.filter(line => line.stands and line.fact.property == property)
+      theorems = @theorem_lines.filter(line => line.stands and line.mentions(property))
+      facts.map(line => Action.withdraw_fact(line.fact.number))
+        + theorems.map(line => Action.withdraw_theorem(line.theorem.number))
+    }
+    else => []
+  }
+}
+
+fn Notebook.remove_object(edit self, object: Int) -> Outcome {
+  if not @withdrawals_before(:remove_object(object)).is_empty() { return :in_use }
+  @objects.remove(@objects.find(object) else return :not_found)
+  @fact_lines.retain(line => line.object != object)
+  :done
+}
+
+fn Notebook.remove_property(edit self, property: Int) -> Outcome {
+  if not @withdrawals_before(:remove_property(property)).is_empty() { return :in_use }
+  @properties.remove(@properties.find(property) else return :not_found)
+  @fact_lines.retain(line => line.fact.property != property)
+  @theorem_lines.retain(line => not line.mentions(property))
+  :done
+}
+
+fn Notebook.suggest(edit self, entry: Entry) -> Outcome {
+  if @suggestions.has(SuggestionLine { entry }) { return :already_suggested }
+  @suggestions.push(SuggestionLine { entry })
+  :done
+}
+
+fn Notebook.decide(edit self, number: Int, status: Status) -> Outcome {
+  line = copy @suggestions.get(number - 1) else return :not_found
+  if line.status is not :pending { return :already_decided }
+  @suggestions[number - 1].status = status
+  if status is :accepted { @record(line.entry) } else { :done }
+}
+
 // ## Drawing actions
 
 pub const object_count = 4
@@ -153,7 +219,8 @@ fn draw_number(edit rng: Rng, likely: [Int], last: Int) -> Int {
   likely[rng.below(likely.size)]
 }
 
-pub fn Notebook.draw_action(self, edit rng: Rng) -> Action {
+// Records or withdraws a fact or a theorem.
+pub fn Notebook.draw_change(self, edit rng: Rng) -> Action {
   facts = @objects.flat_map(object => @facts(object)).map(fact => fact.number)
   theorems = @theorems().map(theorem => theorem.number)
   object = rng.below(object_count)
@@ -162,5 +229,33 @@ pub fn Notebook.draw_action(self, edit rng: Rng) -> Action {
     4..=8 => :record(draw_theorem(edit rng))
     9 | 10 => :withdraw_fact(draw_number(edit rng, facts, @last_fact))
     else => :withdraw_theorem(draw_number(edit rng, theorems, @last_theorem))
+  }
+}
+
+// A name that has been removed soon comes back, or there would be little left to reason about.
+fn Notebook.draw_entry(self, edit rng: Rng) -> Entry {
+  (object, property) = (rng.below(object_count), draw_property(edit rng))
+  if not @objects.has(object) { return :object(object) }
+  if not @properties.has(property) { return :property(property) }
+  match rng.below(12) {
+    0 => :object(object)
+    1 => :property(property)
+    2..=6 => draw_fact(edit rng, object)
+    else => draw_theorem(edit rng)
+  }
+}
+
+pub fn Notebook.draw_action(self, edit rng: Rng) -> Action {
+  pending = List
+    .filled_by(@suggestions.size, at => at + 1)
+    .filter(number => @suggestions[number - 1].status is :pending)
+  match rng.below(20) {
+    0..=4 => @draw_change(edit rng)
+    5..=7 => :record(@draw_entry(edit rng))
+    8..=12 => :suggest(@draw_entry(edit rng))
+    13..=16 => :accept(draw_number(edit rng, pending, @suggestions.size))
+    17 => :decline(draw_number(edit rng, pending, @suggestions.size))
+    18 => :remove_object(rng.below(object_count))
+    else => :remove_property(draw_property(edit rng))
   }
 }
