@@ -456,3 +456,34 @@ pub fn Audit.check_conclusions(self) {
   for object in @notes.objects { @check_profile(object) }
   for theorem in @notes.theorems() { @check_dependents(theorem.number) }
 }
+
+// ## Races
+
+// Returns each notebook that the actions could leave, if they're taken in some order and have
+// these outcomes.
+fn explanations(notes: Notebook, results: [(Action, Text)]) -> List<Notebook> {
+  if results.is_empty() { return [notes] }
+
+  var found = List<Notebook>()
+  for at, (action, outcome) in results {
+    var after = copy notes
+    if after.apply(action).name == outcome {
+      found += explanations(after, results[..at] + results[at + 1..])
+    }
+  }
+
+  found
+}
+
+// The replies to actions that were sent at once, and all that the cabinet then holds, have to be
+// what taking them one at a time would give.
+pub fn Audit.check_race(edit self, actions: [Action], replies: [Reply]) {
+  results = List.filled_by(actions.size, at => (actions[at], outcome_of(replies[at])))
+  possible = explanations(@notes, results)
+  expect not possible.is_empty()
+
+  contents = @read_contents(spare: actions.size)
+  @notes = possible.first_where(notes => contents_of(notes) == contents)
+    else panic("no order of the actions leaves the cabinet as it is")
+  for object in @notes.objects { @check_profile(object) }
+}

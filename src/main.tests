@@ -7,10 +7,10 @@ import server/access_test { Customer }
 import server/db { Schema }
 import server/scenarios { Reply, TestClient, anonymous, as_user }
 import server/test_db
-import ./audit { Audit, contents_of }
+import ./audit { Audit, contents_of, send }
 import ./logic/knowledge { Description }
 import ./logic/model
-import ./notebook
+import ./notebook { Action }
 
 with scenarios
 
@@ -756,4 +756,82 @@ test "a long answer lists each object once, on the right page" {
 
     audit.check_dependents(1)
   })
+}
+
+// ## Editors at the same moment
+
+// Object 0 has property 0, and nothing mentions object 1 or property 2. Any two of the first
+// three suggestions can be accepted, but not all of them.
+fn with_rivals(scene: fn(edit Audit, [TestClient])) {
+  with_server(() => {
+    editors = [owner(), add_account("Ann", :collaborator), add_account("Bo", :collaborator)]
+    var audit = Audit { editor: owner(), student: add_account("Sam", :student) }
+    for property in 0..3 { audit.act(:record(:property(property))) }
+    for object in 0..2 { audit.act(:record(:object(object))) }
+    audit.act(:record(:fact(0, 0, true)))
+    audit.act(:suggest(:fact(0, 1, false)))
+    audit.act(:suggest(:theorem([0], 2)))
+    audit.act(:suggest(:theorem([2], 1)))
+    audit.act(:suggest(:fact(1, 2, true)))
+    scene(edit audit, editors)
+  })
+}
+
+// Each of these gets in the way of some of the others.
+const rival_actions: List<Action> = [
+  :accept(1),
+  :accept(2),
+  :accept(4),
+  :decline(2),
+  :record(:fact(0, 1, true)),
+  :record(:fact(0, 2, false)),
+  :record(:fact(1, 2, true)),
+  :record(:theorem([0], 1)),
+  :record(:theorem([2], 1)),
+  :record(:property(2)),
+  :withdraw_fact(1),
+  :remove_object(0),
+  :remove_object(1),
+  :remove_property(2),
+]
+
+fn send_at_once(editors: [TestClient], student: TestClient, actions: [Action]) -> List<Reply> {
+  tasks.map_index(actions.size, at => send(editors[at], student, actions[at]))
+}
+
+test "any two actions that are sent at once end as if they had taken turns" {
+  set_time_limit(5m)
+  first = each(0..rival_actions.size)
+  actions = [rival_actions[first], rival_actions[each(first..rival_actions.size)]]
+  with_rivals((audit, editors) => {
+    audit.check_race(actions, send_at_once(editors, audit.student, actions))
+  })
+}
+
+// Tries three actions in many orders of the server's tasks.
+fn race(actions: [Action]) {
+  with_rivals((audit, editors) => {
+    replies = simulate(only: [], () => send_at_once(editors, audit.student, actions))
+    audit.check_race(actions, replies)
+  })
+}
+
+test "three suggestions that can't all be true are never all accepted" {
+  set_time_limit(5m)
+  race([:accept(1), :accept(2), :accept(3)])
+}
+
+test "an accepted suggestion and a direct entry never contradict each other" {
+  set_time_limit(5m)
+  race([:accept(1), :record(:theorem([0], 1)), :record(:fact(0, 1, true))])
+}
+
+test "a property isn't removed from under a new fact or theorem" {
+  set_time_limit(5m)
+  race([:remove_property(2), :record(:theorem([2], 1)), :accept(4)])
+}
+
+test "an object isn't removed from under a new fact" {
+  set_time_limit(5m)
+  race([:remove_object(1), :record(:fact(1, 0, false)), :accept(4)])
 }
