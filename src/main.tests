@@ -4,7 +4,7 @@ import keys { FakeKeys }
 import random { Rng }
 import tasks
 import server/access_test { Customer }
-import server/db { Schema }
+import server/db { Schema, Tx }
 import server/scenarios { Reply, TestClient, anonymous, as_user }
 import server/test_db
 import ./audit { Audit, contents_of, send }
@@ -834,4 +834,105 @@ test "a property isn't removed from under a new fact or theorem" {
 test "an object isn't removed from under a new fact" {
   set_time_limit(5m)
   race([:remove_object(1), :record(:fact(1, 0, false)), :accept(4)])
+}
+
+// Sends a request while a transaction of the test's own holds a lock, and expects it to wait. That
+// transaction then does `meanwhile`, and commits.
+fn send_behind_lock(
+  request: fn() -> Reply,
+  lock: concurrent fn(edit Tx) -> Int,
+  meanwhile: concurrent fn(edit Tx),
+) -> Reply {
+  started = Clock.monotonic()
+  (reply, _) = tasks.all(
+    () => {
+      _ = tasks.sleep(1s)
+      answer = request()
+      expect Clock.monotonic() - started >= 2s
+      answer
+    },
+    () => db.transaction_no_retry(tx => {
+      _ = lock(edit tx)
+      _ = tasks.sleep(2s)
+      meanwhile(edit tx)
+    }),
+  )
+
+  reply
+}
+
+fn send_out_of_turn(request: fn() -> Reply, meanwhile: concurrent fn()) -> Reply {
+  with db.Pool = db.new_pool(), db.Db = test_db.of_scene() {
+    send_behind_lock(
+      request,
+      tx => tx.execute_and_count("select id from cabinet for update"),
+      _ => meanwhile(),
+    )
+  }
+}
+
+test "every change to the cabinet waits for the editors' lock" {
+  set_time_limit(5m)
+  with_rivals((audit, editors) => {
+    for action in rival_actions + [:record(:object(2)), :withdraw_theorem(1)] {
+      reply = send_out_of_turn(() => send(editors[1], audit.student, action), () => {})
+      audit.check_race([action], [reply])
+    }
+  })
+}
+
+test "a collaborator who loses her place while she waits for her turn records nothing" {
+  is_revoked = each(false, true)
+  with_server(() => {
+    ann = add_account("Ann", :collaborator)
+    reply = send_out_of_turn(
+      () => ann.post("/objects", named("the torus")),
+      () => {
+        change = if is_revoked {
+          owner().delete("/accounts/2/token")
+        } else {
+          owner().put("/accounts/2/role", `{"role":"student"}`)
+        }
+
+        expect change.status() == 200
+      },
+    )
+
+    expect reply.status() == 403
+    expect owner().get("/objects").int_at("items.size") == 0
+  })
+}
+
+// The facts from before the change would contradict the theorems from after it.
+test "a question is answered from the cabinet as it was at one moment" {
+  path = each(
+    "/search?has=normal&lacks=compact",
+    "/why?has=normal&object=the+line",
+    "/ask?object=the+line&property=compact",
+    "/object?name=the+line",
+    "/theorems/1/dependents",
+  )
+
+  with_topology(() => {
+    add_fact("the line", "normal", true)
+    add_fact("the line", "compact", false)
+    before = listener().get(path)
+
+    with db.Pool = db.new_pool(), db.Db = test_db.of_scene() {
+      during = send_behind_lock(
+        () => listener().get(path),
+        tx => tx.execute_and_count("lock table theorem"),
+        tx => {
+          // It withdraws fact 2, and records that whatever is normal is compact.
+          tx.execute("update fact set withdrawn_by = 1 where number = 2")
+          tx.execute("insert into theorem values (3, 1, '', 1)")
+          tx.execute("insert into premise values (3, 3)")
+        },
+      )
+
+      expect during.status() == 200 and during.body == before.body
+    }
+
+    expect verdict("the line", "compact") == "has"
+  })
 }
