@@ -21,6 +21,7 @@
 - A name that isn't recorded gets 404. It's never created on the way, or taken as unknown.
 - Recording what's already recorded gets 409, so a lost reply is safe to retry. What's only deduced can still be recorded, and then outlasts the theorems that gave it.
 - A search gives 10 results at a time: matches and then undecided candidates, each in order of name. An object is left out if it can't fit the whole request, even when each property alone is unknown.
+- If the database is edited by hand so that an object contradicts the theorems, a request that has to examine that object gets 409 with the code `inconsistent`, which names it and the entries that clash. Withdrawing still works, which is how to mend it.
 - A withdrawn fact or theorem can still be read by its number, and no number is used twice.
 - An object or a property can only be removed once every fact and theorem that mentions it is withdrawn. Those are then deleted with it.
 - A page of a theorem's dependents ends after 20 objects or five seconds, so one may be empty and still have a next.

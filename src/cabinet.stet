@@ -4,9 +4,11 @@ import sql { Row }
 import server/db { Tx }
 import ./access
 import ./logic/deduction { Fact, Grounds }
-import ./logic/knowledge { Description, Knowledge }
-import ./logic/theory { Theorem, Theory }
+import ./logic/knowledge { Description, Knowledge, is_possible }
+import ./logic/theory { Theorem, Theory, World }
 import ./objects { Object }
+import ./reply
+import ./wording { series }
 
 data TheoremRow is Row { number: Int, premises: List<Int>, conclusion_id: Int }
 
@@ -68,7 +70,24 @@ pub fn Example.fact_about(self, property: Int) -> Fact? {
 
 pub fn Example.description(self) -> Description { Grounds { facts: @facts }.description() }
 
+// The service records nothing that would contradict the cabinet, but a hand edit of the database
+// can. Nothing is then said of the object, and the failure says what to withdraw.
 pub fn Example.knowledge(self, theory: Theory) -> Knowledge {
+  claim fails == every world: World { not is_possible(world, theory.theorems, @description()) }
+
   Knowledge.of(theory, @description())
-    else panic("a fact or a theorem is refused if it would contradict the cabinet")
+    else fail reply.refuse(
+      :inconsistent,
+      "That can't be answered, because the cabinet contradicts itself about {@name}.",
+      ["Withdraw {series(@clashing_entries(theory), "or")}."],
+    )
+}
+
+fn Example.clashing_entries(self, theory: Theory) -> List<Text> {
+  steps = deduction.refute(theory, Grounds { facts: @facts }) else panic("they're inconsistent")
+  steps.map(step => match step.reason {
+    :fact(number) => "fact {number}"
+    :theorem(number, _) => "theorem {number}"
+    :assumption => panic("nothing was assumed")
+  })
 }

@@ -455,6 +455,37 @@ test "of three entries that can't all be true, sent at once, exactly two are rec
   })
 }
 
+test "a contradiction that's put straight into the database is named, and can be withdrawn" {
+  with_examples(() => {
+    // It says that the circle isn't normal.
+    with db.Pool = db.new_pool(), db.Db = test_db.of_scene() {
+      _ = db.execute("insert into fact values (default, 1, 3, false, '', 1)")
+    }
+
+    for refused in [
+      listener().get("/search?has=compact"),
+      listener().get("/why?has=compact&object=the+circle"),
+      listener().get("/object?name=the+circle"),
+      listener().get(question("the circle", "compact")),
+      listener().get("/theorems/1/dependents"),
+      listener().post("/facts", fact("the circle", "Hausdorff", true)),
+      listener().post("/theorems", theorem(["metrizable"], "normal")),
+    ] {
+      expect refused.status() == 409
+      expect refused.body.lines() == [
+        "That can't be answered, because the cabinet contradicts itself about the circle.",
+        "Withdraw fact 1, fact 2, theorem 2, theorem 1, or fact 5.",
+      ]
+    }
+
+    expect owner().get("/search?has=compact").text_at("code") == "inconsistent"
+    expect verdict("the Sorgenfrey plane", "compact") == "lacks"
+
+    expect owner().delete("/facts/5").status() == 200
+    expect owner().get("/search?has=compact").json_at("matches") == `["the circle"]`
+  })
+}
+
 // ## Withdrawing a theorem
 
 test "withdrawing a theorem removes exactly the conclusions that have no other support" {

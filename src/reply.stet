@@ -62,6 +62,7 @@ pub table Refusal   | status: u16 {
   in_use            | 409
   contradiction     | 409
   quota_reached     | 409
+  inconsistent      | 409
 }
 
 // The sentences may quote what people typed, so they go to the client and stay out of the log.
