@@ -109,20 +109,33 @@ Objects is tables.Shared { name = "object" }
 pub fn objects() -> sql.Rows<Objects> { Objects.rows().read_only() }
 pub fn Editor.objects(self) -> sql.Writable<Objects, sql.Everyone> { Objects.rows() }
 
+// What a theorem or a fact says was checked when it was recorded, so no update may change it.
 pub type Theorems {}
-Theorems is tables.Shared { name = "theorem" }
+
+Theorems is tables.Shared {
+  name = "theorem"
+  fixed = ["number", "conclusion_id"]
+}
 
 pub fn theorems() -> sql.Rows<Theorems> { Theorems.rows().read_only() }
 pub fn Editor.theorems(self) -> sql.Writable<Theorems, sql.Everyone> { Theorems.rows() }
 
 pub type Premises {}
-Premises is tables.Shared { name = "premise" }
+
+Premises is tables.Shared {
+  name = "premise"
+  fixed = ["theorem_number", "property_id"]
+}
 
 pub fn premises() -> sql.Rows<Premises> { Premises.rows().read_only() }
 pub fn Editor.premises(self) -> sql.Writable<Premises, sql.Everyone> { Premises.rows() }
 
 pub type Facts {}
-Facts is tables.Shared { name = "fact" }
+
+Facts is tables.Shared {
+  name = "fact"
+  fixed = ["number", "object_id", "property_id", "holds"]
+}
 
 pub fn facts() -> sql.Rows<Facts> { Facts.rows().read_only() }
 pub fn Editor.facts(self) -> sql.Writable<Facts, sql.Everyone> { Facts.rows() }

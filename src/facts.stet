@@ -8,6 +8,8 @@ import server/verbs { Verbs }
 import ./access { Editor, Reader }
 import ./cabinet
 import ./explain
+import ./logic/knowledge { is_possible }
+import ./logic/theory { World }
 import ./names { Name, Remark }
 import ./objects
 import ./properties
@@ -26,6 +28,16 @@ pub data NewFact is Json { object: Name, property: Name, holds: Bool, source: Re
 
 // What already follows from the theorems may be recorded too, and then outlasts them.
 pub fn add(editor: Editor, edit tx: Tx, request: Request, new: NewFact) -> Response {
+  // With the new fact, there's still a way for the object to be.
+  claim before insert(_, _, object_id, property_id, holds, _) {
+    last cabinet.standing_theory returned standing
+      and last cabinet.example(_, examined) returned its
+      and examined.id == object_id
+      and any world: World {
+        is_possible(world, standing.theorems, its.description()) and world.has(property_id) == holds
+      }
+  }
+
   object = objects.named(edit tx, new.object)
   property = properties.named(edit tx, new.property)
   example = cabinet.example(edit tx, object)
@@ -41,17 +53,26 @@ pub fn add(editor: Editor, edit tx: Tx, request: Request, new: NewFact) -> Respo
     fail reply.refuse(:already_recorded, "That is already fact {same.number}.")
   }
 
-  standing = tx.one<Int>("select count(*) from {access.facts()} where withdrawn_by is null")
-  Quota.facts.check_room(row.required(standing))
+  used = tx.one<Int>("select count(*) from {access.facts()} where withdrawn_by is null")
+  Quota.facts.check_room(row.required(used))
 
-  number = row.required(tx.execute_one<Int>("""
-    insert into {editor.facts()} (object_id, property_id, holds, source, recorded_by)
-    values ({object.id}, {property.id}, {new.holds}, {new.source}, {editor.account_id})
-    returning number
-    """))
-
+  number = insert(editor, edit tx, object.id, property.id, new.holds, new.source)
   (added, statement) = numbered(edit tx, number)
   reply.send(request, added, ["Recorded fact {number}: {statement}"], status: 201)
+}
+
+fn insert(
+  editor: Editor,
+  edit tx: Tx,
+  object: Int,
+  property: Int,
+  holds: Bool,
+  source: Str,
+) -> Int {
+  row.required(tx.execute_one<Int>("""
+    insert into {editor.facts()} (object_id, property_id, holds, source, recorded_by)
+    values ({object}, {property}, {holds}, {source}, {editor.account_id}) returning number
+    """))
 }
 
 fn withdraw(editor: Editor, edit tx: Tx, request: Request, number: Int) -> Response {

@@ -20,6 +20,26 @@ import ./search
 import ./suggestions
 import ./theorems
 
+// A fact or a theorem is only added by the function that's proved to check it first. The others
+// that may write to their tables withdraw an entry, or delete those that have been withdrawn.
+claim never uses facts.insert except [facts.add]
+claim never uses theorems.insert except [theorems.add]
+
+claim never uses access.Editor.facts except [
+  facts.insert,
+  facts.withdraw,
+  objects.remove,
+  properties.remove,
+]
+
+claim never uses access.Editor.theorems except [
+  theorems.insert,
+  theorems.withdraw,
+  properties.remove,
+]
+
+claim never uses access.Editor.premises except [theorems.insert, properties.remove]
+
 fn add_routes(edit router: http.Router<Text>) {
   // A write that is sent twice is refused as a duplicate, so retries need no keys.
   router.ignore_idempotency_keys()

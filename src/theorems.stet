@@ -6,10 +6,10 @@ import server/http { Request, Response }
 import server/row
 import server/verbs { Verbs }
 import ./access { Editor, Reader }
-import ./cabinet
+import ./cabinet { Example, ObjectName }
 import ./explain
-import ./logic/knowledge
-import ./logic/theory { Theory }
+import ./logic/knowledge { is_possible }
+import ./logic/theory { Theory, World, has_all }
 import ./names { Name, Remark }
 import ./properties
 import ./quotas { Quota }
@@ -28,6 +28,12 @@ pub type PremiseNames = List<Name> where 1 <= it.size <= 10, "must name 1 to 10 
 pub data NewTheorem is Json { premises: PremiseNames, conclusion: Name, source: Remark = "" }
 
 pub fn add(editor: Editor, edit tx: Tx, request: Request, new: NewTheorem) -> Response {
+  claim before insert(_, _, from, to, _) {
+    last cabinet.standing_theory returned standing
+      and last cabinet.all_objects returned all
+      and were_checked(all, standing, from, to)
+  }
+
   premises = properties.ids_of(edit tx, new.premises)
   conclusion = properties.named(edit tx, new.conclusion).id
   if premises.has(conclusion) {
@@ -44,9 +50,15 @@ pub fn add(editor: Editor, edit tx: Tx, request: Request, new: NewTheorem) -> Re
   Quota.theorems.check_room(theory.theorems.size)
   check_for_counterexample(edit tx, theory, premises, conclusion)
 
+  number = insert(editor, edit tx, premises, conclusion, new.source)
+  added = numbered(edit tx, number)
+  reply.send(request, added, ["Recorded theorem {number}: {added.statement}"], status: 201)
+}
+
+fn insert(editor: Editor, edit tx: Tx, premises: [Int], conclusion: Int, source: Str) -> Int {
   number = row.required(tx.execute_one<Int>("""
     insert into {editor.theorems()} (conclusion_id, source, recorded_by)
-    values ({conclusion}, {new.source}, {editor.account_id}) returning number
+    values ({conclusion}, {source}, {editor.account_id}) returning number
     """))
 
   for premise in premises {
@@ -55,19 +67,60 @@ pub fn add(editor: Editor, edit tx: Tx, request: Request, new: NewTheorem) -> Re
     )
   }
 
-  added = numbered(edit tx, number)
-  reply.send(request, added, ["Recorded theorem {number}: {added.statement}"], status: 201)
+  number
+}
+
+// There's a way for the example to be that obeys the new theorem as well as the others.
+spec fn survives(example: Example, theory: Theory, premises: [Int], conclusion: Int) -> Bool {
+  any world: World {
+    is_possible(world, theory.theorems, example.description())
+      and (world.has(conclusion) or not has_all(world, premises))
+  }
 }
 
 // A full cabinet is too much to check without a pause, so the objects are read a few at a time.
 // Other requests get their turn during each read, and the transaction never looks idle.
 fn check_for_counterexample(edit tx: Tx, theory: Theory, premises: [Int], conclusion: Int) {
+  claim if succeeds {
+    last cabinet.all_objects returned objects
+      and were_checked(objects, theory, premises, conclusion)
+  }
+
   all = cabinet.all_objects(edit tx)
-  for batch in all.chunks(20) {
-    examples = cabinet.examples(edit tx, batch)
-    example = examples.first_where(
-      each => each.knowledge(theory).refutes_theorem(premises, conclusion)
-    ) else continue
+  for done, batch in all.chunks(20) {
+    invariant were_checked(all[..min(20 * done, all.size)], theory, premises, conclusion)
+
+    check_batch(edit tx, batch, theory, premises, conclusion)
+  }
+}
+
+spec fn were_checked(
+  objects: [ObjectName],
+  theory: Theory,
+  premises: [Int],
+  conclusion: Int,
+) -> Bool {
+  every object in objects {
+    any check_batch(_, batch, against, from, to) returned _ {
+      batch.has(object)
+        and against.theorems == theory.theorems
+        and from == premises
+        and to == conclusion
+    }
+  }
+}
+
+fn check_batch(edit tx: Tx, batch: [ObjectName], theory: Theory, premises: [Int], conclusion: Int) {
+  claim if succeeds {
+    last cabinet.examples(_, batch) returned found
+      and every example in found { survives(example, theory, premises, conclusion) }
+  }
+
+  examples = cabinet.examples(edit tx, batch)
+  for done, example in examples {
+    invariant every each in examples[..done] { survives(each, theory, premises, conclusion) }
+
+    if not example.knowledge(theory).refutes_theorem(premises, conclusion) { continue }
 
     wanted = knowledge.counterexample_to(premises, conclusion)
     reasons = explain.why_it_matches(Wording.load(edit tx), theory, example, wanted)
