@@ -7,8 +7,8 @@ import ./access { Reader }
 import ./cabinet { Example }
 import ./explain
 import ./logic/deduction { Grounds }
-import ./logic/knowledge { Description, Fit }
-import ./logic/theory { Theory }
+import ./logic/knowledge { Description, Fit, fits, is_possible }
+import ./logic/theory { Theory, World }
 import ./names { Name }
 import ./objects
 import ./properties
@@ -75,6 +75,60 @@ fn search(_: Reader, request: Request, asked: Wanted, window: Window) -> Respons
   reply.send(request, results, sentences)
 }
 
+spec fn are_consistent(examples: [Example], theory: Theory) -> Bool {
+  every example in examples {
+    any world: World { is_possible(world, theory.theorems, example.description()) }
+  }
+}
+
+spec fn must_fit(example: Example, theory: Theory, wanted: Description) -> Bool {
+  every world: World {
+    if is_possible(world, theory.theorems, example.description()) { fits(world, wanted) }
+  }
+}
+
+spec fn could_go_either_way(example: Example, theory: Theory, wanted: Description) -> Bool {
+  not must_fit(example, theory, wanted) and any world: World {
+    is_possible(world, theory.theorems, example.description()) and fits(world, wanted)
+  }
+}
+
+// Returns the matches and the undecided candidates.
+fn shortlist(
+  theory: Theory,
+  examples: [Example],
+  wanted: Description,
+) -> (List<Example>, List<Example>) {
+  claim succeeds == are_consistent(examples, theory)
+  claim if succeeds {
+    result.0 == examples.filter(each => must_fit(each, theory, wanted))
+      and result.1 == examples.filter(each => could_go_either_way(each, theory, wanted))
+  }
+
+  var matches = List<Example>(), undecided = List<Example>()
+  for done, example in examples {
+    invariant are_consistent(examples[..done], theory)
+    invariant matches == examples[..done].filter(each => must_fit(each, theory, wanted))
+    invariant undecided
+      == examples[..done].filter(each => could_go_either_way(each, theory, wanted))
+
+    match example.knowledge(theory).fit(wanted) {
+      :matches => matches.push(example)
+      :undecided => undecided.push(example)
+      :excluded => {}
+    }
+  }
+
+  (matches, undecided)
+}
+
+// The part of `results` that's on this page, if `earlier` others come before them.
+spec fn Window.part_of(self, results: [Example], earlier: Int) -> [Example] {
+  start = max(@after - earlier, 0)
+  end = max(@after + @limit - earlier, 0)
+  results[min(start, results.size)..min(end, results.size)]
+}
+
 // Matches come first and undecided candidates after them, under one run of numbers.
 fn survey(
   words: Wording,
@@ -83,15 +137,32 @@ fn survey(
   wanted: Description,
   window: Window,
 ) -> (Results, List<Text>) {
-  var matches = List<Example>(), undecided = List<Example>()
-  for example in examples {
-    match example.knowledge(theory).fit(wanted) {
-      :matches => matches.push(example)
-      :undecided => undecided.push(example)
-      :excluded => {}
-    }
+  spec certain_ones = examples.filter(each => must_fit(each, theory, wanted))
+  spec open_ones = examples.filter(each => could_go_either_way(each, theory, wanted))
+  claim succeeds == are_consistent(examples, theory)
+  claim if succeeds {
+    result.0.match_count == certain_ones.size
+      and result.0.undecided_count == open_ones.size
+      and (result.0.outcome is :found) == (certain_ones.size > 0)
+      and (result.0.outcome is :no_example) == (certain_ones.size + open_ones.size == 0)
+      and result.0.outcome is not :impossible
   }
 
+  claim if succeeds {
+    result.0.matches == window.part_of(certain_ones, 0).map(each => each.name)
+  }
+
+  claim if succeeds {
+    result.0.undecided.map(each => each.name)
+      == window.part_of(open_ones, certain_ones.size).map(each => each.name)
+  }
+
+  claim if succeeds {
+    (result.0.next is none) == (window.after + window.limit >= certain_ones.size + open_ones.size)
+      and if result.0.next is some(next) { next == window.after + window.limit }
+  }
+
+  (matches, undecided) = shortlist(theory, examples, wanted)
   if matches.is_empty() and undecided.is_empty() {
     sentence =
       "The cabinet has no object that {words.description(wanted)}, but its theorems allow one."
@@ -111,12 +182,17 @@ fn survey(
   ]
 
   for at, example in matches {
+    invariant results.matches == window.part_of(matches[..at], 0).map(each => each.name)
+
     if not window.shows(at + 1) { continue }
     results.matches.push(example.name)
     sentences.push("{at + 1}. {example.name} matches.")
   }
 
   for at, example in undecided {
+    invariant results.undecided.map(each => each.name)
+      == window.part_of(undecided[..at], matches.size).map(each => each.name)
+
     number = matches.size + at + 1
     if not window.shows(number) { continue }
     unknown = example.knowledge(theory).unknown_among(wanted)
