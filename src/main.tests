@@ -936,6 +936,7 @@ test "a collaborator who loses her place while she waits for her turn records no
 
 // The facts from before the change would contradict the theorems from after it.
 test "a question is answered from the cabinet as it was at one moment" {
+  waits_for_facts = each(true, false)
   path = each(
     "/search?has=normal&lacks=compact",
     "/why?has=normal&object=the+line",
@@ -952,7 +953,11 @@ test "a question is answered from the cabinet as it was at one moment" {
     with db.Pool = db.new_pool(), db.Db = test_db.of_scene() {
       during = send_behind_lock(
         () => listener().get(path),
-        tx => tx.execute_and_count("lock table theorem"),
+        tx => if waits_for_facts {
+          tx.execute_and_count("lock table fact")
+        } else {
+          tx.execute_and_count("lock table theorem")
+        },
         tx => {
           // It withdraws fact 2, and records that whatever is normal is compact.
           tx.execute("update fact set withdrawn_by = 1 where number = 2")
