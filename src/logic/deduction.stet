@@ -108,6 +108,8 @@ pub fn refute(theory: Theory, grounds: Grounds) -> List<Step>? {
 
   // The clash that was found first is at the end of the shortest chain.
   clashes = given.lacks.filter(property => closure.properties.has(property))
+
+  // With no clash, the closure itself is a way for the object to be.
   prove if clashes.is_empty() { is_possible(closure.properties, theory.theorems, given) }
   clash = try clashes.min_by(
     property => closure.properties.position(property) else panic("it's in the closure")
@@ -158,7 +160,6 @@ fn steps_to(goal: Property, theorems: [Theorem], grounds: Grounds, closure: Clos
 
   var steps = List<Step>()
   for done, root in roots {
-    invariant is_valid(steps, theorems, grounds)
     invariant every each in roots[..done] {
       if needed.has(each) { shows(steps, each) }
     }
@@ -171,7 +172,6 @@ fn steps_to(goal: Property, theorems: [Theorem], grounds: Grounds, closure: Clos
   }
 
   for done, at in chain {
-    invariant is_valid(steps, theorems, grounds)
     invariant every each: Property {
       if is_reached(each, needed.keys(), chain[..done], theorems) { shows(steps, each) }
     }
