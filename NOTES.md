@@ -3,6 +3,7 @@
 ## Open questions about the spec
 - **Can a theorem mention a property's absence?** The spec says that "certain properties imply another", so premises and conclusions are all positive. "Finite implies not infinite" can't be recorded. Absences are still deduced, by contradiction.
 - **What if a new fact or theorem contradicts the cabinet?** The spec is silent. Anything follows from a contradiction, so the entry is refused, with the deduction that refutes it. To record it, first withdraw something that the deduction cites.
+- **Should a property be refused if it sounds like another's denial?** Nothing stops one named "not compact", or one whose `affirmed` and `denied` are the same words. The deductions stay right, but a listener couldn't tell those phrases apart.
 - **Who may read?** Everyone who has an account, and nobody else. One server holds one cabinet.
 
 ## Rules that must always hold
