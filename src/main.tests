@@ -934,6 +934,19 @@ test "a collaborator who loses her place while she waits for her turn records no
   })
 }
 
+test "a token that's replaced while its request waits for its turn records nothing" {
+  with_server(() => {
+    ann = add_account("Ann", :collaborator)
+    reply = send_out_of_turn(
+      () => ann.post("/objects", named("the torus")),
+      () => { expect owner().post("/accounts/2/token", "").status() == 201 },
+    )
+
+    expect reply.status() == 403
+    expect owner().get("/objects").int_at("items.size") == 0
+  })
+}
+
 // The facts from before the change would contradict the theorems from after it.
 test "a question is answered from the cabinet as it was at one moment" {
   waits_for_facts = each(true, false)
