@@ -7,7 +7,7 @@ import server/access_test { Customer }
 import server/db { Schema, Tx }
 import server/scenarios { Reply, TestClient, anonymous, as_user }
 import server/test_db
-import ./audit { Audit, contents_of, send }
+import ./audit { Audit, contents_of, outcome_of, send }
 import ./logic/knowledge { Description }
 import ./logic/model
 import ./notebook { Action }
@@ -944,6 +944,56 @@ test "a token that's replaced while its request waits for its turn records nothi
 
     expect reply.status() == 403
     expect owner().get("/objects").int_at("items.size") == 0
+  })
+}
+
+type Loss = revoked | replaced | demoted
+
+// Adds an account, and returns its client and its path.
+fn add_doomed_account(name: Str, role: Role) -> (TestClient, Text) {
+  added = owner().post("/accounts", json.object().put("name", name).put("role", role).finish())
+  (with_token(name, added.text_at("token")), "/accounts/{added.int_at("id")}")
+}
+
+fn Loss.befall(self, account: Str) {
+  change = match self {
+    :revoked => owner().delete("{account}/token")
+    :replaced => owner().post("{account}/token", "")
+    :demoted => owner().put("{account}/role", `{"role":"student"}`)
+  }
+
+  expect outcome_of(change) == "done"
+}
+
+test "however an editor loses her access, nothing that she had waiting is done" {
+  set_time_limit(5m)
+  loss = each(Loss.all)
+  with_rivals((audit, _) => {
+    for at, action in rival_actions + [:record(:object(2)), :withdraw_theorem(1)] {
+      (editor, account) = add_doomed_account("Editor {at}", :collaborator)
+      reply =
+        send_out_of_turn(() => send(editor, audit.student, action), () => loss.befall(account))
+      expect reply.status() == 403
+    }
+
+    expect audit.read_contents(spare: 1) == contents_of(audit.notes)
+  })
+}
+
+test "a suggestion that's still arriving counts only if its token still works" {
+  (role, loss) = (each(Role.student, Role.collaborator), each(Loss.all))
+  with_server(() => {
+    (author, account) = add_doomed_account("Sam", role)
+    (reply, _) = tasks.all(
+      () => suggest(author.with_slow_body(1s), "object", named("the torus")),
+      () => {
+        _ = tasks.sleep(500ms)
+        loss.befall(account)
+      },
+    )
+
+    expect reply.status() == if loss is :demoted { 201 } else { 403 }
+    expect owner().get("/suggestions").int_at("items.size") == if loss is :demoted { 1 } else { 0 }
   })
 }
 
