@@ -26,4 +26,5 @@
 - A withdrawn fact or theorem can still be read by its number, and no number is used twice.
 - An object or a property can only be removed once every fact and theorem that mentions it is withdrawn. Those are then deleted with it.
 - A page of a theorem's dependents ends after 20 objects or five seconds, so one may be empty and still have a next.
+- Once a token has been revoked or replaced, a write that it had already sent gets 403. A read that has begun may still finish.
 - Everyone can read all suggestions. A suggestion's names are looked up when it's accepted, and the entry is recorded under the name of whoever accepts it. If the entry is refused, the suggestion stays pending.

@@ -19,16 +19,24 @@ pub type Role = student | collaborator | owner
 pub Role is Json
 pub Role is Row
 
-// Anyone who has an account, including a student.
-pub type Reader = SignedIn<Text>
+// An account, and the token that it signed in with. The owner's has no hash, since it isn't stored.
+pub type Identity { account_id: Int, token_hash: [u8; 32]? }
 
-pub type Owner = Staff<Text>
+// The caller's own account, unless their token has been revoked or replaced since they signed in.
+fn Identity.account(self) -> sql.Writable<Accounts, sql.Everyone> {
+  Accounts.rows().where("id = {@account_id} and token_hash is not distinct from {@token_hash}")
+}
+
+// Anyone who has an account, including a student.
+pub type Reader = SignedIn<Identity>
+
+pub type Owner = Staff<Identity>
 
 // A collaborator or the owner, whose transaction holds the cabinet's lock. Editors take turns,
 // across all copies of the server, so what one has checked is still true when it commits.
 pub check Editor { pub readonly account_id: Int }
 
-pub Editor is verbs.Caller<Text> {
+pub Editor is verbs.Caller<Identity> {
   checks = ["collaborator"]
   role = Int(Role.collaborator)
 
@@ -36,9 +44,9 @@ pub Editor is verbs.Caller<Text> {
     _ = row.required(tx.one<Int>("select id from {CabinetLock.rows()} for update"))
 
     // They may have been made a student, or lost their token, while they waited for their turn.
-    editors =
-      Accounts.rows().where("role = 'owner' or (role = 'collaborator' and token_hash is not null)")
-    id = tx.one<Int>("select id from {editors} where id = {account_id(by)} for share")
+    id = tx.one<Int>(
+      "select id from {by.id.account()} where role in ('collaborator', 'owner') for share"
+    )
     Editor { account_id: id else fail error.forbidden() }
   }
 }
@@ -46,39 +54,40 @@ pub Editor is verbs.Caller<Text> {
 // Anyone who has an account. Its row is locked, so that one person's suggestions take turns.
 pub check Suggester { pub readonly account_id: Int }
 
-pub Suggester is verbs.Caller<Text> {
+pub Suggester is verbs.Caller<Identity> {
   checks = []
 
   fn admit(take by: Reader, _given: (), edit tx: Tx) -> Suggester {
-    id = tx.one<Int>("select id from {Accounts.rows()} where id = {account_id(by)} for update")
-    Suggester { account_id: row.required(id) }
+    id = tx.one<Int>("select id from {by.id.account()} for update")
+    Suggester { account_id: id else fail error.forbidden() }
   }
 }
 
-fn account_id(reader: Reader) -> Int {
-  reader.id.to_int() else panic("sign_in gives an account's id")
-}
-
 // The first migration adds this account.
-const owner_id: Str = "1"
+const owner_id = 1
 
 data TokenHolder is Row { id: Int, role: Role }
 
 // The owner's token is a setting. Every other is stored, as its hash.
-pub fn sign_in(request: http.SignInRequest, owner_token: keys.Key) -> auth.SignIn<Text> {
+pub fn sign_in(request: http.SignInRequest, owner_token: keys.Key) -> auth.SignIn<Identity> {
   proof = auth.verify_key("OWNER_TOKEN", request.bearer(), owner_token) catch e {
     return auth.key_unavailable(e)
   }
 
   if proof is not none {
-    return auth.by_proof_lookup(proof, _ => :found(copy owner_id, Int(Role.owner)))
+    owner = Identity { account_id: owner_id, token_hash: none }
+    return auth.by_proof_lookup_with_id(proof, _ => :found(owner, Int(Role.owner)), id_of)
   }
 
-  auth.by_hash(request.bearer(), hash => {
-    holder = Accounts.whole().find_by_token<TokenHolder>("token_hash", hash) else return :unknown
-    :found("{holder.id}", Int(holder.role))
-  })
+  auth.by_hash_with_id(request.bearer(), find_holder, id_of)
 }
+
+fn find_holder(take hash: [u8; 32]) -> auth.LookupResult<Identity> {
+  holder = Accounts.whole().find_by_token<TokenHolder>("token_hash", hash) else return :unknown
+  :found(Identity { account_id: holder.id, token_hash: hash }, Int(holder.role))
+}
+
+fn id_of(identity: Identity) -> Text { "{identity.account_id}" }
 
 // ## Tables
 

@@ -5,11 +5,11 @@ import server/auth
 import server/db { Tx }
 import server/http
 import server/verbs { Verbs }
-import ./access { Owner, Role }
+import ./access { Identity, Owner, Role }
 import ./names { Name }
 import ./reply
 
-pub fn add_routes(edit router: http.Router<Text>) {
+pub fn add_routes(edit router: http.Router<Identity>) {
   router.change("POST /accounts", add)
   router.query("GET /accounts", list)
   router.change("PUT /accounts/:id/role", change_role)

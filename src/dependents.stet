@@ -3,13 +3,13 @@ import json { Json }
 import server/db
 import server/http { Request, Response }
 import server/verbs { Verbs }
-import ./access { Reader }
+import ./access { Identity, Reader }
 import ./cabinet
 import ./logic/withdrawal { Withdrawal }
 import ./reply
 import ./wording { Wording }
 
-pub fn add_routes(edit router: http.Router<Text>) {
+pub fn add_routes(edit router: http.Router<Identity>) {
   router.read("GET /theorems/:number/dependents", list)
 }
 

@@ -5,7 +5,7 @@ import server/db { Tx }
 import server/http { Request, Response }
 import server/row
 import server/verbs { Verbs }
-import ./access { Editor, Reader }
+import ./access { Editor, Identity, Reader }
 import ./cabinet
 import ./explain
 import ./logic/knowledge { is_possible }
@@ -17,7 +17,7 @@ import ./quotas { Quota }
 import ./reply
 import ./wording { Wording }
 
-pub fn add_routes(edit router: http.Router<Text>) {
+pub fn add_routes(edit router: http.Router<Identity>) {
   router.change("POST /facts", add)
   router.query("GET /facts/:number", show)
   router.change("DELETE /facts/:number", withdraw)

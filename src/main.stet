@@ -7,7 +7,7 @@ import settings
 import server/config
 import server/db { Db }
 import server/http
-import ./access { Role }
+import ./access { Identity, Role }
 import ./accounts
 import ./database
 import ./dependents
@@ -40,7 +40,7 @@ claim never uses access.Editor.theorems except [
 
 claim never uses access.Editor.premises except [theorems.insert, properties.remove]
 
-fn add_routes(edit router: http.Router<Text>) {
+fn add_routes(edit router: http.Router<Identity>) {
   // A write that is sent twice is refused as a duplicate, so retries need no keys.
   router.ignore_idempotency_keys()
 

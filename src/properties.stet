@@ -6,12 +6,12 @@ import server/db { Tx }
 import server/http { Request, Response }
 import server/row
 import server/verbs { Verbs }
-import ./access { Editor, Reader }
+import ./access { Editor, Identity, Reader }
 import ./names { Name, Named, Remark }
 import ./quotas { Quota }
 import ./reply { Paging }
 
-pub fn add_routes(edit router: http.Router<Text>) {
+pub fn add_routes(edit router: http.Router<Identity>) {
   router.change("POST /properties", add)
   router.query("GET /properties", list)
   router.query("GET /property", show)

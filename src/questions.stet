@@ -3,7 +3,7 @@ import json { Json }
 import server/db
 import server/http { Request, Response }
 import server/verbs { Verbs }
-import ./access { Reader }
+import ./access { Identity, Reader }
 import ./cabinet { Example }
 import ./explain
 import ./logic/knowledge { Verdict }
@@ -14,7 +14,7 @@ import ./properties
 import ./reply
 import ./wording { Wording }
 
-pub fn add_routes(edit router: http.Router<Text>) {
+pub fn add_routes(edit router: http.Router<Identity>) {
   router.read("GET /object", describe)
   router.read("GET /ask", ask)
 }

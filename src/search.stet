@@ -3,7 +3,7 @@ import json { Json }
 import server/db { Tx }
 import server/http { Request, Response }
 import server/verbs { Verbs }
-import ./access { Reader }
+import ./access { Identity, Reader }
 import ./cabinet { Example }
 import ./explain
 import ./logic/deduction { Grounds }
@@ -15,7 +15,7 @@ import ./properties
 import ./reply
 import ./wording { Wording }
 
-pub fn add_routes(edit router: http.Router<Text>) {
+pub fn add_routes(edit router: http.Router<Identity>) {
   router.read("GET /search", search)
   router.read("GET /why", explain_result)
 }

@@ -5,7 +5,7 @@ import server/db { Tx }
 import server/http { Request, Response }
 import server/row
 import server/verbs { Verbs }
-import ./access { Editor, Reader, Suggester }
+import ./access { Editor, Identity, Reader, Suggester }
 import ./facts { NewFact }
 import ./names { Remark }
 import ./objects { NewObject }
@@ -15,7 +15,7 @@ import ./reply { Paging }
 import ./theorems { NewTheorem }
 import ./wording { series }
 
-pub fn add_routes(edit router: http.Router<Text>) {
+pub fn add_routes(edit router: http.Router<Identity>) {
   router.change("POST /suggestions", suggest)
   router.query("GET /suggestions", list)
   router.query("GET /suggestions/:number", show)

@@ -5,7 +5,7 @@ import server/db { Page, Tx }
 import server/http { Request, Response }
 import server/row
 import server/verbs { Verbs }
-import ./access { Editor, Reader }
+import ./access { Editor, Identity, Reader }
 import ./cabinet { Example, ObjectName }
 import ./explain
 import ./logic/knowledge { is_possible }
@@ -16,7 +16,7 @@ import ./quotas { Quota }
 import ./reply { Paging }
 import ./wording { Wording }
 
-pub fn add_routes(edit router: http.Router<Text>) {
+pub fn add_routes(edit router: http.Router<Identity>) {
   router.change("POST /theorems", add)
   router.query("GET /theorems", list)
   router.query("GET /theorems/:number", show)
