@@ -146,6 +146,13 @@ test "objects are recorded once, renamed and listed" {
   })
 }
 
+test "an object whose description is far too long is refused as too large" {
+  with_server(() => {
+    body = json.object().put("name", "the line").put("description", "d".repeat(70_000)).finish()
+    expect listener().post("/objects", body).body == "the request is too large\n"
+  })
+}
+
 test "a collaborator who's made a student can still read, but can't record" {
   with_server(() => {
     ann = add_account("Ann", :collaborator)
