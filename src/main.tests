@@ -688,6 +688,23 @@ test "no route lets a student change the cabinet" {
   access_test.run(with_server, set_up_group, [:shared("/*")], read_rows: test_db.rows)
 }
 
+test "every kind of caller can send a body of 64 KiB, and gets 413 for a larger one" {
+  with_topology(() => {
+    (ann, sam) = (add_account("Ann", :collaborator), add_account("Sam", :student))
+    for (client, method, path, body, status) in [
+      (owner(), "POST", "/accounts", `{"name":"Bo","role":"student"}`, 201),
+      (owner(), "POST", "/objects", `{"name":"the torus"}`, 201),
+      (ann, "PATCH", "/property?name=normal", `{"name":"T4"}`, 200),
+      (ann, "DELETE", "/theorems/1", `{}`, 200),
+      (sam, "POST", "/suggestions", `{"kind":"object","name":"the knot"}`, 201),
+      (sam, "GET", "/objects", `{}`, 200),
+    ] {
+      expect client.call(method, path, body.pad_end(65_537)).status() == 413
+      expect client.call(method, path, body.pad_end(65_536)).status() == status
+    }
+  })
+}
+
 test "whatever fails, a theorem that's sent again is recorded once and whole" {
   set_time_limit(5m)
   with_server(() => {
