@@ -16,7 +16,7 @@
 
 ## Other rules
 - Names that differ only in case or spacing are the same name, since they sound alike. A name keeps its case even at the start of a sentence.
-- A name has up to 100 characters, and a description, a source or a reason up to 2,000. Each is one line.
+- A name has up to 100 characters, and a description, a source or a reason up to 2,000. Each is one line. A request's body over 64 KiB gets 413.
 - The cabinet holds up to 1,000 properties, 2,000 objects, 5,000 theorems and 100,000 facts, not counting withdrawn ones. Each person may have 100 suggestions waiting.
 - A theorem has 1 to 10 premises, none of which is its conclusion. A search names up to 10 properties to have and 10 to lack, and at least one.
 - A name that isn't recorded gets 404. It's never created on the way, or taken as unknown.

@@ -56,6 +56,26 @@ fn add_routes(edit router: http.Router<Identity>) {
   router.health("/healthz", () => true)
 }
 
+const max_body = 65_536
+
+// The usual order would admit the sender of a larger body in a read-only snapshot before refusing
+// it, and an Editor or a Suggester can't take their lock there.
+data SizeBeforeAdmission {}
+
+SizeBeforeAdmission is http.Order<Identity> {
+  fn answer(
+    self,
+    edit arrived: http.Arrived<Identity>,
+    steps: http.OrderSteps<Identity>,
+  ) -> http.Response {
+    arrived.require_path()
+    route = arrived.require_route()
+    arrived.require_caller()
+    arrived.read_body(steps, max_body)
+    arrived.run(steps, route)
+  }
+}
+
 // HOSTS lists the names that the server answers to, and DATABASE_URL names the database.
 fn main() {
   host = settings.host("HOST") else "127.0.0.1"
@@ -65,7 +85,7 @@ fn main() {
     fail config.invalid("OWNER_TOKEN", "it's under 16 bytes, so it could be guessed")
   }
 
-  http_config = http.Config { max_body: 65_536, staff_role: Int(Role.owner) }
+  http_config = http.Config { max_body, staff_role: Int(Role.owner) }
 
   // Check the settings first, since a migration can't be undone.
   http_config.validate(host)
@@ -82,6 +102,7 @@ fn main() {
         request => access.sign_in(request, owner_token),
         reply.for_error,
         add_routes,
+        order: SizeBeforeAdmission {},
       )
     }
   })
