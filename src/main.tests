@@ -105,6 +105,14 @@ test "a property is found by its name, whatever the case and spacing" {
   })
 }
 
+test "a name that's pasted with a soft hyphen is found as it sounds, and isn't recorded twice" {
+  with_server(() => {
+    add_properties(["com\u{ad}pact"])
+    expect owner().get("/property?name=compact").status() == 200
+    expect owner().post("/properties", named("compact")).status() == 409
+  })
+}
+
 test "properties are listed in order, a page at a time" {
   with_server(() => {
     add_properties(["normal", "Hausdorff", "compact"])
