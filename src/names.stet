@@ -28,3 +28,13 @@ pub fn tidy(text: Str) -> Text { unicode.words(text).join(" ") }
 expect key("  Sierpin\u{301}ski   SPACE") == key("sierpiński space")
 expect ["ℤ/2ℤ", "∅", "T3.5"].all(name => Name.of(name) is not none)
 expect ["", " ", "\u{200b}", "a\n2. b", "a\u{2028}b"].all(name => Name.of(name) is none)
+
+test "no invisible character makes a name a different one, wherever it's put" {
+  for code in 0..=0x10ffff {
+    if Char.of(u32(code)) is some(c) and unicode.is_default_ignorable(c) {
+      for name in ["{c}Lindelöf space", "Linde{c}löf space{c}", "Lindelöf {c} space {c}"] {
+        expect key(name) == key("Lindelöf space")
+      }
+    }
+  }
+}
