@@ -15,7 +15,7 @@
 6. A student can only suggest. Nothing changes until a collaborator or the owner accepts it.
 
 ## Other rules
-- Names that differ only in case or spacing are the same name, since they sound alike. A name keeps its case even at the start of a sentence.
+- Names that differ only in case, extra spaces or invisible characters are the same name, since they sound alike. "T1" and "T 1" are different names. A name keeps its case even at the start of a sentence.
 - A name has up to 100 characters, and a description, a source or a reason up to 2,000. Each is one line. A request's body over 64 KiB gets 413.
 - The cabinet holds up to 1,000 properties, 2,000 objects, 5,000 theorems and 100,000 facts, not counting withdrawn ones. Each person may have 100 suggestions waiting.
 - A theorem has 1 to 10 premises, none of which is its conclusion. A search names up to 10 properties to have and 10 to lack, and at least one.
@@ -27,4 +27,4 @@
 - An object or a property can only be removed once every fact and theorem that mentions it is withdrawn. Those are then deleted with it.
 - A page of a theorem's dependents ends after 20 objects or five seconds, so one may be empty and still have a next.
 - Once a token has been revoked or replaced, a write that it had already sent gets 403. A read that has begun may still finish.
-- Everyone can read all suggestions. A suggestion's names are looked up when it's accepted, and the entry is recorded under the name of whoever accepts it. If the entry is refused, the suggestion stays pending.
+- Everyone can read all suggestions. One is refused as a repeat only if the same person has it waiting, letter for letter. A suggestion's names are looked up when it's accepted, and the entry is recorded under the name of whoever accepts it. If the entry is refused, the suggestion stays pending.

@@ -97,5 +97,32 @@ pub Migrations is db.Schema {
         create index pending_by_author on suggestion (suggested_by) where status = 'pending'
         """,
     ),
+    // Where two names become the same, the one with an invisible character is renamed, or else the
+    // later one. It keeps its facts and theorems.
+    db.step(
+      "drop_invisible_characters_from_keys",
+      """
+        do $$
+        declare
+          invisible constant text := '[\\u00ad\\u034f\\u061c\\u115f\\u1160\\u17b4\\u17b5\\u180b-\\u180f'
+            '\\u200b-\\u200f\\u202a-\\u202e\\u2060-\\u206f\\u3164\\ufe00-\\ufe0f\\ufeff\\uffa0\\ufff0-\\ufff8'
+            '\\U0001bca0-\\U0001bca3\\U0001d173-\\U0001d17a\\U000e0000-\\U000e0fff]';
+          new_key constant text := format(
+            $sql$btrim(regexp_replace(regexp_replace(name_key, %L, '', 'g'), ' +', ' ', 'g'))$sql$,
+            invisible);
+          each_table text;
+        begin
+          foreach each_table in array array['property', 'object'] loop
+            execute format($sql$
+              update %1$I set
+                name = 'duplicate ' || id || case when length(name) <= 60 then ' of ' || name else '' end,
+                name_key = 'duplicate ' || id || case when length(name) <= 60 then ' of ' || name_key else '' end
+              where id not in (select distinct on (%2$s) id from %1$I order by %2$s, name_key <> %2$s, id);
+              update %1$I set name_key = %2$s where name_key <> %2$s
+              $sql$, each_table, new_key);
+          end loop;
+        end $$
+        """,
+    ),
   ]
 }

@@ -2,6 +2,7 @@
 import json
 import keys { FakeKeys }
 import random { Rng }
+import sql
 import tasks
 import server/access_test { Customer }
 import server/db { Schema, Tx }
@@ -110,6 +111,31 @@ test "a name that's pasted with a soft hyphen is found as it sounds, and isn't r
     add_properties(["com\u{ad}pact"])
     expect owner().get("/property?name=compact").status() == 200
     expect owner().post("/properties", named("compact")).status() == 409
+  })
+}
+
+test "names whose keys were stored with invisible characters can all still be found" {
+  old_rows: Sql = """
+    insert into property (name, name_key, description)
+      select name, lower(name), '' from unnest(array[
+        'com\u{ad}pact', 'compact', 'T1 \u{200b} space\u{e0100}', 'T1 space\u{feff}',
+        repeat('x', 99), repeat('x', 99) || '\u{2060}']) name;
+    insert into object (name, name_key, description) values ('L\u{200d}ine', 'l\u{200d}ine', '')
+    """
+
+  test_db.run(main, database.Migrations.steps[..8], inserts: [old_rows], () => {
+    for (name, id) in [
+      ("duplicate 1 of compact", 1),
+      ("compact", 2),
+      ("T1 space", 3),
+      ("duplicate 4 of T1 space", 4),
+      ("x".repeat(99)[..], 5),
+      ("duplicate 6", 6),
+    ] {
+      expect owner().get("/property?name={name.percent_encode()}").int_at("id") == id
+    }
+
+    expect owner().get("/object?name=line").status() == 200
   })
 }
 

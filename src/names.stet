@@ -20,8 +20,12 @@ pub data Named is http.Query { name: Name }
 pub type Remark = Text
   where it.char_count() <= 2_000 and is_one_line(it), "must be one line of at most 2000 characters"
 
-// Two names that have the same key are the same name. A listener can't hear case or spacing.
-pub fn key(name: Str) -> Text { unicode.name_key(tidy(name)) }
+// Two names that have the same key are the same name. A listener can't hear case, extra spaces
+// or invisible characters. Keys are stored, so changing this takes a migration.
+pub fn key(name: Str) -> Text {
+  chars = unicode.name_key(tidy(name)).char_list()
+  tidy(Text.from_chars(chars.filter(c => not unicode.is_default_ignorable(c))))
+}
 
 pub fn tidy(text: Str) -> Text { unicode.words(text).join(" ") }
 
