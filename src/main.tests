@@ -165,6 +165,18 @@ test "a property can be renamed and reworded" {
   })
 }
 
+test "a property can't be made to sound like another's denial, or like its own" {
+  with_server(() => {
+    add_properties(["compact"])
+    expect listener().post("/properties", named("not compact")).body
+      == "The words \"is not compact\" already say that an object lacks the property compact. Choose others.\n"
+
+    odd = `{"name":"odd","affirmed":"is odd","denied":"is odd"}`
+    expect listener().post("/properties", odd).body
+      == "The words \"is odd\" can't both affirm and deny a property.\n"
+  })
+}
+
 fn add_objects(names: [Str]) {
   for name in names { expect owner().post("/objects", named(name)).status() == 201 }
 }
