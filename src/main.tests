@@ -177,6 +177,53 @@ test "a property can't be made to sound like another's denial, or like its own" 
   })
 }
 
+// A property's body, and what's then heard of an object that has it and of one that lacks it.
+const wordings: List<(Text, Text, Text)> = [
+  (`{"name":"finite","affirmed":null,"denied":null}`, "is finite", "is not finite"),
+  (`{"name":"Not  finite","affirmed":null,"denied":null}`, "is not finite", "is not not finite"),
+  (`{"name":"infinite","affirmed":null,"denied":null}`, "is infinite", "is not infinite"),
+  (`{"name":"small","affirmed":"is FINITE","denied":"is infinite"}`, "is finite", "is infinite"),
+  (`{"name":"large","affirmed":"is large","denied":" is  finite"}`, "is large", "is finite"),
+  (`{"name":"tiny","affirmed":"is tiny","denied":"is infinite"}`, "is tiny", "is infinite"),
+  (`{"name":"odd","affirmed":"is odd","denied":"Is o\u00addd"}`, "is odd", "is odd"),
+]
+
+type Way = recorded | amended | suggested
+
+fn Way.send(self, body: Str) -> Reply {
+  match self {
+    :recorded => owner().post("/properties", body)
+    :amended => owner().patch("/property?name=spare", body)
+    :suggested => {
+      number = suggest(owner(), "property", body).int_at("number")
+      owner().post("/suggestions/{number}/accept", "")
+    }
+  }
+}
+
+test "however a property is worded, it's taken exactly if every phrase still means one thing" {
+  set_time_limit(5m)
+  (way, (first, yes, no)) = (each(Way.all), wordings[each(0..wordings.size - 1)])
+  (second, other_yes, other_no) = wordings[each(0..wordings.size)]
+  with_server(() => {
+    add_properties(["spare"])
+    expect owner().post("/properties", first).status() == 201
+    before = owner().get("/properties").body
+
+    is_clear = Set.of([yes, no, other_yes, other_no]).size == 4
+    expected = if is_clear {
+      "done"
+    } else if first == second {
+      "name_taken"
+    } else {
+      "sounds_alike"
+    }
+
+    expect outcome_of(way.send(second)) == expected
+    expect (owner().get("/properties").body != before) == is_clear
+  })
+}
+
 fn add_objects(names: [Str]) {
   for name in names { expect owner().post("/objects", named(name)).status() == 201 }
 }
