@@ -3,7 +3,6 @@
 ## Open questions about the spec
 - **Can a theorem mention a property's absence?** The spec says that "certain properties imply another", so premises and conclusions are all positive. "Finite implies not infinite" can't be recorded. Absences are still deduced, by contradiction.
 - **What if a new fact or theorem contradicts the cabinet?** The spec is silent. Anything follows from a contradiction, so the entry is refused, with the deduction that refutes it. To record it, first withdraw something that the deduction cites.
-- **Should a property be refused if it sounds like another's denial?** Nothing stops one named "not compact", or one whose `affirmed` and `denied` are the same words. The deductions stay right, but a listener couldn't tell those phrases apart.
 - **Who may read?** Everyone who has an account, and nobody else. One server holds one cabinet.
 
 ## Rules that must always hold
@@ -16,6 +15,7 @@
 
 ## Other rules
 - Names that differ only in case, extra spaces or invisible characters are the same name, since they sound alike. "T1" and "T 1" are different names. A name keeps its case even at the start of a sentence.
+- A property is refused with 409 `sounds_alike` if the words that affirm it and deny it are the same, or if either are another property's. So beside "compact" there can be a "noncompact", but no "not compact". Words are compared as names are. A pair that already clashes stays until one is reworded, and neither can be amended otherwise.
 - A name has up to 100 characters, and a description, a source or a reason up to 2,000. Each is one line. A request's body over 64 KiB gets 413.
 - The cabinet holds up to 1,000 properties, 2,000 objects, 5,000 theorems and 100,000 facts, not counting withdrawn ones. Each person may have 100 suggestions waiting.
 - A theorem has 1 to 10 premises, none of which is its conclusion. A search names up to 10 properties to have and 10 to lack, and at least one.

@@ -739,8 +739,11 @@ fn set_up_group(name: Str) -> Customer {
   _ = editor.post("/facts", fact(name, name, true))
   _ = suggest(student, "object", named("{name}4"))
 
-  worded =
-    json.object().put("name", "{name}5").put("affirmed", "spins").put("denied", "rests").finish()
+  worded = json.object()
+    .put("name", "{name}5")
+    .put("affirmed", "spins {name}")
+    .put("denied", "halts {name}")
+    .finish()
   _ = suggest(student, "property", worded)
   _ = editor.post("/properties", worded)
   _ = editor.patch("/property?name={name}5", worded)

@@ -64,6 +64,36 @@ fn name_taken(holder: Property) -> error.Error {
   reply.refuse(:name_taken, "There is already a property named {holder.name}.")
 }
 
+// Returns every property, in order of name. Their descriptions may be long, and are left blank.
+pub fn all_in_brief(edit tx: Tx) -> List<Property> {
+  tx.all<Property>("""
+    select id, name, name_key, '' as description, affirmed, denied
+    from {access.properties()} order by name_key
+    """)
+}
+
+// A sentence has only the phrase, so each has to mean one thing. Failing undoes the caller's write.
+fn check_phrases(edit tx: Tx, written: Property) {
+  own = [true, false].map(holds => names.key(written.phrase(holds)))
+  if own[0] == own[1] {
+    sentence = "The words \"{written.phrase(true)}\" can't both affirm and deny a property."
+    fail reply.refuse(:sounds_alike, sentence)
+  }
+
+  for other in all_in_brief(edit tx) {
+    for (holds, verb) in [(true, "has"), (false, "lacks")] {
+      phrase = other.phrase(holds)
+      if other.id == written.id or not own.has(names.key(phrase)) { continue }
+
+      meaning = "an object {verb} the property {other.name}"
+      fail reply.refuse(
+        :sounds_alike,
+        "The words \"{phrase}\" already say that {meaning}. Choose others.",
+      )
+    }
+  }
+}
+
 pub fn add(editor: Editor, edit tx: Tx, request: Request, new: NewProperty) -> Response {
   if find(edit tx, new.name) is some(holder) { fail name_taken(holder) }
   Quota.properties.check_room(
@@ -77,6 +107,7 @@ pub fn add(editor: Editor, edit tx: Tx, request: Request, new: NewProperty) -> R
     returning *
     """))
 
+  check_phrases(edit tx, added)
   reply.send(request, added, ["Recorded the property {added.name}."], status: 201)
 }
 
@@ -118,6 +149,7 @@ fn amend(
     where id = {id} returning *
     """))
 
+  check_phrases(edit tx, amended)
   send(request, amended)
 }
 

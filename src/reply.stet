@@ -55,6 +55,7 @@ pub table Refusal   | status: u16 {
   trivial           | 400
   not_found         | 404
   name_taken        | 409
+  sounds_alike      | 409
   already_recorded  | 409
   already_withdrawn | 409
   already_suggested | 409

@@ -1,20 +1,12 @@
 // Puts the logic's findings into English. The sentences are meant to be heard, so they have no
 // symbols, and each can be understood without going back to an earlier one.
 import server/db { Tx }
-import ./access
 import ./logic/knowledge { Description }
 import ./properties { Property }
 
 pub type Wording { properties: Map<Int, Property> }
 
-// No sentence here uses a property's description, which may be long.
-pub fn Wording.load(edit tx: Tx) -> Wording {
-  all = tx.all<Property>("""
-    select id, name, name_key, '' as description, affirmed, denied
-    from {access.properties()} order by name_key
-    """)
-  Wording.of(all)
-}
+pub fn Wording.load(edit tx: Tx) -> Wording { Wording.of(properties.all_in_brief(edit tx)) }
 
 pub fn Wording.of(all: [Property]) -> Wording {
   Wording { properties: Map.of(all, property => (property.id, property)) }
