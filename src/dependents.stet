@@ -1,10 +1,12 @@
 // Lists the conclusions that rest on one theorem alone, for someone who may withdraw it.
+import error
 import json { Json }
 import server/db
 import server/http { Request, Response }
 import server/verbs { Verbs }
 import ./access { Identity, Reader }
-import ./cabinet
+import ./cabinet { Example }
+import ./logic/knowledge { Description }
 import ./logic/withdrawal { Withdrawal }
 import ./reply
 import ./wording { Wording }
@@ -32,9 +34,25 @@ fn list(_: Reader, request: Request, number: Int, position: Position) -> Respons
   withdrawal = Withdrawal.of(theory, number)
     else fail reply.refuse(:not_found, "There is no theorem {number}, or it has been withdrawn.")
 
+  (page, lines) = page_of(words, examples, position.after, example => {
+    request.compute(() => withdrawal.losses(example.knowledge(theory), words.ids()))
+  })
+
+  affected = page.items.size.with_noun("object", "objects")
+  scope = if position.after == 0 and page.next is none { "" } else { " on this page" }
+  heading = "Withdrawing theorem {number} would remove conclusions about {affected}{scope}."
+  reply.send(request, page, [heading] + lines)
+}
+
+fn page_of(
+  words: Wording,
+  examples: [Example],
+  after: Size,
+  losses: fn(Example) -> Description fails error.Error,
+) -> (Dependents, List<Text>) {
   deadline = Clock.monotonic() + page_time
   var page = Dependents {}, lines = List<Text>()
-  for at in position.after..examples.size {
+  for at in after..examples.size {
     if page.items.size == page_size or Clock.monotonic() > deadline {
       page.next = at
       lines.push(reply.more_after("{at}"))
@@ -42,7 +60,7 @@ fn list(_: Reader, request: Request, number: Int, position: Position) -> Respons
     }
 
     example = examples[at]
-    lost = request.compute(() => withdrawal.losses(example.knowledge(theory), words.ids()))
+    lost = losses(example)
     if lost.has.is_empty() and lost.lacks.is_empty() { continue }
 
     page.items.push(Dependent {
@@ -57,8 +75,5 @@ fn list(_: Reader, request: Request, number: Int, position: Position) -> Respons
     )
   }
 
-  affected = page.items.size.with_noun("object", "objects")
-  scope = if position.after == 0 and page.next is none { "" } else { " on this page" }
-  lines.insert(0, "Withdrawing theorem {number} would remove conclusions about {affected}{scope}.")
-  reply.send(request, page, lines)
+  (page, lines)
 }
