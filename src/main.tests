@@ -6,7 +6,7 @@ import sql
 import tasks
 import server/access_test { Customer }
 import server/db { Schema, Tx }
-import server/scenarios { Reply, TestClient, anonymous, as_user }
+import server/scenarios { Reply, TestClient, anonymous, as_user, set_peer }
 import server/test_db
 import ./audit { Audit, contents_of, outcome_of, send }
 import ./logic/knowledge { Description }
@@ -1153,5 +1153,19 @@ test "a question is answered from the cabinet as it was at one moment" {
     }
 
     expect verdict("the line", "compact") == "has"
+  })
+}
+
+test "while the database is down, nobody is told that a name or their token is unknown" {
+  with_examples(() => {
+    sam = add_account("Sam", :student)
+    set_peer("sql", :down)
+    for client in [owner(), sam] {
+      expect client.get("/search?has=compact").status() == 503
+      expect suggest(client, "object", named("the torus")).status() == 503
+    }
+
+    set_peer("sql", :ok)
+    expect sam.get("/search?has=compact").status() == 200
   })
 }
