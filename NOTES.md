@@ -3,6 +3,9 @@
 ## Open questions about the spec
 - **Can a theorem mention a property's absence?** The spec says that "certain properties imply another", so premises and conclusions are all positive. "Finite implies not infinite" can't be recorded. Absences are still deduced, by contradiction.
 - **What if a new fact or theorem contradicts the cabinet?** The spec is silent. Anything follows from a contradiction, so the entry is refused, with the deduction that refutes it. To record it, first withdraw something that the deduction cites.
+- **Should case tell names apart?** It doesn't, so "P-space" and "p-space" can't both be recorded, and a search for one finds the other. Names that only sound alike, such as "sigma-compact" and "σ-compact", are different.
+- **Should a misspelled part of a query be refused?** It's ignored, so `/search?has=compact&lack=normal` searches for compact objects, and only its first sentence shows that. A misspelled field in a body is refused.
+- **Should one person's share of the server be limited?** It isn't. On a full cabinet of long chains, 100 searches at once from a student held the owner's up for 30 seconds, and 20 new theorems at once held up even a list for 17. A limit would also slow a collaborator's import.
 - **Who may read?** Everyone who has an account, and nobody else. One server holds one cabinet.
 
 ## Rules that must always hold
@@ -25,6 +28,7 @@
 - If the database is edited by hand so that an object contradicts the theorems, a request that has to examine that object gets 409 with the code `inconsistent`, which names it and the entries that clash. Withdrawing still works, which is how to mend it.
 - A withdrawn fact or theorem can still be read by its number, and no number is used twice.
 - An object or a property can only be removed once every fact and theorem that mentions it is withdrawn. Those are then deleted with it.
+- A search's and a theorem's dependents' `after` is a position, so if the cabinet changes between two pages, an object may be skipped or repeated.
 - A page of a theorem's dependents ends after 20 objects or five seconds, so one may be empty and still have a next.
 - Once a token has been revoked or replaced, a write that it had already sent gets 403. A read that has begun may still finish.
 - Everyone can read all suggestions. One is refused as a repeat only if the same person has it waiting, letter for letter. A suggestion's names are looked up when it's accepted, and the entry is recorded under the name of whoever accepts it. If the entry is refused, the suggestion stays pending.
