@@ -2,11 +2,7 @@
 
 ## Open questions about the spec
 - **Can a theorem mention a property's absence?** The spec says that "certain properties imply another", so premises and conclusions are all positive. "Finite implies not infinite" can't be recorded. Absences are still deduced, by contradiction.
-- **What if a new fact or theorem contradicts the cabinet?** The spec is silent. Anything follows from a contradiction, so the entry is refused, with the deduction that refutes it. To record it, first withdraw something that the deduction cites.
-- **Should case tell names apart?** It doesn't, so "P-space" and "p-space" can't both be recorded, and a search for one finds the other. Names that only sound alike, such as "sigma-compact" and "σ-compact", are different.
 - **Should a misspelled part of a query be refused?** It's ignored, so `/search?has=compact&lack=normal` searches for compact objects, and only its first sentence shows that. A misspelled field in a body is refused.
-- **Should one person's share of the server be limited?** It isn't. On a full cabinet of long chains, 100 searches at once from a student held the owner's up for 30 seconds, and 20 new theorems at once held up even a list for 17. A limit would also slow a collaborator's import.
-- **Who may read?** Everyone who has an account, and nobody else. One server holds one cabinet.
 
 ## Rules that must always hold
 1. What isn't known is never treated as false.
@@ -17,7 +13,10 @@
 6. A student can only suggest. Nothing changes until a collaborator or the owner accepts it.
 
 ## Other rules
-- Names that differ only in case, extra spaces or invisible characters are the same name, since they sound alike. "T1" and "T 1" are different names. A name keeps its case even at the start of a sentence.
+- One server holds one cabinet. Every account reads it, and nobody else does.
+- A fact or a theorem that contradicts the cabinet is refused, with the deduction that refutes it. To record it, first withdraw something that the deduction cites.
+- Nobody's share of the server is limited.
+- Names that differ only in case, extra spaces or invisible characters are the same name, since they sound alike. So "P-space" and "p-space" are one name. "T1" and "T 1" are different names, as are "sigma-compact" and "σ-compact". A name keeps its case even at the start of a sentence.
 - A property is refused with 409 `sounds_alike` if the words that affirm it and deny it are the same, or if either are another property's. So beside "compact" there can be a "noncompact", but no "not compact". Words are compared as names are. A pair that already clashes stays until one is reworded, and neither can be amended otherwise.
 - A name has up to 100 characters, and a description, a source or a reason up to 2,000. Each is one line. A request's body over 64 KiB gets 413.
 - The cabinet holds up to 1,000 properties, 2,000 objects, 5,000 theorems and 100,000 facts, not counting withdrawn ones. Each person may have 100 suggestions waiting.
