@@ -1169,3 +1169,59 @@ test "while the database is down, nobody is told that a name or their token is u
     expect sam.get("/search?has=compact").status() == 200
   })
 }
+
+// ## No part of a query is ignored
+
+fn with_spaces(scene: fn()) {
+  with_server(() => {
+    add_properties(["compact", "Hausdorff", "normal"])
+    add_theorem(["compact", "Hausdorff"], "normal")
+    add_objects([
+      "Arens square", "Cantor set", "Fort space", "Moore plane", "Sierpiński space",
+      "unit interval",
+    ])
+    for object in ["Cantor set", "unit interval"] {
+      for property in ["compact", "Hausdorff"] { add_fact(object, property, true) }
+    }
+
+    scene()
+  })
+}
+
+test "a search with a misspelled key is refused, and says which keys it takes" {
+  with_spaces(() => {
+    for key in ["lack", "Lacks"] {
+      path = "/search?has=compact&{key}=normal&limt=1"
+      refused = owner().get(path)
+      expect refused.status() == 400 and refused.text_at("code") == "unknown_query"
+      expect listener().get(path).body.lines() == [
+        "This route does not take the query key {key}.",
+        "It takes has, lacks, after, and limit, in lower case.",
+      ]
+    }
+
+    found = owner().get("/search?has=compact&lacks=normal")
+    expect found.int_at("match_count") == 0 and found.int_at("undecided_count") == 4
+  })
+}
+
+test "a withdrawal that asks for a dry run is refused, and withdraws nothing" {
+  with_spaces(() => {
+    path = "/facts/1?dry_run=true"
+    expect listener().delete(path).body
+      == "This route does not take the query key dry_run.\nIt takes none.\n"
+    expect owner().get("/facts/1").text_at("sentences.0") == "Fact 1: Cantor set is compact."
+    expect add_account("Sam", :student).delete(path).status() == 403
+    expect anonymous().delete(path).status() == 401
+
+    for refused in [
+      owner().delete(path),
+      owner().get("/theorems?abuot=normal"),
+      owner().get("/theorems/1/dependents?limit=1"),
+    ] {
+      expect refused.status() == 400 and refused.text_at("code") == "unknown_query"
+    }
+
+    expect anonymous().get("/healthz?x=1").status() == 200
+  })
+}
