@@ -2,7 +2,6 @@
 
 ## Open questions about the spec
 - **Can a theorem mention a property's absence?** The spec says that "certain properties imply another", so premises and conclusions are all positive. "Finite implies not infinite" can't be recorded. Absences are still deduced, by contradiction.
-- **Should a misspelled part of a query be refused?** It's ignored, so `/search?has=compact&lack=normal` searches for compact objects, and only its first sentence shows that. A misspelled field in a body is refused.
 
 ## Rules that must always hold
 1. What isn't known is never treated as false.
@@ -11,6 +10,7 @@
 4. Withdrawing a theorem removes exactly the conclusions that have no other support.
 5. The cabinet never contradicts itself, even when several of us write at once.
 6. A student can only suggest. Nothing changes until a collaborator or the owner accepts it.
+7. No request to the cabinet is answered or carried out with a part of its query ignored.
 
 ## Other rules
 - One server holds one cabinet. Every account reads it, and nobody else does.
@@ -21,6 +21,8 @@
 - A name has up to 100 characters, and a description, a source or a reason up to 2,000. Each is one line. A request's body over 64 KiB gets 413.
 - The cabinet holds up to 1,000 properties, 2,000 objects, 5,000 theorems and 100,000 facts, not counting withdrawn ones. Each person may have 100 suggestions waiting.
 - A theorem has 1 to 10 premises, none of which is its conclusion. A search names up to 10 properties to have and 10 to lack, and at least one.
+- On every route but `/healthz`, a query key that the route doesn't take gets 400 `unknown_query`, after any 401, 403 or 413. Case matters in keys. The reply names the first such key, escaped if it has a character that can't be heard, and then the keys that the route takes.
+- A query key with an empty value, such as `about=` or `after=`, gets 400. So does one that's sent twice, other than `has` and `lacks`.
 - A name that isn't recorded gets 404. It's never created on the way, or taken as unknown.
 - Recording what's already recorded gets 409, so a lost reply is safe to retry. What's only deduced can still be recorded, and then outlasts the theorems that gave it.
 - A search gives 10 results at a time: matches and then undecided candidates, each in order of name. An object is left out if it can't fit the whole request, even when each property alone is unknown.

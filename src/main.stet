@@ -14,6 +14,7 @@ import ./dependents
 import ./facts
 import ./objects
 import ./properties
+import ./queries
 import ./questions
 import ./reply
 import ./search
@@ -58,11 +59,12 @@ fn add_routes(edit router: http.Router<Identity>) {
 
 const max_body = 65_536
 
-// The usual order would admit the sender of a larger body in a read-only snapshot before refusing
-// it, and an Editor or a Suggester can't take their lock there.
-data SizeBeforeAdmission {}
+// Every request but a health check comes this way. The usual order would admit the sender of a
+// larger body in a read-only snapshot before refusing it, and an Editor or a Suggester can't take
+// their lock there.
+data OrderOfRefusals {}
 
-SizeBeforeAdmission is http.Order<Identity> {
+OrderOfRefusals is http.Order<Identity> {
   fn answer(
     self,
     edit arrived: http.Arrived<Identity>,
@@ -72,6 +74,7 @@ SizeBeforeAdmission is http.Order<Identity> {
     route = arrived.require_route()
     arrived.require_caller()
     arrived.read_body(steps, max_body)
+    queries.require_known_keys(route.writes, arrived.pattern(route), arrived.request().target())
     arrived.run(steps, route)
   }
 }
@@ -102,7 +105,7 @@ fn main() {
         request => access.sign_in(request, owner_token),
         reply.for_error,
         add_routes,
-        order: SizeBeforeAdmission {},
+        order: OrderOfRefusals {},
       )
     }
   })

@@ -5,7 +5,6 @@ import format { Flat }
 import json { Json }
 import server/db { Page }
 import server/http
-import server/owned
 
 data Spoken<T> { sentences: List<Text>, fields: Flat<T> }
 Spoken<T: Json> is Json
@@ -25,8 +24,12 @@ pub fn send<T: Json>(
   response.header("vary", "accept")
 }
 
-// Reads a list's `after` and `limit` from the query string.
-pub type Paging = owned.Wanted<100>
+pub type PageSize = Int where 1 <= it <= 100
+
+pub data Paging { after: Text? = none, limit: PageSize = 100 }
+pub Paging is http.Query { null_is_none = false }
+
+pub fn Paging.page(self) -> db.PageRequest { db.PageRequest { after: @after, limit: @limit } }
 
 // Says how long the list is before reading it out.
 pub fn send_page<T: Json>(
@@ -53,6 +56,7 @@ fn prefers_text(request: http.Request) -> Bool {
 
 pub table Refusal   | status: u16 {
   trivial           | 400
+  unknown_query     | 400
   not_found         | 404
   name_taken        | 409
   sounds_alike      | 409

@@ -12,7 +12,7 @@ import ./logic/theory { Theory, World }
 import ./names { Name }
 import ./objects
 import ./properties
-import ./reply
+import ./reply { PageSize }
 import ./wording { Wording }
 
 pub fn add_routes(edit router: http.Router<Identity>) {
@@ -31,8 +31,6 @@ fn Wanted.look_up(self, edit tx: Tx) -> Description {
 
   Description { has: properties.ids_of(edit tx, @has), lacks: properties.ids_of(edit tx, @lacks) }
 }
-
-type PageSize = Int where 1 <= it <= 100
 
 // `after` is the number of the last result that the caller has heard.
 data Window is http.Query { after: Size = 0, limit: PageSize = 10 }

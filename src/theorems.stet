@@ -141,7 +141,8 @@ fn withdraw(editor: Editor, edit tx: Tx, request: Request, number: Int) -> Respo
   reply.send(request, withdrawn, ["Withdrew theorem {number}: {withdrawn.statement}"])
 }
 
-data Filter is http.Query { about: Name? = none }
+data Filter { about: Name? = none }
+Filter is http.Query { null_is_none = false }
 
 fn list(_: Reader, edit tx: Tx, request: Request, filter: Filter, paging: Paging) -> Response {
   var listed = rows().where("withdrawn_by is null")
