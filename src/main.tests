@@ -1227,11 +1227,15 @@ test "a withdrawal that asks for a dry run is refused, and withdraws nothing" {
   })
 }
 
+fn with_query(path: Str, extra: Str) -> Text {
+  "{path}{if path.contains("?") { "&" } else { "?" }}{extra}"
+}
+
 // A request that works, and the query keys that README.md gives its route.
 data Use { method: Text, path: Text, body: Text = "", keys: List<Text> = [] }
 
 fn Use.send(self, client: TestClient, extra: Str = "") -> Reply {
-  client.call(@method, "{@path}{if @path.contains("?") { "&" } else { "?" }}{extra}", @body)
+  client.call(@method, with_query(@path, extra), @body)
 }
 
 // There's one for each route, and they work in this order.
@@ -1379,5 +1383,47 @@ test "a key is judged as it's decoded, and an unknown one can't add a line to it
       expect listener().get("/objects?{key}=1").body.lines()
         == ["This route does not take {heard}.", "It takes after and limit, in lower case."]
     }
+  })
+}
+
+// ## Going on from a page
+
+fn going_on(path: Str, after: Str) -> Text { with_query(path, "after={after.percent_encode()}") }
+
+test "deciding a candidate between two pages doesn't hide the next one" {
+  with_spaces(() => {
+    path = "/search?has=compact&limit=3"
+    (first, next) = (listener().get(path), owner().get(path).text_at("next"))
+    add_fact("Arens square", "compact", false)
+    expect listener().get(going_on(path, next)).body.lines() == [
+      "Found 2 matches and 3 undecided candidates for an object that is compact.",
+      "3. Fort space is undecided: it is not known whether it is compact.",
+      "4. Moore plane is undecided: it is not known whether it is compact.",
+      "5. Sierpiński space is undecided: it is not known whether it is compact.",
+    ]
+    expect not owner().get(going_on(path, next)).contains("next")
+    expect first.body.lines()[1..] == [
+      "1. Cantor set matches.",
+      "2. unit interval matches.",
+      "3. Arens square is undecided: it is not known whether it is compact.",
+      "For more, ask again with after=candidate Arens square",
+    ]
+  })
+}
+
+test "removing an object between two pages of dependents doesn't hide the next one" {
+  with_topology(() => {
+    add_objects(["a mistake"])
+    for n in 10..=30 {
+      add_objects(["sphere {n}"])
+      add_fact("sphere {n}", "metrizable", true)
+    }
+
+    path = "/theorems/2/dependents"
+    next = owner().get(path).text_at("next")
+    expect owner().delete("/object?name=a+mistake").status() == 200
+    expect owner().get(going_on(path, next)).json_at("items")
+      == `[{"object":"sphere 30","has":["Hausdorff"],"lacks":[]}]`
+    expect next == "sphere 29"
   })
 }
