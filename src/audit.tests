@@ -61,7 +61,7 @@ pub fn outcome_of(reply: Reply) -> Text {
   code
 }
 
-fn query_of(wanted: Description) -> Text {
+pub fn query_of(wanted: Description) -> Text {
   has = wanted.has.map(each => "has={name(each).percent_encode()}")
   (has + wanted.lacks.map(each => "lacks={name(each).percent_encode()}")).join("&")
 }

@@ -13,6 +13,7 @@ import ./logic/knowledge { Description }
 import ./logic/model
 import ./notebook { Action }
 import ./vocabulary
+import ./following
 
 with scenarios
 
@@ -1425,5 +1426,25 @@ test "removing an object between two pages of dependents doesn't hide the next o
     expect owner().get(going_on(path, next)).json_at("items")
       == `[{"object":"sphere 30","has":["Hausdorff"],"lacks":[]}]`
     expect next == "sphere 29"
+  })
+}
+
+test "whatever changes between pages, each entry that stays in an answer is heard exactly once" {
+  set_time_limit(5m)
+  answer: following.Answer = each(
+    :search(Description { has: [1] }),
+    :search(Description { has: [2], lacks: [3] }),
+    :dependents(1),
+    :objects,
+    :properties,
+    :theorems,
+    :suggestions,
+  )
+
+  var rng = random.new(each(1, 2, 3))
+  with_server(() => {
+    var audit = begin_audit(following.object_count)
+    following.fill(edit audit, edit rng)
+    following.check(edit audit, answer, edit rng)
   })
 }
