@@ -11,6 +11,7 @@
 5. The cabinet never contradicts itself, even when several of us write at once.
 6. A student can only suggest. Nothing changes until a collaborator or the owner accepts it.
 7. No request to the cabinet is answered or carried out with a part of its query ignored.
+8. Following `next` from the first page to the last, I hear exactly once each entry that stayed in the answer under the same name and in the same group, whatever else was recorded, withdrawn or removed between pages.
 
 ## Other rules
 - One server holds one cabinet. Every account reads it, and nobody else does.
@@ -29,7 +30,9 @@
 - If the database is edited by hand so that an object contradicts the theorems, a request that has to examine that object gets 409 with the code `inconsistent`, which names it and the entries that clash. Withdrawing still works, which is how to mend it.
 - A withdrawn fact or theorem can still be read by its number, and no number is used twice.
 - An object or a property can only be removed once every fact and theorem that mentions it is withdrawn. Those are then deleted with it.
-- A search's and a theorem's dependents' `after` is a position, so if the cabinet changes between two pages, an object may be skipped or repeated.
+- `after` is compared as names are, and what it names needn't ever have been recorded. One that's past the end gives an empty page. One of the wrong form gets 400 `invalid_after`, even in a search that's ruled out.
+- Names are in the order that the database's collation gives them.
+- A search's counts, and the number before each result, are those of the whole answer as it now stands. A theorem's dependents are numbered from 1 on each page.
 - A page of a theorem's dependents ends after 20 objects or five seconds, so one may be empty and still have a next.
 - Once a token has been revoked or replaced, a write that it had already sent gets 403. A read that has begun may still finish.
 - Everyone can read all suggestions. One is refused as a repeat only if the same person has it waiting, letter for letter. A suggestion's names are looked up when it's accepted, and the entry is recorded under the name of whoever accepts it. If the entry is refused, the suggestion stays pending.

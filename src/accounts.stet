@@ -7,6 +7,7 @@ import server/http
 import server/verbs { Verbs }
 import ./access { Identity, Owner, Role }
 import ./names { Name }
+import ./paging { Paging }
 import ./reply
 
 pub fn add_routes(edit router: http.Router<Identity>) {
@@ -36,7 +37,7 @@ fn add(owner: Owner, edit tx: Tx, new: NewAccount) -> http.Response {
 
 fn Account.sentence(self) -> Text { "Account {@id}: {@name} is a {@role}." }
 
-fn list(owner: Owner, edit tx: Tx, request: http.Request, paging: reply.Paging) -> http.Response {
+fn list(owner: Owner, edit tx: Tx, request: http.Request, paging: Paging) -> http.Response {
   page = tx.page<Account>(access.managed_accounts(owner), "id", paging.page())
   reply.send_page(request, page, "account", "accounts", account => account.sentence())
 }

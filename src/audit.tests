@@ -156,7 +156,7 @@ data SearchPage is Json {
   undecided_count: Int = 0,
   matches: List<Text> = [],
   undecided: List<Candidate> = [],
-  next: Int? = none,
+  next: Text? = none,
 }
 
 // Reads every page of a search. With no `limit`, a page should have ten results.
@@ -186,9 +186,27 @@ pub fn Audit.check_search(self, asked: Description, limit: Int?) {
   var heard = 0
   loop {
     expect page == @search_page(wanted, heard, limit else 10)
-    heard = page.next else return
-    page = json.decode<SearchPage>(@student.get("{path}&after={heard}").body)
+    next = copy page.next else return
+    heard += limit else 10
+    page = json.decode<SearchPage>(@student.get("{path}&after={next.percent_encode()}").body)
   }
+}
+
+// Reads the page that follows any name, in a search that isn't ruled out.
+pub fn Audit.check_search_after(self, asked: Description, is_match: Bool, last: Str, size: Int) {
+  wanted = @as_told(asked)
+  heard = @notes.objects.count(object => {
+    is_passed = object_name(object).lower_ascii() <= last.lower_ascii()
+    match @notes.fit(object, wanted) {
+      :matches => is_passed or not is_match
+      :undecided => is_passed and not is_match
+      :excluded => false
+    }
+  })
+
+  after = "{if is_match { "match" } else { "candidate" }} {last}"
+  reply = @student.get("/search?{query_of(asked)}&limit={size}&after={after.percent_encode()}")
+  expect json.decode<SearchPage>(reply.body) == @search_page(wanted, heard, size)
 }
 
 fn Audit.search_page(self, wanted: Description, heard: Int, size: Int) -> SearchPage {
@@ -221,8 +239,10 @@ fn Audit.search_page(self, wanted: Description, heard: Int, size: Int) -> Search
   }
 
   if all[heard..].size > size {
-    page.next = heard + size
-    page.sentences.push("For more, ask again with after={heard + size}")
+    last = all[heard + size - 1]
+    next = "{if matches.has(last) { "match" } else { "candidate" }} {object_name(last)}"
+    page.next = next
+    page.sentences.push("For more, ask again with after={next}")
   }
 
   page
@@ -324,7 +344,7 @@ data Dependent is Json { object: Text, has: List<Text>, lacks: List<Text> }
 data DependentsPage is Json {
   sentences: List<Text>,
   items: List<Dependent> = [],
-  next: Int? = none,
+  next: Text? = none,
 }
 
 // Reads every page, and compares them with what withdrawing the theorem does to the notebook.
@@ -353,15 +373,15 @@ pub fn Audit.check_dependents(self, number: Int) {
     )
   }
 
-  var position = 0
+  var query = ""
   loop {
-    reply = @student.get("/theorems/{number}/dependents?after={position}")
+    reply = @student.get("/theorems/{number}/dependents{query}")
     page = json.decode<DependentsPage>(reply.body)
     shown = copy expected.first_items(20)
     expected.remove_range(0, shown.size)
     expect page.items == shown.map(((dependent, _)) => dependent)
 
-    scope = if position == 0 and page.next is none { "" } else { " on this page" }
+    scope = if query.is_empty() and page.next is none { "" } else { " on this page" }
     affected = shown.size.with_noun("object", "objects")
     var sentences: List<Text> = [
       "Withdrawing theorem {number} would remove conclusions about {affected}{scope}.",
@@ -370,7 +390,9 @@ pub fn Audit.check_dependents(self, number: Int) {
     if page.next is some(next) { sentences.push("For more, ask again with after={next}") }
     expect page.sentences == sentences
 
-    position = page.next else break
+    last = page.next else break
+    expect last == page.items[19].object
+    query = "?after={last.percent_encode()}"
   }
 
   expect expected == []

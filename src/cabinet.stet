@@ -2,6 +2,7 @@
 // none can outlast what supported it.
 import sql { Row }
 import server/db { Tx }
+import server/row
 import ./access
 import ./logic/deduction { Fact, Grounds }
 import ./logic/knowledge { Description, Knowledge, is_possible }
@@ -37,6 +38,11 @@ pub data ObjectName is Row { id: Int, name: Text }
 // Returns every object, in order of name.
 pub fn all_objects(edit tx: Tx) -> List<ObjectName> {
   tx.all<ObjectName>("select id, name from {access.objects()} order by name_key")
+}
+
+// Returns how many of `all_objects` come no later than this key of a name.
+pub fn count_objects_up_to(edit tx: Tx, key: Str) -> Size {
+  row.required(tx.one<Size>("select count(*) from {access.objects()} where name_key <= {key}"))
 }
 
 pub fn examples(edit tx: Tx, chosen: [ObjectName]) -> List<Example> {

@@ -1,13 +1,14 @@
 // Lists the conclusions that rest on one theorem alone, for someone who may withdraw it.
 import error
 import json { Json }
-import server/db
+import server/db { Tx }
 import server/http { Request, Response }
 import server/verbs { Verbs }
 import ./access { Identity, Reader }
 import ./cabinet { Example }
 import ./logic/knowledge { Description }
 import ./logic/withdrawal { Withdrawal }
+import ./paging
 import ./reply
 import ./wording { Wording }
 
@@ -20,26 +21,36 @@ pub fn add_routes(edit router: http.Router<Identity>) {
 const page_size = 20
 const page_time = 5s
 
-// `after` is how many objects the earlier pages examined.
-data Position is http.Query { after: Size = 0 }
+// `after` names the last object that the earlier pages examined.
+data Start { after: Text? = none }
+Start is http.Query { null_is_none = false }
+
+fn Start.objects_passed(self, edit tx: Tx) -> Size {
+  cabinet.count_objects_up_to(edit tx, paging.key_of(@after else return 0))
+}
 
 data Dependent is Json { object: Text, has: List<Text>, lacks: List<Text> }
-data Dependents is Json { items: List<Dependent> = [], next: Int? = none }
+data Dependents is Json { items: List<Dependent> = [], next: Text? = none }
 
-fn list(_: Reader, request: Request, number: Int, position: Position) -> Response {
-  (examples, theory, words) = db.snapshot(tx => {
-    (cabinet.all_examples(edit tx), cabinet.standing_theory(edit tx), Wording.load(edit tx))
-  })
+fn list(_: Reader, request: Request, number: Int, start: Start) -> Response {
+  (examined, examples, theory, words) = db.snapshot(
+    tx => (
+      start.objects_passed(edit tx),
+      cabinet.all_examples(edit tx),
+      cabinet.standing_theory(edit tx),
+      Wording.load(edit tx),
+    )
+  )
 
   withdrawal = Withdrawal.of(theory, number)
     else fail reply.refuse(:not_found, "There is no theorem {number}, or it has been withdrawn.")
 
-  (page, lines) = page_of(words, examples, position.after, example => {
+  (page, lines) = page_of(words, examples[examined..], example => {
     request.compute(() => withdrawal.losses(example.knowledge(theory), words.ids()))
   })
 
   affected = page.items.size.with_noun("object", "objects")
-  scope = if position.after == 0 and page.next is none { "" } else { " on this page" }
+  scope = if start.after is none and page.next is none { "" } else { " on this page" }
   heading = "Withdrawing theorem {number} would remove conclusions about {affected}{scope}."
   reply.send(request, page, [heading] + lines)
 }
@@ -47,19 +58,18 @@ fn list(_: Reader, request: Request, number: Int, position: Position) -> Respons
 fn page_of(
   words: Wording,
   examples: [Example],
-  after: Size,
   losses: fn(Example) -> Description fails error.Error,
 ) -> (Dependents, List<Text>) {
   deadline = Clock.monotonic() + page_time
   var page = Dependents {}, lines = List<Text>()
-  for at in after..examples.size {
-    if page.items.size == page_size or Clock.monotonic() > deadline {
-      page.next = at
-      lines.push(reply.more_after("{at}"))
+  for at, example in examples {
+    if at > 0 and (page.items.size == page_size or Clock.monotonic() > deadline) {
+      last = examples[at - 1].name
+      page.next = last
+      lines.push(reply.more_after(last))
       break
     }
 
-    example = examples[at]
     lost = losses(example)
     if lost.has.is_empty() and lost.lacks.is_empty() { continue }
 

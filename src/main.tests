@@ -458,11 +458,12 @@ test "a search gives matches, then undecided candidates, and leaves out the rest
     ]
 
     first = owner().get("/search?lacks=compact&limit=1")
-    expect first.text_at("outcome") == "found" and first.int_at("next") == 1
+    expect first.text_at("outcome") == "found"
+      and first.text_at("next") == "match the Sorgenfrey plane"
     expect first.json_at("matches") == `["the Sorgenfrey plane"]`
       and first.int_at("undecided.size") == 0
 
-    second = owner().get("/search?lacks=compact&limit=1&after=1")
+    second = owner().get("/search?lacks=compact&limit=1&after=match+the+Sorgenfrey+plane")
     expect second.json_at("undecided") == `[{"name":"the line","unknown":["compact"]}]`
     expect second.int_at("matches.size") == 0 and not second.contains("next")
   })
@@ -627,10 +628,11 @@ test "a theorem's dependents come a page at a time" {
 
     first = owner().get("/theorems/2/dependents")
     expect first.int_at("items.size") == 20
-    expect listener().get("/theorems/2/dependents?after={first.int_at("next")}").body.lines() == [
-      "Withdrawing theorem 2 would remove conclusions about 1 object on this page.",
-      "1. It would no longer follow that sphere 30 is Hausdorff.",
-    ]
+    expect listener().get(going_on("/theorems/2/dependents", first.text_at("next"))).body.lines()
+      == [
+        "Withdrawing theorem 2 would remove conclusions about 1 object on this page.",
+        "1. It would no longer follow that sphere 30 is Hausdorff.",
+      ]
   })
 }
 
@@ -757,7 +759,7 @@ fn set_up_group(name: Str) -> Customer {
   }
 
   for path in [
-    "/search?after=0&limit=5&has=",
+    "/search?after=match+0&limit=5&has=",
     "/why?has={name}&object=",
     "/ask?object={name}&property=",
   ] {
@@ -1446,5 +1448,109 @@ test "whatever changes between pages, each entry that stays in an answer is hear
     var audit = begin_audit(following.object_count)
     following.fill(edit audit, edit rng)
     following.check(edit audit, answer, edit rng)
+  })
+}
+
+test "a search goes on from a group and a name, however they're typed" {
+  with_spaces(() => {
+    add_fact("Arens square", "compact", false)
+    path = "/search?has=compact"
+    expect owner().get("{path}&limit=1").text_at("next") == "match Cantor set"
+    for after in ["MATCH  cantor set", " match Can\u{ad}tor{" ".repeat(120)}set "] {
+      expect listener().get(going_on("{path}&limit=2", after)).body.lines() == [
+        "Found 2 matches and 3 undecided candidates for an object that is compact.",
+        "2. unit interval matches.",
+        "3. Fort space is undecided: it is not known whether it is compact.",
+        "For more, ask again with after=candidate Fort space",
+      ]
+    }
+
+    expect listener().get(going_on(path, "candidate zzz")).body
+      == "Found 2 matches and 3 undecided candidates for an object that is compact.\n"
+
+    for after in ["3", "", "match", "candidate \u{200b}", "Cantor set", "matches Cantor set"] {
+      for search in [path, "{path}&lacks=compact"] {
+        refused = listener().get(going_on(search, after))
+        expect refused.status() == 400
+        expect refused.body
+          == "The value of after must be the word match or candidate, then a space, and then a name.\n"
+      }
+    }
+  })
+}
+
+test "a search goes on from any place, whether or not there's a result there" {
+  set_time_limit(5m)
+  var rng = random.new(1)
+  with_server(() => {
+    var audit = begin_audit(12)
+    for object in 0..12 {
+      if object % 3 != 0 { audit.act(:record(:fact(object, 0, object % 3 == 1))) }
+    }
+
+    for last in List.filled_by(14, object => vocabulary.object_name(object)) + ["0", "zzz"] {
+      for is_match in [true, false] {
+        audit.check_search_after(Description { has: [0] }, is_match, last, 1 + rng.below(6))
+      }
+    }
+  })
+}
+
+test "a theorem's dependents go on from a name" {
+  with_spaces(() => {
+    path = "/theorems/1/dependents"
+    expect listener().get(going_on(path, "B")).body.lines() == [
+      "Withdrawing theorem 1 would remove conclusions about 2 objects on this page.",
+      "1. It would no longer follow that Cantor set is normal.",
+      "2. It would no longer follow that unit interval is normal.",
+    ]
+    for after in ["Cantor set", " cantor  SET"] {
+      expect owner().get(going_on(path, after)).json_at("items")
+        == `[{"object":"unit interval","has":["normal"],"lacks":[]}]`
+    }
+
+    expect listener().get(going_on(path, "zzz")).body
+      == "Withdrawing theorem 1 would remove conclusions about 0 objects on this page.\n"
+    expect listener().get(going_on(path, " ")).body == "The value of after must be a name.\n"
+  })
+}
+
+// The test database sorts text by its bytes, but most real ones sort it as a dictionary does.
+test "pages go on from any name, in a database that doesn't sort by bytes" {
+  collate: Sql = """
+    alter table object alter name_key type text collate "und-x-icu";
+    alter table property alter name_key type text collate "und-x-icu"
+    """
+
+  in_order: List<Text> = [
+    "(0, 1]",
+    "3",
+    "a + b & c",
+    "Čech space",
+    "cube",
+    "match point",
+    "ℚ",
+    "ß".repeat(100),
+    "Zorn",
+    "ΟΔΟΣ",
+  ]
+  test_db.run(main, database.Migrations.steps, inserts: [collate], () => {
+    for name in reverse in_order {
+      add_objects([name])
+      add_properties([name])
+    }
+
+    add_theorem(["cube"], "Zorn")
+    for name in in_order { add_fact(name, "cube", true) }
+
+    for at, name in in_order[1..] {
+      for (path, group, first) in [
+        ("/search?has=cube", "match ", "matches.0"),
+        ("/search?has=3", "candidate ", "undecided.0.name"),
+        ("/theorems/1/dependents", "", "items.0.object"),
+      ] {
+        expect owner().get(going_on(path, "{group}{in_order[at]}")).text_at(first) == name
+      }
+    }
   })
 }

@@ -9,6 +9,8 @@ fn is_audible(text: Str) -> Bool {
   text.chars.any(c => not c.is_space() and not unicode.is_default_ignorable(c))
 }
 
+pub fn is_speakable(text: Str) -> Bool { is_one_line(text) and is_audible(text) }
+
 pub type Name = Text
   where it.char_count() <= 100 and is_one_line(it) and is_audible(it),
     "must be one line of 1 to 100 characters, and not blank"

@@ -9,7 +9,8 @@ import server/verbs { Verbs }
 import ./access { Editor, Identity, Reader }
 import ./names { Name, Named, Remark }
 import ./quotas { Quota }
-import ./reply { Paging }
+import ./paging { Paging }
+import ./reply
 
 pub fn add_routes(edit router: http.Router<Identity>) {
   router.change("POST /objects", add)

@@ -24,13 +24,6 @@ pub fn send<T: Json>(
   response.header("vary", "accept")
 }
 
-pub type PageSize = Int where 1 <= it <= 100
-
-pub data Paging { after: Text? = none, limit: PageSize = 100 }
-pub Paging is http.Query { null_is_none = false }
-
-pub fn Paging.page(self) -> db.PageRequest { db.PageRequest { after: @after, limit: @limit } }
-
 // Says how long the list is before reading it out.
 pub fn send_page<T: Json>(
   request: http.Request,
@@ -57,6 +50,7 @@ fn prefers_text(request: http.Request) -> Bool {
 pub table Refusal   | status: u16 {
   trivial           | 400
   unknown_query     | 400
+  invalid_after     | 400
   not_found         | 404
   name_taken        | 409
   sounds_alike      | 409

@@ -12,7 +12,8 @@ import ./logic/theory { Theory, World }
 import ./names { Name }
 import ./objects
 import ./properties
-import ./reply { PageSize }
+import ./paging { PageSize }
+import ./reply
 import ./wording { Wording }
 
 pub fn add_routes(edit router: http.Router<Identity>) {
@@ -32,10 +33,27 @@ fn Wanted.look_up(self, edit tx: Tx) -> Description {
   Description { has: properties.ids_of(edit tx, @has), lacks: properties.ids_of(edit tx, @lacks) }
 }
 
-// `after` is the number of the last result that the caller has heard.
-data Window is http.Query { after: Size = 0, limit: PageSize = 10 }
+// `after` gives the group and the name of the last result that the caller has heard.
+data Window { after: Text? = none, limit: PageSize = 10 }
+Window is http.Query { null_is_none = false }
 
-fn Window.shows(self, number: Int) -> Bool { @after < number <= @after + @limit }
+table Group  | word: Str {
+  matches    | "match"
+  candidates | "candidate"
+}
+
+// A place in the order of results: in this group, and past this many of all the cabinet's objects.
+data Place { group: Group, objects_passed: Size }
+
+const place_form = "the word match or candidate, then a space, and then a name"
+
+fn Window.start(self, edit tx: Tx) -> Place {
+  after = @after else return Place { group: :matches, objects_passed: 0 }
+  key = paging.key_of(after, place_form)
+  (word, some(name)) = key.cut(' ') else fail paging.wrong_form(place_form)
+  group = Group.all.first_where(each => each.word == word) else fail paging.wrong_form(place_form)
+  Place { group, objects_passed: cabinet.count_objects_up_to(edit tx, name) }
+}
 
 // With `no_example`, the theorems allow such an object, but every recorded one is excluded.
 type Outcome = found | undecided | no_example | impossible
@@ -48,12 +66,13 @@ data Results is Json {
   undecided_count: Int = 0,
   matches: List<Text> = [],
   undecided: List<Candidate> = [],
-  next: Int? = none,
+  next: Text? = none,
 }
 
 fn search(_: Reader, request: Request, asked: Wanted, window: Window) -> Response {
-  (wanted, examples, theory, words) = db.snapshot(
+  (start, wanted, examples, theory, words) = db.snapshot(
     tx => (
+      window.start(edit tx),
       asked.look_up(edit tx),
       cabinet.all_examples(edit tx),
       cabinet.standing_theory(edit tx),
@@ -63,7 +82,7 @@ fn search(_: Reader, request: Request, asked: Wanted, window: Window) -> Respons
 
   (results, sentences) = request.compute(() => {
     steps = deduction.refute(theory, Grounds { assumed: wanted })
-      else return survey(words, theory, examples, wanted, window)
+      else return survey(words, theory, examples, wanted, start, window.limit)
 
     var lines: List<Text> = ["There can be no object that {words.description(wanted)}."]
     lines += explain.refutation(words, "the object", steps, "there is no such object")
@@ -120,21 +139,16 @@ fn shortlist(
   (matches, undecided)
 }
 
-// The part of `results` that's on this page, if `earlier` others come before them.
-spec fn Window.part_of(self, results: [Example], earlier: Int) -> [Example] {
-  start = max(@after - earlier, 0)
-  end = max(@after + @limit - earlier, 0)
-  results[min(start, results.size)..min(end, results.size)]
-}
-
 // Matches come first and undecided candidates after them, under one run of numbers.
 fn survey(
   words: Wording,
   theory: Theory,
   examples: [Example],
   wanted: Description,
-  window: Window,
+  start: Place,
+  limit: PageSize,
 ) -> (Results, List<Text>) {
+  require start.objects_passed <= examples.size
   spec certain_ones = examples.filter(each => must_fit(each, theory, wanted))
   spec open_ones = examples.filter(each => could_go_either_way(each, theory, wanted))
   claim succeeds == are_consistent(examples, theory)
@@ -146,21 +160,46 @@ fn survey(
       and result.0.outcome is not :impossible
   }
 
+  spec following = examples[start.objects_passed..]
+  spec certain_left = match start.group {
+    :matches => following.filter(each => must_fit(each, theory, wanted))
+    :candidates => List<Example>()
+  }
+
+  spec open_left = match start.group {
+    :matches => open_ones
+    :candidates => following.filter(each => could_go_either_way(each, theory, wanted))
+  }
+
   claim if succeeds {
-    result.0.matches == window.part_of(certain_ones, 0).map(each => each.name)
+    result.0.matches == certain_left.first_items(limit).map(each => each.name)
   }
 
   claim if succeeds {
     result.0.undecided.map(each => each.name)
-      == window.part_of(open_ones, certain_ones.size).map(each => each.name)
+      == open_left.first_items(max(limit - certain_left.size, 0)).map(each => each.name)
   }
 
   claim if succeeds {
-    (result.0.next is none) == (window.after + window.limit >= certain_ones.size + open_ones.size)
-      and if result.0.next is some(next) { next == window.after + window.limit }
+    (result.0.next is none) == (certain_left.size + open_left.size <= limit)
   }
 
-  (matches, undecided) = shortlist(theory, examples, wanted)
+  claim if succeeds and result.0.next is some(next) {
+    if result.0.undecided.last() is some(last) {
+      next == "candidate {last.name}"
+    } else {
+      result.0.matches.last() is some(last) and next == "match {last}"
+    }
+  }
+
+  (earlier_matches, earlier_undecided) = shortlist(theory, examples[..start.objects_passed], wanted)
+  (later_matches, later_undecided) = shortlist(theory, examples[start.objects_passed..], wanted)
+  (matches_heard, undecided_heard) = match start.group {
+    :matches => (earlier_matches.size, 0)
+    :candidates => (earlier_matches.size + later_matches.size, earlier_undecided.size)
+  }
+
+  (matches, undecided) = (earlier_matches + later_matches, earlier_undecided + later_undecided)
   if matches.is_empty() and undecided.is_empty() {
     sentence =
       "The cabinet has no object that {words.description(wanted)}, but its theorems allow one."
@@ -179,29 +218,33 @@ fn survey(
     "Found {certain} and {possible} for an object that {words.description(wanted)}.",
   ]
 
-  for at, example in matches {
-    invariant results.matches == window.part_of(matches[..at], 0).map(each => each.name)
-
-    if not window.shows(at + 1) { continue }
-    results.matches.push(example.name)
-    sentences.push("{at + 1}. {example.name} matches.")
+  shown_matches = matches[matches_heard..].first_items(limit)
+  results.matches = shown_matches.map(example => example.name)
+  for at, example in shown_matches {
+    sentences.push("{matches_heard + at + 1}. {example.name} matches.")
   }
 
-  for at, example in undecided {
+  shown_undecided = undecided[undecided_heard..].first_items(limit - shown_matches.size)
+  for at, example in shown_undecided {
     invariant results.undecided.map(each => each.name)
-      == window.part_of(undecided[..at], matches.size).map(each => each.name)
+      == shown_undecided[..at].map(each => each.name)
 
-    number = matches.size + at + 1
-    if not window.shows(number) { continue }
+    number = matches.size + undecided_heard + at + 1
     unknown = example.knowledge(theory).unknown_among(wanted)
     results.undecided.push(Candidate { name: example.name, unknown: words.names(unknown) })
     sentences.push("{number}. {words.undecided(example.name, unknown)}")
   }
 
-  last = window.after + window.limit
+  last = matches_heard + undecided_heard + limit
   if last < matches.size + undecided.size {
-    results.next = last
-    sentences.push(reply.more_after("{last}"))
+    next = if last <= matches.size {
+      "{Group.matches.word} {matches[last - 1].name}"
+    } else {
+      "{Group.candidates.word} {undecided[last - matches.size - 1].name}"
+    }
+
+    results.next = next
+    sentences.push(reply.more_after(next))
   }
 
   (results, sentences)

@@ -11,7 +11,8 @@ import ./names { Remark }
 import ./objects { NewObject }
 import ./properties { NewProperty }
 import ./quotas { Quota }
-import ./reply { Paging }
+import ./paging { Paging }
+import ./reply
 import ./theorems { NewTheorem }
 import ./wording { series }
 

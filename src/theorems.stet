@@ -13,7 +13,8 @@ import ./logic/theory { Theory, World, has_all }
 import ./names { Name, Remark }
 import ./properties
 import ./quotas { Quota }
-import ./reply { Paging }
+import ./paging { Paging }
+import ./reply
 import ./wording { Wording }
 
 pub fn add_routes(edit router: http.Router<Identity>) {

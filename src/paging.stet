@@ -1,0 +1,25 @@
+// Where a page of a long answer begins. An `after` names a place in the answer's order, and not a
+// position, so it means the same whatever has been recorded or removed since.
+import error
+import server/db
+import server/http
+import ./names
+import ./reply
+
+pub type PageSize = Int where 1 <= it <= 100
+
+pub data Paging { after: Text? = none, limit: PageSize = 100 }
+pub Paging is http.Query { null_is_none = false }
+
+pub fn Paging.page(self) -> db.PageRequest { db.PageRequest { after: @after, limit: @limit } }
+
+pub fn wrong_form(wanted: Str) -> error.Error {
+  reply.refuse(:invalid_after, "The value of after must be {wanted}.")
+}
+
+// Only compare the key in SQL. Names are sorted by the database's collation, which may not be the
+// order of their bytes.
+pub fn key_of(after: Str, wanted: Str = "a name") -> Text {
+  if not names.is_speakable(after) { fail wrong_form(wanted) }
+  names.key(after)
+}
