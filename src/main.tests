@@ -1554,3 +1554,41 @@ test "pages go on from any name, in a database that doesn't sort by bytes" {
     }
   })
 }
+
+test "a list of objects or properties goes on from a name that can be taken down by ear" {
+  with_spaces(() => {
+    expect listener().get("/objects?limit=2").body.lines() == [
+      "Listing 2 objects.",
+      "Arens square.",
+      "Cantor set.",
+      "For more, ask again with after=Cantor set",
+    ]
+    expect listener().get("/objects?limit=2&after=cantor+set").body.lines() == [
+      "Listing 2 objects.",
+      "Fort space.",
+      "Moore plane.",
+      "For more, ask again with after=Moore plane",
+    ]
+
+    expect owner().delete("/object?name=Moore+plane").status() == 200
+    expect listener().get("/objects?limit=2&after=Moore+plane").body
+      == "Listing 2 objects.\nSierpiński space.\nunit interval.\n"
+    expect listener().get("/properties?after=d").body
+      == "Listing 2 properties.\nHausdorff.\nnormal.\n"
+  })
+}
+
+test "a list of theorems goes on from a number, even one that has been withdrawn" {
+  with_spaces(() => {
+    add_properties(["T1"])
+    add_theorem(["Hausdorff"], "T1")
+    first = owner().get("/theorems?limit=1")
+    expect first.int_at("items.0.number") == 1 and first.json_at("next") == `"1"`
+
+    expect owner().delete("/theorems/1").status() == 200
+    expect listener().get("/theorems?after=1").body
+      == "Listing 1 theorem.\nTheorem 2: If an object is Hausdorff, then it is T1.\n"
+    expect listener().get("/theorems?after=2").body == "Listing 0 theorems.\n"
+    expect owner().get("/theorems?after=compact").status() == 400
+  })
+}
