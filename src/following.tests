@@ -54,7 +54,7 @@ fn Answer.entries_in(self, notes: Notebook) -> List<Text> {
   }
 }
 
-fn column(page: Reply, list: Str, field: Str) -> List<Text> {
+pub fn column(page: Reply, list: Str, field: Str) -> List<Text> {
   List.filled_by(page.int_at("{list}.size"), at => page.text_at("{list}.{at}.{field}"))
 }
 

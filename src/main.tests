@@ -1548,6 +1548,8 @@ test "pages go on from any name, in a database that doesn't sort by bytes" {
         ("/search?has=cube", "match ", "matches.0"),
         ("/search?has=3", "candidate ", "undecided.0.name"),
         ("/theorems/1/dependents", "", "items.0.object"),
+        ("/objects", "", "items.0.name"),
+        ("/properties", "", "items.0.name"),
       ] {
         expect owner().get(going_on(path, "{group}{in_order[at]}")).text_at(first) == name
       }
@@ -1590,5 +1592,62 @@ test "a list of theorems goes on from a number, even one that has been withdrawn
       == "Listing 1 theorem.\nTheorem 2: If an object is Hausdorff, then it is T1.\n"
     expect listener().get("/theorems?after=2").body == "Listing 0 theorems.\n"
     expect owner().get("/theorems?after=compact").status() == 400
+  })
+}
+
+test "every list goes on from the name or the number that was heard last, however it's typed" {
+  set_time_limit(5m)
+  with_server(() => {
+    add_properties(["compact", "normal"])
+    for n in 1..=12 {
+      add_objects(["Knot {n}"])
+      add_properties(["Type {n}"])
+      add_theorem(["Type {n}"], if n % 3 == 0 { "compact" } else { "normal" })
+      _ = suggest(add_account("Student {n}", :student), "object", named("link"))
+      if n % 3 == 0 { _ = owner().post("/suggestions/{n}/decline", `{}`) }
+    }
+
+    for (path, field, size) in [
+      ("/objects", "name", 12),
+      ("/properties", "name", 14),
+      ("/theorems", "number", 12),
+      ("/theorems?about=compact", "number", 4),
+      ("/suggestions", "number", 8),
+      ("/suggestions?status=declined", "number", 4),
+      ("/accounts", "id", 12),
+    ] {
+      whole = following.column(owner().get(path), "items", field)
+      expect whole.size == size
+
+      for limit in [1, 4] {
+        var page = owner().get(with_query(path, "limit={limit}"))
+        for at in 0..=size {
+          expect following.column(page, "items", field) == whole[at..].first_items(limit)
+          expect page.contains(`"next"`) == (at + limit < size)
+          if at + limit < size {
+            last = whole[at + limit - 1]
+            expect page.json_at("next") == json.quote(last)
+            expect page.text_at("sentences.{limit + 1}") == "For more, ask again with after={last}"
+          }
+
+          heard = whole.get(at) else break
+          typed = " {heard.upper_ascii().replace(" ", "  ")} "
+          page = owner().get(going_on(with_query(path, "limit={limit}"), typed))
+        }
+      }
+
+      is_by_name = field == "name"
+      far_end = if is_by_name { "z" } else { "9" }
+      expect following.column(owner().get(going_on(path, "0")), "items", field) == whole
+      expect owner().get(going_on(path, far_end.repeat(200))).json_at("items") == "[]"
+
+      var wrong: List<Text> = ["", " ", "1\n2"]
+      if not is_by_name { wrong += ["compact", "-1", "1.5", "1 2"] }
+      for after in wrong {
+        refused = listener().get(going_on(path, after))
+        wanted = if is_by_name { "a name" } else { "a whole number, in digits" }
+        expect refused.status() == 400 and refused.body == "The value of after must be {wanted}.\n"
+      }
+    }
   })
 }
