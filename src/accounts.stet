@@ -38,8 +38,16 @@ fn add(owner: Owner, edit tx: Tx, new: NewAccount) -> http.Response {
 fn Account.sentence(self) -> Text { "Account {@id}: {@name} is a {@role}." }
 
 fn list(owner: Owner, edit tx: Tx, request: http.Request, paging: Paging) -> http.Response {
-  page = tx.page<Account>(access.managed_accounts(owner), "id", paging.page())
-  reply.send_page(request, page, "account", "accounts", account => account.sentence())
+  listed = access.managed_accounts(owner).where("id > {paging.after_number()}")
+  page = tx.page<Account>(listed, "id", paging.first_page())
+  reply.send_page(
+    request,
+    page,
+    "account",
+    "accounts",
+    account => account.sentence(),
+    account => "{account.id}",
+  )
 }
 
 data NewRole is Json { role: GrantedRole }

@@ -50,8 +50,9 @@ pub fn add(editor: Editor, edit tx: Tx, request: Request, new: NewObject) -> Res
 }
 
 fn list(_: Reader, edit tx: Tx, request: Request, paging: Paging) -> Response {
-  page = tx.page<Object>(access.objects(), "name_key", paging.page())
-  reply.send_page(request, page, "object", "objects", object => "{object.name}.")
+  listed = access.objects().where("name_key > {paging.after_key()}")
+  page = tx.page<Object>(listed, "name_key", paging.first_page())
+  reply.send_page(request, page, "object", "objects", each => "{each.name}.", each => each.name)
 }
 
 fn amend(

@@ -113,8 +113,16 @@ pub fn add(editor: Editor, edit tx: Tx, request: Request, new: NewProperty) -> R
 }
 
 fn list(_: Reader, edit tx: Tx, request: Request, paging: Paging) -> Response {
-  page = tx.page<Property>(access.properties(), "name_key", paging.page())
-  reply.send_page(request, page, "property", "properties", property => "{property.name}.")
+  listed = access.properties().where("name_key > {paging.after_key()}")
+  page = tx.page<Property>(listed, "name_key", paging.first_page())
+  reply.send_page(
+    request,
+    page,
+    "property",
+    "properties",
+    each => "{each.name}.",
+    each => each.name,
+  )
 }
 
 fn show(_: Reader, edit tx: Tx, request: Request, which: Named) -> Response {

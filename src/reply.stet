@@ -24,14 +24,18 @@ pub fn send<T: Json>(
   response.header("vary", "accept")
 }
 
-// Says how long the list is before reading it out.
+// Says how long the list is before reading it out. The library's `next` is a code that can't be
+// taken down by ear, so it's replaced by the last item's `label`, which is its name or its number.
 pub fn send_page<T: Json>(
   request: http.Request,
   take page: Page<T>,
   singular: Str,
   plural: Str,
   sentence: fn(T) -> Text,
+  label: fn(T) -> Text,
 ) -> http.Response {
+  if page.next is not none { page.next = label(page.items[page.items.size - 1]) }
+
   var sentences: List<Text> = ["Listing {page.items.size.with_noun(singular, plural)}."]
   for item in page.items { sentences.push(sentence(item)) }
   if page.next is some(next) { sentences.push(more_after(next)) }

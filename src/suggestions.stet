@@ -116,8 +116,16 @@ fn suggest(author: Suggester, edit tx: Tx, request: Request, entry: Entry) -> Re
 data Filter is http.Query { status: Status = :pending }
 
 fn list(_: Reader, edit tx: Tx, request: Request, filter: Filter, paging: Paging) -> Response {
-  page = tx.page<Suggestion>(rows().where("status = {filter.status}"), "number", paging.page())
-  reply.send_page(request, page, "suggestion", "suggestions", suggestion => suggestion.line())
+  listed = rows().where("status = {filter.status} and number > {paging.after_number()}")
+  page = tx.page<Suggestion>(listed, "number", paging.first_page())
+  reply.send_page(
+    request,
+    page,
+    "suggestion",
+    "suggestions",
+    suggestion => suggestion.line(),
+    suggestion => "{suggestion.number}",
+  )
 }
 
 fn show(_: Reader, edit tx: Tx, request: Request, number: Int) -> Response {

@@ -146,16 +146,23 @@ data Filter { about: Name? = none }
 Filter is http.Query { null_is_none = false }
 
 fn list(_: Reader, edit tx: Tx, request: Request, filter: Filter, paging: Paging) -> Response {
-  var listed = rows().where("withdrawn_by is null")
+  var listed = rows().where("withdrawn_by is null and number > {paging.after_number()}")
   if filter.about is some(name) {
     id = properties.named(edit tx, name).id
     listed = listed.where("conclusion_id = {id} or {id} = any(premises)")
   }
 
-  page = tx.page<TheoremRow>(listed, "number", paging.page())
+  page = tx.page<TheoremRow>(listed, "number", paging.first_page())
   words = Wording.load(edit tx)
   views = Page { items: page.items.map(each => each.view(words)), next: page.next }
-  reply.send_page(request, views, "theorem", "theorems", view => view.sentence())
+  reply.send_page(
+    request,
+    views,
+    "theorem",
+    "theorems",
+    view => view.sentence(),
+    view => "{view.number}",
+  )
 }
 
 fn show(_: Reader, edit tx: Tx, request: Request, number: Int) -> Response {
