@@ -44,3 +44,8 @@ test "no invisible character makes a name a different one, wherever it's put" {
     }
   }
 }
+
+// A search's `next` is a word and a stored name, and is read back by taking the key of them both.
+test "a name has the same key when it's tidied, and follows a word" (name: Text) {
+  if is_speakable(name) { expect key("match {tidy(name)}") == "match {key(name)}" }
+}

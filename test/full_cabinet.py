@@ -101,6 +101,22 @@ def ask_questions():
     assert len(call(200, "GET", "/theorems", about=name(1000))["items"]) == 1
 
 
+def go_on_from_pages():
+    found = call(200, "GET", "/search", has=names(1), lacks=names(15), limit=100, after=f"match {name(1800)}")
+    assert found["sentences"][1] == f"901. {name(1801)} matches."
+    assert found["next"] == f"match {name(1999)}"
+
+    assert call(200, "GET", "/objects", after=name(1800))["next"] == name(1900)
+    assert "next" not in call(200, "GET", "/properties", after=name(900))
+    assert call(200, "GET", "/theorems", after=4800)["next"] == "4900"
+
+    dependents = call(200, "GET", "/theorems/5000/dependents", after=name(1996))
+    assert [each["object"] for each in dependents["items"]] == [name(1998)]
+
+    # A request's head can have up to 32 KB.
+    assert call(400, "GET", "/search", has=[""] * 6000, lack=name(1))["code"] == "unknown_query"
+
+
 def withdraw():
     assert call(200, "GET", "/theorems/1/dependents")["items"] == []
     dependents = call(200, "GET", "/theorems/5000/dependents")
@@ -119,6 +135,7 @@ try:
     subprocess.run(["psql", "-q", os.environ["DATABASE_URL"], "-c", FILL], check=True)
     reach_the_limits()
     ask_questions()
+    go_on_from_pages()
     withdraw()
 finally:
     server.terminate()
