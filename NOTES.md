@@ -30,7 +30,8 @@
 - If the database is edited by hand so that an object contradicts the theorems, a request that has to examine that object gets 409 with the code `inconsistent`, which names it and the entries that clash. Withdrawing still works, which is how to mend it.
 - A withdrawn fact or theorem can still be read by its number, and no number is used twice.
 - An object or a property can only be removed once every fact and theorem that mentions it is withdrawn. Those are then deleted with it.
-- `after` is compared as names are, and what it names needn't ever have been recorded. One that's past the end gives an empty page. One of the wrong form gets 400 `invalid_after`, even in a search that's ruled out.
+- `after` is compared as names are, and what it names needn't ever have been recorded. One that's past the end gives an empty page. One of the wrong form gets 400 `invalid_after`.
+- A search that's ruled out has no pages. It gives its whole deduction, with any valid `after` or `limit`.
 - Names are in the order that the database's collation gives them.
 - A search's counts, and the number before each result, are those of the whole answer as it now stands. A theorem's dependents are numbered from 1 on each page.
 - A page of a theorem's dependents ends after 20 objects or five seconds, so one may be empty and still have a next.
