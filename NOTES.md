@@ -1,27 +1,36 @@
 # Notes
 
 ## Open questions about the spec
-- **Can a theorem mention a property's absence?** The spec says that "certain properties imply another", so premises and conclusions are all positive. "Finite implies not infinite" can't be recorded. Absences are still deduced, by contradiction.
+- **When is a suggested theorem refused for naming a property twice?** The ticket gives 400 for a property in both lists, or a conclusion in either, of a theorem "recorded or suggested". So it's refused when it's suggested. Before, a suggestion whose conclusion was a premise waited, and was refused when it was accepted.
 
 ## Rules that must always hold
-1. What isn't known is never treated as false.
-2. Whatever I'm told follows from the recorded facts and theorems, and whatever follows from them, I'm told.
+1. What isn't known is never treated as false, and never meets a premise of absence.
+2. Whatever I'm told follows from the recorded facts and theorems, and whatever follows from them, I'm told, unless I hear that the cabinet gave up. Something follows when it's true in every way that the object could be.
 3. Every step of an explanation cites a recorded fact, a stated assumption, or a theorem applied to earlier steps.
 4. Withdrawing a theorem removes exactly the conclusions that have no other support.
 5. The cabinet never contradicts itself, even when several of us write at once.
 6. A student can only suggest. Nothing changes until a collaborator or the owner accepts it.
 7. No request to the cabinet is answered or carried out with a part of its query ignored.
 8. Following `next` from the first page to the last, I hear exactly once each entry that stayed in the answer under the same name and in the same group, whatever else was recorded, withdrawn or removed between pages.
+9. An explanation by cases covers both possibilities, and nothing assumed within one case is used outside it.
+10. No step or case of an explanation goes unused. What follows just by applying theorems forwards from the facts is explained without assumptions.
+11. The cabinet only gives up if a standing or offered theorem has an absence among its premises. It then says so within 20 seconds, with 422 `too_hard`, and changes nothing. Withdrawing, listing and reading by number always work.
 
 ## Other rules
 - One server holds one cabinet. Every account reads it, and nobody else does.
 - A fact or a theorem that contradicts the cabinet is refused, with the deduction that refutes it. To record it, first withdraw something that the deduction cites.
+- A theorem that would leave no possible object is refused too. The refusal names a recorded object if there is one, and otherwise shows that any object is a counterexample.
+- Whatever doesn't follow just by applying theorems forwards is explained by assuming the opposite, and reaching a contradiction. Contrapositives and cases are only used if applying theorems forwards reaches none.
 - Nobody's share of the server is limited.
 - Names that differ only in case, extra spaces or invisible characters are the same name, since they sound alike. So "P-space" and "p-space" are one name. "T1" and "T 1" are different names, as are "sigma-compact" and "σ-compact". A name keeps its case even at the start of a sentence.
 - A property is refused with 409 `sounds_alike` if the words that affirm it and deny it are the same, or if either are another property's. So beside "compact" there can be a "noncompact", but no "not compact". Words are compared as names are. A pair that already clashes stays until one is reworded, and neither can be amended otherwise.
 - A name has up to 100 characters, and a description, a source or a reason up to 2,000. Each is one line. A request's body over 64 KiB gets 413.
 - The cabinet holds up to 1,000 properties, 2,000 objects, 5,000 theorems and 100,000 facts, not counting withdrawn ones. Each person may have 100 suggestions waiting.
-- A theorem has 1 to 10 premises, none of which is its conclusion. A search names up to 10 properties to have and 10 to lack, and at least one.
+- A theorem's `premises` and `lacks` together have 1 to 10 names. A property in both, or a conclusion in either, gets 400 `trivial`, whether the theorem is recorded or suggested.
+- A theorem is a repeat only if it has the same two lists, in any order, and the same conclusion and `holds`. So its contrapositive may be recorded too.
+- A theorem is read out with what the object has before what it lacks. A recorded one uses each property's denying words, and a suggested one puts "not" before the name.
+- An absence counts as a mention, for `about` and for removing a property.
+- A search names up to 10 properties to have and 10 to lack, and at least one.
 - On every route but `/healthz`, a query key that the route doesn't take gets 400 `unknown_query`, after any 401, 403 or 413. Case matters in keys. The reply names the first such key, escaped if it has a character that can't be heard, and then the keys that the route takes.
 - A query key with an empty value, such as `about=` or `after=`, gets 400. So does one that's sent twice, other than `has` and `lacks`.
 - A name that isn't recorded gets 404. It's never created on the way, or taken as unknown.
