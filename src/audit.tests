@@ -428,8 +428,8 @@ pub fn contents_of(notes: Notebook) -> Contents {
   }
 
   for line in notes.theorem_lines {
-    premises = Set.of(line.theorem.premises.map(each => name(each)))
-    contents.theorems[line.theorem.number] = (premises, name(line.theorem.conclusion))
+    premises = Set.of(line.theorem.premises.map(each => name(each.property)))
+    contents.theorems[line.theorem.number] = (premises, name(line.theorem.conclusion.property))
     if not line.stands { contents.withdrawn.add(("theorem", line.theorem.number)) }
   }
 

@@ -6,7 +6,7 @@ import server/row
 import ./access
 import ./logic/deduction { Fact, Grounds }
 import ./logic/knowledge { Description, Knowledge, is_possible }
-import ./logic/theory { Theorem, Theory, World }
+import ./logic/theory { Statement, Theorem, Theory, World }
 import ./objects { Object }
 import ./reply
 import ./wording { series }
@@ -23,8 +23,8 @@ pub fn standing_theory(edit tx: Tx) -> Theory {
 
   Theory(rows.map(row => Theorem {
     number: row.number,
-    premises: row.premises,
-    conclusion: row.conclusion_id,
+    premises: Description { has: row.premises }.statements(),
+    conclusion: Statement { property: row.conclusion_id, holds: true },
   }))
 }
 
@@ -90,8 +90,8 @@ pub fn Example.knowledge(self, theory: Theory) -> Knowledge {
 }
 
 fn Example.clashing_entries(self, theory: Theory) -> List<Text> {
-  steps = deduction.refute(theory, Grounds { facts: @facts }) else panic("they're inconsistent")
-  steps.map(step => match step.reason {
+  found = deduction.refute(theory, Grounds { facts: @facts }) else panic("they're inconsistent")
+  found.steps().map(step => match step.reason {
     :fact(number) => "fact {number}"
     :theorem(number, _) => "theorem {number}"
     :assumption => panic("nothing was assumed")

@@ -1,8 +1,8 @@
 // Tells a deduction as numbered sentences.
 import ./cabinet { Example }
-import ./logic/deduction { Grounds, Step, ends_in_contradiction }
+import ./logic/deduction { Deduction, Grounds, Step, takes_for_granted }
 import ./logic/knowledge { Description, fits, is_possible }
-import ./logic/theory { Theory, World }
+import ./logic/theory { Statement, Theory, World }
 import ./logic/withdrawal { follows }
 import ./wording { Wording, series }
 
@@ -23,16 +23,11 @@ pub fn why(
   proved require is_known(theory, example, property, holds)
   claim never panics except [Wording.property]
 
-  grounds = Grounds { facts: example.facts }
-  if grounds.cite(property, holds) is some(step) { return numbered(words, example.name, [step]) }
-  if holds {
-    steps = deduction.derive(theory, grounds, property) else panic("it's known to have it")
-    return numbered(words, example.name, steps)
-  }
-
-  supposed = Grounds { ..grounds, assumed: Description { has: [property] } }
-  steps = deduction.refute(theory, supposed) else panic("it's known to lack it")
-  refutation(words, example.name, steps, "{example.name} {words.phrase(property, false)}")
+  (grounds, goal) = (Grounds { facts: example.facts }, Statement { property, holds })
+  found = deduction.derive(theory, grounds, goal)
+    else deduction.refute(theory, Grounds { ..grounds, assumed: Description.of([goal.opposite()]) })
+    else panic("it's known to follow")
+  tell(words, example.name, found, "{example.name} {words.phrase(property, holds)}")
 }
 
 // Says why the object matches, with a deduction for each property.
@@ -68,45 +63,64 @@ pub fn why_it_is_excluded(
   claim never panics except [Wording.property]
 
   supposed = Grounds { facts: example.facts, assumed: wanted }
-  steps = deduction.refute(theory, supposed) else panic("it's known to be excluded")
-  refutation(words, example.name, steps, "{example.name} does not match")
+  found = deduction.refute(theory, supposed) else panic("it's known to be excluded")
+  tell(words, example.name, found, "{example.name} does not match")
 }
 
-// Tells steps that end in a contradiction, and what that shows.
-pub fn refutation(words: Wording, subject: Str, steps: [Step], conclusion: Str) -> List<Text> {
-  proved require ends_in_contradiction(steps), looks_only_back(steps)
+// `conclusion` is what it shows, if it ends in a contradiction.
+pub fn tell(words: Wording, subject: Str, found: Deduction, conclusion: Str) -> List<Text> {
+  proved require every statement: Statement { not takes_for_granted(found, statement) }
 
-  var sentences = numbered(words, subject, steps)
-  sentences.push("Steps {steps.size - 1} and {steps.size} contradict each other, so {conclusion}.")
-  sentences
+  var telling = Telling { words, subject }
+  telling.go_through(found, Map(), conclusion)
+  take telling.sentences
 }
 
-pub spec fn looks_only_back(steps: [Step]) -> Bool {
-  every at, step in steps {
-    if step.reason is :theorem(_, cited) {
-      every each in cited { each < at }
+// The number of each step that may be cited, by what it says.
+type StepNumbers = Map<Statement, Size>
+
+fn number_of(statement: Statement, earlier: StepNumbers) -> Size {
+  earlier.get(statement) else panic("a deduction only cites its earlier steps")
+}
+
+fn cite(statements: [Statement], earlier: StepNumbers) -> Text {
+  series(statements.map(each => number_of(each, earlier)).sorted().map(number => "{number}"))
+}
+
+type Telling { words: read Wording, subject: Str, sentences: List<Text> = [], step_count: Size = 0 }
+
+fn Telling.go_through(edit self, part: Deduction, take earlier: StepNumbers, conclusion: Str) {
+  match part {
+    :step(step, rest) => {
+      earlier[step.says] = @add_step(@sentence(step, earlier))
+      @go_through(rest, earlier, conclusion)
+    }
+    :shown(_) => {}
+    :contradiction(property) => {
+      both = [Statement { property, holds: true }, Statement { property, holds: false }]
+      @sentences.push("Steps {cite(both, earlier)} contradict each other, so {conclusion}.")
     }
   }
 }
 
-fn numbered(words: Wording, subject: Str, steps: [Step]) -> List<Text> {
-  proved require looks_only_back(steps)
-  claim never panics except [Wording.property]
-
-  List.filled_by(steps.size, at => "{at + 1}. {sentence(words, subject, steps[at], steps[..at])}")
+// Returns the step's number.
+fn Telling.add_step(edit self, sentence: Str) -> Size {
+  @sentences.push("{@step_count + 1}. {sentence}")
+  @step_count += 1
+  @step_count
 }
 
-fn sentence(words: Wording, subject: Str, step: Step, earlier: [Step]) -> Text {
-  phrase = words.phrase(step.property, step.holds)
+fn Telling.sentence(self, step: Step, earlier: StepNumbers) -> Text {
+  phrase = @words.says(step.says)
   match step.reason {
-    :fact(number) => "By fact {number}, {subject} {phrase}."
-    :assumption => "Assume that {subject} {phrase}."
-    :theorem(number, cited) => {
-      in_order = cited.sorted()
-      noun = if cited.size == 1 { "step" } else { "steps" }
-      numbers = series(in_order.map(at => "{at + 1}"))
-      premises = series(in_order.map(at => words.phrase(earlier[at].property)))
-      "By theorem {number} applied to {noun} {numbers}, since {subject} {premises}, it {phrase}."
-    }
+    :fact(number) => "By fact {number}, {@subject} {phrase}."
+    :assumption => "Assume that {@subject} {phrase}."
+    :theorem(number, cited) => "By theorem {number} {@applied_to(cited, earlier)}, it {phrase}."
   }
+}
+
+fn Telling.applied_to(self, cited: [Statement], earlier: StepNumbers) -> Text {
+  noun = if cited.size == 1 { "step" } else { "steps" }
+  phrases = cited.sorted_by(each => number_of(each, earlier)).map(each => @words.says(each))
+  "applied to {noun} {cite(cited, earlier)}, since {@subject} {series(phrases)}"
 }

@@ -87,8 +87,8 @@ test "why an object matches, or doesn't, can be checked by ear" (
 test "a theorem with ten premises is read out whole, past step 9" {
   // The premises are in the opposite order to the facts that give them.
   theory = Theory([
-    Theorem { number: 1_001, premises: List.filled_by(10, i => 9 - i), conclusion: 10 },
-    Theorem { number: 1_002, premises: [10, 1], conclusion: 11 },
+    model.implies(1_001, List.filled_by(10, i => 9 - i), 10),
+    model.implies(1_002, [10, 1], 11),
   ])
 
   facts = List.filled_by(9, i => Fact { number: 100 + i, property: i, holds: true })

@@ -2,8 +2,8 @@
 // It calls none of the real code, and fails the test at the first sentence that she couldn't check.
 import ./logic/deduction { Fact }
 import ./logic/knowledge { Description }
-import ./logic/theory { Theorem }
-import ./vocabulary { Statement, items, meaning, phrase }
+import ./logic/theory { Statement, Theorem }
+import ./vocabulary { items, meaning, phrase }
 
 // `facts` and `theorems` are those that stand, and `unheard` is the rest of the reply.
 pub data Listener { subject: Text, facts: List<Fact>, theorems: List<Theorem>, unheard: List<Text> }
@@ -96,11 +96,10 @@ fn Listener.check_theorem(self, text: Str, earlier: [Statement]) -> Statement {
 
   theorem = @theorems.first_where(each => each.number == to_number(number))
     else panic("theorem {number} doesn't stand")
-  expect Set.of(cited)
-    == Set.of(theorem.premises.map(property => Statement { property, holds: true }))
+  expect Set.of(cited) == Set.of(theorem.premises)
 
   said = meaning(conclusion)
-  expect said == Statement { property: theorem.conclusion, holds: true }
+  expect said == theorem.conclusion
   said
 }
 

@@ -43,7 +43,7 @@ pub type Status = pending | accepted | declined
 pub data SuggestionLine { entry: Entry, status: Status = :pending }
 
 fn TheoremLine.mentions(self, property: Int) -> Bool {
-  @theorem.conclusion == property or @theorem.premises.has(property)
+  (@theorem.premises + [@theorem.conclusion]).any(each => each.property == property)
 }
 
 // Each list is in the order of recording. One student makes all of the suggestions.
@@ -131,12 +131,14 @@ fn Notebook.record(edit self, entry: Entry) -> Outcome {
     :theorem(premises, conclusion) => {
       if not (premises + [conclusion]).all(each => @properties.has(each)) { return :not_found }
       if premises.has(conclusion) { return :trivial }
-      is_repeat = @theorems()
-        .any(each => Set.of(each.premises) == Set.of(premises) and each.conclusion == conclusion)
+      theorem = model.implies(@last_theorem + 1, premises, conclusion)
+      is_repeat = @theorems().any(
+        each => Set.of(each.premises) == Set.of(theorem.premises)
+          and each.conclusion == theorem.conclusion
+      )
       if is_repeat { return :already_recorded }
 
       @last_theorem += 1
-      theorem = Theorem { number: @last_theorem, premises, conclusion }
       @theorem_lines.push(TheoremLine { theorem })
     }
   }

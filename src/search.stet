@@ -81,11 +81,11 @@ fn search(_: Reader, request: Request, asked: Wanted, window: Window) -> Respons
   )
 
   (results, sentences) = request.compute(() => {
-    steps = deduction.refute(theory, Grounds { assumed: wanted })
+    found = deduction.refute(theory, Grounds { assumed: wanted })
       else return survey(words, theory, examples, wanted, start, window.limit)
 
     var lines: List<Text> = ["There can be no object that {words.description(wanted)}."]
-    lines += explain.refutation(words, "the object", steps, "there is no such object")
+    lines += explain.tell(words, "the object", found, "there is no such object")
     (Results { outcome: :impossible }, lines)
   })
 

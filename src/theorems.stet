@@ -8,8 +8,8 @@ import server/verbs { Verbs }
 import ./access { Editor, Identity, Reader }
 import ./cabinet { Example, ObjectName }
 import ./explain
-import ./logic/knowledge { is_possible }
-import ./logic/theory { Theory, World, has_all }
+import ./logic/knowledge { Description, is_possible }
+import ./logic/theory { Statement, Theory, World, are_true, is_true }
 import ./names { Name, Remark }
 import ./properties
 import ./quotas { Quota }
@@ -35,8 +35,8 @@ pub fn add(editor: Editor, edit tx: Tx, request: Request, new: NewTheorem) -> Re
       and were_checked(all, standing, from, to)
   }
 
-  premises = properties.ids_of(edit tx, new.premises)
-  conclusion = properties.named(edit tx, new.conclusion).id
+  premises = Description { has: properties.ids_of(edit tx, new.premises) }.statements()
+  conclusion = Statement { property: properties.named(edit tx, new.conclusion).id, holds: true }
   if premises.has(conclusion) {
     fail reply.refuse(:trivial, "A theorem's conclusion can't be one of its premises.")
   }
@@ -56,15 +56,21 @@ pub fn add(editor: Editor, edit tx: Tx, request: Request, new: NewTheorem) -> Re
   reply.send(request, added, ["Recorded theorem {number}: {added.statement}"], status: 201)
 }
 
-fn insert(editor: Editor, edit tx: Tx, premises: [Int], conclusion: Int, source: Str) -> Int {
+fn insert(
+  editor: Editor,
+  edit tx: Tx,
+  premises: [Statement],
+  conclusion: Statement,
+  source: Str,
+) -> Int {
   number = row.required(tx.execute_one<Int>("""
     insert into {editor.theorems()} (conclusion_id, source, recorded_by)
-    values ({conclusion}, {source}, {editor.account_id}) returning number
+    values ({conclusion.property}, {source}, {editor.account_id}) returning number
     """))
 
   for premise in premises {
     tx.execute(
-      "insert into {editor.premises()} (theorem_number, property_id) values ({number}, {premise})"
+      "insert into {editor.premises()} (theorem_number, property_id) values ({number}, {premise.property})"
     )
   }
 
@@ -72,16 +78,26 @@ fn insert(editor: Editor, edit tx: Tx, premises: [Int], conclusion: Int, source:
 }
 
 // There's a way for the example to be that obeys the new theorem as well as the others.
-spec fn survives(example: Example, theory: Theory, premises: [Int], conclusion: Int) -> Bool {
+spec fn survives(
+  example: Example,
+  theory: Theory,
+  premises: [Statement],
+  conclusion: Statement,
+) -> Bool {
   any world: World {
     is_possible(world, theory.theorems, example.description())
-      and (world.has(conclusion) or not has_all(world, premises))
+      and (is_true(world, conclusion) or not are_true(world, premises))
   }
 }
 
 // A full cabinet is too much to check without a pause, so the objects are read a few at a time.
 // Other requests get their turn during each read, and the transaction never looks idle.
-fn check_for_counterexample(edit tx: Tx, theory: Theory, premises: [Int], conclusion: Int) {
+fn check_for_counterexample(
+  edit tx: Tx,
+  theory: Theory,
+  premises: [Statement],
+  conclusion: Statement,
+) {
   claim if succeeds {
     last cabinet.all_objects returned objects
       and were_checked(objects, theory, premises, conclusion)
@@ -98,8 +114,8 @@ fn check_for_counterexample(edit tx: Tx, theory: Theory, premises: [Int], conclu
 spec fn were_checked(
   objects: [ObjectName],
   theory: Theory,
-  premises: [Int],
-  conclusion: Int,
+  premises: [Statement],
+  conclusion: Statement,
 ) -> Bool {
   every object in objects {
     any check_batch(_, batch, against, from, to) returned _ {
@@ -111,7 +127,13 @@ spec fn were_checked(
   }
 }
 
-fn check_batch(edit tx: Tx, batch: [ObjectName], theory: Theory, premises: [Int], conclusion: Int) {
+fn check_batch(
+  edit tx: Tx,
+  batch: [ObjectName],
+  theory: Theory,
+  premises: [Statement],
+  conclusion: Statement,
+) {
   claim if succeeds {
     last cabinet.examples(_, batch) returned found
       and every example in found { survives(example, theory, premises, conclusion) }
@@ -123,7 +145,7 @@ fn check_batch(edit tx: Tx, batch: [ObjectName], theory: Theory, premises: [Int]
 
     if not example.knowledge(theory).refutes_theorem(premises, conclusion) { continue }
 
-    wanted = knowledge.counterexample_to(premises, conclusion)
+    wanted = Description.of(knowledge.counterexample_to(premises, conclusion))
     reasons = explain.why_it_matches(Wording.load(edit tx), theory, example, wanted)
     objection = "That can't be recorded, because {example.name} is a counterexample."
     fail reply.refuse(:contradiction, objection, reasons)

@@ -1,6 +1,7 @@
 // The objects and properties of generated tests, and how each should sound. It calls none of the
 // real code.
 import ./logic/knowledge { Description }
+import ./logic/theory { Statement }
 
 // The names aren't in order, and their case varies. Property 3 has words of its own.
 const names: List<Text> = ["normal", "Hausdorff", "compact", "FPP", "locally compact"]
@@ -11,8 +12,6 @@ pub fn name(property: Int) -> Text { names.get(property) else "T{property}" }
 const object_names: List<Text> = ["the line", "Zorn's space", "a circle", "the Moore plane"]
 
 pub fn object_name(object: Int) -> Text { object_names.get(object) else "sphere {object}" }
-
-pub data Statement { property: Int, holds: Bool }
 
 pub fn phrase(property: Int, holds: Bool = true) -> Text {
   if property == worded {

@@ -2,6 +2,7 @@
 // symbols, and each can be understood without going back to an earlier one.
 import server/db { Tx }
 import ./logic/knowledge { Description }
+import ./logic/theory { Statement }
 import ./properties { Property }
 
 pub type Wording { properties: Map<Int, Property> }
@@ -24,6 +25,10 @@ pub fn Wording.name(self, id: Int) -> Text { @property(id).name }
 pub fn Wording.names(self, ids: [Int]) -> List<Text> { ids.map(id => @name(id)) }
 
 pub fn Wording.phrase(self, id: Int, holds: Bool = true) -> Text { @property(id).phrase(holds) }
+
+pub fn Wording.says(self, statement: Statement) -> Text {
+  @phrase(statement.property, statement.holds)
+}
 
 pub fn Wording.implication(self, premises: [Int], conclusion: Int) -> Text {
   "If an object {series(premises.map(id => @phrase(id)))}, then it {@phrase(conclusion)}."

@@ -1,55 +1,88 @@
 // Deductions that a person can check, one step at a time.
 import ./knowledge { Description, is_possible }
 import ./theory {
-  Closure, Property, Theorem, Theory, World, has_all, is_chain, is_reached, is_traced, obeys,
+  Closure, Inference, Property, Settled, Statement, Theorem, Theory, World, is_closed,
 }
 
 // It's on record that an object has a property, or that it lacks it.
 pub data Fact { number: Int, property: Property, holds: Bool }
 
-// `steps` has the position of the step that gives each of the theorem's premises.
-pub type Reason = fact(number: Int) | assumption | theorem(number: Int, steps: List<Size>)
+// `cited` is what the earlier steps say that the theorem is applied to.
+pub type Reason = fact(number: Int) | assumption | theorem(number: Int, cited: List<Statement>)
 
-pub data Step { property: Property, holds: Bool, reason: Reason }
+pub data Step { says: Statement, reason: Reason }
+
+// Some steps, and then what they were to show, or a property that they both affirm and deny.
+pub type Deduction = step(Step, rest: Deduction) | shown(Statement) | contradiction(Property)
 
 // What a deduction may start from.
 pub data Grounds { facts: List<Fact> = [], assumed: Description = Description {} }
 
-pub spec fn is_justified(
-  step: Step,
-  earlier: [Step],
-  theorems: [Theorem],
-  grounds: Grounds,
-) -> Bool {
+pub spec fn is_justified(step: Step, theorems: [Theorem], grounds: Grounds) -> Bool {
   match step.reason {
     :fact(number) => any fact in grounds.facts {
-      fact.number == number and fact.property == step.property and fact.holds == step.holds
+      fact.number == number
+        and fact.property == step.says.property
+        and fact.holds == step.says.holds
     }
-    :assumption => if step.holds {
-      grounds.assumed.has.has(step.property)
+    :assumption => if step.says.holds {
+      grounds.assumed.has.has(step.says.property)
     } else {
-      grounds.assumed.lacks.has(step.property)
+      grounds.assumed.lacks.has(step.says.property)
     }
-    :theorem(number, cited) => step.holds and any theorem in theorems {
-      theorem.number == number
-        and theorem.conclusion == step.property
-        and gives(earlier, cited, theorem.premises)
+    :theorem(number, cited) => any theorem in theorems {
+      theorem.number == number and theorem.conclusion == step.says and theorem.premises == cited
     }
   }
 }
 
-pub spec fn gives(earlier: [Step], cited: [Size], premises: [Property]) -> Bool {
-  cited.size == premises.size and every i, at in cited {
-    at < earlier.size and earlier[at].holds and earlier[at].property == premises[i]
+pub spec fn all_justified(deduction: Deduction, theorems: [Theorem], grounds: Grounds) -> Bool {
+  match deduction {
+    :step(step, rest) =>
+      is_justified(step, theorems, grounds) and all_justified(rest, theorems, grounds)
+    :shown(_) | :contradiction(_) => true
   }
 }
 
-pub spec fn is_valid(steps: [Step], theorems: [Theorem], grounds: Grounds) -> Bool {
-  every at, step in steps { is_justified(step, steps[..at], theorems, grounds) }
+// The deduction cites this statement somewhere that no earlier step has said it.
+pub spec fn takes_for_granted(deduction: Deduction, statement: Statement) -> Bool {
+  match deduction {
+    :step(step, rest) => (step.reason is :theorem(_, cited) and cited.has(statement))
+      or (step.says != statement and takes_for_granted(rest, statement))
+    :shown(goal) => statement == goal
+    :contradiction(property) => statement.property == property
+  }
 }
 
-pub spec fn ends_in_contradiction(steps: [Step]) -> Bool {
-  steps is [.., yes, no] and yes.property == no.property and yes.holds and not no.holds
+pub spec fn is_valid(deduction: Deduction, theorems: [Theorem], grounds: Grounds) -> Bool {
+  all_justified(deduction, theorems, grounds)
+    and every statement: Statement { not takes_for_granted(deduction, statement) }
+}
+
+// With no goal, it ends in a contradiction.
+pub spec fn ends_with(deduction: Deduction, goal: Statement?) -> Bool {
+  match deduction {
+    :step(_, rest) => ends_with(rest, goal)
+    :shown(statement) => goal == statement
+    :contradiction(_) => goal is none
+  }
+}
+
+// Returns the steps, in the order that they're told.
+pub fn Deduction.steps(self) -> List<Step> {
+  var steps = List<Step>()
+  @list_steps(edit steps)
+  steps
+}
+
+fn Deduction.list_steps(self, edit steps: List<Step>) {
+  match self {
+    :step(step, rest) => {
+      steps.push(step)
+      rest.list_steps(edit steps)
+    }
+    :shown(_) | :contradiction(_) => {}
+  }
 }
 
 pub fn Grounds.description(self) -> Description {
@@ -71,186 +104,102 @@ pub fn Grounds.description(self) -> Description {
   }
 }
 
-// Returns steps that end with `goal`, or none if the theorems don't lead there.
-pub fn derive(theory: Theory, grounds: Grounds, goal: Property) -> List<Step>? {
+// Returns steps that end with `goal`, or none if applying theorems forwards doesn't lead there.
+pub fn derive(theory: Theory, grounds: Grounds, goal: Statement) -> Deduction? {
   claim never panics
   claim terminates
-  claim (result is not none) == every world: World {
-    if obeys(world, theory.theorems) and has_all(world, grounds.description().has) {
-      world.has(goal)
+  claim if result is none {
+    any settled: Settled {
+      is_closed(settled, theory.theorems)
+        and not settled.has(goal)
+        and every each in grounds.description().statements() { settled.has(each) }
     }
   }
 
-  claim if result is some(steps) {
-    is_valid(steps, theory.theorems, grounds)
-      and steps is [.., last]
-      and last.property == goal
-      and last.holds
+  claim if result is some(found) {
+    is_valid(found, theory.theorems, grounds) and ends_with(found, goal)
   }
 
-  closure = theory.close(Closure {}, grounds.description().has)
-  if not closure.properties.has(goal) { return none }
-  steps_to(goal, theory.theorems, grounds, closure)
+  closure = theory.close(Settled {}, grounds.description().statements())
+  if not closure.settled.has(goal) { return none }
+
+  var draft = Draft { deduction: :shown(goal), needed: Set.of([goal]) }
+  draft.retrace(closure.applied, theory.theorems)
+  draft.finish(grounds)
 }
 
-// Returns steps whose last two contradict each other, or none if the grounds are consistent.
-pub fn refute(theory: Theory, grounds: Grounds) -> List<Step>? {
+// Returns steps that end in a contradiction, or none if the grounds are consistent.
+pub fn refute(theory: Theory, grounds: Grounds) -> Deduction? {
   claim never panics
   claim terminates
   claim (result is none)
     == any world: World { is_possible(world, theory.theorems, grounds.description()) }
-  claim if result is some(steps) {
-    is_valid(steps, theory.theorems, grounds) and ends_in_contradiction(steps)
+  claim if result is some(found) {
+    is_valid(found, theory.theorems, grounds) and ends_with(found, none)
   }
 
-  given = grounds.description()
-  closure = theory.close(Closure {}, given.has)
+  closure = theory.close(Settled {}, grounds.description().statements())
+  clash = try closure.clash
+  var draft = Draft.of_clash(clash)
 
-  // The clash that was found first is at the end of the shortest chain.
-  clashes = given.lacks.filter(property => closure.properties.has(property))
+  // A ground that's only there to be contradicted is told last, beside what contradicts it.
+  for holds in [false, true] {
+    ground = Statement { property: clash, holds }
+    if not closure.applied.any(each => theory.theorems[each.at].premises.has(ground)) {
+      draft.cite(ground, grounds)
+    }
+  }
 
-  // With no clash, the closure itself is a way for the object to be.
-  prove if clashes.is_empty() { is_possible(closure.properties, theory.theorems, given) }
-  clash = try clashes.min_by(
-    property => closure.properties.position(property) else panic("it's in the closure")
-  )
-
-  var steps = steps_to(clash, theory.theorems, grounds, closure)
-  add(
-    edit steps,
-    grounds.cite(clash, false) else panic("the clash is one of the grounds"),
-    theory.theorems,
-    grounds,
-  )
-  steps
+  draft.retrace(closure.applied, theory.theorems)
+  draft.finish(grounds)
 }
 
 // A fact is cited in preference to an assumption.
-pub fn Grounds.cite(self, property: Property, holds: Bool) -> Step? {
-  claim (result is not none)
-    == if holds { @description().has.has(property) } else { @description().lacks.has(property) }
-  claim if result is some(step) {
-    step.property == property and step.holds == holds and is_justified(step, [], [], self)
-  }
+fn Grounds.cite(self, says: Statement) -> Step? {
+  claim (result is not none) == @description().statements().has(says)
+  claim if result is some(step) { step.says == says and is_justified(step, [], self) }
 
+  Statement { property, holds } = says
   if @facts.first_where(fact => fact.property == property and fact.holds == holds) is some(fact) {
-    return Step { property, holds, reason: :fact(fact.number) }
+    return Step { says, reason: :fact(fact.number) }
   }
 
   is_assumed = if holds { @assumed.has.has(property) } else { @assumed.lacks.has(property) }
-  if is_assumed { Step { property, holds, reason: :assumption } } else { none }
+  if is_assumed { Step { says, reason: :assumption } } else { none }
 }
 
-fn add(edit steps: List<Step>, take step: Step, theorems: [Theorem], grounds: Grounds) {
-  proved require is_valid(steps, theorems, grounds), is_justified(step, steps, theorems, grounds)
-  claim steps == old steps + [old step] and is_valid(steps, theorems, grounds)
+// A deduction that's being written from its end, so that it only gains steps that it uses.
+// `needed` is what it cites and has no step for yet.
+data Draft { deduction: Deduction, needed: Set<Statement> }
 
-  steps.push(step)
+fn Draft.of_clash(property: Property) -> Draft {
+  both = [Statement { property, holds: true }, Statement { property, holds: false }]
+  Draft { deduction: :contradiction(property), needed: Set.of(both) }
 }
 
-// Retraces how the grounds' closure came to have `goal`, leaving out whatever didn't lead to it.
-fn steps_to(goal: Property, theorems: [Theorem], grounds: Grounds, closure: Closure) -> List<Step> {
-  proved require closure.properties.has(goal)
-  proved require is_traced(closure.properties, grounds.description().has, closure.applied, theorems)
-  claim is_valid(result, theorems, grounds)
-  claim result is [.., last] and last.property == goal and last.holds
-
-  roots = grounds.description().has
-  (needed, chain) = retrace(goal, roots, closure.applied, theorems)
-
-  var steps = List<Step>()
-  for done, root in roots {
-    invariant every each in roots[..done] {
-      if needed.has(each) { shows(steps, each) }
-    }
-
-    invariant every step in steps { step.holds and needed.has(step.property) }
-
-    if not needed.has(root) or steps.any(step => step.holds and step.property == root) { continue }
-    step = grounds.cite(root, true) else panic("a root is one of the grounds")
-    add(edit steps, step, theorems, grounds)
-  }
-
-  for done, at in chain {
-    invariant every each: Property {
-      if is_reached(each, needed.keys(), chain[..done], theorems) { shows(steps, each) }
-    }
-
-    invariant if chain.is_empty() { steps is [.., last] and last.property == goal and last.holds }
-    invariant if done > 0 {
-      steps is [.., last] and last.property == theorems[chain[done - 1]].conclusion and last.holds
-    }
-
-    add(edit steps, apply(theorems[at], steps), theorems, grounds)
-  }
-
-  steps
+fn Draft.begin_with(edit self, take step: Step) {
+  _ = @needed.swap_remove(step.says)
+  if step.reason is :theorem(_, cited) { @needed.extend(cited) }
+  rest = replace(edit @deduction, :shown(step.says))
+  @deduction = :step(step, rest)
 }
 
-spec fn shows(steps: [Step], property: Property) -> Bool {
-  any step in steps { step.holds and step.property == property }
-}
+fn Draft.retrace(edit self, applied: [Inference], theorems: [Theorem]) {
+  for inference in reverse applied {
+    if not @needed.has(inference.gives) { continue }
 
-// Returns the roots that the goal needs, and the theorems that lead from those to it.
-fn retrace(
-  goal: Property,
-  roots: [Property],
-  applied: [Size],
-  theorems: [Theorem],
-) -> (Set<Property>, List<Size>) {
-  proved require is_chain(roots, applied, theorems), is_reached(goal, roots, applied, theorems)
-  claim has_only(result.0, roots) and is_chain(result.0.keys(), result.1, theorems)
-  claim ends_with(goal, result.0, result.1, theorems)
-
-  var needed = Set.of([goal]), chain = List<Size>()
-  for i, at in reverse applied {
-    invariant every each: Property {
-      if needed.has(each) { is_reached(each, roots, applied[..i], theorems) }
-    }
-
-    invariant is_chain(needed.keys(), chain, theorems)
-    invariant ends_with(goal, needed, chain, theorems)
-
-    if needed.swap_remove(theorems[at].conclusion) {
-      needed.extend(theorems[at].premises)
-      chain.insert(0, at)
-    }
-  }
-
-  (needed, chain)
-}
-
-spec fn has_only(needed: Set<Property>, roots: [Property]) -> Bool {
-  every each: Property {
-    if needed.has(each) { roots.has(each) }
+    theorem = theorems[inference.at]
+    @begin_with(Step { says: inference.gives, reason: :theorem(theorem.number, theorem.premises) })
   }
 }
 
-spec fn ends_with(
-  goal: Property,
-  needed: Set<Property>,
-  chain: [Size],
-  theorems: [Theorem],
-) -> Bool {
-  if chain is [.., at] {
-    at < theorems.size and theorems[at].conclusion == goal
-  } else {
-    every each: Property { needed.has(each) == (each == goal) }
-  }
+fn Draft.cite(edit self, statement: Statement, grounds: Grounds) {
+  if @needed.has(statement) and grounds.cite(statement) is some(step) { @begin_with(step) }
 }
 
-fn apply(theorem: Theorem, earlier: [Step]) -> Step {
-  proved require every premise in theorem.premises { shows(earlier, premise) }
-  claim result.holds and result.property == theorem.conclusion
-  claim result.reason is :theorem(number, cited)
-    and number == theorem.number
-    and gives(earlier, cited, theorem.premises)
-
-  var cited = List<Size>()
-  for premise in theorem.premises {
-    at = earlier.find_where(step => step.holds and step.property == premise)
-    cited.push(at else panic("a premise is found before its conclusion"))
-  }
-
-  Step { property: theorem.conclusion, holds: true, reason: :theorem(theorem.number, cited) }
+// Begins it with the assumptions that it needs, and then the facts.
+fn Draft.finish(take self, grounds: Grounds) -> Deduction {
+  roots = Set.of(grounds.assumed.statements() + grounds.description().statements()).keys()
+  for root in reverse roots { @cite(root, grounds) }
+  take @deduction
 }

@@ -11,13 +11,20 @@ fn facts_of(marks: Marks) -> List<Fact> {
   facts
 }
 
-// Every step but the last `conclusions` is cited by a later one.
-fn has_no_idle_step(steps: [Step], conclusions: Int) -> Bool {
-  for at in 0..steps.size - conclusions {
-    if not steps.any(step => step.reason is :theorem(_, cited) and cited.has(at)) { return false }
+fn is_cited(statement: Statement, part: Deduction) -> Bool {
+  match part {
+    :step(step, rest) =>
+      (step.reason is :theorem(_, cited) and cited.has(statement)) or is_cited(statement, rest)
+    :shown(goal) => statement == goal
+    :contradiction(property) => statement.property == property
   }
+}
 
-  true
+fn has_no_idle_step(part: Deduction) -> Bool {
+  match part {
+    :step(step, rest) => is_cited(step.says, rest) and has_no_idle_step(rest)
+    :shown(_) | :contradiction(_) => true
+  }
 }
 
 test "whatever follows has a derivation, with no idle step" (
@@ -27,10 +34,10 @@ test "whatever follows has a derivation, with no idle step" (
 ) {
   theory = Theory(model.theorems_of(rules))
   held = Description { has: model.description_of(marks).has }
-  derived = derive(theory, Grounds { facts: facts_of(marks) }, goal)
+  derived = derive(theory, Grounds { facts: facts_of(marks) }, model.has(goal))
 
   expect (derived is not none) == (model.verdict(theory.theorems, held, goal) == :has)
-  if derived is some(steps) { expect has_no_idle_step(steps, 1) }
+  if derived is some(steps) { expect has_no_idle_step(steps) }
 }
 
 test "whatever is impossible has a refutation, with no idle step" (
@@ -44,16 +51,16 @@ test "whatever is impossible has a refutation, with no idle step" (
 
   fit = model.fit(theory.theorems, model.description_of(marks), assumed)
   expect (refuted is not none) == (fit is none or fit == :excluded)
-  if refuted is some(steps) { expect has_no_idle_step(steps, 2) }
+  if refuted is some(steps) { expect has_no_idle_step(steps) }
 }
 
 test "the shorter of two chains is the one that's told" {
   theory = Theory([
-    Theorem { number: 1, premises: [0], conclusion: 1 },
-    Theorem { number: 2, premises: [0], conclusion: 2 },
-    Theorem { number: 3, premises: [2], conclusion: 3 },
-    Theorem { number: 4, premises: [3], conclusion: 4 },
-    Theorem { number: 5, premises: [1], conclusion: 4 },
+    model.implies(1, [0], 1),
+    model.implies(2, [0], 2),
+    model.implies(3, [2], 3),
+    model.implies(4, [3], 4),
+    model.implies(5, [1], 4),
   ])
 
   grounds = Grounds {
@@ -61,7 +68,7 @@ test "the shorter of two chains is the one that's told" {
     assumed: Description { has: [0] },
   }
 
-  steps = refute(theory, grounds) else panic("0 implies 4")
-  expect steps.map(step => step.reason)
-    == [:assumption, :theorem(1, [0]), :theorem(5, [1]), :fact(9)]
+  found = refute(theory, grounds) else panic("0 implies 4")
+  expect found.steps().map(step => step.reason)
+    == [:assumption, :theorem(1, [model.has(0)]), :theorem(5, [model.has(1)]), :fact(9)]
 }

@@ -2,29 +2,53 @@
 //
 // An object may be any world that obeys the theorems and fits its recorded facts. Something is
 // known only if it's true in all of those, which is why an unknown property is never false.
-import ./theory { Closure, Property, Theorem, Theory, World, has_all, is_within, obeys }
+import ./theory {
+  Property, Settled, Statement, Theorem, Theory, World, agrees, are_true, is_closed, is_true,
+  names_any_clash, obeys,
+}
 
 // An object's recorded facts, or what a search asks for.
 pub data Description { has: List<Property> = [], lacks: List<Property> = [] }
 
 pub spec fn fits(world: World, description: Description) -> Bool {
-  has_all(world, description.has)
+  (every property in description.has { world.has(property) })
     and every property in description.lacks { not world.has(property) }
+}
+
+pub fn Description.statements(self) -> List<Statement> {
+  claim every each: Statement {
+    result.has(each) == if each.holds { @has.has(each.property) } else { @lacks.has(each.property) }
+  }
+
+  claim every world: World { are_true(world, result) == fits(world, self) }
+
+  @has.map(property => Statement { property, holds: true })
+    + @lacks.map(property => Statement { property, holds: false })
+}
+
+pub fn Description.of(statements: [Statement]) -> Description {
+  claim every world: World { fits(world, result) == are_true(world, statements) }
+
+  Description {
+    has: statements.filter(each => each.holds).map(each => each.property),
+    lacks: statements.filter(each => not each.holds).map(each => each.property),
+  }
 }
 
 pub spec fn is_possible(world: World, theorems: [Theorem], description: Description) -> Bool {
   obeys(world, theorems) and fits(world, description)
 }
 
-// `closure` is the smallest world that the object may be.
+// `settled` is what applying the theorems gives.
 pub type Knowledge {
   pub readonly theory: read Theory,
   pub readonly given: Description,
-  closure: Closure,
+  settled: Settled,
 }
-  claim is_possible(@closure.properties, @theory.theorems, @given)
+  claim is_possible(@settled.present, @theory.theorems, @given)
+  claim is_closed(@settled, @theory.theorems) and names_any_clash(none, @settled)
   claim every world: World {
-    if is_possible(world, @theory.theorems, @given) { is_within(@closure.properties, world) }
+    if is_possible(world, @theory.theorems, @given) { agrees(world, @settled) }
   }
 
 pub spec fn Knowledge.may_be(self, world: World) -> Bool {
@@ -40,22 +64,22 @@ pub fn Knowledge.of(theory: Theory, take given: Description) -> Knowledge? {
     known.theory.theorems == theory.theorems and known.given == given
   }
 
-  closure = theory.close(Closure {}, given.has)
-  if has_any(closure, given.lacks) { return none }
-  Knowledge { theory, given, closure }
+  closure = theory.close(Settled {}, given.statements())
+  if closure.clash is not none { return none }
+  Knowledge { theory, given, settled: closure.settled }
 }
 
-fn has_any(closure: Closure, properties: [Property]) -> Bool {
-  properties.any(property => closure.properties.has(property))
+// Returns whether all of these could turn out to be true of the object at once.
+pub fn Knowledge.allows(self, supposed: [Statement]) -> Bool {
+  claim result == any world: World { @may_be(world) and are_true(world, supposed) }
+
+  if @is_witnessed(supposed) { return true }
+  if supposed.any(each => @settled.has(each.opposite())) { return false }
+  @theory.close(@settled, supposed).clash is none
 }
 
-// Returns whether the object could turn out to fit all of `wanted` at once.
-fn Knowledge.allows(self, wanted: Description) -> Bool {
-  claim result == any world: World { @may_be(world) and fits(world, wanted) }
-
-  supposed = @theory.close(@closure, wanted.has)
-  if has_any(supposed, @given.lacks) or has_any(supposed, wanted.lacks) { return false }
-  true
+fn Knowledge.is_witnessed(self, statements: [Statement]) -> Bool {
+  statements.all(each => @settled.present.has(each.property) == each.holds)
 }
 
 pub type Verdict = has | lacks | unknown
@@ -79,20 +103,18 @@ pub fn Knowledge.verdict(self, property: Property) -> Verdict {
     if @may_be(world) { not world.has(property) }
   }
 
-  // Silence is never a no: if nothing is recorded as lacking, nothing is said to be.
-  claim if @given.lacks.is_empty() { result is not :lacks }
+  // Silence is never a no: if no fact or theorem says that anything is lacking, nothing is said
+  // to be.
+  claim if @given.lacks.is_empty() and @theory.theorems.all(each => each.conclusion.holds) {
+    result is not :lacks
+  }
 
   // A recorded fact is never overruled.
   claim if @given.has.has(property) { result is :has }
   claim if @given.lacks.has(property) { result is :lacks }
 
-  if @closure.properties.has(property) { return :has }
-
-  supposed = @theory.close(@closure, [property])
-  if has_any(supposed, @given.lacks) { return :lacks }
-
-  // The object may be either of two worlds, of which one has the property and one lacks it.
-  prove @may_be(supposed.properties) and @may_be(@closure.properties)
+  if not @allows([Statement { property, holds: false }]) { return :has }
+  if not @allows([Statement { property, holds: true }]) { return :lacks }
   :unknown
 }
 
@@ -109,11 +131,16 @@ pub fn Knowledge.fit(self, wanted: Description) -> Fit {
     if @may_be(world) { not fits(world, wanted) }
   }
 
-  if not @allows(wanted) { return :excluded }
+  statements = wanted.statements()
+  if @entails(statements) { :matches } else if @allows(statements) { :undecided } else { :excluded }
+}
 
-  is_settled = wanted.has.all(property => @closure.properties.has(property))
-    and wanted.lacks.all(property => @verdict(property) is :lacks)
-  if is_settled { :matches } else { :undecided }
+fn Knowledge.entails(self, statements: [Statement]) -> Bool {
+  claim result == every world: World {
+    if @may_be(world) { are_true(world, statements) }
+  }
+
+  @is_witnessed(statements) and statements.all(each => not @allows([each.opposite()]))
 }
 
 // The object may have the property, and it may lack it.
@@ -143,20 +170,24 @@ pub fn Knowledge.refutes_fact(self, property: Property, holds: Bool) -> Bool {
   claim terminates
   claim result == every world: World { not (@may_be(world) and world.has(property) == holds) }
 
-  @verdict(property).holds() == some(not holds)
+  not @allows([Statement { property, holds }])
 }
 
 // Returns whether recording this theorem would leave no way for the object to be.
-pub fn Knowledge.refutes_theorem(self, premises: [Property], conclusion: Property) -> Bool {
+pub fn Knowledge.refutes_theorem(self, premises: [Statement], conclusion: Statement) -> Bool {
   claim never panics
   claim terminates
   claim result == every world: World {
-    if @may_be(world) { has_all(world, premises) and not world.has(conclusion) }
+    if @may_be(world) { are_true(world, premises) and not is_true(world, conclusion) }
   }
 
-  @fit(counterexample_to(premises, conclusion)) is :matches
+  @entails(counterexample_to(premises, conclusion))
 }
 
-pub fn counterexample_to(premises: [Property], conclusion: Property) -> Description {
-  Description { has: premises, lacks: [conclusion] }
+pub fn counterexample_to(premises: [Statement], conclusion: Statement) -> List<Statement> {
+  claim every world: World {
+    are_true(world, result) == (are_true(world, premises) and not is_true(world, conclusion))
+  }
+
+  premises + [conclusion.opposite()]
 }

@@ -13,11 +13,7 @@ test "verdicts and fits agree with truth tables" (rules: List<Rule>, facts: Mark
 
 // 0 implies 1 and 2, which together imply 3.
 fn diamond() -> Theory {
-  Theory([
-    Theorem { number: 1, premises: [0], conclusion: 1 },
-    Theorem { number: 2, premises: [0], conclusion: 2 },
-    Theorem { number: 3, premises: [1, 2], conclusion: 3 },
-  ])
+  Theory([model.implies(1, [0], 1), model.implies(2, [0], 2), model.implies(3, [1, 2], 3)])
 }
 
 test "an absence is found even if no single theorem's contrapositive gives it" {

@@ -1,11 +1,19 @@
 // A slow model of what follows from what, by truth tables. It calls none of the real code.
 import ./deduction { Fact }
 import ./knowledge { Description, Fit, Verdict }
-import ./theory { Property, Theorem }
+import ./theory { Property, Statement, Theorem }
 
 // With so few properties, generated theorems and facts often meet.
 pub const property_count = 5
 pub type Small = Int where 0 <= it < property_count
+
+pub fn has(property: Property) -> Statement { Statement { property, holds: true } }
+pub fn lacks(property: Property) -> Statement { Statement { property, holds: false } }
+
+// A theorem that mentions no absence.
+pub fn implies(number: Int, premises: [Property], conclusion: Property) -> Theorem {
+  Theorem { number, premises: premises.map(each => has(each)), conclusion: has(conclusion) }
+}
 
 pub data Rule { premise: Small, second: Small?, third: Small?, conclusion: Small }
 
@@ -14,7 +22,7 @@ pub fn theorems_of(rules: [Rule]) -> List<Theorem> {
     var premises: List<Property> = [rules[i].premise]
     if rules[i].second is some(second) { premises.push(second) }
     if rules[i].third is some(third) { premises.push(third) }
-    Theorem { number: i + 1, premises, conclusion: rules[i].conclusion }
+    implies(i + 1, premises, rules[i].conclusion)
   })
 }
 
@@ -51,6 +59,10 @@ pub fn searches() -> List<Description> {
 // A row of the truth table has a bit for each property.
 fn holds(row: Int, property: Property) -> Bool { ((row >> property) & 1) == 1 }
 
+fn says(row: Int, statement: Statement) -> Bool {
+  holds(row, statement.property) == statement.holds
+}
+
 fn row_fits(row: Int, description: Description) -> Bool {
   description.has.all(each => holds(row, each))
     and description.lacks.all(each => not holds(row, each))
@@ -62,7 +74,7 @@ pub fn fit(theorems: [Theorem], given: Description, wanted: Description) -> Fit?
     .filled_by(1 << property_count, row => Int(row))
     .filter(row => row_fits(row, given))
     .filter(row => theorems.all(theorem => {
-      holds(row, theorem.conclusion) or theorem.premises.any(each => not holds(row, each))
+      says(row, theorem.conclusion) or theorem.premises.any(each => not says(row, each))
     }))
 
   if rows.is_empty() { return none }

@@ -1,45 +1,73 @@
-// Theorems, and all that follows from some properties by applying them.
+// Theorems, and all that follows from some statements by applying them.
 
 pub type Property = Int
 
-// Whatever has all of the premises has the conclusion.
-pub data Theorem { number: Int, premises: List<Property>, conclusion: Property }
-  where not premises.is_empty()
+// An object has a property, or it lacks it.
+pub data Statement { property: Property, holds: Bool }
+
+pub fn Statement.opposite(self) -> Statement {
+  claim result.property == @property and result.holds != @holds
+
+  Statement { property: @property, holds: not @holds }
+}
+
+// If all of the premises are true of an object, so is the conclusion.
+pub data Theorem { number: Int, premises: List<Statement>, conclusion: Statement }
+  where not premises.is_empty() and premises.all(premise => premise.holds)
 
 // One way that an object could be: it has these properties, and lacks every other. The claims
 // define "follows" by worlds, so they don't depend on how the code deduces things.
 pub type World = Set<Property>
 
-pub spec fn has_all(world: World, properties: [Property]) -> Bool {
-  every property in properties { world.has(property) }
+pub spec fn is_true(world: World, statement: Statement) -> Bool {
+  world.has(statement.property) == statement.holds
 }
 
-pub spec fn is_within(smaller: World, larger: World) -> Bool {
-  every property: Property {
-    if smaller.has(property) { larger.has(property) }
-  }
+pub spec fn are_true(world: World, statements: [Statement]) -> Bool {
+  every statement in statements { is_true(world, statement) }
 }
 
 pub spec fn obeys(world: World, theorems: [Theorem]) -> Bool {
   every theorem in theorems {
-    if has_all(world, theorem.premises) { world.has(theorem.conclusion) }
+    if are_true(world, theorem.premises) { is_true(world, theorem.conclusion) }
   }
 }
 
-// `by_premise` has the positions of the theorems that each property is a premise of.
-pub type Theory { pub readonly theorems: List<Theorem>, by_premise: Map<Property, List<Size>> }
+// What has been settled about an object. A property that's in neither set is unknown.
+pub data Settled { present: World = Set(), absent: Set<Property> = Set() }
+
+pub fn Settled.has(self, statement: Statement) -> Bool {
+  if statement.holds { @present.has(statement.property) } else { @absent.has(statement.property) }
+}
+
+// Returns whether it's new.
+fn Settled.add(edit self, statement: Statement) -> Bool {
+  claim result == not (old self).has(statement)
+  claim every each: Statement { @has(each) == ((old self).has(each) or each == statement) }
+
+  if statement.holds { @present.add(statement.property) } else { @absent.add(statement.property) }
+}
+
+pub spec fn agrees(world: World, settled: Settled) -> Bool {
+  every statement: Statement {
+    if settled.has(statement) { is_true(world, statement) }
+  }
+}
+
+// `by_premise` has the positions of the theorems that each statement is a premise of.
+pub type Theory { pub readonly theorems: List<Theorem>, by_premise: Map<Statement, List<Size>> }
   claim every at, theorem in @theorems {
     every premise in theorem.premises { is_listed(@by_premise, premise, at) }
   }
 
   claim lists_only_below(@by_premise, @theorems.size)
 
-spec fn is_listed(by_premise: Map<Property, List<Size>>, premise: Property, at: Int) -> Bool {
+spec fn is_listed(by_premise: Map<Statement, List<Size>>, premise: Statement, at: Int) -> Bool {
   by_premise.get(premise) is some(positions) and positions.has(at)
 }
 
-spec fn lists_only_below(by_premise: Map<Property, List<Size>>, end: Int) -> Bool {
-  every premise: Property {
+spec fn lists_only_below(by_premise: Map<Statement, List<Size>>, end: Int) -> Bool {
+  every premise: Statement {
     if by_premise.get(premise) is some(positions) {
       every at in positions { at < end }
     }
@@ -51,7 +79,7 @@ pub fn Theory.new(take theorems: List<Theorem>) -> Theory {
   claim terminates
   claim result.theorems == theorems
 
-  var by_premise = Map<Property, List<Size>>()
+  var by_premise = Map<Statement, List<Size>>()
   for at, theorem in theorems {
     invariant lists_only_below(by_premise, theorems.size)
     invariant every i in 0..at {
@@ -73,76 +101,86 @@ pub fn Theory.new(take theorems: List<Theorem>) -> Theory {
   Theory { theorems, by_premise }
 }
 
-// Some properties and all that follow from them. `applied` has the position of each theorem that
-// added one, in the order that they were applied.
-pub data Closure { properties: World = Set(), applied: List<Size> = [] }
+// The theorem at this position was applied, and gave this.
+pub data Inference { at: Size, gives: Statement }
 
-// The property is one of the roots, or the conclusion of a theorem that was applied.
+// Some statements and what follows from them, with the inferences in the order that they were made.
+// `clash` is the first property that was found to be both present and absent.
+pub data Closure { settled: Settled, applied: List<Inference>, clash: Property? }
+
+// The statement was there to begin with, or one of the inferences gave it.
 pub spec fn is_reached(
-  property: Property,
-  roots: [Property],
-  applied: [Size],
-  theorems: [Theorem],
+  statement: Statement,
+  start: Settled,
+  added: [Statement],
+  applied: [Inference],
 ) -> Bool {
-  roots.has(property)
-    or any at in applied { at < theorems.size and theorems[at].conclusion == property }
+  start.has(statement) or added.has(statement) or any each in applied { each.gives == statement }
 }
 
 // Each theorem's premises had been reached by the time that it was applied.
-pub spec fn is_chain(roots: [Property], applied: [Size], theorems: [Theorem]) -> Bool {
-  every i, at in applied {
-    at < theorems.size and every premise in theorems[at].premises {
-      is_reached(premise, roots, applied[..i], theorems)
-    }
-  }
-}
-
-// `applied` shows how to get from the roots to each property that was found.
-pub spec fn is_traced(
-  found: World,
-  roots: [Property],
-  applied: [Size],
+pub spec fn is_chain(
+  start: Settled,
+  added: [Statement],
+  applied: [Inference],
   theorems: [Theorem],
 ) -> Bool {
-  is_chain(roots, applied, theorems) and every property: Property {
-    if found.has(property) { is_reached(property, roots, applied, theorems) }
+  every i, each in applied {
+    each.at < theorems.size
+      and theorems[each.at].conclusion == each.gives
+      and every premise in theorems[each.at].premises {
+        is_reached(premise, start, added, applied[..i])
+      }
   }
 }
 
-// Returns the smallest world that obeys the theorems and has both `start` and `added`.
-pub fn Theory.close(self, start: Closure, added: [Property]) -> Closure {
-  proved require obeys(start.properties, @theorems)
-  claim obeys(result.properties, @theorems)
-  claim is_within(start.properties, result.properties) and has_all(result.properties, added)
-  claim every world: World {
-    if obeys(world, @theorems) and is_within(start.properties, world) and has_all(world, added) {
-      is_within(result.properties, world)
+// Applying the theorems forwards would add nothing.
+pub spec fn is_closed(settled: Settled, theorems: [Theorem]) -> Bool {
+  every theorem in theorems {
+    settled.has(theorem.conclusion) or any premise in theorem.premises { not settled.has(premise) }
+  }
+}
+
+pub spec fn names_any_clash(clash: Property?, settled: Settled) -> Bool {
+  if clash is some(property) {
+    settled.present.has(property) and settled.absent.has(property)
+  } else {
+    every property: Property {
+      not (settled.present.has(property) and settled.absent.has(property))
     }
   }
+}
 
-  spec is_fresh = start.properties.is_empty() and start.applied.is_empty()
-  claim if is_fresh {
-    is_traced(result.properties, added, result.applied, @theorems)
+// Adds statements to `start`, and applies the theorems until they give nothing new.
+pub fn Theory.close(self, start: Settled, added: [Statement]) -> Closure {
+  proved require is_closed(start, @theorems), names_any_clash(none, start)
+  claim is_closed(result.settled, @theorems) and names_any_clash(result.clash, result.settled)
+  claim is_forced(result.settled, @theorems, start, added)
+  claim is_chain(start, added, result.applied, @theorems)
+  claim every each: Statement {
+    result.settled.has(each) == is_reached(each, start, added, result.applied)
   }
 
   claim never panics
   claim terminates
 
-  // Each property that's found waits in `pending` for its theorems to be tried.
-  var found = copy start.properties, applied = copy start.applied, pending = List<Property>()
-  for done, property in added {
-    invariant is_within(start.properties, found) and has_all(found, added[..done])
-    invariant if is_fresh { is_traced(found, added, applied, @theorems) }
-
-    if found.add(property) { pending.push(property) }
+  // Each statement that's found waits in `pending` for its theorems to be tried.
+  var found = copy start, applied = List<Inference>(), pending = List<Statement>()
+  for statement in added {
+    if found.add(statement) { pending.push(statement) }
   }
+
+  var clash = added.first_where(statement => found.has(statement.opposite()))?.property
+
+  // This many of each theorem's first premises have been found, and aren't looked up again.
+  var met: List<Size> = List.filled(@theorems.size, 0)
 
   // Taking the oldest first finds short chains of theorems, which are quicker to listen to.
   var next: Size = 0
   while next < pending.size {
     decreases pending.size - next + unmet_count(@theorems, found)
-    invariant if is_fresh { is_traced(found, added, applied, @theorems) }
-    invariant is_forced(found, @theorems, start.properties, added)
+    invariant is_chain(start, added, applied, @theorems)
+    invariant is_forced(found, @theorems, start, added)
     invariant every theorem in @theorems { is_met_or_pending(theorem, found, pending[next..]) }
 
     premise = pending[next]
@@ -151,37 +189,61 @@ pub fn Theory.close(self, start: Closure, added: [Property]) -> Closure {
     spec work_left = pending.size + unmet_count(@theorems, found)
     for done, at in positions {
       invariant pending.size + unmet_count(@theorems, found) <= work_left
-      invariant if is_fresh { is_traced(found, added, applied, @theorems) }
-      invariant is_forced(found, @theorems, start.properties, added)
+      invariant is_chain(start, added, applied, @theorems)
+      invariant is_forced(found, @theorems, start, added)
       invariant every i, each in @theorems {
         is_met_or_pending(each, found, pending[next..]) or positions[done..].has(i)
       }
 
       theorem = @theorems[at]
-      if not found.has(theorem.conclusion) and theorem.premises.all(each => found.has(each)) {
-        found.add(theorem.conclusion)
-        pending.push(theorem.conclusion)
-        applied.push(at)
+      gives = theorem.conclusion
+      if found.has(gives) { continue }
+
+      met[at] = theorem.next_unmet(found, met[at])
+      if met[at] == theorem.premises.size {
+        if clash is none and found.has(gives.opposite()) { clash = gives.property }
+        _ = found.add(gives)
+        pending.push(gives)
+        applied.push(Inference { at, gives })
       }
     }
   }
 
-  Closure { properties: found, applied }
+  Closure { settled: found, applied, clash }
 }
 
-spec fn is_forced(found: World, theorems: [Theorem], start: World, added: [Property]) -> Bool {
+// Returns the position of the first premise from there on that isn't settled, or else their count.
+fn Theorem.next_unmet(self, settled: Settled, from: Size) -> Size {
+  require from <= @premises.size
+  claim from <= result <= @premises.size
+  claim every i in from..result { settled.has(@premises[i]) }
+  claim result == @premises.size or not settled.has(@premises[result])
+
+  for at in from..@premises.size {
+    if not settled.has(@premises[at]) { return at }
+  }
+
+  @premises.size
+}
+
+pub spec fn is_forced(
+  found: Settled,
+  theorems: [Theorem],
+  start: Settled,
+  added: [Statement],
+) -> Bool {
   every world: World {
-    if obeys(world, theorems) and is_within(start, world) and has_all(world, added) {
-      is_within(found, world)
+    if obeys(world, theorems) and agrees(world, start) and are_true(world, added) {
+      agrees(world, found)
     }
   }
 }
 
-spec fn is_met_or_pending(theorem: Theorem, found: World, pending: [Property]) -> Bool {
+spec fn is_met_or_pending(theorem: Theorem, found: Settled, pending: [Statement]) -> Bool {
   found.has(theorem.conclusion)
     or any premise in theorem.premises { not found.has(premise) or pending.has(premise) }
 }
 
-spec fn unmet_count(theorems: [Theorem], found: World) -> Int {
+spec fn unmet_count(theorems: [Theorem], found: Settled) -> Int {
   theorems.count(theorem => not found.has(theorem.conclusion))
 }

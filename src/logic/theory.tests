@@ -1,11 +1,9 @@
-fn closure_of(added: [Property]) -> List<Property> {
-  theory = Theory([
-    Theorem { number: 1, premises: [3], conclusion: 4 },
-    Theorem { number: 2, premises: [1, 2], conclusion: 3 },
-    Theorem { number: 3, premises: [4], conclusion: 3 },
-  ])
+import ./model
 
-  theory.close(Closure {}, added).properties.keys().sorted()
+fn closure_of(added: [Property]) -> List<Property> {
+  theory = Theory([model.implies(1, [3], 4), model.implies(2, [1, 2], 3), model.implies(3, [4], 3)])
+
+  theory.close(Settled {}, added.map(each => model.has(each))).settled.present.keys().sorted()
 }
 
 test "theorems chain, whatever order they were recorded in" {

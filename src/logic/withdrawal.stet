@@ -1,6 +1,6 @@
 // Which conclusions would go if a theorem were withdrawn.
 import ./knowledge { Description, Knowledge, counterexample_to, is_possible }
-import ./theory { Property, Theorem, Theory, World, has_all, obeys }
+import ./theory { Property, Theorem, Theory, World, are_true, is_true, obeys }
 
 pub spec fn follows(
   theorems: [Theorem],
@@ -17,7 +17,7 @@ pub type Withdrawal { theorem: Theorem, pub readonly before: Theory, pub readonl
   claim every world: World {
     obeys(world, @before.theorems)
       == (obeys(world, @after.theorems)
-        and (world.has(@theorem.conclusion) or not has_all(world, @theorem.premises)))
+        and (is_true(world, @theorem.conclusion) or not are_true(world, @theorem.premises)))
   }
 
 // Returns none if the theory has no such theorem.
@@ -54,7 +54,7 @@ pub fn Withdrawal.losses(self, known: Knowledge, properties: [Property]) -> Desc
   after = Knowledge.of(@after, known.given) else panic("fewer theorems can't make it inconsistent")
 
   // The other theorems already make this one true of the object, so it adds nothing.
-  if after.fit(counterexample_to(@theorem.premises, @theorem.conclusion)) is :excluded {
+  if not after.allows(counterexample_to(@theorem.premises, @theorem.conclusion)) {
     return Description {}
   }
 
