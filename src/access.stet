@@ -123,7 +123,7 @@ pub type Theorems {}
 
 Theorems is tables.Shared {
   name = "theorem"
-  fixed = ["number", "conclusion_id"]
+  fixed = ["number", "conclusion_id", "holds"]
 }
 
 pub fn theorems() -> sql.Rows<Theorems> { Theorems.rows().read_only() }

@@ -24,8 +24,9 @@ fn body_of(entry: Entry) -> Text {
       .put("holds", holds)
       .finish()
     :theorem(premises, conclusion) => json.object()
-      .put("premises", premises.map(each => name(each)))
-      .put("conclusion", name(conclusion))
+      .put("premises", premises.map(each => name(each.property)))
+      .put("conclusion", name(conclusion.property))
+      .put("holds", conclusion.holds)
       .finish()
   }
 }
@@ -105,7 +106,14 @@ fn Audit.check_objection(self, entry: Entry, reply: Reply) {
 
       var listener = @listener_about(object, reply)
       listener.unheard.remove(0)
-      listener.hears_why_it_matches(@as_told(Description { has: premises, lacks: [conclusion] }))
+      var wanted = @as_told(Description { has: premises.map(each => each.property) })
+      if conclusion.holds {
+        wanted.lacks.push(conclusion.property)
+      } else {
+        wanted.has.push(conclusion.property)
+      }
+
+      listener.hears_why_it_matches(wanted)
       listener.hears_no_more()
     }
     :property(_) | :object(_) => panic("a name contradicts nothing")
@@ -401,7 +409,14 @@ pub fn Audit.check_dependents(self, number: Int) {
 // ## What's on record
 
 data FactView is Json { object: Text, property: Text, holds: Bool, withdrawn_by: Text? }
-data TheoremView is Json { premises: List<Text>, conclusion: Text, withdrawn_by: Text? }
+
+data TheoremView is Json {
+  premises: List<Text>,
+  conclusion: Text,
+  holds: Bool,
+  withdrawn_by: Text?,
+}
+
 data Listed is Json { name: Text }
 data Numbered is Json { number: Int }
 
@@ -410,7 +425,7 @@ pub data Contents {
   properties: List<Text> = [],
   objects: List<Text> = [],
   facts: Map<Int, (Text, Text, Bool)> = Map(),
-  theorems: Map<Int, (Set<Text>, Text)> = Map(),
+  theorems: Map<Int, (Set<Text>, Text, Bool)> = Map(),
   withdrawn: Set<(Text, Int)> = Set(),
   suggestions: Map<Int, Text> = Map(),
 }
@@ -429,7 +444,8 @@ pub fn contents_of(notes: Notebook) -> Contents {
 
   for line in notes.theorem_lines {
     premises = Set.of(line.theorem.premises.map(each => name(each.property)))
-    contents.theorems[line.theorem.number] = (premises, name(line.theorem.conclusion.property))
+    contents.theorems[line.theorem.number] =
+      (premises, name(line.theorem.conclusion.property), line.theorem.conclusion.holds)
     if not line.stands { contents.withdrawn.add(("theorem", line.theorem.number)) }
   }
 
@@ -456,7 +472,7 @@ pub fn Audit.read_contents(self, spare: Int) -> Contents {
     reply = @student.get("/theorems/{number}")
     if reply.status() == 404 { continue }
     theorem = json.decode<TheoremView>(reply.body)
-    contents.theorems[number] = (Set.of(theorem.premises), theorem.conclusion)
+    contents.theorems[number] = (Set.of(theorem.premises), theorem.conclusion, theorem.holds)
     if theorem.withdrawn_by is not none { contents.withdrawn.add(("theorem", number)) }
   }
 

@@ -124,5 +124,14 @@ pub Migrations is db.Schema {
         end $$
         """,
     ),
+    // A repeated suggestion is found by its JSON, so the stored ones gain each new field.
+    db.step(
+      "conclude_absences",
+      """
+        alter table theorem add column holds boolean not null default true;
+        update suggestion set entry = entry || jsonb_build_object('holds', true)
+          where entry ->> 'kind' = 'theorem'
+        """,
+    ),
   ]
 }

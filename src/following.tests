@@ -5,7 +5,7 @@ import random { Rng }
 import server/scenarios { Reply }
 import ./audit { Audit, query_of }
 import ./logic/knowledge { Description }
-import ./notebook { Action, Notebook }
+import ./notebook { Action, Notebook, implication }
 import ./vocabulary { name, object_name }
 
 pub type Answer =
@@ -72,11 +72,11 @@ pub const object_count = 50
 
 // Most objects depend on theorem 1. Properties 5 to 9 are spare, so they can be removed.
 pub fn fill(edit audit: Audit, edit rng: Rng) {
-  audit.act(:record(:theorem([0], 1)))
+  audit.act(:record(implication([0], 1)))
   for object in 0..object_count { audit.act(:record(:fact(object, 0, object % 8 != 0))) }
   for spare in 5..10 {
     audit.act(:record(:property(spare)))
-    audit.act(:record(:theorem([spare % 2, 2 + spare % 3], 2 + (spare + 1) % 3)))
+    audit.act(:record(implication([spare % 2, 2 + spare % 3], 2 + (spare + 1) % 3)))
   }
 
   for object in 0..20 {

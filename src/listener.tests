@@ -2,6 +2,7 @@
 // It calls none of the real code, and fails the test at the first sentence that she couldn't check.
 import ./logic/deduction { Fact }
 import ./logic/knowledge { Description }
+import ./logic/model
 import ./logic/theory { Statement, Theorem }
 import ./vocabulary { items, meaning, phrase }
 
@@ -15,15 +16,21 @@ pub fn Listener.hears(edit self, sentence: Str) {
 
 pub fn Listener.hears_no_more(self) { expect @unheard == [] }
 
-// What the subject has is shown directly. What it lacks is a fact, or the opposite is refuted.
+// What follows forwards is shown with no assumption. For the rest, the opposite is refuted.
 pub fn Listener.hears_why(edit self, property: Int, holds: Bool) {
   is_recorded = @facts.any(fact => fact.property == property and fact.holds == holds)
-  if holds or is_recorded {
+  if model.follows_forwards(@theorems, @facts, Statement { property, holds }) {
     steps = @hears_steps(Description {})
     expect steps.last() == Statement { property, holds }
     if is_recorded { expect steps.size == 1 }
   } else {
-    @hears_refutation(Description { has: [property] }, "{@subject} {phrase(property, false)}")
+    opposite = if holds {
+      Description { lacks: [property] }
+    } else {
+      Description { has: [property] }
+    }
+
+    @hears_refutation(opposite, "{@subject} {phrase(property, holds)}")
   }
 }
 

@@ -11,7 +11,7 @@ import server/test_db
 import ./audit { Audit, contents_of, outcome_of, send }
 import ./logic/knowledge { Description }
 import ./logic/model
-import ./notebook { Action }
+import ./notebook { Action, implication }
 import ./vocabulary
 import ./following
 
@@ -840,11 +840,12 @@ fn ask_drawn_questions(audit: Audit, edit rng: Rng) {
 
 test "as entries come and go, the service's answers agree with truth tables" {
   set_time_limit(5m)
+  absences = each(model.Absences.all)
   var rng = random.new(each(1, 2, 3))
   with_server(() => {
     var audit = begin_audit(notebook.object_count)
     for step in 1..=80 {
-      change = audit.notes.draw_change(edit rng)
+      change = audit.notes.draw_change(edit rng, absences)
       audit.act(change)
       ask_drawn_questions(audit, edit rng)
       if change is :withdraw_theorem(_) or step % 10 == 0 { audit.check_conclusions() }
@@ -854,11 +855,12 @@ test "as entries come and go, the service's answers agree with truth tables" {
 
 test "suggestions and removals do to the cabinet just what they do to a notebook" {
   set_time_limit(5m)
-  var rng = random.new(each(1..=12))
+  absences = each(model.Absences.all)
+  var rng = random.new(each(1..=if absences is :nowhere { 12 } else { 3 }))
   with_server(() => {
     var audit = begin_audit(notebook.object_count)
     for step in 1..=60 {
-      action = audit.notes.draw_action(edit rng)
+      action = audit.notes.draw_action(edit rng, absences)
 
       // Few removals would get through if the way were never cleared for them.
       if rng.below(3) == 0 {
@@ -883,12 +885,12 @@ test "a counterexample is found wherever it comes among the objects" {
     for object in audit.notes.objects_by_name() {
       audit.act(:record(:fact(object, 0, true)))
       audit.act(:record(:fact(object, 1, false)))
-      audit.act(:record(:theorem([0], 1)))
+      audit.act(:record(implication([0], 1)))
       audit.act(:withdraw_fact(audit.notes.last_fact))
     }
 
     expect audit.notes.theorems().is_empty()
-    audit.act(:record(:theorem([0], 1)))
+    audit.act(:record(implication([0], 1)))
     expect audit.notes.theorems().size == 1
   })
 }
@@ -898,7 +900,7 @@ test "a long answer lists each object once, on the right page" {
   var rng = random.new(1)
   with_server(() => {
     var audit = begin_audit(50)
-    audit.act(:record(:theorem([0], 1)))
+    audit.act(:record(implication([0], 1)))
     for object in 0..50 {
       if object % 8 != 0 { audit.act(:record(:fact(object, 0, true))) }
       audit.act(:record(notebook.draw_fact(edit rng, object)))
@@ -925,8 +927,8 @@ fn with_rivals(scene: fn(edit Audit, [TestClient])) {
     for object in 0..2 { audit.act(:record(:object(object))) }
     audit.act(:record(:fact(0, 0, true)))
     audit.act(:suggest(:fact(0, 1, false)))
-    audit.act(:suggest(:theorem([0], 2)))
-    audit.act(:suggest(:theorem([2], 1)))
+    audit.act(:suggest(implication([0], 2)))
+    audit.act(:suggest(implication([2], 1)))
     audit.act(:suggest(:fact(1, 2, true)))
     scene(edit audit, editors)
   })
@@ -941,8 +943,8 @@ const rival_actions: List<Action> = [
   :record(:fact(0, 1, true)),
   :record(:fact(0, 2, false)),
   :record(:fact(1, 2, true)),
-  :record(:theorem([0], 1)),
-  :record(:theorem([2], 1)),
+  :record(implication([0], 1)),
+  :record(implication([2], 1)),
   :record(:property(2)),
   :withdraw_fact(1),
   :remove_object(0),
@@ -978,12 +980,12 @@ test "three suggestions that can't all be true are never all accepted" {
 
 test "an accepted suggestion and a direct entry never contradict each other" {
   set_time_limit(5m)
-  race([:accept(1), :record(:theorem([0], 1)), :record(:fact(0, 1, true))])
+  race([:accept(1), :record(implication([0], 1)), :record(:fact(0, 1, true))])
 }
 
 test "a property isn't removed from under a new fact or theorem" {
   set_time_limit(5m)
-  race([:remove_property(2), :record(:theorem([2], 1)), :accept(4)])
+  race([:remove_property(2), :record(implication([2], 1)), :accept(4)])
 }
 
 test "an object isn't removed from under a new fact" {
@@ -1649,5 +1651,63 @@ test "every list goes on from the name or the number that was heard last, howeve
         expect refused.status() == 400 and refused.body == "The value of after must be {wanted}.\n"
       }
     }
+  })
+}
+
+// ## Theorems about absences
+
+const finite_excludes_infinite: Str =
+  `{"premises":["finite"],"conclusion":"infinite","holds":false}`
+
+fn add_sizes() {
+  add_properties([
+    "finite", "infinite", "cofinite", "discrete", "hyperconnected", "locally connected",
+  ])
+  add_objects(["Sierpiński space", "the real line", "the rational line", "X"])
+  add_fact("Sierpiński space", "finite", true)
+  add_fact("the real line", "finite", false)
+  add_fact("the rational line", "infinite", true)
+  add_fact("X", "cofinite", true)
+}
+
+test "a theorem can conclude an absence" {
+  with_server(() => {
+    add_sizes()
+    expect listener().post("/theorems", finite_excludes_infinite).body
+      == "Recorded theorem 1: If an object is finite, then it is not infinite.\n"
+    expect listener().get(question("Sierpiński space", "infinite")).body.lines() == [
+      "No, Sierpiński space is not infinite.",
+      "1. By fact 1, Sierpiński space is finite.",
+      "2. By theorem 1 applied to step 1, since Sierpiński space is finite, it is not infinite.",
+    ]
+
+    expect verdict("the rational line", "finite") == "lacks"
+    expect verdict("the real line", "infinite") == "unknown"
+    expect owner().get("/search?has=finite&has=infinite").text_at("outcome") == "impossible"
+    expect suggest(listener(), "theorem", finite_excludes_infinite).body
+      == "Suggestion 1, from the owner, is pending. A theorem, that finite implies not infinite.\n"
+  })
+}
+
+test "a database from before absences keeps its theorems, its suggestions and their numbers" {
+  old_rows: Sql = """
+    insert into property (name, name_key, description) values ('A', 'a', ''), ('B', 'b', '');
+    insert into theorem (conclusion_id, source, recorded_by, withdrawn_by)
+      values (1, '', 1, 1), (2, '', 1, null);
+    insert into premise values (1, 2), (2, 1);
+    insert into suggestion (entry, suggested_by)
+      select jsonb_build_object(
+        'kind', 'theorem', 'premises', array['B'], 'conclusion', conclusion, 'source', ''), 1
+      from unnest(array['A', 'B']) conclusion
+    """
+
+  test_db.run(main, database.Migrations.steps[..9], inserts: [old_rows], () => {
+    expect listener().get("/theorems").body
+      == "Listing 1 theorem.\nTheorem 2: If an object is A, then it is B.\n"
+    expect owner().get("/theorems/1").json_at("holds") == "true"
+    expect suggest(listener(), "theorem", theorem(["B"], "A")).body
+      == "That is already suggestion 1.\n"
+    expect owner().post("/suggestions/1/accept", "").int_at("number") == 3
+    expect owner().post("/suggestions/2/accept", "").text_at("code") == "trivial"
   })
 }

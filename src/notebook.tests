@@ -3,15 +3,20 @@
 import random { Rng }
 import ./logic/deduction { Fact }
 import ./logic/knowledge { Description, Fit, Verdict }
-import ./logic/model
-import ./logic/theory { Theorem }
+import ./logic/model { Absences }
+import ./logic/theory { Statement, Theorem }
 import ./vocabulary
 
 pub type Entry =
   | property(Int)
   | object(Int)
   | fact(object: Int, property: Int, holds: Bool)
-  | theorem(premises: List<Int>, conclusion: Int)
+  | theorem(premises: List<Statement>, conclusion: Statement)
+
+// A theorem that mentions no absence.
+pub fn implication(premises: [Int], conclusion: Int) -> Entry {
+  :theorem(premises.map(each => model.has(each)), model.has(conclusion))
+}
 
 pub type Action =
   | record(Entry)
@@ -129,9 +134,12 @@ fn Notebook.record(edit self, entry: Entry) -> Outcome {
       @fact_lines.push(FactLine { object, fact: Fact { number: @last_fact, property, holds } })
     }
     :theorem(premises, conclusion) => {
-      if not (premises + [conclusion]).all(each => @properties.has(each)) { return :not_found }
-      if premises.has(conclusion) { return :trivial }
-      theorem = model.implies(@last_theorem + 1, premises, conclusion)
+      if not (premises + [conclusion]).all(each => @properties.has(each.property)) {
+        return :not_found
+      }
+
+      if premises.any(each => each.property == conclusion.property) { return :trivial }
+      theorem = Theorem { number: @last_theorem + 1, premises, conclusion }
       is_repeat = @theorems().any(
         each => Set.of(each.premises) == Set.of(theorem.premises)
           and each.conclusion == theorem.conclusion
@@ -210,9 +218,11 @@ pub fn draw_fact(edit rng: Rng, object: Int) -> Entry {
 }
 
 // Its premises may repeat, or include its conclusion.
-pub fn draw_theorem(edit rng: Rng) -> Entry {
+pub fn draw_theorem(edit rng: Rng, absences: Absences = :nowhere) -> Entry {
   size = [1, 1, 1, 2, 2, 3][rng.below(6)]
-  :theorem(List.filled_by(size, _ => draw_property(edit rng)), draw_property(edit rng))
+  premises = List.filled_by(size, _ => model.has(draw_property(edit rng)))
+  property = draw_property(edit rng)
+  :theorem(premises, Statement { property, holds: absences is :nowhere or rng.below(3) > 0 })
 }
 
 // Most are numbers from `likely`. The rest are any up to `last`, or the one after it.
@@ -222,20 +232,20 @@ fn draw_number(edit rng: Rng, likely: [Int], last: Int) -> Int {
 }
 
 // Records or withdraws a fact or a theorem.
-pub fn Notebook.draw_change(self, edit rng: Rng) -> Action {
+pub fn Notebook.draw_change(self, edit rng: Rng, absences: Absences) -> Action {
   facts = @objects.flat_map(object => @facts(object)).map(fact => fact.number)
   theorems = @theorems().map(theorem => theorem.number)
   object = rng.below(object_count)
   match rng.below(12) {
     0..=3 => :record(draw_fact(edit rng, object))
-    4..=8 => :record(draw_theorem(edit rng))
+    4..=8 => :record(draw_theorem(edit rng, absences))
     9 | 10 => :withdraw_fact(draw_number(edit rng, facts, @last_fact))
     else => :withdraw_theorem(draw_number(edit rng, theorems, @last_theorem))
   }
 }
 
 // A name that has been removed soon comes back, or there would be little left to reason about.
-fn Notebook.draw_entry(self, edit rng: Rng) -> Entry {
+fn Notebook.draw_entry(self, edit rng: Rng, absences: Absences) -> Entry {
   (object, property) = (rng.below(object_count), draw_property(edit rng))
   if not @objects.has(object) { return :object(object) }
   if not @properties.has(property) { return :property(property) }
@@ -243,18 +253,18 @@ fn Notebook.draw_entry(self, edit rng: Rng) -> Entry {
     0 => :object(object)
     1 => :property(property)
     2..=6 => draw_fact(edit rng, object)
-    else => draw_theorem(edit rng)
+    else => draw_theorem(edit rng, absences)
   }
 }
 
-pub fn Notebook.draw_action(self, edit rng: Rng) -> Action {
+pub fn Notebook.draw_action(self, edit rng: Rng, absences: Absences) -> Action {
   pending = List
     .filled_by(@suggestions.size, at => at + 1)
     .filter(number => @suggestions[number - 1].status is :pending)
   match rng.below(20) {
-    0..=4 => @draw_change(edit rng)
-    5..=7 => :record(@draw_entry(edit rng))
-    8..=12 => :suggest(@draw_entry(edit rng))
+    0..=4 => @draw_change(edit rng, absences)
+    5..=7 => :record(@draw_entry(edit rng, absences))
+    8..=12 => :suggest(@draw_entry(edit rng, absences))
     13..=16 => :accept(draw_number(edit rng, pending, @suggestions.size))
     17 => :decline(draw_number(edit rng, pending, @suggestions.size))
     18 => :remove_object(rng.below(object_count))

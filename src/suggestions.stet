@@ -52,7 +52,8 @@ fn Entry.sentences(self) -> Text {
     :theorem(new) => {
       verb = if new.premises.size == 1 { "implies" } else { "together imply" }
       premises = series(new.premises.map(name => names.tidy(name)))
-      "A theorem, that {premises} {verb} {new.conclusion}.{remark("Source", new.source)}"
+      conclusion = "{if new.holds { "" } else { "not " }}{new.conclusion}"
+      "A theorem, that {premises} {verb} {conclusion}.{remark("Source", new.source)}"
     }
   }
 }

@@ -26,7 +26,12 @@ pub fn add_routes(edit router: http.Router<Identity>) {
 
 pub type PremiseNames = List<Name> where 1 <= it.size <= 10, "must name 1 to 10 properties"
 
-pub data NewTheorem is Json { premises: PremiseNames, conclusion: Name, source: Remark = "" }
+pub data NewTheorem is Json {
+  premises: PremiseNames,
+  conclusion: Name,
+  holds: Bool = true,
+  source: Remark = "",
+}
 
 pub fn add(editor: Editor, edit tx: Tx, request: Request, new: NewTheorem) -> Response {
   claim before insert(_, _, from, to, _) {
@@ -36,8 +41,12 @@ pub fn add(editor: Editor, edit tx: Tx, request: Request, new: NewTheorem) -> Re
   }
 
   premises = Description { has: properties.ids_of(edit tx, new.premises) }.statements()
-  conclusion = Statement { property: properties.named(edit tx, new.conclusion).id, holds: true }
-  if premises.has(conclusion) {
+  conclusion = Statement {
+    property: properties.named(edit tx, new.conclusion).id,
+    holds: new.holds,
+  }
+
+  if premises.any(premise => premise.property == conclusion.property) {
     fail reply.refuse(:trivial, "A theorem's conclusion can't be one of its premises.")
   }
 
@@ -64,8 +73,8 @@ fn insert(
   source: Str,
 ) -> Int {
   number = row.required(tx.execute_one<Int>("""
-    insert into {editor.theorems()} (conclusion_id, source, recorded_by)
-    values ({conclusion.property}, {source}, {editor.account_id}) returning number
+    insert into {editor.theorems()} (conclusion_id, holds, source, recorded_by)
+    values ({conclusion.property}, {conclusion.holds}, {source}, {editor.account_id}) returning number
     """))
 
   for premise in premises {
@@ -196,6 +205,7 @@ data TheoremRow is Row {
   number: Int,
   premises: List<Int>,
   conclusion_id: Int,
+  holds: Bool,
   source: Text,
   recorded_by: Text,
   withdrawn_by: Text?,
@@ -203,7 +213,7 @@ data TheoremRow is Row {
 
 fn rows() -> sql.Rows<TheoremRow> {
   """
-    select number, conclusion_id, source, recorder.name as recorded_by,
+    select number, conclusion_id, holds, source, recorder.name as recorded_by,
       withdrawer.name as withdrawn_by,
       array(
         select property_id from {access.premises()}
@@ -225,6 +235,7 @@ data TheoremView is Json {
   statement: Text,
   premises: List<Text>,
   conclusion: Text,
+  holds: Bool,
   source: Text,
   recorded_by: Text,
   withdrawn_by: Text?,
@@ -233,9 +244,13 @@ data TheoremView is Json {
 fn TheoremRow.view(self, words: Wording) -> TheoremView {
   TheoremView {
     number: @number,
-    statement: words.implication(@premises, @conclusion_id),
+    statement: words.implication(Description { has: @premises }.statements(), Statement {
+      property: @conclusion_id,
+      holds: @holds,
+    }),
     premises: words.names(@premises),
     conclusion: words.name(@conclusion_id),
+    holds: @holds,
     source: @source,
     recorded_by: @recorded_by,
     withdrawn_by: @withdrawn_by,

@@ -30,8 +30,8 @@ pub fn Wording.says(self, statement: Statement) -> Text {
   @phrase(statement.property, statement.holds)
 }
 
-pub fn Wording.implication(self, premises: [Int], conclusion: Int) -> Text {
-  "If an object {series(premises.map(id => @phrase(id)))}, then it {@phrase(conclusion)}."
+pub fn Wording.implication(self, premises: [Statement], conclusion: Statement) -> Text {
+  "If an object {series(premises.map(each => @says(each)))}, then it {@says(conclusion)}."
 }
 
 // As in "is compact and is normal but is not metrizable".

@@ -27,7 +27,7 @@ fn has_no_idle_step(part: Deduction) -> Bool {
   }
 }
 
-test "whatever follows has a derivation, with no idle step" (
+test "whatever follows forwards has a derivation, with no idle step" (
   rules: List<Rule>,
   marks: Marks,
   goal: Small,
@@ -36,7 +36,14 @@ test "whatever follows has a derivation, with no idle step" (
   held = Description { has: model.description_of(marks).has }
   derived = derive(theory, Grounds { facts: facts_of(marks) }, model.has(goal))
 
-  expect (derived is not none) == (model.verdict(theory.theorems, held, goal) == :has)
+  expect (derived is not none)
+    == model.follows_forwards(theory.theorems, facts_of(marks), model.has(goal))
+  if theory.theorems.all(
+    theorem => (theorem.premises + [theorem.conclusion]).all(part => part.holds)
+  ) {
+    expect (derived is not none) == (model.verdict(theory.theorems, held, goal) == :has)
+  }
+
   if derived is some(steps) { expect has_no_idle_step(steps) }
 }
 

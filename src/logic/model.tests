@@ -15,15 +15,36 @@ pub fn implies(number: Int, premises: [Property], conclusion: Property) -> Theor
   Theorem { number, premises: premises.map(each => has(each)), conclusion: has(conclusion) }
 }
 
-pub data Rule { premise: Small, second: Small?, third: Small?, conclusion: Small }
+pub data Rule { premise: Small, second: Small?, third: Small?, conclusion: Small, holds: Bool }
 
+// Where a drawn cabinet's theorems may mention absences.
+pub type Absences = nowhere | in_conclusions
+
+// The test that calls this is run for each kind of cabinet.
 pub fn theorems_of(rules: [Rule]) -> List<Theorem> {
+  absences = each(Absences.all)
   List.filled_by(rules.size, i => {
-    var premises: List<Property> = [rules[i].premise]
-    if rules[i].second is some(second) { premises.push(second) }
-    if rules[i].third is some(third) { premises.push(third) }
-    implies(i + 1, premises, rules[i].conclusion)
+    var premises: List<Statement> = [has(rules[i].premise)]
+    if rules[i].second is some(second) { premises.push(has(second)) }
+    if rules[i].third is some(third) { premises.push(has(third)) }
+    conclusion = Statement {
+      property: rules[i].conclusion,
+      holds: rules[i].holds or absences is :nowhere,
+    }
+
+    Theorem { number: i + 1, premises, conclusion }
   })
+}
+
+pub fn follows_forwards(theorems: [Theorem], facts: [Fact], goal: Statement) -> Bool {
+  var reached = facts.map(fact => Statement { property: fact.property, holds: fact.holds })
+  while theorems.first_where(theorem => {
+    not reached.has(theorem.conclusion) and theorem.premises.all(premise => reached.has(premise))
+  }) is some(ready) {
+    reached.push(ready.conclusion)
+  }
+
+  reached.has(goal)
 }
 
 // What a description says of each property.
