@@ -4,6 +4,7 @@ import sql { Row }
 import server/db { Tx }
 import server/row
 import ./access
+import ./logic/budget { Budget, TooHard }
 import ./logic/deduction { Fact, Grounds }
 import ./logic/knowledge { Description, Knowledge, is_possible }
 import ./logic/theory { Statement, Theorem, Theory, World }
@@ -78,22 +79,28 @@ pub fn Example.description(self) -> Description { Grounds { facts: @facts }.desc
 
 // The service records nothing that would contradict the cabinet, but a hand edit of the database
 // can. Nothing is then said of the object, and the failure says what to withdraw.
-pub fn Example.knowledge(self, theory: Theory) -> Knowledge {
-  claim fails == every world: World { not is_possible(world, theory.theorems, @description()) }
+pub fn Example.knowledge(self, theory: Theory, edit budget: Budget) -> Knowledge {
+  claim if not fails TooHard(_) {
+    fails == every world: World { not is_possible(world, theory.theorems, @description()) }
+  }
 
-  Knowledge.of(theory, @description())
+  Knowledge.of(theory, @description(), edit budget)
     else fail reply.refuse(
       :inconsistent,
       "That can't be answered, because the cabinet contradicts itself about {@name}.",
-      ["Withdraw {series(@clashing_entries(theory), "or")}."],
+      ["Withdraw {series(@clashing_entries(theory, edit budget), "or")}."],
     )
 }
 
-fn Example.clashing_entries(self, theory: Theory) -> List<Text> {
-  found = deduction.refute(theory, Grounds { facts: @facts }) else panic("they're inconsistent")
-  found.steps().map(step => match step.reason {
+fn Example.clashing_entries(self, theory: Theory, edit budget: Budget) -> List<Text> {
+  found = deduction.refute(theory, Grounds { facts: @facts }, edit budget)
+    else panic("they're inconsistent")
+  entries = found.steps().map(step => match step.reason {
     :fact(number) => "fact {number}"
     :theorem(number, _) => "theorem {number}"
     :assumption => panic("nothing was assumed")
   })
+
+  // Several cases may use one theorem.
+  Set.of(entries).keys()
 }

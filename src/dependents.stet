@@ -6,6 +6,7 @@ import server/http { Request, Response }
 import server/verbs { Verbs }
 import ./access { Identity, Reader }
 import ./cabinet { Example }
+import ./effort
 import ./logic/knowledge { Description }
 import ./logic/withdrawal { Withdrawal }
 import ./paging
@@ -17,7 +18,7 @@ pub fn add_routes(edit router: http.Router<Identity>) {
 }
 
 // Each object may take a deduction for every property. So a page ends after this many objects
-// that would lose something, or after this long.
+// that would lose something, or after this long. Each object has a budget of its own.
 const page_size = 20
 const page_time = 5s
 
@@ -46,7 +47,10 @@ fn list(_: Reader, request: Request, number: Int, start: Start) -> Response {
     else fail reply.refuse(:not_found, "There is no theorem {number}, or it has been withdrawn.")
 
   (page, lines) = page_of(words, examples[examined..], example => {
-    request.compute(() => withdrawal.losses(example.knowledge(theory), words.ids()))
+    effort.reason(request, budget => {
+      known = example.knowledge(theory, edit budget)
+      withdrawal.losses(known, words.ids(), edit budget)
+    })
   })
 
   affected = page.items.size.with_noun("object", "objects")

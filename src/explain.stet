@@ -1,5 +1,6 @@
 // Tells a deduction as numbered sentences.
 import ./cabinet { Example }
+import ./logic/budget { Budget }
 import ./logic/deduction { Deduction, Grounds, Step, takes_for_granted }
 import ./logic/knowledge { Description, fits, is_possible }
 import ./logic/theory { Statement, Theory, World }
@@ -19,13 +20,18 @@ pub fn why(
   example: Example,
   property: Int,
   holds: Bool,
+  edit budget: Budget,
 ) -> List<Text> {
   proved require is_known(theory, example, property, holds)
   claim never panics except [Wording.property]
 
   (grounds, goal) = (Grounds { facts: example.facts }, Statement { property, holds })
-  found = deduction.derive(theory, grounds, goal)
-    else deduction.refute(theory, Grounds { ..grounds, assumed: Description.of([goal.opposite()]) })
+  found = deduction.derive(theory, grounds, goal, edit budget)
+    else deduction.refute(
+      theory,
+      Grounds { ..grounds, assumed: Description.of([goal.opposite()]) },
+      edit budget,
+    )
     else panic("it's known to follow")
   tell(words, example.name, found, "{example.name} {words.phrase(property, holds)}")
 }
@@ -36,6 +42,7 @@ pub fn why_it_matches(
   theory: Theory,
   example: Example,
   wanted: Description,
+  edit budget: Budget,
 ) -> List<Text> {
   proved require every property in wanted.has { is_known(theory, example, property, true) }
   proved require every property in wanted.lacks { is_known(theory, example, property, false) }
@@ -44,7 +51,7 @@ pub fn why_it_matches(
   var sentences = List<Text>()
   for (property, holds) in wanted.has.map(id => (id, true)) + wanted.lacks.map(id => (id, false)) {
     sentences.push("Here is why it {words.phrase(property, holds)}.")
-    sentences += why(words, theory, example, property, holds)
+    sentences += why(words, theory, example, property, holds, edit budget)
   }
 
   sentences
@@ -55,6 +62,7 @@ pub fn why_it_is_excluded(
   theory: Theory,
   example: Example,
   wanted: Description,
+  edit budget: Budget,
 ) -> List<Text> {
   proved require every world: World {
     if is_possible(world, theory.theorems, example.description()) { not fits(world, wanted) }
@@ -63,7 +71,7 @@ pub fn why_it_is_excluded(
   claim never panics except [Wording.property]
 
   supposed = Grounds { facts: example.facts, assumed: wanted }
-  found = deduction.refute(theory, supposed) else panic("it's known to be excluded")
+  found = deduction.refute(theory, supposed, edit budget) else panic("it's known to be excluded")
   tell(words, example.name, found, "{example.name} does not match")
 }
 
@@ -100,7 +108,31 @@ fn Telling.go_through(edit self, part: Deduction, take earlier: StepNumbers, con
       both = [Statement { property, holds: true }, Statement { property, holds: false }]
       @sentences.push("Steps {cite(both, earlier)} contradict each other, so {conclusion}.")
     }
+    :cases(property, if_present, if_absent) => {
+      first = @tell_case(Statement { property, holds: true }, if_present, copy earlier)
+      second = @tell_case(Statement { property, holds: false }, if_absent, earlier)
+      @sentences.push(
+        "Together, the cases of steps {first} and {second} cover both possibilities, and show a contradiction either way."
+      )
+      @sentences.push("So {conclusion}.")
+    }
   }
+}
+
+// Returns the number of the step that opens the case. Its steps are added to a copy of `earlier`,
+// so they can't be cited once it's closed.
+fn Telling.tell_case(
+  edit self,
+  assumed: Statement,
+  part: Deduction,
+  take earlier: StepNumbers,
+) -> Size {
+  assumption = "{@subject} {@words.says(assumed)}"
+  which = if assumed.holds { "first" } else { "second" }
+  number = @add_step("Assume that {assumption}, as the {which} of two cases.")
+  earlier[assumed] = number
+  @go_through(part, earlier, "the case of step {number}, that {assumption}, is impossible")
+  number
 }
 
 // Returns the step's number.

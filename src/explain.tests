@@ -1,3 +1,4 @@
+import random
 import ./listener { Listener }
 import ./logic/deduction { Fact }
 import ./logic/model { Rule, Small }
@@ -46,6 +47,7 @@ test "every yes and every no can be checked by ear" (
   facts: List<(Small, Bool)>,
 ) {
   (words, theory) = (words_for(model.property_count), theory_of(rules))
+  var budget = Budget {}
 
   // The fewer facts there are, the more has to be deduced.
   for count in 0..=min(facts.size, 5) {
@@ -55,7 +57,8 @@ test "every yes and every no can be checked by ear" (
       if verdict == :unknown { continue }
 
       holds = verdict == :has
-      var listener = listener_to(theory, example, why(words, theory, example, property, holds))
+      var listener =
+        listener_to(theory, example, why(words, theory, example, property, holds, edit budget))
       listener.hears_why(property, holds)
       listener.hears_no_more()
     }
@@ -67,17 +70,22 @@ test "why an object matches, or doesn't, can be checked by ear" (
   facts: List<(Small, Bool)>,
 ) {
   (words, theory) = (words_for(model.property_count), theory_of(rules))
+  var budget = Budget {}
   example = example_of(theory, facts.first_items(3))
 
   for wanted in model.searches() {
     fit = model.fit(theory.theorems, model.recorded(example.facts), wanted)
     if fit == :matches {
-      var listener = listener_to(theory, example, why_it_matches(words, theory, example, wanted))
+      var listener =
+        listener_to(theory, example, why_it_matches(words, theory, example, wanted, edit budget))
       listener.hears_why_it_matches(wanted)
       listener.hears_no_more()
     } else if fit == :excluded {
-      var listener =
-        listener_to(theory, example, why_it_is_excluded(words, theory, example, wanted))
+      var listener = listener_to(
+        theory,
+        example,
+        why_it_is_excluded(words, theory, example, wanted, edit budget),
+      )
       listener.hears_refutation(wanted, "the line does not match")
       listener.hears_no_more()
     }
@@ -94,11 +102,33 @@ test "a theorem with ten premises is read out whole, past step 9" {
   facts = List.filled_by(9, i => Fact { number: 100 + i, property: i, holds: true })
     + [Fact { number: 109, property: 11, holds: false }]
   example = Example { name: "the line", facts }
-  sentences = why(words_for(12), theory, example, 9, false)
+  var budget = Budget {}
+  sentences = why(words_for(12), theory, example, 9, false, edit budget)
   expect sentences.last() == "Steps 12 and 13 contradict each other, so the line is not T9."
   expect sentences[11].starts_with("12. By theorem 1002 applied to steps 3 and 11, since ")
 
   var listener = listener_to(theory, example, sentences)
   listener.hears_why(9, false)
   listener.hears_no_more()
+}
+
+test "cases within cases can be checked by ear" {
+  words = words_for(model.property_count)
+  var rng = random.new(1), budget = Budget {}, nested = 0
+  for _ in 0..300 {
+    theory = Theory(model.draw_tangle(edit rng))
+    example = example_of(theory, List.filled_by(rng.below(2), _ => (Small(0), rng.below(2) == 0)))
+    for property in 0..model.property_count {
+      verdict = model.verdict(theory.theorems, model.recorded(example.facts), property) else break
+      holds = verdict.holds() else continue
+      sentences = why(words, theory, example, property, holds, edit budget)
+      if sentences.any(each => each.starts_with("So the case of step ")) { nested += 1 }
+
+      var listener = listener_to(theory, example, sentences)
+      listener.hears_why(property, holds)
+      listener.hears_no_more()
+    }
+  }
+
+  expect nested >= 20
 }

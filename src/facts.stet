@@ -6,10 +6,12 @@ import server/http { Request, Response }
 import server/row
 import server/verbs { Verbs }
 import ./access { Editor, Identity, Reader }
-import ./cabinet
+import ./cabinet { Example }
+import ./effort
 import ./explain
+import ./logic/budget { Budget, TooHard }
 import ./logic/knowledge { is_possible }
-import ./logic/theory { World }
+import ./logic/theory { Theory, World }
 import ./names { Name, Remark }
 import ./objects
 import ./properties
@@ -18,7 +20,7 @@ import ./reply
 import ./wording { Wording }
 
 pub fn add_routes(edit router: http.Router<Identity>) {
-  router.change("POST /facts", add)
+  router.with(effort.for_changes, group => group.change("POST /facts", add))
   router.query("GET /facts/:number", show)
   router.change("DELETE /facts/:number", withdraw)
 }
@@ -43,10 +45,8 @@ pub fn add(editor: Editor, edit tx: Tx, request: Request, new: NewFact) -> Respo
   example = cabinet.example(edit tx, object)
   theory = cabinet.standing_theory(edit tx)
 
-  if example.knowledge(theory).refutes_fact(property.id, new.holds) {
-    reasons = explain.why(Wording.load(edit tx), theory, example, property.id, not new.holds)
-    objection = "That can't be recorded, because {object.name} {property.phrase(not new.holds)}."
-    fail reply.refuse(:contradiction, objection, reasons)
+  check_consistent(edit tx, theory, example, property.id, new.holds) catch TooHard(limit) {
+    fail effort.giving_up(limit)
   }
 
   if example.fact_about(property.id) is some(same) {
@@ -59,6 +59,17 @@ pub fn add(editor: Editor, edit tx: Tx, request: Request, new: NewFact) -> Respo
   number = insert(editor, edit tx, object.id, property.id, new.holds, new.source)
   (added, statement) = numbered(edit tx, number)
   reply.send(request, added, ["Recorded fact {number}: {statement}"], status: 201)
+}
+
+fn check_consistent(edit tx: Tx, theory: Theory, example: Example, property: Int, holds: Bool) {
+  var budget = Budget {}
+  known = example.knowledge(theory, edit budget)
+  if not known.refutes_fact(property, holds, edit budget) { return }
+
+  words = Wording.load(edit tx)
+  reasons = explain.why(words, theory, example, property, not holds, edit budget)
+  objection = "That can't be recorded, because {example.name} {words.phrase(property, not holds)}."
+  fail reply.refuse(:contradiction, objection, reasons)
 }
 
 fn insert(

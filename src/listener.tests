@@ -20,9 +20,11 @@ pub fn Listener.hears_no_more(self) { expect @unheard == [] }
 pub fn Listener.hears_why(edit self, property: Int, holds: Bool) {
   is_recorded = @facts.any(fact => fact.property == property and fact.holds == holds)
   if model.follows_forwards(@theorems, @facts, Statement { property, holds }) {
-    steps = @hears_steps(Description {})
-    expect steps.last() == Statement { property, holds }
-    if is_recorded { expect steps.size == 1 }
+    var steps = Steps {}
+    @hears_steps(edit steps, Description {})
+    expect steps.cite("{steps.count}") == [Statement { property, holds }]
+    expect steps.unused.is_empty()
+    if is_recorded { expect steps.count == 1 }
   } else {
     opposite = if holds {
       Description { lacks: [property] }
@@ -43,32 +45,86 @@ pub fn Listener.hears_why_it_matches(edit self, wanted: Description) {
   }
 }
 
+// `citable` has what each step says, by its number, unless it's inside a closed case.
+data Steps { count: Int = 0, citable: Map<Int, Statement> = Map(), unused: Set<Int> = Set() }
+
+fn Steps.add(edit self, said: Statement) {
+  expect not @citable.values().has(said)
+  @count += 1
+  @citable[@count] = said
+  @unused.add(@count)
+}
+
+// Returns what some steps say, given a list such as "1 and 2".
+fn Steps.cite(edit self, list: Str) -> List<Statement> {
+  numbers = items(list).map(each => to_number(each))
+  @unused.retain(number => not numbers.has(number))
+  numbers.map(number => @citable.get(number) else panic("step {number} can't be cited here"))
+}
+
 pub fn Listener.hears_refutation(edit self, assumed: Description, conclusion: Str) {
-  steps = @hears_steps(assumed)
+  var steps = Steps {}
+  @hears_contradiction(edit steps, assumed, conclusion)
+  expect steps.unused.is_empty()
+}
+
+fn Listener.hears_contradiction(
+  edit self,
+  edit steps: Steps,
+  assumed: Description,
+  conclusion: Str,
+) {
+  @hears_steps(edit steps, assumed)
+  if opens_a_case(@unheard[0]) {
+    (first, one) = @hears_case(edit steps, "first")
+    (second, other) = @hears_case(edit steps, "second")
+    expect are_opposites(one, other)
+    @hears(
+      "Together, the cases of steps {first} and {second} cover both possibilities, and show a contradiction either way."
+    )
+    return @hears("So {conclusion}.")
+  }
+
   (numbers, rest) = split(without_prefix(@unheard.remove(0), "Steps "), " contradict each other")
   expect rest == ", so {conclusion}."
 
-  clash = items(numbers).map(each => step_numbered(steps, each))
-  expect clash is [first, second]
-    and first.property == second.property
-    and first.holds != second.holds
+  clash = steps.cite(numbers)
+  expect clash is [one, other] and are_opposites(one, other)
 }
 
-// Returns what each step says. They have to be numbered from 1, with no gap.
-fn Listener.hears_steps(edit self, assumed: Description) -> List<Statement> {
-  var steps = List<Statement>()
-  while @unheard.first() is some(line) and line.strip_prefix("{steps.size + 1}. ") is some(text) {
+fn are_opposites(one: Statement, other: Statement) -> Bool {
+  one.property == other.property and one.holds != other.holds
+}
+
+fn opens_a_case(line: Str) -> Bool { line.ends_with(" of two cases.") }
+
+// Returns the number of the step that opened it, and what that assumed.
+fn Listener.hears_case(edit self, edit steps: Steps, which: Str) -> (Int, Statement) {
+  number = steps.count + 1
+  opening = without_prefix(@unheard.remove(0), "{number}. Assume that {@subject} ")
+  (heard, rest) = split(opening, ", as the ")
+  expect rest == "{which} of two cases."
+  steps.add(meaning(heard))
+
+  conclusion = "the case of step {number}, that {@subject} {heard}, is impossible"
+  @hears_contradiction(edit steps, Description {}, conclusion)
+  steps.citable.retain((each, _) => each < number)
+  (number, meaning(heard))
+}
+
+// Hears the steps before the next case or closing sentence. Their numbers can have no gap.
+fn Listener.hears_steps(edit self, edit steps: Steps, assumed: Description) {
+  while @unheard.first() is some(line) and line.strip_prefix("{steps.count + 1}. ") is some(text) {
+    if opens_a_case(text) { return }
+
     expect text.ends_with(".")
-    statement = @check_step(text.trim_suffix("."), steps, assumed)
-    expect not steps.has(statement)
-    steps.push(statement)
+    said = @check_step(text.trim_suffix("."), edit steps, assumed)
+    steps.add(said)
     @unheard.remove(0)
   }
-
-  steps
 }
 
-fn Listener.check_step(self, text: Str, earlier: [Statement], assumed: Description) -> Statement {
+fn Listener.check_step(self, text: Str, edit earlier: Steps, assumed: Description) -> Statement {
   if text.strip_prefix("Assume that {@subject} ") is some(heard) {
     said = meaning(heard)
     expect (if said.holds { assumed.has } else { assumed.lacks }).has(said.property)
@@ -87,17 +143,17 @@ fn Listener.check_step(self, text: Str, earlier: [Statement], assumed: Descripti
     return said
   }
 
-  @check_theorem(without_prefix(text, "By theorem "), earlier)
+  @check_theorem(without_prefix(text, "By theorem "), edit earlier)
 }
 
 // The text is like "7 applied to steps 1 and 2, since X is P and is Q, it is R".
-fn Listener.check_theorem(self, text: Str, earlier: [Statement]) -> Statement {
+fn Listener.check_theorem(self, text: Str, edit earlier: Steps) -> Statement {
   (number, application) = split(text, " applied to ")
   (citation, argument) = split(application, ", since {@subject} ")
   (premises, conclusion) = split(argument, ", it ")
   (noun, numbers) = split(citation, " ")
 
-  cited = items(numbers).map(each => step_numbered(earlier, each))
+  cited = earlier.cite(numbers)
   expect noun == if cited.size == 1 { "step" } else { "steps" }
   expect cited == items(premises).map(each => meaning(each))
 
@@ -108,10 +164,6 @@ fn Listener.check_theorem(self, text: Str, earlier: [Statement]) -> Statement {
   said = meaning(conclusion)
   expect said == theorem.conclusion
   said
-}
-
-fn step_numbered(steps: [Statement], number: Str) -> Statement {
-  steps.get(to_number(number) - 1) else panic("step {number} hasn't been heard")
 }
 
 fn to_number(text: Str) -> Int { text.to_int() else panic("this should be a number: {text}") }

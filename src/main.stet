@@ -11,6 +11,7 @@ import ./access { Identity, Role }
 import ./accounts
 import ./database
 import ./dependents
+import ./effort
 import ./facts
 import ./objects
 import ./properties
@@ -94,6 +95,7 @@ fn main() {
   http_config.validate(host)
 
   var opened = db.open_from_settings(db.all_read_committed())
+  opened.idle_transaction_timeout = effort.longest_stretch
   opened.migrate<database.Migrations>()
 
   cores.each(config.core_count(port), _ => {

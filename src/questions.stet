@@ -5,7 +5,9 @@ import server/http { Request, Response }
 import server/verbs { Verbs }
 import ./access { Identity, Reader }
 import ./cabinet { Example }
+import ./effort
 import ./explain
+import ./logic/budget { Budget }
 import ./logic/knowledge { Verdict }
 import ./logic/theory { Theory }
 import ./names { Name, Named }
@@ -34,7 +36,8 @@ fn describe(_: Reader, request: Request, which: Named) -> Response {
     )
   })
 
-  (fields, sentences) = request.compute(() => profile(words, theory, object, example))
+  (fields, sentences) =
+    effort.reason(request, budget => profile(words, theory, object, example, edit budget))
   reply.send(request, fields, sentences)
 }
 
@@ -44,10 +47,12 @@ fn profile(
   theory: Theory,
   object: Object,
   example: Example,
+  edit budget: Budget,
 ) -> (Profile, List<Text>) {
-  known = example.knowledge(theory)
-  verdicts =
-    words.ids().map(id => (id, known.verdict(id))).sorted_by(((_, verdict)) => Int(verdict))
+  known = example.knowledge(theory, edit budget)
+  verdicts = words.ids()
+    .map(id => (id, known.verdict(id, edit budget)))
+    .sorted_by(((_, verdict)) => Int(verdict))
 
   var findings = List<Finding>(), items = List<Text>()
   for at, (id, verdict) in verdicts {
@@ -89,18 +94,30 @@ fn ask(_: Reader, request: Request, question: Question) -> Response {
     )
   )
 
-  verdict = example.knowledge(theory).verdict(property.id)
-  var sentences: List<Text> = [
-    match verdict {
-      :has => "Yes, {example.name} {property.phrase(true)}."
-      :lacks => "No, {example.name} {property.phrase(false)}."
-      :unknown => "It is not known whether {example.name} {property.phrase(true)}."
-    },
-  ]
-
-  if verdict.holds() is some(holds) {
-    sentences += explain.why(words, theory, example, property.id, holds)
+  (verdict, reasons) =
+    effort.reason(request, budget => decide(words, theory, example, property.id, edit budget))
+  answer = match verdict {
+    :has => "Yes, {example.name} {property.phrase(true)}."
+    :lacks => "No, {example.name} {property.phrase(false)}."
+    :unknown => "It is not known whether {example.name} {property.phrase(true)}."
   }
 
-  reply.send(request, Answer { object: example.name, property: property.name, verdict }, sentences)
+  reply.send(
+    request,
+    Answer { object: example.name, property: property.name, verdict },
+    [answer] + reasons,
+  )
+}
+
+fn decide(
+  words: Wording,
+  theory: Theory,
+  example: Example,
+  property: Int,
+  edit budget: Budget,
+) -> (Verdict, List<Text>) {
+  known = example.knowledge(theory, edit budget)
+  verdict = known.verdict(property, edit budget)
+  holds = verdict.holds() else return (verdict, [])
+  (verdict, explain.why(words, theory, example, property, holds, edit budget))
 }

@@ -66,6 +66,7 @@ pub table Refusal   | status: u16 {
   contradiction     | 409
   quota_reached     | 409
   inconsistent      | 409
+  too_hard          | 422
 }
 
 // The sentences may quote what people typed, so they go to the client and stay out of the log.

@@ -5,7 +5,9 @@ import server/http { Request, Response }
 import server/verbs { Verbs }
 import ./access { Identity, Reader }
 import ./cabinet { Example }
+import ./effort
 import ./explain
+import ./logic/budget { Budget, TooHard }
 import ./logic/deduction { Grounds }
 import ./logic/knowledge { Description, Fit, fits, is_possible }
 import ./logic/theory { Theory, World }
@@ -80,9 +82,9 @@ fn search(_: Reader, request: Request, asked: Wanted, window: Window) -> Respons
     )
   )
 
-  (results, sentences) = request.compute(() => {
-    found = deduction.refute(theory, Grounds { assumed: wanted })
-      else return survey(words, theory, examples, wanted, start, window.limit)
+  (results, sentences) = effort.reason(request, budget => {
+    found = deduction.refute(theory, Grounds { assumed: wanted }, edit budget)
+      else return survey(words, theory, examples, wanted, start, window.limit, edit budget)
 
     var lines: List<Text> = ["There can be no object that {words.description(wanted)}."]
     lines += explain.tell(words, "the object", found, "there is no such object")
@@ -115,8 +117,9 @@ fn shortlist(
   theory: Theory,
   examples: [Example],
   wanted: Description,
+  edit budget: Budget,
 ) -> (List<Example>, List<Example>) {
-  claim succeeds == are_consistent(examples, theory)
+  claim if not fails TooHard(_) { succeeds == are_consistent(examples, theory) }
   claim if succeeds {
     result.0 == examples.filter(each => must_fit(each, theory, wanted))
       and result.1 == examples.filter(each => could_go_either_way(each, theory, wanted))
@@ -129,7 +132,8 @@ fn shortlist(
     invariant undecided
       == examples[..done].filter(each => could_go_either_way(each, theory, wanted))
 
-    match example.knowledge(theory).fit(wanted) {
+    known = example.knowledge(theory, edit budget)
+    match known.fit(wanted, edit budget) {
       :matches => matches.push(example)
       :undecided => undecided.push(example)
       :excluded => {}
@@ -147,11 +151,12 @@ fn survey(
   wanted: Description,
   start: Place,
   limit: PageSize,
+  edit budget: Budget,
 ) -> (Results, List<Text>) {
   require start.objects_passed <= examples.size
   spec certain_ones = examples.filter(each => must_fit(each, theory, wanted))
   spec open_ones = examples.filter(each => could_go_either_way(each, theory, wanted))
-  claim succeeds == are_consistent(examples, theory)
+  claim if not fails TooHard(_) { succeeds == are_consistent(examples, theory) }
   claim if succeeds {
     result.0.match_count == certain_ones.size
       and result.0.undecided_count == open_ones.size
@@ -192,8 +197,10 @@ fn survey(
     }
   }
 
-  (earlier_matches, earlier_undecided) = shortlist(theory, examples[..start.objects_passed], wanted)
-  (later_matches, later_undecided) = shortlist(theory, examples[start.objects_passed..], wanted)
+  (earlier_matches, earlier_undecided) =
+    shortlist(theory, examples[..start.objects_passed], wanted, edit budget)
+  (later_matches, later_undecided) =
+    shortlist(theory, examples[start.objects_passed..], wanted, edit budget)
   (matches_heard, undecided_heard) = match start.group {
     :matches => (earlier_matches.size, 0)
     :candidates => (earlier_matches.size + later_matches.size, earlier_undecided.size)
@@ -230,7 +237,8 @@ fn survey(
       == shown_undecided[..at].map(each => each.name)
 
     number = matches.size + undecided_heard + at + 1
-    unknown = example.knowledge(theory).unknown_among(wanted)
+    known = example.knowledge(theory, edit budget)
+    unknown = known.unknown_among(wanted, edit budget)
     results.undecided.push(Candidate { name: example.name, unknown: words.names(unknown) })
     sentences.push("{number}. {words.undecided(example.name, unknown)}")
   }
@@ -260,7 +268,8 @@ fn explain_result(_: Reader, request: Request, asked: Wanted, subject: Subject) 
     (asked.look_up(edit tx), example, cabinet.standing_theory(edit tx), Wording.load(edit tx))
   })
 
-  (fit, sentences) = request.compute(() => judge(words, theory, example, wanted))
+  (fit, sentences) =
+    effort.reason(request, budget => judge(words, theory, example, wanted, edit budget))
   reply.send(request, Explained { object: example.name, fit }, sentences)
 }
 
@@ -269,20 +278,21 @@ fn judge(
   theory: Theory,
   example: Example,
   wanted: Description,
+  edit budget: Budget,
 ) -> (Fit, List<Text>) {
-  known = example.knowledge(theory)
-  fit = known.fit(wanted)
+  known = example.knowledge(theory, edit budget)
+  fit = known.fit(wanted, edit budget)
   answer = match fit {
     :matches => "{example.name} matches."
-    :undecided => words.undecided(example.name, known.unknown_among(wanted))
+    :undecided => words.undecided(example.name, known.unknown_among(wanted, edit budget))
     :excluded => "{example.name} does not match."
   }
 
   var sentences: List<Text> = [answer]
   sentences += match fit {
-    :matches => explain.why_it_matches(words, theory, example, wanted)
+    :matches => explain.why_it_matches(words, theory, example, wanted, edit budget)
     :undecided => List<Text>()
-    :excluded => explain.why_it_is_excluded(words, theory, example, wanted)
+    :excluded => explain.why_it_is_excluded(words, theory, example, wanted, edit budget)
   }
 
   (fit, sentences)

@@ -6,6 +6,7 @@ import server/http { Request, Response }
 import server/row
 import server/verbs { Verbs }
 import ./access { Editor, Identity, Reader, Suggester }
+import ./effort
 import ./facts { NewFact }
 import ./names { Remark }
 import ./objects { NewObject }
@@ -20,7 +21,7 @@ pub fn add_routes(edit router: http.Router<Identity>) {
   router.change("POST /suggestions", suggest)
   router.query("GET /suggestions", list)
   router.query("GET /suggestions/:number", show)
-  router.change("POST /suggestions/:number/accept", accept)
+  router.with(effort.for_changes, group => group.change("POST /suggestions/:number/accept", accept))
   router.change("POST /suggestions/:number/decline", decline)
 }
 

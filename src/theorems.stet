@@ -7,7 +7,9 @@ import server/row
 import server/verbs { Verbs }
 import ./access { Editor, Identity, Reader }
 import ./cabinet { Example, ObjectName }
+import ./effort
 import ./explain
+import ./logic/budget { Budget, TooHard }
 import ./logic/knowledge { Description, is_possible }
 import ./logic/theory { Statement, Theory, World, are_true, is_true }
 import ./names { Name, Remark }
@@ -18,7 +20,7 @@ import ./reply
 import ./wording { Wording }
 
 pub fn add_routes(edit router: http.Router<Identity>) {
-  router.change("POST /theorems", add)
+  router.with(effort.for_changes, group => group.change("POST /theorems", add))
   router.query("GET /theorems", list)
   router.query("GET /theorems/:number", show)
   router.change("DELETE /theorems/:number", withdraw)
@@ -58,7 +60,9 @@ pub fn add(editor: Editor, edit tx: Tx, request: Request, new: NewTheorem) -> Re
   }
 
   Quota.theorems.check_room(theory.theorems.size)
-  check_for_counterexample(edit tx, theory, premises, conclusion)
+  check_for_counterexample(edit tx, theory, premises, conclusion) catch TooHard(limit) {
+    fail effort.giving_up(limit)
+  }
 
   number = insert(editor, edit tx, premises, conclusion, new.source)
   added = numbered(edit tx, number)
@@ -113,10 +117,11 @@ fn check_for_counterexample(
   }
 
   all = cabinet.all_objects(edit tx)
+  var budget = Budget {}
   for done, batch in all.chunks(20) {
     invariant were_checked(all[..min(20 * done, all.size)], theory, premises, conclusion)
 
-    check_batch(edit tx, batch, theory, premises, conclusion)
+    check_batch(edit tx, batch, theory, premises, conclusion, edit budget)
   }
 }
 
@@ -127,7 +132,7 @@ spec fn were_checked(
   conclusion: Statement,
 ) -> Bool {
   every object in objects {
-    any check_batch(_, batch, against, from, to) returned _ {
+    any check_batch(_, batch, against, from, to, _) returned _ {
       batch.has(object)
         and against.theorems == theory.theorems
         and from == premises
@@ -142,6 +147,7 @@ fn check_batch(
   theory: Theory,
   premises: [Statement],
   conclusion: Statement,
+  edit budget: Budget,
 ) {
   claim if succeeds {
     last cabinet.examples(_, batch) returned found
@@ -152,13 +158,31 @@ fn check_batch(
   for done, example in examples {
     invariant every each in examples[..done] { survives(each, theory, premises, conclusion) }
 
-    if not example.knowledge(theory).refutes_theorem(premises, conclusion) { continue }
-
-    wanted = Description.of(knowledge.counterexample_to(premises, conclusion))
-    reasons = explain.why_it_matches(Wording.load(edit tx), theory, example, wanted)
-    objection = "That can't be recorded, because {example.name} is a counterexample."
-    fail reply.refuse(:contradiction, objection, reasons)
+    if refutation(edit tx, example, theory, premises, conclusion, edit budget) is some(reasons) {
+      objection = "That can't be recorded, because {example.name} is a counterexample."
+      fail reply.refuse(:contradiction, objection, reasons)
+    }
   }
+}
+
+// Says why the example is a counterexample, if it is.
+fn refutation(
+  edit tx: Tx,
+  example: Example,
+  theory: Theory,
+  premises: [Statement],
+  conclusion: Statement,
+  edit budget: Budget,
+) -> List<Text>? {
+  claim if succeeds {
+    (result is none) == survives(example, theory, premises, conclusion)
+  }
+
+  known = example.knowledge(theory, edit budget)
+  if not known.refutes_theorem(premises, conclusion, edit budget) { return none }
+
+  wanted = Description.of(knowledge.counterexample_to(premises, conclusion))
+  explain.why_it_matches(Wording.load(edit tx), theory, example, wanted, edit budget)
 }
 
 fn withdraw(editor: Editor, edit tx: Tx, request: Request, number: Int) -> Response {

@@ -1,4 +1,6 @@
 // Deductions that a person can check, one step at a time.
+import ./budget { Budget }
+import ./cases
 import ./knowledge { Description, is_possible }
 import ./theory {
   Closure, Inference, Property, Settled, Statement, Theorem, Theory, World, is_closed,
@@ -12,8 +14,13 @@ pub type Reason = fact(number: Int) | assumption | theorem(number: Int, cited: L
 
 pub data Step { says: Statement, reason: Reason }
 
-// Some steps, and then what they were to show, or a property that they both affirm and deny.
-pub type Deduction = step(Step, rest: Deduction) | shown(Statement) | contradiction(Property)
+// Some steps, and then what they were to show, or a property that they both affirm and deny, or a
+// split into two cases. Nothing comes after a split, so no step can cite one inside a closed case.
+pub type Deduction =
+  | step(Step, rest: Deduction)
+  | shown(Statement)
+  | contradiction(Property)
+  | cases(Property, if_present: Deduction, if_absent: Deduction)
 
 // What a deduction may start from.
 pub data Grounds { facts: List<Fact> = [], assumed: Description = Description {} }
@@ -41,6 +48,8 @@ pub spec fn all_justified(deduction: Deduction, theorems: [Theorem], grounds: Gr
     :step(step, rest) =>
       is_justified(step, theorems, grounds) and all_justified(rest, theorems, grounds)
     :shown(_) | :contradiction(_) => true
+    :cases(_, first, second) =>
+      all_justified(first, theorems, grounds) and all_justified(second, theorems, grounds)
   }
 }
 
@@ -51,6 +60,10 @@ pub spec fn takes_for_granted(deduction: Deduction, statement: Statement) -> Boo
       or (step.says != statement and takes_for_granted(rest, statement))
     :shown(goal) => statement == goal
     :contradiction(property) => statement.property == property
+    :cases(property, first, second) => (takes_for_granted(first, statement)
+        and statement != Statement { property, holds: true })
+      or (takes_for_granted(second, statement)
+        and statement != Statement { property, holds: false })
   }
 }
 
@@ -59,16 +72,17 @@ pub spec fn is_valid(deduction: Deduction, theorems: [Theorem], grounds: Grounds
     and every statement: Statement { not takes_for_granted(deduction, statement) }
 }
 
-// With no goal, it ends in a contradiction.
+// With no goal, every case ends in a contradiction.
 pub spec fn ends_with(deduction: Deduction, goal: Statement?) -> Bool {
   match deduction {
     :step(_, rest) => ends_with(rest, goal)
     :shown(statement) => goal == statement
     :contradiction(_) => goal is none
+    :cases(_, first, second) => goal is none and ends_with(first, goal) and ends_with(second, goal)
   }
 }
 
-// Returns the steps, in the order that they're told.
+// Returns the steps in the order that they're told, but for those that open cases.
 pub fn Deduction.steps(self) -> List<Step> {
   var steps = List<Step>()
   @list_steps(edit steps)
@@ -82,6 +96,10 @@ fn Deduction.list_steps(self, edit steps: List<Step>) {
       rest.list_steps(edit steps)
     }
     :shown(_) | :contradiction(_) => {}
+    :cases(_, first, second) => {
+      first.list_steps(edit steps)
+      second.list_steps(edit steps)
+    }
   }
 }
 
@@ -105,7 +123,12 @@ pub fn Grounds.description(self) -> Description {
 }
 
 // Returns steps that end with `goal`, or none if applying theorems forwards doesn't lead there.
-pub fn derive(theory: Theory, grounds: Grounds, goal: Statement) -> Deduction? {
+pub fn derive(
+  theory: Theory,
+  grounds: Grounds,
+  goal: Statement,
+  edit budget: Budget,
+) -> Deduction? {
   claim never panics
   claim terminates
   claim if result is none {
@@ -120,38 +143,63 @@ pub fn derive(theory: Theory, grounds: Grounds, goal: Statement) -> Deduction? {
     is_valid(found, theory.theorems, grounds) and ends_with(found, goal)
   }
 
-  closure = theory.close(Settled {}, grounds.description().statements())
+  closure = theory.close(Settled {}, grounds.description().statements(), edit budget)
   if not closure.settled.has(goal) { return none }
 
   var draft = Draft { deduction: :shown(goal), needed: Set.of([goal]) }
   draft.retrace(closure.applied, theory.theorems)
   draft.finish(grounds)
+  take draft.deduction
 }
 
 // Returns steps that end in a contradiction, or none if the grounds are consistent.
-pub fn refute(theory: Theory, grounds: Grounds) -> Deduction? {
+pub fn refute(theory: Theory, grounds: Grounds, edit budget: Budget) -> Deduction? {
   claim never panics
   claim terminates
-  claim (result is none)
-    == any world: World { is_possible(world, theory.theorems, grounds.description()) }
-  claim if result is some(found) {
+  claim if succeeds {
+    (result is none)
+      == any world: World { is_possible(world, theory.theorems, grounds.description()) }
+  }
+
+  claim if succeeds and result is some(found) {
     is_valid(found, theory.theorems, grounds) and ends_with(found, none)
   }
 
-  closure = theory.close(Settled {}, grounds.description().statements())
-  clash = try closure.clash
+  given = grounds.description().statements()
+  closure = theory.close(Settled {}, given, edit budget)
+  if closure.clash is some(property) {
+    return refute_forwards(property, closure.applied, theory.theorems, grounds)
+  }
+
+  var draft = match cases.suppose(theory, Settled {}, given, edit budget) {
+    :possible(_) => return none
+    :impossible(found) => found
+  }
+
+  draft.finish(grounds)
+  theory.check_limits(budget, draft.step_count)
+  take draft.deduction
+}
+
+fn refute_forwards(
+  clash: Property,
+  applied: [Inference],
+  theorems: [Theorem],
+  grounds: Grounds,
+) -> Deduction {
   var draft = Draft.of_clash(clash)
 
   // A ground that's only there to be contradicted is told last, beside what contradicts it.
   for holds in [false, true] {
     ground = Statement { property: clash, holds }
-    if not closure.applied.any(each => theory.theorems[each.at].premises.has(ground)) {
+    if not applied.any(each => theorems[each.at].premises.has(ground)) {
       draft.cite(ground, grounds)
     }
   }
 
-  draft.retrace(closure.applied, theory.theorems)
+  draft.retrace(applied, theorems)
   draft.finish(grounds)
+  take draft.deduction
 }
 
 // A fact is cited in preference to an assumption.
@@ -170,11 +218,21 @@ fn Grounds.cite(self, says: Statement) -> Step? {
 
 // A deduction that's being written from its end, so that it only gains steps that it uses.
 // `needed` is what it cites and has no step for yet.
-data Draft { deduction: Deduction, needed: Set<Statement> }
+pub data Draft { deduction: Deduction, needed: Set<Statement>, step_count: Size = 0 }
 
-fn Draft.of_clash(property: Property) -> Draft {
+pub fn Draft.of_clash(property: Property) -> Draft {
   both = [Statement { property, holds: true }, Statement { property, holds: false }]
   Draft { deduction: :contradiction(property), needed: Set.of(both) }
+}
+
+pub fn Draft.of_cases(property: Property, take first: Draft, take second: Draft) -> Draft {
+  _ = first.needed.swap_remove(Statement { property, holds: true })
+  _ = second.needed.swap_remove(Statement { property, holds: false })
+  Draft {
+    needed: first.needed.union(second.needed),
+    step_count: first.step_count + second.step_count + 2,
+    deduction: :cases(property, take first.deduction, take second.deduction),
+  }
 }
 
 fn Draft.begin_with(edit self, take step: Step) {
@@ -182,9 +240,10 @@ fn Draft.begin_with(edit self, take step: Step) {
   if step.reason is :theorem(_, cited) { @needed.extend(cited) }
   rest = replace(edit @deduction, :shown(step.says))
   @deduction = :step(step, rest)
+  @step_count += 1
 }
 
-fn Draft.retrace(edit self, applied: [Inference], theorems: [Theorem]) {
+pub fn Draft.retrace(edit self, applied: [Inference], theorems: [Theorem]) {
   for inference in reverse applied {
     if not @needed.has(inference.gives) { continue }
 
@@ -198,8 +257,7 @@ fn Draft.cite(edit self, statement: Statement, grounds: Grounds) {
 }
 
 // Begins it with the assumptions that it needs, and then the facts.
-fn Draft.finish(take self, grounds: Grounds) -> Deduction {
+fn Draft.finish(edit self, grounds: Grounds) {
   roots = Set.of(grounds.assumed.statements() + grounds.description().statements()).keys()
   for root in reverse roots { @cite(root, grounds) }
-  take @deduction
 }

@@ -17,6 +17,7 @@ fn is_cited(statement: Statement, part: Deduction) -> Bool {
       (step.reason is :theorem(_, cited) and cited.has(statement)) or is_cited(statement, rest)
     :shown(goal) => statement == goal
     :contradiction(property) => statement.property == property
+    :cases(_, first, second) => is_cited(statement, first) or is_cited(statement, second)
   }
 }
 
@@ -24,6 +25,10 @@ fn has_no_idle_step(part: Deduction) -> Bool {
   match part {
     :step(step, rest) => is_cited(step.says, rest) and has_no_idle_step(rest)
     :shown(_) | :contradiction(_) => true
+    :cases(property, first, second) => is_cited(model.has(property), first)
+      and has_no_idle_step(first)
+      and is_cited(model.lacks(property), second)
+      and has_no_idle_step(second)
   }
 }
 
@@ -34,7 +39,8 @@ test "whatever follows forwards has a derivation, with no idle step" (
 ) {
   theory = Theory(model.theorems_of(rules))
   held = Description { has: model.description_of(marks).has }
-  derived = derive(theory, Grounds { facts: facts_of(marks) }, model.has(goal))
+  var budget = Budget {}
+  derived = derive(theory, Grounds { facts: facts_of(marks) }, model.has(goal), edit budget)
 
   expect (derived is not none)
     == model.follows_forwards(theory.theorems, facts_of(marks), model.has(goal))
@@ -54,7 +60,8 @@ test "whatever is impossible has a refutation, with no idle step" (
 ) {
   theory = Theory(model.theorems_of(rules))
   assumed = model.description_of(search)
-  refuted = refute(theory, Grounds { facts: facts_of(marks), assumed })
+  var budget = Budget {}
+  refuted = refute(theory, Grounds { facts: facts_of(marks), assumed }, edit budget)
 
   fit = model.fit(theory.theorems, model.description_of(marks), assumed)
   expect (refuted is not none) == (fit is none or fit == :excluded)
@@ -75,7 +82,8 @@ test "the shorter of two chains is the one that's told" {
     assumed: Description { has: [0] },
   }
 
-  found = refute(theory, grounds) else panic("0 implies 4")
+  var budget = Budget {}
+  found = refute(theory, grounds, edit budget) else panic("0 implies 4")
   expect found.steps().map(step => step.reason)
     == [:assumption, :theorem(1, [model.has(0)]), :theorem(5, [model.has(1)]), :fact(9)]
 }

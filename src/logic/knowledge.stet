@@ -2,6 +2,8 @@
 //
 // An object may be any world that obeys the theorems and fits its recorded facts. Something is
 // known only if it's true in all of those, which is why an unknown property is never false.
+import ./budget { Budget }
+import ./cases
 import ./theory {
   Property, Settled, Statement, Theorem, Theory, World, agrees, are_true, is_closed, is_true,
   names_any_clash, obeys,
@@ -39,16 +41,17 @@ pub spec fn is_possible(world: World, theorems: [Theorem], description: Descript
   obeys(world, theorems) and fits(world, description)
 }
 
-// `settled` is what applying the theorems gives.
+// `settled` is what applying the theorems gives, and `witness` is one way that the object may be.
 pub type Knowledge {
   pub readonly theory: read Theory,
   pub readonly given: Description,
   settled: Settled,
+  witness: World,
 }
-  claim is_possible(@settled.present, @theory.theorems, @given)
+  claim is_possible(@witness, @theory.theorems, @given)
   claim is_closed(@settled, @theory.theorems) and names_any_clash(none, @settled)
   claim every world: World {
-    if is_possible(world, @theory.theorems, @given) { agrees(world, @settled) }
+    if obeys(world, @theory.theorems) { agrees(world, @settled) == fits(world, @given) }
   }
 
 pub spec fn Knowledge.may_be(self, world: World) -> Bool {
@@ -56,30 +59,52 @@ pub spec fn Knowledge.may_be(self, world: World) -> Bool {
 }
 
 // Returns none if the theorems rule the description out.
-pub fn Knowledge.of(theory: Theory, take given: Description) -> Knowledge? {
+pub fn Knowledge.of(theory: Theory, take given: Description, edit budget: Budget) -> Knowledge? {
   claim never panics
   claim terminates
-  claim (result is none) == every world: World { not is_possible(world, theory.theorems, given) }
-  claim if result is some(known) {
+  claim if succeeds {
+    (result is none) == every world: World { not is_possible(world, theory.theorems, given) }
+  }
+
+  claim if succeeds and result is some(known) {
     known.theory.theorems == theory.theorems and known.given == given
   }
 
-  closure = theory.close(Settled {}, given.statements())
-  if closure.clash is not none { return none }
-  Knowledge { theory, given, settled: closure.settled }
+  closure = theory.close(Settled {}, given.statements(), edit budget)
+  witness = try cases.find_world(theory, closure, edit budget)
+  Knowledge { theory, given, settled: closure.settled, witness }
 }
 
 // Returns whether all of these could turn out to be true of the object at once.
-pub fn Knowledge.allows(self, supposed: [Statement]) -> Bool {
-  claim result == any world: World { @may_be(world) and are_true(world, supposed) }
+pub fn Knowledge.allows(self, supposed: [Statement], edit budget: Budget) -> Bool {
+  claim if succeeds {
+    result == any world: World { @may_be(world) and are_true(world, supposed) }
+  }
 
   if @is_witnessed(supposed) { return true }
   if supposed.any(each => @settled.has(each.opposite())) { return false }
-  @theory.close(@settled, supposed).clash is none
+
+  closure = @theory.close(@settled, supposed, edit budget)
+  cases.find_world(@theory, closure, edit budget) is not none
 }
 
 fn Knowledge.is_witnessed(self, statements: [Statement]) -> Bool {
-  statements.all(each => @settled.present.has(each.property) == each.holds)
+  statements.all(each => @witness.has(each.property) == each.holds)
+}
+
+fn Knowledge.entails(self, statements: [Statement], edit budget: Budget) -> Bool {
+  claim if succeeds {
+    result == every world: World {
+      if @may_be(world) { are_true(world, statements) }
+    }
+  }
+
+  if not @is_witnessed(statements) { return false }
+  for statement in statements {
+    if @allows([statement.opposite()], edit budget) { return false }
+  }
+
+  true
 }
 
 pub type Verdict = has | lacks | unknown
@@ -92,55 +117,58 @@ pub fn Verdict.holds(self) -> Bool? {
   }
 }
 
-pub fn Knowledge.verdict(self, property: Property) -> Verdict {
+pub fn Knowledge.verdict(self, property: Property, edit budget: Budget) -> Verdict {
   claim never panics
   claim terminates
-  claim (result is :has) == every world: World {
-    if @may_be(world) { world.has(property) }
+  claim if succeeds {
+    (result is :has) == every world: World {
+      if @may_be(world) { world.has(property) }
+    }
   }
 
-  claim (result is :lacks) == every world: World {
-    if @may_be(world) { not world.has(property) }
+  claim if succeeds {
+    (result is :lacks) == every world: World {
+      if @may_be(world) { not world.has(property) }
+    }
   }
 
   // Silence is never a no: if no fact or theorem says that anything is lacking, nothing is said
   // to be.
-  claim if @given.lacks.is_empty() and @theory.theorems.all(each => each.conclusion.holds) {
+  claim if succeeds
+      and @given.lacks.is_empty()
+      and @theory.theorems.all(each => each.conclusion.holds) {
     result is not :lacks
   }
 
   // A recorded fact is never overruled.
-  claim if @given.has.has(property) { result is :has }
-  claim if @given.lacks.has(property) { result is :lacks }
+  claim if succeeds and @given.has.has(property) { result is :has }
+  claim if succeeds and @given.lacks.has(property) { result is :lacks }
 
-  if not @allows([Statement { property, holds: false }]) { return :has }
-  if not @allows([Statement { property, holds: true }]) { return :lacks }
+  if not @allows([Statement { property, holds: false }], edit budget) { return :has }
+  if not @allows([Statement { property, holds: true }], edit budget) { return :lacks }
   :unknown
 }
 
 pub type Fit = matches | undecided | excluded
 
-pub fn Knowledge.fit(self, wanted: Description) -> Fit {
+pub fn Knowledge.fit(self, wanted: Description, edit budget: Budget) -> Fit {
   claim never panics
   claim terminates
-  claim (result is :matches) == every world: World {
-    if @may_be(world) { fits(world, wanted) }
+  claim if succeeds {
+    (result is :matches) == every world: World {
+      if @may_be(world) { fits(world, wanted) }
+    }
   }
 
-  claim (result is :excluded) == every world: World {
-    if @may_be(world) { not fits(world, wanted) }
+  claim if succeeds {
+    (result is :excluded) == every world: World {
+      if @may_be(world) { not fits(world, wanted) }
+    }
   }
 
   statements = wanted.statements()
-  if @entails(statements) { :matches } else if @allows(statements) { :undecided } else { :excluded }
-}
-
-fn Knowledge.entails(self, statements: [Statement]) -> Bool {
-  claim result == every world: World {
-    if @may_be(world) { are_true(world, statements) }
-  }
-
-  @is_witnessed(statements) and statements.all(each => not @allows([each.opposite()]))
+  if @entails(statements, edit budget) { return :matches }
+  if @allows(statements, edit budget) { :undecided } else { :excluded }
 }
 
 // The object may have the property, and it may lack it.
@@ -150,38 +178,56 @@ pub spec fn Knowledge.leaves_open(self, property: Property) -> Bool {
 }
 
 // Returns the properties that `wanted` names and that could still go either way.
-pub fn Knowledge.unknown_among(self, wanted: Description) -> List<Property> {
+pub fn Knowledge.unknown_among(self, wanted: Description, edit budget: Budget) -> List<Property> {
   claim never panics
   claim terminates
-  claim every property: Property {
-    result.has(property)
-      == ((wanted.has.has(property) or wanted.lacks.has(property)) and @leaves_open(property))
+  claim if succeeds {
+    every property: Property {
+      result.has(property)
+        == ((wanted.has.has(property) or wanted.lacks.has(property)) and @leaves_open(property))
+    }
   }
 
   // Nobody is told that a candidate is undecided without hearing what's left to find out.
-  claim if @fit(wanted) is :undecided { not result.is_empty() }
+  spec is_undecided = (any world: World { @may_be(world) and fits(world, wanted) })
+    and any world: World { @may_be(world) and not fits(world, wanted) }
+  claim if succeeds and is_undecided { not result.is_empty() }
 
-  (wanted.has + wanted.lacks).filter(property => @verdict(property) is :unknown)
+  var unknown = List<Property>()
+  for property in wanted.has + wanted.lacks {
+    if @verdict(property, edit budget) is :unknown { unknown.push(property) }
+  }
+
+  unknown
 }
 
 // Returns whether recording this fact would leave no way for the object to be.
-pub fn Knowledge.refutes_fact(self, property: Property, holds: Bool) -> Bool {
+pub fn Knowledge.refutes_fact(self, property: Property, holds: Bool, edit budget: Budget) -> Bool {
   claim never panics
   claim terminates
-  claim result == every world: World { not (@may_be(world) and world.has(property) == holds) }
+  claim if succeeds {
+    result == every world: World { not (@may_be(world) and world.has(property) == holds) }
+  }
 
-  not @allows([Statement { property, holds }])
+  not @allows([Statement { property, holds }], edit budget)
 }
 
 // Returns whether recording this theorem would leave no way for the object to be.
-pub fn Knowledge.refutes_theorem(self, premises: [Statement], conclusion: Statement) -> Bool {
+pub fn Knowledge.refutes_theorem(
+  self,
+  premises: [Statement],
+  conclusion: Statement,
+  edit budget: Budget,
+) -> Bool {
   claim never panics
   claim terminates
-  claim result == every world: World {
-    if @may_be(world) { are_true(world, premises) and not is_true(world, conclusion) }
+  claim if succeeds {
+    result == every world: World {
+      if @may_be(world) { are_true(world, premises) and not is_true(world, conclusion) }
+    }
   }
 
-  @entails(counterexample_to(premises, conclusion))
+  @entails(counterexample_to(premises, conclusion), edit budget)
 }
 
 pub fn counterexample_to(premises: [Statement], conclusion: Statement) -> List<Statement> {

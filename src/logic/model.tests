@@ -1,4 +1,5 @@
 // A slow model of what follows from what, by truth tables. It calls none of the real code.
+import random { Rng }
 import ./deduction { Fact }
 import ./knowledge { Description, Fit, Verdict }
 import ./theory { Property, Statement, Theorem }
@@ -15,24 +16,37 @@ pub fn implies(number: Int, premises: [Property], conclusion: Property) -> Theor
   Theorem { number, premises: premises.map(each => has(each)), conclusion: has(conclusion) }
 }
 
-pub data Rule { premise: Small, second: Small?, third: Small?, conclusion: Small, holds: Bool }
+pub data Part { property: Small, holds: Bool }
+pub data Rule { premise: Part, second: Part?, third: Part?, conclusion: Part }
 
 // Where a drawn cabinet's theorems may mention absences.
-pub type Absences = nowhere | in_conclusions
+pub type Absences = nowhere | in_conclusions | anywhere
 
 // The test that calls this is run for each kind of cabinet.
 pub fn theorems_of(rules: [Rule]) -> List<Theorem> {
   absences = each(Absences.all)
   List.filled_by(rules.size, i => {
-    var premises: List<Statement> = [has(rules[i].premise)]
-    if rules[i].second is some(second) { premises.push(has(second)) }
-    if rules[i].third is some(third) { premises.push(has(third)) }
-    conclusion = Statement {
-      property: rules[i].conclusion,
-      holds: rules[i].holds or absences is :nowhere,
-    }
-
+    var parts: List<Part> = [rules[i].premise]
+    if rules[i].second is some(second) { parts.push(second) }
+    if rules[i].third is some(third) { parts.push(third) }
+    premises = parts.map(part => statement_of(part, absences is :anywhere))
+    conclusion = statement_of(rules[i].conclusion, absences is not :nowhere)
     Theorem { number: i + 1, premises, conclusion }
+  })
+}
+
+fn statement_of(part: Part, may_deny: Bool) -> Statement {
+  Statement { property: part.property, holds: part.holds or not may_deny }
+}
+
+// Each of these theorems rules out few rows of the table, so what follows often takes cases within
+// cases.
+pub fn draw_tangle(edit rng: Rng) -> List<Theorem> {
+  List.filled_by(10 + rng.below(25), i => {
+    var all =
+      List.filled_by(property_count, property => Statement { property, holds: rng.below(2) == 0 })
+    rng.shuffle(edit all)
+    Theorem { number: 1_001 + i, premises: all[1..3 + rng.below(2)], conclusion: all[0] }
   })
 }
 

@@ -1,4 +1,5 @@
 // Theorems, and all that follows from some statements by applying them.
+import ./budget { Budget, TooHard }
 
 pub type Property = Int
 
@@ -13,7 +14,7 @@ pub fn Statement.opposite(self) -> Statement {
 
 // If all of the premises are true of an object, so is the conclusion.
 pub data Theorem { number: Int, premises: List<Statement>, conclusion: Statement }
-  where not premises.is_empty() and premises.all(premise => premise.holds)
+  where not premises.is_empty()
 
 // One way that an object could be: it has these properties, and lacks every other. The claims
 // define "follows" by worlds, so they don't depend on how the code deduces things.
@@ -54,8 +55,13 @@ pub spec fn agrees(world: World, settled: Settled) -> Bool {
   }
 }
 
-// `by_premise` has the positions of the theorems that each statement is a premise of.
-pub type Theory { pub readonly theorems: List<Theorem>, by_premise: Map<Statement, List<Size>> }
+// `by_premise` has the positions of the theorems that each statement is a premise of, and
+// `from_absences` those of the theorems that have an absence among their premises.
+pub type Theory {
+  pub readonly theorems: List<Theorem>,
+  by_premise: Map<Statement, List<Size>>,
+  from_absences: List<Size>,
+}
   claim every at, theorem in @theorems {
     every premise in theorem.premises { is_listed(@by_premise, premise, at) }
   }
@@ -98,7 +104,44 @@ pub fn Theory.new(take theorems: List<Theorem>) -> Theory {
     }
   }
 
-  Theory { theorems, by_premise }
+  var from_absences = List<Size>()
+  for at, theorem in theorems {
+    if theorem.premises.any(premise => not premise.holds) { from_absences.push(at) }
+  }
+
+  Theory { theorems, by_premise, from_absences }
+}
+
+// Without an absence among the premises there are no cases, so there's no reason to give up.
+pub fn Theory.check_limits(self, budget: Budget, step_count: Size = 0) {
+  if @from_absences.is_empty() { return }
+  if budget.work_left == 0 { fail TooHard.too_much_work }
+  if step_count > budget.step_limit { fail TooHard.too_many_steps }
+}
+
+// Tries the world that lacks whatever isn't settled. If that breaks a theorem, this returns an
+// unsettled property whose absence is one of its premises.
+pub fn Theory.open_question(self, settled: Settled, edit budget: Budget) -> Property? {
+  for at in @from_absences {
+    theorem = @theorems[at]
+    if theorem.is_broken_by(settled.present, edit budget) {
+      return theorem.premises[theorem.next_unmet(settled, 0, edit budget)].property
+    }
+  }
+
+  none
+}
+
+fn Theorem.is_broken_by(self, world: World, edit budget: Budget) -> Bool {
+  budget.spend(1)
+  if world.has(@conclusion.property) == @conclusion.holds { return false }
+
+  for premise in @premises {
+    budget.spend(1)
+    if world.has(premise.property) != premise.holds { return false }
+  }
+
+  true
 }
 
 // The theorem at this position was applied, and gave this.
@@ -151,8 +194,12 @@ pub spec fn names_any_clash(clash: Property?, settled: Settled) -> Bool {
   }
 }
 
+// What it takes to copy the settled statements, and to add one more.
+const work_to_begin = 100
+const work_to_add = 10
+
 // Adds statements to `start`, and applies the theorems until they give nothing new.
-pub fn Theory.close(self, start: Settled, added: [Statement]) -> Closure {
+pub fn Theory.close(self, start: Settled, added: [Statement], edit budget: Budget) -> Closure {
   proved require is_closed(start, @theorems), names_any_clash(none, start)
   claim is_closed(result.settled, @theorems) and names_any_clash(result.clash, result.settled)
   claim is_forced(result.settled, @theorems, start, added)
@@ -163,6 +210,8 @@ pub fn Theory.close(self, start: Settled, added: [Statement]) -> Closure {
 
   claim never panics
   claim terminates
+
+  budget.spend(work_to_begin)
 
   // Each statement that's found waits in `pending` for its theorems to be tried.
   var found = copy start, applied = List<Inference>(), pending = List<Statement>()
@@ -185,7 +234,9 @@ pub fn Theory.close(self, start: Settled, added: [Statement]) -> Closure {
 
     premise = pending[next]
     next += 1
+    budget.spend(work_to_add)
     positions = @by_premise.get(premise) else continue
+    budget.spend(positions.size)
     spec work_left = pending.size + unmet_count(@theorems, found)
     for done, at in positions {
       invariant pending.size + unmet_count(@theorems, found) <= work_left
@@ -199,7 +250,7 @@ pub fn Theory.close(self, start: Settled, added: [Statement]) -> Closure {
       gives = theorem.conclusion
       if found.has(gives) { continue }
 
-      met[at] = theorem.next_unmet(found, met[at])
+      met[at] = theorem.next_unmet(found, met[at], edit budget)
       if met[at] == theorem.premises.size {
         if clash is none and found.has(gives.opposite()) { clash = gives.property }
         _ = found.add(gives)
@@ -213,13 +264,14 @@ pub fn Theory.close(self, start: Settled, added: [Statement]) -> Closure {
 }
 
 // Returns the position of the first premise from there on that isn't settled, or else their count.
-fn Theorem.next_unmet(self, settled: Settled, from: Size) -> Size {
+fn Theorem.next_unmet(self, settled: Settled, from: Size, edit budget: Budget) -> Size {
   require from <= @premises.size
   claim from <= result <= @premises.size
   claim every i in from..result { settled.has(@premises[i]) }
   claim result == @premises.size or not settled.has(@premises[result])
 
   for at in from..@premises.size {
+    budget.spend(1)
     if not settled.has(@premises[at]) { return at }
   }
 

@@ -3,7 +3,10 @@ import ./model
 fn closure_of(added: [Property]) -> List<Property> {
   theory = Theory([model.implies(1, [3], 4), model.implies(2, [1, 2], 3), model.implies(3, [4], 3)])
 
-  theory.close(Settled {}, added.map(each => model.has(each))).settled.present.keys().sorted()
+  var budget = Budget {}
+  theory.close(Settled {}, added.map(each => model.has(each)), edit budget).settled.present
+    .keys()
+    .sorted()
 }
 
 test "theorems chain, whatever order they were recorded in" {

@@ -1,4 +1,5 @@
 // Which conclusions would go if a theorem were withdrawn.
+import ./budget { Budget }
 import ./knowledge { Description, Knowledge, counterexample_to, is_possible }
 import ./theory { Property, Theorem, Theory, World, are_true, is_true, obeys }
 
@@ -38,23 +39,36 @@ pub fn Withdrawal.of(before: Theory, number: Int) -> Withdrawal? {
 }
 
 // Returns what would no longer be known of an object, among these properties.
-pub fn Withdrawal.losses(self, known: Knowledge, properties: [Property]) -> Description {
+pub fn Withdrawal.losses(
+  self,
+  known: Knowledge,
+  properties: [Property],
+  edit budget: Budget,
+) -> Description {
   proved require known.theory.theorems == @before.theorems
   claim never panics
   claim terminates
-  claim every property in result.has + result.lacks { properties.has(property) }
-  claim every property in properties {
-    result.has.has(property) == @loses(known.given, property, true)
+  claim if succeeds {
+    every property in result.has + result.lacks { properties.has(property) }
   }
 
-  claim every property in properties {
-    result.lacks.has(property) == @loses(known.given, property, false)
+  claim if succeeds {
+    every property in properties {
+      result.has.has(property) == @loses(known.given, property, true)
+    }
   }
 
-  after = Knowledge.of(@after, known.given) else panic("fewer theorems can't make it inconsistent")
+  claim if succeeds {
+    every property in properties {
+      result.lacks.has(property) == @loses(known.given, property, false)
+    }
+  }
+
+  after = Knowledge.of(@after, known.given, edit budget)
+    else panic("fewer theorems can't make it inconsistent")
 
   // The other theorems already make this one true of the object, so it adds nothing.
-  if not after.allows(counterexample_to(@theorem.premises, @theorem.conclusion)) {
+  if not after.allows(counterexample_to(@theorem.premises, @theorem.conclusion), edit budget) {
     return Description {}
   }
 
@@ -68,8 +82,8 @@ pub fn Withdrawal.losses(self, known: Knowledge, properties: [Property]) -> Desc
       lost.lacks.has(each) == (properties[..done].has(each) and @loses(known.given, each, false))
     }
 
-    verdict = known.verdict(property)
-    if verdict is :unknown or after.verdict(property) == verdict { continue }
+    verdict = known.verdict(property, edit budget)
+    if verdict is :unknown or after.verdict(property, edit budget) == verdict { continue }
     if verdict is :has { lost.has.push(property) } else { lost.lacks.push(property) }
   }
 
