@@ -133,7 +133,7 @@ pub type Premises {}
 
 Premises is tables.Shared {
   name = "premise"
-  fixed = ["theorem_number", "property_id"]
+  fixed = ["theorem_number", "property_id", "is_absence"]
 }
 
 pub fn premises() -> sql.Rows<Premises> { Premises.rows().read_only() }

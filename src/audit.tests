@@ -4,10 +4,19 @@ import server/scenarios { Reply, TestClient }
 import ./listener { Listener }
 import ./logic/knowledge { Description, Verdict }
 import ./logic/model
+import ./logic/theory { Statement }
 import ./notebook { Action, Entry, Notebook, Status }
 import ./vocabulary { name, object_name, phrase }
 
 // ## Requests
+
+fn properties_in(statements: [Statement], holds: Bool) -> List<Int> {
+  statements.filter(each => each.holds == holds).map(each => each.property)
+}
+
+fn names_in(statements: [Statement], holds: Bool) -> List<Text> {
+  properties_in(statements, holds).map(each => name(each))
+}
 
 fn body_of(entry: Entry) -> Text {
   match entry {
@@ -24,7 +33,8 @@ fn body_of(entry: Entry) -> Text {
       .put("holds", holds)
       .finish()
     :theorem(premises, conclusion) => json.object()
-      .put("premises", premises.map(each => name(each.property)))
+      .put("premises", names_in(premises, true))
+      .put("lacks", names_in(premises, false))
       .put("conclusion", name(conclusion.property))
       .put("holds", conclusion.holds)
       .finish()
@@ -106,7 +116,11 @@ fn Audit.check_objection(self, entry: Entry, reply: Reply) {
 
       var listener = @listener_about(object, reply)
       listener.unheard.remove(0)
-      var wanted = @as_told(Description { has: premises.map(each => each.property) })
+      var wanted = @as_told(Description {
+        has: properties_in(premises, true),
+        lacks: properties_in(premises, false),
+      })
+
       if conclusion.holds {
         wanted.lacks.push(conclusion.property)
       } else {
@@ -412,6 +426,7 @@ data FactView is Json { object: Text, property: Text, holds: Bool, withdrawn_by:
 
 data TheoremView is Json {
   premises: List<Text>,
+  lacks: List<Text>,
   conclusion: Text,
   holds: Bool,
   withdrawn_by: Text?,
@@ -425,7 +440,7 @@ pub data Contents {
   properties: List<Text> = [],
   objects: List<Text> = [],
   facts: Map<Int, (Text, Text, Bool)> = Map(),
-  theorems: Map<Int, (Set<Text>, Text, Bool)> = Map(),
+  theorems: Map<Int, (Set<Text>, Set<Text>, Text, Bool)> = Map(),
   withdrawn: Set<(Text, Int)> = Set(),
   suggestions: Map<Int, Text> = Map(),
 }
@@ -443,9 +458,13 @@ pub fn contents_of(notes: Notebook) -> Contents {
   }
 
   for line in notes.theorem_lines {
-    premises = Set.of(line.theorem.premises.map(each => name(each.property)))
-    contents.theorems[line.theorem.number] =
-      (premises, name(line.theorem.conclusion.property), line.theorem.conclusion.holds)
+    contents.theorems[line.theorem.number] = (
+      Set.of(names_in(line.theorem.premises, true)),
+      Set.of(names_in(line.theorem.premises, false)),
+      name(line.theorem.conclusion.property),
+      line.theorem.conclusion.holds,
+    )
+
     if not line.stands { contents.withdrawn.add(("theorem", line.theorem.number)) }
   }
 
@@ -472,7 +491,8 @@ pub fn Audit.read_contents(self, spare: Int) -> Contents {
     reply = @student.get("/theorems/{number}")
     if reply.status() == 404 { continue }
     theorem = json.decode<TheoremView>(reply.body)
-    contents.theorems[number] = (Set.of(theorem.premises), theorem.conclusion, theorem.holds)
+    contents.theorems[number] =
+      (Set.of(theorem.premises), Set.of(theorem.lacks), theorem.conclusion, theorem.holds)
     if theorem.withdrawn_by is not none { contents.withdrawn.add(("theorem", number)) }
   }
 

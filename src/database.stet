@@ -133,5 +133,13 @@ pub Migrations is db.Schema {
           where entry ->> 'kind' = 'theorem'
         """,
     ),
+    db.step(
+      "absences_as_premises",
+      """
+        alter table premise add column is_absence boolean not null default false;
+        update suggestion set entry = entry || jsonb_build_object('lacks', jsonb_build_array())
+          where entry ->> 'kind' = 'theorem'
+        """,
+    ),
   ]
 }

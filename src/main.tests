@@ -743,6 +743,10 @@ fn set_up_group(name: Str) -> Customer {
   _ = editor.post("/facts", fact(name, name, true))
   _ = suggest(student, "object", named("{name}4"))
 
+  absence = json.object().put("lacks", [name][..]).put("conclusion", "{name}2").finish()
+  _ = editor.post("/theorems", absence)
+  _ = suggest(student, "theorem", absence)
+
   worded = json.object()
     .put("name", "{name}5")
     .put("affirmed", "spins {name}")
@@ -1705,9 +1709,186 @@ test "a database from before absences keeps its theorems, its suggestions and th
     expect listener().get("/theorems").body
       == "Listing 1 theorem.\nTheorem 2: If an object is A, then it is B.\n"
     expect owner().get("/theorems/1").json_at("holds") == "true"
+    expect owner().get("/theorems/1").json_at("lacks") == "[]"
     expect suggest(listener(), "theorem", theorem(["B"], "A")).body
       == "That is already suggestion 1.\n"
     expect owner().post("/suggestions/1/accept", "").int_at("number") == 3
     expect owner().post("/suggestions/2/accept", "").text_at("code") == "trivial"
+  })
+}
+
+const otherwise_infinite: Str = `{"lacks":["finite"],"conclusion":"infinite"}`
+
+test "a premise of absence is met by what's lacking, and not by what's unknown" {
+  with_server(() => {
+    add_sizes()
+    _ = owner().post("/theorems", finite_excludes_infinite)
+    expect listener().post("/theorems", otherwise_infinite).body
+      == "Recorded theorem 2: If an object is not finite, then it is infinite.\n"
+
+    found = owner().get("/search?has=infinite")
+    expect found.json_at("matches") == `["the rational line","the real line"]`
+    expect found.json_at("undecided") == `[{"name":"X","unknown":["infinite"]}]`
+    expect owner().get("/search?lacks=finite&lacks=infinite").text_at("outcome") == "impossible"
+
+    again = `{"premises":[],"lacks":["finite"],"conclusion":"infinite","holds":true}`
+    expect outcome_of(owner().post("/theorems", again)) == "already_recorded"
+  })
+}
+
+test "a theorem has 1 to 10 premises in all, and no property in two places, even if it's suggested" {
+  with_server(() => {
+    letters = "abcdefghijk".char_list().map(letter => "{letter}")
+    for name in letters + ["z"] { add_properties([name]) }
+
+    for (has, lacks, conclusion, status) in [
+      (letters[..0], letters[..0], "z", 400),
+      (letters[..6], letters[6..], "z", 400),
+      (letters[..0], letters[..1], "A", 400),
+      (letters[..1], letters[..0], "A", 400),
+      (letters[..2], letters[1..3], "z", 400),
+      (letters[..5], letters[6..], "z", 201),
+      (letters[..0], letters[1..], "z", 201),
+    ] {
+      for holds in [true, false] {
+        body = json.object()
+          .put("premises", has)
+          .put("lacks", lacks)
+          .put("conclusion", conclusion)
+          .put("holds", holds)
+          .finish()
+        expect owner().post("/theorems", body).status() == status
+        expect suggest(owner(), "theorem", body).status() == status
+      }
+    }
+
+    expect owner().post("/theorems", `{"conclusion":"a"}`).status() == 400
+  })
+}
+
+test "an absence is read in the property's denying words, and counts as a mention" {
+  with_server(() => {
+    add_properties(["wild"])
+    _ = owner().post(
+      "/properties",
+      `{"name":"FPP","affirmed":"has a fixed point","denied":"has no fixed point"}`,
+    )
+    _ = owner().post("/theorems", `{"lacks":["FPP"],"conclusion":"wild"}`)
+    _ = owner().post("/theorems", `{"premises":["wild"],"conclusion":"FPP","holds":false}`)
+    expect listener().get("/theorems?about=FPP").body.lines() == [
+      "Listing 2 theorems.",
+      "Theorem 1: If an object has no fixed point, then it is wild.",
+      "Theorem 2: If an object is wild, then it has no fixed point.",
+    ]
+
+    for number in 1..=2 {
+      expect listener().delete("/property?name=FPP").body
+        == "Theorem {number} mentions FPP. Withdraw it first.\n"
+      expect owner().delete("/theorems/{number}").status() == 200
+    }
+
+    expect owner().delete("/property?name=FPP").status() == 200
+  })
+}
+
+// ## Reasoning by cases
+
+const otherwise_hyperconnected: Str =
+  `{"premises":["cofinite"],"lacks":["finite"],"conclusion":"hyperconnected"}`
+
+fn with_cases(scene: fn()) {
+  with_server(() => {
+    add_sizes()
+    expect owner().post("/theorems", finite_excludes_infinite).status() == 201
+    expect owner().post("/theorems", otherwise_infinite).status() == 201
+    add_theorem(["cofinite", "finite"], "discrete")
+    expect owner().post("/theorems", otherwise_hyperconnected).status() == 201
+    add_theorem(["discrete"], "locally connected")
+    add_theorem(["hyperconnected"], "locally connected")
+    scene()
+  })
+}
+
+test "what's true in both cases follows, though neither case does" {
+  with_cases(() => {
+    expect verdict("X", "locally connected") == "has"
+    for property in ["finite", "infinite", "discrete", "hyperconnected"] {
+      expect verdict("X", property) == "unknown"
+    }
+
+    expect outcome_of(owner().post("/facts", fact("X", "locally connected", false)))
+      == "contradiction"
+
+    refused = owner()
+      .post("/theorems", `{"premises":["cofinite"],"conclusion":"locally connected","holds":false}`)
+    expect outcome_of(refused) == "contradiction"
+    expect refused.text_at("sentences.0")
+      == "That can't be recorded, because X is a counterexample."
+    expect following.column(owner().get("/theorems?about=finite"), "items", "number")
+      == ["1", "2", "3", "4"]
+  })
+}
+
+test "what follows by cases goes with a theorem, and returns once its suggestion is accepted" {
+  with_cases(() => {
+    expect owner().get("/theorems/4/dependents").json_at("items")
+      == `[{"object":"X","has":["locally connected"],"lacks":[]}]`
+    expect owner().delete("/theorems/4").status() == 200
+    expect verdict("X", "locally connected") == "unknown"
+
+    expect suggest(add_account("Sam", :student), "theorem", otherwise_hyperconnected)
+        .text_at("sentences.0")
+      == "Suggestion 1, from Sam, is pending. A theorem, that cofinite and not finite together imply hyperconnected."
+    expect verdict("X", "locally connected") == "unknown"
+    expect owner().post("/suggestions/1/accept", "").status() == 201
+    expect verdict("X", "locally connected") == "has"
+  })
+}
+
+fn profiles() -> List<Text> {
+  following.column(owner().get("/objects"), "items", "name")
+    .map(name => owner().get("/object?name={name.percent_encode()}").body)
+}
+
+test "a theorem's contrapositive can be recorded, and then supports all that it did" {
+  with_cases(() => {
+    expect listener().get("/theorems/1/dependents").body.lines()[1..] == [
+      "1. It would no longer follow that Sierpiński space is not infinite.",
+      "2. It would no longer follow that the rational line is not finite.",
+    ]
+
+    contrapositive = `{"premises":["infinite"],"conclusion":"finite","holds":false}`
+    expect owner().post("/theorems", contrapositive).status() == 201
+    expect owner().get("/theorems/1/dependents").json_at("items") == "[]"
+
+    before = profiles()
+    expect owner().delete("/theorems/1").status() == 200
+    expect profiles() == before
+  })
+}
+
+test "a theorem that leaves no possible object is refused, even when none is recorded" {
+  with_server(() => {
+    add_properties(["A", "B"])
+    add_theorem(["A"], "B")
+    expect owner().post("/theorems", `{"premises":["A"],"conclusion":"B","holds":false}`).status()
+      == 201
+    expect owner().post("/theorems", `{"lacks":["A"],"conclusion":"B"}`).status() == 201
+
+    last_straw = `{"lacks":["A"],"conclusion":"B","holds":false}`
+    expect outcome_of(owner().post("/theorems", last_straw)) == "contradiction"
+    expect listener().post("/theorems", last_straw).body.lines()[..8] == [
+      "That can't be recorded, because it would leave no possible object.",
+      "Take any object. It is a counterexample.",
+      "Here is why it is B.",
+      "1. Assume that the object is not B.",
+      "2. Assume that the object is A, as the first of two cases.",
+      "3. By theorem 1 applied to step 2, since the object is A, it is B.",
+      "Steps 1 and 3 contradict each other, so the case of step 2, that the object is A, is impossible.",
+      "4. Assume that the object is not A, as the second of two cases.",
+    ]
+
+    add_objects(["X"])
+    expect verdict("X", "A") == "lacks" and verdict("X", "B") == "has"
   })
 }

@@ -89,7 +89,8 @@ pub fn Notebook.verdict(self, object: Int, property: Int) -> Verdict {
 }
 
 fn Notebook.is_consistent(self) -> Bool {
-  @objects.all(object => model.is_consistent(@theorems(), model.recorded(@facts(object))))
+  model.is_consistent(@theorems(), Description {})
+    and @objects.all(object => model.is_consistent(@theorems(), model.recorded(@facts(object))))
 }
 
 // ## Actions
@@ -112,6 +113,13 @@ pub fn Notebook.apply(edit self, action: Action) -> Outcome {
   if not changed.is_consistent() { return :contradiction }
   self = changed
   :done
+}
+
+fn is_trivial(entry: Entry) -> Bool {
+  entry is :theorem(premises, conclusion) and premises.any(each => {
+    each.property == conclusion.property
+      or (each.holds and premises.has(model.lacks(each.property)))
+  })
 }
 
 fn Notebook.record(edit self, entry: Entry) -> Outcome {
@@ -138,7 +146,7 @@ fn Notebook.record(edit self, entry: Entry) -> Outcome {
         return :not_found
       }
 
-      if premises.any(each => each.property == conclusion.property) { return :trivial }
+      if is_trivial(entry) { return :trivial }
       theorem = Theorem { number: @last_theorem + 1, premises, conclusion }
       is_repeat = @theorems().any(
         each => Set.of(each.premises) == Set.of(theorem.premises)
@@ -195,6 +203,7 @@ fn Notebook.remove_property(edit self, property: Int) -> Outcome {
 }
 
 fn Notebook.suggest(edit self, entry: Entry) -> Outcome {
+  if is_trivial(entry) { return :trivial }
   if @suggestions.has(SuggestionLine { entry }) { return :already_suggested }
   @suggestions.push(SuggestionLine { entry })
   :done
@@ -220,9 +229,14 @@ pub fn draw_fact(edit rng: Rng, object: Int) -> Entry {
 // Its premises may repeat, or include its conclusion.
 pub fn draw_theorem(edit rng: Rng, absences: Absences = :nowhere) -> Entry {
   size = [1, 1, 1, 2, 2, 3][rng.below(6)]
-  premises = List.filled_by(size, _ => model.has(draw_property(edit rng)))
+  premises = List.filled_by(size, _ => Statement {
+    property: draw_property(edit rng),
+    holds: absences is not :anywhere or rng.below(2) == 0,
+  })
+
   property = draw_property(edit rng)
-  :theorem(premises, Statement { property, holds: absences is :nowhere or rng.below(3) > 0 })
+  conclusion = Statement { property, holds: absences is :nowhere or rng.below(3) > 0 }
+  :theorem(premises.sorted_by(each => not each.holds), conclusion)
 }
 
 // Most are numbers from `likely`. The rest are any up to `last`, or the one after it.

@@ -51,10 +51,11 @@ fn Entry.sentences(self) -> Text {
       "A fact, that {new.object} {verb} the property {new.property}.{remark("Source", new.source)}"
     }
     :theorem(new) => {
-      verb = if new.premises.size == 1 { "implies" } else { "together imply" }
-      premises = series(new.premises.map(name => names.tidy(name)))
+      premises =
+        new.premises.map(name => names.tidy(name)) + new.lacks.map(name => "not {names.tidy(name)}")
+      verb = if premises.size == 1 { "implies" } else { "together imply" }
       conclusion = "{if new.holds { "" } else { "not " }}{new.conclusion}"
-      "A theorem, that {premises} {verb} {conclusion}.{remark("Source", new.source)}"
+      "A theorem, that {series(premises)} {verb} {conclusion}.{remark("Source", new.source)}"
     }
   }
 }
@@ -100,6 +101,8 @@ fn send(request: Request, suggestion: Suggestion, status: u16 = 200) -> Response
 }
 
 fn suggest(author: Suggester, edit tx: Tx, request: Request, entry: Entry) -> Response {
+  if entry is :theorem(new) { new.check_not_trivial() }
+
   pending = author.pending_suggestions()
   if tx.one<Int>("select number from {pending} where entry = {AsText(entry)}::jsonb")
       is some(same) {

@@ -26,13 +26,30 @@ pub fn add_routes(edit router: http.Router<Identity>) {
   router.change("DELETE /theorems/:number", withdraw)
 }
 
-pub type PremiseNames = List<Name> where 1 <= it.size <= 10, "must name 1 to 10 properties"
-
 pub data NewTheorem is Json {
-  premises: PremiseNames,
+  premises: List<Name> = [],
+  lacks: List<Name> = [],
   conclusion: Name,
   holds: Bool = true,
   source: Remark = "",
+}
+  where 1 <= premises.size + lacks.size <= 10,
+    "must name 1 to 10 properties in premises and lacks together"
+
+// This isn't in the `where`, since a stored suggestion may be from before it was checked.
+pub fn NewTheorem.check_not_trivial(self) {
+  has = @premises.map(name => names.key(name))
+  lacks = @lacks.map(name => names.key(name))
+  if (has + lacks).has(names.key(@conclusion)) {
+    fail reply.refuse(:trivial, "A theorem's conclusion can't be one of its premises.")
+  }
+
+  if has.any(key => lacks.has(key)) {
+    fail reply.refuse(
+      :trivial,
+      "A theorem's premises can't include both a property and its absence.",
+    )
+  }
 }
 
 pub fn add(editor: Editor, edit tx: Tx, request: Request, new: NewTheorem) -> Response {
@@ -42,15 +59,12 @@ pub fn add(editor: Editor, edit tx: Tx, request: Request, new: NewTheorem) -> Re
       and were_checked(all, standing, from, to)
   }
 
-  premises = Description { has: properties.ids_of(edit tx, new.premises) }.statements()
-  conclusion = Statement {
-    property: properties.named(edit tx, new.conclusion).id,
-    holds: new.holds,
-  }
-
-  if premises.any(premise => premise.property == conclusion.property) {
-    fail reply.refuse(:trivial, "A theorem's conclusion can't be one of its premises.")
-  }
+  has = properties.ids_of(edit tx, new.premises)
+  lacks = properties.ids_of(edit tx, new.lacks)
+  premises = Description { has, lacks }.statements()
+  property = properties.named(edit tx, new.conclusion).id
+  conclusion = Statement { property, holds: new.holds }
+  new.check_not_trivial()
 
   theory = cabinet.standing_theory(edit tx)
   twin =
@@ -82,9 +96,10 @@ fn insert(
     """))
 
   for premise in premises {
-    tx.execute(
-      "insert into {editor.premises()} (theorem_number, property_id) values ({number}, {premise.property})"
-    )
+    tx.execute("""
+      insert into {editor.premises()} (theorem_number, property_id, is_absence)
+      values ({number}, {premise.property}, {not premise.holds})
+      """)
   }
 
   number
@@ -122,6 +137,17 @@ fn check_for_counterexample(
     invariant were_checked(all[..min(20 * done, all.size)], theory, premises, conclusion)
 
     check_batch(edit tx, batch, theory, premises, conclusion, edit budget)
+  }
+
+  // Some object has to be possible, even if none is recorded.
+  anything = Example { name: "the object", facts: [] }
+  if refutation(edit tx, anything, theory, premises, conclusion, edit budget) is some(reasons) {
+    objection = "That can't be recorded, because it would leave no possible object."
+    fail reply.refuse(
+      :contradiction,
+      objection,
+      ["Take any object. It is a counterexample."] + reasons,
+    )
   }
 }
 
@@ -204,7 +230,10 @@ fn list(_: Reader, edit tx: Tx, request: Request, filter: Filter, paging: Paging
   var listed = rows().where("withdrawn_by is null and number > {paging.after_number()}")
   if filter.about is some(name) {
     id = properties.named(edit tx, name).id
-    listed = listed.where("conclusion_id = {id} or {id} = any(premises)")
+    listed = listed.where("""
+      conclusion_id = {id}
+        or number in (select theorem_number from {access.premises()} where property_id = {id})
+      """)
   }
 
   page = tx.page<TheoremRow>(listed, "number", paging.first_page())
@@ -228,6 +257,7 @@ fn show(_: Reader, edit tx: Tx, request: Request, number: Int) -> Response {
 data TheoremRow is Row {
   number: Int,
   premises: List<Int>,
+  lacks: List<Int>,
   conclusion_id: Int,
   holds: Bool,
   source: Text,
@@ -241,7 +271,10 @@ fn rows() -> sql.Rows<TheoremRow> {
       withdrawer.name as withdrawn_by,
       array(
         select property_id from {access.premises()}
-        where theorem_number = theorem.number order by property_id) as premises
+        where theorem_number = theorem.number and not is_absence order by property_id) as premises,
+      array(
+        select property_id from {access.premises()}
+        where theorem_number = theorem.number and is_absence order by property_id) as lacks
     from {access.theorems()}
     join {access.account_names()} recorder on recorder.id = theorem.recorded_by
     left join {access.account_names()} withdrawer on withdrawer.id = theorem.withdrawn_by
@@ -258,6 +291,7 @@ data TheoremView is Json {
   number: Int,
   statement: Text,
   premises: List<Text>,
+  lacks: List<Text>,
   conclusion: Text,
   holds: Bool,
   source: Text,
@@ -268,11 +302,12 @@ data TheoremView is Json {
 fn TheoremRow.view(self, words: Wording) -> TheoremView {
   TheoremView {
     number: @number,
-    statement: words.implication(Description { has: @premises }.statements(), Statement {
-      property: @conclusion_id,
-      holds: @holds,
-    }),
+    statement: words.implication(
+      Description { has: @premises, lacks: @lacks }.statements(),
+      Statement { property: @conclusion_id, holds: @holds },
+    ),
     premises: words.names(@premises),
+    lacks: words.names(@lacks),
     conclusion: words.name(@conclusion_id),
     holds: @holds,
     source: @source,
