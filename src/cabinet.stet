@@ -107,7 +107,7 @@ fn Example.clashing_entries(self, theory: Theory, edit budget: Budget) -> List<T
     else panic("they're inconsistent")
   entries = found.steps().map(step => match step.reason {
     :fact(number) => "fact {number}"
-    :theorem(number, _) => "theorem {number}"
+    :theorem(number, _) | :contrapositive(number, _) => "theorem {number}"
     :assumption => panic("nothing was assumed")
   })
 

@@ -148,6 +148,8 @@ fn Telling.sentence(self, step: Step, earlier: StepNumbers) -> Text {
     :fact(number) => "By fact {number}, {@subject} {phrase}."
     :assumption => "Assume that {@subject} {phrase}."
     :theorem(number, cited) => "By theorem {number} {@applied_to(cited, earlier)}, it {phrase}."
+    :contrapositive(number, cited) =>
+      "By the contrapositive of theorem {number} {@applied_to(cited, earlier)}, it {phrase}."
   }
 }
 

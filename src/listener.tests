@@ -143,11 +143,22 @@ fn Listener.check_step(self, text: Str, edit earlier: Steps, assumed: Descriptio
     return said
   }
 
+  if text.strip_prefix("By the contrapositive of theorem ") is some(rest) {
+    // Other cabinets keep the sentences that they had before there were contrapositives.
+    expect @theorems.any(theorem => theorem.premises.any(premise => not premise.holds))
+    return @check_theorem(rest, edit earlier, is_contrapositive: true)
+  }
+
   @check_theorem(without_prefix(text, "By theorem "), edit earlier)
 }
 
 // The text is like "7 applied to steps 1 and 2, since X is P and is Q, it is R".
-fn Listener.check_theorem(self, text: Str, edit earlier: Steps) -> Statement {
+fn Listener.check_theorem(
+  self,
+  text: Str,
+  edit earlier: Steps,
+  is_contrapositive: Bool = false,
+) -> Statement {
   (number, application) = split(text, " applied to ")
   (citation, argument) = split(application, ", since {@subject} ")
   (premises, conclusion) = split(argument, ", it ")
@@ -159,10 +170,17 @@ fn Listener.check_theorem(self, text: Str, edit earlier: Steps) -> Statement {
 
   theorem = @theorems.first_where(each => each.number == to_number(number))
     else panic("theorem {number} doesn't stand")
-  expect Set.of(cited) == Set.of(theorem.premises)
-
   said = meaning(conclusion)
-  expect said == theorem.conclusion
+  if is_contrapositive {
+    denied = theorem.premises.first_where(premise => are_opposites(premise, said))
+      else panic("it doesn't deny a premise: {text}")
+    others = theorem.premises.filter(premise => premise != denied)
+    opposite = Statement { ..theorem.conclusion, holds: not theorem.conclusion.holds }
+    expect Set.of(cited) == Set.of(others + [opposite])
+  } else {
+    expect Set.of(cited) == Set.of(theorem.premises) and said == theorem.conclusion
+  }
+
   said
 }
 

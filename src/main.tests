@@ -1811,7 +1811,17 @@ fn with_cases(scene: fn()) {
 
 test "what's true in both cases follows, though neither case does" {
   with_cases(() => {
-    expect verdict("X", "locally connected") == "has"
+    expect listener().get(question("X", "locally connected")).body.lines() == [
+      "Yes, X is locally connected.",
+      "1. Assume that X is not locally connected.",
+      "2. By fact 4, X is cofinite.",
+      "3. By the contrapositive of theorem 5 applied to step 1, since X is not locally connected, it is not discrete.",
+      "4. By the contrapositive of theorem 6 applied to step 1, since X is not locally connected, it is not hyperconnected.",
+      "5. By the contrapositive of theorem 3 applied to steps 2 and 3, since X is cofinite and is not discrete, it is not finite.",
+      "6. By theorem 4 applied to steps 2 and 5, since X is cofinite and is not finite, it is hyperconnected.",
+      "Steps 4 and 6 contradict each other, so X is locally connected.",
+    ]
+
     for property in ["finite", "infinite", "discrete", "hyperconnected"] {
       expect verdict("X", property) == "unknown"
     }
@@ -1877,18 +1887,51 @@ test "a theorem that leaves no possible object is refused, even when none is rec
 
     last_straw = `{"lacks":["A"],"conclusion":"B","holds":false}`
     expect outcome_of(owner().post("/theorems", last_straw)) == "contradiction"
-    expect listener().post("/theorems", last_straw).body.lines()[..8] == [
+    expect listener().post("/theorems", last_straw).body.lines() == [
       "That can't be recorded, because it would leave no possible object.",
       "Take any object. It is a counterexample.",
       "Here is why it is B.",
       "1. Assume that the object is not B.",
-      "2. Assume that the object is A, as the first of two cases.",
-      "3. By theorem 1 applied to step 2, since the object is A, it is B.",
-      "Steps 1 and 3 contradict each other, so the case of step 2, that the object is A, is impossible.",
-      "4. Assume that the object is not A, as the second of two cases.",
+      "2. By the contrapositive of theorem 1 applied to step 1, since the object is not B, it is not A.",
+      "3. By theorem 3 applied to step 2, since the object is not A, it is B.",
+      "Steps 1 and 3 contradict each other, so the object is B.",
+      "Here is why it is not A.",
+      "1. Assume that the object is A.",
+      "2. By theorem 1 applied to step 1, since the object is A, it is B.",
+      "3. By theorem 2 applied to step 1, since the object is A, it is not B.",
+      "Steps 2 and 3 contradict each other, so the object is not A.",
     ]
 
     add_objects(["X"])
     expect verdict("X", "A") == "lacks" and verdict("X", "B") == "has"
+  })
+}
+
+test "each case is opened and closed in words" {
+  with_server(() => {
+    add_properties(["odd", "A", "B"])
+    for body in [
+      `{"premises":["odd","A"],"conclusion":"B"}`,
+      `{"premises":["odd","A"],"conclusion":"B","holds":false}`,
+      `{"premises":["odd"],"lacks":["A"],"conclusion":"B"}`,
+      `{"premises":["odd"],"lacks":["A"],"conclusion":"B","holds":false}`,
+    ] {
+      expect owner().post("/theorems", body).status() == 201
+    }
+
+    expect listener().get("/search?has=odd").body.lines() == [
+      "There can be no object that is odd.",
+      "1. Assume that the object is odd.",
+      "2. Assume that the object is A, as the first of two cases.",
+      "3. By theorem 1 applied to steps 1 and 2, since the object is odd and is A, it is B.",
+      "4. By theorem 2 applied to steps 1 and 2, since the object is odd and is A, it is not B.",
+      "Steps 3 and 4 contradict each other, so the case of step 2, that the object is A, is impossible.",
+      "5. Assume that the object is not A, as the second of two cases.",
+      "6. By theorem 3 applied to steps 1 and 5, since the object is odd and is not A, it is B.",
+      "7. By theorem 4 applied to steps 1 and 5, since the object is odd and is not A, it is not B.",
+      "Steps 6 and 7 contradict each other, so the case of step 5, that the object is not A, is impossible.",
+      "Together, the cases of steps 2 and 5 cover both possibilities, and show a contradiction either way.",
+      "So there is no such object.",
+    ]
   })
 }

@@ -23,7 +23,7 @@ pub fn suppose(
   supposed: [Statement],
   edit budget: Budget,
 ) -> Finding fails TooHard {
-  closure = theory.close(start, supposed, edit budget)
+  closure = theory.close(start, supposed, :refute, edit budget)
   var finding: Finding = if closure.clash is some(property) {
     :impossible(Draft.of_clash(property))
   } else {

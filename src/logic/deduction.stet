@@ -10,9 +10,20 @@ import ./theory {
 pub data Fact { number: Int, property: Property, holds: Bool }
 
 // `cited` is what the earlier steps say that the theorem is applied to.
-pub type Reason = fact(number: Int) | assumption | theorem(number: Int, cited: List<Statement>)
+pub type Reason =
+  | fact(number: Int)
+  | assumption
+  | theorem(number: Int, cited: List<Statement>)
+  | contrapositive(number: Int, cited: List<Statement>)
 
 pub data Step { says: Statement, reason: Reason }
+
+pub fn Step.cited(self) -> [Statement] {
+  match @reason {
+    :fact(_) | :assumption => []
+    :theorem(_, cited) | :contrapositive(_, cited) => cited
+  }
+}
 
 // Some steps, and then what they were to show, or a property that they both affirm and deny, or a
 // split into two cases. Nothing comes after a split, so no step can cite one inside a closed case.
@@ -40,6 +51,18 @@ pub spec fn is_justified(step: Step, theorems: [Theorem], grounds: Grounds) -> B
     :theorem(number, cited) => any theorem in theorems {
       theorem.number == number and theorem.conclusion == step.says and theorem.premises == cited
     }
+    :contrapositive(number, cited) => any theorem in theorems {
+      theorem.number == number and is_contrapositive(theorem, cited, step.says)
+    }
+  }
+}
+
+// It denies one premise, and cites the others and the conclusion's opposite.
+pub spec fn is_contrapositive(theorem: Theorem, cited: [Statement], says: Statement) -> Bool {
+  theorem.premises.has(says.opposite()) and every each: Statement {
+    cited.has(each)
+      == (each == theorem.conclusion.opposite()
+        or (theorem.premises.has(each) and each != says.opposite()))
   }
 }
 
@@ -56,8 +79,8 @@ pub spec fn all_justified(deduction: Deduction, theorems: [Theorem], grounds: Gr
 // The deduction cites this statement somewhere that no earlier step has said it.
 pub spec fn takes_for_granted(deduction: Deduction, statement: Statement) -> Bool {
   match deduction {
-    :step(step, rest) => (step.reason is :theorem(_, cited) and cited.has(statement))
-      or (step.says != statement and takes_for_granted(rest, statement))
+    :step(step, rest) =>
+      step.cited().has(statement) or (step.says != statement and takes_for_granted(rest, statement))
     :shown(goal) => statement == goal
     :contradiction(property) => statement.property == property
     :cases(property, first, second) => (takes_for_granted(first, statement)
@@ -143,7 +166,7 @@ pub fn derive(
     is_valid(found, theory.theorems, grounds) and ends_with(found, goal)
   }
 
-  closure = theory.close(Settled {}, grounds.description().statements(), edit budget)
+  closure = theory.close(Settled {}, grounds.description().statements(), :exhaust, edit budget)
   if not closure.settled.has(goal) { return none }
 
   var draft = Draft { deduction: :shown(goal), needed: Set.of([goal]) }
@@ -166,7 +189,7 @@ pub fn refute(theory: Theory, grounds: Grounds, edit budget: Budget) -> Deductio
   }
 
   given = grounds.description().statements()
-  closure = theory.close(Settled {}, given, edit budget)
+  closure = theory.close(Settled {}, given, :exhaust, edit budget)
   if closure.clash is some(property) {
     return refute_forwards(property, closure.applied, theory.theorems, grounds)
   }
@@ -237,7 +260,7 @@ pub fn Draft.of_cases(property: Property, take first: Draft, take second: Draft)
 
 fn Draft.begin_with(edit self, take step: Step) {
   _ = @needed.swap_remove(step.says)
-  if step.reason is :theorem(_, cited) { @needed.extend(cited) }
+  @needed.extend(step.cited())
   rest = replace(edit @deduction, :shown(step.says))
   @deduction = :step(step, rest)
   @step_count += 1
@@ -245,11 +268,17 @@ fn Draft.begin_with(edit self, take step: Step) {
 
 pub fn Draft.retrace(edit self, applied: [Inference], theorems: [Theorem]) {
   for inference in reverse applied {
-    if not @needed.has(inference.gives) { continue }
-
-    theorem = theorems[inference.at]
-    @begin_with(Step { says: inference.gives, reason: :theorem(theorem.number, theorem.premises) })
+    if @needed.has(inference.gives) { @begin_with(apply(theorems[inference.at], inference.gives)) }
   }
+}
+
+fn apply(theorem: Theorem, says: Statement) -> Step {
+  if says == theorem.conclusion {
+    return Step { says, reason: :theorem(theorem.number, theorem.premises) }
+  }
+
+  others = theorem.premises.filter(premise => premise != says.opposite())
+  Step { says, reason: :contrapositive(theorem.number, others + [theorem.conclusion.opposite()]) }
 }
 
 fn Draft.cite(edit self, statement: Statement, grounds: Grounds) {

@@ -13,8 +13,7 @@ fn facts_of(marks: Marks) -> List<Fact> {
 
 fn is_cited(statement: Statement, part: Deduction) -> Bool {
   match part {
-    :step(step, rest) =>
-      (step.reason is :theorem(_, cited) and cited.has(statement)) or is_cited(statement, rest)
+    :step(step, rest) => step.cited().has(statement) or is_cited(statement, rest)
     :shown(goal) => statement == goal
     :contradiction(property) => statement.property == property
     :cases(_, first, second) => is_cited(statement, first) or is_cited(statement, second)

@@ -70,7 +70,7 @@ pub fn Knowledge.of(theory: Theory, take given: Description, edit budget: Budget
     known.theory.theorems == theory.theorems and known.given == given
   }
 
-  closure = theory.close(Settled {}, given.statements(), edit budget)
+  closure = theory.close(Settled {}, given.statements(), :refute, edit budget)
   witness = try cases.find_world(theory, closure, edit budget)
   Knowledge { theory, given, settled: closure.settled, witness }
 }
@@ -84,7 +84,7 @@ pub fn Knowledge.allows(self, supposed: [Statement], edit budget: Budget) -> Boo
   if @is_witnessed(supposed) { return true }
   if supposed.any(each => @settled.has(each.opposite())) { return false }
 
-  closure = @theory.close(@settled, supposed, edit budget)
+  closure = @theory.close(@settled, supposed, :refute, edit budget)
   cases.find_world(@theory, closure, edit budget) is not none
 }
 

@@ -56,7 +56,9 @@ pub spec fn agrees(world: World, settled: Settled) -> Bool {
 }
 
 // `by_premise` has the positions of the theorems that each statement is a premise of, and
-// `from_absences` those of the theorems that have an absence among their premises.
+// `from_absences` those of the theorems that have an absence among their premises. If there are
+// any, `by_premise` also lists each theorem under its conclusion's opposite, for its
+// contrapositives.
 pub type Theory {
   pub readonly theorems: List<Theorem>,
   by_premise: Map<Statement, List<Size>>,
@@ -85,11 +87,20 @@ pub fn Theory.new(take theorems: List<Theorem>) -> Theory {
   claim terminates
   claim result.theorems == theorems
 
+  var from_absences = List<Size>()
+  for at, theorem in theorems {
+    if theorem.premises.any(premise => not premise.holds) { from_absences.push(at) }
+  }
+
   var by_premise = Map<Statement, List<Size>>()
   for at, theorem in theorems {
     invariant lists_only_below(by_premise, theorems.size)
     invariant every i in 0..at {
       every premise in theorems[i].premises { is_listed(by_premise, premise, i) }
+    }
+
+    if not from_absences.is_empty() {
+      by_premise.get_or_insert(theorem.conclusion.opposite(), []).push(at)
     }
 
     for done, premise in theorem.premises {
@@ -102,11 +113,6 @@ pub fn Theory.new(take theorems: List<Theorem>) -> Theory {
 
       by_premise.get_or_insert(premise, []).push(at)
     }
-  }
-
-  var from_absences = List<Size>()
-  for at, theorem in theorems {
-    if theorem.premises.any(premise => not premise.holds) { from_absences.push(at) }
   }
 
   Theory { theorems, by_premise, from_absences }
@@ -144,7 +150,7 @@ fn Theorem.is_broken_by(self, world: World, edit budget: Budget) -> Bool {
   true
 }
 
-// The theorem at this position was applied, and gave this.
+// The theorem at this position gave this. Unless that's its conclusion, a contrapositive was used.
 pub data Inference { at: Size, gives: Statement }
 
 // Some statements and what follows from them, with the inferences in the order that they were made.
@@ -198,8 +204,18 @@ pub spec fn names_any_clash(clash: Property?, settled: Settled) -> Bool {
 const work_to_begin = 100
 const work_to_add = 10
 
-// Adds statements to `start`, and applies the theorems until they give nothing new.
-pub fn Theory.close(self, start: Settled, added: [Statement], edit budget: Budget) -> Closure {
+// `exhaust` applies theorems forwards until they give nothing new. `refute` stops at a clash, and
+// where there could be cases it also uses contrapositives, each of which saves a split.
+pub type Aim = exhaust | refute
+
+// Adds statements to `start`, and applies the theorems to them.
+pub fn Theory.close(
+  self,
+  start: Settled,
+  added: [Statement],
+  aim: Aim,
+  edit budget: Budget,
+) -> Closure {
   proved require is_closed(start, @theorems), names_any_clash(none, start)
   claim is_closed(result.settled, @theorems) and names_any_clash(result.clash, result.settled)
   claim is_forced(result.settled, @theorems, start, added)
@@ -212,6 +228,7 @@ pub fn Theory.close(self, start: Settled, added: [Statement], edit budget: Budge
   claim terminates
 
   budget.spend(work_to_begin)
+  goes_backwards = aim is :refute and not @from_absences.is_empty()
 
   // Each statement that's found waits in `pending` for its theorems to be tried.
   var found = copy start, applied = List<Inference>(), pending = List<Statement>()
@@ -226,7 +243,7 @@ pub fn Theory.close(self, start: Settled, added: [Statement], edit budget: Budge
 
   // Taking the oldest first finds short chains of theorems, which are quicker to listen to.
   var next: Size = 0
-  while next < pending.size {
+  while next < pending.size and (clash is none or aim is :exhaust) {
     decreases pending.size - next + unmet_count(@theorems, found)
     invariant is_chain(start, added, applied, @theorems)
     invariant is_forced(found, @theorems, start, added)
@@ -247,16 +264,21 @@ pub fn Theory.close(self, start: Settled, added: [Statement], edit budget: Budge
       }
 
       theorem = @theorems[at]
-      gives = theorem.conclusion
-      if found.has(gives) { continue }
+      if found.has(theorem.conclusion) { continue }
 
       met[at] = theorem.next_unmet(found, met[at], edit budget)
-      if met[at] == theorem.premises.size {
-        if clash is none and found.has(gives.opposite()) { clash = gives.property }
-        _ = found.add(gives)
-        pending.push(gives)
-        applied.push(Inference { at, gives })
+      gives = if met[at] == theorem.premises.size {
+        theorem.conclusion
+      } else if goes_backwards and theorem.denies_premise(met[at], found, edit budget) {
+        theorem.premises[met[at]].opposite()
+      } else {
+        continue
       }
+
+      if clash is none and found.has(gives.opposite()) { clash = gives.property }
+      _ = found.add(gives)
+      pending.push(gives)
+      applied.push(Inference { at, gives })
     }
   }
 
@@ -276,6 +298,17 @@ fn Theorem.next_unmet(self, settled: Settled, from: Size, edit budget: Budget) -
   }
 
   @premises.size
+}
+
+// If the conclusion is false and only one premise is left open, that premise is false. Those before
+// `unmet` have been found already.
+fn Theorem.denies_premise(self, unmet: Size, settled: Settled, edit budget: Budget) -> Bool {
+  require unmet < @premises.size
+
+  budget.spend(1)
+  settled.has(@conclusion.opposite())
+    and not settled.has(@premises[unmet].opposite())
+    and @next_unmet(settled, unmet + 1, edit budget) == @premises.size
 }
 
 pub spec fn is_forced(

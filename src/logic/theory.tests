@@ -4,7 +4,12 @@ fn closure_of(added: [Property]) -> List<Property> {
   theory = Theory([model.implies(1, [3], 4), model.implies(2, [1, 2], 3), model.implies(3, [4], 3)])
 
   var budget = Budget {}
-  theory.close(Settled {}, added.map(each => model.has(each)), edit budget).settled.present
+  theory.close(
+    Settled {},
+    added.map(each => model.has(each)),
+    :exhaust,
+    edit budget,
+  ).settled.present
     .keys()
     .sorted()
 }
