@@ -108,9 +108,9 @@ fn Telling.go_through(edit self, part: Deduction, take earlier: StepNumbers, con
       both = [Statement { property, holds: true }, Statement { property, holds: false }]
       @sentences.push("Steps {cite(both, earlier)} contradict each other, so {conclusion}.")
     }
-    :cases(property, if_present, if_absent) => {
-      first = @tell_case(Statement { property, holds: true }, if_present, copy earlier)
-      second = @tell_case(Statement { property, holds: false }, if_absent, earlier)
+    :cases(assumed, if_true, if_false) => {
+      first = @tell_case("first", assumed, if_true, copy earlier)
+      second = @tell_case("second", assumed.opposite(), if_false, earlier)
       @sentences.push(
         "Together, the cases of steps {first} and {second} cover both possibilities, and show a contradiction either way."
       )
@@ -123,12 +123,12 @@ fn Telling.go_through(edit self, part: Deduction, take earlier: StepNumbers, con
 // so they can't be cited once it's closed.
 fn Telling.tell_case(
   edit self,
+  which: Str,
   assumed: Statement,
   part: Deduction,
   take earlier: StepNumbers,
 ) -> Size {
   assumption = "{@subject} {@words.says(assumed)}"
-  which = if assumed.holds { "first" } else { "second" }
   number = @add_step("Assume that {assumption}, as the {which} of two cases.")
   earlier[assumed] = number
   @go_through(part, earlier, "the case of step {number}, that {assumption}, is impossible")

@@ -1922,14 +1922,14 @@ test "each case is opened and closed in words" {
     expect listener().get("/search?has=odd").body.lines() == [
       "There can be no object that is odd.",
       "1. Assume that the object is odd.",
-      "2. Assume that the object is A, as the first of two cases.",
-      "3. By theorem 1 applied to steps 1 and 2, since the object is odd and is A, it is B.",
-      "4. By theorem 2 applied to steps 1 and 2, since the object is odd and is A, it is not B.",
-      "Steps 3 and 4 contradict each other, so the case of step 2, that the object is A, is impossible.",
-      "5. Assume that the object is not A, as the second of two cases.",
-      "6. By theorem 3 applied to steps 1 and 5, since the object is odd and is not A, it is B.",
-      "7. By theorem 4 applied to steps 1 and 5, since the object is odd and is not A, it is not B.",
-      "Steps 6 and 7 contradict each other, so the case of step 5, that the object is not A, is impossible.",
+      "2. Assume that the object is not A, as the first of two cases.",
+      "3. By theorem 3 applied to steps 1 and 2, since the object is odd and is not A, it is B.",
+      "4. By theorem 4 applied to steps 1 and 2, since the object is odd and is not A, it is not B.",
+      "Steps 3 and 4 contradict each other, so the case of step 2, that the object is not A, is impossible.",
+      "5. Assume that the object is A, as the second of two cases.",
+      "6. By theorem 1 applied to steps 1 and 5, since the object is odd and is A, it is B.",
+      "7. By theorem 2 applied to steps 1 and 5, since the object is odd and is A, it is not B.",
+      "Steps 6 and 7 contradict each other, so the case of step 5, that the object is A, is impossible.",
       "Together, the cases of steps 2 and 5 cover both possibilities, and show a contradiction either way.",
       "So there is no such object.",
     ]

@@ -9,11 +9,15 @@ pub type TooHard = too_much_work | too_many_steps
 pub type StepLimit = Int where 0 <= it <= max_steps
 
 // A unit of work takes about as long as looking up whether an object has one property.
-pub data Budget { work_left: Size = max_work, step_limit: StepLimit = max_steps }
+pub data Budget { work_left: Size = max_work }
 
-// Only `Theory.check_limits` gives up, so work may go on after there's none left.
+// Work goes on after there's none left, until the next `check`.
 pub fn Budget.spend(edit self, work: Size) {
-  claim @work_left == max(old @work_left - work, 0) and @step_limit == old @step_limit
+  claim @work_left == max(old @work_left - work, 0)
 
   @work_left = max(@work_left - work, 0)
+}
+
+pub fn Budget.check(self) {
+  if @work_left == 0 { fail TooHard.too_much_work }
 }

@@ -1,6 +1,7 @@
 // Deductions that a person can check, one step at a time.
-import ./budget { Budget }
+import ./budget { Budget, max_steps }
 import ./cases
+import ./guess { Guess }
 import ./knowledge { Description, is_possible }
 import ./theory {
   Closure, Inference, Property, Settled, Statement, Theorem, Theory, World, is_closed,
@@ -31,7 +32,7 @@ pub type Deduction =
   | step(Step, rest: Deduction)
   | shown(Statement)
   | contradiction(Property)
-  | cases(Property, if_present: Deduction, if_absent: Deduction)
+  | cases(Statement, if_true: Deduction, if_false: Deduction)
 
 // What a deduction may start from.
 pub data Grounds { facts: List<Fact> = [], assumed: Description = Description {} }
@@ -83,10 +84,8 @@ pub spec fn takes_for_granted(deduction: Deduction, statement: Statement) -> Boo
       step.cited().has(statement) or (step.says != statement and takes_for_granted(rest, statement))
     :shown(goal) => statement == goal
     :contradiction(property) => statement.property == property
-    :cases(property, first, second) => (takes_for_granted(first, statement)
-        and statement != Statement { property, holds: true })
-      or (takes_for_granted(second, statement)
-        and statement != Statement { property, holds: false })
+    :cases(assumed, first, second) => (takes_for_granted(first, statement) and statement != assumed)
+      or (takes_for_granted(second, statement) and statement != assumed.opposite())
   }
 }
 
@@ -194,14 +193,24 @@ pub fn refute(theory: Theory, grounds: Grounds, edit budget: Budget) -> Deductio
     return refute_forwards(property, closure.applied, theory.theorems, grounds)
   }
 
-  var draft = match cases.suppose(theory, Settled {}, given, edit budget) {
-    :possible(_) => return none
-    :impossible(found) => found
+  if theory.may_take_cases() { refute_by_cases(theory, grounds, edit budget) } else { none }
+}
+
+fn refute_by_cases(theory: Theory, grounds: Grounds, edit budget: Budget) -> Deduction? {
+  budget.check()
+  closure = theory.close(Settled {}, grounds.description().statements(), :refute, edit budget)
+  var draft = if closure.clash is some(property) {
+    Draft.of_clash(property)
+  } else {
+    match take cases.decide(theory, closure, Guess.lacking_everything(theory), edit budget) {
+      :possible(_) => return none
+      :impossible(found) => found
+    }
   }
 
+  draft.retrace(closure.applied, theory.theorems)
   draft.finish(grounds)
-  theory.check_limits(budget, draft.step_count)
-  take draft.deduction
+  cases.within(max_steps, draft).deduction
 }
 
 fn refute_forwards(
@@ -248,13 +257,13 @@ pub fn Draft.of_clash(property: Property) -> Draft {
   Draft { deduction: :contradiction(property), needed: Set.of(both) }
 }
 
-pub fn Draft.of_cases(property: Property, take first: Draft, take second: Draft) -> Draft {
-  _ = first.needed.swap_remove(Statement { property, holds: true })
-  _ = second.needed.swap_remove(Statement { property, holds: false })
+pub fn Draft.of_cases(assumed: Statement, take first: Draft, take second: Draft) -> Draft {
+  _ = first.needed.swap_remove(assumed)
+  _ = second.needed.swap_remove(assumed.opposite())
   Draft {
     needed: first.needed.union(second.needed),
     step_count: first.step_count + second.step_count + 2,
-    deduction: :cases(property, take first.deduction, take second.deduction),
+    deduction: :cases(assumed, take first.deduction, take second.deduction),
   }
 }
 

@@ -24,9 +24,9 @@ fn has_no_idle_step(part: Deduction) -> Bool {
   match part {
     :step(step, rest) => is_cited(step.says, rest) and has_no_idle_step(rest)
     :shown(_) | :contradiction(_) => true
-    :cases(property, first, second) => is_cited(model.has(property), first)
+    :cases(assumed, first, second) => is_cited(assumed, first)
       and has_no_idle_step(first)
-      and is_cited(model.lacks(property), second)
+      and is_cited(assumed.opposite(), second)
       and has_no_idle_step(second)
   }
 }

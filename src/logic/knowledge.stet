@@ -4,6 +4,7 @@
 // known only if it's true in all of those, which is why an unknown property is never false.
 import ./budget { Budget }
 import ./cases
+import ./guess { Guess }
 import ./theory {
   Property, Settled, Statement, Theorem, Theory, World, agrees, are_true, is_closed, is_true,
   names_any_clash, obeys,
@@ -71,7 +72,7 @@ pub fn Knowledge.of(theory: Theory, take given: Description, edit budget: Budget
   }
 
   closure = theory.close(Settled {}, given.statements(), :refute, edit budget)
-  witness = try cases.find_world(theory, closure, edit budget)
+  witness = try cases.find_world(theory, closure, Guess.lacking_everything(theory), edit budget)
   Knowledge { theory, given, settled: closure.settled, witness }
 }
 
@@ -85,7 +86,7 @@ pub fn Knowledge.allows(self, supposed: [Statement], edit budget: Budget) -> Boo
   if supposed.any(each => @settled.has(each.opposite())) { return false }
 
   closure = @theory.close(@settled, supposed, :refute, edit budget)
-  cases.find_world(@theory, closure, edit budget) is not none
+  cases.find_world(@theory, closure, Guess { world: @witness }, edit budget) is not none
 }
 
 fn Knowledge.is_witnessed(self, statements: [Statement]) -> Bool {

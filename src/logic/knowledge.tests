@@ -44,7 +44,7 @@ test "with any budget, an answer is right or is given up, and only for an absenc
   theory = Theory(model.theorems_of(rules))
   (given, wanted) = (model.description_of(facts), model.description_of(search))
   for work_left in 0..1_000 by 50 {
-    var budget = Budget { work_left, step_limit: work_left / 200 }
+    var budget = Budget { work_left }
     fit = {
       known = Knowledge.of(theory, given, edit budget)
       known?.fit(wanted, edit budget)

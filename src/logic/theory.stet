@@ -1,5 +1,5 @@
 // Theorems, and all that follows from some statements by applying them.
-import ./budget { Budget, TooHard }
+import ./budget { Budget }
 
 pub type Property = Int
 
@@ -62,7 +62,7 @@ pub spec fn agrees(world: World, settled: Settled) -> Bool {
 pub type Theory {
   pub readonly theorems: List<Theorem>,
   by_premise: Map<Statement, List<Size>>,
-  from_absences: List<Size>,
+  pub readonly from_absences: List<Size>,
 }
   claim every at, theorem in @theorems {
     every premise in theorem.premises { is_listed(@by_premise, premise, at) }
@@ -119,43 +119,25 @@ pub fn Theory.new(take theorems: List<Theorem>) -> Theory {
 }
 
 // Without an absence among the premises there are no cases, so there's no reason to give up.
-pub fn Theory.check_limits(self, budget: Budget, step_count: Size = 0) {
-  if @from_absences.is_empty() { return }
-  if budget.work_left == 0 { fail TooHard.too_much_work }
-  if step_count > budget.step_limit { fail TooHard.too_many_steps }
-}
+pub fn Theory.may_take_cases(self) -> Bool { not @from_absences.is_empty() }
 
-// Tries the world that lacks whatever isn't settled. If that breaks a theorem, this returns an
-// unsettled property whose absence is one of its premises.
-pub fn Theory.open_question(self, settled: Settled, edit budget: Budget) -> Property? {
-  for at in @from_absences {
-    theorem = @theorems[at]
-    if theorem.is_broken_by(settled.present, edit budget) {
-      return theorem.premises[theorem.next_unmet(settled, 0, edit budget)].property
-    }
-  }
-
-  none
-}
-
-fn Theorem.is_broken_by(self, world: World, edit budget: Budget) -> Bool {
-  budget.spend(1)
-  if world.has(@conclusion.property) == @conclusion.holds { return false }
-
-  for premise in @premises {
-    budget.spend(1)
-    if world.has(premise.property) != premise.holds { return false }
-  }
-
-  true
+// Returns the positions of the theorems that may have something to say once this is true.
+pub fn Theory.affected_by(self, statement: Statement) -> [Size] {
+  if @by_premise.get(statement) is some(positions) { positions } else { [] }
 }
 
 // The theorem at this position gave this. Unless that's its conclusion, a contrapositive was used.
 pub data Inference { at: Size, gives: Statement }
 
 // Some statements and what follows from them, with the inferences in the order that they were made.
-// `clash` is the first property that was found to be both present and absent.
-pub data Closure { settled: Settled, applied: List<Inference>, clash: Property? }
+// `gained` is what wasn't settled before, and `clash` is the first property that was found to be
+// both present and absent.
+pub data Closure {
+  settled: Settled,
+  gained: List<Statement>,
+  applied: List<Inference>,
+  clash: Property?,
+}
 
 // The statement was there to begin with, or one of the inferences gave it.
 pub spec fn is_reached(
@@ -228,7 +210,7 @@ pub fn Theory.close(
   claim terminates
 
   budget.spend(work_to_begin)
-  goes_backwards = aim is :refute and not @from_absences.is_empty()
+  goes_backwards = aim is :refute and @may_take_cases()
 
   // Each statement that's found waits in `pending` for its theorems to be tried.
   var found = copy start, applied = List<Inference>(), pending = List<Statement>()
@@ -252,7 +234,7 @@ pub fn Theory.close(
     premise = pending[next]
     next += 1
     budget.spend(work_to_add)
-    positions = @by_premise.get(premise) else continue
+    positions = @affected_by(premise)
     budget.spend(positions.size)
     spec work_left = pending.size + unmet_count(@theorems, found)
     for done, at in positions {
@@ -282,11 +264,11 @@ pub fn Theory.close(
     }
   }
 
-  Closure { settled: found, applied, clash }
+  Closure { settled: found, gained: pending, applied, clash }
 }
 
 // Returns the position of the first premise from there on that isn't settled, or else their count.
-fn Theorem.next_unmet(self, settled: Settled, from: Size, edit budget: Budget) -> Size {
+pub fn Theorem.next_unmet(self, settled: Settled, from: Size, edit budget: Budget) -> Size {
   require from <= @premises.size
   claim from <= result <= @premises.size
   claim every i in from..result { settled.has(@premises[i]) }
