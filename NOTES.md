@@ -43,6 +43,6 @@
 - A search that's ruled out has no pages. It gives its whole deduction, with any valid `after` or `limit`.
 - Names are in the order that the database's collation gives them.
 - A search's counts, and the number before each result, are those of the whole answer as it now stands. A theorem's dependents are numbered from 1 on each page.
-- A page of a theorem's dependents ends after 20 objects or five seconds, so one may be empty and still have a next.
+- A page of a theorem's dependents ends after 20 objects or five seconds, so one may be empty and still have a next. It has one second if any theorem has an absence among its premises.
 - Once a token has been revoked or replaced, a write that it had already sent gets 403. A read that has begun may still finish.
 - Everyone can read all suggestions. One is refused as a repeat only if the same person has it waiting, letter for letter. A suggestion's names are looked up when it's accepted, and the entry is recorded under the name of whoever accepts it. If the entry is refused, the suggestion stays pending.

@@ -22,6 +22,9 @@ pub fn add_routes(edit router: http.Router<Identity>) {
 const page_size = 20
 const page_time = 5s
 
+// Cases make even an ordinary cabinet slow to go through, and its pages have two seconds at most.
+const page_time_with_cases = 1s
+
 // `after` names the last object that the earlier pages examined.
 data Start { after: Text? = none }
 Start is http.Query { null_is_none = false }
@@ -46,7 +49,8 @@ fn list(_: Reader, request: Request, number: Int, start: Start) -> Response {
   withdrawal = Withdrawal.of(theory, number)
     else fail reply.refuse(:not_found, "There is no theorem {number}, or it has been withdrawn.")
 
-  (page, lines) = page_of(words, examples[examined..], example => {
+  time = if theory.may_take_cases() { page_time_with_cases } else { page_time }
+  (page, lines) = page_of(words, examples[examined..], time, example => {
     effort.reason(request, budget => {
       known = example.knowledge(theory, edit budget)
       withdrawal.losses(known, words.ids(), edit budget)
@@ -62,9 +66,10 @@ fn list(_: Reader, request: Request, number: Int, start: Start) -> Response {
 fn page_of(
   words: Wording,
   examples: [Example],
+  time: Duration,
   losses: fn(Example) -> Description fails error.Error,
 ) -> (Dependents, List<Text>) {
-  deadline = Clock.monotonic() + page_time
+  deadline = Clock.monotonic() + time
   var page = Dependents {}, lines = List<Text>()
   for at, example in examples {
     if at > 0 and (page.items.size == page_size or Clock.monotonic() > deadline) {

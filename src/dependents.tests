@@ -9,10 +9,15 @@ test "a page that runs out of time goes on from where it stopped, even if it was
   var pages = List<List<Text>>(), after = ""
   loop {
     // Three objects use up a page's five seconds.
-    (page, lines) = page_of(words, examples.filter(each => each.name > after), example => {
-      _ = tasks.sleep(2s)
-      if "acg".contains(example.name) { Description { has: [1] } } else { Description {} }
-    })
+    (page, lines) = page_of(
+      words,
+      examples.filter(each => each.name > after),
+      page_time,
+      example => {
+        _ = tasks.sleep(2s)
+        if "acg".contains(example.name) { Description { has: [1] } } else { Description {} }
+      },
+    )
 
     pages.push(lines)
     after = page.next else break

@@ -5,15 +5,7 @@ Properties 15 to 964 form one chain. Each link has five or six theorems, with te
 link before it, and nine of properties 1 to 14, which every object has. Even objects have the start
 of the chain, and odd ones lack its end. Every name has 100 characters.
 """
-import json
-import os
-import subprocess
-import time
-import urllib.error
-import urllib.parse
-import urllib.request
-
-TOKEN = "the-owners-token-for-this-script"
+from service import call, running, sql
 
 # This leaves room for one more entry of each kind.
 FILL = """
@@ -41,33 +33,6 @@ def name(number):
 
 def names(first, count=10):
     return [name(number) for number in range(first, first + count)]
-
-
-def call(status, method, path, body=None, **query):
-    request = urllib.request.Request(
-        f"{os.environ['URL']}{path}?{urllib.parse.urlencode(query, doseq=True)}",
-        method=method,
-        data=None if body is None else json.dumps(body).encode(),
-        headers={"Authorization": f"Bearer {TOKEN}", "Content-Type": "application/json"},
-    )
-    started = time.monotonic()
-    try:
-        response = urllib.request.urlopen(request, timeout=120)
-    except urllib.error.HTTPError as refusal:
-        response = refusal
-    text = response.read()
-    print(f"{time.monotonic() - started:6.2f} s {len(text):9} bytes  {method} {path}", flush=True)
-    assert response.status == status, (response.status, text[:300])
-    return json.loads(text)
-
-
-def wait_for_server():
-    for _ in range(300):
-        try:
-            return call(200, "GET", "/objects")
-        except urllib.error.URLError:
-            time.sleep(0.1)
-    raise SystemExit("the server didn't start")
 
 
 def reach_the_limits():
@@ -129,14 +94,9 @@ def withdraw():
     call(200, "DELETE", "/object", name=name(2000))
 
 
-server = subprocess.Popen([os.environ["PROGRAM"]], env=os.environ | {"OWNER_TOKEN": TOKEN})
-try:
-    wait_for_server()
-    subprocess.run(["psql", "-q", os.environ["DATABASE_URL"], "-c", FILL], check=True)
+with running():
+    sql(FILL)
     reach_the_limits()
     ask_questions()
     go_on_from_pages()
     withdraw()
-finally:
-    server.terminate()
-    server.wait()
