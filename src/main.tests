@@ -1935,3 +1935,75 @@ test "each case is opened and closed in words" {
     ]
   })
 }
+
+// ## Giving up
+
+fn perch(pigeon: Int, hole: Int) -> Text { "pigeon {pigeon} in hole {hole}" }
+
+// Being crowded puts 11 pigeons into 10 holes of their own.
+fn add_pigeons() {
+  add_properties(["crowded"])
+  for pigeon in 1..=11 {
+    perches = List.filled_by(10, i => perch(pigeon, i + 1))
+    for name in perches { add_properties([name]) }
+
+    somewhere = json.object()
+      .put("premises", ["crowded"][..])
+      .put("lacks", perches[..9])
+      .put("conclusion", perches[9])
+    expect owner().post("/theorems", somewhere.finish()).status() == 201
+
+    for other in 1..pigeon {
+      for hole in 1..=10 {
+        apart = json.object()
+          .put("premises", [perch(other, hole)][..])
+          .put("conclusion", perch(pigeon, hole))
+          .put("holds", false)
+        expect owner().post("/theorems", apart.finish()).status() == 201
+      }
+    }
+  }
+}
+
+fn expect_giving_up(reply: Reply) {
+  expect reply.status() == 422 and reply.text_at("code") == "too_hard"
+  expect reply.json_at("sentences")
+    == `["The cabinet gave up, because its reasoning by cases grew longer than 2000 steps."]`
+}
+
+test "whatever is too hard is given up in words, changes nothing, and can be withdrawn" {
+  set_time_limit(5m)
+  with_server(() => {
+    add_pigeons()
+    expect_giving_up(owner().get("/search?has=crowded"))
+
+    add_properties(["roomy"])
+    add_objects(["X"])
+    add_fact("X", "roomy", false)
+    for path in [
+      "/ask?object=X&property=crowded",
+      "/why?object=X&has=crowded",
+      "/object?name=X",
+      "/theorems/1/dependents",
+    ] {
+      expect_giving_up(owner().get(path))
+    }
+
+    for (kind, entry) in [
+      ("fact", fact("X", "crowded", true)),
+      ("theorem", json.object().put("lacks", ["roomy"][..]).put("conclusion", "crowded").finish()),
+    ] {
+      expect_giving_up(owner().post("/{kind}s", entry))
+      number = suggest(owner(), kind, entry).int_at("number")
+      expect_giving_up(owner().post("/suggestions/{number}/accept", ""))
+      expect owner().get("/suggestions/{number}").text_at("status") == "pending"
+    }
+
+    expect owner().get("/facts/1").status() == 200 and owner().get("/facts/2").status() == 404
+    expect owner().get("/theorems/561").status() == 200
+    expect owner().get("/theorems?after=500&limit=100").int_at("items.size") == 61
+
+    expect owner().delete("/theorems/1").status() == 200
+    expect owner().get("/search?has=crowded").text_at("outcome") == "undecided"
+  })
+}

@@ -182,7 +182,7 @@ pub spec fn names_any_clash(clash: Property?, settled: Settled) -> Bool {
   }
 }
 
-// What it takes to copy the settled statements, and to add one more.
+// What it takes to begin, apart from copying the settled statements, and to add one more.
 const work_to_begin = 100
 const work_to_add = 10
 
@@ -210,6 +210,8 @@ pub fn Theory.close(
   claim terminates
 
   budget.spend(work_to_begin)
+  budget.spend(start.present.size)
+  budget.spend(start.absent.size)
   goes_backwards = aim is :refute and @may_take_cases()
 
   // Each statement that's found waits in `pending` for its theorems to be tried.
