@@ -90,6 +90,7 @@ pub fn Example.description(self) -> Description { Grounds { facts: @facts }.desc
 // The service records nothing that would contradict the cabinet, but a hand edit of the database
 // can. Nothing is then said of the object, and the failure says what to withdraw.
 pub fn Example.knowledge(self, theory: Theory, edit budget: Budget) -> Knowledge {
+  claim if fails TooHard(_) { theory.may_take_cases() }
   claim if not fails TooHard(_) {
     fails == every world: World { not is_possible(world, theory.theorems, @description()) }
   }

@@ -23,15 +23,13 @@ pub fn why(
   edit budget: Budget,
 ) -> List<Text> {
   proved require is_known(theory, example, property, holds)
-  claim never panics except [Wording.property]
+  claim never panics except [Wording.property, "deep recursion"]
+  claim if fails { theory.may_take_cases() }
 
   (grounds, goal) = (Grounds { facts: example.facts }, Statement { property, holds })
+  supposed = Grounds { ..grounds, assumed: Description.of([goal.opposite()]) }
   found = deduction.derive(theory, grounds, goal, edit budget)
-    else deduction.refute(
-      theory,
-      Grounds { ..grounds, assumed: Description.of([goal.opposite()]) },
-      edit budget,
-    )
+    else deduction.refute(theory, supposed, edit budget)
     else panic("it's known to follow")
   tell(words, example.name, found, "{example.name} {words.phrase(property, holds)}")
 }
@@ -46,7 +44,8 @@ pub fn why_it_matches(
 ) -> List<Text> {
   proved require every property in wanted.has { is_known(theory, example, property, true) }
   proved require every property in wanted.lacks { is_known(theory, example, property, false) }
-  claim never panics except [Wording.property]
+  claim never panics except [Wording.property, "deep recursion"]
+  claim if fails { theory.may_take_cases() }
 
   var sentences = List<Text>()
   for (property, holds) in wanted.has.map(id => (id, true)) + wanted.lacks.map(id => (id, false)) {
@@ -68,7 +67,8 @@ pub fn why_it_is_excluded(
     if is_possible(world, theory.theorems, example.description()) { not fits(world, wanted) }
   }
 
-  claim never panics except [Wording.property]
+  claim never panics except [Wording.property, "deep recursion"]
+  claim if fails { theory.may_take_cases() }
 
   supposed = Grounds { facts: example.facts, assumed: wanted }
   found = deduction.refute(theory, supposed, edit budget) else panic("it's known to be excluded")
@@ -78,6 +78,7 @@ pub fn why_it_is_excluded(
 // `conclusion` is what it shows, if it ends in a contradiction.
 pub fn tell(words: Wording, subject: Str, found: Deduction, conclusion: Str) -> List<Text> {
   proved require every statement: Statement { not takes_for_granted(found, statement) }
+  claim never panics except [Wording.property, "deep recursion"]
 
   var telling = Telling { words, subject }
   telling.go_through(found, Map(), conclusion)
@@ -92,23 +93,50 @@ fn number_of(statement: Statement, earlier: StepNumbers) -> Size {
 }
 
 fn cite(statements: [Statement], earlier: StepNumbers) -> Text {
+  proved require every each in statements { earlier.has(each) }
+  claim never panics
+
   series(statements.map(each => number_of(each, earlier)).sorted().map(number => "{number}"))
 }
 
 type Telling { words: read Wording, subject: Str, sentences: List<Text> = [], step_count: Size = 0 }
+  claim @step_count <= @sentences.size
 
 fn Telling.go_through(edit self, part: Deduction, take earlier: StepNumbers, conclusion: Str) {
+  proved require every each: Statement {
+    if takes_for_granted(part, each) { earlier.has(each) }
+  }
+
+  claim never panics except [Wording.property, "deep recursion"]
+
   match part {
     :step(step, rest) => {
+      prove every each in step.cited() { takes_for_granted(part, each) }
+      prove every each: Statement {
+        if takes_for_granted(rest, each) { each == step.says or takes_for_granted(part, each) }
+      }
+
       earlier[step.says] = @add_step(@sentence(step, earlier))
       @go_through(rest, earlier, conclusion)
     }
     :shown(_) => {}
     :contradiction(property) => {
+      prove takes_for_granted(part, Statement { property, holds: true })
+        and takes_for_granted(part, Statement { property, holds: false })
       both = [Statement { property, holds: true }, Statement { property, holds: false }]
       @sentences.push("Steps {cite(both, earlier)} contradict each other, so {conclusion}.")
     }
     :cases(assumed, if_true, if_false) => {
+      prove every each: Statement {
+        if takes_for_granted(if_true, each) { each == assumed or takes_for_granted(part, each) }
+      }
+
+      prove every each: Statement {
+        if takes_for_granted(if_false, each) {
+          each == assumed.opposite() or takes_for_granted(part, each)
+        }
+      }
+
       first = @tell_case("first", assumed, if_true, copy earlier)
       second = @tell_case("second", assumed.opposite(), if_false, earlier)
       @sentences.push(
@@ -128,6 +156,12 @@ fn Telling.tell_case(
   part: Deduction,
   take earlier: StepNumbers,
 ) -> Size {
+  proved require every each: Statement {
+    if takes_for_granted(part, each) { each == assumed or earlier.has(each) }
+  }
+
+  claim never panics except [Wording.property, "deep recursion"]
+
   assumption = "{@subject} {@words.says(assumed)}"
   number = @add_step("Assume that {assumption}, as the {which} of two cases.")
   earlier[assumed] = number
@@ -143,6 +177,9 @@ fn Telling.add_step(edit self, sentence: Str) -> Size {
 }
 
 fn Telling.sentence(self, step: Step, earlier: StepNumbers) -> Text {
+  proved require every each in step.cited() { earlier.has(each) }
+  claim never panics except [Wording.property]
+
   phrase = @words.says(step.says)
   match step.reason {
     :fact(number) => "By fact {number}, {@subject} {phrase}."
@@ -154,6 +191,9 @@ fn Telling.sentence(self, step: Step, earlier: StepNumbers) -> Text {
 }
 
 fn Telling.applied_to(self, cited: [Statement], earlier: StepNumbers) -> Text {
+  proved require every each in cited { earlier.has(each) }
+  claim never panics except [Wording.property]
+
   noun = if cited.size == 1 { "step" } else { "steps" }
   phrases = cited.sorted_by(each => number_of(each, earlier)).map(each => @words.says(each))
   "applied to {noun} {cite(cited, earlier)}, since {@subject} {series(phrases)}"

@@ -119,6 +119,7 @@ fn shortlist(
   wanted: Description,
   edit budget: Budget,
 ) -> (List<Example>, List<Example>) {
+  claim if fails TooHard(_) { theory.may_take_cases() }
   claim if not fails TooHard(_) { succeeds == are_consistent(examples, theory) }
   claim if succeeds {
     result.0 == examples.filter(each => must_fit(each, theory, wanted))
@@ -156,6 +157,7 @@ fn survey(
   require start.objects_passed <= examples.size
   spec certain_ones = examples.filter(each => must_fit(each, theory, wanted))
   spec open_ones = examples.filter(each => could_go_either_way(each, theory, wanted))
+  claim if fails TooHard(_) { theory.may_take_cases() }
   claim if not fails TooHard(_) { succeeds == are_consistent(examples, theory) }
   claim if succeeds {
     result.0.match_count == certain_ones.size

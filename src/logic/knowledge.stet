@@ -61,8 +61,9 @@ pub spec fn Knowledge.may_be(self, world: World) -> Bool {
 
 // Returns none if the theorems rule the description out.
 pub fn Knowledge.of(theory: Theory, take given: Description, edit budget: Budget) -> Knowledge? {
-  claim never panics
+  claim never panics except ["deep recursion"]
   claim terminates
+  claim if fails { theory.may_take_cases() }
   claim if succeeds {
     (result is none) == every world: World { not is_possible(world, theory.theorems, given) }
   }
@@ -78,6 +79,9 @@ pub fn Knowledge.of(theory: Theory, take given: Description, edit budget: Budget
 
 // Returns whether all of these could turn out to be true of the object at once.
 pub fn Knowledge.allows(self, supposed: [Statement], edit budget: Budget) -> Bool {
+  claim never panics except ["deep recursion"]
+  claim terminates
+  claim if fails { @theory.may_take_cases() }
   claim if succeeds {
     result == any world: World { @may_be(world) and are_true(world, supposed) }
   }
@@ -94,6 +98,9 @@ fn Knowledge.is_witnessed(self, statements: [Statement]) -> Bool {
 }
 
 fn Knowledge.entails(self, statements: [Statement], edit budget: Budget) -> Bool {
+  claim never panics except ["deep recursion"]
+  claim terminates
+  claim if fails { @theory.may_take_cases() }
   claim if succeeds {
     result == every world: World {
       if @may_be(world) { are_true(world, statements) }
@@ -119,8 +126,9 @@ pub fn Verdict.holds(self) -> Bool? {
 }
 
 pub fn Knowledge.verdict(self, property: Property, edit budget: Budget) -> Verdict {
-  claim never panics
+  claim never panics except ["deep recursion"]
   claim terminates
+  claim if fails { @theory.may_take_cases() }
   claim if succeeds {
     (result is :has) == every world: World {
       if @may_be(world) { world.has(property) }
@@ -137,8 +145,9 @@ pub fn Knowledge.verdict(self, property: Property, edit budget: Budget) -> Verdi
   // to be.
   claim if succeeds
       and @given.lacks.is_empty()
-      and @theory.theorems.all(each => each.conclusion.holds) {
-    result is not :lacks
+      and @theory.theorems.all(each => each.conclusion.holds)
+      and @with_every_conclusion(property) returns world {
+    @may_be(world) and result is not :lacks
   }
 
   // A recorded fact is never overruled.
@@ -150,11 +159,20 @@ pub fn Knowledge.verdict(self, property: Property, edit budget: Budget) -> Verdi
   :unknown
 }
 
+// Only a claim calls this, to name a world in which every conclusion is present.
+fn Knowledge.with_every_conclusion(self, property: Property) -> World {
+  claim result.has(property) and every each in @given.has { result.has(each) }
+  claim every theorem in @theory.theorems { result.has(theorem.conclusion.property) }
+
+  Set.of(@theory.theorems.map(each => each.conclusion.property) + @given.has + [property])
+}
+
 pub type Fit = matches | undecided | excluded
 
 pub fn Knowledge.fit(self, wanted: Description, edit budget: Budget) -> Fit {
-  claim never panics
+  claim never panics except ["deep recursion"]
   claim terminates
+  claim if fails { @theory.may_take_cases() }
   claim if succeeds {
     (result is :matches) == every world: World {
       if @may_be(world) { fits(world, wanted) }
@@ -180,8 +198,9 @@ pub spec fn Knowledge.leaves_open(self, property: Property) -> Bool {
 
 // Returns the properties that `wanted` names and that could still go either way.
 pub fn Knowledge.unknown_among(self, wanted: Description, edit budget: Budget) -> List<Property> {
-  claim never panics
+  claim never panics except ["deep recursion"]
   claim terminates
+  claim if fails { @theory.may_take_cases() }
   claim if succeeds {
     every property: Property {
       result.has(property)
@@ -194,8 +213,13 @@ pub fn Knowledge.unknown_among(self, wanted: Description, edit budget: Budget) -
     and any world: World { @may_be(world) and not fits(world, wanted) }
   claim if succeeds and is_undecided { not result.is_empty() }
 
+  named = wanted.has + wanted.lacks
   var unknown = List<Property>()
-  for property in wanted.has + wanted.lacks {
+  for done, property in named {
+    invariant every each: Property {
+      unknown.has(each) == (named[..done].has(each) and @leaves_open(each))
+    }
+
     if @verdict(property, edit budget) is :unknown { unknown.push(property) }
   }
 
@@ -204,8 +228,9 @@ pub fn Knowledge.unknown_among(self, wanted: Description, edit budget: Budget) -
 
 // Returns whether recording this fact would leave no way for the object to be.
 pub fn Knowledge.refutes_fact(self, property: Property, holds: Bool, edit budget: Budget) -> Bool {
-  claim never panics
+  claim never panics except ["deep recursion"]
   claim terminates
+  claim if fails { @theory.may_take_cases() }
   claim if succeeds {
     result == every world: World { not (@may_be(world) and world.has(property) == holds) }
   }
@@ -220,8 +245,9 @@ pub fn Knowledge.refutes_theorem(
   conclusion: Statement,
   edit budget: Budget,
 ) -> Bool {
-  claim never panics
+  claim never panics except ["deep recursion"]
   claim terminates
+  claim if fails { @theory.may_take_cases() }
   claim if succeeds {
     result == every world: World {
       if @may_be(world) { are_true(world, premises) and not is_true(world, conclusion) }

@@ -34,6 +34,10 @@ pub spec fn obeys(world: World, theorems: [Theorem]) -> Bool {
   }
 }
 
+pub spec fn has_absent_premise(theorem: Theorem) -> Bool {
+  any premise in theorem.premises { not premise.holds }
+}
+
 // What has been settled about an object. A property that's in neither set is unknown.
 pub data Settled { present: World = Set(), absent: Set<Property> = Set() }
 
@@ -65,10 +69,22 @@ pub type Theory {
   pub readonly from_absences: List<Size>,
 }
   claim every at, theorem in @theorems {
-    every premise in theorem.premises { is_listed(@by_premise, premise, at) }
+    is_indexed(@by_premise, theorem, at, not @from_absences.is_empty())
   }
 
   claim lists_only_below(@by_premise, @theorems.size)
+  claim every at, theorem in @theorems { @from_absences.has(at) == has_absent_premise(theorem) }
+  claim every at in @from_absences { at < @theorems.size }
+
+spec fn is_indexed(
+  by_premise: Map<Statement, List<Size>>,
+  theorem: Theorem,
+  at: Int,
+  is_both_ways: Bool,
+) -> Bool {
+  (every premise in theorem.premises { is_listed(by_premise, premise, at) })
+    and (not is_both_ways or is_listed(by_premise, theorem.conclusion.opposite(), at))
+}
 
 spec fn is_listed(by_premise: Map<Statement, List<Size>>, premise: Statement, at: Int) -> Bool {
   by_premise.get(premise) is some(positions) and positions.has(at)
@@ -89,6 +105,9 @@ pub fn Theory.new(take theorems: List<Theorem>) -> Theory {
 
   var from_absences = List<Size>()
   for at, theorem in theorems {
+    invariant every i in from_absences { i < at }
+    invariant every i in 0..at { from_absences.has(i) == has_absent_premise(theorems[i]) }
+
     if theorem.premises.any(premise => not premise.holds) { from_absences.push(at) }
   }
 
@@ -96,7 +115,7 @@ pub fn Theory.new(take theorems: List<Theorem>) -> Theory {
   for at, theorem in theorems {
     invariant lists_only_below(by_premise, theorems.size)
     invariant every i in 0..at {
-      every premise in theorems[i].premises { is_listed(by_premise, premise, i) }
+      is_indexed(by_premise, theorems[i], i, not from_absences.is_empty())
     }
 
     if not from_absences.is_empty() {
@@ -106,9 +125,10 @@ pub fn Theory.new(take theorems: List<Theorem>) -> Theory {
     for done, premise in theorem.premises {
       invariant lists_only_below(by_premise, theorems.size)
       invariant every i in 0..at {
-        every each in theorems[i].premises { is_listed(by_premise, each, i) }
+        is_indexed(by_premise, theorems[i], i, not from_absences.is_empty())
       }
 
+      invariant from_absences.is_empty() or is_listed(by_premise, theorem.conclusion.opposite(), at)
       invariant every each in theorem.premises[..done] { is_listed(by_premise, each, at) }
 
       by_premise.get_or_insert(premise, []).push(at)
@@ -119,10 +139,24 @@ pub fn Theory.new(take theorems: List<Theorem>) -> Theory {
 }
 
 // Without an absence among the premises there are no cases, so there's no reason to give up.
-pub fn Theory.may_take_cases(self) -> Bool { not @from_absences.is_empty() }
+pub fn Theory.may_take_cases(self) -> Bool {
+  claim result == any theorem in @theorems { has_absent_premise(theorem) }
+
+  prove if @from_absences.first() is some(at) { has_absent_premise(@theorems[at]) }
+  not @from_absences.is_empty()
+}
 
 // Returns the positions of the theorems that may have something to say once this is true.
 pub fn Theory.affected_by(self, statement: Statement) -> [Size] {
+  claim every at in result { at < @theorems.size }
+  claim every at, theorem in @theorems {
+    if theorem.premises.has(statement) { result.has(at) }
+  }
+
+  claim every at, theorem in @theorems {
+    if @may_take_cases() and theorem.conclusion.opposite() == statement { result.has(at) }
+  }
+
   if @by_premise.get(statement) is some(positions) { positions } else { [] }
 }
 
@@ -139,30 +173,56 @@ pub data Closure {
   clash: Property?,
 }
 
-// The statement was there to begin with, or one of the inferences gave it.
-pub spec fn is_reached(
+// It's settled, and none of the inferences from this position on gave it.
+pub spec fn came_before(
   statement: Statement,
-  start: Settled,
-  added: [Statement],
+  position: Int,
+  settled: Settled,
   applied: [Inference],
 ) -> Bool {
-  start.has(statement) or added.has(statement) or any each in applied { each.gives == statement }
+  settled.has(statement) and every i, each in applied { i < position or each.gives != statement }
 }
 
-// Each theorem's premises had been reached by the time that it was applied.
-pub spec fn is_chain(
+// Whatever no inference gave was there to begin with.
+pub spec fn grew_from(
   start: Settled,
   added: [Statement],
+  settled: Settled,
   applied: [Inference],
-  theorems: [Theorem],
 ) -> Bool {
+  every each: Statement {
+    if came_before(each, 0, settled, applied) { start.has(each) or added.has(each) }
+  }
+}
+
+// The theorem, or one of its contrapositives, concludes this.
+pub spec fn can_give(theorem: Theorem, says: Statement) -> Bool {
+  says == theorem.conclusion or theorem.premises.has(says.opposite())
+}
+
+// To give `says`, the theorem has to be applied to `statement`.
+pub spec fn needs(theorem: Theorem, says: Statement, statement: Statement) -> Bool {
+  if says == theorem.conclusion { return theorem.premises.has(statement) }
+
+  statement == theorem.conclusion.opposite()
+    or (theorem.premises.has(statement) and statement != says.opposite())
+}
+
+// Each inference came after all that it needed.
+pub spec fn is_chain(settled: Settled, applied: [Inference], theorems: [Theorem]) -> Bool {
   every i, each in applied {
     each.at < theorems.size
-      and theorems[each.at].conclusion == each.gives
-      and every premise in theorems[each.at].premises {
-        is_reached(premise, start, added, applied[..i])
+      and can_give(theorems[each.at], each.gives)
+      and every statement: Statement {
+        if needs(theorems[each.at], each.gives, statement) {
+          came_before(statement, i, settled, applied)
+        }
       }
   }
+}
+
+pub spec fn is_gained(start: Settled, gained: [Statement], settled: Settled) -> Bool {
+  every each: Statement { settled.has(each) == (start.has(each) or gained.has(each)) }
 }
 
 // Applying the theorems forwards would add nothing.
@@ -176,10 +236,30 @@ pub spec fn names_any_clash(clash: Property?, settled: Settled) -> Bool {
   if clash is some(property) {
     settled.present.has(property) and settled.absent.has(property)
   } else {
-    every property: Property {
-      not (settled.present.has(property) and settled.absent.has(property))
-    }
+    every each: Statement { not (settled.has(each) and settled.has(each.opposite())) }
   }
+}
+
+// Unless there's a clash, nothing is left to apply.
+pub spec fn Closure.is_finished(self, theorems: [Theorem]) -> Bool {
+  names_any_clash(@clash, @settled) and (@clash is not none or is_closed(@settled, theorems))
+}
+
+pub proof fn agreement_has_no_clash(world: World, settled: Settled) {
+  require agrees(world, settled)
+  claim names_any_clash(none, settled)
+
+  prove every property: Property {
+    not (settled.has(Statement { property, holds: true })
+      and settled.has(Statement { property, holds: false }))
+  }
+}
+
+// With no absence among the premises, an object can have just what it's known to have.
+pub proof fn needs_no_cases(settled: Settled, theory: Theory) {
+  require is_closed(settled, theory.theorems), names_any_clash(none, settled)
+  require not theory.may_take_cases()
+  claim obeys(settled.present, theory.theorems) and agrees(settled.present, settled)
 }
 
 // What it takes to begin, apart from copying the settled statements, and to add one more.
@@ -199,13 +279,14 @@ pub fn Theory.close(
   edit budget: Budget,
 ) -> Closure {
   proved require is_closed(start, @theorems), names_any_clash(none, start)
-  claim is_closed(result.settled, @theorems) and names_any_clash(result.clash, result.settled)
+  claim result.is_finished(@theorems)
+  claim if aim is :exhaust { is_closed(result.settled, @theorems) }
+  claim is_gained(start, result.gained, result.settled)
+  claim every each in added { result.settled.has(each) }
   claim is_forced(result.settled, @theorems, start, added)
-  claim is_chain(start, added, result.applied, @theorems)
-  claim every each: Statement {
-    result.settled.has(each) == is_reached(each, start, added, result.applied)
-  }
-
+  claim is_chain(result.settled, result.applied, @theorems)
+  claim grew_from(start, added, result.settled, result.applied)
+  claim budget.work_left <= old budget.work_left
   claim never panics
   claim terminates
 
@@ -216,11 +297,14 @@ pub fn Theory.close(
 
   // Each statement that's found waits in `pending` for its theorems to be tried.
   var found = copy start, applied = List<Inference>(), pending = List<Statement>()
-  for statement in added {
+  for done, statement in added {
+    invariant is_gained(start, pending, found) and is_gained(start, added[..done], found)
+
     if found.add(statement) { pending.push(statement) }
   }
 
   var clash = added.first_where(statement => found.has(statement.opposite()))?.property
+  proof first_clash(start, added, found, clash)
 
   // This many of each theorem's first premises have been found, and aren't looked up again.
   var met: List<Size> = List.filled(@theorems.size, 0)
@@ -229,7 +313,10 @@ pub fn Theory.close(
   var next: Size = 0
   while next < pending.size and (clash is none or aim is :exhaust) {
     decreases pending.size - next + unmet_count(@theorems, found)
-    invariant is_chain(start, added, applied, @theorems)
+    invariant budget.work_left <= old budget.work_left
+    invariant is_chain(found, applied, @theorems) and grew_from(start, added, found, applied)
+    invariant is_gained(start, pending, found) and every each in added { found.has(each) }
+    invariant names_any_clash(clash, found) and counts_met(met, @theorems, found)
     invariant is_forced(found, @theorems, start, added)
     invariant every theorem in @theorems { is_met_or_pending(theorem, found, pending[next..]) }
 
@@ -241,7 +328,10 @@ pub fn Theory.close(
     spec work_left = pending.size + unmet_count(@theorems, found)
     for done, at in positions {
       invariant pending.size + unmet_count(@theorems, found) <= work_left
-      invariant is_chain(start, added, applied, @theorems)
+      invariant next <= pending.size and budget.work_left <= old budget.work_left
+      invariant is_chain(found, applied, @theorems) and grew_from(start, added, found, applied)
+      invariant is_gained(start, pending, found) and every each in added { found.has(each) }
+      invariant names_any_clash(clash, found) and counts_met(met, @theorems, found)
       invariant is_forced(found, @theorems, start, added)
       invariant every i, each in @theorems {
         is_met_or_pending(each, found, pending[next..]) or positions[done..].has(i)
@@ -250,6 +340,7 @@ pub fn Theory.close(
       theorem = @theorems[at]
       if found.has(theorem.conclusion) { continue }
 
+      prove met[at] <= theorem.premises.size
       met[at] = theorem.next_unmet(found, met[at], edit budget)
       gives = if met[at] == theorem.premises.size {
         theorem.conclusion
@@ -259,8 +350,19 @@ pub fn Theory.close(
         continue
       }
 
+      spec earlier_clash = clash
       if clash is none and found.has(gives.opposite()) { clash = gives.property }
+      prove can_give(theorem, gives) and not found.has(gives)
+      prove every each: Statement {
+        if needs(theorem, gives, each) { found.has(each) }
+      }
+
+      spec before = found
       _ = found.add(gives)
+      proof next_clash(before, gives, found, earlier_clash, clash)
+      proof one_fewer_unmet(@theorems, at, gives, before, found)
+      proof stays_forced(@theorems, at, gives, before, found, start, added)
+      proof lengthens_chain(@theorems, applied, Inference { at, gives }, before, found)
       pending.push(gives)
       applied.push(Inference { at, gives })
     }
@@ -275,6 +377,7 @@ pub fn Theorem.next_unmet(self, settled: Settled, from: Size, edit budget: Budge
   claim from <= result <= @premises.size
   claim every i in from..result { settled.has(@premises[i]) }
   claim result == @premises.size or not settled.has(@premises[result])
+  claim budget.work_left <= old budget.work_left
 
   for at in from..@premises.size {
     budget.spend(1)
@@ -288,6 +391,12 @@ pub fn Theorem.next_unmet(self, settled: Settled, from: Size, edit budget: Budge
 // `unmet` have been found already.
 fn Theorem.denies_premise(self, unmet: Size, settled: Settled, edit budget: Budget) -> Bool {
   require unmet < @premises.size
+  claim budget.work_left <= old budget.work_left
+  claim if result {
+    settled.has(@conclusion.opposite())
+      and not settled.has(@premises[unmet].opposite())
+      and every i in unmet + 1..@premises.size { settled.has(@premises[i]) }
+  }
 
   budget.spend(1)
   settled.has(@conclusion.opposite())
@@ -313,6 +422,144 @@ spec fn is_met_or_pending(theorem: Theorem, found: Settled, pending: [Statement]
     or any premise in theorem.premises { not found.has(premise) or pending.has(premise) }
 }
 
+spec fn counts_met(met: [Size], theorems: [Theorem], found: Settled) -> Bool {
+  met.size == theorems.size and every at, theorem in theorems {
+    met[at] <= theorem.premises.size and every i in 0..met[at] { found.has(theorem.premises[i]) }
+  }
+}
+
+// How many of the statements that the theorems could give are still to be found.
 spec fn unmet_count(theorems: [Theorem], found: Settled) -> Int {
-  theorems.count(theorem => not found.has(theorem.conclusion))
+  claim result >= 0
+
+  last = theorems.last() else return 0
+  unmet_count(theorems[..theorems.size - 1], found)
+    + Int(not found.has(last.conclusion))
+    + last.premises.count(premise => not found.has(premise.opposite()))
+}
+
+proof fn one_fewer_unmet(
+  theorems: [Theorem],
+  at: Int,
+  gives: Statement,
+  before: Settled,
+  after: Settled,
+) {
+  require is_gained(before, [gives], after), not before.has(gives)
+  claim unmet_count(theorems, after) <= unmet_count(theorems, before)
+  claim if 0 <= at < theorems.size and can_give(theorems[at], gives) {
+    unmet_count(theorems, after) < unmet_count(theorems, before)
+  }
+
+  if theorems.last() is some(last) {
+    one_fewer_unmet(theorems[..theorems.size - 1], at, gives, before, after)
+    one_fewer_open(last.premises, gives, before, after)
+  }
+}
+
+proof fn one_fewer_open(premises: [Statement], gives: Statement, before: Settled, after: Settled) {
+  require is_gained(before, [gives], after), not before.has(gives)
+  claim premises.count(premise => not after.has(premise.opposite()))
+      + Int(premises.has(gives.opposite()))
+    <= premises.count(premise => not before.has(premise.opposite()))
+
+  if not premises.is_empty() {
+    one_fewer_open(premises[..premises.size - 1], gives, before, after)
+  }
+}
+
+proof fn first_clash(start: Settled, added: [Statement], found: Settled, clash: Property?) {
+  require names_any_clash(none, start), is_gained(start, added, found)
+  require if clash is some(property) {
+    any each in added { each.property == property and found.has(each.opposite()) }
+  } else {
+    every each in added { not found.has(each.opposite()) }
+  }
+
+  claim names_any_clash(clash, found)
+
+  prove every each in added { found.has(each) }
+}
+
+proof fn next_clash(
+  before: Settled,
+  gives: Statement,
+  after: Settled,
+  earlier: Property?,
+  clash: Property?,
+) {
+  require names_any_clash(earlier, before), is_gained(before, [gives], after)
+  require if earlier is none and before.has(gives.opposite()) {
+    clash == gives.property
+  } else {
+    clash == earlier
+  }
+
+  claim names_any_clash(clash, after)
+
+  prove after.has(gives)
+
+  if clash is some(property) {
+    prove after.has(Statement { property, holds: true })
+      and after.has(Statement { property, holds: false })
+  }
+}
+
+proof fn stays_forced(
+  theorems: [Theorem],
+  at: Size,
+  gives: Statement,
+  before: Settled,
+  after: Settled,
+  start: Settled,
+  added: [Statement],
+) {
+  require at < theorems.size, can_give(theorems[at], gives), is_gained(before, [gives], after)
+  require every each: Statement {
+    if needs(theorems[at], gives, each) { before.has(each) }
+  }
+
+  require is_forced(before, theorems, start, added)
+  claim is_forced(after, theorems, start, added)
+
+  prove every world: World {
+    if obeys(world, theorems) and agrees(world, before) { is_true(world, gives) }
+  } by {
+    gives_the_truth(theorems[at], gives, world)
+  }
+}
+
+pub proof fn gives_the_truth(theorem: Theorem, says: Statement, world: World) {
+  require can_give(theorem, says)
+  require not are_true(world, theorem.premises) or is_true(world, theorem.conclusion)
+  require every each: Statement {
+    if needs(theorem, says, each) { is_true(world, each) }
+  }
+
+  claim is_true(world, says)
+
+  prove says == theorem.conclusion or needs(theorem, says, theorem.conclusion.opposite())
+  prove every premise in theorem.premises {
+    needs(theorem, says, premise) or premise == says.opposite()
+  }
+}
+
+proof fn lengthens_chain(
+  theorems: [Theorem],
+  applied: [Inference],
+  next: Inference,
+  before: Settled,
+  after: Settled,
+) {
+  require next.at < theorems.size, can_give(theorems[next.at], next.gives)
+  require is_gained(before, [next.gives], after), not before.has(next.gives)
+  require every each: Statement {
+    if needs(theorems[next.at], next.gives, each) { before.has(each) }
+  }
+
+  require is_chain(before, applied, theorems)
+  claim is_chain(after, applied + [next], theorems)
+  claim every each: Statement {
+    if came_before(each, 0, after, applied + [next]) { came_before(each, 0, before, applied) }
+  }
 }

@@ -21,6 +21,8 @@ pub type Withdrawal { theorem: Theorem, pub readonly before: Theory, pub readonl
         and (is_true(world, @theorem.conclusion) or not are_true(world, @theorem.premises)))
   }
 
+  claim every each in @after.theorems { @before.theorems.has(each) }
+
 // Returns none if the theory has no such theorem.
 pub fn Withdrawal.of(before: Theory, number: Int) -> Withdrawal? {
   claim never panics
@@ -46,8 +48,9 @@ pub fn Withdrawal.losses(
   edit budget: Budget,
 ) -> Description {
   proved require known.theory.theorems == @before.theorems
-  claim never panics
+  claim never panics except ["deep recursion"]
   claim terminates
+  claim if fails { @before.may_take_cases() }
   claim if succeeds {
     every property in result.has + result.lacks { properties.has(property) }
   }
