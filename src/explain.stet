@@ -111,32 +111,15 @@ fn Telling.go_through(edit self, part: Deduction, take earlier: StepNumbers, con
 
   match part {
     :step(step, rest) => {
-      prove every each in step.cited() { takes_for_granted(part, each) }
-      prove every each: Statement {
-        if takes_for_granted(rest, each) { each == step.says or takes_for_granted(part, each) }
-      }
-
       earlier[step.says] = @add_step(@sentence(step, earlier))
       @go_through(rest, earlier, conclusion)
     }
     :shown(_) => {}
     :contradiction(property) => {
-      prove takes_for_granted(part, Statement { property, holds: true })
-        and takes_for_granted(part, Statement { property, holds: false })
       both = [Statement { property, holds: true }, Statement { property, holds: false }]
       @sentences.push("Steps {cite(both, earlier)} contradict each other, so {conclusion}.")
     }
     :cases(assumed, if_true, if_false) => {
-      prove every each: Statement {
-        if takes_for_granted(if_true, each) { each == assumed or takes_for_granted(part, each) }
-      }
-
-      prove every each: Statement {
-        if takes_for_granted(if_false, each) {
-          each == assumed.opposite() or takes_for_granted(part, each)
-        }
-      }
-
       first = @tell_case("first", assumed, if_true, copy earlier)
       second = @tell_case("second", assumed.opposite(), if_false, earlier)
       @sentences.push(

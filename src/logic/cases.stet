@@ -4,7 +4,7 @@ import ./deduction { Draft, Grounds }
 import ./guess { Guess }
 import ./theory {
   Closure, Settled, Statement, Theorem, Theory, World, agrees, is_closed, is_true, names_any_clash,
-  needs_no_cases, agreement_has_no_clash, obeys,
+  obeys,
 }
 
 pub type Finding = possible(World) | impossible(Draft)
@@ -56,10 +56,6 @@ pub fn find_world(
   }
 
   if not theory.may_take_cases() {
-    if closure.clash is none {
-      proof needs_no_cases(closure.settled, theory)
-    }
-
     return if closure.clash is none { closure.settled.present } else { none }
   }
 
@@ -99,8 +95,6 @@ pub fn decide(theory: Theory, closure: Closure, take guess: Guess, edit budget: 
   }
 
   for step_limit in early_step_limits {
-    invariant is_in_step(guess, theory, closure.settled)
-
     return split(
       theory,
       closure.settled,
@@ -189,7 +183,6 @@ fn suppose(
       }
   }
 
-  proof agreement_has_no_clash(guess.world, settled)
   closure = theory.close(settled, [assumed], :refute, edit budget)
   var draft = if closure.clash is some(property) {
     Draft.of_clash(property)

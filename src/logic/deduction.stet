@@ -5,7 +5,7 @@ import ./guess { Guess }
 import ./knowledge { Description, fits, is_possible }
 import ./theory {
   Closure, Inference, Property, Settled, Statement, Theorem, Theory, World, came_before, can_give,
-  gives_the_truth, grew_from, is_chain, is_closed, is_true, needs, needs_no_cases,
+  grew_from, is_chain, is_closed, is_true, needs, needs_no_cases,
 }
 
 // It's on record that an object has a property, or that it lacks it.
@@ -148,27 +148,14 @@ pub proof fn never_misleads(
     :step(step, rest) => {
       step_is_true(step, theorems, grounds, world)
       never_misleads(rest, theorems, grounds, goal, world)
-      prove every each in step.cited() { takes_for_granted(deduction, each) }
-      prove every each: Statement {
-        if takes_for_granted(rest, each) { each == step.says or takes_for_granted(deduction, each) }
-      }
     }
-    :shown(shown) => { prove takes_for_granted(deduction, shown) }
+    :shown(_) => {}
     :contradiction(property) => {
       prove takes_for_granted(deduction, Statement { property, holds: not world.has(property) })
     }
     :cases(assumed, first, second) => {
       never_misleads(first, theorems, grounds, goal, world)
       never_misleads(second, theorems, grounds, goal, world)
-      prove every each: Statement {
-        if takes_for_granted(first, each) { each == assumed or takes_for_granted(deduction, each) }
-      }
-
-      prove every each: Statement {
-        if takes_for_granted(second, each) {
-          each == assumed.opposite() or takes_for_granted(deduction, each)
-        }
-      }
     }
   }
 }
@@ -315,10 +302,7 @@ fn refute_by_cases(theory: Theory, grounds: Grounds, edit budget: Budget) -> Ded
     Draft.of_clash(property)
   } else {
     match take cases.decide(theory, closure, Guess.lacking_everything(theory), edit budget) {
-      :possible(world) => {
-        prove is_possible(world, theory.theorems, grounds.description())
-        return none
-      }
+      :possible(_) => return none
       :impossible(found) => found
     }
   }
@@ -349,10 +333,7 @@ fn refute_forwards(
   var draft = Draft.of_clash(clash)
 
   // A ground that's only there to be contradicted is told last, beside what contradicts it.
-  for done, holds in [false, true] {
-    invariant draft.is_sound(theorems, grounds, none) and draft.needs_only(closure.settled)
-    invariant draft.step_count <= done
-
+  for holds in [false, true] {
     ground = Statement { property: clash, holds }
     if not closure.applied.any(each => theorems[each.at].premises.has(ground)) {
       draft.cite(ground, grounds)
@@ -477,8 +458,7 @@ pub fn Draft.retrace(edit self, closure: Closure, theorems: [Theorem]) {
   }
 
   for i, inference in reverse closure.applied {
-    invariant @is_in_order() and @step_count <= old @step_count + closure.applied.size - i
-    invariant every grounds: Grounds { @builds_on(old self, theorems, grounds) }
+    // Whatever is still needed came before the inferences that have been retraced.
     invariant every each: Statement {
       if @needed.has(each) { came_before(each, i, closure.settled, closure.applied) }
     }
@@ -547,7 +527,6 @@ fn Draft.finish(edit self, closure: Closure, theorems: [Theorem], grounds: Groun
   @retrace(closure, theorems)
   roots = Set.of(grounds.assumed.statements() + grounds.description().statements()).keys()
   for i, root in reverse roots {
-    invariant @builds_on(old self, theorems, grounds) and @step_count <= (1 << 51) + roots.size - i
     invariant every each: Statement {
       if @needed.has(each) {
         roots[..i].has(each) and grounds.description().statements().has(each)

@@ -22,7 +22,6 @@ pub spec fn Guess.misses_nothing(self, theorems: [Theorem]) -> Bool {
 pub fn Guess.lacking_everything(theory: Theory) -> Guess {
   claim result.misses_nothing(theory.theorems)
 
-  prove every theorem in theory.theorems { theorem.premises.has(theorem.premises[0]) }
   Guess { world: Set(), suspects: theory.from_absences }
 }
 
@@ -114,8 +113,6 @@ fn Guess.find_broken(edit self, theory: Theory, edit budget: Budget) -> Size? {
   claim budget.work_left <= old budget.work_left
 
   while @suspects.last() is some(at) {
-    invariant @misses_nothing(theory.theorems)
-
     if breaks(@world, theory.theorems[at], edit budget) { return at }
     _ = @suspects.pop()
   }

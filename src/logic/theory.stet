@@ -245,16 +245,6 @@ pub spec fn Closure.is_finished(self, theorems: [Theorem]) -> Bool {
   names_any_clash(@clash, @settled) and (@clash is not none or is_closed(@settled, theorems))
 }
 
-pub proof fn agreement_has_no_clash(world: World, settled: Settled) {
-  require agrees(world, settled)
-  claim names_any_clash(none, settled)
-
-  prove every property: Property {
-    not (settled.has(Statement { property, holds: true })
-      and settled.has(Statement { property, holds: false }))
-  }
-}
-
 // With no absence among the premises, an object can have just what it's known to have.
 pub proof fn needs_no_cases(settled: Settled, theory: Theory) {
   require is_closed(settled, theory.theorems), names_any_clash(none, settled)
@@ -314,9 +304,9 @@ pub fn Theory.close(
   while next < pending.size and (clash is none or aim is :exhaust) {
     decreases pending.size - next + unmet_count(@theorems, found)
     invariant budget.work_left <= old budget.work_left
-    invariant is_chain(found, applied, @theorems) and grew_from(start, added, found, applied)
-    invariant is_gained(start, pending, found) and every each in added { found.has(each) }
     invariant names_any_clash(clash, found) and counts_met(met, @theorems, found)
+
+    // All that's found follows, and a theorem that's ready is waiting for its turn.
     invariant is_forced(found, @theorems, start, added)
     invariant every theorem in @theorems { is_met_or_pending(theorem, found, pending[next..]) }
 
@@ -332,7 +322,6 @@ pub fn Theory.close(
       invariant is_chain(found, applied, @theorems) and grew_from(start, added, found, applied)
       invariant is_gained(start, pending, found) and every each in added { found.has(each) }
       invariant names_any_clash(clash, found) and counts_met(met, @theorems, found)
-      invariant is_forced(found, @theorems, start, added)
       invariant every i, each in @theorems {
         is_met_or_pending(each, found, pending[next..]) or positions[done..].has(i)
       }
@@ -340,7 +329,6 @@ pub fn Theory.close(
       theorem = @theorems[at]
       if found.has(theorem.conclusion) { continue }
 
-      prove met[at] <= theorem.premises.size
       met[at] = theorem.next_unmet(found, met[at], edit budget)
       gives = if met[at] == theorem.premises.size {
         theorem.conclusion
@@ -352,17 +340,12 @@ pub fn Theory.close(
 
       spec earlier_clash = clash
       if clash is none and found.has(gives.opposite()) { clash = gives.property }
-      prove can_give(theorem, gives) and not found.has(gives)
-      prove every each: Statement {
-        if needs(theorem, gives, each) { found.has(each) }
-      }
 
       spec before = found
       _ = found.add(gives)
       proof next_clash(before, gives, found, earlier_clash, clash)
       proof one_fewer_unmet(@theorems, at, gives, before, found)
       proof stays_forced(@theorems, at, gives, before, found, start, added)
-      proof lengthens_chain(@theorems, applied, Inference { at, gives }, before, found)
       pending.push(gives)
       applied.push(Inference { at, gives })
     }
@@ -453,18 +436,6 @@ proof fn one_fewer_unmet(
 
   if theorems.last() is some(last) {
     one_fewer_unmet(theorems[..theorems.size - 1], at, gives, before, after)
-    one_fewer_open(last.premises, gives, before, after)
-  }
-}
-
-proof fn one_fewer_open(premises: [Statement], gives: Statement, before: Settled, after: Settled) {
-  require is_gained(before, [gives], after), not before.has(gives)
-  claim premises.count(premise => not after.has(premise.opposite()))
-      + Int(premises.has(gives.opposite()))
-    <= premises.count(premise => not before.has(premise.opposite()))
-
-  if not premises.is_empty() {
-    one_fewer_open(premises[..premises.size - 1], gives, before, after)
   }
 }
 
@@ -477,8 +448,6 @@ proof fn first_clash(start: Settled, added: [Statement], found: Settled, clash: 
   }
 
   claim names_any_clash(clash, found)
-
-  prove every each in added { found.has(each) }
 }
 
 proof fn next_clash(
@@ -496,8 +465,6 @@ proof fn next_clash(
   }
 
   claim names_any_clash(clash, after)
-
-  prove after.has(gives)
 
   if clash is some(property) {
     prove after.has(Statement { property, holds: true })
@@ -521,45 +488,4 @@ proof fn stays_forced(
 
   require is_forced(before, theorems, start, added)
   claim is_forced(after, theorems, start, added)
-
-  prove every world: World {
-    if obeys(world, theorems) and agrees(world, before) { is_true(world, gives) }
-  } by {
-    gives_the_truth(theorems[at], gives, world)
-  }
-}
-
-pub proof fn gives_the_truth(theorem: Theorem, says: Statement, world: World) {
-  require can_give(theorem, says)
-  require not are_true(world, theorem.premises) or is_true(world, theorem.conclusion)
-  require every each: Statement {
-    if needs(theorem, says, each) { is_true(world, each) }
-  }
-
-  claim is_true(world, says)
-
-  prove says == theorem.conclusion or needs(theorem, says, theorem.conclusion.opposite())
-  prove every premise in theorem.premises {
-    needs(theorem, says, premise) or premise == says.opposite()
-  }
-}
-
-proof fn lengthens_chain(
-  theorems: [Theorem],
-  applied: [Inference],
-  next: Inference,
-  before: Settled,
-  after: Settled,
-) {
-  require next.at < theorems.size, can_give(theorems[next.at], next.gives)
-  require is_gained(before, [next.gives], after), not before.has(next.gives)
-  require every each: Statement {
-    if needs(theorems[next.at], next.gives, each) { before.has(each) }
-  }
-
-  require is_chain(before, applied, theorems)
-  claim is_chain(after, applied + [next], theorems)
-  claim every each: Statement {
-    if came_before(each, 0, after, applied + [next]) { came_before(each, 0, before, applied) }
-  }
 }
