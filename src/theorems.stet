@@ -11,7 +11,7 @@ import ./effort
 import ./explain
 import ./logic/budget { Budget, TooHard }
 import ./logic/knowledge { Description, is_possible }
-import ./logic/theory { Statement, Theory, World, are_true, is_true }
+import ./logic/theory { Statement, Theory, World, are_true, is_true, obeys }
 import ./names { Name, Remark }
 import ./properties
 import ./quotas { Quota }
@@ -57,6 +57,7 @@ pub fn add(editor: Editor, edit tx: Tx, request: Request, new: NewTheorem) -> Re
     last cabinet.standing_theory returned standing
       and last cabinet.all_objects returned all
       and were_checked(all, standing, from, to)
+      and leaves_an_object(standing, from, to)
   }
 
   has = properties.ids_of(edit tx, new.premises)
@@ -118,6 +119,12 @@ spec fn survives(
   }
 }
 
+spec fn leaves_an_object(theory: Theory, premises: [Statement], conclusion: Statement) -> Bool {
+  any world: World {
+    obeys(world, theory.theorems) and (is_true(world, conclusion) or not are_true(world, premises))
+  }
+}
+
 // A full cabinet is too much to check without a pause, so the objects are read a few at a time.
 // Other requests get their turn during each read, and the transaction never looks idle.
 fn check_for_counterexample(
@@ -129,6 +136,7 @@ fn check_for_counterexample(
   claim if succeeds {
     last cabinet.all_objects returned objects
       and were_checked(objects, theory, premises, conclusion)
+      and leaves_an_object(theory, premises, conclusion)
   }
 
   all = cabinet.all_objects(edit tx)
