@@ -2,6 +2,7 @@
 
 ## Open questions about the spec
 - **When is a suggested theorem refused for naming a property twice?** The ticket gives 400 for a property in both lists, or a conclusion in either, of a theorem "recorded or suggested". So it's refused when it's suggested. Before, a suggestion whose conclusion was a premise waited, and was refused when it was accepted.
+- **May `/why` assume the request, to show that an object doesn't match?** The ticket wants no assumptions for what follows forwards, but also wants old cabinets to keep their sentences, and those assume the request and reach a contradiction. So an exclusion always does, even if the opposite follows forwards. `/ask`, a match and a refusal explain what follows forwards without assumptions.
 
 ## Rules that must always hold
 1. What isn't known is never treated as false, and never meets a premise of absence.
@@ -14,13 +15,14 @@
 8. Following `next` from the first page to the last, I hear exactly once each entry that stayed in the answer under the same name and in the same group, whatever else was recorded, withdrawn or removed between pages.
 9. An explanation by cases covers both possibilities, and nothing assumed within one case is used outside it.
 10. No step or case of an explanation goes unused. What follows just by applying theorems forwards from the facts is explained without assumptions.
-11. The cabinet only gives up if a standing or offered theorem has an absence among its premises. It then says so within 20 seconds, with 422 `too_hard`, and changes nothing. Withdrawing, listing and reading by number always work.
+11. The cabinet only gives up if a standing or offered theorem has an absence among its premises, and never in an ordinary collection. It then says so within 20 seconds, with 422 `too_hard`, and changes nothing. Withdrawing, listing and reading by number always work.
 
 ## Other rules
 - One server holds one cabinet. Every account reads it, and nobody else does.
 - A fact or a theorem that contradicts the cabinet is refused, with the deduction that refutes it. To record it, first withdraw something that the deduction cites.
 - A theorem that would leave no possible object is refused too. The refusal names a recorded object if there is one, and otherwise shows that any object is a counterexample.
 - Whatever doesn't follow just by applying theorems forwards is explained by assuming the opposite, and reaching a contradiction. Contrapositives and cases are only used if applying theorems forwards reaches none.
+- If one object or property is too hard, the whole search, `/object` or page of dependents that has to examine it is given up.
 - Nobody's share of the server is limited.
 - Names that differ only in case, extra spaces or invisible characters are the same name, since they sound alike. So "P-space" and "p-space" are one name. "T1" and "T 1" are different names, as are "sigma-compact" and "σ-compact". A name keeps its case even at the start of a sentence.
 - A property is refused with 409 `sounds_alike` if the words that affirm it and deny it are the same, or if either are another property's. So beside "compact" there can be a "noncompact", but no "not compact". Words are compared as names are. A pair that already clashes stays until one is reworded, and neither can be amended otherwise.
