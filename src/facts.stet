@@ -1,4 +1,5 @@
-// Recording, reading and withdrawing facts. Each says that one object has or lacks one property.
+// Recording, reading, withdrawing and restoring facts. Each says that one object has or lacks one
+// property.
 import json { Json }
 import sql { Row }
 import server/db { Tx }
@@ -23,6 +24,7 @@ pub fn add_routes(edit router: http.Router<Identity>) {
   router.with(effort.for_changes, group => group.change("POST /facts", add))
   router.query("GET /facts/:number", show)
   router.change("DELETE /facts/:number", withdraw)
+  router.with(effort.for_changes, group => group.change("POST /facts/:number/restore", restore))
 }
 
 // `holds` has no default, so that nothing is recorded as true or false by being left out.
@@ -49,16 +51,23 @@ pub fn add(editor: Editor, edit tx: Tx, request: Request, new: NewFact) -> Respo
     fail effort.giving_up(limit)
   }
 
-  if example.fact_about(property.id) is some(same) {
-    fail reply.refuse(:already_recorded, "That is already fact {same.number}.")
-  }
-
-  used = tx.one<Int>("select count(*) from {access.facts()} where withdrawn_by is null")
-  Quota.facts.check_room(row.required(used))
+  check_not_repeated(example, property.id, new.holds)
+  check_room(edit tx)
 
   number = insert(editor, edit tx, object.id, property.id, new.holds, new.source)
   (added, statement) = numbered(edit tx, number)
   reply.send(request, added, ["Recorded fact {number}: {statement}"], status: 201)
+}
+
+fn check_not_repeated(example: Example, property: Int, holds: Bool) {
+  if example.fact_about(property) is some(same) and same.holds == holds {
+    fail reply.refuse(:already_recorded, "That is already fact {same.number}.")
+  }
+}
+
+fn check_room(edit tx: Tx) {
+  used = tx.one<Int>("select count(*) from {access.facts()} where withdrawn_by is null")
+  Quota.facts.check_room(row.required(used))
 }
 
 fn check_consistent(edit tx: Tx, theory: Theory, example: Example, property: Int, holds: Bool) {
@@ -99,6 +108,47 @@ fn withdraw(editor: Editor, edit tx: Tx, request: Request, number: Int) -> Respo
   reply.send(request, withdrawn, ["Withdrew fact {number}: {statement}"])
 }
 
+// The cabinet may have changed since the withdrawal, so the fact is checked as a new one is.
+fn restore(editor: Editor, edit tx: Tx, request: Request, number: Int) -> Response {
+  // With this fact, there's still a way for its object to be.
+  claim before reinstate(_, _, reinstated) {
+    last numbered(_, reinstated) returned (fact, _)
+      and last objects.named(_, fact.object) returned its_object
+      and last properties.named(_, fact.property) returned its_property
+      and last cabinet.standing_theory returned standing
+      and last cabinet.example(_, its_object) returned its
+      and any world: World {
+        is_possible(world, standing.theorems, its.description())
+          and world.has(its_property.id) == fact.holds
+      }
+  }
+
+  (current, _) = numbered(edit tx, number)
+  if current.withdrawn_by is none {
+    fail reply.refuse(:not_withdrawn, "Fact {number} is not withdrawn.")
+  }
+
+  object = objects.named(edit tx, current.object)
+  property = properties.named(edit tx, current.property)
+  example = cabinet.example(edit tx, object)
+  check_not_repeated(example, property.id, current.holds)
+
+  theory = cabinet.standing_theory(edit tx)
+  check_consistent(edit tx, theory, example, property.id, current.holds) catch TooHard(limit) {
+    fail effort.giving_up(limit)
+  }
+
+  check_room(edit tx)
+
+  reinstate(editor, edit tx, number)
+  (restored, statement) = numbered(edit tx, number)
+  reply.send(request, restored, ["Restored fact {number}: {statement}"])
+}
+
+fn reinstate(editor: Editor, edit tx: Tx, number: Int) {
+  tx.must_change("update {editor.facts()} set withdrawn_by = null where number = {number}")
+}
+
 fn show(_: Reader, edit tx: Tx, request: Request, number: Int) -> Response {
   (fact, statement) = numbered(edit tx, number)
   reply.send(request, fact, [
@@ -107,7 +157,7 @@ fn show(_: Reader, edit tx: Tx, request: Request, number: Int) -> Response {
   ])
 }
 
-data FactView is Json, Row {
+data FactView is Row {
   number: Int,
   object: Text,
   property: Text,
@@ -116,6 +166,8 @@ data FactView is Json, Row {
   recorded_by: Text,
   withdrawn_by: Text?,
 }
+
+FactView is Json { writes_null = true }
 
 // Returns a fact, and the sentence that states it.
 fn numbered(edit tx: Tx, number: Int) -> (FactView, Text) {

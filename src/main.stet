@@ -22,13 +22,16 @@ import ./search
 import ./suggestions
 import ./theorems
 
-// A fact or a theorem is only added by the function that's proved to check it first. The others
-// that may write to their tables withdraw an entry, or delete those that have been withdrawn.
+// A fact or a theorem is only added or restored by a function that's proved to check it first. The
+// others that may write to their tables withdraw an entry, or delete those that have been
+// withdrawn.
 claim never uses facts.insert except [facts.add]
+claim never uses facts.reinstate except [facts.restore]
 claim never uses theorems.insert except [theorems.add]
 
 claim never uses access.Editor.facts except [
   facts.insert,
+  facts.reinstate,
   facts.withdraw,
   objects.remove,
   properties.remove,

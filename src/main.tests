@@ -1286,6 +1286,7 @@ const uses_of_every_route: List<Use> = [
   },
   Use { method: "GET", path: "/facts/1" },
   Use { method: "DELETE", path: "/facts/1" },
+  Use { method: "POST", path: "/facts/1/restore" },
   Use { method: "POST", path: "/suggestions", body: `{"kind":"object","name":"link"}` },
   Use { method: "GET", path: "/suggestions", keys: ["status", "after", "limit"] },
   Use { method: "GET", path: "/suggestions/1" },
@@ -2005,5 +2006,106 @@ test "whatever is too hard is given up in words, changes nothing, and can be wit
 
     expect owner().delete("/theorems/1").status() == 200
     expect owner().get("/search?has=crowded").text_at("outcome") == "undecided"
+  })
+}
+
+// ## Restoring
+
+// This is README.md's first example.
+fn with_moore_plane(scene: fn()) {
+  with_server(() => {
+    add_properties(["compact", "Hausdorff", "normal"])
+    body = `{"premises":["compact","Hausdorff"],"conclusion":"normal","source":"Munkres"}`
+    expect owner().post("/theorems", body).status() == 201
+    add_objects(["the Moore plane", "the long line"])
+    add_fact("the Moore plane", "Hausdorff", true)
+    add_fact("the Moore plane", "normal", false)
+    add_fact("the long line", "Hausdorff", true)
+    scene()
+  })
+}
+
+fn withdraw(entry: Str) { expect owner().delete(entry).status() == 200 }
+
+fn restore(entry: Str) -> Reply { owner().post("{entry}/restore", "") }
+
+fn stands(entry: Str) -> Bool { owner().get(entry).json_at("withdrawn_by") == "null" }
+
+fn expect_conflict(reply: Reply, code: Str, sentence: Str) {
+  expect reply.status() == 409 and reply.text_at("code") == code
+  expect reply.text_at("sentences.0") == sentence
+}
+
+test "a restored fact counts again, and uses up no number" {
+  with_moore_plane(() => {
+    path = "/search?has=Hausdorff&lacks=compact"
+    withdraw("/facts/2")
+    without = owner().get(path)
+    expect without.int_at("match_count") == 0 and without.int_at("undecided_count") == 2
+
+    expect listener().post("/facts/2/restore", "").body
+      == "Restored fact 2: the Moore plane is not normal.\n"
+    expect listener().get(path).body.lines()[1..] == [
+      "1. the Moore plane matches.",
+      "2. the long line is undecided: it is not known whether it is compact.",
+    ]
+    expect owner().post("/facts", fact("the long line", "normal", true)).int_at("number") == 4
+  })
+}
+
+test "only an editor restores a fact, and only one that's withdrawn" {
+  with_moore_plane(() => {
+    expect_conflict(restore("/facts/2"), "not_withdrawn", "Fact 2 is not withdrawn.")
+    expect restore("/facts/99").status() == 404
+
+    withdraw("/facts/1")
+    expect add_account("Sam", :student).post("/facts/1/restore", "").status() == 403
+    expect not stands("/facts/1")
+  })
+}
+
+test "a fact isn't restored while it stands under another number" {
+  with_moore_plane(() => {
+    withdraw("/facts/1")
+    add_fact("the Moore plane", "Hausdorff", true)
+    expect_conflict(restore("/facts/1"), "already_recorded", "That is already fact 4.")
+
+    withdraw("/facts/4")
+    expect restore("/facts/1").status() == 200
+    expect stands("/facts/1") and not stands("/facts/4")
+  })
+}
+
+test "a fact is restored under today's names, until it's deleted with its object" {
+  with_moore_plane(() => {
+    ray = "/object?name=the+long+ray"
+    withdraw("/facts/3")
+    expect owner().patch("/object?name=the+long+line", named("the long ray")).status() == 200
+    expect listener().post("/facts/3/restore", "").body
+      == "Restored fact 3: the long ray is Hausdorff.\n"
+    expect outcome_of(owner().delete(ray)) == "in_use"
+
+    withdraw("/facts/3")
+    expect owner().delete(ray).status() == 200
+    expect restore("/facts/3").status() == 404
+    add_objects(["the long ray"])
+    expect restore("/facts/3").status() == 404
+  })
+}
+
+test "a fact isn't restored against what has been recorded since" {
+  with_moore_plane(() => {
+    objection = "That can't be recorded, because the Moore plane is normal."
+    withdraw("/facts/2")
+
+    // The first is its opposite, and the second implies that.
+    for at, property in ["normal", "compact"] {
+      add_fact("the Moore plane", property, true)
+      expect_conflict(restore("/facts/2"), "contradiction", objection)
+      expect not stands("/facts/2")
+      withdraw("/facts/{4 + at}")
+    }
+
+    expect restore("/facts/2").status() == 200
   })
 }

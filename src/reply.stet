@@ -60,6 +60,7 @@ pub table Refusal   | status: u16 {
   sounds_alike      | 409
   already_recorded  | 409
   already_withdrawn | 409
+  not_withdrawn     | 409
   already_suggested | 409
   already_decided   | 409
   in_use            | 409
