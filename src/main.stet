@@ -28,6 +28,7 @@ import ./theorems
 claim never uses facts.insert except [facts.add]
 claim never uses facts.reinstate except [facts.restore]
 claim never uses theorems.insert except [theorems.add]
+claim never uses theorems.reinstate except [theorems.restore]
 
 claim never uses access.Editor.facts except [
   facts.insert,
@@ -39,6 +40,7 @@ claim never uses access.Editor.facts except [
 
 claim never uses access.Editor.theorems except [
   theorems.insert,
+  theorems.reinstate,
   theorems.withdraw,
   properties.remove,
 ]

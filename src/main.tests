@@ -1279,6 +1279,7 @@ const uses_of_every_route: List<Use> = [
   Use { method: "GET", path: "/theorems/1" },
   Use { method: "GET", path: "/theorems/1/dependents", keys: ["after"] },
   Use { method: "DELETE", path: "/theorems/1" },
+  Use { method: "POST", path: "/theorems/1/restore" },
   Use {
     method: "POST",
     path: "/facts",
@@ -2006,6 +2007,14 @@ test "whatever is too hard is given up in words, changes nothing, and can be wit
 
     expect owner().delete("/theorems/1").status() == 200
     expect owner().get("/search?has=crowded").text_at("outcome") == "undecided"
+
+    // Without that theorem, X can be crowded. It's too hard to restore either beside the other.
+    add_fact("X", "crowded", true)
+    expect_giving_up(restore("/theorems/1"))
+    withdraw("/facts/2")
+    expect restore("/theorems/1").status() == 200
+    expect_giving_up(restore("/facts/2"))
+    expect not stands("/facts/2")
   })
 }
 
@@ -2107,5 +2116,94 @@ test "a fact isn't restored against what has been recorded since" {
     }
 
     expect restore("/facts/2").status() == 200
+  })
+}
+
+test "a restored theorem has its source and its first recorder, and explains what it did" {
+  with_moore_plane(() => {
+    (ann, path) = (add_account("Ann", :collaborator), question("the Moore plane", "compact"))
+    before = listener().get(path).body
+    for _ in 0..3 {
+      withdraw("/theorems/1")
+      expect verdict("the Moore plane", "compact") == "unknown"
+
+      restored = ann.post("/theorems/1/restore", "")
+      expect restored.status() == 200 and restored.json_at("withdrawn_by") == "null"
+      expect restored.json_at("sentences")
+        == `["Restored theorem 1: If an object is compact and is Hausdorff, then it is normal."]`
+      expect listener()
+        .get("/theorems/1").body
+        .ends_with("Recorded by the owner. Source: Munkres\n")
+      expect following.column(owner().get("/theorems"), "items", "number") == ["1"]
+      expect listener().get(path).body == before
+    }
+  })
+}
+
+test "only an editor restores a theorem, and only one that's withdrawn and not deleted" {
+  with_moore_plane(() => {
+    expect_conflict(restore("/theorems/1"), "not_withdrawn", "Theorem 1 is not withdrawn.")
+    expect restore("/theorems/99").status() == 404
+
+    withdraw("/theorems/1")
+    expect add_account("Sam", :student).post("/theorems/1/restore", "").status() == 403
+    expect not stands("/theorems/1")
+
+    expect owner().delete("/property?name=compact").status() == 200
+    expect restore("/theorems/1").status() == 404
+  })
+}
+
+test "a theorem isn't restored while it stands under another number" {
+  with_moore_plane(() => {
+    withdraw("/theorems/1")
+    add_theorem(["Hausdorff", "compact"], "normal")
+    expect_conflict(restore("/theorems/1"), "already_recorded", "That is already theorem 2.")
+  })
+}
+
+test "a theorem about absences is restored whole, and alone" {
+  with_moore_plane(() => {
+    body = `{"premises":["Hausdorff"],"lacks":["normal"],"conclusion":"compact","holds":false}`
+    expect owner().post("/theorems", body).status() == 201
+    for number in 1..=2 { withdraw("/theorems/{number}") }
+
+    expect listener().post("/theorems/2/restore", "").body
+      == "Restored theorem 2: If an object is Hausdorff and is not normal, then it is not compact.\n"
+    expect listener().get(question("the Moore plane", "compact")).body.lines() == [
+      "No, the Moore plane is not compact.",
+      "1. By fact 1, the Moore plane is Hausdorff.",
+      "2. By fact 2, the Moore plane is not normal.",
+      "3. By theorem 2 applied to steps 1 and 2, since the Moore plane is Hausdorff and is not normal, it is not compact.",
+    ]
+    expect not stands("/theorems/1")
+  })
+}
+
+test "a theorem isn't restored if a counterexample has been recorded since" {
+  with_moore_plane(() => {
+    withdraw("/theorems/1")
+    add_fact("the Moore plane", "compact", true)
+    objection = "That can't be recorded, because the Moore plane is a counterexample."
+    expect_conflict(restore("/theorems/1"), "contradiction", objection)
+    expect not stands("/theorems/1")
+  })
+}
+
+test "a theorem isn't restored if it would now leave no possible object" {
+  with_server(() => {
+    add_properties(["A", "B"])
+    add_theorem(["A"], "B")
+    withdraw("/theorems/1")
+    for body in [
+      `{"premises":["A"],"conclusion":"B","holds":false}`,
+      `{"lacks":["A"],"conclusion":"B"}`,
+      `{"lacks":["A"],"conclusion":"B","holds":false}`,
+    ] {
+      expect owner().post("/theorems", body).status() == 201
+    }
+
+    objection = "That can't be recorded, because it would leave no possible object."
+    expect_conflict(restore("/theorems/1"), "contradiction", objection)
   })
 }

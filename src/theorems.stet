@@ -1,4 +1,4 @@
-// Recording, reading and withdrawing theorems.
+// Recording, reading, withdrawing and restoring theorems.
 import json { Json }
 import sql { Row }
 import server/db { Page, Tx }
@@ -24,6 +24,7 @@ pub fn add_routes(edit router: http.Router<Identity>) {
   router.query("GET /theorems", list)
   router.query("GET /theorems/:number", show)
   router.change("DELETE /theorems/:number", withdraw)
+  router.with(effort.for_changes, group => group.change("POST /theorems/:number/restore", restore))
 }
 
 pub data NewTheorem is Json {
@@ -68,12 +69,7 @@ pub fn add(editor: Editor, edit tx: Tx, request: Request, new: NewTheorem) -> Re
   new.check_not_trivial()
 
   theory = cabinet.standing_theory(edit tx)
-  twin =
-    theory.theorems.first_where(each => each.premises == premises and each.conclusion == conclusion)
-  if twin is some(same) {
-    fail reply.refuse(:already_recorded, "That is already theorem {same.number}.")
-  }
-
+  check_not_repeated(theory, premises, conclusion)
   Quota.theorems.check_room(theory.theorems.size)
   check_for_counterexample(edit tx, theory, premises, conclusion) catch TooHard(limit) {
     fail effort.giving_up(limit)
@@ -82,6 +78,14 @@ pub fn add(editor: Editor, edit tx: Tx, request: Request, new: NewTheorem) -> Re
   number = insert(editor, edit tx, premises, conclusion, new.source)
   added = numbered(edit tx, number)
   reply.send(request, added, ["Recorded theorem {number}: {added.statement}"], status: 201)
+}
+
+fn check_not_repeated(theory: Theory, premises: [Statement], conclusion: Statement) {
+  twin =
+    theory.theorems.first_where(each => each.premises == premises and each.conclusion == conclusion)
+  if twin is some(same) {
+    fail reply.refuse(:already_recorded, "That is already theorem {same.number}.")
+  }
 }
 
 fn insert(
@@ -231,6 +235,38 @@ fn withdraw(editor: Editor, edit tx: Tx, request: Request, number: Int) -> Respo
   reply.send(request, withdrawn, ["Withdrew theorem {number}: {withdrawn.statement}"])
 }
 
+// The cabinet may have changed since the withdrawal, so the theorem is checked as a new one is.
+fn restore(editor: Editor, edit tx: Tx, request: Request, number: Int) -> Response {
+  claim before reinstate(_, _, reinstated) {
+    last row_numbered(_, reinstated) returned stored
+      and last cabinet.standing_theory returned standing
+      and last cabinet.all_objects returned all
+      and were_checked(all, standing, stored.all_premises(), stored.conclusion())
+      and leaves_an_object(standing, stored.all_premises(), stored.conclusion())
+  }
+
+  current = row_numbered(edit tx, number)
+  if current.withdrawn_by is none {
+    fail reply.refuse(:not_withdrawn, "Theorem {number} is not withdrawn.")
+  }
+
+  (premises, conclusion) = (current.all_premises(), current.conclusion())
+  theory = cabinet.standing_theory(edit tx)
+  check_not_repeated(theory, premises, conclusion)
+  Quota.theorems.check_room(theory.theorems.size)
+  check_for_counterexample(edit tx, theory, premises, conclusion) catch TooHard(limit) {
+    fail effort.giving_up(limit)
+  }
+
+  reinstate(editor, edit tx, number)
+  restored = numbered(edit tx, number)
+  reply.send(request, restored, ["Restored theorem {number}: {restored.statement}"])
+}
+
+fn reinstate(editor: Editor, edit tx: Tx, number: Int) {
+  tx.must_change("update {editor.theorems()} set withdrawn_by = null where number = {number}")
+}
+
 data Filter { about: Name? = none }
 Filter is http.Query { null_is_none = false }
 
@@ -273,6 +309,14 @@ data TheoremRow is Row {
   withdrawn_by: Text?,
 }
 
+fn TheoremRow.all_premises(self) -> List<Statement> {
+  Description { has: @premises, lacks: @lacks }.statements()
+}
+
+fn TheoremRow.conclusion(self) -> Statement {
+  Statement { property: @conclusion_id, holds: @holds }
+}
+
 fn rows() -> sql.Rows<TheoremRow> {
   """
     select number, conclusion_id, holds, source, recorder.name as recorded_by,
@@ -289,13 +333,17 @@ fn rows() -> sql.Rows<TheoremRow> {
     """
 }
 
-fn numbered(edit tx: Tx, number: Int) -> TheoremView {
-  found = tx.one<TheoremRow>("select * from {rows()} found where number = {number}")
+fn row_numbered(edit tx: Tx, number: Int) -> TheoremRow {
+  tx.one<TheoremRow>("select * from {rows()} found where number = {number}")
     else fail reply.refuse(:not_found, "There is no theorem {number}.")
+}
+
+fn numbered(edit tx: Tx, number: Int) -> TheoremView {
+  found = row_numbered(edit tx, number)
   found.view(Wording.load(edit tx))
 }
 
-data TheoremView is Json {
+data TheoremView {
   number: Int,
   statement: Text,
   premises: List<Text>,
@@ -307,13 +355,12 @@ data TheoremView is Json {
   withdrawn_by: Text?,
 }
 
+TheoremView is Json { writes_null = true }
+
 fn TheoremRow.view(self, words: Wording) -> TheoremView {
   TheoremView {
     number: @number,
-    statement: words.implication(
-      Description { has: @premises, lacks: @lacks }.statements(),
-      Statement { property: @conclusion_id, holds: @holds },
-    ),
+    statement: words.implication(@all_premises(), @conclusion()),
     premises: words.names(@premises),
     lacks: words.names(@lacks),
     conclusion: words.name(@conclusion_id),
