@@ -54,6 +54,8 @@ pub fn send(editor: TestClient, student: TestClient, action: Action) -> Reply {
     :record(entry) => editor.post("/{kind_of(entry)}s", body_of(entry))
     :withdraw_fact(number) => editor.delete("/facts/{number}")
     :withdraw_theorem(number) => editor.delete("/theorems/{number}")
+    :restore_fact(number) => editor.post("/facts/{number}/restore", "")
+    :restore_theorem(number) => editor.post("/theorems/{number}/restore", "")
     :remove_object(object) => editor.delete("/object?name={object_name(object).percent_encode()}")
     :remove_property(property) => editor.delete("/property?name={name(property).percent_encode()}")
     :suggest(entry) =>
@@ -90,11 +92,8 @@ pub fn Audit.act(edit self, action: Action) {
   expect outcome_of(reply) == outcome.name
   if outcome is not :contradiction { return }
 
-  match action {
-    :record(entry) => @check_objection(entry, reply)
-    :accept(number) => @check_objection(@notes.suggestions[number - 1].entry, reply)
-    else => panic("only a new entry can contradict the cabinet")
-  }
+  entry = @notes.offered_by(action) else panic("only an entry can contradict the cabinet")
+  @check_objection(entry, reply)
 }
 
 // An entry that's refused as a contradiction comes with the deduction that refutes it.

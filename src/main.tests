@@ -8,7 +8,7 @@ import server/access_test { Customer }
 import server/db { Schema, Tx }
 import server/scenarios { Reply, TestClient, anonymous, as_user, set_peer }
 import server/test_db
-import ./audit { Audit, contents_of, outcome_of, send }
+import ./audit { Audit, contents_of, outcome_of, query_of, send }
 import ./logic/knowledge { Description }
 import ./logic/model
 import ./notebook { Action, implication }
@@ -743,6 +743,14 @@ fn set_up_group(name: Str) -> Customer {
   _ = editor.post("/facts", fact(name, name, true))
   _ = suggest(student, "object", named("{name}4"))
 
+  // These are left withdrawn, so that there's something to restore.
+  for (path, body) in [
+    ("/facts", fact("{name}2", name, true)),
+    ("/theorems", theorem(["{name}2"], name)),
+  ] {
+    _ = editor.delete("{path}/{editor.post(path, body).int_at("number")}")
+  }
+
   absence = json.object().put("lacks", [name][..]).put("conclusion", "{name}2").finish()
   _ = editor.post("/theorems", absence)
   _ = suggest(student, "theorem", absence)
@@ -881,6 +889,30 @@ test "suggestions and removals do to the cabinet just what they do to a notebook
   })
 }
 
+test "restorations do to the cabinet just what they do to a notebook" {
+  set_time_limit(5m)
+  absences = each(model.Absences.all)
+  var rng = random.new(each(1, 2, 3))
+  with_server(() => {
+    var audit = begin_audit(notebook.object_count)
+    for step in 1..=150 {
+      action = match rng.below(8) {
+        0 | 1 => audit.notes.draw_restoration(edit rng)
+        2 | 3 => audit.notes.draw_action(edit rng, absences)
+        else => audit.notes.draw_change(edit rng, absences)
+      }
+
+      for each in audit.notes.withdrawals_before(action) + [action] { audit.act(each) }
+      if action is :restore_fact(_) | :restore_theorem(_) { ask_drawn_questions(audit, edit rng) }
+      if step % 30 == 0 {
+        expect audit.read_contents(spare: 1) == contents_of(audit.notes)
+      }
+    }
+
+    audit.check_conclusions()
+  })
+}
+
 // The objects are checked against a new theorem 20 at a time.
 test "a counterexample is found wherever it comes among the objects" {
   set_time_limit(5m)
@@ -997,6 +1029,43 @@ test "an object isn't removed from under a new fact" {
   race([:remove_object(1), :record(:fact(1, 0, false)), :accept(4)])
 }
 
+// Fact 2 and theorem 1 are withdrawn. Fact 1 can stand with either, but not with both.
+fn with_withdrawn_rivals(scene: fn(edit Audit, [TestClient])) {
+  with_rivals((audit, editors) => {
+    for action in [
+      Action.record(:fact(0, 1, false)),
+      :withdraw_fact(2),
+      :record(implication([0], 1)),
+      :withdraw_theorem(1),
+    ] {
+      audit.act(action)
+    }
+
+    scene(edit audit, editors)
+  })
+}
+
+const restorations: List<Action> = [:restore_fact(2), :restore_theorem(1)]
+
+test "a restoration and any other action that are sent at once end as if they had taken turns" {
+  set_time_limit(5m)
+  others =
+    restorations + rival_actions + [:withdraw_fact(2), :withdraw_theorem(1), :remove_property(1)]
+  actions = [restorations[each(0..2)], others[each(0..others.size)]]
+  with_withdrawn_rivals((audit, editors) => {
+    audit.check_race(actions, send_at_once(editors, audit.student, actions))
+  })
+}
+
+test "two restorations and a new entry never contradict each other" {
+  set_time_limit(5m)
+  actions = restorations + [:record(:fact(0, 1, true))]
+  with_withdrawn_rivals((audit, editors) => {
+    replies = simulate(only: [], () => send_at_once(editors, audit.student, actions))
+    audit.check_race(actions, replies)
+  })
+}
+
 // Sends a request while a transaction of the test's own holds a lock, and expects it to wait. That
 // transaction then does `meanwhile`, and commits.
 fn send_behind_lock(
@@ -1035,7 +1104,7 @@ fn send_out_of_turn(request: fn() -> Reply, meanwhile: concurrent fn()) -> Reply
 test "every change to the cabinet waits for the editors' lock" {
   set_time_limit(5m)
   with_rivals((audit, editors) => {
-    for action in rival_actions + [:record(:object(2)), :withdraw_theorem(1)] {
+    for action in rival_actions + [:record(:object(2)), :withdraw_theorem(1)] + restorations {
       reply = send_out_of_turn(() => send(editors[1], audit.student, action), () => {})
       audit.check_race([action], [reply])
     }
@@ -1099,7 +1168,7 @@ test "however an editor loses her access, nothing that she had waiting is done" 
   set_time_limit(5m)
   loss = each(Loss.all)
   with_rivals((audit, _) => {
-    for at, action in rival_actions + [:record(:object(2)), :withdraw_theorem(1)] {
+    for at, action in rival_actions + [:record(:object(2)), :withdraw_theorem(1)] + restorations {
       (editor, account) = add_doomed_account("Editor {at}", :collaborator)
       reply =
         send_out_of_turn(() => send(editor, audit.student, action), () => loss.befall(account))
@@ -2206,4 +2275,55 @@ test "a theorem isn't restored if it would now leave no possible object" {
     objection = "That can't be recorded, because it would leave no possible object."
     expect_conflict(restore("/theorems/1"), "contradiction", objection)
   })
+}
+
+fn entry_paths(notes: notebook.Notebook) -> List<Text> {
+  notes.fact_lines.map(line => "/facts/{line.fact.number}")
+    + notes.theorem_lines.map(line => "/theorems/{line.theorem.number}")
+}
+
+fn question_paths(notes: notebook.Notebook, edit rng: Rng) -> List<Text> {
+  var paths = notes.theorems().map(each => "/theorems/{each.number}/dependents") + ["/theorems"]
+  for object in notes.objects.map(each => vocabulary.object_name(each)) {
+    paths.push("/object?name={object.percent_encode()}")
+    for property in notes.properties {
+      query = query_of(draw_search(edit rng))
+      paths.push(question(object, vocabulary.name(property)))
+      paths += ["/search?{query}", "/why?{query}&object={object.percent_encode()}"]
+    }
+  }
+
+  paths
+}
+
+test "whatever order entries are restored in, every reply is as it was, word for word" {
+  set_time_limit(5m)
+  absences = each(model.Absences.all)
+  var rng = random.new(each(1, 2))
+  with_server(() => {
+    var audit = begin_audit(notebook.object_count)
+    for _ in 0..50 { audit.act(audit.notes.draw_change(edit rng, absences)) }
+
+    paths = entry_paths(audit.notes) + question_paths(audit.notes, edit rng)
+    before = paths.map(path => owner().get(path).body)
+
+    var entries = entry_paths(audit.notes).filter(entry => stands(entry))
+    for entry in entries { withdraw(entry) }
+
+    ann = add_account("Ann", :collaborator)
+    rng.shuffle(edit entries)
+    for done, entry in entries {
+      restored = ann.post("{entry}/restore", "")
+      expect restored.status() == 200
+      expect after_sentences(restored) == after_sentences(owner().get(entry))
+      expect entries[done + 1..].all(other => not stands(other))
+    }
+
+    for at, path in paths { expect owner().get(path).body == before[at] }
+  })
+}
+
+// Returns an entry's own JSON.
+fn after_sentences(reply: Reply) -> Text {
+  reply.body.cut_text(`],"number":`).1 else panic("its number follows the sentences")
 }

@@ -22,6 +22,8 @@ pub type Action =
   | record(Entry)
   | withdraw_fact(Int)
   | withdraw_theorem(Int)
+  | restore_fact(Int)
+  | restore_theorem(Int)
   | remove_object(Int)
   | remove_property(Int)
   | suggest(Entry)
@@ -36,6 +38,7 @@ pub type Outcome =
   | name_taken
   | already_recorded
   | already_withdrawn
+  | not_withdrawn
   | already_suggested
   | already_decided
   | in_use
@@ -102,6 +105,8 @@ pub fn Notebook.apply(edit self, action: Action) -> Outcome {
     :record(entry) => changed.record(entry)
     :withdraw_fact(number) => changed.withdraw_fact(number)
     :withdraw_theorem(number) => changed.withdraw_theorem(number)
+    :restore_fact(number) => changed.restore_fact(number)
+    :restore_theorem(number) => changed.restore_theorem(number)
     :remove_object(object) => changed.remove_object(object)
     :remove_property(property) => changed.remove_property(property)
     :suggest(entry) => changed.suggest(entry)
@@ -122,6 +127,17 @@ fn is_trivial(entry: Entry) -> Bool {
   })
 }
 
+fn Notebook.has_fact(self, object: Int, property: Int, holds: Bool) -> Bool {
+  @facts(object).any(fact => fact.property == property and fact.holds == holds)
+}
+
+fn Notebook.has_theorem_like(self, theorem: Theorem) -> Bool {
+  @theorems().any(
+    each => Set.of(each.premises) == Set.of(theorem.premises)
+      and each.conclusion == theorem.conclusion
+  )
+}
+
 fn Notebook.record(edit self, entry: Entry) -> Outcome {
   match entry {
     :property(property) => {
@@ -134,9 +150,7 @@ fn Notebook.record(edit self, entry: Entry) -> Outcome {
     }
     :fact(object, property, holds) => {
       if not @objects.has(object) or not @properties.has(property) { return :not_found }
-      if @facts(object).any(fact => fact.property == property and fact.holds == holds) {
-        return :already_recorded
-      }
+      if @has_fact(object, property, holds) { return :already_recorded }
 
       @last_fact += 1
       @fact_lines.push(FactLine { object, fact: Fact { number: @last_fact, property, holds } })
@@ -148,11 +162,7 @@ fn Notebook.record(edit self, entry: Entry) -> Outcome {
 
       if is_trivial(entry) { return :trivial }
       theorem = Theorem { number: @last_theorem + 1, premises, conclusion }
-      is_repeat = @theorems().any(
-        each => Set.of(each.premises) == Set.of(theorem.premises)
-          and each.conclusion == theorem.conclusion
-      )
-      if is_repeat { return :already_recorded }
+      if @has_theorem_like(theorem) { return :already_recorded }
 
       @last_theorem += 1
       @theorem_lines.push(TheoremLine { theorem })
@@ -171,6 +181,40 @@ fn Notebook.withdraw_theorem(edit self, number: Int) -> Outcome {
   edit line =
     @theorem_lines.first_where(each => each.theorem.number == number) else return :not_found
   if replace(edit line.stands, false) { :done } else { :already_withdrawn }
+}
+
+fn Notebook.restore_fact(edit self, number: Int) -> Outcome {
+  at = @fact_lines.find_where(each => each.fact.number == number) else return :not_found
+  FactLine { object, fact, stands } = @fact_lines[at]
+  if stands { return :not_withdrawn }
+  if @has_fact(object, fact.property, fact.holds) { return :already_recorded }
+  @fact_lines[at].stands = true
+  :done
+}
+
+fn Notebook.restore_theorem(edit self, number: Int) -> Outcome {
+  at = @theorem_lines.find_where(each => each.theorem.number == number) else return :not_found
+  if @theorem_lines[at].stands { return :not_withdrawn }
+  if @has_theorem_like(@theorem_lines[at].theorem) { return :already_recorded }
+  @theorem_lines[at].stands = true
+  :done
+}
+
+// Returns the entry that an action would add to those that stand.
+pub fn Notebook.offered_by(self, action: Action) -> Entry? {
+  match action {
+    :record(entry) => entry
+    :accept(number) => @suggestions[number - 1].entry
+    :restore_fact(number) => {
+      line = try @fact_lines.first_where(each => each.fact.number == number)
+      :fact(line.object, line.fact.property, line.fact.holds)
+    }
+    :restore_theorem(number) => {
+      line = try @theorem_lines.first_where(each => each.theorem.number == number)
+      :theorem(line.theorem.premises, line.theorem.conclusion)
+    }
+    else => none
+  }
 }
 
 // Returns the withdrawals that have to come before a removal.
@@ -268,6 +312,16 @@ fn Notebook.draw_entry(self, edit rng: Rng, absences: Absences) -> Entry {
     1 => :property(property)
     2..=6 => draw_fact(edit rng, object)
     else => draw_theorem(edit rng, absences)
+  }
+}
+
+pub fn Notebook.draw_restoration(self, edit rng: Rng) -> Action {
+  facts = @fact_lines.filter(line => not line.stands).map(line => line.fact.number)
+  theorems = @theorem_lines.filter(line => not line.stands).map(line => line.theorem.number)
+  if rng.below(2) == 0 {
+    :restore_fact(draw_number(edit rng, facts, @last_fact))
+  } else {
+    :restore_theorem(draw_number(edit rng, theorems, @last_theorem))
   }
 }
 

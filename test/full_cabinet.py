@@ -82,6 +82,21 @@ def go_on_from_pages():
     assert call(400, "GET", "/search", has=[""] * 6000, lack=name(1))["code"] == "unknown_query"
 
 
+def restore():
+    for path, number, other in [
+        ("/theorems", 5000, {"premises": names(1), "conclusion": name(1000)}),
+        ("/facts", 100000, {"object": name(2000), "property": name(2), "holds": True}),
+    ]:
+        last = f"{path}/{number}"
+        call(200, "DELETE", last)
+        in_its_place = call(201, "POST", path, other)["number"]
+        assert call(409, "POST", f"{last}/restore")["code"] == "quota_reached"
+
+        call(200, "DELETE", f"{path}/{in_its_place}")
+        assert call(200, "POST", f"{last}/restore")["withdrawn_by"] is None
+        assert call(409, "POST", path, other)["code"] == "quota_reached"
+
+
 def withdraw():
     assert call(200, "GET", "/theorems/1/dependents")["items"] == []
     dependents = call(200, "GET", "/theorems/5000/dependents")
@@ -99,4 +114,5 @@ with running():
     reach_the_limits()
     ask_questions()
     go_on_from_pages()
+    restore()
     withdraw()

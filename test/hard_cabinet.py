@@ -44,5 +44,6 @@ with running():
     expect_giving_up("POST", "/theorems", {"premises": ["1"], "lacks": ["2"], "conclusion": "3"})
     withdrawal.join()
 
+    expect_giving_up("POST", "/theorems/1/restore")
     assert [each["number"] for each in call(200, "GET", "/theorems", limit=1)["items"]] == [2]
     call(404, "GET", "/theorems/5000")
