@@ -45,3 +45,14 @@ test "it gives up at either limit, and never says that an impossible object is p
   expect refute(Theory(theorems), crowded, edit ample) fails TooHard.too_many_steps
   expect refute(Theory(theorems), crowded, edit scant) fails TooHard.too_much_work
 }
+
+test "cases nest as deep as there are properties to split on" {
+  // Each theorem takes a case for each of its premises, and none of them is ever closed.
+  var theorems = List<Theorem>(), budget = Budget {}
+  for conclusion in 0..1_000 by 11 {
+    absent = List.filled_by(min(10, 999 - conclusion), at => lacks(conclusion + at + 1))
+    add(edit theorems, absent, has(conclusion))
+  }
+
+  expect refute(Theory(theorems), Grounds {}, edit budget) is none
+}

@@ -127,6 +127,17 @@ pub spec fn length(deduction: Deduction) -> Int {
   }
 }
 
+// A deduction weighs more than its parts do together, so a loop that takes it apart ends.
+pub spec fn weight(deduction: Deduction) -> Int {
+  claim result >= 1
+
+  match deduction {
+    :step(_, rest) => 1 + weight(rest)
+    :shown(_) | :contradiction(_) => 1
+    :cases(_, first, second) => 1 + weight(first) + weight(second)
+  }
+}
+
 // Nobody who follows a deduction is led from what's true of an object to what isn't.
 pub proof fn never_misleads(
   deduction: Deduction,
@@ -176,26 +187,27 @@ proof fn holds_on_any_grounds(deduction: Deduction, theorems: [Theorem], grounds
 
 // Returns the steps in the order that they're told, but for those that open cases.
 pub fn Deduction.steps(self) -> List<Step> {
-  claim never panics except ["deep recursion"]
+  claim never panics
   claim terminates
 
-  var steps = List<Step>()
-  @list_steps(edit steps)
-  steps
-}
+  var steps = List<Step>(), waiting: List<read Deduction> = [self]
+  while waiting.pop() is some(part) {
+    decreases waiting.sum(each => weight(each))
 
-fn Deduction.list_steps(self, edit steps: List<Step>) {
-  match self {
-    :step(step, rest) => {
-      steps.push(step)
-      rest.list_steps(edit steps)
-    }
-    :shown(_) | :contradiction(_) => {}
-    :cases(_, first, second) => {
-      first.list_steps(edit steps)
-      second.list_steps(edit steps)
+    match part {
+      :step(step, rest) => {
+        steps.push(step)
+        waiting.push(rest)
+      }
+      :shown(_) | :contradiction(_) => {}
+      :cases(_, first, second) => {
+        waiting.push(second)
+        waiting.push(first)
+      }
     }
   }
+
+  steps
 }
 
 pub fn Grounds.description(self) -> Description {
@@ -254,7 +266,7 @@ pub fn derive(
 
 // Returns steps that end in a contradiction, or none if the grounds are consistent.
 pub fn refute(theory: Theory, grounds: Grounds, edit budget: Budget) -> Deduction? {
-  claim never panics except ["deep recursion"]
+  claim never panics
   claim terminates
   claim if fails { theory.may_take_cases() }
   claim if succeeds {
@@ -283,7 +295,7 @@ pub fn refute(theory: Theory, grounds: Grounds, edit budget: Budget) -> Deductio
 
 fn refute_by_cases(theory: Theory, grounds: Grounds, edit budget: Budget) -> Deduction? {
   proved require theory.may_take_cases()
-  claim never panics except ["deep recursion"]
+  claim never panics
   claim terminates
   claim if succeeds {
     (result is none)

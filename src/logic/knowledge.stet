@@ -61,7 +61,7 @@ pub spec fn Knowledge.may_be(self, world: World) -> Bool {
 
 // Returns none if the theorems rule the description out.
 pub fn Knowledge.of(theory: Theory, take given: Description, edit budget: Budget) -> Knowledge? {
-  claim never panics except ["deep recursion"]
+  claim never panics
   claim terminates
   claim if fails { theory.may_take_cases() }
   claim if succeeds {
@@ -79,7 +79,7 @@ pub fn Knowledge.of(theory: Theory, take given: Description, edit budget: Budget
 
 // Returns whether all of these could turn out to be true of the object at once.
 pub fn Knowledge.allows(self, supposed: [Statement], edit budget: Budget) -> Bool {
-  claim never panics except ["deep recursion"]
+  claim never panics
   claim terminates
   claim if fails { @theory.may_take_cases() }
   claim if succeeds {
@@ -98,7 +98,7 @@ fn Knowledge.is_witnessed(self, statements: [Statement]) -> Bool {
 }
 
 fn Knowledge.entails(self, statements: [Statement], edit budget: Budget) -> Bool {
-  claim never panics except ["deep recursion"]
+  claim never panics
   claim terminates
   claim if fails { @theory.may_take_cases() }
   claim if succeeds {
@@ -126,7 +126,7 @@ pub fn Verdict.holds(self) -> Bool? {
 }
 
 pub fn Knowledge.verdict(self, property: Property, edit budget: Budget) -> Verdict {
-  claim never panics except ["deep recursion"]
+  claim never panics
   claim terminates
   claim if fails { @theory.may_take_cases() }
   claim if succeeds {
@@ -170,7 +170,7 @@ fn Knowledge.with_every_conclusion(self, property: Property) -> World {
 pub type Fit = matches | undecided | excluded
 
 pub fn Knowledge.fit(self, wanted: Description, edit budget: Budget) -> Fit {
-  claim never panics except ["deep recursion"]
+  claim never panics
   claim terminates
   claim if fails { @theory.may_take_cases() }
   claim if succeeds {
@@ -198,7 +198,7 @@ pub spec fn Knowledge.leaves_open(self, property: Property) -> Bool {
 
 // Returns the properties that `wanted` names and that could still go either way.
 pub fn Knowledge.unknown_among(self, wanted: Description, edit budget: Budget) -> List<Property> {
-  claim never panics except ["deep recursion"]
+  claim never panics
   claim terminates
   claim if fails { @theory.may_take_cases() }
   claim if succeeds {
@@ -228,7 +228,7 @@ pub fn Knowledge.unknown_among(self, wanted: Description, edit budget: Budget) -
 
 // Returns whether recording this fact would leave no way for the object to be.
 pub fn Knowledge.refutes_fact(self, property: Property, holds: Bool, edit budget: Budget) -> Bool {
-  claim never panics except ["deep recursion"]
+  claim never panics
   claim terminates
   claim if fails { @theory.may_take_cases() }
   claim if succeeds {
@@ -245,7 +245,7 @@ pub fn Knowledge.refutes_theorem(
   conclusion: Statement,
   edit budget: Budget,
 ) -> Bool {
-  claim never panics except ["deep recursion"]
+  claim never panics
   claim terminates
   claim if fails { @theory.may_take_cases() }
   claim if succeeds {

@@ -48,7 +48,7 @@ pub fn Withdrawal.losses(
   edit budget: Budget,
 ) -> Description {
   proved require known.theory.theorems == @before.theorems
-  claim never panics except ["deep recursion"]
+  claim never panics
   claim terminates
   claim if fails { @before.may_take_cases() }
   claim if succeeds {
