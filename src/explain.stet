@@ -23,7 +23,7 @@ pub fn why(
   edit budget: Budget,
 ) -> List<Text> {
   proved require is_known(theory, example, property, holds)
-  claim never panics except [Wording.property, "deep recursion"]
+  claim never panics except [Wording.property]
   claim if fails { theory.may_take_cases() }
 
   (grounds, goal) = (Grounds { facts: example.facts }, Statement { property, holds })
@@ -44,7 +44,7 @@ pub fn why_it_matches(
 ) -> List<Text> {
   proved require every property in wanted.has { is_known(theory, example, property, true) }
   proved require every property in wanted.lacks { is_known(theory, example, property, false) }
-  claim never panics except [Wording.property, "deep recursion"]
+  claim never panics except [Wording.property]
   claim if fails { theory.may_take_cases() }
 
   var sentences = List<Text>()
@@ -67,7 +67,7 @@ pub fn why_it_is_excluded(
     if is_possible(world, theory.theorems, example.description()) { not fits(world, wanted) }
   }
 
-  claim never panics except [Wording.property, "deep recursion"]
+  claim never panics except [Wording.property]
   claim if fails { theory.may_take_cases() }
 
   supposed = Grounds { facts: example.facts, assumed: wanted }
@@ -78,10 +78,17 @@ pub fn why_it_is_excluded(
 // `conclusion` is what it shows, if it ends in a contradiction.
 pub fn tell(words: Wording, subject: Str, found: Deduction, conclusion: Str) -> List<Text> {
   proved require every statement: Statement { not takes_for_granted(found, statement) }
-  claim never panics except [Wording.property, "deep recursion"]
+  claim never panics except [Wording.property]
 
+  // What's left is kept in a list, so that no depth of cases can use up the stack.
   var telling = Telling { words, subject }
-  telling.go_through(found, Map(), conclusion)
+  var waiting: List<Passage> = [:part(found, Map(), conclusion)]
+  while waiting.pop() is some(next) {
+    invariant every each in waiting { each.can_be_told() }
+
+    telling.go_through(next, edit waiting)
+  }
+
   take telling.sentences
 }
 
@@ -102,26 +109,54 @@ fn cite(statements: [Statement], earlier: StepNumbers) -> Text {
 type Telling { words: read Wording, subject: Str, sentences: List<Text> = [], step_count: Size = 0 }
   claim @step_count <= @sentences.size
 
-fn Telling.go_through(edit self, part: Deduction, take earlier: StepNumbers, conclusion: Str) {
-  proved require every each: Statement {
-    if takes_for_granted(part, each) { earlier.has(each) }
+// Something that's still to be told. `first` and `second` are the steps that opened two cases.
+type Passage =
+  | part(read Deduction, earlier: StepNumbers, conclusion: Text)
+  | second_case(Statement, read Deduction, earlier: StepNumbers, first: Size, conclusion: Text)
+  | closing(first: Size, second: Size, conclusion: Text)
+
+spec fn Passage.can_be_told(self) -> Bool {
+  match self {
+    :part(part, earlier, _) => every each: Statement {
+      if takes_for_granted(part, each) { earlier.has(each) }
+    }
+    :second_case(assumed, part, earlier, _, _) => every each: Statement {
+      if takes_for_granted(part, each) { each == assumed or earlier.has(each) }
+    }
+    :closing(_, _, _) => true
   }
+}
 
-  claim never panics except [Wording.property, "deep recursion"]
+// Tells the start of a passage, and adds the rest to `waiting`, whose last is told next.
+fn Telling.go_through(edit self, take passage: Passage, edit waiting: List<Passage>) {
+  proved require passage.can_be_told(), every each in waiting { each.can_be_told() }
+  claim never panics except [Wording.property]
+  claim every each in waiting { each.can_be_told() }
 
-  match part {
-    :step(step, rest) => {
-      earlier[step.says] = @add_step(@sentence(step, earlier))
-      @go_through(rest, earlier, conclusion)
+  match take passage {
+    :part(part, earlier, conclusion) => match part {
+      :step(step, rest) => {
+        var numbers = earlier
+        numbers[step.says] = @add_step(@sentence(step, numbers))
+        waiting.push(:part(rest, numbers, conclusion))
+      }
+      :shown(_) => {}
+      :contradiction(property) => {
+        both = [Statement { property, holds: true }, Statement { property, holds: false }]
+        @sentences.push("Steps {cite(both, earlier)} contradict each other, so {conclusion}.")
+      }
+      :cases(assumed, if_true, if_false) => {
+        (first, inside) = @open_case("first", assumed, if_true, copy earlier)
+        waiting.push(:second_case(assumed.opposite(), if_false, earlier, first, conclusion))
+        waiting.push(inside)
+      }
     }
-    :shown(_) => {}
-    :contradiction(property) => {
-      both = [Statement { property, holds: true }, Statement { property, holds: false }]
-      @sentences.push("Steps {cite(both, earlier)} contradict each other, so {conclusion}.")
+    :second_case(assumed, part, earlier, first, conclusion) => {
+      (second, inside) = @open_case("second", assumed, part, earlier)
+      waiting.push(:closing(first, second, conclusion))
+      waiting.push(inside)
     }
-    :cases(assumed, if_true, if_false) => {
-      first = @tell_case("first", assumed, if_true, copy earlier)
-      second = @tell_case("second", assumed.opposite(), if_false, earlier)
+    :closing(first, second, conclusion) => {
       @sentences.push(
         "Together, the cases of steps {first} and {second} cover both possibilities, and show a contradiction either way."
       )
@@ -130,26 +165,26 @@ fn Telling.go_through(edit self, part: Deduction, take earlier: StepNumbers, con
   }
 }
 
-// Returns the number of the step that opens the case. Its steps are added to a copy of `earlier`,
-// so they can't be cited once it's closed.
-fn Telling.tell_case(
+// Returns the number of the step that opens the case, and what's inside it. Its steps are added to
+// a copy of `earlier`, so they can't be cited once it's closed.
+fn Telling.open_case(
   edit self,
   which: Str,
   assumed: Statement,
   part: Deduction,
   take earlier: StepNumbers,
-) -> Size {
+) -> (Size, Passage) {
   proved require every each: Statement {
     if takes_for_granted(part, each) { each == assumed or earlier.has(each) }
   }
 
-  claim never panics except [Wording.property, "deep recursion"]
+  claim never panics except [Wording.property]
+  claim result.1.can_be_told()
 
   assumption = "{@subject} {@words.says(assumed)}"
   number = @add_step("Assume that {assumption}, as the {which} of two cases.")
   earlier[assumed] = number
-  @go_through(part, earlier, "the case of step {number}, that {assumption}, is impossible")
-  number
+  (number, :part(part, earlier, "the case of step {number}, that {assumption}, is impossible"))
 }
 
 // Returns the step's number.

@@ -1,7 +1,7 @@
 import random
 import ./listener { Listener }
 import ./logic/deduction { Fact }
-import ./logic/model { Rule, Small }
+import ./logic/model { Rule, Small, has, lacks }
 import ./logic/theory { Theorem }
 import ./properties { Property }
 import ./vocabulary
@@ -131,4 +131,32 @@ test "cases within cases can be checked by ear" {
   }
 
   expect nested >= 20
+}
+
+// Lacking a property while having the one before it makes property 0 both present and absent.
+fn dead_end(property: Int) -> Deduction {
+  cited: List<Statement> = [has(property - 1), lacks(property)]
+  present = Step { says: has(0), reason: :theorem(2 * property, cited) }
+  absent = Step { says: lacks(0), reason: :theorem(2 * property + 1, cited) }
+  :step(present, :step(absent, :contradiction(0)))
+}
+
+test "the deepest cases that fit in 2,000 steps can be checked by ear" {
+  set_time_limit(2m)
+  var theorems = List<Theorem>(), found = dead_end(501)
+  for property in reverse 2..=501 {
+    premises: List<Statement> = [has(property - 1), lacks(property)]
+    theorems.push(Theorem { number: 2 * property, premises, conclusion: has(0) })
+    theorems.push(Theorem { number: 2 * property + 1, premises, conclusion: lacks(0) })
+    if property < 501 { found = :cases(lacks(property), dead_end(property), found) }
+  }
+
+  found = :step(Step { says: has(1), reason: :assumption }, found)
+  found = :step(Step { says: lacks(501), reason: :assumption }, found)
+  sentences = tell(words_for(502), "the line", found, "there is no such object")
+  expect sentences.any(each => each.starts_with("2000. "))
+
+  var listener = Listener { subject: "the line", facts: [], theorems, unheard: sentences }
+  listener.hears_refutation(Description { has: [1], lacks: [501] }, "there is no such object")
+  listener.hears_no_more()
 }

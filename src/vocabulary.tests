@@ -41,9 +41,9 @@ pub fn description(wanted: Description) -> Text {
   [has, lacks].filter(part => not part.is_empty()).join(" but ")
 }
 
-// Reads a phrase back. No test has more than 20 properties.
+// Reads a phrase back. A cabinet has at most 1,000 properties.
 pub fn meaning(heard: Str) -> Statement {
-  for property in 0..20 {
+  for property in 0..1_000 {
     for holds in [true, false] {
       if heard == phrase(property, holds) { return Statement { property, holds } }
     }

@@ -128,7 +128,7 @@ pub spec fn length(deduction: Deduction) -> Int {
 }
 
 // A deduction weighs more than its parts do together, so a loop that takes it apart ends.
-pub spec fn weight(deduction: Deduction) -> Int {
+spec fn weight(deduction: Deduction) -> Int {
   claim result >= 1
 
   match deduction {
