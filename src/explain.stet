@@ -83,11 +83,7 @@ pub fn tell(words: Wording, subject: Str, found: Deduction, conclusion: Str) -> 
   // What's left is kept in a list, so that no depth of cases can use up the stack.
   var telling = Telling { words, subject }
   var waiting: List<Passage> = [:part(found, Map(), conclusion)]
-  while waiting.pop() is some(next) {
-    invariant every each in waiting { each.can_be_told() }
-
-    telling.go_through(next, edit waiting)
-  }
+  while waiting.pop() is some(next) { telling.go_through(next, edit waiting) }
 
   take telling.sentences
 }

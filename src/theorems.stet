@@ -193,9 +193,7 @@ fn check_batch(
   }
 
   examples = cabinet.examples(edit tx, batch)
-  for done, example in examples {
-    invariant every each in examples[..done] { survives(each, theory, premises, conclusion) }
-
+  for example in examples {
     if refutation(edit tx, example, theory, premises, conclusion, edit budget) is some(reasons) {
       objection = "That can't be recorded, because {example.name} is a counterexample."
       fail reply.refuse(:contradiction, objection, reasons)

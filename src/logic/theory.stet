@@ -315,6 +315,8 @@ pub fn Theory.close(
     budget.spend(work_to_add)
     positions = @affected_by(premise)
     budget.spend(positions.size)
+
+    // Whatever joins `pending` was still to be found, which is why the outer loop ends.
     spec work_left = pending.size + unmet_count(@theorems, found)
     for done, at in positions {
       invariant pending.size + unmet_count(@theorems, found) <= work_left
