@@ -2327,3 +2327,50 @@ test "whatever order entries are restored in, every reply is as it was, word for
 fn after_sentences(reply: Reply) -> Text {
   reply.body.cut_text(`],"number":`).1 else panic("its number follows the sentences")
 }
+
+// ## Suggestions and renames
+
+fn rename(kind: Str, from: Str, to: Str) {
+  expect owner().patch("/{kind}?name={from.percent_encode()}", named(to)).status() == 200
+}
+
+fn suggestion(number: Int) -> Text { owner().get("/suggestions/{number}").text_at("sentences.0") }
+
+fn accept(number: Int) -> Reply { owner().post("/suggestions/{number}/accept", "") }
+
+test "a waiting suggestion follows a rename, even if the old name is recorded again" {
+  with_server(() => {
+    add_properties(["compact", "normal"])
+    add_objects(["the long line"])
+    sam = add_account("Sam", :student)
+    _ = suggest(sam, "fact", fact("The Long Line", "compact", false))
+    _ = suggest(sam, "theorem", theorem(["compact"], "normal"))
+
+    rename("object", "the long line", "the long ray")
+    rename("property", "normal", "T4")
+    expect suggestion(1).ends_with("A fact, that the long ray lacks the property compact.")
+    expect suggestion(2).ends_with("A theorem, that compact implies T4.")
+
+    add_objects(["the long line"])
+    expect accept(1).text_at("sentences.0") == "Recorded fact 1: the long ray is not compact."
+    expect accept(2).text_at("sentences.0")
+      == "Recorded theorem 1: If an object is compact, then it is T4."
+    expect verdict("the long line", "compact") == "unknown"
+  })
+}
+
+test "a rename may make a waiting theorem trivial, and leaves a decided suggestion as it was" {
+  with_server(() => {
+    add_properties(["compact"])
+    sam = add_account("Sam", :student)
+    _ = suggest(sam, "object", named("the Arens square"))
+    _ = suggest(sam, "fact", fact("the Arens square", "compact", false))
+    _ = suggest(sam, "theorem", theorem(["compact"], "paracompact"))
+    for number in 1..=2 { expect accept(number).status() == 201 }
+
+    rename("property", "compact", "paracompact")
+    expect suggestion(2).ends_with("lacks the property compact.")
+    expect outcome_of(accept(3)) == "trivial"
+    expect owner().get("/suggestions/3").text_at("status") == "pending"
+  })
+}
