@@ -48,6 +48,14 @@ table kind_of(entry: Entry) -> Str {
   :theorem(_, _) => "theorem"
 }
 
+fn suggestion_of(entry: Entry) -> Text { "\{\"kind\":\"{kind_of(entry)}\",{body_of(entry)[1..]}" }
+
+// A property takes the words that go with its new name.
+fn amendment_to(property: Int) -> Text {
+  body = body_of(:property(property))
+  if property == vocabulary.worded { body } else { `{"affirmed":null,"denied":null,` + body[1..] }
+}
+
 pub fn send(editor: TestClient, student: TestClient, action: Action) -> Reply {
   match action {
     :record(entry) if entry is :property(_) => editor.post("/properties", body_of(entry))
@@ -58,8 +66,11 @@ pub fn send(editor: TestClient, student: TestClient, action: Action) -> Reply {
     :restore_theorem(number) => editor.post("/theorems/{number}/restore", "")
     :remove_object(object) => editor.delete("/object?name={object_name(object).percent_encode()}")
     :remove_property(property) => editor.delete("/property?name={name(property).percent_encode()}")
-    :suggest(entry) =>
-      student.post("/suggestions", "\{\"kind\":\"{kind_of(entry)}\",{body_of(entry)[1..]}")
+    :rename_object(from, to) =>
+      editor.patch("/object?name={object_name(from).percent_encode()}", body_of(:object(to)))
+    :rename_property(from, to) =>
+      editor.patch("/property?name={name(from).percent_encode()}", amendment_to(to))
+    :suggest(entry) => student.post("/suggestions", suggestion_of(entry))
     :accept(number) => editor.post("/suggestions/{number}/accept", "")
     :decline(number) => editor.post("/suggestions/{number}/decline", `{}`)
   }
@@ -432,7 +443,19 @@ data TheoremView is Json {
 }
 
 data Listed is Json { name: Text }
-data Numbered is Json { number: Int }
+
+pub data Suggested is Json {
+  kind: Text,
+  name: Text?,
+  object: Text?,
+  property: Text?,
+  premises: List<Text> = [],
+  lacks: List<Text> = [],
+  conclusion: Text?,
+  holds: Bool?,
+}
+
+data SuggestionView is Json { number: Int, entry: Suggested }
 
 // The facts and theorems include the withdrawn ones.
 pub data Contents {
@@ -441,7 +464,7 @@ pub data Contents {
   facts: Map<Int, (Text, Text, Bool)> = Map(),
   theorems: Map<Int, (Set<Text>, Set<Text>, Text, Bool)> = Map(),
   withdrawn: Set<(Text, Int)> = Set(),
-  suggestions: Map<Int, Text> = Map(),
+  suggestions: Map<Int, (Text, Suggested)> = Map(),
 }
 
 pub fn contents_of(notes: Notebook) -> Contents {
@@ -467,7 +490,11 @@ pub fn contents_of(notes: Notebook) -> Contents {
     if not line.stands { contents.withdrawn.add(("theorem", line.theorem.number)) }
   }
 
-  for at, line in notes.suggestions { contents.suggestions[at + 1] = line.status.name }
+  for at, line in notes.suggestions {
+    contents.suggestions[at + 1] =
+      (line.status.name, json.decode<Suggested>(suggestion_of(line.entry)))
+  }
+
   contents
 }
 
@@ -496,8 +523,8 @@ pub fn Audit.read_contents(self, spare: Int) -> Contents {
   }
 
   for status in Status.all {
-    for each in @list<Numbered>("/suggestions?status={status}") {
-      contents.suggestions[each.number] = status.name
+    for each in @list<SuggestionView>("/suggestions?status={status}") {
+      contents.suggestions[each.number] = (status.name, each.entry)
     }
   }
 

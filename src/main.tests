@@ -986,6 +986,8 @@ const rival_actions: List<Action> = [
   :remove_object(0),
   :remove_object(1),
   :remove_property(2),
+  :rename_object(1, 3),
+  :rename_property(2, 4),
 ]
 
 fn send_at_once(editors: [TestClient], student: TestClient, actions: [Action]) -> List<Reply> {
@@ -2372,5 +2374,111 @@ test "a rename may make a waiting theorem trivial, and leaves a decided suggesti
     expect suggestion(2).ends_with("lacks the property compact.")
     expect outcome_of(accept(3)) == "trivial"
     expect owner().get("/suggestions/3").text_at("status") == "pending"
+  })
+}
+
+test "renames do to the cabinet and its suggestions just what they do to a notebook" {
+  set_time_limit(5m)
+  var rng = random.new(each(1..=4))
+  with_server(() => {
+    var audit = begin_audit(notebook.object_count)
+    for step in 1..=100 {
+      // Removing something frees a name, which may soon be recorded again.
+      action = match step % 10 {
+        1 => Action.remove_object(rng.below(notebook.object_count))
+        2 => :remove_property(notebook.draw_property(edit rng))
+        3 | 4 | 5 => audit.notes.draw_rename(edit rng)
+        6 => :suggest(notebook.draw_theorem(edit rng, :anywhere))
+        else => audit.notes.draw_action(edit rng, :anywhere)
+      }
+
+      for each in audit.notes.withdrawals_before(action) + [action] { audit.act(each) }
+      if step % 10 == 5 {
+        expect audit.read_contents(spare: 1) == contents_of(audit.notes)
+      }
+    }
+  })
+}
+
+test "a suggestion takes a new name exactly where it names what was renamed, however it's typed" {
+  (kind, to) = (each("object", "property"), each("T\u{2013}\"4\"", "REAL LINE"))
+  typed = each("real line", " Real  Li\u{ad}ne")
+  with_server(() => {
+    add_objects(["real line"])
+    add_properties(["real line"])
+    for body in suggestions_naming(typed, typed, typed) {
+      expect owner().post("/suggestions", body).status() == 201
+    }
+
+    // Changing only its description isn't a rename.
+    before = owner().get("/suggestions").body
+    expect owner().patch("/{kind}?name=real+line", `{"description":"new"}`).status() == 200
+    expect owner().get("/suggestions").body == before
+
+    rename(kind, "real line", " {to} ")
+    (object, property) = if kind == "object" { (to, typed) } else { (typed, to) }
+    for at, body in suggestions_naming(object, property, typed) {
+      expect owner().post("/suggestions", body).text_at("sentences.0")
+        == "That is already suggestion {at + 1}."
+    }
+  })
+}
+
+// Between them, these have text in every place that a suggestion can.
+fn suggestions_naming(object: Str, property: Str, other: Str) -> List<Text> {
+  [
+    `{"kind":"object","name":OTHER,"description":OTHER}`,
+    `{"kind":"property","name":OTHER,"description":OTHER,"affirmed":OTHER,"denied":OTHER}`,
+    `{"kind":"fact","object":OBJECT,"property":PROPERTY,"holds":false,"source":OTHER}`,
+    `{"kind":"theorem","premises":["z",PROPERTY,"real",PROPERTY],"conclusion":"a","source":OTHER}`,
+    `{"kind":"theorem","lacks":[PROPERTY,"a"],"conclusion":"real lines","holds":false}`,
+    `{"kind":"theorem","premises":["a"],"lacks":["z"],"conclusion":PROPERTY}`,
+  ][..].map(
+    body => body
+      .replace("OBJECT", json.quote(object))
+      .replace("PROPERTY", json.quote(property))
+      .replace("OTHER", json.quote(other))
+  )
+}
+
+test "two suggestions that a rename makes the same both stay, and a third is a repeat" {
+  with_topology(() => {
+    for name in ["the line", "The Line"] {
+      _ = suggest(owner(), "fact", fact(name, "normal", true))
+    }
+
+    rename("object", "the line", "the ray")
+    expect_conflict(
+      suggest(owner(), "fact", fact("the ray", "normal", true)),
+      "already_suggested",
+      "That is already suggestion 1.",
+    )
+
+    expect accept(2).status() == 201 and outcome_of(accept(1)) == "already_recorded"
+  })
+}
+
+test "a suggestion that's taken while the old name still stands follows a rename that has begun" {
+  with_topology(() => {
+    sam = add_account("Sam", :student)
+    _ = suggest(sam, "fact", fact("the line", "normal", true))
+
+    // The test holds up the rename at that first suggestion.
+    with db.Pool = db.new_pool(), db.Db = test_db.of_scene() {
+      (_, had_old_name) = tasks.all(
+        () => send_behind_lock(
+          () => owner().patch("/object?name=the+line", named("the ray")),
+          tx => tx.execute_and_count("select number from suggestion for update"),
+          _ => {},
+        ),
+        () => {
+          _ = tasks.sleep(1500ms)
+          expect suggest(sam, "fact", fact("THE LINE", "compact", true)).status() == 201
+          sam.get("/object?name=the+line").status() == 200
+        },
+      )
+
+      expect suggestion(2).contains("the ray") == had_old_name
+    }
   })
 }

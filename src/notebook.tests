@@ -26,6 +26,8 @@ pub type Action =
   | restore_theorem(Int)
   | remove_object(Int)
   | remove_property(Int)
+  | rename_object(from: Int, to: Int)
+  | rename_property(from: Int, to: Int)
   | suggest(Entry)
   | accept(Int)
   | decline(Int)
@@ -109,6 +111,8 @@ pub fn Notebook.apply(edit self, action: Action) -> Outcome {
     :restore_theorem(number) => changed.restore_theorem(number)
     :remove_object(object) => changed.remove_object(object)
     :remove_property(property) => changed.remove_property(property)
+    :rename_object(from, to) => changed.rename_object(from, to)
+    :rename_property(from, to) => changed.rename_property(from, to)
     :suggest(entry) => changed.suggest(entry)
     :accept(number) => changed.decide(number, :accepted)
     :decline(number) => changed.decide(number, :declined)
@@ -246,6 +250,55 @@ fn Notebook.remove_property(edit self, property: Int) -> Outcome {
   :done
 }
 
+fn relabel(edit name: Int, from: Int, to: Int) {
+  if name == from { name = to }
+}
+
+fn relabel_theorem(edit premises: List<Statement>, edit conclusion: Statement, from: Int, to: Int) {
+  for edit premise in premises { relabel(edit premise.property, from, to) }
+  relabel(edit conclusion.property, from, to)
+}
+
+// Whatever was about it still is, whether it's recorded or waiting to be.
+fn Notebook.rename_object(edit self, from: Int, to: Int) -> Outcome {
+  at = @objects.find(from) else return :not_found
+  if to != from and @objects.has(to) { return :name_taken }
+
+  @objects[at] = to
+  for edit line in @fact_lines { relabel(edit line.object, from, to) }
+  for edit line in @suggestions {
+    if line.status is :pending and edit line.entry is :fact(object, _, _) {
+      relabel(edit object, from, to)
+    }
+  }
+
+  :done
+}
+
+fn Notebook.rename_property(edit self, from: Int, to: Int) -> Outcome {
+  at = @properties.find(from) else return :not_found
+  if to != from and @properties.has(to) { return :name_taken }
+
+  @properties[at] = to
+  for edit line in @fact_lines { relabel(edit line.fact.property, from, to) }
+  for edit line in @theorem_lines {
+    var premises = copy line.theorem.premises, conclusion = line.theorem.conclusion
+    relabel_theorem(edit premises, edit conclusion, from, to)
+    line.theorem = Theorem { number: line.theorem.number, premises, conclusion }
+  }
+
+  for edit line in @suggestions {
+    if line.status is not :pending { continue }
+    match edit line.entry {
+      :fact(_, property, _) => relabel(edit property, from, to)
+      :theorem(premises, conclusion) => relabel_theorem(edit premises, edit conclusion, from, to)
+      :property(_) | :object(_) => {}
+    }
+  }
+
+  :done
+}
+
 fn Notebook.suggest(edit self, entry: Entry) -> Outcome {
   if is_trivial(entry) { return :trivial }
   if @suggestions.has(SuggestionLine { entry }) { return :already_suggested }
@@ -323,6 +376,23 @@ pub fn Notebook.draw_restoration(self, edit rng: Rng) -> Action {
   } else {
     :restore_theorem(draw_number(edit rng, theorems, @last_theorem))
   }
+}
+
+// Most renames are to a name that's free, if there is one.
+pub fn Notebook.draw_rename(self, edit rng: Rng) -> Action {
+  if rng.below(2) == 0 {
+    :rename_object(rng.below(object_count), draw_free(edit rng, object_count, @objects))
+  } else {
+    :rename_property(
+      draw_property(edit rng),
+      draw_free(edit rng, model.property_count, @properties),
+    )
+  }
+}
+
+fn draw_free(edit rng: Rng, count: Int, taken: [Int]) -> Int {
+  free = List.filled_by(count, each => each).filter(each => not taken.has(each))
+  if free.is_empty() or rng.below(5) == 0 { rng.below(count) } else { free[rng.below(free.size)] }
 }
 
 pub fn Notebook.draw_action(self, edit rng: Rng, absences: Absences) -> Action {
