@@ -19,6 +19,7 @@
 12. Reasoning never crashes, not even by running out of stack.
 13. Once an entry is restored, every answer and explanation is as if it had never been withdrawn.
 14. Restoring one entry changes no other.
+15. Renaming never changes which recorded object or property a waiting suggestion is about.
 
 ## Other rules
 - One server holds one cabinet. Every account reads it, and nobody else does.
@@ -53,3 +54,4 @@
 - A page of a theorem's dependents ends after 20 objects or five seconds, so one may be empty and still have a next. It has one second if any theorem has an absence among its premises.
 - Once a token has been revoked or replaced, a write that it had already sent gets 403. A read that has begun may still finish.
 - Everyone can read all suggestions. One is refused as a repeat only if the same person has it waiting, letter for letter. A suggestion's names are looked up when it's accepted, and the entry is recorded under the name of whoever accepts it. If the entry is refused, the suggestion stays pending.
+- When an object or a property is renamed, even just in its case, every waiting fact or theorem that names it takes the new name. Decided suggestions keep their words, and so does a suggested new object or property. No suggestion blocks a rename, so one may become trivial, or the same as another.

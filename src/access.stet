@@ -59,8 +59,18 @@ pub Suggester is verbs.Caller<Identity> {
 
   fn admit(take by: Reader, _given: (), edit tx: Tx) -> Suggester {
     id = tx.one<Int>("select id from {by.id.account()} for update")
+    _ = tx.one<Int>("select 1 from pg_advisory_xact_lock_shared({suggesters_lock})")
     Suggester { account_id: id else fail error.forbidden() }
   }
+}
+
+// Suggesters share this lock, and don't wait for the editors'. Each side takes it after their own
+// account's, or someone who renames and suggests at once could deadlock.
+const suggesters_lock: Sql = "hashtext(current_schema() || ' suggesters')"
+
+// Waits for the suggestions that are being made, and holds up any more until the commit.
+pub fn Editor.hold_back_suggesters(self, edit tx: Tx) {
+  _ = tx.one<Int>("select 1 from pg_advisory_xact_lock({suggesters_lock})")
 }
 
 // The first migration adds this account.
@@ -153,7 +163,7 @@ pub type Suggestions {}
 
 Suggestions is tables.Shared {
   name = "suggestion"
-  fixed = ["entry", "suggested_by"]
+  fixed = ["suggested_by"]
 }
 
 pub fn suggestions() -> sql.Rows<Suggestions> { Suggestions.rows().read_only() }

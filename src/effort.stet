@@ -5,7 +5,8 @@ import ./logic/budget { Budget, TooHard, max_steps }
 import ./reply
 
 // A change can't pause in the middle of its reasoning. So neither the server nor the database may
-// cut it off before it has used up its budget, which takes well under this long.
+// cut it off before it has used up its budget, which takes well under this long. A rename
+// needs the time too, to go through the names in every waiting suggestion.
 pub const longest_stretch = 20s
 pub const for_changes = http.Options { cpu: longest_stretch }
 

@@ -7,6 +7,8 @@ import server/http { Request, Response }
 import server/row
 import server/verbs { Verbs }
 import ./access { Editor, Identity, Reader }
+import ./effort
+import ./mentions
 import ./names { Name, Named, Remark }
 import ./quotas { Quota }
 import ./paging { Paging }
@@ -15,7 +17,7 @@ import ./reply
 pub fn add_routes(edit router: http.Router<Identity>) {
   router.change("POST /objects", add)
   router.query("GET /objects", list)
-  router.change("PATCH /object", amend)
+  router.with(effort.for_changes, group => group.change("PATCH /object", amend))
   router.change("DELETE /object", remove)
 }
 
@@ -73,6 +75,7 @@ fn amend(
     where id = {current.id} returning *
     """))
 
+  mentions.follow_rename(editor, edit tx, :object, current.name, amended.name)
   reply.send(request, amended, ["Amended the object {amended.name}."])
 }
 

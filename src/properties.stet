@@ -7,6 +7,8 @@ import server/http { Request, Response }
 import server/row
 import server/verbs { Verbs }
 import ./access { Editor, Identity, Reader }
+import ./effort
+import ./mentions
 import ./names { Name, Named, Remark }
 import ./quotas { Quota }
 import ./paging { Paging }
@@ -16,7 +18,7 @@ pub fn add_routes(edit router: http.Router<Identity>) {
   router.change("POST /properties", add)
   router.query("GET /properties", list)
   router.query("GET /property", show)
-  router.change("PATCH /property", amend)
+  router.with(effort.for_changes, group => group.change("PATCH /property", amend))
   router.change("DELETE /property", remove)
 }
 
@@ -138,7 +140,7 @@ fn send(request: Request, property: Property) -> Response {
   reply.send(request, property, sentences)
 }
 
-// Facts and theorems refer to a property by its id, so they follow a change of name.
+// Recorded facts and theorems refer to a property by its id, so they follow a change of name.
 fn amend(
   editor: Editor,
   edit tx: Tx,
@@ -159,6 +161,7 @@ fn amend(
     """))
 
   check_phrases(edit tx, amended)
+  mentions.follow_rename(editor, edit tx, :property, current, amended.name)
   send(request, amended)
 }
 

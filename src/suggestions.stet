@@ -26,7 +26,7 @@ pub fn add_routes(edit router: http.Router<Identity>) {
 }
 
 // Its names are only looked up when it's accepted, so a student can suggest a new object along
-// with some facts about it.
+// with some facts about it. src/mentions.stet lists the fields that follow a rename.
 type Entry = property(NewProperty) | object(NewObject) | fact(NewFact) | theorem(NewTheorem)
 
 Entry is Json {
@@ -103,9 +103,12 @@ fn send(request: Request, suggestion: Suggestion, status: u16 = 200) -> Response
 fn suggest(author: Suggester, edit tx: Tx, request: Request, entry: Entry) -> Response {
   if entry is :theorem(new) { new.check_not_trivial() }
 
+  // A rename can make two waiting suggestions the same.
   pending = author.pending_suggestions()
-  if tx.one<Int>("select number from {pending} where entry = {AsText(entry)}::jsonb")
-      is some(same) {
+  twin = tx.one<Int>(
+    "select number from {pending} where entry = {AsText(entry)}::jsonb order by number limit 1"
+  )
+  if twin is some(same) {
     fail reply.refuse(:already_suggested, "That is already suggestion {same}.")
   }
 

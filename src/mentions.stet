@@ -1,0 +1,58 @@
+// The names inside stored suggestions. A suggestion has names and not ids, since what it mentions
+// may not be recorded yet. So a rename has to change them.
+import json { AsText }
+import sql { Row }
+import server/db { Tx }
+import ./access { Editor, Suggestions }
+import ./names
+
+// These are the fields of a suggested fact or theorem that name each kind of thing.
+pub table Kind | fields: List<Text> {
+  object       | ["object"]
+  property     | ["property", "premises", "lacks", "conclusion"]
+}
+
+pub fn follow_rename(editor: Editor, edit tx: Tx, kind: Kind, from: Str, to: Str) {
+  if from == to { return }
+
+  editor.hold_back_suggesters(edit tx)
+  key = names.key(from)
+  waiting = editor.suggestions().where("status = 'pending'")
+  respell(edit tx, waiting, kind.fields, name => if names.key(name) == key { to } else { none })
+}
+
+data Mention is Row { number: Int, name: Text }
+
+// Replaces each name in these fields that `new_name` has an answer for. There may be thousands of
+// suggestions, so only their different spellings leave the database.
+fn respell(
+  edit tx: Tx,
+  suggestions: sql.Writable<Suggestions, sql.Everyone>,
+  fields: [Text],
+  new_name: fn(Str) -> Text?,
+) {
+  // The path gives each name of a list, or else the field's one name.
+  mentions: sql.Rows<Mention> = """
+    select number, name from {suggestions}, jsonb_each(entry) field,
+      jsonb_array_elements_text(jsonb_path_query_array(field.value, '$[*]')) name
+    where field.key = any({fields}) and name is not null
+    """
+
+  var changes = Map<Text, Text>()
+  for name in tx.all<Text>("select distinct name from {mentions} mention") {
+    if new_name(name) is some(new) { changes[name] = new }
+  }
+
+  tx.execute("""
+    update {suggestions} set entry = entry || (
+      select jsonb_object_agg(field.key, case jsonb_typeof(field.value)
+        when 'array' then to_jsonb(array(
+          select coalesce(given.changes ->> name, name)
+          from jsonb_array_elements_text(field.value) with ordinality as listed (name, place)
+          order by place))
+        else coalesce(given.changes -> (suggestion.entry ->> field.key), field.value) end)
+      from jsonb_each(suggestion.entry) field, (select {AsText(changes)}::jsonb as changes) given
+      where field.key = any({fields}))
+    where number in (select mention.number from {mentions} mention where mention.name = any({changes.keys()}))
+    """)
+}
