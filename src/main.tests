@@ -2482,3 +2482,57 @@ test "a suggestion that's taken while the old name still stands follows a rename
     }
   })
 }
+
+// ## Names that sound the same
+
+fn object_path(name: Str) -> Text { "/object?name={name.percent_encode()}" }
+
+test "a name is found as it sounds, and keeps the dash or the apostrophe that it was recorded with" {
+  with_server(() => {
+    add_objects(["Stone\u{2013}Čech remainder", "Cantor\u{2019}s teepee"])
+    add_properties(["Lindelöf"])
+    expect owner().get(object_path("Stone-Čech remainder")).text_at("name")
+      == "Stone\u{2013}Čech remainder"
+    expect owner().get(object_path("Cantor's teepee")).text_at("name") == "Cantor\u{2019}s teepee"
+
+    for (path, name) in [
+      ("/objects", "Stone\u{2011}Čech remainder"),
+      ("/objects", "Cantor's\u{2800}teepee"),
+      ("/properties", "Lindelo\u{34f}\u{308}f"),
+      ("/properties", "Lindelo\u{200b}\u{308}f"),
+    ] {
+      expect outcome_of(owner().post(path, named(name))) == "name_taken"
+      expect owner().post(path, named("\u{2800}")).status() == 400
+    }
+
+    add_objects(["Stone Čech remainder"])
+    add_properties(["Lindelof"])
+  })
+}
+
+// These are the migrations from when a dash, an apostrophe or a braille blank made a name
+// different.
+fn with_old_keys(rows: Sql, scene: fn()) {
+  test_db.run(main, database.Migrations.steps[..11], inserts: [rows], scene)
+}
+
+test "two objects whose names become the same both keep their facts, and one is renamed" {
+  old_rows: Sql = """
+    insert into property (name, name_key, description) values ('compact', 'compact', '');
+    insert into object (name, name_key, description) values
+      ('Stone-Čech remainder', 'stone-čech remainder', ''),
+      ('Stone\u{2013}Čech remainder', 'stone\u{2013}čech remainder', '');
+    insert into fact values (default, 1, 1, true, '', 1), (default, 2, 1, false, '', 1)
+    """
+
+  with_old_keys(old_rows, () => {
+    duplicate = "duplicate 2 of Stone\u{2013}Čech remainder"
+    expect following.column(owner().get("/objects"), "items", "name")
+      == [duplicate, "Stone-Čech remainder"]
+    expect stands("/facts/1") and stands("/facts/2")
+    expect verdict(duplicate, "compact") == "lacks"
+    for name in ["Stone-Čech remainder", "Stone\u{2013}Čech remainder"] {
+      expect verdict(name, "compact") == "has"
+    }
+  })
+}
