@@ -2536,3 +2536,151 @@ test "two objects whose names become the same both keep their facts, and one is 
     }
   })
 }
+
+test "wherever names or a property's words are compared, two that sound the same are the same" {
+  (one, other) = each(
+    ("a\u{2014}b", "a\u{2212}b"),
+    ("a\u{2bc}s", "a\u{2018}s"),
+    ("a b", "\u{2800}a \u{2800}b"),
+    ("ö", "o\u{ad}\u{308}"),
+  )
+
+  with_server(() => {
+    _ = add_account(one, :student)
+    add_objects([one, "spare"])
+    add_properties([one, "spare"])
+    add_fact(one, one, true)
+    add_theorem([one], "spare")
+
+    account = json.object().put("name", other).put("role", "student").finish()
+    words = json.object().put("name", "x").put("affirmed", "is {other}").put("denied", "y").finish()
+    for (reply, outcome) in [
+      (owner().post("/accounts", account), "name_taken"),
+      (owner().post("/objects", named(other)), "name_taken"),
+      (owner().post("/properties", named(other)), "name_taken"),
+      (owner().patch("/object?name=spare", named(other)), "name_taken"),
+      (owner().patch("/property?name=spare", named(other)), "name_taken"),
+      (owner().post("/properties", named("not {other}")), "sounds_alike"),
+      (owner().post("/properties", words), "sounds_alike"),
+      (owner().post("/facts", fact(other, other, false)), "contradiction"),
+      (owner().post("/theorems", theorem([other], "spare")), "already_recorded"),
+      (suggest(owner(), "theorem", theorem([one], other)), "trivial"),
+    ] {
+      expect outcome_of(reply) == outcome
+    }
+
+    for path in [
+      "/search?has=NAME&after=match+NAME",
+      "/why?has=NAME&object=NAME",
+      "/theorems?about=NAME",
+      "/objects?after=NAME",
+    ] {
+      expected = owner().get(path.replace("NAME", one.percent_encode()))
+      expect expected.status() == 200
+      expect owner().get(path.replace("NAME", other.percent_encode())).body == expected.body
+    }
+  })
+}
+
+// Each table has these rows, and there's a waiting fact and a waiting theorem about each. Their
+// keys are written out as the old program made them, and the suggestions spell them in other ways.
+const old_names: Sql = """
+  create table old (id serial, name text, name_key text, typed text);
+  insert into old (name, name_key, typed) values
+    ('Č\u{2013}1', 'č\u{2013}1', 'č\u{2013}1'),
+    ('Č-1', 'č-1', ' č-1'),
+    ('Č\u{2212}1', 'č\u{2212}1', 'C\u{30c}\u{2212}1'),
+    ('duplicate 3 of Č\u{2011}1', 'duplicate 3 of č\u{2011}1', 'Duplicate 3 of č\u{2011}1'),
+    ('Lindelo\u{34f}\u{308}f', 'lindelo\u{308}f', 'LINDELO\u{200b}\u{308}F'),
+    ('Lindelöf', 'lindelöf', 'LINDELO\u{308}F'),
+    ('\u{2800}', '\u{2800}', ' \u{2800}'),
+    ('\u{2800}\u{2800}', '\u{2800}\u{2800}', '\u{2800}\u{2800}'),
+    (repeat('x', 99) || '\u{2019}', repeat('x', 99) || '\u{2019}', repeat('X', 99) || '\u{2019}'),
+    (repeat('x', 99) || '\u{2018}', repeat('x', 99) || '\u{2018}', repeat('X', 99) || '\u{2018}'),
+    ('the\u{2800}owner', 'the\u{2800}owner', 'The\u{2800}Owner');
+  insert into object (name, name_key, description) select name, name_key, id from old order by id;
+  insert into property (name, name_key, description) select name, name_key, id from old order by id;
+  insert into property (name, name_key, description) values ('z', 'z', '');
+  insert into account (name, name_key, role) select name, name_key, 'student' from old order by id;
+  insert into suggestion (entry, suggested_by)
+    select jsonb_build_object(
+      'kind', 'fact', 'object', typed, 'property', typed, 'holds', true, 'source', ''), 1
+    from old order by id;
+  insert into suggestion (entry, suggested_by)
+    select jsonb_build_object('kind', 'theorem', 'premises', array[typed],
+      'lacks', array[]::text[], 'conclusion', 'z', 'holds', true, 'source', ''), 1
+    from old order by id
+  """
+
+test "an older cabinet opens with every name, and each waiting suggestion is about what it was" {
+  expected: List<Text> = [
+    "duplicate 1 of Č\u{2013}1",
+    "Č-1",
+    "duplicate 4 of Č\u{2212}1",
+    "duplicate 3 of Č\u{2011}1",
+    "duplicate 5 of Lindelo\u{34f}\u{308}f",
+    "Lindelöf",
+    "braille blank",
+    "duplicate 8 of braille blank",
+    "x".repeat(99) + "\u{2019}",
+    "duplicate 10",
+    "the\u{2800}owner",
+  ]
+
+  with_old_keys(old_names, () => {
+    for at, name in expected {
+      for kind in ["object", "property"] {
+        found = owner().get("/{kind}?name={name.percent_encode()}")
+        expect found.text_at("name") == name and found.text_at("description") == "{at + 1}"
+      }
+
+      recorded = accept(at + 1)
+      expect recorded.text_at("object") == name and recorded.text_at("property") == name
+      expect accept(expected.size + at + 1).text_at("premises.0") == name
+    }
+
+    accounts = following.column(owner().get("/accounts"), "items", "name")
+    expect accounts.size == expected.size
+    expect accounts.last() == "duplicate 12 of the\u{2800}owner"
+    for name in accounts {
+      again = json.object().put("name", name).put("role", "student").finish()
+      expect outcome_of(owner().post("/accounts", again)) == "name_taken"
+    }
+
+    before = stored()
+    scenarios.kill()
+    scenarios.start([])
+    expect stored() == before
+  })
+}
+
+test "a property's words or a suggestion's names that were only braille blanks can still be read" {
+  old_rows: Sql = """
+    insert into property (name, name_key, description, affirmed, denied) values
+      ('A', 'a', '', '\u{2800}', 'is\u{2800}bad'), ('B', 'b', '', 'is good', '\u{200b}\u{2800} ');
+    insert into suggestion (entry, suggested_by, status, decided_by) values
+      (jsonb_build_object('kind', 'object', 'name', '\u{2800}', 'description', '\u{2800}'),
+        1, 'pending', null),
+      (jsonb_build_object('kind', 'property', 'name', 'C\u{2800}', 'description', '',
+        'affirmed', '\u{2800}', 'denied', '\u{2800}'), 1, 'declined', 1),
+      (jsonb_build_object('kind', 'fact', 'object', '\u{2800}', 'property', '\u{2800}',
+        'holds', true, 'source', ''), 1, 'accepted', 1),
+      (jsonb_build_object('kind', 'theorem', 'premises', array['A', '\u{2800}'], 'holds', true,
+        'lacks', array['\u{2800}'], 'conclusion', '\u{2800}', 'source', ''), 1, 'pending', null)
+    """
+
+  with_old_keys(old_rows, () => {
+    expect following.column(owner().get("/properties"), "items", "affirmed")
+      == ["braille blank", "is good"]
+    expect following.column(owner().get("/properties"), "items", "denied")
+      == ["is\u{2800}bad", "braille blank"]
+    for at, ending in [
+      "A new object, braille blank. Description: \u{2800}",
+      "A new property, C\u{2800}. An object either braille blank or braille blank.",
+      "A fact, that braille blank has the property braille blank.",
+      "A theorem, that A, braille blank, and not braille blank together imply braille blank.",
+    ] {
+      expect suggestion(at + 1).ends_with(ending)
+    }
+  })
+}

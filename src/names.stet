@@ -45,6 +45,31 @@ test "no invisible character makes a name a different one, wherever it's put" {
   }
 }
 
+// The parts of each of these letters are joined or reordered when a key is made.
+test "no invisible character makes a difference inside a letter" {
+  name = each("Lindelo\u{308}f", "e\u{302}\u{323}", "\u{1112}\u{1161}\u{11ab}", "α\u{345}\u{301}")
+  for code in 0..=0x10ffff {
+    if Char.of(u32(code)) is some(c) and unicode.is_default_ignorable(c) {
+      for (at, _) in unicode.char_indices(name) {
+        expect key("{name[..at]}{c}{name[at..]}") == key(name)
+      }
+    }
+  }
+}
+
+test "just these characters are heard as a hyphen, an apostrophe or a space" {
+  set_time_limit(5m)
+  (hyphen, apostrophe, space) = (key("a-b"), key("a'b"), key("a b"))
+  for code in 0..=0x10ffff {
+    c = Char.of(u32(code)) else continue
+    heard = key("a{c}b")
+    expect (heard == hyphen) == (code is 0x2d | 0x2010..=0x2015 | 0x2212)
+    expect (heard == apostrophe) == (code is 0x27 | 0x2018 | 0x2019 | 0x2bc)
+    expect (heard == space) == (c.is_space() or code == 0x2800)
+    if heard == space or heard == "ab" { expect Name.of(" {c}{c}") is none }
+  }
+}
+
 // A search's `next` is a word and a stored name, and is read back by taking the key of them both.
 test "a name has the same key when it's tidied, and follows a word" (name: Text) {
   if is_speakable(name) { expect key("match {tidy(name)}") == "match {key(name)}" }

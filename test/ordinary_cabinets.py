@@ -1,5 +1,5 @@
 #!/usr/bin/env python3
-"""Checks that nothing in two ordinary collections is too hard, or takes over two seconds."""
+"""Checks that nothing in some ordinary collections is too hard, or takes over two seconds."""
 import random
 
 from service import running, send, sql
@@ -86,7 +86,14 @@ def drawn_cabinet(rng):
         request("GET", f"/theorems/{number}/dependents")
 
 
+def accented_names():
+    # Each new property's words are compared with all of the others', within a request's CPU time.
+    record_names("/properties", [f"{n:04} weakly Lindelöf and σ-compact" for n in range(1000)])
+    sql("truncate property, object, theorem, premise, fact restart identity")
+
+
 with running():
+    accented_names()
     unrelated_pairs(come_first=True)
     unrelated_pairs(come_first=False)
     drawn_cabinet(random.Random(1))
