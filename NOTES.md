@@ -28,7 +28,7 @@
 - Whatever doesn't follow just by applying theorems forwards is explained by assuming the opposite, and reaching a contradiction. Contrapositives and cases are only used if applying theorems forwards reaches none.
 - If one object or property is too hard, the whole search, `/object` or page of dependents that has to examine it is given up.
 - Nobody's share of the server is limited.
-- Names that differ only in case, extra spaces or invisible characters are the same name, since they sound alike. So "P-space" and "p-space" are one name. "T1" and "T 1" are different names, as are "sigma-compact" and "σ-compact". A name keeps its case even at the start of a sentence.
+- Names that differ only in case, extra spaces or invisible characters are the same name, since they sound alike. The dashes U+2010 to U+2015 and U+2212 count as "-", the apostrophes U+2018, U+2019 and U+02BC as "'", and the braille blank as a space. That goes for accounts too. So "P-space" and "p–space" are one name. "T1", "T 1" and "T-1" are different names, as are "sigma-compact" and "σ-compact". A name keeps its dashes and apostrophes, and its case even at the start of a sentence.
 - A property is refused with 409 `sounds_alike` if the words that affirm it and deny it are the same, or if either are another property's. So beside "compact" there can be a "noncompact", but no "not compact". Words are compared as names are. A pair that already clashes stays until one is reworded, and neither can be amended otherwise.
 - A name has up to 100 characters, and a description, a source or a reason up to 2,000. Each is one line. A request's body over 64 KiB gets 413.
 - The cabinet holds up to 1,000 properties, 2,000 objects, 5,000 theorems and 100,000 facts, not counting withdrawn ones. Restoring one past a limit gets 409 `quota_reached`. Each person may have 100 suggestions waiting.

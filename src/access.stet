@@ -76,6 +76,17 @@ pub fn Editor.hold_back_suggesters(self, edit tx: Tx) {
 // The first migration adds this account.
 const owner_id = 1
 
+// The server itself, as it brings an older cabinet up to date. Only one ever begins, and it holds
+// the editors' lock.
+pub check Upgrade { pub readonly editor: Editor }
+
+pub fn Upgrade.begin(edit tx: Tx) -> Upgrade? {
+  _ = try tx.execute_one<Int>(
+    "update {CabinetLock.rows()} set has_old_keys = false where has_old_keys returning id"
+  )
+  Upgrade { editor: Editor { account_id: owner_id } }
+}
+
 data TokenHolder is Row { id: Int, role: Role }
 
 // The owner's token is a setting. Every other is stored, as its hash.
@@ -111,6 +122,8 @@ Accounts is tables.Shared { name = "account" }
 pub fn managed_accounts(_: Owner) -> sql.Writable<Accounts, sql.Everyone> {
   Accounts.rows().where("role <> 'owner'")
 }
+
+pub fn Upgrade.accounts(self) -> sql.Writable<Accounts, sql.Everyone> { Accounts.rows() }
 
 pub data AccountName is Row { id: Int, name: Text }
 

@@ -141,5 +141,10 @@ pub Migrations is db.Schema {
           where entry ->> 'kind' = 'theorem'
         """,
     ),
+    // src/upgrade.stet does the work. An older build would store keys that this one can't find.
+    db.step(
+      "hear_dashes_alike",
+      "alter table cabinet add column has_old_keys boolean not null default true",
+    ).block_rollback(),
   ]
 }

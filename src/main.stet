@@ -21,6 +21,7 @@ import ./reply
 import ./search
 import ./suggestions
 import ./theorems
+import ./upgrade
 
 // A fact or a theorem is only added or restored by a function that's proved to check it first. The
 // others that may write to their tables withdraw an entry, or delete those that have been
@@ -46,6 +47,9 @@ claim never uses access.Editor.theorems except [
 ]
 
 claim never uses access.Editor.premises except [theorems.insert, properties.remove]
+
+// No request can become an editor by way of the upgrade.
+claim never uses access.Upgrade.begin except [upgrade.run]
 
 fn add_routes(edit router: http.Router<Identity>) {
   // A write that is sent twice is refused as a duplicate, so retries need no keys.
@@ -102,6 +106,7 @@ fn main() {
   var opened = db.open_from_settings(db.all_read_committed())
   opened.idle_transaction_timeout = effort.longest_stretch
   opened.migrate<database.Migrations>()
+  with Db = opened { db.transaction(tx => upgrade.run(edit tx)) }
 
   cores.each(config.core_count(port), _ => {
     with Db = opened {

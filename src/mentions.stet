@@ -17,15 +17,22 @@ pub fn follow_rename(editor: Editor, edit tx: Tx, kind: Kind, from: Str, to: Str
 
   editor.hold_back_suggesters(edit tx)
   key = names.key(from)
-  waiting = editor.suggestions().where("status = 'pending'")
-  respell(edit tx, waiting, kind.fields, name => if names.key(name) == key { to } else { none })
+  respell(edit tx, waiting(editor), kind.fields, name => if names.key(name) == key {
+    to
+  } else {
+    none
+  })
+}
+
+pub fn waiting(editor: Editor) -> sql.Writable<Suggestions, sql.Everyone> {
+  editor.suggestions().where("status = 'pending'")
 }
 
 data Mention is Row { number: Int, name: Text }
 
 // Replaces each name in these fields that `new_name` has an answer for. There may be thousands of
 // suggestions, so only their different spellings leave the database.
-fn respell(
+pub fn respell(
   edit tx: Tx,
   suggestions: sql.Writable<Suggestions, sql.Everyone>,
   fields: [Text],

@@ -5,8 +5,16 @@ import server/http
 // A line break would let a name pass itself off as a step of an explanation.
 fn is_one_line(text: Str) -> Bool { not text.chars.any(c => c.is_unsafe_to_print()) }
 
+// Dashes sound alike, and so do apostrophes. The braille blank is a space.
+table as_heard(c: Char) -> Char {
+  '\u{2010}'..='\u{2015}' or '\u{2212}' => '-'
+  '\u{2018}' or '\u{2019}' or '\u{2bc}' => '\''
+  '\u{2800}'                            => ' '
+  else                                  => c
+}
+
 fn is_audible(text: Str) -> Bool {
-  text.chars.any(c => not c.is_space() and not unicode.is_default_ignorable(c))
+  text.chars.any(c => not as_heard(c).is_space() and not unicode.is_default_ignorable(c))
 }
 
 pub fn is_speakable(text: Str) -> Bool { is_one_line(text) and is_audible(text) }
@@ -23,10 +31,16 @@ pub type Remark = Text
   where it.char_count() <= 2_000 and is_one_line(it), "must be one line of at most 2000 characters"
 
 // Two names that have the same key are the same name. A listener can't hear case, extra spaces
-// or invisible characters. Keys are stored, so changing this takes a migration.
+// or invisible characters. Keys are stored, so changing this takes a step like src/upgrade.stet.
 pub fn key(name: Str) -> Text {
-  chars = unicode.name_key(tidy(name)).char_list()
-  tidy(Text.from_chars(chars.filter(c => not unicode.is_default_ignorable(c))))
+  // Invisible characters go first, since one would keep a letter and its accent from being joined.
+  var visible = "", heard = ""
+  for c in name.chars {
+    if not unicode.is_default_ignorable(c) { visible.push_char(c) }
+  }
+
+  for c in unicode.name_key(visible).chars { heard.push_char(as_heard(c)) }
+  tidy(heard)
 }
 
 pub fn tidy(text: Str) -> Text { unicode.words(text).join(" ") }
