@@ -2,7 +2,7 @@
 """Checks that one entry that's slow to check is answered in 20 seconds, and holds up no withdrawal.
 
 Each of p1 to p989 implies the next, and 4,001 more theorems mention nine of those each. None has an
-absence, so nothing here takes cases.
+absence, so nothing here takes cases. hard_cabinet.py has entries that do.
 """
 import random
 from concurrent.futures import ThreadPoolExecutor
@@ -42,8 +42,35 @@ def ahead_of_withdrawal(fact, path, body=None):
     return reply.get("code", status)
 
 
-WITH_ABSENCES = {"lacks": [f"p{n}" for n in range(1, 11)], "conclusion": "p998"}
+def suggest(kind, entry):
+    return f"/suggestions/{call(201, 'POST', '/suggestions', {'kind': kind} | entry)['number']}/accept"
+
+
+FIRST_TEN = [f"p{n}" for n in range(1, 11)]
+
+
+def with_absences():
+    # Every object has to be taken along the whole chain for each of the ten.
+    theorem = {"lacks": FIRST_TEN, "conclusion": "p998"}
+    sql("""
+        insert into theorem (conclusion_id, source, recorded_by, withdrawn_by) values (997, '', 1, 1);
+        insert into premise select 4991, n, true from generate_series(1, 10) n;
+        """)
+    ways = [("/theorems", theorem), ("/theorems/4991/restore", None), (suggest("theorem", theorem), None)]
+    for fact, (path, body) in enumerate(ways, start=1):
+        assert ahead_of_withdrawal(fact, path, body) == "too_hard"
+    assert call(200, "GET", "/theorems", after=4990)["items"] == []
+
+
+def without_absences():
+    # The cabinet may not give up on these. Every object now has the whole chain, and the theorem's
+    # conclusion meets the last premise of all 4,001.
+    sql("update fact set property_id = 1, holds = true")
+    assert ahead_of_withdrawal(4, "/theorems", {"premises": FIRST_TEN, "conclusion": "p999"}) == 201
+    assert ahead_of_withdrawal(5, "/facts", {"object": "6", "property": "p1000", "holds": False}) == "contradiction"
+
 
 with running():
     fill(random.Random(1))
-    assert ahead_of_withdrawal(1, "/theorems", WITH_ABSENCES) in (201, "too_hard")
+    with_absences()
+    without_absences()
