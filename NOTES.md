@@ -20,6 +20,7 @@
 13. Once an entry is restored, every answer and explanation is as if it had never been withdrawn.
 14. Restoring one entry changes no other.
 15. Renaming never changes which recorded object or property a waiting suggestion is about.
+16. A withdrawal works, whichever one entry is being checked ahead of it.
 
 ## Other rules
 - One server holds one cabinet. Every account reads it, and nobody else does.

@@ -214,6 +214,14 @@ fn refutation(
     (result is none) == survives(example, theory, premises, conclusion)
   }
 
+  claim if fails TooHard(_) {
+    theory.may_take_cases() or any each in premises { not each.holds }
+  }
+
+  // The logic only gives up where it takes cases. But even with none, each of the new theorem's
+  // absences can take every object through all of the theorems.
+  if premises.any(each => not each.holds) { budget.check() }
+
   known = example.knowledge(theory, edit budget)
   if not known.refutes_theorem(premises, conclusion, edit budget) { return none }
 
