@@ -2684,3 +2684,36 @@ test "a property's words or a suggestion's names that were only braille blanks c
     }
   })
 }
+
+// ## What a theorem's dependents leave out
+
+const dependents_ending: Str = "This counts only what each recorded object is known to have or lack. Searches may change in other ways."
+
+test "the last page of a theorem's dependents says what it doesn't count" {
+  with_server(() => {
+    path = "/theorems/1/dependents"
+    add_properties(["compact", "Hausdorff", "normal"])
+    add_theorem(["compact", "Hausdorff"], "normal")
+    add_objects(["the long line"])
+    add_fact("the long line", "Hausdorff", true)
+    expect listener().get(path).body.lines()
+      == ["Withdrawing theorem 1 would remove conclusions about 0 objects.", dependents_ending]
+
+    add_abnormal("the Moore plane")
+    expect listener().get(path).body.lines()[1..]
+      == ["1. It would no longer follow that the Moore plane is not compact.", dependents_ending]
+
+    for n in 2..=25 { add_abnormal("plane {n}") }
+    first = owner().get(path)
+    expect not first.contains(dependents_ending)
+
+    last = owner().get(going_on(path, first.text_at("next")))
+    expect last.int_at("items.size") == 5 and last.text_at("sentences.6") == dependents_ending
+  })
+}
+
+fn add_abnormal(object: Str) {
+  add_objects([object])
+  add_fact(object, "Hausdorff", true)
+  add_fact(object, "normal", false)
+}
