@@ -379,6 +379,8 @@ data DependentsPage is Json {
   next: Text? = none,
 }
 
+pub const dependents_ending: Str = "This counts only what each recorded object is known to have or lack. Searches may change in other ways."
+
 // Reads every page, and compares them with what withdrawing the theorem does to the notebook.
 pub fn Audit.check_dependents(self, number: Int) {
   var after = copy @notes
@@ -419,7 +421,13 @@ pub fn Audit.check_dependents(self, number: Int) {
       "Withdrawing theorem {number} would remove conclusions about {affected}{scope}.",
     ]
     for at, (_, sentence) in shown { sentences.push("{at + 1}. {sentence}") }
-    if page.next is some(next) { sentences.push("For more, ask again with after={next}") }
+    sentences.push(
+      if page.next is some(next) {
+        "For more, ask again with after={next}"
+      } else {
+        dependents_ending
+      }
+    )
     expect page.sentences == sentences
 
     last = page.next else break

@@ -8,7 +8,7 @@ import server/access_test { Customer }
 import server/db { Schema, Tx }
 import server/scenarios { Reply, TestClient, anonymous, as_user, set_peer }
 import server/test_db
-import ./audit { Audit, contents_of, outcome_of, query_of, send }
+import ./audit { Audit, contents_of, dependents_ending, outcome_of, query_of, send }
 import ./logic/knowledge { Description }
 import ./logic/model
 import ./notebook { Action, implication }
@@ -605,6 +605,7 @@ test "withdrawing a theorem removes exactly the conclusions that have no other s
       "Withdrawing theorem 1 would remove conclusions about 2 objects.",
       "1. It would no longer follow that the long segment is normal.",
       "2. It would no longer follow that the Sorgenfrey plane is not compact.",
+      dependents_ending,
     ]
 
     expect owner().delete("/theorems/1").status() == 200
@@ -632,6 +633,7 @@ test "a theorem's dependents come a page at a time" {
       == [
         "Withdrawing theorem 2 would remove conclusions about 1 object on this page.",
         "1. It would no longer follow that sphere 30 is Hausdorff.",
+        dependents_ending,
       ]
   })
 }
@@ -1582,6 +1584,7 @@ test "a theorem's dependents go on from a name" {
       "Withdrawing theorem 1 would remove conclusions about 2 objects on this page.",
       "1. It would no longer follow that Cantor set is normal.",
       "2. It would no longer follow that unit interval is normal.",
+      dependents_ending,
     ]
     for after in ["Cantor set", " cantor  SET"] {
       expect owner().get(going_on(path, after)).json_at("items")
@@ -1589,7 +1592,7 @@ test "a theorem's dependents go on from a name" {
     }
 
     expect listener().get(going_on(path, "zzz")).body
-      == "Withdrawing theorem 1 would remove conclusions about 0 objects on this page.\n"
+      == "Withdrawing theorem 1 would remove conclusions about 0 objects on this page.\n{dependents_ending}\n"
     expect listener().get(going_on(path, " ")).body == "The value of after must be a name.\n"
   })
 }
@@ -1938,6 +1941,7 @@ test "a theorem's contrapositive can be recorded, and then supports all that it 
     expect listener().get("/theorems/1/dependents").body.lines()[1..] == [
       "1. It would no longer follow that Sierpiński space is not infinite.",
       "2. It would no longer follow that the rational line is not finite.",
+      dependents_ending,
     ]
 
     contrapositive = `{"premises":["infinite"],"conclusion":"finite","holds":false}`
@@ -2686,8 +2690,6 @@ test "a property's words or a suggestion's names that were only braille blanks c
 }
 
 // ## What a theorem's dependents leave out
-
-const dependents_ending: Str = "This counts only what each recorded object is known to have or lack. Searches may change in other ways."
 
 test "the last page of a theorem's dependents says what it doesn't count" {
   with_server(() => {
