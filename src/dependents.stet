@@ -25,6 +25,9 @@ const page_time = 5s
 // Cases make even an ordinary cabinet slow to go through, and its pages have two seconds at most.
 const page_time_with_cases = 1s
 
+// Without this, "0 objects" would sound as if nothing rests on the theorem.
+const ending: Str = "This counts only what each recorded object is known to have or lack. Searches may change in other ways."
+
 // `after` names the last object that the earlier pages examined.
 data Start { after: Text? = none }
 Start is http.Query { null_is_none = false }
@@ -60,7 +63,9 @@ fn list(_: Reader, request: Request, number: Int, start: Start) -> Response {
   affected = page.items.size.with_noun("object", "objects")
   scope = if start.after is none and page.next is none { "" } else { " on this page" }
   heading = "Withdrawing theorem {number} would remove conclusions about {affected}{scope}."
-  reply.send(request, page, [heading] + lines)
+  var sentences = [heading] + lines
+  if page.next is none { sentences.push(ending) }
+  reply.send(request, page, sentences)
 }
 
 fn page_of(
