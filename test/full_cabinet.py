@@ -46,6 +46,7 @@ def reach_the_limits():
         ("/facts", {"object": name(2000), "property": name(1), "holds": True}, {"property": name(2)}),
     ]:
         call(201, "POST", path, last)
+        assert call(409, "POST", path, last)["code"] == ("name_taken" if "name" in last else "already_recorded")
         assert call(409, "POST", path, last | too_many)["code"] == "quota_reached"
 
 
