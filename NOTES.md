@@ -21,6 +21,7 @@
 14. Restoring one entry changes no other.
 15. Renaming never changes which recorded object or property a waiting suggestion is about.
 16. A withdrawal works, whichever one entry is being checked ahead of it.
+17. Sending again what's already recorded always tells me so.
 
 ## Other rules
 - One server holds one cabinet. Every account reads it, and nobody else does.
@@ -41,7 +42,7 @@
 - On every route but `/healthz`, a query key that the route doesn't take gets 400 `unknown_query`, after any 401, 403 or 413. Case matters in keys. The reply names the first such key, escaped if it has a character that can't be heard, and then the keys that the route takes.
 - A query key with an empty value, such as `about=` or `after=`, gets 400. So does one that's sent twice, other than `has` and `lacks`.
 - A name that isn't recorded gets 404. It's never created on the way, or taken as unknown.
-- Recording what's already recorded gets 409, so a lost reply is safe to retry. What's only deduced can still be recorded, and then outlasts the theorems that gave it.
+- Recording or accepting what's already recorded gets 409 before any reasoning, and before the limits, so a lost reply is safe to retry. For a fact or a theorem that's `already_recorded`, with its number. What's only deduced can still be recorded, and then outlasts the theorems that gave it.
 - A search gives 10 results at a time: matches and then undecided candidates, each in order of name. An object is left out if it can't fit the whole request, even when each property alone is unknown.
 - If the database is edited by hand so that an object contradicts the theorems, a request that has to examine that object gets 409 with the code `inconsistent`, which names it and the entries that clash. Withdrawing still works, which is how to mend it.
 - A withdrawn fact or theorem can still be read by its number, and no number is used twice.

@@ -45,13 +45,13 @@ pub fn add(editor: Editor, edit tx: Tx, request: Request, new: NewFact) -> Respo
   object = objects.named(edit tx, new.object)
   property = properties.named(edit tx, new.property)
   example = cabinet.example(edit tx, object)
-  theory = cabinet.standing_theory(edit tx)
+  check_not_repeated(example, property.id, new.holds)
 
+  theory = cabinet.standing_theory(edit tx)
   check_consistent(edit tx, theory, example, property.id, new.holds) catch TooHard(limit) {
     fail effort.giving_up(limit)
   }
 
-  check_not_repeated(example, property.id, new.holds)
   check_room(edit tx)
 
   number = insert(editor, edit tx, object.id, property.id, new.holds, new.source)
@@ -59,6 +59,7 @@ pub fn add(editor: Editor, edit tx: Tx, request: Request, new: NewFact) -> Respo
   reply.send(request, added, ["Recorded fact {number}: {statement}"], status: 201)
 }
 
+// This comes before any reasoning, which could give up and hide that the fact is recorded.
 fn check_not_repeated(example: Example, property: Int, holds: Bool) {
   if example.fact_about(property) is some(same) and same.holds == holds {
     fail reply.refuse(:already_recorded, "That is already fact {same.number}.")
