@@ -17,10 +17,8 @@ pub fn follow_rename(editor: Editor, edit tx: Tx, kind: Kind, from: Str, to: Str
 
   editor.hold_back_suggesters(edit tx)
   key = names.key(from)
-  respell(edit tx, waiting(editor), kind.fields, name => if names.key(name) == key {
-    to
-  } else {
-    none
+  respell(edit tx, waiting(editor), kind.fields, name => {
+    if names.key(name) == key { to } else { none }
   })
 }
 
@@ -60,6 +58,7 @@ pub fn respell(
         else coalesce(given.changes -> (suggestion.entry ->> field.key), field.value) end)
       from jsonb_each(suggestion.entry) field, (select {AsText(changes)}::jsonb as changes) given
       where field.key = any({fields}))
-    where number in (select mention.number from {mentions} mention where mention.name = any({changes.keys()}))
+    where number in (
+      select mention.number from {mentions} mention where mention.name = any({changes.keys()}))
     """)
 }
