@@ -14,7 +14,7 @@ None.
 8. Following `next` from the first page to the last, I hear exactly once each entry that stayed in the answer under the same name and in the same group, whatever else was recorded, withdrawn or removed between pages.
 9. An explanation by cases covers both possibilities, and nothing assumed within one case is used outside it.
 10. No step or case of an explanation goes unused. What follows just by applying theorems forwards from the facts is explained without assumptions, except that `/why` may always assume the request to show that an object doesn't match.
-11. The cabinet only gives up if a standing theorem, or one that's being recorded or restored, has an absence among its premises, and never in an ordinary collection, which none of README.md's known limits is. It then says so with 422 `too_hard`, and changes nothing. That takes under 20 seconds, unless other slow requests are ahead of it. Withdrawing, listing and reading by number are never too hard.
+11. The cabinet only gives up if a standing theorem, or one that's being recorded or restored, has an absence among its premises, and never in an ordinary collection. It then says so with 422 `too_hard`, and changes nothing. That takes under 20 seconds, unless other slow requests are ahead of it. Withdrawing, listing and reading by number are never too hard. The cabinets in README.md's known limits don't count as ordinary.
 12. Reasoning never crashes, not even by running out of stack.
 13. Once an entry is restored, every answer and explanation is as if it had never been withdrawn.
 14. Restoring one entry changes no other.
