@@ -36,9 +36,12 @@ fn listener() -> TestClient { owner().with_header("accept", "text/plain") }
 
 // ## Accounts
 
+fn account(name: Str, role: Role) -> Text {
+  json.object().put("name", name).put("role", role).finish()
+}
+
 fn add_account(name: Str, role: Role) -> TestClient {
-  body = json.object().put("name", name).put("role", role).finish()
-  with_token(name, owner().post("/accounts", body).text_at("token"))
+  with_token(name, owner().post("/accounts", account(name, role)).text_at("token"))
 }
 
 test "only the owner adds accounts, and there is only one owner" {
@@ -125,7 +128,7 @@ test "names whose keys were stored with invisible characters can all still be fo
     insert into object (name, name_key, description) values ('L\u{200d}ine', 'l\u{200d}ine', '')
     """
 
-  test_db.run(main, database.Migrations.steps[..8], inserts: [old_rows], () => {
+  with_database_before(:drop_invisible_characters_from_keys, old_rows, () => {
     for (name, id) in [
       ("duplicate 1 of compact", 1),
       ("compact", 2),
@@ -196,10 +199,7 @@ fn Way.send(self, body: Str) -> Reply {
   match self {
     :recorded => owner().post("/properties", body)
     :amended => owner().patch("/property?name=spare", body)
-    :suggested => {
-      number = suggest(owner(), "property", body).int_at("number")
-      owner().post("/suggestions/{number}/accept", "")
-    }
+    :suggested => accept(suggest(owner(), "property", body).int_at("number"))
   }
 }
 
@@ -235,8 +235,8 @@ test "objects are recorded once, renamed and listed" {
     add_objects(["the real lien", "ℤ/2ℤ"])
     expect listener().post("/objects", named("ℤ/2ℤ")).body
       == "There is already an object named ℤ/2ℤ.\n"
-    expect owner().patch("/object?name=the+real+lien", named("ℤ/2ℤ")).status() == 409
-    expect owner().patch("/object?name=the+real+lien", named("the real line")).status() == 200
+    expect owner().patch(object_path("the real lien"), named("ℤ/2ℤ")).status() == 409
+    rename("object", "the real lien", "the real line")
     expect listener().get("/objects").body == "Listing 2 objects.\nthe real line.\nℤ/2ℤ.\n"
   })
 }
@@ -260,12 +260,31 @@ test "a collaborator who's made a student can still read, but can't record" {
 
 // ## Theorems
 
-fn theorem(premises: [Str], conclusion: Str) -> Text {
-  json.object().put("premises", premises).put("conclusion", conclusion).finish()
+// A field that has its default is left out, as a caller would leave it.
+fn theorem(
+  premises: [Str],
+  conclusion: Str,
+  lacks: [Str] = [],
+  holds: Bool = true,
+  source: Str = "",
+) -> Text {
+  var body = json.object().put("conclusion", conclusion)
+  if not premises.is_empty() { body = body.put("premises", premises) }
+  if not lacks.is_empty() { body = body.put("lacks", lacks) }
+  if not holds { body = body.put("holds", false) }
+  if not source.is_empty() { body = body.put("source", source) }
+  body.finish()
 }
 
-fn add_theorem(premises: [Str], conclusion: Str) {
-  expect owner().post("/theorems", theorem(premises, conclusion)).status() == 201
+fn add_theorem(
+  premises: [Str],
+  conclusion: Str,
+  lacks: [Str] = [],
+  holds: Bool = true,
+  source: Str = "",
+) {
+  body = theorem(premises, conclusion, lacks, holds, source)
+  expect owner().post("/theorems", body).status() == 201
 }
 
 fn with_topology(scene: fn()) {
@@ -280,7 +299,7 @@ fn with_topology(scene: fn()) {
 
 test "theorems are read out as sentences, with who recorded them" {
   with_topology(() => {
-    body = `{"premises":["metrizable"],"conclusion":"normal","source":"Munkres, 32.2"}`
+    body = theorem(["metrizable"], "normal", source: "Munkres, 32.2")
     expect add_account("Ann", :collaborator).post("/theorems", body).int_at("number") == 3
     expect listener().get("/theorems/3").body.lines() == [
       "Theorem 3: If an object is metrizable, then it is normal.",
@@ -298,7 +317,7 @@ test "a theorem is refused if it's a repeat, empty or trivial, or names an unkno
   with_topology(() => {
     again = theorem(["hausdorff", "compact", "Compact"], "normal")
     expect listener().post("/theorems", again).body == "That is already theorem 1.\n"
-    expect owner().post("/theorems", theorem([], "normal")).status() == 400
+    expect owner().post("/theorems", `{"premises":[],"conclusion":"normal"}`).status() == 400
     expect owner().post("/theorems", theorem(["Normal"], "normal")).status() == 400
     expect owner().post("/theorems", theorem(["tiny"], "normal")).status() == 404
     expect owner().get("/theorems").int_at("items.size") == 2
@@ -307,7 +326,7 @@ test "a theorem is refused if it's a repeat, empty or trivial, or names an unkno
 
 test "a withdrawn theorem keeps its number, and can be recorded afresh" {
   with_topology(() => {
-    expect owner().delete("/theorems/2").status() == 200
+    withdraw("/theorems/2")
     expect owner().delete("/theorems/2").text_at("code") == "already_withdrawn"
     expect owner().delete("/theorems/3").status() == 404
     expect owner().get("/theorems").int_at("items.size") == 1
@@ -337,7 +356,7 @@ test "a fact is recorded once, and can be withdrawn and corrected" {
       "1. By fact 1, the line is compact.",
     ]
 
-    expect owner().delete("/facts/1").status() == 200
+    withdraw("/facts/1")
     expect owner().delete("/facts/1").text_at("code") == "already_withdrawn"
     add_fact("the line", "compact", false)
     expect listener().get("/facts/1").body
@@ -386,7 +405,7 @@ test "a deduced property is explained from the facts up" {
       "4. By theorem 1 applied to steps 1 and 3, since the circle is compact and is Hausdorff, it is normal.",
     ]
 
-    expect owner().delete("/facts/1").status() == 200
+    withdraw("/facts/1")
     expect listener().get(question("the circle", "normal")).body
       == "It is not known whether the circle is normal.\n"
   })
@@ -406,7 +425,7 @@ test "an object's profile tells recorded from deduced, and lacking from unknown"
     add_objects(["ℝ/ℚ"])
     add_fact("ℝ/ℚ", "Hausdorff", false)
     add_fact("ℝ/ℚ", "compact", true)
-    expect listener().get("/object?name={"ℝ/ℚ".percent_encode()}").body.lines() == [
+    expect listener().get(object_path("ℝ/ℚ")).body.lines() == [
       "As far as is known, ℝ/ℚ has 1 property and lacks 2, with 1 undecided.",
       "1. It is compact, by fact 2.",
       "2. It is not Hausdorff, by fact 1.",
@@ -554,7 +573,7 @@ test "of three entries that can't all be true, sent at once, exactly two are rec
       () => tasks.map_index(3, i => editors[i].post(entries[i].0, entries[i].1).status()),
     )
     expect statuses.sorted() == [201, 201, 409]
-    expect owner().get("/object?name=the+line").status() == 200
+    expect owner().get(object_path("the line")).status() == 200
   })
 }
 
@@ -568,7 +587,7 @@ test "a contradiction that's put straight into the database is named, and can be
     for refused in [
       listener().get("/search?has=compact"),
       listener().get("/why?has=compact&object=the+circle"),
-      listener().get("/object?name=the+circle"),
+      listener().get(object_path("the circle")),
       listener().get(question("the circle", "compact")),
       listener().get("/theorems/1/dependents"),
       listener().post("/facts", fact("the circle", "Hausdorff", true)),
@@ -584,7 +603,7 @@ test "a contradiction that's put straight into the database is named, and can be
     expect owner().get("/search?has=compact").text_at("code") == "inconsistent"
     expect verdict("the Sorgenfrey plane", "compact") == "lacks"
 
-    expect owner().delete("/facts/5").status() == 200
+    withdraw("/facts/5")
     expect owner().get("/search?has=compact").json_at("matches") == `["the circle"]`
   })
 }
@@ -608,7 +627,7 @@ test "withdrawing a theorem removes exactly the conclusions that have no other s
       dependents_ending,
     ]
 
-    expect owner().delete("/theorems/1").status() == 200
+    withdraw("/theorems/1")
     expect verdict("the long segment", "normal") == "unknown"
     expect verdict("the Sorgenfrey plane", "compact") == "unknown"
     expect verdict("the Cantor set", "normal") == "has"
@@ -662,13 +681,11 @@ test "a suggestion changes nothing until it's accepted" {
     expect sam.post("/suggestions/1/accept", "").status() == 403
     expect listener().post("/suggestions/3/accept", "").body
       == "There is no object named the torus.\n"
-    for number in 1..=3 {
-      expect owner().post("/suggestions/{number}/accept", "").status() == 201
-    }
+    for number in 1..=3 { expect accept(number).status() == 201 }
 
     expect verdict("the torus", "Lindelöf") == "unknown"
 
-    expect owner().post("/suggestions/4/accept", "").status() == 201
+    expect accept(4).status() == 201
     expect verdict("the torus", "Lindelöf") == "has"
     expect sam.get("/suggestions?status=accepted").int_at("items.size") == 4
   })
@@ -677,10 +694,10 @@ test "a suggestion changes nothing until it's accepted" {
 test "a suggestion that contradicts the cabinet can only be declined" {
   with_examples(() => {
     _ = suggest(add_account("Sam", :student), "fact", fact("the circle", "normal", false))
-    expect owner().post("/suggestions/1/accept", "").text_at("code") == "contradiction"
+    expect accept(1).text_at("code") == "contradiction"
     expect listener().post("/suggestions/1/decline", `{"reason":"See theorem 1."}`).body
       == "Suggestion 1, from Sam, was declined by the owner. A fact, that the circle lacks the property normal. Reason: See theorem 1.\n"
-    expect owner().post("/suggestions/1/accept", "").text_at("code") == "already_decided"
+    expect accept(1).text_at("code") == "already_decided"
   })
 }
 
@@ -715,14 +732,14 @@ test "a student can't repeat a waiting suggestion, or pass their quota by sendin
 
 test "an object or a property is removed only once nothing that stands mentions it" {
   with_examples(() => {
-    (circle, metrizable) = ("/object?name=the+circle", "/property?name=metrizable")
+    (circle, metrizable) = (object_path("the circle"), "/property?name=metrizable")
     expect listener().delete(circle).body == "Fact 1 is about the circle. Withdraw it first.\n"
     expect listener().delete(metrizable).body == "Fact 2 mentions metrizable. Withdraw it first.\n"
 
-    for number in 1..=2 { expect owner().delete("/facts/{number}").status() == 200 }
+    for number in 1..=2 { withdraw("/facts/{number}") }
     expect listener().delete(metrizable).body
       == "Theorem 2 mentions metrizable. Withdraw it first.\n"
-    expect owner().delete("/theorems/2").status() == 200
+    withdraw("/theorems/2")
 
     for path in [metrizable, circle] {
       expect owner().delete(path).status() == 200
@@ -753,7 +770,7 @@ fn set_up_group(name: Str) -> Customer {
     _ = editor.delete("{path}/{editor.post(path, body).int_at("number")}")
   }
 
-  absence = json.object().put("lacks", [name][..]).put("conclusion", "{name}2").finish()
+  absence = theorem([], "{name}2", lacks: [name])
   _ = editor.post("/theorems", absence)
   _ = suggest(student, "theorem", absence)
 
@@ -1115,57 +1132,30 @@ test "every change to the cabinet waits for the editors' lock" {
   })
 }
 
-test "a collaborator who loses her place while she waits for her turn records nothing" {
-  is_revoked = each(false, true)
-  with_server(() => {
-    ann = add_account("Ann", :collaborator)
-    reply = send_out_of_turn(
-      () => ann.post("/objects", named("the torus")),
-      () => {
-        change = if is_revoked {
-          owner().delete("/accounts/2/token")
-        } else {
-          owner().put("/accounts/2/role", `{"role":"student"}`)
-        }
-
-        expect change.status() == 200
-      },
-    )
-
-    expect reply.status() == 403
-    expect owner().get("/objects").int_at("items.size") == 0
-  })
-}
-
-test "a token that's replaced while its request waits for its turn records nothing" {
-  with_server(() => {
-    ann = add_account("Ann", :collaborator)
-    reply = send_out_of_turn(
-      () => ann.post("/objects", named("the torus")),
-      () => { expect owner().post("/accounts/2/token", "").status() == 201 },
-    )
-
-    expect reply.status() == 403
-    expect owner().get("/objects").int_at("items.size") == 0
-  })
-}
-
 type Loss = revoked | replaced | demoted
 
-// Adds an account, and returns its client and its path.
-fn add_doomed_account(name: Str, role: Role) -> (TestClient, Text) {
-  added = owner().post("/accounts", json.object().put("name", name).put("role", role).finish())
-  (with_token(name, added.text_at("token")), "/accounts/{added.int_at("id")}")
+fn Loss.befall(self, name: Str) {
+  listed = owner().get("/accounts")
+  at = following.column(listed, "items", "name").find(name) else panic("they have an account")
+  path = "/accounts/{listed.int_at("items.{at}.id")}"
+  match self {
+    :revoked => { expect owner().delete("{path}/token").status() == 200 }
+    :replaced => { expect owner().post("{path}/token", "").status() == 201 }
+    :demoted => {
+      expect owner().put("{path}/role", `{"role":"student"}`).status() == 200
+    }
+  }
 }
 
-fn Loss.befall(self, account: Str) {
-  change = match self {
-    :revoked => owner().delete("{account}/token")
-    :replaced => owner().post("{account}/token", "")
-    :demoted => owner().put("{account}/role", `{"role":"student"}`)
-  }
-
-  expect outcome_of(change) == "done"
+test "a collaborator who loses her access while she waits for her turn records nothing" {
+  loss = each(Loss.all)
+  with_server(() => {
+    ann = add_account("Ann", :collaborator)
+    reply =
+      send_out_of_turn(() => ann.post("/objects", named("the torus")), () => loss.befall("Ann"))
+    expect reply.status() == 403
+    expect owner().get("/objects").int_at("items.size") == 0
+  })
 }
 
 test "however an editor loses her access, nothing that she had waiting is done" {
@@ -1173,9 +1163,9 @@ test "however an editor loses her access, nothing that she had waiting is done" 
   loss = each(Loss.all)
   with_rivals((audit, _) => {
     for at, action in rival_actions + [:record(:object(2)), :withdraw_theorem(1)] + restorations {
-      (editor, account) = add_doomed_account("Editor {at}", :collaborator)
-      reply =
-        send_out_of_turn(() => send(editor, audit.student, action), () => loss.befall(account))
+      name = "Editor {at}"
+      editor = add_account(name, :collaborator)
+      reply = send_out_of_turn(() => send(editor, audit.student, action), () => loss.befall(name))
       expect reply.status() == 403
     }
 
@@ -1186,12 +1176,12 @@ test "however an editor loses her access, nothing that she had waiting is done" 
 test "a suggestion that's still arriving counts only if its token still works" {
   (role, loss) = (each(Role.student, Role.collaborator), each(Loss.all))
   with_server(() => {
-    (author, account) = add_doomed_account("Sam", role)
+    author = add_account("Sam", role)
     (reply, _) = tasks.all(
       () => suggest(author.with_slow_body(1s), "object", named("the torus")),
       () => {
         _ = tasks.sleep(500ms)
-        loss.befall(account)
+        loss.befall("Sam")
       },
     )
 
@@ -1207,7 +1197,7 @@ test "a question is answered from the cabinet as it was at one moment" {
     "/search?has=normal&lacks=compact",
     "/why?has=normal&object=the+line",
     "/ask?object=the+line&property=compact",
-    "/object?name=the+line",
+    object_path("the line"),
     "/theorems/1/dependents",
   )
 
@@ -1343,11 +1333,7 @@ const uses_of_every_route: List<Use> = [
   Use { method: "GET", path: "/property?name=T0", keys: ["name"] },
   Use { method: "PATCH", path: "/property?name=T0", body: `{"name":"T1"}`, keys: ["name"] },
   Use { method: "DELETE", path: "/property?name=T1", keys: ["name"] },
-  Use {
-    method: "POST",
-    path: "/theorems",
-    body: `{"premises":["normal"],"conclusion":"Hausdorff"}`,
-  },
+  Use { method: "POST", path: "/theorems", body: theorem(["normal"], "Hausdorff") },
   Use { method: "GET", path: "/theorems", keys: ["about", "after", "limit"] },
   Use { method: "GET", path: "/theorems/1" },
   Use { method: "GET", path: "/theorems/1/dependents", keys: ["after"] },
@@ -1505,7 +1491,7 @@ test "removing an object between two pages of dependents doesn't hide the next o
 
     path = "/theorems/2/dependents"
     next = owner().get(path).text_at("next")
-    expect owner().delete("/object?name=a+mistake").status() == 200
+    expect owner().delete(object_path("a mistake")).status() == 200
     expect owner().get(going_on(path, next)).json_at("items")
       == `[{"object":"sphere 30","has":["Hausdorff"],"lacks":[]}]`
     expect next == "sphere 29"
@@ -1654,7 +1640,7 @@ test "a list of objects or properties goes on from a name that can be taken down
       "For more, ask again with after=Moore plane",
     ]
 
-    expect owner().delete("/object?name=Moore+plane").status() == 200
+    expect owner().delete(object_path("Moore plane")).status() == 200
     expect listener().get("/objects?limit=2&after=Moore+plane").body
       == "Listing 2 objects.\nSierpiński space.\nunit interval.\n"
     expect listener().get("/properties?after=d").body
@@ -1669,7 +1655,7 @@ test "a list of theorems goes on from a number, even one that has been withdrawn
     first = owner().get("/theorems?limit=1")
     expect first.int_at("items.0.number") == 1 and first.json_at("next") == `"1"`
 
-    expect owner().delete("/theorems/1").status() == 200
+    withdraw("/theorems/1")
     expect listener().get("/theorems?after=1").body
       == "Listing 1 theorem.\nTheorem 2: If an object is Hausdorff, then it is T1.\n"
     expect listener().get("/theorems?after=2").body == "Listing 0 theorems.\n"
@@ -1736,8 +1722,7 @@ test "every list goes on from the name or the number that was heard last, howeve
 
 // ## Theorems about absences
 
-const finite_excludes_infinite: Str =
-  `{"premises":["finite"],"conclusion":"infinite","holds":false}`
+const finite_excludes_infinite = theorem(["finite"], "infinite", holds: false)
 
 fn add_sizes() {
   add_properties([
@@ -1781,19 +1766,19 @@ test "a database from before absences keeps its theorems, its suggestions and th
       from unnest(array['A', 'B']) conclusion
     """
 
-  test_db.run(main, database.Migrations.steps[..9], inserts: [old_rows], () => {
+  with_database_before(:conclude_absences, old_rows, () => {
     expect listener().get("/theorems").body
       == "Listing 1 theorem.\nTheorem 2: If an object is A, then it is B.\n"
     expect owner().get("/theorems/1").json_at("holds") == "true"
     expect owner().get("/theorems/1").json_at("lacks") == "[]"
     expect suggest(listener(), "theorem", theorem(["B"], "A")).body
       == "That is already suggestion 1.\n"
-    expect owner().post("/suggestions/1/accept", "").int_at("number") == 3
-    expect owner().post("/suggestions/2/accept", "").text_at("code") == "trivial"
+    expect accept(1).int_at("number") == 3
+    expect accept(2).text_at("code") == "trivial"
   })
 }
 
-const otherwise_infinite: Str = `{"lacks":["finite"],"conclusion":"infinite"}`
+const otherwise_infinite = theorem([], "infinite", lacks: ["finite"])
 
 test "a premise of absence is met by what's lacking, and not by what's unknown" {
   with_server(() => {
@@ -1814,7 +1799,7 @@ test "a premise of absence is met by what's lacking, and not by what's unknown" 
 
 test "a theorem has 1 to 10 premises in all, and no property in two places, even if it's suggested" {
   with_server(() => {
-    letters = "abcdefghijk".char_list().map(letter => "{letter}")
+    letters = "a b c d e f g h i j k".words().list()
     for name in letters + ["z"] { add_properties([name]) }
 
     for (has, lacks, conclusion, status) in [
@@ -1827,18 +1812,15 @@ test "a theorem has 1 to 10 premises in all, and no property in two places, even
       (letters[..0], letters[1..], "z", 201),
     ] {
       for holds in [true, false] {
-        body = json.object()
-          .put("premises", has)
-          .put("lacks", lacks)
-          .put("conclusion", conclusion)
-          .put("holds", holds)
-          .finish()
+        body = theorem(has, conclusion, lacks, holds)
         expect owner().post("/theorems", body).status() == status
         expect suggest(owner(), "theorem", body).status() == status
       }
     }
 
-    expect owner().post("/theorems", `{"conclusion":"a"}`).status() == 400
+    empty = `{"premises":[],"lacks":[],"conclusion":"z"}`
+    expect owner().post("/theorems", empty).status() == 400
+    expect suggest(owner(), "theorem", empty).status() == 400
   })
 }
 
@@ -1849,8 +1831,8 @@ test "an absence is read in the property's denying words, and counts as a mentio
       "/properties",
       `{"name":"FPP","affirmed":"has a fixed point","denied":"has no fixed point"}`,
     )
-    _ = owner().post("/theorems", `{"lacks":["FPP"],"conclusion":"wild"}`)
-    _ = owner().post("/theorems", `{"premises":["wild"],"conclusion":"FPP","holds":false}`)
+    add_theorem([], "wild", lacks: ["FPP"])
+    add_theorem(["wild"], "FPP", holds: false)
     expect listener().get("/theorems?about=FPP").body.lines() == [
       "Listing 2 theorems.",
       "Theorem 1: If an object has no fixed point, then it is wild.",
@@ -1860,7 +1842,7 @@ test "an absence is read in the property's denying words, and counts as a mentio
     for number in 1..=2 {
       expect listener().delete("/property?name=FPP").body
         == "Theorem {number} mentions FPP. Withdraw it first.\n"
-      expect owner().delete("/theorems/{number}").status() == 200
+      withdraw("/theorems/{number}")
     }
 
     expect owner().delete("/property?name=FPP").status() == 200
@@ -1869,8 +1851,7 @@ test "an absence is read in the property's denying words, and counts as a mentio
 
 // ## Reasoning by cases
 
-const otherwise_hyperconnected: Str =
-  `{"premises":["cofinite"],"lacks":["finite"],"conclusion":"hyperconnected"}`
+const otherwise_hyperconnected = theorem(["cofinite"], "hyperconnected", lacks: ["finite"])
 
 fn with_cases(scene: fn()) {
   with_server(() => {
@@ -1905,8 +1886,7 @@ test "what's true in both cases follows, though neither case does" {
     expect outcome_of(owner().post("/facts", fact("X", "locally connected", false)))
       == "contradiction"
 
-    refused = owner()
-      .post("/theorems", `{"premises":["cofinite"],"conclusion":"locally connected","holds":false}`)
+    refused = owner().post("/theorems", theorem(["cofinite"], "locally connected", holds: false))
     expect outcome_of(refused) == "contradiction"
     expect refused.text_at("sentences.0")
       == "That can't be recorded, because X is a counterexample."
@@ -1919,21 +1899,21 @@ test "what follows by cases goes with a theorem, and returns once its suggestion
   with_cases(() => {
     expect owner().get("/theorems/4/dependents").json_at("items")
       == `[{"object":"X","has":["locally connected"],"lacks":[]}]`
-    expect owner().delete("/theorems/4").status() == 200
+    withdraw("/theorems/4")
     expect verdict("X", "locally connected") == "unknown"
 
     expect suggest(add_account("Sam", :student), "theorem", otherwise_hyperconnected)
         .text_at("sentences.0")
       == "Suggestion 1, from Sam, is pending. A theorem, that cofinite and not finite together imply hyperconnected."
     expect verdict("X", "locally connected") == "unknown"
-    expect owner().post("/suggestions/1/accept", "").status() == 201
+    expect accept(1).status() == 201
     expect verdict("X", "locally connected") == "has"
   })
 }
 
 fn profiles() -> List<Text> {
   following.column(owner().get("/objects"), "items", "name")
-    .map(name => owner().get("/object?name={name.percent_encode()}").body)
+    .map(name => owner().get(object_path(name)).body)
 }
 
 test "a theorem's contrapositive can be recorded, and then supports all that it did" {
@@ -1944,12 +1924,12 @@ test "a theorem's contrapositive can be recorded, and then supports all that it 
       dependents_ending,
     ]
 
-    contrapositive = `{"premises":["infinite"],"conclusion":"finite","holds":false}`
+    contrapositive = theorem(["infinite"], "finite", holds: false)
     expect owner().post("/theorems", contrapositive).status() == 201
     expect owner().get("/theorems/1/dependents").json_at("items") == "[]"
 
     before = profiles()
-    expect owner().delete("/theorems/1").status() == 200
+    withdraw("/theorems/1")
     expect profiles() == before
   })
 }
@@ -1958,11 +1938,10 @@ test "a theorem that leaves no possible object is refused, even when none is rec
   with_server(() => {
     add_properties(["A", "B"])
     add_theorem(["A"], "B")
-    expect owner().post("/theorems", `{"premises":["A"],"conclusion":"B","holds":false}`).status()
-      == 201
-    expect owner().post("/theorems", `{"lacks":["A"],"conclusion":"B"}`).status() == 201
+    add_theorem(["A"], "B", holds: false)
+    add_theorem([], "B", lacks: ["A"])
 
-    last_straw = `{"lacks":["A"],"conclusion":"B","holds":false}`
+    last_straw = theorem([], "B", lacks: ["A"], holds: false)
     expect outcome_of(owner().post("/theorems", last_straw)) == "contradiction"
     expect listener().post("/theorems", last_straw).body.lines() == [
       "That can't be recorded, because it would leave no possible object.",
@@ -1987,14 +1966,10 @@ test "a theorem that leaves no possible object is refused, even when none is rec
 test "each case is opened and closed in words" {
   with_server(() => {
     add_properties(["odd", "A", "B"])
-    for body in [
-      `{"premises":["odd","A"],"conclusion":"B"}`,
-      `{"premises":["odd","A"],"conclusion":"B","holds":false}`,
-      `{"premises":["odd"],"lacks":["A"],"conclusion":"B"}`,
-      `{"premises":["odd"],"lacks":["A"],"conclusion":"B","holds":false}`,
-    ] {
-      expect owner().post("/theorems", body).status() == 201
-    }
+    add_theorem(["odd", "A"], "B")
+    add_theorem(["odd", "A"], "B", holds: false)
+    add_theorem(["odd"], "B", lacks: ["A"])
+    add_theorem(["odd"], "B", lacks: ["A"], holds: false)
 
     expect listener().get("/search?has=odd").body.lines() == [
       "There can be no object that is odd.",
@@ -2024,19 +1999,10 @@ fn add_pigeons() {
     perches = List.filled_by(10, i => perch(pigeon, i + 1))
     for name in perches { add_properties([name]) }
 
-    somewhere = json.object()
-      .put("premises", ["crowded"][..])
-      .put("lacks", perches[..9])
-      .put("conclusion", perches[9])
-    expect owner().post("/theorems", somewhere.finish()).status() == 201
-
+    add_theorem(["crowded"], perches[9], lacks: perches[..9].map(name => name[..]))
     for other in 1..pigeon {
       for hole in 1..=10 {
-        apart = json.object()
-          .put("premises", [perch(other, hole)][..])
-          .put("conclusion", perch(pigeon, hole))
-          .put("holds", false)
-        expect owner().post("/theorems", apart.finish()).status() == 201
+        add_theorem([perch(other, hole)], perch(pigeon, hole), holds: false)
       }
     }
   }
@@ -2068,11 +2034,11 @@ test "whatever is too hard is given up in words, changes nothing, and can be wit
 
     for (kind, entry) in [
       ("fact", fact("X", "crowded", true)),
-      ("theorem", json.object().put("lacks", ["roomy"][..]).put("conclusion", "crowded").finish()),
+      ("theorem", theorem([], "crowded", lacks: ["roomy"])),
     ] {
       expect_giving_up(owner().post("/{kind}s", entry))
       number = suggest(owner(), kind, entry).int_at("number")
-      expect_giving_up(owner().post("/suggestions/{number}/accept", ""))
+      expect_giving_up(accept(number))
       expect owner().get("/suggestions/{number}").text_at("status") == "pending"
     }
 
@@ -2080,7 +2046,7 @@ test "whatever is too hard is given up in words, changes nothing, and can be wit
     expect owner().get("/theorems/561").status() == 200
     expect owner().get("/theorems?after=500&limit=100").int_at("items.size") == 61
 
-    expect owner().delete("/theorems/1").status() == 200
+    withdraw("/theorems/1")
     expect owner().get("/search?has=crowded").text_at("outcome") == "undecided"
 
     // Without that theorem, X can be crowded. It's too hard to restore either beside the other.
@@ -2099,8 +2065,7 @@ test "whatever is too hard is given up in words, changes nothing, and can be wit
 fn with_moore_plane(scene: fn()) {
   with_server(() => {
     add_properties(["compact", "Hausdorff", "normal"])
-    body = `{"premises":["compact","Hausdorff"],"conclusion":"normal","source":"Munkres"}`
-    expect owner().post("/theorems", body).status() == 201
+    add_theorem(["compact", "Hausdorff"], "normal", source: "Munkres")
     add_objects(["the Moore plane", "the long line"])
     add_fact("the Moore plane", "Hausdorff", true)
     add_fact("the Moore plane", "normal", false)
@@ -2162,9 +2127,9 @@ test "a fact isn't restored while it stands under another number" {
 
 test "a fact is restored under today's names, until it's deleted with its object" {
   with_moore_plane(() => {
-    ray = "/object?name=the+long+ray"
+    ray = object_path("the long ray")
     withdraw("/facts/3")
-    expect owner().patch("/object?name=the+long+line", named("the long ray")).status() == 200
+    rename("object", "the long line", "the long ray")
     expect listener().post("/facts/3/restore", "").body
       == "Restored fact 3: the long ray is Hausdorff.\n"
     expect outcome_of(owner().delete(ray)) == "in_use"
@@ -2239,8 +2204,7 @@ test "a theorem isn't restored while it stands under another number" {
 
 test "a theorem about absences is restored whole, and alone" {
   with_moore_plane(() => {
-    body = `{"premises":["Hausdorff"],"lacks":["normal"],"conclusion":"compact","holds":false}`
-    expect owner().post("/theorems", body).status() == 201
+    add_theorem(["Hausdorff"], "compact", lacks: ["normal"], holds: false)
     for number in 1..=2 { withdraw("/theorems/{number}") }
 
     expect listener().post("/theorems/2/restore", "").body
@@ -2270,13 +2234,9 @@ test "a theorem isn't restored if it would now leave no possible object" {
     add_properties(["A", "B"])
     add_theorem(["A"], "B")
     withdraw("/theorems/1")
-    for body in [
-      `{"premises":["A"],"conclusion":"B","holds":false}`,
-      `{"lacks":["A"],"conclusion":"B"}`,
-      `{"lacks":["A"],"conclusion":"B","holds":false}`,
-    ] {
-      expect owner().post("/theorems", body).status() == 201
-    }
+    add_theorem(["A"], "B", holds: false)
+    add_theorem([], "B", lacks: ["A"])
+    add_theorem([], "B", lacks: ["A"], holds: false)
 
     objection = "That can't be recorded, because it would leave no possible object."
     expect_conflict(restore("/theorems/1"), "contradiction", objection)
@@ -2291,7 +2251,7 @@ fn entry_paths(notes: notebook.Notebook) -> List<Text> {
 fn question_paths(notes: notebook.Notebook, edit rng: Rng) -> List<Text> {
   var paths = notes.theorems().map(each => "/theorems/{each.number}/dependents") + ["/theorems"]
   for object in notes.objects.map(each => vocabulary.object_name(each)) {
-    paths.push("/object?name={object.percent_encode()}")
+    paths.push(object_path(object))
     for property in notes.properties {
       query = query_of(draw_search(edit rng))
       paths.push(question(object, vocabulary.name(property)))
@@ -2471,14 +2431,14 @@ test "a suggestion that's taken while the old name still stands follows a rename
     with db.Pool = db.new_pool(), db.Db = test_db.of_scene() {
       (_, had_old_name) = tasks.all(
         () => send_behind_lock(
-          () => owner().patch("/object?name=the+line", named("the ray")),
+          () => owner().patch(object_path("the line"), named("the ray")),
           tx => tx.execute_and_count("select number from suggestion for update"),
           _ => {},
         ),
         () => {
           _ = tasks.sleep(1500ms)
           expect suggest(sam, "fact", fact("THE LINE", "compact", true)).status() == 201
-          sam.get("/object?name=the+line").status() == 200
+          sam.get(object_path("the line")).status() == 200
         },
       )
 
@@ -2514,10 +2474,16 @@ test "a name is found as it sounds, and keeps the dash or the apostrophe that it
   })
 }
 
-// These are the migrations from when a dash, an apostrophe or a braille blank made a name
-// different.
-fn with_old_keys(rows: Sql, scene: fn()) {
-  test_db.run(main, database.Migrations.steps[..11], inserts: [rows], scene)
+// How many of the steps in src/database.stet come before each of these.
+table Migration                       | steps_before: Size {
+  drop_invisible_characters_from_keys | 8
+  conclude_absences                   | 9
+  hear_dashes_alike                   | 11
+}
+
+// Starts the server on a database that has these rows, and hasn't had this migration or any later.
+fn with_database_before(migration: Migration, rows: Sql, scene: fn()) {
+  test_db.run(main, database.Migrations.steps[..migration.steps_before], inserts: [rows], scene)
 }
 
 test "two objects whose names become the same both keep their facts, and one is renamed" {
@@ -2529,7 +2495,7 @@ test "two objects whose names become the same both keep their facts, and one is 
     insert into fact values (default, 1, 1, true, '', 1), (default, 2, 1, false, '', 1)
     """
 
-  with_old_keys(old_rows, () => {
+  with_database_before(:hear_dashes_alike, old_rows, () => {
     duplicate = "duplicate 2 of Stone\u{2013}Čech remainder"
     expect following.column(owner().get("/objects"), "items", "name")
       == [duplicate, "Stone-Čech remainder"]
@@ -2556,10 +2522,9 @@ test "wherever names or a property's words are compared, two that sound the same
     add_fact(one, one, true)
     add_theorem([one], "spare")
 
-    account = json.object().put("name", other).put("role", "student").finish()
     words = json.object().put("name", "x").put("affirmed", "is {other}").put("denied", "y").finish()
     for (reply, outcome) in [
-      (owner().post("/accounts", account), "name_taken"),
+      (owner().post("/accounts", account(other, :student)), "name_taken"),
       (owner().post("/objects", named(other)), "name_taken"),
       (owner().post("/properties", named(other)), "name_taken"),
       (owner().patch("/object?name=spare", named(other)), "name_taken"),
@@ -2631,7 +2596,7 @@ test "an older cabinet opens with every name, and each waiting suggestion is abo
     "the\u{2800}owner",
   ]
 
-  with_old_keys(old_names, () => {
+  with_database_before(:hear_dashes_alike, old_names, () => {
     for at, name in expected {
       for kind in ["object", "property"] {
         found = owner().get("/{kind}?name={name.percent_encode()}")
@@ -2647,8 +2612,7 @@ test "an older cabinet opens with every name, and each waiting suggestion is abo
     expect accounts.size == expected.size
     expect accounts.last() == "duplicate 12 of the\u{2800}owner"
     for name in accounts {
-      again = json.object().put("name", name).put("role", "student").finish()
-      expect outcome_of(owner().post("/accounts", again)) == "name_taken"
+      expect outcome_of(owner().post("/accounts", account(name, :student))) == "name_taken"
     }
 
     before = stored()
@@ -2673,7 +2637,7 @@ test "a property's words or a suggestion's names that were only braille blanks c
         'lacks', array['\u{2800}'], 'conclusion', '\u{2800}', 'source', ''), 1, 'pending', null)
     """
 
-  with_old_keys(old_rows, () => {
+  with_database_before(:hear_dashes_alike, old_rows, () => {
     expect following.column(owner().get("/properties"), "items", "affirmed")
       == ["braille blank", "is good"]
     expect following.column(owner().get("/properties"), "items", "denied")
@@ -2735,8 +2699,8 @@ test "whatever stands is known as a repeat by every way in, though nothing can b
     entries = [
       ("fact", fact("X", "crowded", true), 2),
       ("fact", fact("X", "roomy", false), 4),
-      ("theorem", `{"premises":["crowded"],"conclusion":"roomy","holds":false}`, 563),
-      ("theorem", `{"lacks":["roomy"],"conclusion":"crowded"}`, 565),
+      ("theorem", theorem(["crowded"], "roomy", holds: false), 563),
+      ("theorem", theorem([], "crowded", lacks: ["roomy"]), 565),
     ]
     for (kind, body, number) in entries {
       withdraw("/{kind}s/{owner().post("/{kind}s", body).int_at("number")}")
