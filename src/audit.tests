@@ -107,6 +107,11 @@ pub fn Audit.act(edit self, action: Action) {
   @check_objection(entry, reply)
 }
 
+// Few removals would get through if what's in their way weren't withdrawn first.
+pub fn Audit.clear_way_and_act(edit self, action: Action) {
+  for each in @notes.withdrawals_before(action) + [action] { @act(each) }
+}
+
 // An entry that's refused as a contradiction comes with the deduction that refutes it.
 fn Audit.check_objection(self, entry: Entry, reply: Reply) {
   match entry {

@@ -109,10 +109,7 @@ pub fn check(edit audit: Audit, answer: Answer, edit rng: Rng) {
   expect heard.size < stayed.size
 
   while page.contains(`"next"`) {
-    for _ in 0..8 {
-      change = draw_change(audit.notes, edit rng)
-      for action in audit.notes.withdrawals_before(change) + [change] { audit.act(action) }
-    }
+    for _ in 0..8 { audit.clear_way_and_act(draw_change(audit.notes, edit rng)) }
 
     now = answer.entries_in(audit.notes)
     stayed.retain(entry => now.has(entry))

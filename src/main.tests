@@ -287,11 +287,19 @@ fn add_theorem(
   expect owner().post("/theorems", body).status() == 201
 }
 
-fn with_topology(scene: fn()) {
+// Most scenes add to this cabinet, which has no facts yet.
+fn with_one_theorem(objects: [Str], scene: fn()) {
   with_server(() => {
-    add_properties(["compact", "Hausdorff", "normal", "metrizable"])
-    add_objects(["the circle", "the line", "the Sorgenfrey plane"])
-    add_theorem(["compact", "Hausdorff"], "normal")
+    add_properties(["compact", "Hausdorff", "normal"])
+    add_theorem(["compact", "Hausdorff"], "normal", source: "Munkres")
+    add_objects(objects)
+    scene()
+  })
+}
+
+fn with_topology(scene: fn()) {
+  with_one_theorem(["the circle", "the line", "the Sorgenfrey plane"], () => {
+    add_properties(["metrizable"])
     add_theorem(["metrizable"], "Hausdorff")
     scene()
   })
@@ -639,12 +647,17 @@ test "withdrawing a theorem removes exactly the conclusions that have no other s
   })
 }
 
+// These are one more than a page of dependents holds.
+fn add_spheres() {
+  for n in 10..=30 {
+    add_objects(["sphere {n}"])
+    add_fact("sphere {n}", "metrizable", true)
+  }
+}
+
 test "a theorem's dependents come a page at a time" {
   with_topology(() => {
-    for n in 10..=30 {
-      add_objects(["sphere {n}"])
-      add_fact("sphere {n}", "metrizable", true)
-    }
+    add_spheres()
 
     first = owner().get("/theorems/2/dependents")
     expect first.int_at("items.size") == 20
@@ -869,38 +882,13 @@ fn ask_drawn_questions(audit: Audit, edit rng: Rng) {
   audit.check_search(draw_search(edit rng), 1 + rng.below(4))
 }
 
-test "as entries come and go, the service's answers agree with truth tables" {
-  set_time_limit(5m)
-  absences = each(model.Absences.all)
-  var rng = random.new(each(1, 2, 3))
+// Takes this many steps, and compares the whole cabinet with the notebook after every few.
+fn compare_with_notebook(steps: Int, check_every: Int, take_step: fn(edit Audit, Int)) {
   with_server(() => {
     var audit = begin_audit(notebook.object_count)
-    for step in 1..=80 {
-      change = audit.notes.draw_change(edit rng, absences)
-      audit.act(change)
-      ask_drawn_questions(audit, edit rng)
-      if change is :withdraw_theorem(_) or step % 10 == 0 { audit.check_conclusions() }
-    }
-  })
-}
-
-test "suggestions and removals do to the cabinet just what they do to a notebook" {
-  set_time_limit(5m)
-  absences = each(model.Absences.all)
-  var rng = random.new(each(1..=if absences is :nowhere { 12 } else { 3 }))
-  with_server(() => {
-    var audit = begin_audit(notebook.object_count)
-    for step in 1..=60 {
-      action = audit.notes.draw_action(edit rng, absences)
-
-      // Few removals would get through if the way were never cleared for them.
-      if rng.below(3) == 0 {
-        for withdrawal in audit.notes.withdrawals_before(action) { audit.act(withdrawal) }
-      }
-
-      audit.act(action)
-      ask_drawn_questions(audit, edit rng)
-      if step % 20 == 0 {
+    for step in 1..=steps {
+      take_step(edit audit, step)
+      if step % check_every == 0 {
         expect audit.read_contents(spare: 1) == contents_of(audit.notes)
         audit.check_conclusions()
       }
@@ -908,27 +896,59 @@ test "suggestions and removals do to the cabinet just what they do to a notebook
   })
 }
 
+test "as entries come and go, the service's answers agree with truth tables" {
+  set_time_limit(5m)
+  absences = each(model.Absences.all)
+  var rng = random.new(each(1, 2, 3))
+  compare_with_notebook(steps: 80, check_every: 10, (audit, _) => {
+    change = audit.notes.draw_change(edit rng, absences)
+    audit.act(change)
+    ask_drawn_questions(audit, edit rng)
+    if change is :withdraw_theorem(_) { audit.check_conclusions() }
+  })
+}
+
+test "suggestions and removals do to the cabinet just what they do to a notebook" {
+  set_time_limit(5m)
+  absences = each(model.Absences.all)
+  var rng = random.new(each(1..=if absences is :nowhere { 12 } else { 3 }))
+  compare_with_notebook(steps: 60, check_every: 20, (audit, _) => {
+    action = audit.notes.draw_action(edit rng, absences)
+    if rng.below(3) == 0 { audit.clear_way_and_act(action) } else { audit.act(action) }
+    ask_drawn_questions(audit, edit rng)
+  })
+}
+
 test "restorations do to the cabinet just what they do to a notebook" {
   set_time_limit(5m)
   absences = each(model.Absences.all)
   var rng = random.new(each(1, 2, 3))
-  with_server(() => {
-    var audit = begin_audit(notebook.object_count)
-    for step in 1..=150 {
-      action = match rng.below(8) {
-        0 | 1 => audit.notes.draw_restoration(edit rng)
-        2 | 3 => audit.notes.draw_action(edit rng, absences)
-        else => audit.notes.draw_change(edit rng, absences)
-      }
-
-      for each in audit.notes.withdrawals_before(action) + [action] { audit.act(each) }
-      if action is :restore_fact(_) | :restore_theorem(_) { ask_drawn_questions(audit, edit rng) }
-      if step % 30 == 0 {
-        expect audit.read_contents(spare: 1) == contents_of(audit.notes)
-      }
+  compare_with_notebook(steps: 150, check_every: 30, (audit, _) => {
+    action = match rng.below(8) {
+      0 | 1 => audit.notes.draw_restoration(edit rng)
+      2 | 3 => audit.notes.draw_action(edit rng, absences)
+      else => audit.notes.draw_change(edit rng, absences)
     }
 
-    audit.check_conclusions()
+    audit.clear_way_and_act(action)
+    if action is :restore_fact(_) | :restore_theorem(_) { ask_drawn_questions(audit, edit rng) }
+  })
+}
+
+test "renames do to the cabinet and its suggestions just what they do to a notebook" {
+  set_time_limit(5m)
+  var rng = random.new(each(1..=4))
+  compare_with_notebook(steps: 100, check_every: 5, (audit, step) => {
+    // Removing something frees a name, which may soon be recorded again.
+    action = match step % 10 {
+      1 => Action.remove_object(rng.below(notebook.object_count))
+      2 => :remove_property(notebook.draw_property(edit rng))
+      3 | 4 | 5 => audit.notes.draw_rename(edit rng)
+      6 => :suggest(notebook.draw_theorem(edit rng, :anywhere))
+      else => audit.notes.draw_action(edit rng, :anywhere)
+    }
+
+    audit.clear_way_and_act(action)
   })
 }
 
@@ -1245,14 +1265,13 @@ test "while the database is down, nobody is told that a name or their token is u
 
 // ## No part of a query is ignored
 
+// These are enough objects for several pages.
 fn with_spaces(scene: fn()) {
-  with_server(() => {
-    add_properties(["compact", "Hausdorff", "normal"])
-    add_theorem(["compact", "Hausdorff"], "normal")
-    add_objects([
-      "Arens square", "Cantor set", "Fort space", "Moore plane", "Sierpiński space",
-      "unit interval",
-    ])
+  spaces: List<Str> = [
+    "Arens square", "Cantor set", "Fort space", "Moore plane", "Sierpiński space", "unit interval",
+  ]
+
+  with_one_theorem(spaces, () => {
     for object in ["Cantor set", "unit interval"] {
       for property in ["compact", "Hausdorff"] { add_fact(object, property, true) }
     }
@@ -1484,10 +1503,7 @@ test "deciding a candidate between two pages doesn't hide the next one" {
 test "removing an object between two pages of dependents doesn't hide the next one" {
   with_topology(() => {
     add_objects(["a mistake"])
-    for n in 10..=30 {
-      add_objects(["sphere {n}"])
-      add_fact("sphere {n}", "metrizable", true)
-    }
+    add_spheres()
 
     path = "/theorems/2/dependents"
     next = owner().get(path).text_at("next")
@@ -2063,10 +2079,7 @@ test "whatever is too hard is given up in words, changes nothing, and can be wit
 
 // This is README.md's first example.
 fn with_moore_plane(scene: fn()) {
-  with_server(() => {
-    add_properties(["compact", "Hausdorff", "normal"])
-    add_theorem(["compact", "Hausdorff"], "normal", source: "Munkres")
-    add_objects(["the Moore plane", "the long line"])
+  with_one_theorem(["the Moore plane", "the long line"], () => {
     add_fact("the Moore plane", "Hausdorff", true)
     add_fact("the Moore plane", "normal", false)
     add_fact("the long line", "Hausdorff", true)
@@ -2338,29 +2351,6 @@ test "a rename may make a waiting theorem trivial, and leaves a decided suggesti
     expect suggestion(2).ends_with("lacks the property compact.")
     expect outcome_of(accept(3)) == "trivial"
     expect owner().get("/suggestions/3").text_at("status") == "pending"
-  })
-}
-
-test "renames do to the cabinet and its suggestions just what they do to a notebook" {
-  set_time_limit(5m)
-  var rng = random.new(each(1..=4))
-  with_server(() => {
-    var audit = begin_audit(notebook.object_count)
-    for step in 1..=100 {
-      // Removing something frees a name, which may soon be recorded again.
-      action = match step % 10 {
-        1 => Action.remove_object(rng.below(notebook.object_count))
-        2 => :remove_property(notebook.draw_property(edit rng))
-        3 | 4 | 5 => audit.notes.draw_rename(edit rng)
-        6 => :suggest(notebook.draw_theorem(edit rng, :anywhere))
-        else => audit.notes.draw_action(edit rng, :anywhere)
-      }
-
-      for each in audit.notes.withdrawals_before(action) + [action] { audit.act(each) }
-      if step % 10 == 5 {
-        expect audit.read_contents(spare: 1) == contents_of(audit.notes)
-      }
-    }
   })
 }
 
@@ -2656,11 +2646,8 @@ test "a property's words or a suggestion's names that were only braille blanks c
 // ## What a theorem's dependents leave out
 
 test "the last page of a theorem's dependents says what it doesn't count" {
-  with_server(() => {
+  with_one_theorem(["the long line"], () => {
     path = "/theorems/1/dependents"
-    add_properties(["compact", "Hausdorff", "normal"])
-    add_theorem(["compact", "Hausdorff"], "normal")
-    add_objects(["the long line"])
     add_fact("the long line", "Hausdorff", true)
     expect listener().get(path).body.lines()
       == ["Withdrawing theorem 1 would remove conclusions about 0 objects.", dependents_ending]
