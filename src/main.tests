@@ -1,4 +1,5 @@
-// These tests run the real server beside an empty database, on a simulated network and clock.
+// Runs the real server beside a database, on a simulated network and clock. The tests that do so
+// are called scenes, and src/scenes has a file of them for each subject.
 import json
 import keys { FakeKeys }
 import random { Rng }
@@ -6,43 +7,43 @@ import sql
 import tasks
 import server/access_test { Customer }
 import server/db { Schema, Tx }
-import server/scenarios { Reply, TestClient, anonymous, as_user, set_peer }
+import server/scenarios { Reply, TestClient, anonymous, set_peer }
 import server/test_db
 import ./audit { Audit, contents_of, dependents_ending, outcome_of, query_of, send }
+import ./following
 import ./logic/knowledge { Description }
 import ./logic/model
 import ./notebook { Action, implication }
 import ./vocabulary
-import ./following
+import ./scenes/cabinets {
+  add_pigeons, add_sizes, finite_excludes_infinite, otherwise_hyperconnected, otherwise_infinite,
+  with_cases, with_examples, with_moore_plane, with_one_theorem, with_spaces, with_topology,
+}
+import ./scenes/helpers {
+  accept, account, add_account, add_fact, add_objects, add_properties, add_theorem, begin_audit,
+  draw_search, expect_conflict, fact, going_on, listener, named, object_path, owner, question,
+  rename, restore, stands, stored, suggest, suggestion, theorem, verdict, with_query, with_token,
+  withdraw,
+}
 
 with scenarios
+with Keys, KeyChecks = fake_keys()
 
-const owner_token: Str = "the owner's token for tests"
+pub const owner_token: Str = "the owner's token for tests"
 
 // The test database accepts any client, so its password is empty.
-with Keys, KeyChecks =
+pub fn fake_keys() -> FakeKeys {
   FakeKeys.with_keys([("DATABASE_URL", "".bytes), ("OWNER_TOKEN", owner_token.bytes)])
-
-fn with_server(scene: fn()) { test_db.run(main, database.Migrations.steps, scene) }
-
-fn with_token(name: Str, token: Str) -> TestClient {
-  as_user(name).with_header("authorization", "Bearer {token}")
 }
 
-fn owner() -> TestClient { with_token("owner", owner_token) }
+// Starts the server on a database that has had these migrations, and then these statements.
+pub fn with_database(migrations: [db.Step], inserts: [Sql], scene: fn()) {
+  test_db.run(main, migrations, inserts: inserts, scene)
+}
 
-// The owner, when she asks for nothing but sentences.
-fn listener() -> TestClient { owner().with_header("accept", "text/plain") }
+pub fn with_server(scene: fn()) { with_database(database.Migrations.steps, [], scene) }
 
 // ## Accounts
-
-fn account(name: Str, role: Role) -> Text {
-  json.object().put("name", name).put("role", role).finish()
-}
-
-fn add_account(name: Str, role: Role) -> TestClient {
-  with_token(name, owner().post("/accounts", account(name, role)).text_at("token"))
-}
 
 test "only the owner adds accounts, and there is only one owner" {
   with_server(() => {
@@ -90,14 +91,6 @@ test "the owner changes anyone's role but her own" {
 }
 
 // ## Properties and objects
-
-fn named(name: Str) -> Text { json.object().put("name", name).finish() }
-
-fn add_properties(names: [Str]) {
-  for name in names {
-    expect owner().post("/properties", named(name)).status() == 201
-  }
-}
 
 test "a property is found by its name, whatever the case and spacing" {
   with_server(() => {
@@ -226,10 +219,6 @@ test "however a property is worded, it's taken exactly if every phrase still mea
   })
 }
 
-fn add_objects(names: [Str]) {
-  for name in names { expect owner().post("/objects", named(name)).status() == 201 }
-}
-
 test "objects are recorded once, renamed and listed" {
   with_server(() => {
     add_objects(["the real lien", "ℤ/2ℤ"])
@@ -259,51 +248,6 @@ test "a collaborator who's made a student can still read, but can't record" {
 }
 
 // ## Theorems
-
-// A field that has its default is left out, as a caller would leave it.
-fn theorem(
-  premises: [Str],
-  conclusion: Str,
-  lacks: [Str] = [],
-  holds: Bool = true,
-  source: Str = "",
-) -> Text {
-  var body = json.object().put("conclusion", conclusion)
-  if not premises.is_empty() { body = body.put("premises", premises) }
-  if not lacks.is_empty() { body = body.put("lacks", lacks) }
-  if not holds { body = body.put("holds", false) }
-  if not source.is_empty() { body = body.put("source", source) }
-  body.finish()
-}
-
-fn add_theorem(
-  premises: [Str],
-  conclusion: Str,
-  lacks: [Str] = [],
-  holds: Bool = true,
-  source: Str = "",
-) {
-  body = theorem(premises, conclusion, lacks, holds, source)
-  expect owner().post("/theorems", body).status() == 201
-}
-
-// Most scenes add to this cabinet, which has no facts yet.
-fn with_one_theorem(objects: [Str], scene: fn()) {
-  with_server(() => {
-    add_properties(["compact", "Hausdorff", "normal"])
-    add_theorem(["compact", "Hausdorff"], "normal", source: "Munkres")
-    add_objects(objects)
-    scene()
-  })
-}
-
-fn with_topology(scene: fn()) {
-  with_one_theorem(["the circle", "the line", "the Sorgenfrey plane"], () => {
-    add_properties(["metrizable"])
-    add_theorem(["metrizable"], "Hausdorff")
-    scene()
-  })
-}
 
 test "theorems are read out as sentences, with who recorded them" {
   with_topology(() => {
@@ -346,14 +290,6 @@ test "a withdrawn theorem keeps its number, and can be recorded afresh" {
 
 // ## Facts
 
-fn fact(object: Str, property: Str, holds: Bool) -> Text {
-  json.object().put("object", object).put("property", property).put("holds", holds).finish()
-}
-
-fn add_fact(object: Str, property: Str, holds: Bool) {
-  expect owner().post("/facts", fact(object, property, holds)).status() == 201
-}
-
 test "a fact is recorded once, and can be withdrawn and corrected" {
   with_topology(() => {
     mistake = fact("the line", "compact", true)
@@ -392,14 +328,6 @@ test "a fact that contradicts the theorems is refused, with the deduction" {
 }
 
 // ## Questions about one object
-
-fn question(object: Str, property: Str) -> Text {
-  "/ask?object={object.percent_encode()}&property={property.percent_encode()}"
-}
-
-fn verdict(object: Str, property: Str) -> Text {
-  owner().get(question(object, property)).text_at("verdict")
-}
 
 test "a deduced property is explained from the facts up" {
   with_topology(() => {
@@ -465,16 +393,6 @@ test "any name that can be recorded can be asked about" {
 }
 
 // ## Searching
-
-fn with_examples(scene: fn()) {
-  with_topology(() => {
-    add_fact("the circle", "compact", true)
-    add_fact("the circle", "metrizable", true)
-    add_fact("the Sorgenfrey plane", "Hausdorff", true)
-    add_fact("the Sorgenfrey plane", "normal", false)
-    scene()
-  })
-}
 
 test "a search gives matches, then undecided candidates, and leaves out the rest" {
   with_examples(() => {
@@ -672,10 +590,6 @@ test "a theorem's dependents come a page at a time" {
 
 // ## Students
 
-fn suggest(author: TestClient, kind: Str, entry: Str) -> Reply {
-  author.post("/suggestions", "\{\"kind\":\"{kind}\",{entry[1..]}")
-}
-
 test "a suggestion changes nothing until it's accepted" {
   with_topology(() => {
     sam = add_account("Sam", :student)
@@ -865,15 +779,6 @@ test "whatever fails, a theorem that's sent again is recorded once and whole" {
 }
 
 // ## The service against a notebook and truth tables
-
-fn begin_audit(object_count: Int) -> Audit {
-  Audit.begin(owner(), add_account("Sam", :student), object_count)
-}
-
-fn draw_search(edit rng: Rng) -> Description {
-  all = model.searches()
-  all[rng.below(all.size)]
-}
 
 fn ask_drawn_questions(audit: Audit, edit rng: Rng) {
   object = rng.below(notebook.object_count)
@@ -1265,21 +1170,6 @@ test "while the database is down, nobody is told that a name or their token is u
 
 // ## No part of a query is ignored
 
-// These are enough objects for several pages.
-fn with_spaces(scene: fn()) {
-  spaces: List<Str> = [
-    "Arens square", "Cantor set", "Fort space", "Moore plane", "Sierpiński space", "unit interval",
-  ]
-
-  with_one_theorem(spaces, () => {
-    for object in ["Cantor set", "unit interval"] {
-      for property in ["compact", "Hausdorff"] { add_fact(object, property, true) }
-    }
-
-    scene()
-  })
-}
-
 test "a search with a misspelled key is refused, and says which keys it takes" {
   with_spaces(() => {
     for key in ["lack", "Lacks"] {
@@ -1316,10 +1206,6 @@ test "a withdrawal that asks for a dry run is refused, and withdraws nothing" {
 
     expect anonymous().get("/healthz?x=1").status() == 200
   })
-}
-
-fn with_query(path: Str, extra: Str) -> Text {
-  "{path}{if path.contains("?") { "&" } else { "?" }}{extra}"
 }
 
 // A request that works, and the query keys that README.md gives its route.
@@ -1377,17 +1263,6 @@ const uses_of_every_route: List<Use> = [
   Use { method: "POST", path: "/accounts/4/token" },
   Use { method: "DELETE", path: "/accounts/4/token" },
 ]
-
-fn stored() -> List<List<List<Text?>>> {
-  [
-    test_db.rows("select * from object"),
-    test_db.rows("select * from property"),
-    test_db.rows("select * from fact"),
-    test_db.rows("select * from theorem"),
-    test_db.rows("select * from suggestion"),
-    test_db.rows("select id, role, token_hash::text from account"),
-  ]
-}
 
 // Whatever `spoil` sends has to change nothing, and the request then has to work as it's written.
 fn on_every_route(spoil: fn(Use, TestClient, TestClient)) {
@@ -1476,8 +1351,6 @@ test "a key is judged as it's decoded, and an unknown one can't add a line to it
 }
 
 // ## Going on from a page
-
-fn going_on(path: Str, after: Str) -> Text { with_query(path, "after={after.percent_encode()}") }
 
 test "deciding a candidate between two pages doesn't hide the next one" {
   with_spaces(() => {
@@ -1618,7 +1491,7 @@ test "pages go on from any name, in a database that doesn't sort by bytes" {
     "Zorn",
     "ΟΔΟΣ",
   ]
-  test_db.run(main, database.Migrations.steps, inserts: [collate], () => {
+  with_database(database.Migrations.steps, [collate], () => {
     for name in reverse in_order {
       add_objects([name])
       add_properties([name])
@@ -1738,19 +1611,6 @@ test "every list goes on from the name or the number that was heard last, howeve
 
 // ## Theorems about absences
 
-const finite_excludes_infinite = theorem(["finite"], "infinite", holds: false)
-
-fn add_sizes() {
-  add_properties([
-    "finite", "infinite", "cofinite", "discrete", "hyperconnected", "locally connected",
-  ])
-  add_objects(["Sierpiński space", "the real line", "the rational line", "X"])
-  add_fact("Sierpiński space", "finite", true)
-  add_fact("the real line", "finite", false)
-  add_fact("the rational line", "infinite", true)
-  add_fact("X", "cofinite", true)
-}
-
 test "a theorem can conclude an absence" {
   with_server(() => {
     add_sizes()
@@ -1793,8 +1653,6 @@ test "a database from before absences keeps its theorems, its suggestions and th
     expect accept(2).text_at("code") == "trivial"
   })
 }
-
-const otherwise_infinite = theorem([], "infinite", lacks: ["finite"])
 
 test "a premise of absence is met by what's lacking, and not by what's unknown" {
   with_server(() => {
@@ -1866,21 +1724,6 @@ test "an absence is read in the property's denying words, and counts as a mentio
 }
 
 // ## Reasoning by cases
-
-const otherwise_hyperconnected = theorem(["cofinite"], "hyperconnected", lacks: ["finite"])
-
-fn with_cases(scene: fn()) {
-  with_server(() => {
-    add_sizes()
-    expect owner().post("/theorems", finite_excludes_infinite).status() == 201
-    expect owner().post("/theorems", otherwise_infinite).status() == 201
-    add_theorem(["cofinite", "finite"], "discrete")
-    expect owner().post("/theorems", otherwise_hyperconnected).status() == 201
-    add_theorem(["discrete"], "locally connected")
-    add_theorem(["hyperconnected"], "locally connected")
-    scene()
-  })
-}
 
 test "what's true in both cases follows, though neither case does" {
   with_cases(() => {
@@ -2006,24 +1849,6 @@ test "each case is opened and closed in words" {
 
 // ## Giving up
 
-fn perch(pigeon: Int, hole: Int) -> Text { "pigeon {pigeon} in hole {hole}" }
-
-// Being crowded puts 11 pigeons into 10 holes of their own.
-fn add_pigeons() {
-  add_properties(["crowded"])
-  for pigeon in 1..=11 {
-    perches = List.filled_by(10, i => perch(pigeon, i + 1))
-    for name in perches { add_properties([name]) }
-
-    add_theorem(["crowded"], perches[9], lacks: perches[..9].map(name => name[..]))
-    for other in 1..pigeon {
-      for hole in 1..=10 {
-        add_theorem([perch(other, hole)], perch(pigeon, hole), holds: false)
-      }
-    }
-  }
-}
-
 fn expect_giving_up(reply: Reply) {
   expect reply.status() == 422 and reply.text_at("code") == "too_hard"
   expect reply.json_at("sentences")
@@ -2076,27 +1901,6 @@ test "whatever is too hard is given up in words, changes nothing, and can be wit
 }
 
 // ## Restoring
-
-// This is README.md's first example.
-fn with_moore_plane(scene: fn()) {
-  with_one_theorem(["the Moore plane", "the long line"], () => {
-    add_fact("the Moore plane", "Hausdorff", true)
-    add_fact("the Moore plane", "normal", false)
-    add_fact("the long line", "Hausdorff", true)
-    scene()
-  })
-}
-
-fn withdraw(entry: Str) { expect owner().delete(entry).status() == 200 }
-
-fn restore(entry: Str) -> Reply { owner().post("{entry}/restore", "") }
-
-fn stands(entry: Str) -> Bool { owner().get(entry).json_at("withdrawn_by") == "null" }
-
-fn expect_conflict(reply: Reply, code: Str, sentence: Str) {
-  expect reply.status() == 409 and reply.text_at("code") == code
-  expect reply.text_at("sentences.0") == sentence
-}
 
 test "a restored fact counts again, and uses up no number" {
   with_moore_plane(() => {
@@ -2309,14 +2113,6 @@ fn after_sentences(reply: Reply) -> Text {
 
 // ## Suggestions and renames
 
-fn rename(kind: Str, from: Str, to: Str) {
-  expect owner().patch("/{kind}?name={from.percent_encode()}", named(to)).status() == 200
-}
-
-fn suggestion(number: Int) -> Text { owner().get("/suggestions/{number}").text_at("sentences.0") }
-
-fn accept(number: Int) -> Reply { owner().post("/suggestions/{number}/accept", "") }
-
 test "a waiting suggestion follows a rename, even if the old name is recorded again" {
   with_server(() => {
     add_properties(["compact", "normal"])
@@ -2439,8 +2235,6 @@ test "a suggestion that's taken while the old name still stands follows a rename
 
 // ## Names that sound the same
 
-fn object_path(name: Str) -> Text { "/object?name={name.percent_encode()}" }
-
 test "a name is found as it sounds, and keeps the dash or the apostrophe that it was recorded with" {
   with_server(() => {
     add_objects(["Stone\u{2013}Čech remainder", "Cantor\u{2019}s teepee"])
@@ -2473,7 +2267,7 @@ table Migration                       | steps_before: Size {
 
 // Starts the server on a database that has these rows, and hasn't had this migration or any later.
 fn with_database_before(migration: Migration, rows: Sql, scene: fn()) {
-  test_db.run(main, database.Migrations.steps[..migration.steps_before], inserts: [rows], scene)
+  with_database(database.Migrations.steps[..migration.steps_before], [rows], scene)
 }
 
 test "two objects whose names become the same both keep their facts, and one is renamed" {
