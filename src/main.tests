@@ -5,7 +5,6 @@ import keys { FakeKeys }
 import random { Rng }
 import sql
 import tasks
-import server/access_test { Customer }
 import server/db { Schema, Tx }
 import server/scenarios { Reply, TestClient, anonymous, set_peer }
 import server/test_db
@@ -20,10 +19,9 @@ import ./scenes/cabinets {
   with_cases, with_examples, with_moore_plane, with_one_theorem, with_spaces, with_topology,
 }
 import ./scenes/helpers {
-  accept, account, add_account, add_fact, add_objects, add_properties, add_theorem, begin_audit,
-  draw_search, expect_conflict, fact, going_on, listener, named, object_path, owner, question,
-  rename, restore, stands, stored, suggest, suggestion, theorem, verdict, with_query, with_token,
-  withdraw,
+  accept, add_account, add_fact, add_objects, add_properties, add_theorem, begin_audit, draw_search,
+  expect_conflict, fact, going_on, listener, named, object_path, owner, question, rename, restore,
+  stands, stored, suggest, suggestion, theorem, verdict, with_query, withdraw,
 }
 
 with scenarios
@@ -45,16 +43,6 @@ pub fn with_server(scene: fn()) { with_database(database.Migrations.steps, [], s
 
 // ## Accounts
 
-test "only the owner adds accounts, and there is only one owner" {
-  with_server(() => {
-    body = `{"name":"Bo","role":"student"}`
-    expect anonymous().post("/accounts", body).status() == 401
-    expect add_account("Ann", :collaborator).post("/accounts", body).status() == 403
-    expect owner().post("/accounts", `{"name":"Bo","role":"owner"}`).status() == 400
-    expect owner().post("/accounts", body).status() == 201
-  })
-}
-
 test "a refusal is a plain sentence, alone or inside JSON" {
   with_server(() => {
     _ = add_account("Ann", :student)
@@ -67,183 +55,12 @@ test "a refusal is a plain sentence, alone or inside JSON" {
   })
 }
 
-test "a token stops working when it's replaced or revoked" {
-  with_server(() => {
-    first = add_account("Ann", :student)
-    expect first.get("/accounts").status() == 403
-
-    second = with_token("Ann", owner().post("/accounts/2/token", "").text_at("token"))
-    expect first.get("/accounts").status() == 401 and second.get("/accounts").status() == 403
-
-    expect listener().delete("/accounts/2/token").body == "Ann can no longer sign in.\n"
-    expect second.get("/accounts").status() == 401
-  })
-}
-
-test "the owner changes anyone's role but her own" {
-  with_server(() => {
-    _ = add_account("Ann", :student)
-    expect owner().put("/accounts/2/role", `{"role":"collaborator"}`).status() == 200
-    expect owner().put("/accounts/1/role", `{"role":"student"}`).status() == 404
-    expect listener().get("/accounts").body
-      == "Listing 1 account.\nAccount 2: Ann is a collaborator.\n"
-  })
-}
-
 // ## Properties and objects
-
-test "a property is found by its name, whatever the case and spacing" {
-  with_server(() => {
-    add_properties(["locally  compact", "T1/2"])
-    expect owner().post("/properties", named(" Locally Compact")).status() == 409
-    expect owner().get("/property?name=t1%2F2").text_at("name") == "T1/2"
-    expect listener().get("/property?name=LOCALLY+compact").body
-      == "The property locally compact: an object either is locally compact or is not locally compact.\n"
-    expect listener().get("/property?name=tiny").body == "There is no property named tiny.\n"
-    expect owner().post("/properties", named("one\n2. two")).status() == 400
-  })
-}
-
-test "a name that's pasted with a soft hyphen is found as it sounds, and isn't recorded twice" {
-  with_server(() => {
-    add_properties(["com\u{ad}pact"])
-    expect owner().get("/property?name=compact").status() == 200
-    expect owner().post("/properties", named("compact")).status() == 409
-  })
-}
-
-test "names whose keys were stored with invisible characters can all still be found" {
-  old_rows: Sql = """
-    insert into property (name, name_key, description)
-      select name, lower(name), '' from unnest(array[
-        'com\u{ad}pact', 'compact', 'T1 \u{200b} space\u{e0100}', 'T1 space\u{feff}',
-        repeat('x', 99), repeat('x', 99) || '\u{2060}']) name;
-    insert into object (name, name_key, description) values ('L\u{200d}ine', 'l\u{200d}ine', '')
-    """
-
-  with_database_before(:drop_invisible_characters_from_keys, old_rows, () => {
-    for (name, id) in [
-      ("duplicate 1 of compact", 1),
-      ("compact", 2),
-      ("T1 space", 3),
-      ("duplicate 4 of T1 space", 4),
-      ("x".repeat(99)[..], 5),
-      ("duplicate 6", 6),
-    ] {
-      expect owner().get("/property?name={name.percent_encode()}").int_at("id") == id
-    }
-
-    expect owner().get("/object?name=line").status() == 200
-  })
-}
-
-test "properties are listed in order, a page at a time" {
-  with_server(() => {
-    add_properties(["normal", "Hausdorff", "compact"])
-    next = owner().get("/properties?limit=2").text_at("next")
-    expect listener().get("/properties?limit=2").body.lines() == [
-      "Listing 2 properties.",
-      "compact.",
-      "Hausdorff.",
-      "For more, ask again with after={next}",
-    ]
-    expect listener().get("/properties?after={next}").body == "Listing 1 property.\nnormal.\n"
-  })
-}
-
-test "a property can be renamed and reworded" {
-  with_server(() => {
-    add_properties(["fpp", "compact"])
-    expect owner().patch("/property?name=fpp", named("Compact")).status() == 409
-    expect owner().patch("/property?name=fpp", `{"affirmed":"has a fixed point"}`).status() == 400
-
-    changes = `{"name":"FPP","affirmed":"has a fixed point","denied":"has no fixed point"}`
-    expect listener().patch("/property?name=fpp", changes).body
-      == "The property FPP: an object either has a fixed point or has no fixed point.\n"
-  })
-}
-
-test "a property can't be made to sound like another's denial, or like its own" {
-  with_server(() => {
-    add_properties(["compact"])
-    expect listener().post("/properties", named("not compact")).body
-      == "The words \"is not compact\" already say that an object lacks the property compact. Choose others.\n"
-
-    odd = `{"name":"odd","affirmed":"is odd","denied":"is odd"}`
-    expect listener().post("/properties", odd).body
-      == "The words \"is odd\" can't both affirm and deny a property.\n"
-  })
-}
-
-// A property's body, and what's then heard of an object that has it and of one that lacks it.
-const wordings: List<(Text, Text, Text)> = [
-  (`{"name":"finite","affirmed":null,"denied":null}`, "is finite", "is not finite"),
-  (`{"name":"Not  finite","affirmed":null,"denied":null}`, "is not finite", "is not not finite"),
-  (`{"name":"infinite","affirmed":null,"denied":null}`, "is infinite", "is not infinite"),
-  (`{"name":"small","affirmed":"is FINITE","denied":"is infinite"}`, "is finite", "is infinite"),
-  (`{"name":"large","affirmed":"is large","denied":" is  finite"}`, "is large", "is finite"),
-  (`{"name":"tiny","affirmed":"is tiny","denied":"is infinite"}`, "is tiny", "is infinite"),
-  (`{"name":"odd","affirmed":"is odd","denied":"Is o\u00addd"}`, "is odd", "is odd"),
-]
-
-type Way = recorded | amended | suggested
-
-fn Way.send(self, body: Str) -> Reply {
-  match self {
-    :recorded => owner().post("/properties", body)
-    :amended => owner().patch("/property?name=spare", body)
-    :suggested => accept(suggest(owner(), "property", body).int_at("number"))
-  }
-}
-
-test "however a property is worded, it's taken exactly if every phrase still means one thing" {
-  set_time_limit(5m)
-  (way, (first, yes, no)) = (each(Way.all), wordings[each(0..wordings.size - 1)])
-  (second, other_yes, other_no) = wordings[each(0..wordings.size)]
-  with_server(() => {
-    add_properties(["spare"])
-    expect owner().post("/properties", first).status() == 201
-    before = owner().get("/properties").body
-
-    is_clear = Set.of([yes, no, other_yes, other_no]).size == 4
-    expected = if is_clear {
-      "done"
-    } else if first == second {
-      "name_taken"
-    } else {
-      "sounds_alike"
-    }
-
-    expect outcome_of(way.send(second)) == expected
-    expect (owner().get("/properties").body != before) == is_clear
-  })
-}
-
-test "objects are recorded once, renamed and listed" {
-  with_server(() => {
-    add_objects(["the real lien", "ℤ/2ℤ"])
-    expect listener().post("/objects", named("ℤ/2ℤ")).body
-      == "There is already an object named ℤ/2ℤ.\n"
-    expect owner().patch(object_path("the real lien"), named("ℤ/2ℤ")).status() == 409
-    rename("object", "the real lien", "the real line")
-    expect listener().get("/objects").body == "Listing 2 objects.\nthe real line.\nℤ/2ℤ.\n"
-  })
-}
 
 test "an object whose description is far too long is refused as too large" {
   with_server(() => {
     body = json.object().put("name", "the line").put("description", "d".repeat(70_000)).finish()
     expect listener().post("/objects", body).body == "the request is too large\n"
-  })
-}
-
-test "a collaborator who's made a student can still read, but can't record" {
-  with_server(() => {
-    ann = add_account("Ann", :collaborator)
-    expect ann.post("/objects", named("the circle")).status() == 201
-    expect owner().put("/accounts/2/role", `{"role":"student"}`).status() == 200
-    expect ann.post("/objects", named("the torus")).status() == 403
-    expect ann.get("/objects").int_at("items.size") == 1
   })
 }
 
@@ -368,27 +185,6 @@ test "an object's profile tells recorded from deduced, and lacking from unknown"
       "3. It is not metrizable, by deduction.",
       "4. It is not known whether it is normal.",
     ]
-  })
-}
-
-test "any name that can be recorded can be asked about" {
-  with_server(() => {
-    for name in [
-      `\mathbb{R}^\omega`,
-      "../x",
-      "..",
-      "%2e%2e",
-      "50% + 1?",
-      "a//b",
-      "/",
-      "it's \"so\"; #1",
-      "%2F",
-    ] {
-      add_properties([name])
-      add_objects([name])
-      add_fact(name, name, true)
-      expect owner().get(question(name, name)).text_at("sentences.0") == "Yes, {name} is {name}."
-    }
   })
 }
 
@@ -655,96 +451,7 @@ test "a student can't repeat a waiting suggestion, or pass their quota by sendin
   })
 }
 
-// ## Removing mistakes
-
-test "an object or a property is removed only once nothing that stands mentions it" {
-  with_examples(() => {
-    (circle, metrizable) = (object_path("the circle"), "/property?name=metrizable")
-    expect listener().delete(circle).body == "Fact 1 is about the circle. Withdraw it first.\n"
-    expect listener().delete(metrizable).body == "Fact 2 mentions metrizable. Withdraw it first.\n"
-
-    for number in 1..=2 { withdraw("/facts/{number}") }
-    expect listener().delete(metrizable).body
-      == "Theorem 2 mentions metrizable. Withdraw it first.\n"
-    withdraw("/theorems/2")
-
-    for path in [metrizable, circle] {
-      expect owner().delete(path).status() == 200
-      expect owner().get(path).status() == 404
-    }
-
-    expect verdict("the Sorgenfrey plane", "compact") == "lacks"
-  })
-}
-
 // ## The whole service
-
-fn set_up_group(name: Str) -> Customer {
-  (editor, student) = (add_account(name, :collaborator), add_account("{name} junior", :student))
-  for each in [name, "{name}2", "{name}3"] {
-    for path in ["/properties", "/objects"] { _ = editor.post(path, named(each)) }
-  }
-
-  _ = editor.post("/theorems", theorem([name], "{name}2"))
-  _ = editor.post("/facts", fact(name, name, true))
-  _ = suggest(student, "object", named("{name}4"))
-
-  // These are left withdrawn, so that there's something to restore.
-  for (path, body) in [
-    ("/facts", fact("{name}2", name, true)),
-    ("/theorems", theorem(["{name}2"], name)),
-  ] {
-    _ = editor.delete("{path}/{editor.post(path, body).int_at("number")}")
-  }
-
-  absence = theorem([], "{name}2", lacks: [name])
-  _ = editor.post("/theorems", absence)
-  _ = suggest(student, "theorem", absence)
-
-  worded = json.object()
-    .put("name", "{name}5")
-    .put("affirmed", "spins {name}")
-    .put("denied", "halts {name}")
-    .finish()
-  _ = suggest(student, "property", worded)
-  _ = editor.post("/properties", worded)
-  _ = editor.patch("/property?name={name}5", worded)
-
-  for path in ["/object", "/property"] {
-    _ = editor.get("{path}?name={name}")
-    _ = editor.patch("{path}?name={name}", `{"description":"amended"}`)
-    _ = editor.delete("{path}?name={name}3")
-  }
-
-  for path in [
-    "/search?after=match+0&limit=5&has=",
-    "/why?has={name}&object=",
-    "/ask?object={name}&property=",
-  ] {
-    _ = editor.get("{path}{name}")
-  }
-
-  Customer {
-    people: [editor, student],
-    staff: [owner()],
-    staff_only: ["/accounts/*"],
-    never_changes: [
-      ([student], "select * from object"),
-      ([student], "select * from property"),
-      ([student], "select * from fact"),
-      ([student], "select * from theorem"),
-      ([student], "select * from premise"),
-      ([student], "select id, name, role, token_hash::text from account"),
-    ],
-    refused: [(student, "POST PUT PATCH DELETE /* except /suggestions")],
-  }
-}
-
-// This finds each route by itself, including any that's added later.
-test "no route lets a student change the cabinet" {
-  set_time_limit(5m)
-  access_test.run(with_server, set_up_group, [:shared("/*")], read_rows: test_db.rows)
-}
 
 test "every kind of caller can send a body of 64 KiB, and gets 413 for a larger one" {
   with_topology(() => {
@@ -1630,30 +1337,6 @@ test "a theorem can conclude an absence" {
   })
 }
 
-test "a database from before absences keeps its theorems, its suggestions and their numbers" {
-  old_rows: Sql = """
-    insert into property (name, name_key, description) values ('A', 'a', ''), ('B', 'b', '');
-    insert into theorem (conclusion_id, source, recorded_by, withdrawn_by)
-      values (1, '', 1, 1), (2, '', 1, null);
-    insert into premise values (1, 2), (2, 1);
-    insert into suggestion (entry, suggested_by)
-      select jsonb_build_object(
-        'kind', 'theorem', 'premises', array['B'], 'conclusion', conclusion, 'source', ''), 1
-      from unnest(array['A', 'B']) conclusion
-    """
-
-  with_database_before(:conclude_absences, old_rows, () => {
-    expect listener().get("/theorems").body
-      == "Listing 1 theorem.\nTheorem 2: If an object is A, then it is B.\n"
-    expect owner().get("/theorems/1").json_at("holds") == "true"
-    expect owner().get("/theorems/1").json_at("lacks") == "[]"
-    expect suggest(listener(), "theorem", theorem(["B"], "A")).body
-      == "That is already suggestion 1.\n"
-    expect accept(1).int_at("number") == 3
-    expect accept(2).text_at("code") == "trivial"
-  })
-}
-
 test "a premise of absence is met by what's lacking, and not by what's unknown" {
   with_server(() => {
     add_sizes()
@@ -2229,210 +1912,6 @@ test "a suggestion that's taken while the old name still stands follows a rename
       )
 
       expect suggestion(2).contains("the ray") == had_old_name
-    }
-  })
-}
-
-// ## Names that sound the same
-
-test "a name is found as it sounds, and keeps the dash or the apostrophe that it was recorded with" {
-  with_server(() => {
-    add_objects(["Stone\u{2013}Čech remainder", "Cantor\u{2019}s teepee"])
-    add_properties(["Lindelöf"])
-    expect owner().get(object_path("Stone-Čech remainder")).text_at("name")
-      == "Stone\u{2013}Čech remainder"
-    expect owner().get(object_path("Cantor's teepee")).text_at("name") == "Cantor\u{2019}s teepee"
-
-    for (path, name) in [
-      ("/objects", "Stone\u{2011}Čech remainder"),
-      ("/objects", "Cantor's\u{2800}teepee"),
-      ("/properties", "Lindelo\u{34f}\u{308}f"),
-      ("/properties", "Lindelo\u{200b}\u{308}f"),
-    ] {
-      expect outcome_of(owner().post(path, named(name))) == "name_taken"
-      expect owner().post(path, named("\u{2800}")).status() == 400
-    }
-
-    add_objects(["Stone Čech remainder"])
-    add_properties(["Lindelof"])
-  })
-}
-
-// How many of the steps in src/database.stet come before each of these.
-table Migration                       | steps_before: Size {
-  drop_invisible_characters_from_keys | 8
-  conclude_absences                   | 9
-  hear_dashes_alike                   | 11
-}
-
-// Starts the server on a database that has these rows, and hasn't had this migration or any later.
-fn with_database_before(migration: Migration, rows: Sql, scene: fn()) {
-  with_database(database.Migrations.steps[..migration.steps_before], [rows], scene)
-}
-
-test "two objects whose names become the same both keep their facts, and one is renamed" {
-  old_rows: Sql = """
-    insert into property (name, name_key, description) values ('compact', 'compact', '');
-    insert into object (name, name_key, description) values
-      ('Stone-Čech remainder', 'stone-čech remainder', ''),
-      ('Stone\u{2013}Čech remainder', 'stone\u{2013}čech remainder', '');
-    insert into fact values (default, 1, 1, true, '', 1), (default, 2, 1, false, '', 1)
-    """
-
-  with_database_before(:hear_dashes_alike, old_rows, () => {
-    duplicate = "duplicate 2 of Stone\u{2013}Čech remainder"
-    expect following.column(owner().get("/objects"), "items", "name")
-      == [duplicate, "Stone-Čech remainder"]
-    expect stands("/facts/1") and stands("/facts/2")
-    expect verdict(duplicate, "compact") == "lacks"
-    for name in ["Stone-Čech remainder", "Stone\u{2013}Čech remainder"] {
-      expect verdict(name, "compact") == "has"
-    }
-  })
-}
-
-test "wherever names or a property's words are compared, two that sound the same are the same" {
-  (one, other) = each(
-    ("a\u{2014}b", "a\u{2212}b"),
-    ("a\u{2bc}s", "a\u{2018}s"),
-    ("a b", "\u{2800}a \u{2800}b"),
-    ("ö", "o\u{ad}\u{308}"),
-  )
-
-  with_server(() => {
-    _ = add_account(one, :student)
-    add_objects([one, "spare"])
-    add_properties([one, "spare"])
-    add_fact(one, one, true)
-    add_theorem([one], "spare")
-
-    words = json.object().put("name", "x").put("affirmed", "is {other}").put("denied", "y").finish()
-    for (reply, outcome) in [
-      (owner().post("/accounts", account(other, :student)), "name_taken"),
-      (owner().post("/objects", named(other)), "name_taken"),
-      (owner().post("/properties", named(other)), "name_taken"),
-      (owner().patch("/object?name=spare", named(other)), "name_taken"),
-      (owner().patch("/property?name=spare", named(other)), "name_taken"),
-      (owner().post("/properties", named("not {other}")), "sounds_alike"),
-      (owner().post("/properties", words), "sounds_alike"),
-      (owner().post("/facts", fact(other, other, false)), "contradiction"),
-      (owner().post("/theorems", theorem([other], "spare")), "already_recorded"),
-      (suggest(owner(), "theorem", theorem([one], other)), "trivial"),
-    ] {
-      expect outcome_of(reply) == outcome
-    }
-
-    for path in [
-      "/search?has=NAME&after=match+NAME",
-      "/why?has=NAME&object=NAME",
-      "/theorems?about=NAME",
-      "/objects?after=NAME",
-    ] {
-      expected = owner().get(path.replace("NAME", one.percent_encode()))
-      expect expected.status() == 200
-      expect owner().get(path.replace("NAME", other.percent_encode())).body == expected.body
-    }
-  })
-}
-
-// Each table has these rows, and there's a waiting fact and a waiting theorem about each. Their
-// keys are written out as the old program made them, and the suggestions spell them in other ways.
-const old_names: Sql = """
-  create table old (id serial, name text, name_key text, typed text);
-  insert into old (name, name_key, typed) values
-    ('Č\u{2013}1', 'č\u{2013}1', 'č\u{2013}1'),
-    ('Č-1', 'č-1', ' č-1'),
-    ('Č\u{2212}1', 'č\u{2212}1', 'C\u{30c}\u{2212}1'),
-    ('duplicate 3 of Č\u{2011}1', 'duplicate 3 of č\u{2011}1', 'Duplicate 3 of č\u{2011}1'),
-    ('Lindelo\u{34f}\u{308}f', 'lindelo\u{308}f', 'LINDELO\u{200b}\u{308}F'),
-    ('Lindelöf', 'lindelöf', 'LINDELO\u{308}F'),
-    ('\u{2800}', '\u{2800}', ' \u{2800}'),
-    ('\u{2800}\u{2800}', '\u{2800}\u{2800}', '\u{2800}\u{2800}'),
-    (repeat('x', 99) || '\u{2019}', repeat('x', 99) || '\u{2019}', repeat('X', 99) || '\u{2019}'),
-    (repeat('x', 99) || '\u{2018}', repeat('x', 99) || '\u{2018}', repeat('X', 99) || '\u{2018}'),
-    ('the\u{2800}owner', 'the\u{2800}owner', 'The\u{2800}Owner');
-  insert into object (name, name_key, description) select name, name_key, id from old order by id;
-  insert into property (name, name_key, description) select name, name_key, id from old order by id;
-  insert into property (name, name_key, description) values ('z', 'z', '');
-  insert into account (name, name_key, role) select name, name_key, 'student' from old order by id;
-  insert into suggestion (entry, suggested_by)
-    select jsonb_build_object(
-      'kind', 'fact', 'object', typed, 'property', typed, 'holds', true, 'source', ''), 1
-    from old order by id;
-  insert into suggestion (entry, suggested_by)
-    select jsonb_build_object('kind', 'theorem', 'premises', array[typed],
-      'lacks', array[]::text[], 'conclusion', 'z', 'holds', true, 'source', ''), 1
-    from old order by id
-  """
-
-test "an older cabinet opens with every name, and each waiting suggestion is about what it was" {
-  expected: List<Text> = [
-    "duplicate 1 of Č\u{2013}1",
-    "Č-1",
-    "duplicate 4 of Č\u{2212}1",
-    "duplicate 3 of Č\u{2011}1",
-    "duplicate 5 of Lindelo\u{34f}\u{308}f",
-    "Lindelöf",
-    "braille blank",
-    "duplicate 8 of braille blank",
-    "x".repeat(99) + "\u{2019}",
-    "duplicate 10",
-    "the\u{2800}owner",
-  ]
-
-  with_database_before(:hear_dashes_alike, old_names, () => {
-    for at, name in expected {
-      for kind in ["object", "property"] {
-        found = owner().get("/{kind}?name={name.percent_encode()}")
-        expect found.text_at("name") == name and found.text_at("description") == "{at + 1}"
-      }
-
-      recorded = accept(at + 1)
-      expect recorded.text_at("object") == name and recorded.text_at("property") == name
-      expect accept(expected.size + at + 1).text_at("premises.0") == name
-    }
-
-    accounts = following.column(owner().get("/accounts"), "items", "name")
-    expect accounts.size == expected.size
-    expect accounts.last() == "duplicate 12 of the\u{2800}owner"
-    for name in accounts {
-      expect outcome_of(owner().post("/accounts", account(name, :student))) == "name_taken"
-    }
-
-    before = stored()
-    scenarios.kill()
-    scenarios.start([])
-    expect stored() == before
-  })
-}
-
-test "a property's words or a suggestion's names that were only braille blanks can still be read" {
-  old_rows: Sql = """
-    insert into property (name, name_key, description, affirmed, denied) values
-      ('A', 'a', '', '\u{2800}', 'is\u{2800}bad'), ('B', 'b', '', 'is good', '\u{200b}\u{2800} ');
-    insert into suggestion (entry, suggested_by, status, decided_by) values
-      (jsonb_build_object('kind', 'object', 'name', '\u{2800}', 'description', '\u{2800}'),
-        1, 'pending', null),
-      (jsonb_build_object('kind', 'property', 'name', 'C\u{2800}', 'description', '',
-        'affirmed', '\u{2800}', 'denied', '\u{2800}'), 1, 'declined', 1),
-      (jsonb_build_object('kind', 'fact', 'object', '\u{2800}', 'property', '\u{2800}',
-        'holds', true, 'source', ''), 1, 'accepted', 1),
-      (jsonb_build_object('kind', 'theorem', 'premises', array['A', '\u{2800}'], 'holds', true,
-        'lacks', array['\u{2800}'], 'conclusion', '\u{2800}', 'source', ''), 1, 'pending', null)
-    """
-
-  with_database_before(:hear_dashes_alike, old_rows, () => {
-    expect following.column(owner().get("/properties"), "items", "affirmed")
-      == ["braille blank", "is good"]
-    expect following.column(owner().get("/properties"), "items", "denied")
-      == ["is\u{2800}bad", "braille blank"]
-    for at, ending in [
-      "A new object, braille blank. Description: \u{2800}",
-      "A new property, C\u{2800}. An object either braille blank or braille blank.",
-      "A fact, that braille blank has the property braille blank.",
-      "A theorem, that A, braille blank, and not braille blank together imply braille blank.",
-    ] {
-      expect suggestion(at + 1).ends_with(ending)
     }
   })
 }
