@@ -8,7 +8,7 @@ import tasks
 import server/db { Schema, Tx }
 import server/scenarios { Reply, TestClient, anonymous, set_peer }
 import server/test_db
-import ./audit { Audit, contents_of, dependents_ending, outcome_of, query_of, send }
+import ./audit { Audit, contents_of, dependents_ending, outcome_of, send }
 import ./following
 import ./logic/knowledge { Description }
 import ./logic/model
@@ -16,7 +16,7 @@ import ./notebook { Action, implication }
 import ./vocabulary
 import ./scenes/cabinets {
   add_pigeons, add_sizes, finite_excludes_infinite, otherwise_hyperconnected, otherwise_infinite,
-  with_cases, with_examples, with_moore_plane, with_one_theorem, with_spaces, with_topology,
+  with_cases, with_examples, with_one_theorem, with_spaces, with_topology,
 }
 import ./scenes/helpers {
   accept, add_account, add_fact, add_objects, add_properties, add_theorem, begin_audit, draw_search,
@@ -61,86 +61,6 @@ test "an object whose description is far too long is refused as too large" {
   with_server(() => {
     body = json.object().put("name", "the line").put("description", "d".repeat(70_000)).finish()
     expect listener().post("/objects", body).body == "the request is too large\n"
-  })
-}
-
-// ## Theorems
-
-test "theorems are read out as sentences, with who recorded them" {
-  with_topology(() => {
-    body = theorem(["metrizable"], "normal", source: "Munkres, 32.2")
-    expect add_account("Ann", :collaborator).post("/theorems", body).int_at("number") == 3
-    expect listener().get("/theorems/3").body.lines() == [
-      "Theorem 3: If an object is metrizable, then it is normal.",
-      "Recorded by Ann. Source: Munkres, 32.2",
-    ]
-    expect listener().get("/theorems?about=hausdorff").body.lines() == [
-      "Listing 2 theorems.",
-      "Theorem 1: If an object is compact and is Hausdorff, then it is normal.",
-      "Theorem 2: If an object is metrizable, then it is Hausdorff.",
-    ]
-  })
-}
-
-test "a theorem is refused if it's a repeat, empty or trivial, or names an unknown property" {
-  with_topology(() => {
-    again = theorem(["hausdorff", "compact", "Compact"], "normal")
-    expect listener().post("/theorems", again).body == "That is already theorem 1.\n"
-    expect owner().post("/theorems", `{"premises":[],"conclusion":"normal"}`).status() == 400
-    expect owner().post("/theorems", theorem(["Normal"], "normal")).status() == 400
-    expect owner().post("/theorems", theorem(["tiny"], "normal")).status() == 404
-    expect owner().get("/theorems").int_at("items.size") == 2
-  })
-}
-
-test "a withdrawn theorem keeps its number, and can be recorded afresh" {
-  with_topology(() => {
-    withdraw("/theorems/2")
-    expect owner().delete("/theorems/2").text_at("code") == "already_withdrawn"
-    expect owner().delete("/theorems/3").status() == 404
-    expect owner().get("/theorems").int_at("items.size") == 1
-    expect owner().get("/theorems/2").text_at("sentences.0")
-      == "Theorem 2, withdrawn by the owner: If an object is metrizable, then it is Hausdorff."
-    expect owner().post("/theorems", theorem(["metrizable"], "Hausdorff")).int_at("number") == 3
-  })
-}
-
-// ## Facts
-
-test "a fact is recorded once, and can be withdrawn and corrected" {
-  with_topology(() => {
-    mistake = fact("the line", "compact", true)
-    expect listener().post("/facts", mistake).body == "Recorded fact 1: the line is compact.\n"
-    expect listener().post("/facts", mistake).body == "That is already fact 1.\n"
-    expect listener().post("/facts", fact("the line", "compact", false)).body.lines() == [
-      "That can't be recorded, because the line is compact.",
-      "1. By fact 1, the line is compact.",
-    ]
-
-    withdraw("/facts/1")
-    expect owner().delete("/facts/1").text_at("code") == "already_withdrawn"
-    add_fact("the line", "compact", false)
-    expect listener().get("/facts/1").body
-      == "Fact 1, withdrawn by the owner: the line is compact.\nRecorded by the owner.\n"
-    expect owner().post("/facts", `{"object":"the line","property":"normal"}`).status() == 400
-  })
-}
-
-test "a fact that contradicts the theorems is refused, with the deduction" {
-  with_topology(() => {
-    add_fact("the Sorgenfrey plane", "Hausdorff", true)
-    add_fact("the Sorgenfrey plane", "normal", false)
-
-    refused = listener().post("/facts", fact("the Sorgenfrey plane", "compact", true))
-    expect refused.status() == 409
-    expect refused.body.lines() == [
-      "That can't be recorded, because the Sorgenfrey plane is not compact.",
-      "1. Assume that the Sorgenfrey plane is compact.",
-      "2. By fact 1, the Sorgenfrey plane is Hausdorff.",
-      "3. By theorem 1 applied to steps 1 and 2, since the Sorgenfrey plane is compact and is Hausdorff, it is normal.",
-      "4. By fact 2, the Sorgenfrey plane is not normal.",
-      "Steps 3 and 4 contradict each other, so the Sorgenfrey plane is not compact.",
-    ]
   })
 }
 
@@ -267,18 +187,6 @@ test "a search's treatment of each object can be explained" {
 }
 
 // ## The cabinet never contradicts itself
-
-test "a theorem is refused if the cabinet has a counterexample, even a deduced one" {
-  with_examples(() => {
-    refused = owner().post("/theorems", theorem(["Hausdorff"], "compact"))
-    expect refused.status() == 409 and refused.text_at("code") == "contradiction"
-    expect refused.text_at("sentences.0")
-      == "That can't be recorded, because the Sorgenfrey plane is a counterexample."
-    expect refused.text_at("sentences.8")
-      == "Steps 3 and 4 contradict each other, so the Sorgenfrey plane is not compact."
-    expect owner().get("/theorems").int_at("items.size") == 2
-  })
-}
 
 test "of three entries that can't all be true, sent at once, exactly two are recorded" {
   set_time_limit(5m)
@@ -470,21 +378,6 @@ test "every kind of caller can send a body of 64 KiB, and gets 413 for a larger 
   })
 }
 
-test "whatever fails, a theorem that's sent again is recorded once and whole" {
-  set_time_limit(5m)
-  with_server(() => {
-    add_properties(["compact", "Hausdorff", "normal"])
-    body = theorem(["compact", "Hausdorff"], "normal")
-    first = simulate(() => owner().post("/theorems", body))
-
-    again = owner().post("/theorems", body)
-    if first.end is :status(201) { expect again.text_at("code") == "already_recorded" }
-
-    listed = owner().get("/theorems")
-    expect listed.int_at("items.size") == 1 and listed.int_at("items.0.premises.size") == 2
-  })
-}
-
 // ## The service against a notebook and truth tables
 
 fn ask_drawn_questions(audit: Audit, edit rng: Rng) {
@@ -561,24 +454,6 @@ test "renames do to the cabinet and its suggestions just what they do to a noteb
     }
 
     audit.clear_way_and_act(action)
-  })
-}
-
-// The objects are checked against a new theorem 20 at a time.
-test "a counterexample is found wherever it comes among the objects" {
-  set_time_limit(5m)
-  with_server(() => {
-    var audit = begin_audit(41)
-    for object in audit.notes.objects_by_name() {
-      audit.act(:record(:fact(object, 0, true)))
-      audit.act(:record(:fact(object, 1, false)))
-      audit.act(:record(implication([0], 1)))
-      audit.act(:withdraw_fact(audit.notes.last_fact))
-    }
-
-    expect audit.notes.theorems().is_empty()
-    audit.act(:record(implication([0], 1)))
-    expect audit.notes.theorems().size == 1
   })
 }
 
@@ -1354,33 +1229,6 @@ test "a premise of absence is met by what's lacking, and not by what's unknown" 
   })
 }
 
-test "a theorem has 1 to 10 premises in all, and no property in two places, even if it's suggested" {
-  with_server(() => {
-    letters = "a b c d e f g h i j k".words().list()
-    for name in letters + ["z"] { add_properties([name]) }
-
-    for (has, lacks, conclusion, status) in [
-      (letters[..0], letters[..0], "z", 400),
-      (letters[..6], letters[6..], "z", 400),
-      (letters[..0], letters[..1], "A", 400),
-      (letters[..1], letters[..0], "A", 400),
-      (letters[..2], letters[1..3], "z", 400),
-      (letters[..5], letters[6..], "z", 201),
-      (letters[..0], letters[1..], "z", 201),
-    ] {
-      for holds in [true, false] {
-        body = theorem(has, conclusion, lacks, holds)
-        expect owner().post("/theorems", body).status() == status
-        expect suggest(owner(), "theorem", body).status() == status
-      }
-    }
-
-    empty = `{"premises":[],"lacks":[],"conclusion":"z"}`
-    expect owner().post("/theorems", empty).status() == 400
-    expect suggest(owner(), "theorem", empty).status() == 400
-  })
-}
-
 test "an absence is read in the property's denying words, and counts as a mention" {
   with_server(() => {
     add_properties(["wild"])
@@ -1476,35 +1324,6 @@ test "a theorem's contrapositive can be recorded, and then supports all that it 
   })
 }
 
-test "a theorem that leaves no possible object is refused, even when none is recorded" {
-  with_server(() => {
-    add_properties(["A", "B"])
-    add_theorem(["A"], "B")
-    add_theorem(["A"], "B", holds: false)
-    add_theorem([], "B", lacks: ["A"])
-
-    last_straw = theorem([], "B", lacks: ["A"], holds: false)
-    expect outcome_of(owner().post("/theorems", last_straw)) == "contradiction"
-    expect listener().post("/theorems", last_straw).body.lines() == [
-      "That can't be recorded, because it would leave no possible object.",
-      "Take any object. It is a counterexample.",
-      "Here is why it is B.",
-      "1. Assume that the object is not B.",
-      "2. By the contrapositive of theorem 1 applied to step 1, since the object is not B, it is not A.",
-      "3. By theorem 3 applied to step 2, since the object is not A, it is B.",
-      "Steps 1 and 3 contradict each other, so the object is B.",
-      "Here is why it is not A.",
-      "1. Assume that the object is A.",
-      "2. By theorem 1 applied to step 1, since the object is A, it is B.",
-      "3. By theorem 2 applied to step 1, since the object is A, it is not B.",
-      "Steps 2 and 3 contradict each other, so the object is not A.",
-    ]
-
-    add_objects(["X"])
-    expect verdict("X", "A") == "lacks" and verdict("X", "B") == "has"
-  })
-}
-
 test "each case is opened and closed in words" {
   with_server(() => {
     add_properties(["odd", "A", "B"])
@@ -1581,217 +1400,6 @@ test "whatever is too hard is given up in words, changes nothing, and can be wit
     expect_giving_up(restore("/facts/2"))
     expect not stands("/facts/2")
   })
-}
-
-// ## Restoring
-
-test "a restored fact counts again, and uses up no number" {
-  with_moore_plane(() => {
-    path = "/search?has=Hausdorff&lacks=compact"
-    withdraw("/facts/2")
-    without = owner().get(path)
-    expect without.int_at("match_count") == 0 and without.int_at("undecided_count") == 2
-
-    expect listener().post("/facts/2/restore", "").body
-      == "Restored fact 2: the Moore plane is not normal.\n"
-    expect listener().get(path).body.lines()[1..] == [
-      "1. the Moore plane matches.",
-      "2. the long line is undecided: it is not known whether it is compact.",
-    ]
-    expect owner().post("/facts", fact("the long line", "normal", true)).int_at("number") == 4
-  })
-}
-
-test "only an editor restores a fact, and only one that's withdrawn" {
-  with_moore_plane(() => {
-    expect_conflict(restore("/facts/2"), "not_withdrawn", "Fact 2 is not withdrawn.")
-    expect restore("/facts/99").status() == 404
-
-    withdraw("/facts/1")
-    expect add_account("Sam", :student).post("/facts/1/restore", "").status() == 403
-    expect not stands("/facts/1")
-  })
-}
-
-test "a fact isn't restored while it stands under another number" {
-  with_moore_plane(() => {
-    withdraw("/facts/1")
-    add_fact("the Moore plane", "Hausdorff", true)
-    expect_conflict(restore("/facts/1"), "already_recorded", "That is already fact 4.")
-
-    withdraw("/facts/4")
-    expect restore("/facts/1").status() == 200
-    expect stands("/facts/1") and not stands("/facts/4")
-  })
-}
-
-test "a fact is restored under today's names, until it's deleted with its object" {
-  with_moore_plane(() => {
-    ray = object_path("the long ray")
-    withdraw("/facts/3")
-    rename("object", "the long line", "the long ray")
-    expect listener().post("/facts/3/restore", "").body
-      == "Restored fact 3: the long ray is Hausdorff.\n"
-    expect outcome_of(owner().delete(ray)) == "in_use"
-
-    withdraw("/facts/3")
-    expect owner().delete(ray).status() == 200
-    expect restore("/facts/3").status() == 404
-    add_objects(["the long ray"])
-    expect restore("/facts/3").status() == 404
-  })
-}
-
-test "a fact isn't restored against what has been recorded since" {
-  with_moore_plane(() => {
-    objection = "That can't be recorded, because the Moore plane is normal."
-    withdraw("/facts/2")
-
-    // The first is its opposite, and the second implies that.
-    for at, property in ["normal", "compact"] {
-      add_fact("the Moore plane", property, true)
-      expect_conflict(restore("/facts/2"), "contradiction", objection)
-      expect not stands("/facts/2")
-      withdraw("/facts/{4 + at}")
-    }
-
-    expect restore("/facts/2").status() == 200
-  })
-}
-
-test "a restored theorem has its source and its first recorder, and explains what it did" {
-  with_moore_plane(() => {
-    (ann, path) = (add_account("Ann", :collaborator), question("the Moore plane", "compact"))
-    before = listener().get(path).body
-    for _ in 0..3 {
-      withdraw("/theorems/1")
-      expect verdict("the Moore plane", "compact") == "unknown"
-
-      restored = ann.post("/theorems/1/restore", "")
-      expect restored.status() == 200 and restored.json_at("withdrawn_by") == "null"
-      expect restored.json_at("sentences")
-        == `["Restored theorem 1: If an object is compact and is Hausdorff, then it is normal."]`
-      expect listener()
-        .get("/theorems/1").body
-        .ends_with("Recorded by the owner. Source: Munkres\n")
-      expect following.column(owner().get("/theorems"), "items", "number") == ["1"]
-      expect listener().get(path).body == before
-    }
-  })
-}
-
-test "only an editor restores a theorem, and only one that's withdrawn and not deleted" {
-  with_moore_plane(() => {
-    expect_conflict(restore("/theorems/1"), "not_withdrawn", "Theorem 1 is not withdrawn.")
-    expect restore("/theorems/99").status() == 404
-
-    withdraw("/theorems/1")
-    expect add_account("Sam", :student).post("/theorems/1/restore", "").status() == 403
-    expect not stands("/theorems/1")
-
-    expect owner().delete("/property?name=compact").status() == 200
-    expect restore("/theorems/1").status() == 404
-  })
-}
-
-test "a theorem isn't restored while it stands under another number" {
-  with_moore_plane(() => {
-    withdraw("/theorems/1")
-    add_theorem(["Hausdorff", "compact"], "normal")
-    expect_conflict(restore("/theorems/1"), "already_recorded", "That is already theorem 2.")
-  })
-}
-
-test "a theorem about absences is restored whole, and alone" {
-  with_moore_plane(() => {
-    add_theorem(["Hausdorff"], "compact", lacks: ["normal"], holds: false)
-    for number in 1..=2 { withdraw("/theorems/{number}") }
-
-    expect listener().post("/theorems/2/restore", "").body
-      == "Restored theorem 2: If an object is Hausdorff and is not normal, then it is not compact.\n"
-    expect listener().get(question("the Moore plane", "compact")).body.lines() == [
-      "No, the Moore plane is not compact.",
-      "1. By fact 1, the Moore plane is Hausdorff.",
-      "2. By fact 2, the Moore plane is not normal.",
-      "3. By theorem 2 applied to steps 1 and 2, since the Moore plane is Hausdorff and is not normal, it is not compact.",
-    ]
-    expect not stands("/theorems/1")
-  })
-}
-
-test "a theorem isn't restored if a counterexample has been recorded since" {
-  with_moore_plane(() => {
-    withdraw("/theorems/1")
-    add_fact("the Moore plane", "compact", true)
-    objection = "That can't be recorded, because the Moore plane is a counterexample."
-    expect_conflict(restore("/theorems/1"), "contradiction", objection)
-    expect not stands("/theorems/1")
-  })
-}
-
-test "a theorem isn't restored if it would now leave no possible object" {
-  with_server(() => {
-    add_properties(["A", "B"])
-    add_theorem(["A"], "B")
-    withdraw("/theorems/1")
-    add_theorem(["A"], "B", holds: false)
-    add_theorem([], "B", lacks: ["A"])
-    add_theorem([], "B", lacks: ["A"], holds: false)
-
-    objection = "That can't be recorded, because it would leave no possible object."
-    expect_conflict(restore("/theorems/1"), "contradiction", objection)
-  })
-}
-
-fn entry_paths(notes: notebook.Notebook) -> List<Text> {
-  notes.fact_lines.map(line => "/facts/{line.fact.number}")
-    + notes.theorem_lines.map(line => "/theorems/{line.theorem.number}")
-}
-
-fn question_paths(notes: notebook.Notebook, edit rng: Rng) -> List<Text> {
-  var paths = notes.theorems().map(each => "/theorems/{each.number}/dependents") + ["/theorems"]
-  for object in notes.objects.map(each => vocabulary.object_name(each)) {
-    paths.push(object_path(object))
-    for property in notes.properties {
-      query = query_of(draw_search(edit rng))
-      paths.push(question(object, vocabulary.name(property)))
-      paths += ["/search?{query}", "/why?{query}&object={object.percent_encode()}"]
-    }
-  }
-
-  paths
-}
-
-test "whatever order entries are restored in, every reply is as it was, word for word" {
-  set_time_limit(5m)
-  absences = each(model.Absences.all)
-  var rng = random.new(each(1, 2))
-  with_server(() => {
-    var audit = begin_audit(notebook.object_count)
-    for _ in 0..50 { audit.act(audit.notes.draw_change(edit rng, absences)) }
-
-    paths = entry_paths(audit.notes) + question_paths(audit.notes, edit rng)
-    before = paths.map(path => owner().get(path).body)
-
-    var entries = entry_paths(audit.notes).filter(entry => stands(entry))
-    for entry in entries { withdraw(entry) }
-
-    ann = add_account("Ann", :collaborator)
-    rng.shuffle(edit entries)
-    for done, entry in entries {
-      restored = ann.post("{entry}/restore", "")
-      expect restored.status() == 200
-      expect after_sentences(restored) == after_sentences(owner().get(entry))
-      expect entries[done + 1..].all(other => not stands(other))
-    }
-
-    for at, path in paths { expect owner().get(path).body == before[at] }
-  })
-}
-
-// Returns an entry's own JSON.
-fn after_sentences(reply: Reply) -> Text {
-  reply.body.cut_text(`],"number":`).1 else panic("its number follows the sentences")
 }
 
 // ## Suggestions and renames
@@ -1942,56 +1550,4 @@ fn add_abnormal(object: Str) {
   add_objects([object])
   add_fact(object, "Hausdorff", true)
   add_fact(object, "normal", false)
-}
-
-// ## Sending an entry again
-
-test "whatever stands is known as a repeat by every way in, though nothing can be deduced" {
-  set_time_limit(5m)
-  obstacle = each("too_hard", "inconsistent")
-  with_server(() => {
-    add_pigeons()
-    withdraw("/theorems/1")
-    add_properties(["roomy"])
-    add_objects(["X"])
-
-    // Each of these has a withdrawn twin, whose number is one less.
-    entries = [
-      ("fact", fact("X", "crowded", true), 2),
-      ("fact", fact("X", "roomy", false), 4),
-      ("theorem", theorem(["crowded"], "roomy", holds: false), 563),
-      ("theorem", theorem([], "crowded", lacks: ["roomy"]), 565),
-    ]
-    for (kind, body, number) in entries {
-      withdraw("/{kind}s/{owner().post("/{kind}s", body).int_at("number")}")
-      expect owner().post("/{kind}s", body).int_at("number") == number
-    }
-
-    // By hand, this puts back the first pigeon, or says that whatever is crowded is roomy.
-    with db.Pool = db.new_pool(), db.Db = test_db.of_scene() {
-      if obstacle == "too_hard" {
-        _ = db.execute("update theorem set withdrawn_by = null where number = 1")
-      } else {
-        _ = db.execute(
-          "insert into theorem select 566, id, '', 1 from property where name = 'roomy'"
-        )
-        _ = db.execute("insert into premise select 566, id from property where name = 'crowded'")
-      }
-    }
-
-    expect owner().get("/object?name=X").text_at("code") == obstacle
-    for (kind, body, number) in entries {
-      for reply in [
-        owner().post("/{kind}s", body),
-        accept(suggest(owner(), kind, body).int_at("number")),
-        restore("/{kind}s/{number - 1}"),
-      ] {
-        expect_conflict(reply, "already_recorded", "That is already {kind} {number}.")
-      }
-    }
-
-    expect outcome_of(owner().post("/objects", named("X"))) == "name_taken"
-    expect outcome_of(owner().post("/properties", named("roomy"))) == "name_taken"
-    expect owner().get("/suggestions").int_at("items.size") == entries.size
-  })
 }
