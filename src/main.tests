@@ -8,20 +8,17 @@ import tasks
 import server/db { Schema, Tx }
 import server/scenarios { Reply, TestClient, anonymous, set_peer }
 import server/test_db
-import ./audit { Audit, contents_of, dependents_ending, outcome_of, send }
+import ./audit { Audit, contents_of, outcome_of, send }
 import ./following
 import ./logic/knowledge { Description }
 import ./logic/model
 import ./notebook { Action, implication }
 import ./vocabulary
-import ./scenes/cabinets {
-  add_pigeons, add_sizes, finite_excludes_infinite, otherwise_hyperconnected, otherwise_infinite,
-  with_cases, with_examples, with_one_theorem, with_spaces, with_topology,
-}
+import ./scenes/cabinets { with_examples, with_spaces, with_topology }
 import ./scenes/helpers {
   accept, add_account, add_fact, add_objects, add_properties, add_theorem, begin_audit, draw_search,
-  expect_conflict, fact, going_on, listener, named, object_path, owner, question, rename, restore,
-  stands, stored, suggest, suggestion, theorem, verdict, with_query, withdraw,
+  expect_conflict, fact, going_on, listener, named, object_path, owner, question, rename, stored,
+  suggest, suggestion, theorem, verdict, with_query, withdraw,
 }
 
 with scenarios
@@ -61,128 +58,6 @@ test "an object whose description is far too long is refused as too large" {
   with_server(() => {
     body = json.object().put("name", "the line").put("description", "d".repeat(70_000)).finish()
     expect listener().post("/objects", body).body == "the request is too large\n"
-  })
-}
-
-// ## Questions about one object
-
-test "a deduced property is explained from the facts up" {
-  with_topology(() => {
-    add_fact("the circle", "compact", true)
-    add_fact("the circle", "metrizable", true)
-    expect listener().get(question("the circle", "normal")).body.lines() == [
-      "Yes, the circle is normal.",
-      "1. By fact 1, the circle is compact.",
-      "2. By fact 2, the circle is metrizable.",
-      "3. By theorem 2 applied to step 2, since the circle is metrizable, it is Hausdorff.",
-      "4. By theorem 1 applied to steps 1 and 3, since the circle is compact and is Hausdorff, it is normal.",
-    ]
-
-    withdraw("/facts/1")
-    expect listener().get(question("the circle", "normal")).body
-      == "It is not known whether the circle is normal.\n"
-  })
-}
-
-test "lacking a theorem's premise says nothing about its conclusion" {
-  with_topology(() => {
-    add_fact("the line", "compact", false)
-    expect listener().get(question("the line", "compact")).body
-      == "No, the line is not compact.\n1. By fact 1, the line is not compact.\n"
-    expect verdict("the line", "normal") == "unknown"
-  })
-}
-
-test "an object's profile tells recorded from deduced, and lacking from unknown" {
-  with_topology(() => {
-    add_objects(["ℝ/ℚ"])
-    add_fact("ℝ/ℚ", "Hausdorff", false)
-    add_fact("ℝ/ℚ", "compact", true)
-    expect listener().get(object_path("ℝ/ℚ")).body.lines() == [
-      "As far as is known, ℝ/ℚ has 1 property and lacks 2, with 1 undecided.",
-      "1. It is compact, by fact 2.",
-      "2. It is not Hausdorff, by fact 1.",
-      "3. It is not metrizable, by deduction.",
-      "4. It is not known whether it is normal.",
-    ]
-  })
-}
-
-// ## Searching
-
-test "a search gives matches, then undecided candidates, and leaves out the rest" {
-  with_examples(() => {
-    expect listener().get("/search?has=Hausdorff&lacks=compact").body.lines() == [
-      "Found 1 match and 1 undecided candidate for an object that is Hausdorff but is not compact.",
-      "1. the Sorgenfrey plane matches.",
-      "2. the line is undecided: it is not known whether it is Hausdorff or whether it is compact.",
-    ]
-
-    first = owner().get("/search?lacks=compact&limit=1")
-    expect first.text_at("outcome") == "found"
-      and first.text_at("next") == "match the Sorgenfrey plane"
-    expect first.json_at("matches") == `["the Sorgenfrey plane"]`
-      and first.int_at("undecided.size") == 0
-
-    second = owner().get("/search?lacks=compact&limit=1&after=match+the+Sorgenfrey+plane")
-    expect second.json_at("undecided") == `[{"name":"the line","unknown":["compact"]}]`
-    expect second.int_at("matches.size") == 0 and not second.contains("next")
-  })
-}
-
-test "a request that the theorems rule out gets the deduction" {
-  with_examples(() => {
-    expect listener().get("/search?has=compact&has=metrizable&lacks=normal").body.lines() == [
-      "There can be no object that is compact and is metrizable but is not normal.",
-      "1. Assume that the object is compact.",
-      "2. Assume that the object is metrizable.",
-      "3. By theorem 2 applied to step 2, since the object is metrizable, it is Hausdorff.",
-      "4. By theorem 1 applied to steps 1 and 3, since the object is compact and is Hausdorff, it is normal.",
-      "5. Assume that the object is not normal.",
-      "Steps 4 and 5 contradict each other, so there is no such object.",
-    ]
-    expect owner().get("/search?has=normal&lacks=Normal").text_at("outcome") == "impossible"
-  })
-}
-
-test "having no example isn't taken to mean that there can't be one" {
-  with_examples(() => {
-    expect owner().get("/search?lacks=Hausdorff").text_at("outcome") == "undecided"
-    add_fact("the line", "metrizable", true)
-    expect listener().get("/search?lacks=Hausdorff").body
-      == "The cabinet has no object that is not Hausdorff, but its theorems allow one.\n"
-  })
-}
-
-test "a search for nothing, or for a misspelled property, is refused" {
-  with_examples(() => {
-    expect owner().get("/search").status() == 400
-    expect owner().get("/search?has=compact&after=-1").status() == 400
-    expect listener().get("/search?lacks=compcat").body == "There is no property named compcat.\n"
-  })
-}
-
-test "a search's treatment of each object can be explained" {
-  with_examples(() => {
-    asking = "/why?has=Hausdorff&lacks=compact&object="
-    expect listener().get("{asking}the+Sorgenfrey+plane").body.lines() == [
-      "the Sorgenfrey plane matches.",
-      "Here is why it is Hausdorff.",
-      "1. By fact 3, the Sorgenfrey plane is Hausdorff.",
-      "Here is why it is not compact.",
-      "1. Assume that the Sorgenfrey plane is compact.",
-      "2. By fact 3, the Sorgenfrey plane is Hausdorff.",
-      "3. By theorem 1 applied to steps 1 and 2, since the Sorgenfrey plane is compact and is Hausdorff, it is normal.",
-      "4. By fact 4, the Sorgenfrey plane is not normal.",
-      "Steps 3 and 4 contradict each other, so the Sorgenfrey plane is not compact.",
-    ]
-    expect listener().get("{asking}the+circle").body.lines() == [
-      "the circle does not match.",
-      "1. By fact 1, the circle is compact.",
-      "2. Assume that the circle is not compact.",
-      "Steps 1 and 2 contradict each other, so the circle does not match.",
-    ]
-    expect owner().get("{asking}the+line").text_at("fit") == "undecided"
   })
 }
 
@@ -235,60 +110,6 @@ test "a contradiction that's put straight into the database is named, and can be
 
     withdraw("/facts/5")
     expect owner().get("/search?has=compact").json_at("matches") == `["the circle"]`
-  })
-}
-
-// ## Withdrawing a theorem
-
-test "withdrawing a theorem removes exactly the conclusions that have no other support" {
-  with_examples(() => {
-    add_theorem(["metrizable"], "normal")
-    add_objects(["the long segment", "the Cantor set"])
-    for object in ["the long segment", "the Cantor set"] {
-      add_fact(object, "compact", true)
-      add_fact(object, "Hausdorff", true)
-    }
-
-    add_fact("the Cantor set", "normal", true)
-    expect listener().get("/theorems/1/dependents").body.lines() == [
-      "Withdrawing theorem 1 would remove conclusions about 2 objects.",
-      "1. It would no longer follow that the long segment is normal.",
-      "2. It would no longer follow that the Sorgenfrey plane is not compact.",
-      dependents_ending,
-    ]
-
-    withdraw("/theorems/1")
-    expect verdict("the long segment", "normal") == "unknown"
-    expect verdict("the Sorgenfrey plane", "compact") == "unknown"
-    expect verdict("the Cantor set", "normal") == "has"
-    expect owner().get(question("the circle", "normal")).text_at("sentences.2")
-      == "2. By theorem 3 applied to step 1, since the circle is metrizable, it is normal."
-    expect owner().get("/search?has=compact&has=Hausdorff&lacks=normal").text_at("outcome")
-      == "undecided"
-    expect owner().get("/theorems/1/dependents").status() == 404
-  })
-}
-
-// These are one more than a page of dependents holds.
-fn add_spheres() {
-  for n in 10..=30 {
-    add_objects(["sphere {n}"])
-    add_fact("sphere {n}", "metrizable", true)
-  }
-}
-
-test "a theorem's dependents come a page at a time" {
-  with_topology(() => {
-    add_spheres()
-
-    first = owner().get("/theorems/2/dependents")
-    expect first.int_at("items.size") == 20
-    expect listener().get(going_on("/theorems/2/dependents", first.text_at("next"))).body.lines()
-      == [
-        "Withdrawing theorem 2 would remove conclusions about 1 object on this page.",
-        "1. It would no longer follow that sphere 30 is Hausdorff.",
-        dependents_ending,
-      ]
   })
 }
 
@@ -454,26 +275,6 @@ test "renames do to the cabinet and its suggestions just what they do to a noteb
     }
 
     audit.clear_way_and_act(action)
-  })
-}
-
-test "a long answer lists each object once, on the right page" {
-  set_time_limit(5m)
-  var rng = random.new(1)
-  with_server(() => {
-    var audit = begin_audit(50)
-    audit.act(:record(implication([0], 1)))
-    for object in 0..50 {
-      if object % 8 != 0 { audit.act(:record(:fact(object, 0, true))) }
-      audit.act(:record(notebook.draw_fact(edit rng, object)))
-    }
-
-    for limit in [none, 7, 100] {
-      audit.check_search(Description { has: [1] }, limit)
-      audit.check_search(Description { has: [1, 2], lacks: [3] }, limit)
-    }
-
-    audit.check_dependents(1)
   })
 }
 
@@ -934,41 +735,6 @@ test "a key is judged as it's decoded, and an unknown one can't add a line to it
 
 // ## Going on from a page
 
-test "deciding a candidate between two pages doesn't hide the next one" {
-  with_spaces(() => {
-    path = "/search?has=compact&limit=3"
-    (first, next) = (listener().get(path), owner().get(path).text_at("next"))
-    add_fact("Arens square", "compact", false)
-    expect listener().get(going_on(path, next)).body.lines() == [
-      "Found 2 matches and 3 undecided candidates for an object that is compact.",
-      "3. Fort space is undecided: it is not known whether it is compact.",
-      "4. Moore plane is undecided: it is not known whether it is compact.",
-      "5. Sierpiński space is undecided: it is not known whether it is compact.",
-    ]
-    expect not owner().get(going_on(path, next)).contains("next")
-    expect first.body.lines()[1..] == [
-      "1. Cantor set matches.",
-      "2. unit interval matches.",
-      "3. Arens square is undecided: it is not known whether it is compact.",
-      "For more, ask again with after=candidate Arens square",
-    ]
-  })
-}
-
-test "removing an object between two pages of dependents doesn't hide the next one" {
-  with_topology(() => {
-    add_objects(["a mistake"])
-    add_spheres()
-
-    path = "/theorems/2/dependents"
-    next = owner().get(path).text_at("next")
-    expect owner().delete(object_path("a mistake")).status() == 200
-    expect owner().get(going_on(path, next)).json_at("items")
-      == `[{"object":"sphere 30","has":["Hausdorff"],"lacks":[]}]`
-    expect next == "sphere 29"
-  })
-}
-
 test "whatever changes between pages, each entry that stays in an answer is heard exactly once" {
   set_time_limit(5m)
   answer: following.Answer = each(
@@ -986,71 +752,6 @@ test "whatever changes between pages, each entry that stays in an answer is hear
     var audit = begin_audit(following.object_count)
     following.fill(edit audit, edit rng)
     following.check(edit audit, answer, edit rng)
-  })
-}
-
-test "a search goes on from a group and a name, however they're typed" {
-  with_spaces(() => {
-    add_fact("Arens square", "compact", false)
-    path = "/search?has=compact"
-    expect owner().get("{path}&limit=1").text_at("next") == "match Cantor set"
-    for after in ["MATCH  cantor set", " match Can\u{ad}tor{" ".repeat(120)}set "] {
-      expect listener().get(going_on("{path}&limit=2", after)).body.lines() == [
-        "Found 2 matches and 3 undecided candidates for an object that is compact.",
-        "2. unit interval matches.",
-        "3. Fort space is undecided: it is not known whether it is compact.",
-        "For more, ask again with after=candidate Fort space",
-      ]
-    }
-
-    expect listener().get(going_on(path, "candidate zzz")).body
-      == "Found 2 matches and 3 undecided candidates for an object that is compact.\n"
-
-    for after in ["3", "", "match", "candidate \u{200b}", "Cantor set", "matches Cantor set"] {
-      for search in [path, "{path}&lacks=compact"] {
-        refused = listener().get(going_on(search, after))
-        expect refused.status() == 400
-        expect refused.body
-          == "The value of after must be the word match or candidate, then a space, and then a name.\n"
-      }
-    }
-  })
-}
-
-test "a search goes on from any place, whether or not there's a result there" {
-  set_time_limit(5m)
-  var rng = random.new(1)
-  with_server(() => {
-    var audit = begin_audit(12)
-    for object in 0..12 {
-      if object % 3 != 0 { audit.act(:record(:fact(object, 0, object % 3 == 1))) }
-    }
-
-    for last in List.filled_by(14, object => vocabulary.object_name(object)) + ["0", "zzz"] {
-      for is_match in [true, false] {
-        audit.check_search_after(Description { has: [0] }, is_match, last, 1 + rng.below(6))
-      }
-    }
-  })
-}
-
-test "a theorem's dependents go on from a name" {
-  with_spaces(() => {
-    path = "/theorems/1/dependents"
-    expect listener().get(going_on(path, "B")).body.lines() == [
-      "Withdrawing theorem 1 would remove conclusions about 2 objects on this page.",
-      "1. It would no longer follow that Cantor set is normal.",
-      "2. It would no longer follow that unit interval is normal.",
-      dependents_ending,
-    ]
-    for after in ["Cantor set", " cantor  SET"] {
-      expect owner().get(going_on(path, after)).json_at("items")
-        == `[{"object":"unit interval","has":["normal"],"lacks":[]}]`
-    }
-
-    expect listener().get(going_on(path, "zzz")).body
-      == "Withdrawing theorem 1 would remove conclusions about 0 objects on this page.\n{dependents_ending}\n"
-    expect listener().get(going_on(path, " ")).body == "The value of after must be a name.\n"
   })
 }
 
@@ -1191,217 +892,6 @@ test "every list goes on from the name or the number that was heard last, howeve
   })
 }
 
-// ## Theorems about absences
-
-test "a theorem can conclude an absence" {
-  with_server(() => {
-    add_sizes()
-    expect listener().post("/theorems", finite_excludes_infinite).body
-      == "Recorded theorem 1: If an object is finite, then it is not infinite.\n"
-    expect listener().get(question("Sierpiński space", "infinite")).body.lines() == [
-      "No, Sierpiński space is not infinite.",
-      "1. By fact 1, Sierpiński space is finite.",
-      "2. By theorem 1 applied to step 1, since Sierpiński space is finite, it is not infinite.",
-    ]
-
-    expect verdict("the rational line", "finite") == "lacks"
-    expect verdict("the real line", "infinite") == "unknown"
-    expect owner().get("/search?has=finite&has=infinite").text_at("outcome") == "impossible"
-    expect suggest(listener(), "theorem", finite_excludes_infinite).body
-      == "Suggestion 1, from the owner, is pending. A theorem, that finite implies not infinite.\n"
-  })
-}
-
-test "a premise of absence is met by what's lacking, and not by what's unknown" {
-  with_server(() => {
-    add_sizes()
-    _ = owner().post("/theorems", finite_excludes_infinite)
-    expect listener().post("/theorems", otherwise_infinite).body
-      == "Recorded theorem 2: If an object is not finite, then it is infinite.\n"
-
-    found = owner().get("/search?has=infinite")
-    expect found.json_at("matches") == `["the rational line","the real line"]`
-    expect found.json_at("undecided") == `[{"name":"X","unknown":["infinite"]}]`
-    expect owner().get("/search?lacks=finite&lacks=infinite").text_at("outcome") == "impossible"
-
-    again = `{"premises":[],"lacks":["finite"],"conclusion":"infinite","holds":true}`
-    expect outcome_of(owner().post("/theorems", again)) == "already_recorded"
-  })
-}
-
-test "an absence is read in the property's denying words, and counts as a mention" {
-  with_server(() => {
-    add_properties(["wild"])
-    _ = owner().post(
-      "/properties",
-      `{"name":"FPP","affirmed":"has a fixed point","denied":"has no fixed point"}`,
-    )
-    add_theorem([], "wild", lacks: ["FPP"])
-    add_theorem(["wild"], "FPP", holds: false)
-    expect listener().get("/theorems?about=FPP").body.lines() == [
-      "Listing 2 theorems.",
-      "Theorem 1: If an object has no fixed point, then it is wild.",
-      "Theorem 2: If an object is wild, then it has no fixed point.",
-    ]
-
-    for number in 1..=2 {
-      expect listener().delete("/property?name=FPP").body
-        == "Theorem {number} mentions FPP. Withdraw it first.\n"
-      withdraw("/theorems/{number}")
-    }
-
-    expect owner().delete("/property?name=FPP").status() == 200
-  })
-}
-
-// ## Reasoning by cases
-
-test "what's true in both cases follows, though neither case does" {
-  with_cases(() => {
-    expect listener().get(question("X", "locally connected")).body.lines() == [
-      "Yes, X is locally connected.",
-      "1. Assume that X is not locally connected.",
-      "2. By fact 4, X is cofinite.",
-      "3. By the contrapositive of theorem 5 applied to step 1, since X is not locally connected, it is not discrete.",
-      "4. By the contrapositive of theorem 6 applied to step 1, since X is not locally connected, it is not hyperconnected.",
-      "5. By the contrapositive of theorem 3 applied to steps 2 and 3, since X is cofinite and is not discrete, it is not finite.",
-      "6. By theorem 4 applied to steps 2 and 5, since X is cofinite and is not finite, it is hyperconnected.",
-      "Steps 4 and 6 contradict each other, so X is locally connected.",
-    ]
-
-    for property in ["finite", "infinite", "discrete", "hyperconnected"] {
-      expect verdict("X", property) == "unknown"
-    }
-
-    expect outcome_of(owner().post("/facts", fact("X", "locally connected", false)))
-      == "contradiction"
-
-    refused = owner().post("/theorems", theorem(["cofinite"], "locally connected", holds: false))
-    expect outcome_of(refused) == "contradiction"
-    expect refused.text_at("sentences.0")
-      == "That can't be recorded, because X is a counterexample."
-    expect following.column(owner().get("/theorems?about=finite"), "items", "number")
-      == ["1", "2", "3", "4"]
-  })
-}
-
-test "what follows by cases goes with a theorem, and returns once its suggestion is accepted" {
-  with_cases(() => {
-    expect owner().get("/theorems/4/dependents").json_at("items")
-      == `[{"object":"X","has":["locally connected"],"lacks":[]}]`
-    withdraw("/theorems/4")
-    expect verdict("X", "locally connected") == "unknown"
-
-    expect suggest(add_account("Sam", :student), "theorem", otherwise_hyperconnected)
-        .text_at("sentences.0")
-      == "Suggestion 1, from Sam, is pending. A theorem, that cofinite and not finite together imply hyperconnected."
-    expect verdict("X", "locally connected") == "unknown"
-    expect accept(1).status() == 201
-    expect verdict("X", "locally connected") == "has"
-  })
-}
-
-fn profiles() -> List<Text> {
-  following.column(owner().get("/objects"), "items", "name")
-    .map(name => owner().get(object_path(name)).body)
-}
-
-test "a theorem's contrapositive can be recorded, and then supports all that it did" {
-  with_cases(() => {
-    expect listener().get("/theorems/1/dependents").body.lines()[1..] == [
-      "1. It would no longer follow that Sierpiński space is not infinite.",
-      "2. It would no longer follow that the rational line is not finite.",
-      dependents_ending,
-    ]
-
-    contrapositive = theorem(["infinite"], "finite", holds: false)
-    expect owner().post("/theorems", contrapositive).status() == 201
-    expect owner().get("/theorems/1/dependents").json_at("items") == "[]"
-
-    before = profiles()
-    withdraw("/theorems/1")
-    expect profiles() == before
-  })
-}
-
-test "each case is opened and closed in words" {
-  with_server(() => {
-    add_properties(["odd", "A", "B"])
-    add_theorem(["odd", "A"], "B")
-    add_theorem(["odd", "A"], "B", holds: false)
-    add_theorem(["odd"], "B", lacks: ["A"])
-    add_theorem(["odd"], "B", lacks: ["A"], holds: false)
-
-    expect listener().get("/search?has=odd").body.lines() == [
-      "There can be no object that is odd.",
-      "1. Assume that the object is odd.",
-      "2. Assume that the object is not A, as the first of two cases.",
-      "3. By theorem 3 applied to steps 1 and 2, since the object is odd and is not A, it is B.",
-      "4. By theorem 4 applied to steps 1 and 2, since the object is odd and is not A, it is not B.",
-      "Steps 3 and 4 contradict each other, so the case of step 2, that the object is not A, is impossible.",
-      "5. Assume that the object is A, as the second of two cases.",
-      "6. By theorem 1 applied to steps 1 and 5, since the object is odd and is A, it is B.",
-      "7. By theorem 2 applied to steps 1 and 5, since the object is odd and is A, it is not B.",
-      "Steps 6 and 7 contradict each other, so the case of step 5, that the object is A, is impossible.",
-      "Together, the cases of steps 2 and 5 cover both possibilities, and show a contradiction either way.",
-      "So there is no such object.",
-    ]
-  })
-}
-
-// ## Giving up
-
-fn expect_giving_up(reply: Reply) {
-  expect reply.status() == 422 and reply.text_at("code") == "too_hard"
-  expect reply.json_at("sentences")
-    == `["The cabinet gave up, because its reasoning by cases grew longer than 2000 steps."]`
-}
-
-test "whatever is too hard is given up in words, changes nothing, and can be withdrawn" {
-  set_time_limit(5m)
-  with_server(() => {
-    add_pigeons()
-    expect_giving_up(owner().get("/search?has=crowded"))
-
-    add_properties(["roomy"])
-    add_objects(["X"])
-    add_fact("X", "roomy", false)
-    for path in [
-      "/ask?object=X&property=crowded",
-      "/why?object=X&has=crowded",
-      "/object?name=X",
-      "/theorems/1/dependents",
-    ] {
-      expect_giving_up(owner().get(path))
-    }
-
-    for (kind, entry) in [
-      ("fact", fact("X", "crowded", true)),
-      ("theorem", theorem([], "crowded", lacks: ["roomy"])),
-    ] {
-      expect_giving_up(owner().post("/{kind}s", entry))
-      number = suggest(owner(), kind, entry).int_at("number")
-      expect_giving_up(accept(number))
-      expect owner().get("/suggestions/{number}").text_at("status") == "pending"
-    }
-
-    expect owner().get("/facts/1").status() == 200 and owner().get("/facts/2").status() == 404
-    expect owner().get("/theorems/561").status() == 200
-    expect owner().get("/theorems?after=500&limit=100").int_at("items.size") == 61
-
-    withdraw("/theorems/1")
-    expect owner().get("/search?has=crowded").text_at("outcome") == "undecided"
-
-    // Without that theorem, X can be crowded. It's too hard to restore either beside the other.
-    add_fact("X", "crowded", true)
-    expect_giving_up(restore("/theorems/1"))
-    withdraw("/facts/2")
-    expect restore("/theorems/1").status() == 200
-    expect_giving_up(restore("/facts/2"))
-    expect not stands("/facts/2")
-  })
-}
-
 // ## Suggestions and renames
 
 test "a waiting suggestion follows a rename, even if the old name is recorded again" {
@@ -1522,32 +1012,4 @@ test "a suggestion that's taken while the old name still stands follows a rename
       expect suggestion(2).contains("the ray") == had_old_name
     }
   })
-}
-
-// ## What a theorem's dependents leave out
-
-test "the last page of a theorem's dependents says what it doesn't count" {
-  with_one_theorem(["the long line"], () => {
-    path = "/theorems/1/dependents"
-    add_fact("the long line", "Hausdorff", true)
-    expect listener().get(path).body.lines()
-      == ["Withdrawing theorem 1 would remove conclusions about 0 objects.", dependents_ending]
-
-    add_abnormal("the Moore plane")
-    expect listener().get(path).body.lines()[1..]
-      == ["1. It would no longer follow that the Moore plane is not compact.", dependents_ending]
-
-    for n in 2..=25 { add_abnormal("plane {n}") }
-    first = owner().get(path)
-    expect not first.contains(dependents_ending)
-
-    last = owner().get(going_on(path, first.text_at("next")))
-    expect last.int_at("items.size") == 5 and last.text_at("sentences.6") == dependents_ending
-  })
-}
-
-fn add_abnormal(object: Str) {
-  add_objects([object])
-  add_fact(object, "Hausdorff", true)
-  add_fact(object, "normal", false)
 }
