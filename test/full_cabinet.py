@@ -50,6 +50,25 @@ def reach_the_limits():
         assert call(409, "POST", path, last | too_many)["code"] == "quota_reached"
 
 
+def refusal(path, body):
+    reply = call(409, "POST", path, body)
+    return reply["code"], reply["sentences"][0]
+
+
+def contradict_at_the_limits():
+    """A theorem's limit comes before its counterexamples, and a fact's after its contradictions."""
+    refuted = {"premises": names(955), "conclusion": name(999)}
+    assert refusal("/theorems", refuted) == ("quota_reached", "There are already 5000 theorems, which is the limit.")
+    call(200, "DELETE", "/theorems/5000")
+    assert refusal("/theorems", refuted)[0] == "contradiction"
+    call(200, "POST", "/theorems/5000/restore")
+
+    opposite = {"object": name(2000), "property": name(1), "holds": False}
+    assert refusal("/facts", opposite)[0] == "contradiction"
+    consistent = opposite | {"property": name(2)}
+    assert refusal("/facts", consistent) == ("quota_reached", "There are already 100000 facts, which is the limit.")
+
+
 def ask_questions():
     found = call(200, "GET", "/search", has=names(1), lacks=names(15), limit=100)
     assert (found["match_count"], found["undecided_count"]) == (1000, 1)
@@ -113,6 +132,7 @@ def withdraw():
 with running():
     sql(FILL)
     reach_the_limits()
+    contradict_at_the_limits()
     ask_questions()
     go_on_from_pages()
     restore()

@@ -2,8 +2,8 @@
 import keys
 import server/scenarios
 import ../main { fake_keys }
-import ./cabinets { with_topology }
-import ./helpers { add_fact, fact, listener, owner, withdraw }
+import ./cabinets { with_moore_plane, with_topology }
+import ./helpers { add_account, add_fact, expect_refusal, fact, listener, owner, withdraw }
 
 with scenarios
 with Keys, keys.KeyChecks = fake_keys()
@@ -42,5 +42,18 @@ test "a fact that contradicts the theorems is refused, with the deduction" {
       "4. By fact 2, the Sorgenfrey plane is not normal.",
       "Steps 3 and 4 contradict each other, so the Sorgenfrey plane is not compact.",
     ]
+  })
+}
+
+test "a fact is withdrawn once, and a second try says who did it" {
+  with_moore_plane(() => {
+    expect add_account("Ann", :collaborator).delete("/facts/2").json_at("sentences")
+      == `["Withdrew fact 2: the Moore plane is not normal."]`
+    expect_refusal(
+      owner().delete("/facts/2"),
+      409,
+      "already_withdrawn",
+      "Fact 2 was already withdrawn by Ann.",
+    )
   })
 }

@@ -119,8 +119,8 @@ pub fn going_on(path: Str, after: Str) -> Text {
 
 // ## Checking
 
-pub fn expect_conflict(reply: Reply, code: Str, sentence: Str) {
-  expect reply.status() == 409 and reply.text_at("code") == code
+pub fn expect_refusal(reply: Reply, status: Int, code: Str, sentence: Str) {
+  expect reply.status() == status and reply.text_at("code") == code
   expect reply.text_at("sentences.0") == sentence
 }
 

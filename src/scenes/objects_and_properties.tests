@@ -1,9 +1,10 @@
 // Recording, listing, amending and removing objects and properties.
+import json
 import keys
 import server/scenarios { Reply }
 import ../audit { outcome_of }
 import ../main { fake_keys, with_server }
-import ./cabinets { with_examples }
+import ./cabinets { with_examples, with_moore_plane }
 import ./helpers {
   accept, add_objects, add_properties, listener, named, object_path, owner, rename, suggest,
   verdict, withdraw,
@@ -122,5 +123,42 @@ test "an object or a property is removed only once nothing that stands mentions 
     }
 
     expect verdict("the Sorgenfrey plane", "compact") == "lacks"
+  })
+}
+
+test "amending an object keeps what it leaves out, and removing it uses the recorded name" {
+  with_moore_plane(() => {
+    torus = object_path("the torus")
+    body = `{"name":"the torus","description":"A product of two circles."}`
+    expect listener().post("/objects", body).body == "Recorded the object the torus.\n"
+    expect listener().patch(torus, named("the Torus")).body == "Amended the object the Torus.\n"
+    described = listener().get(torus).body.lines().map(line => copy line)
+    expect described[1] == "Description: A product of two circles."
+
+    expect owner().patch(torus, `{"description":""}`).status() == 200
+    expect listener().get(torus).body.lines().map(line => copy line)
+      == described[..1] + described[2..]
+    expect listener().delete(torus).body == "Removed the object the Torus.\n"
+  })
+}
+
+test "amending a property keeps what it leaves out, and null takes its own words away" {
+  with_moore_plane(() => {
+    body = json.object()
+      .put("name", "FPP")
+      .put("description", "Every self-map fixes a point.")
+      .put("affirmed", "has a fixed point")
+      .put("denied", "has no fixed point")
+      .finish()
+    expect listener().post("/properties", body).body == "Recorded the property FPP.\n"
+    expect listener().patch("/property?name=FPP", named("fixed")).body.lines() == [
+      "The property fixed: an object either has a fixed point or has no fixed point.",
+      "Description: Every self-map fixes a point.",
+    ]
+
+    fixed = "/property?name=fixed"
+    expect owner().patch(fixed, `{"affirmed":null,"denied":null}`).text_at("sentences.0")
+      == "The property fixed: an object either is fixed or is not fixed."
+    expect listener().delete(fixed).body == "Removed the property fixed.\n"
   })
 }

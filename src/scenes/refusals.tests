@@ -5,10 +5,10 @@ import server/db
 import server/scenarios { set_peer }
 import server/test_db
 import ../main { fake_keys, with_server }
-import ./cabinets { with_examples, with_topology }
+import ./cabinets { with_examples, with_moore_plane, with_topology }
 import ./helpers {
-  add_account, fact, listener, named, object_path, owner, question, suggest, theorem, verdict,
-  withdraw,
+  add_account, expect_refusal, fact, listener, named, object_path, owner, question, suggest,
+  theorem, verdict, withdraw,
 }
 
 with scenarios
@@ -92,5 +92,42 @@ test "a contradiction that's put straight into the database is named, and can be
 
     withdraw("/facts/5")
     expect owner().get("/search?has=compact").json_at("matches") == `["the circle"]`
+  })
+}
+
+test "a number that was never used gets 404, and says what kind of entry it isn't" {
+  with_moore_plane(() => {
+    for (path, sentence) in [
+      ("/facts/99", "There is no fact 99."),
+      ("/theorems/99", "There is no theorem 99."),
+      ("/suggestions/99", "There is no suggestion 99."),
+      ("/theorems/99/dependents", "There is no theorem 99, or it has been withdrawn."),
+    ] {
+      expect_refusal(owner().get(path), 404, "not_found", sentence)
+    }
+  })
+}
+
+test "an unknown object is refused before an unknown property, and a bad after before either" {
+  with_moore_plane(() => {
+    for refused in [
+      owner().get("/why?object=the+knot&has=tiny"),
+      owner().get(question("the knot", "tiny")),
+      owner().post("/facts", fact("the knot", "tiny", true)),
+    ] {
+      expect_refusal(refused, 404, "not_found", "There is no object named the knot.")
+    }
+
+    sentence = "Name at least one property that the object has or lacks."
+    expect_refusal(owner().get("/why?object=the+long+line"), 400, "trivial", sentence)
+
+    for path in [
+      "/search?has=tiny&after=3",
+      "/theorems?about=tiny&after=x",
+      "/theorems/99/dependents?after=",
+    ] {
+      refused = owner().get(path)
+      expect refused.status() == 400 and refused.text_at("code") == "invalid_after"
+    }
   })
 }

@@ -7,7 +7,7 @@ import ../audit { outcome_of }
 import ../main { fake_keys, with_server }
 import ./cabinets { add_pigeons }
 import ./helpers {
-  accept, add_objects, add_properties, expect_conflict, fact, named, owner, restore, suggest,
+  accept, add_objects, add_properties, expect_refusal, fact, named, owner, restore, suggest,
   theorem, withdraw,
 }
 
@@ -69,7 +69,7 @@ test "whatever stands is known as a repeat by every way in, though nothing can b
         accept(suggest(owner(), kind, body).int_at("number")),
         restore("/{kind}s/{number - 1}"),
       ] {
-        expect_conflict(reply, "already_recorded", "That is already {kind} {number}.")
+        expect_refusal(reply, 409, "already_recorded", "That is already {kind} {number}.")
       }
     }
 

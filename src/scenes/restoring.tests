@@ -11,7 +11,7 @@ import ../vocabulary
 import ./cabinets { with_moore_plane }
 import ./helpers {
   add_account, add_fact, add_objects, add_properties, add_theorem, begin_audit, draw_search,
-  expect_conflict, fact, listener, object_path, owner, question, rename, restore, stands, verdict,
+  expect_refusal, fact, listener, object_path, owner, question, rename, restore, stands, verdict,
   withdraw,
 }
 
@@ -37,7 +37,7 @@ test "a restored fact counts again, and uses up no number" {
 
 test "only an editor restores a fact, and only one that's withdrawn" {
   with_moore_plane(() => {
-    expect_conflict(restore("/facts/2"), "not_withdrawn", "Fact 2 is not withdrawn.")
+    expect_refusal(restore("/facts/2"), 409, "not_withdrawn", "Fact 2 is not withdrawn.")
     expect restore("/facts/99").status() == 404
 
     withdraw("/facts/1")
@@ -50,7 +50,7 @@ test "a fact isn't restored while it stands under another number" {
   with_moore_plane(() => {
     withdraw("/facts/1")
     add_fact("the Moore plane", "Hausdorff", true)
-    expect_conflict(restore("/facts/1"), "already_recorded", "That is already fact 4.")
+    expect_refusal(restore("/facts/1"), 409, "already_recorded", "That is already fact 4.")
 
     withdraw("/facts/4")
     expect restore("/facts/1").status() == 200
@@ -83,7 +83,7 @@ test "a fact isn't restored against what has been recorded since" {
     // The first is its opposite, and the second implies that.
     for at, property in ["normal", "compact"] {
       add_fact("the Moore plane", property, true)
-      expect_conflict(restore("/facts/2"), "contradiction", objection)
+      expect_refusal(restore("/facts/2"), 409, "contradiction", objection)
       expect not stands("/facts/2")
       withdraw("/facts/{4 + at}")
     }
@@ -115,7 +115,7 @@ test "a restored theorem has its source and its first recorder, and explains wha
 
 test "only an editor restores a theorem, and only one that's withdrawn and not deleted" {
   with_moore_plane(() => {
-    expect_conflict(restore("/theorems/1"), "not_withdrawn", "Theorem 1 is not withdrawn.")
+    expect_refusal(restore("/theorems/1"), 409, "not_withdrawn", "Theorem 1 is not withdrawn.")
     expect restore("/theorems/99").status() == 404
 
     withdraw("/theorems/1")
@@ -131,7 +131,7 @@ test "a theorem isn't restored while it stands under another number" {
   with_moore_plane(() => {
     withdraw("/theorems/1")
     add_theorem(["Hausdorff", "compact"], "normal")
-    expect_conflict(restore("/theorems/1"), "already_recorded", "That is already theorem 2.")
+    expect_refusal(restore("/theorems/1"), 409, "already_recorded", "That is already theorem 2.")
   })
 }
 
@@ -157,7 +157,7 @@ test "a theorem isn't restored if a counterexample has been recorded since" {
     withdraw("/theorems/1")
     add_fact("the Moore plane", "compact", true)
     objection = "That can't be recorded, because the Moore plane is a counterexample."
-    expect_conflict(restore("/theorems/1"), "contradiction", objection)
+    expect_refusal(restore("/theorems/1"), 409, "contradiction", objection)
     expect not stands("/theorems/1")
   })
 }
@@ -172,7 +172,7 @@ test "a theorem isn't restored if it would now leave no possible object" {
     add_theorem([], "B", lacks: ["A"], holds: false)
 
     objection = "That can't be recorded, because it would leave no possible object."
-    expect_conflict(restore("/theorems/1"), "contradiction", objection)
+    expect_refusal(restore("/theorems/1"), 409, "contradiction", objection)
   })
 }
 

@@ -6,8 +6,8 @@ import ../logic/knowledge { Description }
 import ../main { fake_keys, with_server }
 import ../notebook { implication }
 import ../vocabulary
-import ./cabinets { with_examples, with_spaces }
-import ./helpers { add_fact, begin_audit, fact, going_on, listener, owner }
+import ./cabinets { with_examples, with_moore_plane, with_spaces }
+import ./helpers { add_fact, add_theorem, begin_audit, fact, going_on, listener, owner }
 
 with scenarios
 with Keys, keys.KeyChecks = fake_keys()
@@ -171,5 +171,15 @@ test "a long answer lists each object once, on the right page" {
     }
 
     audit.check_dependents(1)
+  })
+}
+
+test "a search names each property once, in the order that they were recorded" {
+  with_moore_plane(() => {
+    add_theorem(["normal", "compact", "Normal"], "Hausdorff")
+    expect listener().get("/search?has=normal&has=compact&has=NORMAL").body.lines() == [
+      "Found 0 matches and 1 undecided candidate for an object that is compact and is normal.",
+      "1. the long line is undecided: it is not known whether it is compact or whether it is normal.",
+    ]
   })
 }

@@ -5,9 +5,9 @@ import tasks
 import server/scenarios
 import ../audit { outcome_of }
 import ../main { fake_keys, with_server }
-import ./cabinets { with_examples, with_topology }
+import ./cabinets { with_examples, with_moore_plane, with_topology }
 import ./helpers {
-  accept, add_account, add_objects, add_properties, expect_conflict, fact, listener, named, owner,
+  accept, add_account, add_objects, add_properties, expect_refusal, fact, listener, named, owner,
   rename, suggest, suggestion, theorem, verdict,
 }
 
@@ -39,6 +39,22 @@ test "a suggestion changes nothing until it's accepted" {
     expect accept(4).status() == 201
     expect verdict("the torus", "Lindelöf") == "has"
     expect sam.get("/suggestions?status=accepted").int_at("items.size") == 4
+  })
+}
+
+test "an accepted suggestion keeps its source, and is recorded by whoever accepted it" {
+  with_moore_plane(() => {
+    entry =
+      `{"object":"the long line","property":"normal","holds":true,"source":"Steen and Seebach"}`
+    _ = suggest(add_account("Sam", :student), "fact", entry)
+    expect add_account("Ann", :collaborator).post("/suggestions/1/accept", "").status() == 201
+    expect listener().get("/facts/4").body.lines()
+      == ["Fact 4: the long line is normal.", "Recorded by Ann. Source: Steen and Seebach"]
+    expect suggestion(1)
+      == "Suggestion 1, from Sam, was accepted by Ann. A fact, that the long line has the property normal. Source: Steen and Seebach"
+
+    declined = owner().post("/suggestions/1/decline", `{}`)
+    expect_refusal(declined, 409, "already_decided", "Suggestion 1 was already accepted.")
   })
 }
 
@@ -151,8 +167,9 @@ test "two suggestions that a rename makes the same both stay, and a third is a r
     }
 
     rename("object", "the line", "the ray")
-    expect_conflict(
+    expect_refusal(
       suggest(owner(), "fact", fact("the ray", "normal", true)),
+      409,
       "already_suggested",
       "That is already suggestion 1.",
     )

@@ -4,10 +4,10 @@ import server/scenarios
 import ../audit { outcome_of }
 import ../main { fake_keys, with_server }
 import ../notebook { implication }
-import ./cabinets { with_examples, with_topology }
+import ./cabinets { with_examples, with_moore_plane, with_topology }
 import ./helpers {
-  add_account, add_objects, add_properties, add_theorem, begin_audit, fact, listener, owner,
-  suggest, theorem, verdict, withdraw,
+  add_account, add_objects, add_properties, add_theorem, begin_audit, expect_refusal, fact,
+  listener, owner, suggest, theorem, verdict, withdraw,
 }
 
 with scenarios
@@ -135,5 +135,50 @@ test "a withdrawn theorem keeps its number, and can be recorded afresh" {
     expect owner().get("/theorems/2").text_at("sentences.0")
       == "Theorem 2, withdrawn by the owner: If an object is metrizable, then it is Hausdorff."
     expect owner().post("/theorems", theorem(["metrizable"], "Hausdorff")).int_at("number") == 3
+  })
+}
+
+test "a theorem is withdrawn once, and a second try says who did it" {
+  with_moore_plane(() => {
+    expect add_account("Ann", :collaborator).delete("/theorems/1").json_at("sentences")
+      == `["Withdrew theorem 1: If an object is compact and is Hausdorff, then it is normal."]`
+    expect_refusal(
+      owner().delete("/theorems/1"),
+      409,
+      "already_withdrawn",
+      "Theorem 1 was already withdrawn by Ann.",
+    )
+  })
+}
+
+test "a trivial theorem is told why, though an unknown name comes first unless it's suggested" {
+  with_moore_plane(() => {
+    circular = "A theorem's conclusion can't be one of its premises."
+    unknown = theorem(["tiny"], "tiny")
+    expect_refusal(
+      owner().post("/theorems", unknown),
+      404,
+      "not_found",
+      "There is no property named tiny.",
+    )
+    expect_refusal(suggest(owner(), "theorem", unknown), 400, "trivial", circular)
+
+    for (conclusion, sentence) in [
+      ("normal", "A theorem's premises can't include both a property and its absence."),
+      ("compact", circular),
+    ] {
+      body = theorem(["compact"], conclusion, lacks: ["compact"])
+      expect_refusal(owner().post("/theorems", body), 400, "trivial", sentence)
+      expect_refusal(suggest(owner(), "theorem", body), 400, "trivial", sentence)
+    }
+  })
+}
+
+test "a theorem names each premise once, in the order that the properties were recorded" {
+  with_moore_plane(() => {
+    recorded = owner().post("/theorems", theorem(["normal", "compact", "Normal"], "Hausdorff"))
+    expect recorded.json_at("sentences")
+      == `["Recorded theorem 2: If an object is compact and is normal, then it is Hausdorff."]`
+    expect recorded.json_at("premises") == `["compact","normal"]`
   })
 }
