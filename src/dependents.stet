@@ -93,7 +93,7 @@ fn page_of(
       lacks: words.names(lost.lacks),
     })
 
-    phrases = lost.has.map(id => words.phrase(id)) + lost.lacks.map(id => words.phrase(id, false))
+    phrases = words.phrases(lost.statements())
     lines.push(
       "{page.items.size}. It would no longer follow that {example.name} {phrases.join(", or that it ")}."
     )

@@ -8,8 +8,8 @@ import ./logic/withdrawal { follows }
 import ./wording { Wording, series }
 
 // The object's facts are consistent with the theorems, and together they settle this.
-pub spec fn is_known(theory: Theory, example: Example, property: Int, holds: Bool) -> Bool {
-  follows(theory.theorems, example.description(), property, holds)
+pub spec fn is_known(theory: Theory, example: Example, statement: Statement) -> Bool {
+  follows(theory.theorems, example.description(), statement)
     and any world: World { is_possible(world, theory.theorems, example.description()) }
 }
 
@@ -18,20 +18,19 @@ pub fn why(
   words: Wording,
   theory: Theory,
   example: Example,
-  property: Int,
-  holds: Bool,
+  goal: Statement,
   edit budget: Budget,
 ) -> List<Text> {
-  proved require is_known(theory, example, property, holds)
+  proved require is_known(theory, example, goal)
   claim never panics except [Wording.property]
   claim if fails { theory.may_take_cases() }
 
-  (grounds, goal) = (Grounds { facts: example.facts }, Statement { property, holds })
+  grounds = Grounds { facts: example.facts }
   supposed = Grounds { ..grounds, assumed: Description.of([goal.opposite()]) }
   found = deduction.derive(theory, grounds, goal, edit budget)
     else deduction.refute(theory, supposed, edit budget)
     else panic("it's known to follow")
-  tell(words, example.name, found, "{example.name} {words.phrase(property, holds)}")
+  tell(words, example.name, found, "{example.name} {words.phrase(goal)}")
 }
 
 // Says why the object matches, with a deduction for each property.
@@ -42,15 +41,14 @@ pub fn why_it_matches(
   wanted: Description,
   edit budget: Budget,
 ) -> List<Text> {
-  proved require every property in wanted.has { is_known(theory, example, property, true) }
-  proved require every property in wanted.lacks { is_known(theory, example, property, false) }
+  proved require every each in wanted.statements() { is_known(theory, example, each) }
   claim never panics except [Wording.property]
   claim if fails { theory.may_take_cases() }
 
   var sentences = List<Text>()
-  for (property, holds) in wanted.has.map(id => (id, true)) + wanted.lacks.map(id => (id, false)) {
-    sentences.push("Here is why it {words.phrase(property, holds)}.")
-    sentences += why(words, theory, example, property, holds, edit budget)
+  for goal in wanted.statements() {
+    sentences.push("Here is why it {words.phrase(goal)}.")
+    sentences += why(words, theory, example, goal, edit budget)
   }
 
   sentences
@@ -177,7 +175,7 @@ fn Telling.open_case(
   claim never panics except [Wording.property]
   claim result.1.can_be_told()
 
-  assumption = "{@subject} {@words.says(assumed)}"
+  assumption = "{@subject} {@words.phrase(assumed)}"
   number = @add_step("Assume that {assumption}, as the {which} of two cases.")
   earlier[assumed] = number
   (number, :part(part, earlier, "the case of step {number}, that {assumption}, is impossible"))
@@ -194,7 +192,7 @@ fn Telling.sentence(self, step: Step, earlier: StepNumbers) -> Text {
   proved require every each in step.cited() { earlier.has(each) }
   claim never panics except [Wording.property]
 
-  phrase = @words.says(step.says)
+  phrase = @words.phrase(step.says)
   match step.reason {
     :fact(number) => "By fact {number}, {@subject} {phrase}."
     :assumption => "Assume that {@subject} {phrase}."
@@ -209,6 +207,6 @@ fn Telling.applied_to(self, cited: [Statement], earlier: StepNumbers) -> Text {
   claim never panics except [Wording.property]
 
   noun = if cited.size == 1 { "step" } else { "steps" }
-  phrases = cited.sorted_by(each => number_of(each, earlier)).map(each => @words.says(each))
+  phrases = @words.phrases(cited.sorted_by(each => number_of(each, earlier)))
   "applied to {noun} {cite(cited, earlier)}, since {@subject} {series(phrases)}"
 }

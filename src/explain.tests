@@ -56,10 +56,9 @@ test "every yes and every no can be checked by ear" (
       verdict = model.verdict(theory.theorems, model.recorded(example.facts), property)
       if verdict == :unknown { continue }
 
-      holds = verdict == :has
-      var listener =
-        listener_to(theory, example, why(words, theory, example, property, holds, edit budget))
-      listener.hears_why(property, holds)
+      goal = Statement { property, holds: verdict == :has }
+      var listener = listener_to(theory, example, why(words, theory, example, goal, edit budget))
+      listener.hears_why(property, goal.holds)
       listener.hears_no_more()
     }
   }
@@ -103,7 +102,7 @@ test "a theorem with ten premises is read out whole, past step 9" {
     + [Fact { number: 109, property: 11, holds: false }]
   example = Example { name: "the line", facts }
   var budget = Budget {}
-  sentences = why(words_for(12), theory, example, 9, false, edit budget)
+  sentences = why(words_for(12), theory, example, lacks(9), edit budget)
   expect sentences.last() == "Steps 12 and 13 contradict each other, so the line is not T9."
   expect sentences[11].starts_with("12. By theorem 1002 applied to steps 3 and 11, since ")
 
@@ -120,12 +119,12 @@ test "cases within cases can be checked by ear" {
     example = example_of(theory, List.filled_by(rng.below(2), _ => (Small(0), rng.below(2) == 0)))
     for property in 0..model.property_count {
       verdict = model.verdict(theory.theorems, model.recorded(example.facts), property) else break
-      holds = verdict.holds() else continue
-      sentences = why(words, theory, example, property, holds, edit budget)
+      goal = verdict.statement(property) else continue
+      sentences = why(words, theory, example, goal, edit budget)
       if sentences.any(each => each.starts_with("So the case of step ")) { nested += 1 }
 
       var listener = listener_to(theory, example, sentences)
-      listener.hears_why(property, holds)
+      listener.hears_why(property, goal.holds)
       listener.hears_no_more()
     }
   }

@@ -12,7 +12,7 @@ import ./effort
 import ./explain
 import ./logic/budget { Budget, TooHard }
 import ./logic/knowledge { is_possible }
-import ./logic/theory { Theory, World }
+import ./logic/theory { Statement, Theory, World, is_true }
 import ./names { Name, Remark }
 import ./objects
 import ./properties
@@ -33,35 +33,35 @@ pub data NewFact is Json { object: Name, property: Name, holds: Bool, source: Re
 // What already follows from the theorems may be recorded too, and then outlasts them.
 pub fn add(editor: Editor, edit tx: Tx, request: Request, new: NewFact) -> Response {
   // With the new fact, there's still a way for the object to be.
-  claim before insert(_, _, object_id, property_id, holds, _) {
+  claim before insert(_, _, object_id, inserted, _) {
     last cabinet.standing_theory returned standing
       and last cabinet.example(_, examined) returned its
       and examined.id == object_id
       and any world: World {
-        is_possible(world, standing.theorems, its.description()) and world.has(property_id) == holds
+        is_possible(world, standing.theorems, its.description()) and is_true(world, inserted)
       }
   }
 
   object = objects.named(edit tx, new.object)
-  property = properties.named(edit tx, new.property)
+  fact = Statement { property: properties.named(edit tx, new.property).id, holds: new.holds }
   example = cabinet.example(edit tx, object)
-  check_not_repeated(example, property.id, new.holds)
+  check_not_repeated(example, fact)
 
   theory = cabinet.standing_theory(edit tx)
-  check_consistent(edit tx, theory, example, property.id, new.holds) catch TooHard(limit) {
+  check_consistent(edit tx, theory, example, fact) catch TooHard(limit) {
     fail effort.giving_up(limit)
   }
 
   check_room(edit tx)
 
-  number = insert(editor, edit tx, object.id, property.id, new.holds, new.source)
+  number = insert(editor, edit tx, object.id, fact, new.source)
   (added, statement) = numbered(edit tx, number)
   reply.send(request, added, ["Recorded fact {number}: {statement}"], status: 201)
 }
 
 // This comes before any reasoning, which could give up and hide that the fact is recorded.
-fn check_not_repeated(example: Example, property: Int, holds: Bool) {
-  if example.fact_about(property) is some(same) and same.holds == holds {
+fn check_not_repeated(example: Example, fact: Statement) {
+  if example.fact_about(fact.property) is some(same) and same.holds == fact.holds {
     fail reply.refuse(:already_recorded, "That is already fact {same.number}.")
   }
 }
@@ -71,28 +71,22 @@ fn check_room(edit tx: Tx) {
   Quota.facts.check_room(row.required(used))
 }
 
-fn check_consistent(edit tx: Tx, theory: Theory, example: Example, property: Int, holds: Bool) {
+fn check_consistent(edit tx: Tx, theory: Theory, example: Example, fact: Statement) {
   var budget = Budget {}
   known = example.knowledge(theory, edit budget)
-  if not known.refutes_fact(property, holds, edit budget) { return }
+  if not known.refutes_fact(fact, edit budget) { return }
 
   words = Wording.load(edit tx)
-  reasons = explain.why(words, theory, example, property, not holds, edit budget)
-  objection = "That can't be recorded, because {example.name} {words.phrase(property, not holds)}."
+  reasons = explain.why(words, theory, example, fact.opposite(), edit budget)
+  objection = "That can't be recorded, because {example.name} {words.phrase(fact.opposite())}."
   fail reply.refuse(:contradiction, objection, reasons)
 }
 
-fn insert(
-  editor: Editor,
-  edit tx: Tx,
-  object: Int,
-  property: Int,
-  holds: Bool,
-  source: Str,
-) -> Int {
+fn insert(editor: Editor, edit tx: Tx, object: Int, fact: Statement, source: Str) -> Int {
   row.required(tx.execute_one<Int>("""
     insert into {editor.facts()} (object_id, property_id, holds, source, recorded_by)
-    values ({object}, {property}, {holds}, {source}, {editor.account_id}) returning number
+    values ({object}, {fact.property}, {fact.holds}, {source}, {editor.account_id})
+    returning number
     """))
 }
 
@@ -131,11 +125,12 @@ fn restore(editor: Editor, edit tx: Tx, request: Request, number: Int) -> Respon
 
   object = objects.named(edit tx, current.object)
   property = properties.named(edit tx, current.property)
+  restoring = Statement { property: property.id, holds: current.holds }
   example = cabinet.example(edit tx, object)
-  check_not_repeated(example, property.id, current.holds)
+  check_not_repeated(example, restoring)
 
   theory = cabinet.standing_theory(edit tx)
-  check_consistent(edit tx, theory, example, property.id, current.holds) catch TooHard(limit) {
+  check_consistent(edit tx, theory, example, restoring) catch TooHard(limit) {
     fail effort.giving_up(limit)
   }
 

@@ -76,9 +76,9 @@ fn profile(
 }
 
 fn finding_sentence(words: Wording, id: Int, verdict: Verdict, fact: Int?) -> Text {
-  holds = verdict.holds() else return "It is not known whether it {words.phrase(id)}."
+  statement = verdict.statement(id) else return "It is not known {words.whether(id)}."
   basis: Text = if fact is some(number) { "fact {number}" } else { "deduction" }
-  "It {words.phrase(id, holds)}, by {basis}."
+  "It {words.phrase(statement)}, by {basis}."
 }
 
 data Question is http.Query { object: Name, property: Name }
@@ -118,6 +118,6 @@ fn decide(
 ) -> (Verdict, List<Text>) {
   known = example.knowledge(theory, edit budget)
   verdict = known.verdict(property, edit budget)
-  holds = verdict.holds() else return (verdict, [])
-  (verdict, explain.why(words, theory, example, property, holds, edit budget))
+  statement = verdict.statement(property) else return (verdict, [])
+  (verdict, explain.why(words, theory, example, statement, edit budget))
 }

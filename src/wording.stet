@@ -24,20 +24,27 @@ pub fn Wording.name(self, id: Int) -> Text { @property(id).name }
 
 pub fn Wording.names(self, ids: [Int]) -> List<Text> { ids.map(id => @name(id)) }
 
-pub fn Wording.phrase(self, id: Int, holds: Bool = true) -> Text { @property(id).phrase(holds) }
-
-pub fn Wording.says(self, statement: Statement) -> Text {
-  @phrase(statement.property, statement.holds)
+// What follows an object's name to say this of it.
+pub fn Wording.phrase(self, statement: Statement) -> Text {
+  @property(statement.property).phrase(statement.holds)
 }
 
+pub fn Wording.phrases(self, statements: [Statement]) -> List<Text> {
+  statements.map(each => @phrase(each))
+}
+
+// As in "whether it is compact".
+pub fn Wording.whether(self, id: Int) -> Text { "whether it {@property(id).phrase(true)}" }
+
 pub fn Wording.implication(self, premises: [Statement], conclusion: Statement) -> Text {
-  "If an object {series(premises.map(each => @says(each)))}, then it {@says(conclusion)}."
+  "If an object {series(@phrases(premises))}, then it {@phrase(conclusion)}."
 }
 
 // As in "is compact and is normal but is not metrizable".
 pub fn Wording.description(self, wanted: Description) -> Text {
-  has = series(wanted.has.map(id => @phrase(id)))
-  lacks = series(wanted.lacks.map(id => @phrase(id, false)))
+  statements = wanted.statements()
+  has = series(@phrases(statements.filter(each => each.holds)))
+  lacks = series(@phrases(statements.filter(each => not each.holds)))
   if wanted.has.is_empty() {
     lacks
   } else if wanted.lacks.is_empty() {
@@ -48,7 +55,7 @@ pub fn Wording.description(self, wanted: Description) -> Text {
 }
 
 pub fn Wording.undecided(self, object: Str, unknown: [Int]) -> Text {
-  questions = series(unknown.map(id => "whether it {@phrase(id)}"), "or")
+  questions = series(unknown.map(id => @whether(id)), "or")
   "{object} is undecided: it is not known {questions}."
 }
 

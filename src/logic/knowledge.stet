@@ -117,10 +117,11 @@ fn Knowledge.entails(self, statements: [Statement], edit budget: Budget) -> Bool
 
 pub type Verdict = has | lacks | unknown
 
-pub fn Verdict.holds(self) -> Bool? {
+// Returns what this verdict on a property says of the object.
+pub fn Verdict.statement(self, property: Property) -> Statement? {
   match self {
-    :has => true
-    :lacks => false
+    :has => Statement { property, holds: true }
+    :lacks => Statement { property, holds: false }
     :unknown => none
   }
 }
@@ -227,15 +228,15 @@ pub fn Knowledge.unknown_among(self, wanted: Description, edit budget: Budget) -
 }
 
 // Returns whether recording this fact would leave no way for the object to be.
-pub fn Knowledge.refutes_fact(self, property: Property, holds: Bool, edit budget: Budget) -> Bool {
+pub fn Knowledge.refutes_fact(self, fact: Statement, edit budget: Budget) -> Bool {
   claim never panics
   claim terminates
   claim if fails { @theory.may_take_cases() }
   claim if succeeds {
-    result == every world: World { not (@may_be(world) and world.has(property) == holds) }
+    result == every world: World { not (@may_be(world) and is_true(world, fact)) }
   }
 
-  not @allows([Statement { property, holds }], edit budget)
+  not @allows([fact], edit budget)
 }
 
 // Returns whether recording this theorem would leave no way for the object to be.

@@ -1,16 +1,11 @@
 // Which conclusions would go if a theorem were withdrawn.
 import ./budget { Budget }
 import ./knowledge { Description, Knowledge, counterexample_to, is_possible }
-import ./theory { Property, Theorem, Theory, World, are_true, is_true, obeys }
+import ./theory { Property, Statement, Theorem, Theory, World, are_true, is_true, obeys }
 
-pub spec fn follows(
-  theorems: [Theorem],
-  given: Description,
-  property: Property,
-  holds: Bool,
-) -> Bool {
+pub spec fn follows(theorems: [Theorem], given: Description, statement: Statement) -> Bool {
   every world: World {
-    if is_possible(world, theorems, given) { world.has(property) == holds }
+    if is_possible(world, theorems, given) { is_true(world, statement) }
   }
 }
 
@@ -57,13 +52,13 @@ pub fn Withdrawal.losses(
 
   claim if succeeds {
     every property in properties {
-      result.has.has(property) == @loses(known.given, property, true)
+      result.has.has(property) == @loses(known.given, Statement { property, holds: true })
     }
   }
 
   claim if succeeds {
     every property in properties {
-      result.lacks.has(property) == @loses(known.given, property, false)
+      result.lacks.has(property) == @loses(known.given, Statement { property, holds: false })
     }
   }
 
@@ -77,12 +72,9 @@ pub fn Withdrawal.losses(
 
   var lost = Description {}
   for done, property in properties {
-    invariant every each: Property {
-      lost.has.has(each) == (properties[..done].has(each) and @loses(known.given, each, true))
-    }
-
-    invariant every each: Property {
-      lost.lacks.has(each) == (properties[..done].has(each) and @loses(known.given, each, false))
+    invariant every each: Statement {
+      (if each.holds { lost.has.has(each.property) } else { lost.lacks.has(each.property) })
+        == (properties[..done].has(each.property) and @loses(known.given, each))
     }
 
     verdict = known.verdict(property, edit budget)
@@ -93,19 +85,17 @@ pub fn Withdrawal.losses(
   lost
 }
 
-pub spec fn Withdrawal.loses(self, given: Description, property: Property, holds: Bool) -> Bool {
-  follows(@before.theorems, given, property, holds)
-    and not follows(@after.theorems, given, property, holds)
+pub spec fn Withdrawal.loses(self, given: Description, statement: Statement) -> Bool {
+  follows(@before.theorems, given, statement) and not follows(@after.theorems, given, statement)
 }
 
 // A withdrawal can only turn an answer into "unknown". It never makes a yes a no, or a no a yes.
 pub proof fn never_gives_a_new_answer(
   withdrawal: Withdrawal,
   given: Description,
-  property: Property,
-  holds: Bool,
+  statement: Statement,
 ) {
-  claim if follows(withdrawal.after.theorems, given, property, holds) {
-    follows(withdrawal.before.theorems, given, property, holds)
+  claim if follows(withdrawal.after.theorems, given, statement) {
+    follows(withdrawal.before.theorems, given, statement)
   }
 }
