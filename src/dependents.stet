@@ -56,7 +56,7 @@ fn list(_: Reader, request: Request, number: Int, start: Start) -> Response {
   (page, lines) = page_of(words, examples[examined..], time, example => {
     effort.reason(request, budget => {
       known = example.knowledge(theory, edit budget)
-      withdrawal.losses(known, words.ids(), edit budget)
+      withdrawal.dependents(known, words.ids(), edit budget)
     })
   })
 
@@ -72,7 +72,7 @@ fn page_of(
   words: Wording,
   examples: [Example],
   time: Duration,
-  losses: fn(Example) -> Description fails error.Error,
+  dependents_in: fn(Example) -> Description fails error.Error,
 ) -> (Dependents, List<Text>) {
   deadline = Clock.monotonic() + time
   var page = Dependents {}, lines = List<Text>()
@@ -84,7 +84,7 @@ fn page_of(
       break
     }
 
-    lost = losses(example)
+    lost = dependents_in(example)
     if lost.has.is_empty() and lost.lacks.is_empty() { continue }
 
     page.items.push(Dependent {

@@ -1,6 +1,6 @@
 // Reasoning by cases, for what applying the theorems leaves open.
 import ./budget { Budget, StepLimit, TooHard, max_steps }
-import ./deduction { Draft, Grounds }
+import ./deduction { Draft, Grounds, max_count_to_extend }
 import ./guess { Guess }
 import ./theory {
   Closure, Settled, Statement, Theorem, Theory, World, agrees, grew_from, is_chain, is_closed,
@@ -143,7 +143,7 @@ spec fn refutes_case(
 ) -> Bool {
   draft.is_sound(theorems, Grounds {}, none)
     and draft.needed.has(assumed)
-    and draft.step_count <= 1 << 50
+    and draft.step_count <= max_count_to_extend
     and every each: Statement {
       if draft.needed.has(each) { around.has(each) or each == assumed }
     }

@@ -4,12 +4,12 @@ import ./cases
 import ./guess { Guess }
 import ./knowledge { Description, fits, is_possible }
 import ./theory {
-  Closure, Inference, Property, Settled, Statement, Theorem, Theory, World, came_before, can_give,
+  Closure, Inference, PropertyId, Settled, Statement, Theorem, Theory, World, came_before, can_give,
   grew_from, is_chain, is_closed, is_true, needs, needs_no_cases,
 }
 
 // It's on record that an object has a property, or that it lacks it.
-pub data Fact { number: Int, property: Property, holds: Bool }
+pub data Fact { number: Int, property: PropertyId, holds: Bool }
 
 // `cited` is what the earlier steps say that the theorem is applied to.
 pub type Reason =
@@ -32,7 +32,7 @@ pub fn Step.cited(self) -> [Statement] {
 pub type Deduction =
   | step(Step, rest: Deduction)
   | shown(Statement)
-  | contradiction(Property)
+  | contradiction(PropertyId)
   | cases(Statement, if_true: Deduction, if_false: Deduction)
 
 // What a deduction may start from.
@@ -211,13 +211,13 @@ pub fn Deduction.steps(self) -> List<Step> {
 }
 
 pub fn Grounds.description(self) -> Description {
-  claim every property: Property {
+  claim every property: PropertyId {
     result.has.has(property)
       == (@assumed.has.has(property)
         or any fact in @facts { fact.property == property and fact.holds })
   }
 
-  claim every property: Property {
+  claim every property: PropertyId {
     result.lacks.has(property)
       == (@assumed.lacks.has(property)
         or any fact in @facts { fact.property == property and not fact.holds })
@@ -331,7 +331,7 @@ fn refute_by_cases(theory: Theory, grounds: Grounds, edit budget: Budget) -> Ded
 }
 
 fn refute_forwards(
-  clash: Property,
+  clash: PropertyId,
   closure: Closure,
   theorems: [Theorem],
   grounds: Grounds,
@@ -376,6 +376,12 @@ fn Grounds.cite(self, says: Statement) -> Step? {
 // `needed` is what it cites and has no step for yet.
 pub data Draft { deduction: Deduction, needed: Set<Statement>, step_count: Size = 0 }
 
+// No draft comes near these step counts. They're only there to prove that a count fits in a Size,
+// which goes up to 2^56. Extending a draft adds a step for each item of a few lists, and a list has
+// at most 2^48 items. So one that starts within the first count stays below the second.
+pub const max_count_to_extend = 1 << 50
+const max_count_to_add_step = 1 << 54
+
 pub spec fn Draft.is_in_order(self) -> Bool {
   wastes_nothing(@deduction)
     and @step_count == length(@deduction)
@@ -403,7 +409,7 @@ pub spec fn Draft.builds_on(self, earlier: Draft, theorems: [Theorem], grounds: 
     }
 }
 
-pub fn Draft.of_clash(property: Property) -> Draft {
+pub fn Draft.of_clash(property: PropertyId) -> Draft {
   claim result.deduction is :contradiction(named) and named == property
   claim result.is_in_order() and result.step_count == 0
   claim every each: Statement { result.needed.has(each) == (each.property == property) }
@@ -413,10 +419,12 @@ pub fn Draft.of_clash(property: Property) -> Draft {
 }
 
 pub fn Draft.of_cases(assumed: Statement, take first: Draft, take second: Draft) -> Draft {
-  proved require first.is_in_order(), first.needed.has(assumed), first.step_count <= 1 << 50
+  proved require first.is_in_order(),
+    first.needed.has(assumed),
+    first.step_count <= max_count_to_extend
   proved require second.is_in_order(),
     second.needed.has(assumed.opposite()),
-    second.step_count <= 1 << 50
+    second.step_count <= max_count_to_extend
   claim never panics
   claim result.is_in_order()
   claim result.deduction is :cases(split, if_true, if_false)
@@ -439,7 +447,7 @@ pub fn Draft.of_cases(assumed: Statement, take first: Draft, take second: Draft)
 }
 
 fn Draft.begin_with(edit self, take step: Step) {
-  proved require @is_in_order(), @needed.has(step.says), @step_count < 1 << 54
+  proved require @is_in_order(), @needed.has(step.says), @step_count < max_count_to_add_step
   claim never panics
   claim @is_in_order() and @step_count == old @step_count + 1
   claim @deduction is :step(first, rest)
@@ -459,7 +467,7 @@ fn Draft.begin_with(edit self, take step: Step) {
 
 // Begins it with the closure's inferences that it needs.
 pub fn Draft.retrace(edit self, closure: Closure, theorems: [Theorem]) {
-  proved require @is_in_order(), @needs_only(closure.settled), @step_count <= 1 << 50
+  proved require @is_in_order(), @needs_only(closure.settled), @step_count <= max_count_to_extend
   proved require is_chain(closure.settled, closure.applied, theorems)
   claim never panics
   claim terminates
@@ -501,7 +509,7 @@ fn apply(theorem: Theorem, says: Statement) -> Step {
 }
 
 fn Draft.cite(edit self, statement: Statement, grounds: Grounds) {
-  proved require @is_in_order(), @step_count < 1 << 54
+  proved require @is_in_order(), @step_count < max_count_to_add_step
   claim never panics
   claim @is_in_order() and @step_count <= old @step_count + 1
   claim every theorems: List<Theorem> { @builds_on(old self, theorems, grounds) }
@@ -529,7 +537,7 @@ spec fn is_traced(closure: Closure, theorems: [Theorem], grounds: Grounds) -> Bo
 
 // Begins it with the assumptions that it needs, then the facts, and then the closure's inferences.
 fn Draft.finish(edit self, closure: Closure, theorems: [Theorem], grounds: Grounds) {
-  proved require @is_in_order(), @needs_only(closure.settled), @step_count <= 1 << 50
+  proved require @is_in_order(), @needs_only(closure.settled), @step_count <= max_count_to_extend
   proved require is_traced(closure, theorems, grounds)
   claim never panics
   claim terminates

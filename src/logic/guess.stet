@@ -2,12 +2,17 @@
 import ./budget { Budget }
 import ./deduction { Step }
 import ./theory {
-  Property, Settled, Statement, Theorem, Theory, World, agrees, are_true, is_closed, is_true, obeys,
+  PropertyId, Settled, Statement, Theorem, Theory, World, agrees, are_true, is_closed, is_true,
+  obeys,
 }
 
 // `suspects` has the position of every theorem that `world` may break, and `clash_counts` says how
 // often each property has led to a clash.
-pub data Guess { world: World, suspects: List<Size> = [], clash_counts: Map<Property, u32> = Map() }
+pub data Guess {
+  world: World,
+  suspects: List<Size> = [],
+  clash_counts: Map<PropertyId, u32> = Map(),
+}
 
 spec fn is_broken(world: World, theorem: Theorem) -> Bool {
   are_true(world, theorem.premises) and not is_true(world, theorem.conclusion)

@@ -6,12 +6,12 @@ import ./budget { Budget }
 import ./cases
 import ./guess { Guess }
 import ./theory {
-  Property, Settled, Statement, Theorem, Theory, World, agrees, are_true, is_closed, is_true,
+  PropertyId, Settled, Statement, Theorem, Theory, World, agrees, are_true, is_closed, is_true,
   names_any_clash, obeys,
 }
 
 // An object's recorded facts, or what a search asks for.
-pub data Description { has: List<Property> = [], lacks: List<Property> = [] }
+pub data Description { has: List<PropertyId> = [], lacks: List<PropertyId> = [] }
 
 pub spec fn fits(world: World, description: Description) -> Bool {
   (every property in description.has { world.has(property) })
@@ -118,7 +118,7 @@ fn Knowledge.entails(self, statements: [Statement], edit budget: Budget) -> Bool
 pub type Verdict = has | lacks | unknown
 
 // Returns what this verdict on a property says of the object.
-pub fn Verdict.statement(self, property: Property) -> Statement? {
+pub fn Verdict.statement(self, property: PropertyId) -> Statement? {
   match self {
     :has => Statement { property, holds: true }
     :lacks => Statement { property, holds: false }
@@ -126,7 +126,7 @@ pub fn Verdict.statement(self, property: Property) -> Statement? {
   }
 }
 
-pub fn Knowledge.verdict(self, property: Property, edit budget: Budget) -> Verdict {
+pub fn Knowledge.verdict(self, property: PropertyId, edit budget: Budget) -> Verdict {
   claim never panics
   claim terminates
   claim if fails { @theory.may_take_cases() }
@@ -161,7 +161,7 @@ pub fn Knowledge.verdict(self, property: Property, edit budget: Budget) -> Verdi
 }
 
 // Only a claim calls this, to name a world in which every conclusion is present.
-fn Knowledge.with_every_conclusion(self, property: Property) -> World {
+fn Knowledge.with_every_conclusion(self, property: PropertyId) -> World {
   claim result.has(property) and every each in @given.has { result.has(each) }
   claim every theorem in @theory.theorems { result.has(theorem.conclusion.property) }
 
@@ -192,18 +192,18 @@ pub fn Knowledge.fit(self, wanted: Description, edit budget: Budget) -> Fit {
 }
 
 // The object may have the property, and it may lack it.
-pub spec fn Knowledge.leaves_open(self, property: Property) -> Bool {
+pub spec fn Knowledge.leaves_open(self, property: PropertyId) -> Bool {
   (any world: World { @may_be(world) and world.has(property) })
     and any world: World { @may_be(world) and not world.has(property) }
 }
 
 // Returns the properties that `wanted` names and that could still go either way.
-pub fn Knowledge.unknown_among(self, wanted: Description, edit budget: Budget) -> List<Property> {
+pub fn Knowledge.unknown_among(self, wanted: Description, edit budget: Budget) -> List<PropertyId> {
   claim never panics
   claim terminates
   claim if fails { @theory.may_take_cases() }
   claim if succeeds {
-    every property: Property {
+    every property: PropertyId {
       result.has(property)
         == ((wanted.has.has(property) or wanted.lacks.has(property)) and @leaves_open(property))
     }
@@ -215,9 +215,9 @@ pub fn Knowledge.unknown_among(self, wanted: Description, edit budget: Budget) -
   claim if succeeds and is_undecided { not result.is_empty() }
 
   named = wanted.has + wanted.lacks
-  var unknown = List<Property>()
+  var unknown = List<PropertyId>()
   for done, property in named {
-    invariant every each: Property {
+    invariant every each: PropertyId {
       unknown.has(each) == (named[..done].has(each) and @leaves_open(each))
     }
 

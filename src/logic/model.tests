@@ -2,17 +2,17 @@
 import random { Rng }
 import ./deduction { Fact }
 import ./knowledge { Description, Fit, Verdict }
-import ./theory { Property, Statement, Theorem }
+import ./theory { PropertyId, Statement, Theorem }
 
 // With so few properties, generated theorems and facts often meet.
 pub const property_count = 5
 pub type Small = Int where 0 <= it < property_count
 
-pub fn has(property: Property) -> Statement { Statement { property, holds: true } }
-pub fn lacks(property: Property) -> Statement { Statement { property, holds: false } }
+pub fn has(property: PropertyId) -> Statement { Statement { property, holds: true } }
+pub fn lacks(property: PropertyId) -> Statement { Statement { property, holds: false } }
 
 // A theorem that mentions no absence.
-pub fn implies(number: Int, premises: [Property], conclusion: Property) -> Theorem {
+pub fn implies(number: Int, premises: [PropertyId], conclusion: PropertyId) -> Theorem {
   Theorem { number, premises: premises.map(each => has(each)), conclusion: has(conclusion) }
 }
 
@@ -92,7 +92,7 @@ pub fn searches() -> List<Description> {
 }
 
 // A row of the truth table has a bit for each property.
-fn holds(row: Int, property: Property) -> Bool { ((row >> property) & 1) == 1 }
+fn holds(row: Int, property: PropertyId) -> Bool { ((row >> property) & 1) == 1 }
 
 fn says(row: Int, statement: Statement) -> Bool {
   holds(row, statement.property) == statement.holds
@@ -121,7 +121,7 @@ pub fn is_consistent(theorems: [Theorem], given: Description) -> Bool {
   fit(theorems, given, Description {}) is not none
 }
 
-pub fn verdict(theorems: [Theorem], given: Description, property: Property) -> Verdict? {
+pub fn verdict(theorems: [Theorem], given: Description, property: PropertyId) -> Verdict? {
   match try fit(theorems, given, Description { has: [property] }) {
     :matches => :has
     :excluded => :lacks

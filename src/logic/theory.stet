@@ -1,10 +1,10 @@
 // Theorems, and all that follows from some statements by applying them.
 import ./budget { Budget }
 
-pub type Property = Int
+pub type PropertyId = Int
 
 // An object has a property, or it lacks it.
-pub data Statement { property: Property, holds: Bool }
+pub data Statement { property: PropertyId, holds: Bool }
 
 pub fn Statement.opposite(self) -> Statement {
   claim result.property == @property and result.holds != @holds
@@ -18,7 +18,7 @@ pub data Theorem { number: Int, premises: List<Statement>, conclusion: Statement
 
 // One way that an object could be: it has these properties, and lacks every other. The claims
 // define "follows" by worlds, so they don't depend on how the code deduces things.
-pub type World = Set<Property>
+pub type World = Set<PropertyId>
 
 pub spec fn is_true(world: World, statement: Statement) -> Bool {
   world.has(statement.property) == statement.holds
@@ -39,7 +39,7 @@ pub spec fn has_absent_premise(theorem: Theorem) -> Bool {
 }
 
 // What has been settled about an object. A property that's in neither set is unknown.
-pub data Settled { present: World = Set(), absent: Set<Property> = Set() }
+pub data Settled { present: World = Set(), absent: Set<PropertyId> = Set() }
 
 pub fn Settled.has(self, statement: Statement) -> Bool {
   if statement.holds { @present.has(statement.property) } else { @absent.has(statement.property) }
@@ -59,40 +59,40 @@ pub spec fn agrees(world: World, settled: Settled) -> Bool {
   }
 }
 
-// `by_premise` has the positions of the theorems that each statement is a premise of, and
-// `from_absences` those of the theorems that have an absence among their premises. If there are
-// any, `by_premise` also lists each theorem under its conclusion's opposite, for its
-// contrapositives.
+// `from_absences` has the positions of the theorems that have an absence among their premises.
+// `by_trigger` has the position of each theorem under the statements that could make it apply.
+// Those are its premises, and if any theorem is in `from_absences`, its conclusion's opposite too,
+// for its contrapositives.
 pub type Theory {
   pub readonly theorems: List<Theorem>,
-  by_premise: Map<Statement, List<Size>>,
+  by_trigger: Map<Statement, List<Size>>,
   pub readonly from_absences: List<Size>,
 }
   claim every at, theorem in @theorems {
-    is_indexed(@by_premise, theorem, at, not @from_absences.is_empty())
+    is_indexed(@by_trigger, theorem, at, not @from_absences.is_empty())
   }
 
-  claim lists_only_below(@by_premise, @theorems.size)
+  claim lists_only_below(@by_trigger, @theorems.size)
   claim every at, theorem in @theorems { @from_absences.has(at) == has_absent_premise(theorem) }
   claim every at in @from_absences { at < @theorems.size }
 
 spec fn is_indexed(
-  by_premise: Map<Statement, List<Size>>,
+  by_trigger: Map<Statement, List<Size>>,
   theorem: Theorem,
   at: Int,
   is_both_ways: Bool,
 ) -> Bool {
-  (every premise in theorem.premises { is_listed(by_premise, premise, at) })
-    and (not is_both_ways or is_listed(by_premise, theorem.conclusion.opposite(), at))
+  (every premise in theorem.premises { is_listed(by_trigger, premise, at) })
+    and (not is_both_ways or is_listed(by_trigger, theorem.conclusion.opposite(), at))
 }
 
-spec fn is_listed(by_premise: Map<Statement, List<Size>>, premise: Statement, at: Int) -> Bool {
-  by_premise.get(premise) is some(positions) and positions.has(at)
+spec fn is_listed(by_trigger: Map<Statement, List<Size>>, trigger: Statement, at: Int) -> Bool {
+  by_trigger.get(trigger) is some(positions) and positions.has(at)
 }
 
-spec fn lists_only_below(by_premise: Map<Statement, List<Size>>, end: Int) -> Bool {
-  every premise: Statement {
-    if by_premise.get(premise) is some(positions) {
+spec fn lists_only_below(by_trigger: Map<Statement, List<Size>>, end: Int) -> Bool {
+  every trigger: Statement {
+    if by_trigger.get(trigger) is some(positions) {
       every at in positions { at < end }
     }
   }
@@ -111,31 +111,31 @@ pub fn Theory.new(take theorems: List<Theorem>) -> Theory {
     if theorem.premises.any(premise => not premise.holds) { from_absences.push(at) }
   }
 
-  var by_premise = Map<Statement, List<Size>>()
+  var by_trigger = Map<Statement, List<Size>>()
   for at, theorem in theorems {
-    invariant lists_only_below(by_premise, theorems.size)
+    invariant lists_only_below(by_trigger, theorems.size)
     invariant every i in 0..at {
-      is_indexed(by_premise, theorems[i], i, not from_absences.is_empty())
+      is_indexed(by_trigger, theorems[i], i, not from_absences.is_empty())
     }
 
     if not from_absences.is_empty() {
-      by_premise.get_or_insert(theorem.conclusion.opposite(), []).push(at)
+      by_trigger.get_or_insert(theorem.conclusion.opposite(), []).push(at)
     }
 
     for done, premise in theorem.premises {
-      invariant lists_only_below(by_premise, theorems.size)
+      invariant lists_only_below(by_trigger, theorems.size)
       invariant every i in 0..at {
-        is_indexed(by_premise, theorems[i], i, not from_absences.is_empty())
+        is_indexed(by_trigger, theorems[i], i, not from_absences.is_empty())
       }
 
-      invariant from_absences.is_empty() or is_listed(by_premise, theorem.conclusion.opposite(), at)
-      invariant every each in theorem.premises[..done] { is_listed(by_premise, each, at) }
+      invariant from_absences.is_empty() or is_listed(by_trigger, theorem.conclusion.opposite(), at)
+      invariant every each in theorem.premises[..done] { is_listed(by_trigger, each, at) }
 
-      by_premise.get_or_insert(premise, []).push(at)
+      by_trigger.get_or_insert(premise, []).push(at)
     }
   }
 
-  Theory { theorems, by_premise, from_absences }
+  Theory { theorems, by_trigger, from_absences }
 }
 
 // Without an absence among the premises there are no cases, so there's no reason to give up.
@@ -157,7 +157,7 @@ pub fn Theory.affected_by(self, statement: Statement) -> [Size] {
     if @may_take_cases() and theorem.conclusion.opposite() == statement { result.has(at) }
   }
 
-  if @by_premise.get(statement) is some(positions) { positions } else { [] }
+  if @by_trigger.get(statement) is some(positions) { positions } else { [] }
 }
 
 // The theorem at this position gave this. Unless that's its conclusion, a contrapositive was used.
@@ -170,7 +170,7 @@ pub data Closure {
   settled: Settled,
   gained: List<Statement>,
   applied: List<Inference>,
-  clash: Property?,
+  clash: PropertyId?,
 }
 
 // It's settled, and none of the inferences from this position on gave it.
@@ -232,7 +232,7 @@ pub spec fn is_closed(settled: Settled, theorems: [Theorem]) -> Bool {
   }
 }
 
-pub spec fn names_any_clash(clash: Property?, settled: Settled) -> Bool {
+pub spec fn names_any_clash(clash: PropertyId?, settled: Settled) -> Bool {
   if clash is some(property) {
     settled.present.has(property) and settled.absent.has(property)
   } else {
@@ -310,10 +310,10 @@ pub fn Theory.close(
     invariant is_forced(found, @theorems, start, added)
     invariant every theorem in @theorems { is_met_or_pending(theorem, found, pending[next..]) }
 
-    premise = pending[next]
+    trigger = pending[next]
     next += 1
     budget.spend(work_to_add)
-    positions = @affected_by(premise)
+    positions = @affected_by(trigger)
     budget.spend(positions.size)
 
     // Whatever joins `pending` was still to be found, which is why the outer loop ends.
@@ -441,7 +441,7 @@ proof fn one_fewer_unmet(
   }
 }
 
-proof fn first_clash(start: Settled, added: [Statement], found: Settled, clash: Property?) {
+proof fn first_clash(start: Settled, added: [Statement], found: Settled, clash: PropertyId?) {
   require names_any_clash(none, start), is_gained(start, added, found)
   require if clash is some(property) {
     any each in added { each.property == property and found.has(each.opposite()) }
@@ -456,8 +456,8 @@ proof fn next_clash(
   before: Settled,
   gives: Statement,
   after: Settled,
-  earlier: Property?,
-  clash: Property?,
+  earlier: PropertyId?,
+  clash: PropertyId?,
 ) {
   require names_any_clash(earlier, before), is_gained(before, [gives], after)
   require if earlier is none and before.has(gives.opposite()) {

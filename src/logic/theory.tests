@@ -1,6 +1,6 @@
 import ./model
 
-fn closure_of(added: [Property]) -> List<Property> {
+fn closure_of(added: [PropertyId]) -> List<PropertyId> {
   theory = Theory([model.implies(1, [3], 4), model.implies(2, [1, 2], 3), model.implies(3, [4], 3)])
 
   var budget = Budget {}

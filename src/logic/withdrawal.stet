@@ -1,7 +1,7 @@
 // Which conclusions would go if a theorem were withdrawn.
 import ./budget { Budget }
 import ./knowledge { Description, Knowledge, counterexample_to, is_possible }
-import ./theory { Property, Statement, Theorem, Theory, World, are_true, is_true, obeys }
+import ./theory { PropertyId, Statement, Theorem, Theory, World, are_true, is_true, obeys }
 
 pub spec fn follows(theorems: [Theorem], given: Description, statement: Statement) -> Bool {
   every world: World {
@@ -36,10 +36,10 @@ pub fn Withdrawal.of(before: Theory, number: Int) -> Withdrawal? {
 }
 
 // Returns what would no longer be known of an object, among these properties.
-pub fn Withdrawal.losses(
+pub fn Withdrawal.dependents(
   self,
   known: Knowledge,
-  properties: [Property],
+  properties: [PropertyId],
   edit budget: Budget,
 ) -> Description {
   proved require known.theory.theorems == @before.theorems

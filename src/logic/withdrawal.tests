@@ -13,7 +13,7 @@ test "the losses are what truth tables say they are" (rules: List<Rule>, facts: 
   for theorem in theory.theorems {
     others = theory.theorems.filter(each => each.number != theorem.number)
     now_unknown = properties.filter(each => model.verdict(others, given, each) == :unknown)
-    expect Withdrawal.of(theory, theorem.number)?.losses(known, properties, edit budget)
+    expect Withdrawal.of(theory, theorem.number)?.dependents(known, properties, edit budget)
       == Description {
         has: now_unknown.filter(each => model.verdict(theory.theorems, given, each) == :has),
         lacks: now_unknown.filter(each => model.verdict(theory.theorems, given, each) == :lacks),
