@@ -6,12 +6,12 @@ import server/http { Request, Response }
 import server/row
 import server/verbs { Verbs }
 import ./access { Editor, Identity, Reader }
-import ./cabinet { Example, ObjectName }
+import ./cabinet
+import ./counterexamples { leaves_an_object, were_checked }
 import ./effort
-import ./explain
-import ./logic/budget { Budget, TooHard }
-import ./logic/knowledge { Description, is_possible }
-import ./logic/theory { Statement, Theory, World, are_true, is_true, obeys }
+import ./logic/budget { TooHard }
+import ./logic/knowledge { Description }
+import ./logic/theory { Statement, Theory }
 import ./names { Name, Remark }
 import ./properties
 import ./quotas { Quota }
@@ -68,16 +68,21 @@ pub fn add(editor: Editor, edit tx: Tx, request: Request, new: NewTheorem) -> Re
   conclusion = Statement { property, holds: new.holds }
   new.check_not_trivial()
 
-  theory = cabinet.standing_theory(edit tx)
-  check_not_repeated(theory, premises, conclusion)
-  Quota.theorems.check_room(theory.theorems.size)
-  check_for_counterexample(edit tx, theory, premises, conclusion) catch TooHard(limit) {
-    fail effort.giving_up(limit)
-  }
+  check_can_stand(edit tx, premises, conclusion)
 
   number = insert(editor, edit tx, premises, conclusion, new.source)
   added = numbered(edit tx, number)
   reply.send(request, added, ["Recorded theorem {number}: {added.statement}"], status: 201)
+}
+
+// These are all the checks on a theorem, whether it's new or is being restored.
+fn check_can_stand(edit tx: Tx, premises: [Statement], conclusion: Statement) {
+  theory = cabinet.standing_theory(edit tx)
+  check_not_repeated(theory, premises, conclusion)
+  Quota.theorems.check_room(theory.theorems.size)
+  counterexamples.check_none(edit tx, theory, premises, conclusion) catch TooHard(limit) {
+    fail effort.giving_up(limit)
+  }
 }
 
 fn check_not_repeated(theory: Theory, premises: [Statement], conclusion: Statement) {
@@ -110,125 +115,6 @@ fn insert(
   number
 }
 
-// There's a way for the example to be that obeys the new theorem as well as the others.
-spec fn survives(
-  example: Example,
-  theory: Theory,
-  premises: [Statement],
-  conclusion: Statement,
-) -> Bool {
-  any world: World {
-    is_possible(world, theory.theorems, example.description())
-      and (is_true(world, conclusion) or not are_true(world, premises))
-  }
-}
-
-spec fn leaves_an_object(theory: Theory, premises: [Statement], conclusion: Statement) -> Bool {
-  any world: World {
-    obeys(world, theory.theorems) and (is_true(world, conclusion) or not are_true(world, premises))
-  }
-}
-
-// A full cabinet is too much to check without a pause, so the objects are read a few at a time.
-// Other requests get their turn during each read, and the transaction never looks idle.
-fn check_for_counterexample(
-  edit tx: Tx,
-  theory: Theory,
-  premises: [Statement],
-  conclusion: Statement,
-) {
-  claim if succeeds {
-    last cabinet.all_objects returned objects
-      and were_checked(objects, theory, premises, conclusion)
-      and leaves_an_object(theory, premises, conclusion)
-  }
-
-  all = cabinet.all_objects(edit tx)
-  var budget = Budget {}
-  for done, batch in all.chunks(20) {
-    invariant were_checked(all[..min(20 * done, all.size)], theory, premises, conclusion)
-
-    check_batch(edit tx, batch, theory, premises, conclusion, edit budget)
-  }
-
-  // Some object has to be possible, even if none is recorded.
-  anything = Example { name: "the object", facts: [] }
-  if refutation(edit tx, anything, theory, premises, conclusion, edit budget) is some(reasons) {
-    objection = "That can't be recorded, because it would leave no possible object."
-    fail reply.refuse(
-      :contradiction,
-      objection,
-      ["Take any object. It is a counterexample."] + reasons,
-    )
-  }
-}
-
-spec fn were_checked(
-  objects: [ObjectName],
-  theory: Theory,
-  premises: [Statement],
-  conclusion: Statement,
-) -> Bool {
-  every object in objects {
-    any check_batch(_, batch, against, from, to, _) returned _ {
-      batch.has(object)
-        and against.theorems == theory.theorems
-        and from == premises
-        and to == conclusion
-    }
-  }
-}
-
-fn check_batch(
-  edit tx: Tx,
-  batch: [ObjectName],
-  theory: Theory,
-  premises: [Statement],
-  conclusion: Statement,
-  edit budget: Budget,
-) {
-  claim if succeeds {
-    last cabinet.examples(_, batch) returned found
-      and every example in found { survives(example, theory, premises, conclusion) }
-  }
-
-  examples = cabinet.examples(edit tx, batch)
-  for example in examples {
-    if refutation(edit tx, example, theory, premises, conclusion, edit budget) is some(reasons) {
-      objection = "That can't be recorded, because {example.name} is a counterexample."
-      fail reply.refuse(:contradiction, objection, reasons)
-    }
-  }
-}
-
-// Says why the example is a counterexample, if it is.
-fn refutation(
-  edit tx: Tx,
-  example: Example,
-  theory: Theory,
-  premises: [Statement],
-  conclusion: Statement,
-  edit budget: Budget,
-) -> List<Text>? {
-  claim if succeeds {
-    (result is none) == survives(example, theory, premises, conclusion)
-  }
-
-  claim if fails TooHard(_) {
-    theory.may_take_cases() or any each in premises { not each.holds }
-  }
-
-  // The logic only gives up where it takes cases. But even with none, each of the new theorem's
-  // absences can take every object through all of the theorems.
-  if premises.any(each => not each.holds) { budget.check() }
-
-  known = example.knowledge(theory, edit budget)
-  if not known.refutes_theorem(premises, conclusion, edit budget) { return none }
-
-  wanted = Description.of(knowledge.counterexample_to(premises, conclusion))
-  explain.why_it_matches(Wording.load(edit tx), theory, example, wanted, edit budget)
-}
-
 fn withdraw(editor: Editor, edit tx: Tx, request: Request, number: Int) -> Response {
   if numbered(edit tx, number).withdrawn_by is some(name) {
     fail reply.refuse(:already_withdrawn, "Theorem {number} was already withdrawn by {name}.")
@@ -256,14 +142,7 @@ fn restore(editor: Editor, edit tx: Tx, request: Request, number: Int) -> Respon
     fail reply.refuse(:not_withdrawn, "Theorem {number} is not withdrawn.")
   }
 
-  (premises, conclusion) = (current.all_premises(), current.conclusion())
-  theory = cabinet.standing_theory(edit tx)
-  check_not_repeated(theory, premises, conclusion)
-  Quota.theorems.check_room(theory.theorems.size)
-  check_for_counterexample(edit tx, theory, premises, conclusion) catch TooHard(limit) {
-    fail effort.giving_up(limit)
-  }
-
+  check_can_stand(edit tx, current.all_premises(), current.conclusion())
   reinstate(editor, edit tx, number)
   restored = numbered(edit tx, number)
   reply.send(request, restored, ["Restored theorem {number}: {restored.statement}"])
