@@ -14,7 +14,7 @@ import ./logic/budget { Budget, TooHard }
 import ./logic/knowledge { is_possible }
 import ./logic/theory { Statement, Theory, World, is_true }
 import ./names { Name, Remark }
-import ./objects
+import ./objects { Object }
 import ./properties
 import ./quotas { Quota }
 import ./reply
@@ -44,6 +44,15 @@ pub fn add(editor: Editor, edit tx: Tx, request: Request, new: NewFact) -> Respo
 
   object = objects.named(edit tx, new.object)
   fact = Statement { property: properties.named(edit tx, new.property).id, holds: new.holds }
+  check_can_stand(edit tx, object, fact)
+
+  number = insert(editor, edit tx, object.id, fact, new.source)
+  added = numbered(edit tx, number)
+  reply.send(request, added, ["Recorded fact {number}: {added.statement(edit tx)}"], status: 201)
+}
+
+// These are all the checks on a fact, whether it's new or is being restored.
+fn check_can_stand(edit tx: Tx, object: Object, fact: Statement) {
   example = cabinet.example(edit tx, object)
   check_not_repeated(example, fact)
 
@@ -53,10 +62,6 @@ pub fn add(editor: Editor, edit tx: Tx, request: Request, new: NewFact) -> Respo
   }
 
   check_room(edit tx)
-
-  number = insert(editor, edit tx, object.id, fact, new.source)
-  (added, statement) = numbered(edit tx, number)
-  reply.send(request, added, ["Recorded fact {number}: {statement}"], status: 201)
 }
 
 // This comes before any reasoning, which could give up and hide that the fact is recorded.
@@ -91,23 +96,22 @@ fn insert(editor: Editor, edit tx: Tx, object: Int, fact: Statement, source: Str
 }
 
 fn withdraw(editor: Editor, edit tx: Tx, request: Request, number: Int) -> Response {
-  (current, _) = numbered(edit tx, number)
-  if current.withdrawn_by is some(name) {
+  if numbered(edit tx, number).withdrawn_by is some(name) {
     fail reply.refuse(:already_withdrawn, "Fact {number} was already withdrawn by {name}.")
   }
 
   tx.must_change(
     "update {editor.facts()} set withdrawn_by = {editor.account_id} where number = {number}"
   )
-  (withdrawn, statement) = numbered(edit tx, number)
-  reply.send(request, withdrawn, ["Withdrew fact {number}: {statement}"])
+  withdrawn = numbered(edit tx, number)
+  reply.send(request, withdrawn, ["Withdrew fact {number}: {withdrawn.statement(edit tx)}"])
 }
 
 // The cabinet may have changed since the withdrawal, so the fact is checked as a new one is.
 fn restore(editor: Editor, edit tx: Tx, request: Request, number: Int) -> Response {
   // With this fact, there's still a way for its object to be.
   claim before reinstate(_, _, reinstated) {
-    last numbered(_, reinstated) returned (fact, _)
+    last numbered(_, reinstated) returned fact
       and last objects.named(_, fact.object) returned its_object
       and last properties.named(_, fact.property) returned its_property
       and last cabinet.standing_theory returned standing
@@ -118,27 +122,18 @@ fn restore(editor: Editor, edit tx: Tx, request: Request, number: Int) -> Respon
       }
   }
 
-  (current, _) = numbered(edit tx, number)
+  current = numbered(edit tx, number)
   if current.withdrawn_by is none {
     fail reply.refuse(:not_withdrawn, "Fact {number} is not withdrawn.")
   }
 
   object = objects.named(edit tx, current.object)
   property = properties.named(edit tx, current.property)
-  restoring = Statement { property: property.id, holds: current.holds }
-  example = cabinet.example(edit tx, object)
-  check_not_repeated(example, restoring)
-
-  theory = cabinet.standing_theory(edit tx)
-  check_consistent(edit tx, theory, example, restoring) catch TooHard(limit) {
-    fail effort.giving_up(limit)
-  }
-
-  check_room(edit tx)
+  check_can_stand(edit tx, object, Statement { property: property.id, holds: current.holds })
 
   reinstate(editor, edit tx, number)
-  (restored, statement) = numbered(edit tx, number)
-  reply.send(request, restored, ["Restored fact {number}: {statement}"])
+  restored = numbered(edit tx, number)
+  reply.send(request, restored, ["Restored fact {number}: {restored.statement(edit tx)}"])
 }
 
 fn reinstate(editor: Editor, edit tx: Tx, number: Int) {
@@ -146,9 +141,9 @@ fn reinstate(editor: Editor, edit tx: Tx, number: Int) {
 }
 
 fn show(_: Reader, edit tx: Tx, request: Request, number: Int) -> Response {
-  (fact, statement) = numbered(edit tx, number)
+  fact = numbered(edit tx, number)
   reply.send(request, fact, [
-    "{wording.heading("Fact", number, fact.withdrawn_by)} {statement}",
+    "{wording.heading("Fact", number, fact.withdrawn_by)} {fact.statement(edit tx)}",
     wording.provenance(fact.recorded_by, fact.source),
   ])
 }
@@ -165,9 +160,8 @@ data FactView is Row {
 
 FactView is Json { writes_null = true }
 
-// Returns a fact, and the sentence that states it.
-fn numbered(edit tx: Tx, number: Int) -> (FactView, Text) {
-  fact = tx.one<FactView>("""
+fn numbered(edit tx: Tx, number: Int) -> FactView {
+  tx.one<FactView>("""
     select number, object.name as object, property.name as property, holds, source,
       recorder.name as recorded_by, withdrawer.name as withdrawn_by
     from {access.facts()}
@@ -178,6 +172,8 @@ fn numbered(edit tx: Tx, number: Int) -> (FactView, Text) {
     where number = {number}
     """)
     else fail reply.refuse(:not_found, "There is no fact {number}.")
+}
 
-  (fact, "{fact.object} {properties.named(edit tx, fact.property).phrase(fact.holds)}.")
+fn FactView.statement(self, edit tx: Tx) -> Text {
+  "{@object} {properties.named(edit tx, @property).phrase(@holds)}."
 }
