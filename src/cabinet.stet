@@ -7,35 +7,19 @@ import ./access
 import ./logic/budget { Budget, TooHard }
 import ./logic/deduction { Fact, Grounds }
 import ./logic/knowledge { Description, Knowledge, is_possible }
-import ./logic/theory { Statement, Theorem, Theory, World }
+import ./logic/theory { Theorem, Theory, World }
 import ./objects { Object }
 import ./reply
+import ./theorem_rows
 import ./wording { series }
-
-data TheoremRow is Row {
-  number: Int,
-  premises: List<Int>,
-  lacks: List<Int>,
-  conclusion_id: Int,
-  holds: Bool,
-}
 
 // Returns the theorems that haven't been withdrawn.
 pub fn standing_theory(edit tx: Tx) -> Theory {
-  rows = tx.all<TheoremRow>("""
-    select number, conclusion_id, holds,
-      coalesce(array_agg(property_id order by property_id) filter (where not is_absence),
-        array[]::bigint[]) as premises,
-      coalesce(array_agg(property_id order by property_id) filter (where is_absence),
-        array[]::bigint[]) as lacks
-    from {access.theorems()} join {access.premises()} on theorem_number = number
-    where withdrawn_by is null group by number, conclusion_id, holds order by number
-    """)
-
+  rows = theorem_rows.standing(edit tx)
   Theory(rows.map(row => Theorem {
     number: row.number,
-    premises: Description { has: row.premises, lacks: row.lacks }.statements(),
-    conclusion: Statement { property: row.conclusion_id, holds: row.holds },
+    premises: row.premises(),
+    conclusion: row.conclusion(),
   }))
 }
 

@@ -20,6 +20,7 @@ import ./questions
 import ./reply
 import ./search
 import ./suggestions
+import ./theorem_rows
 import ./theorems
 import ./upgrade
 
@@ -28,8 +29,9 @@ import ./upgrade
 // withdrawn.
 claim never uses facts.insert except [facts.add]
 claim never uses facts.reinstate except [facts.restore]
-claim never uses theorems.insert except [theorems.add]
-claim never uses theorems.reinstate except [theorems.restore]
+claim never uses theorem_rows.insert except [theorems.add]
+claim never uses theorem_rows.reinstate except [theorems.restore]
+claim never uses theorem_rows.withdraw except [theorems.withdraw]
 
 claim never uses access.Editor.facts except [
   facts.insert,
@@ -40,13 +42,13 @@ claim never uses access.Editor.facts except [
 ]
 
 claim never uses access.Editor.theorems except [
-  theorems.insert,
-  theorems.reinstate,
-  theorems.withdraw,
+  theorem_rows.insert,
+  theorem_rows.reinstate,
+  theorem_rows.withdraw,
   properties.remove,
 ]
 
-claim never uses access.Editor.premises except [theorems.insert, properties.remove]
+claim never uses access.Editor.premises except [theorem_rows.insert, properties.remove]
 
 // No request can become an editor by way of the upgrade.
 claim never uses access.Upgrade.begin except [upgrade.run]

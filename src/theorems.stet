@@ -1,9 +1,7 @@
 // Recording, reading, withdrawing and restoring theorems.
 import json { Json }
-import sql { Row }
 import server/db { Page, Tx }
 import server/http { Request, Response }
-import server/row
 import server/verbs { Verbs }
 import ./access { Editor, Identity, Reader }
 import ./cabinet
@@ -17,6 +15,7 @@ import ./properties
 import ./quotas { Quota }
 import ./paging { Paging }
 import ./reply
+import ./theorem_rows { Recorded }
 import ./wording { Wording }
 
 pub fn add_routes(edit router: http.Router<Identity>) {
@@ -54,7 +53,7 @@ pub fn NewTheorem.check_not_trivial(self) {
 }
 
 pub fn add(editor: Editor, edit tx: Tx, request: Request, new: NewTheorem) -> Response {
-  claim before insert(_, _, from, to, _) {
+  claim before theorem_rows.insert(_, _, from, to, _) {
     last cabinet.standing_theory returned standing
       and last cabinet.all_objects returned all
       and were_checked(all, standing, from, to)
@@ -70,7 +69,7 @@ pub fn add(editor: Editor, edit tx: Tx, request: Request, new: NewTheorem) -> Re
 
   check_can_stand(edit tx, premises, conclusion)
 
-  number = insert(editor, edit tx, premises, conclusion, new.source)
+  number = theorem_rows.insert(editor, edit tx, premises, conclusion, new.source)
   added = numbered(edit tx, number)
   reply.send(request, added, ["Recorded theorem {number}: {added.statement}"], status: 201)
 }
@@ -93,81 +92,46 @@ fn check_not_repeated(theory: Theory, premises: [Statement], conclusion: Stateme
   }
 }
 
-fn insert(
-  editor: Editor,
-  edit tx: Tx,
-  premises: [Statement],
-  conclusion: Statement,
-  source: Str,
-) -> Int {
-  number = row.required(tx.execute_one<Int>("""
-    insert into {editor.theorems()} (conclusion_id, holds, source, recorded_by)
-    values ({conclusion.property}, {conclusion.holds}, {source}, {editor.account_id}) returning number
-    """))
-
-  for premise in premises {
-    tx.execute("""
-      insert into {editor.premises()} (theorem_number, property_id, is_absence)
-      values ({number}, {premise.property}, {not premise.holds})
-      """)
-  }
-
-  number
-}
-
 fn withdraw(editor: Editor, edit tx: Tx, request: Request, number: Int) -> Response {
-  if numbered(edit tx, number).withdrawn_by is some(name) {
+  if theorem_rows.numbered(edit tx, number).withdrawn_by is some(name) {
     fail reply.refuse(:already_withdrawn, "Theorem {number} was already withdrawn by {name}.")
   }
 
-  tx.must_change(
-    "update {editor.theorems()} set withdrawn_by = {editor.account_id} where number = {number}"
-  )
+  theorem_rows.withdraw(editor, edit tx, number)
   withdrawn = numbered(edit tx, number)
   reply.send(request, withdrawn, ["Withdrew theorem {number}: {withdrawn.statement}"])
 }
 
 // The cabinet may have changed since the withdrawal, so the theorem is checked as a new one is.
 fn restore(editor: Editor, edit tx: Tx, request: Request, number: Int) -> Response {
-  claim before reinstate(_, _, reinstated) {
-    last row_numbered(_, reinstated) returned stored
+  claim before theorem_rows.reinstate(_, _, reinstated) {
+    last theorem_rows.numbered(_, reinstated) returned stored
       and last cabinet.standing_theory returned standing
       and last cabinet.all_objects returned all
-      and were_checked(all, standing, stored.all_premises(), stored.conclusion())
-      and leaves_an_object(standing, stored.all_premises(), stored.conclusion())
+      and were_checked(all, standing, stored.theorem.premises(), stored.theorem.conclusion())
+      and leaves_an_object(standing, stored.theorem.premises(), stored.theorem.conclusion())
   }
 
-  current = row_numbered(edit tx, number)
+  current = theorem_rows.numbered(edit tx, number)
   if current.withdrawn_by is none {
     fail reply.refuse(:not_withdrawn, "Theorem {number} is not withdrawn.")
   }
 
-  check_can_stand(edit tx, current.all_premises(), current.conclusion())
-  reinstate(editor, edit tx, number)
+  check_can_stand(edit tx, current.theorem.premises(), current.theorem.conclusion())
+  theorem_rows.reinstate(editor, edit tx, number)
   restored = numbered(edit tx, number)
   reply.send(request, restored, ["Restored theorem {number}: {restored.statement}"])
-}
-
-fn reinstate(editor: Editor, edit tx: Tx, number: Int) {
-  tx.must_change("update {editor.theorems()} set withdrawn_by = null where number = {number}")
 }
 
 data Filter { about: Name? = none }
 Filter is http.Query { null_is_none = false }
 
 fn list(_: Reader, edit tx: Tx, request: Request, filter: Filter, paging: Paging) -> Response {
-  var listed = rows().where("withdrawn_by is null and number > {paging.after_number()}")
-  if filter.about is some(name) {
-    id = properties.named(edit tx, name).id
-    listed = listed.where("""
-      conclusion_id = {id}
-        or number in (select theorem_number from {access.premises()} where property_id = {id})
-      """)
-  }
-
-  page = tx.page<TheoremRow>(listed, "number", paging.first_page())
+  after = paging.after_number()
+  about = filter.about.map(name => properties.named(edit tx, name).id)
+  page = theorem_rows.page(edit tx, after, about, paging.first_page())
   words = Wording.load(edit tx)
-  views = Page { items: page.items.map(each => each.view(words)), next: page.next }
+  views = Page { items: page.items.map(each => TheoremView.of(each, words)), next: page.next }
   reply.send_page(
     request,
     views,
@@ -183,49 +147,9 @@ fn show(_: Reader, edit tx: Tx, request: Request, number: Int) -> Response {
   reply.send(request, view, [view.sentence(), wording.provenance(view.recorded_by, view.source)])
 }
 
-data TheoremRow is Row {
-  number: Int,
-  premises: List<Int>,
-  lacks: List<Int>,
-  conclusion_id: Int,
-  holds: Bool,
-  source: Text,
-  recorded_by: Text,
-  withdrawn_by: Text?,
-}
-
-fn TheoremRow.all_premises(self) -> List<Statement> {
-  Description { has: @premises, lacks: @lacks }.statements()
-}
-
-fn TheoremRow.conclusion(self) -> Statement {
-  Statement { property: @conclusion_id, holds: @holds }
-}
-
-fn rows() -> sql.Rows<TheoremRow> {
-  """
-    select number, conclusion_id, holds, source, recorder.name as recorded_by,
-      withdrawer.name as withdrawn_by,
-      array(
-        select property_id from {access.premises()}
-        where theorem_number = theorem.number and not is_absence order by property_id) as premises,
-      array(
-        select property_id from {access.premises()}
-        where theorem_number = theorem.number and is_absence order by property_id) as lacks
-    from {access.theorems()}
-    join {access.account_names()} recorder on recorder.id = theorem.recorded_by
-    left join {access.account_names()} withdrawer on withdrawer.id = theorem.withdrawn_by
-    """
-}
-
-fn row_numbered(edit tx: Tx, number: Int) -> TheoremRow {
-  tx.one<TheoremRow>("select * from {rows()} found where number = {number}")
-    else fail reply.refuse(:not_found, "There is no theorem {number}.")
-}
-
 fn numbered(edit tx: Tx, number: Int) -> TheoremView {
-  found = row_numbered(edit tx, number)
-  found.view(Wording.load(edit tx))
+  found = theorem_rows.numbered(edit tx, number)
+  TheoremView.of(found, Wording.load(edit tx))
 }
 
 data TheoremView {
@@ -242,17 +166,18 @@ data TheoremView {
 
 TheoremView is Json { writes_null = true }
 
-fn TheoremRow.view(self, words: Wording) -> TheoremView {
+fn TheoremView.of(recorded: Recorded, words: Wording) -> TheoremView {
+  Recorded { theorem, source, recorded_by, withdrawn_by } = recorded
   TheoremView {
-    number: @number,
-    statement: words.implication(@all_premises(), @conclusion()),
-    premises: words.names(@premises),
-    lacks: words.names(@lacks),
-    conclusion: words.name(@conclusion_id),
-    holds: @holds,
-    source: @source,
-    recorded_by: @recorded_by,
-    withdrawn_by: @withdrawn_by,
+    number: theorem.number,
+    statement: words.implication(theorem.premises(), theorem.conclusion()),
+    premises: words.names(theorem.has),
+    lacks: words.names(theorem.lacks),
+    conclusion: words.name(theorem.conclusion_id),
+    holds: theorem.holds,
+    source,
+    recorded_by,
+    withdrawn_by,
   }
 }
 

@@ -1,6 +1,8 @@
 // Recording, reading and withdrawing theorems.
 import keys
+import server/db
 import server/scenarios
+import server/test_db
 import ../audit { outcome_of }
 import ../main { fake_keys, with_server }
 import ../notebook { implication }
@@ -180,5 +182,18 @@ test "a theorem names each premise once, in the order that the properties were r
     expect recorded.json_at("sentences")
       == `["Recorded theorem 2: If an object is compact and is normal, then it is Hausdorff."]`
     expect recorded.json_at("premises") == `["compact","normal"]`
+  })
+}
+
+test "a theorem whose premises are deleted by hand gives nothing, and can be read and withdrawn" {
+  with_moore_plane(() => {
+    with db.Pool = db.new_pool(), db.Db = test_db.of_scene() {
+      _ = db.execute("delete from premise")
+    }
+
+    expect verdict("the Moore plane", "compact") == "unknown"
+    expect verdict("the long line", "normal") == "unknown"
+    expect owner().get("/theorems").json_at("items.0.premises") == "[]"
+    withdraw("/theorems/1")
   })
 }
