@@ -1,4 +1,4 @@
-// Recording, reading, withdrawing and restoring theorems.
+// The routes that record, read, withdraw and restore theorems.
 import json { Json }
 import server/db { Page, Tx }
 import server/http { Request, Response }
@@ -15,7 +15,8 @@ import ./properties
 import ./quotas { Quota }
 import ./paging { Paging }
 import ./reply
-import ./theorem_rows { Recorded }
+import ./theorem_rows
+import ./theorem_view { TheoremView }
 import ./wording { Wording }
 
 pub fn add_routes(edit router: http.Router<Identity>) {
@@ -150,37 +151,4 @@ fn show(_: Reader, edit tx: Tx, request: Request, number: Int) -> Response {
 fn numbered(edit tx: Tx, number: Int) -> TheoremView {
   found = theorem_rows.numbered(edit tx, number)
   TheoremView.of(found, Wording.load(edit tx))
-}
-
-data TheoremView {
-  number: Int,
-  statement: Text,
-  premises: List<Text>,
-  lacks: List<Text>,
-  conclusion: Text,
-  holds: Bool,
-  source: Text,
-  recorded_by: Text,
-  withdrawn_by: Text?,
-}
-
-TheoremView is Json { writes_null = true }
-
-fn TheoremView.of(recorded: Recorded, words: Wording) -> TheoremView {
-  Recorded { theorem, source, recorded_by, withdrawn_by } = recorded
-  TheoremView {
-    number: theorem.number,
-    statement: words.implication(theorem.premises(), theorem.conclusion()),
-    premises: words.names(theorem.has),
-    lacks: words.names(theorem.lacks),
-    conclusion: words.name(theorem.conclusion_id),
-    holds: theorem.holds,
-    source,
-    recorded_by,
-    withdrawn_by,
-  }
-}
-
-fn TheoremView.sentence(self) -> Text {
-  "{wording.heading("Theorem", @number, @withdrawn_by)} {@statement}"
 }
