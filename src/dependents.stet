@@ -11,6 +11,7 @@ import ./logic/knowledge { Description }
 import ./logic/withdrawal { Withdrawal }
 import ./paging
 import ./reply
+import ./snapshot { AllObjects }
 import ./wording { Wording }
 
 pub fn add_routes(edit router: http.Router<Identity>) {
@@ -40,14 +41,8 @@ data Dependent is Json { object: Text, has: List<Text>, lacks: List<Text> }
 data Dependents is Json { items: List<Dependent> = [], next: Text? = none }
 
 fn list(_: Reader, request: Request, number: Int, start: Start) -> Response {
-  (examined, examples, theory, words) = db.snapshot(
-    tx => (
-      start.objects_passed(edit tx),
-      cabinet.all_examples(edit tx),
-      cabinet.standing_theory(edit tx),
-      Wording.load(edit tx),
-    )
-  )
+  (examined, loaded) = db.snapshot(tx => (start.objects_passed(edit tx), AllObjects.load(edit tx)))
+  AllObjects { examples, theory, words } = loaded
 
   withdrawal = Withdrawal.of(theory, number)
     else fail reply.refuse(:not_found, "There is no theorem {number}, or it has been withdrawn.")

@@ -4,16 +4,15 @@ import server/db
 import server/http { Request, Response }
 import server/verbs { Verbs }
 import ./access { Identity, Reader }
-import ./cabinet { Example }
 import ./effort
 import ./explain
 import ./logic/budget { Budget }
 import ./logic/knowledge { Verdict }
-import ./logic/theory { Theory }
 import ./names { Name, Named }
-import ./objects { Object }
+import ./objects
 import ./properties
 import ./reply
+import ./snapshot { OneObject }
 import ./wording { Wording }
 
 pub fn add_routes(edit router: http.Router<Identity>) {
@@ -26,29 +25,14 @@ data Finding is Json { property: Text, verdict: Verdict, fact: Int? }
 data Profile is Json { name: Text, description: Text, properties: List<Finding> }
 
 fn describe(_: Reader, request: Request, which: Named) -> Response {
-  (object, example, theory, words) = db.snapshot(tx => {
-    found = objects.named(edit tx, which.name)
-    (
-      found,
-      cabinet.example(edit tx, found),
-      cabinet.standing_theory(edit tx),
-      Wording.load(edit tx),
-    )
-  })
-
-  (fields, sentences) =
-    effort.reason(request, budget => profile(words, theory, object, example, edit budget))
+  loaded = db.snapshot(tx => OneObject.load(edit tx, objects.named(edit tx, which.name)))
+  (fields, sentences) = effort.reason(request, budget => profile(loaded, edit budget))
   reply.send(request, fields, sentences)
 }
 
 // What the object has comes first, then what it lacks, and last what's unknown.
-fn profile(
-  words: Wording,
-  theory: Theory,
-  object: Object,
-  example: Example,
-  edit budget: Budget,
-) -> (Profile, List<Text>) {
+fn profile(loaded: OneObject, edit budget: Budget) -> (Profile, List<Text>) {
+  OneObject { object, example, theory, words } = loaded
   known = example.knowledge(theory, edit budget)
   verdicts = words.ids()
     .map(id => (id, known.verdict(id, edit budget)))
@@ -85,37 +69,24 @@ data Question is http.Query { object: Name, property: Name }
 data Answer is Json { object: Text, property: Text, verdict: Verdict }
 
 fn ask(_: Reader, request: Request, question: Question) -> Response {
-  (example, property, theory, words) = db.snapshot(
-    tx => (
-      cabinet.example(edit tx, objects.named(edit tx, question.object)),
-      properties.named(edit tx, question.property),
-      cabinet.standing_theory(edit tx),
-      Wording.load(edit tx),
-    )
-  )
+  (property, loaded) = db.snapshot(tx => {
+    object = objects.named(edit tx, question.object)
+    (properties.named(edit tx, question.property), OneObject.load(edit tx, object))
+  })
 
-  (verdict, reasons) =
-    effort.reason(request, budget => decide(words, theory, example, property.id, edit budget))
+  (verdict, reasons) = effort.reason(request, budget => decide(loaded, property.id, edit budget))
+  name = loaded.object.name
   answer = match verdict {
-    :has => "Yes, {example.name} {property.phrase(true)}."
-    :lacks => "No, {example.name} {property.phrase(false)}."
-    :unknown => "It is not known whether {example.name} {property.phrase(true)}."
+    :has => "Yes, {name} {property.phrase(true)}."
+    :lacks => "No, {name} {property.phrase(false)}."
+    :unknown => "It is not known whether {name} {property.phrase(true)}."
   }
 
-  reply.send(
-    request,
-    Answer { object: example.name, property: property.name, verdict },
-    [answer] + reasons,
-  )
+  reply.send(request, Answer { object: name, property: property.name, verdict }, [answer] + reasons)
 }
 
-fn decide(
-  words: Wording,
-  theory: Theory,
-  example: Example,
-  property: Int,
-  edit budget: Budget,
-) -> (Verdict, List<Text>) {
+fn decide(loaded: OneObject, property: Int, edit budget: Budget) -> (Verdict, List<Text>) {
+  OneObject { example, theory, words, .. } = loaded
   known = example.knowledge(theory, edit budget)
   verdict = known.verdict(property, edit budget)
   statement = verdict.statement(property) else return (verdict, [])

@@ -16,6 +16,7 @@ import ./objects
 import ./properties
 import ./paging { PageSize }
 import ./reply
+import ./snapshot { AllObjects, OneObject }
 import ./wording { Wording }
 
 pub fn add_routes(edit router: http.Router<Identity>) {
@@ -72,15 +73,9 @@ data Results is Json {
 }
 
 fn search(_: Reader, request: Request, asked: Wanted, window: Window) -> Response {
-  (start, wanted, examples, theory, words) = db.snapshot(
-    tx => (
-      window.start(edit tx),
-      asked.look_up(edit tx),
-      cabinet.all_examples(edit tx),
-      cabinet.standing_theory(edit tx),
-      Wording.load(edit tx),
-    )
-  )
+  (start, wanted, loaded) =
+    db.snapshot(tx => (window.start(edit tx), asked.look_up(edit tx), AllObjects.load(edit tx)))
+  AllObjects { examples, theory, words } = loaded
 
   (results, sentences) = effort.reason(request, budget => {
     found = deduction.refute(theory, Grounds { assumed: wanted }, edit budget)
@@ -265,23 +260,17 @@ data Explained is Json { object: Text, fit: Fit }
 
 // Says why a search lists one object as it does, or leaves it out.
 fn explain_result(_: Reader, request: Request, asked: Wanted, subject: Subject) -> Response {
-  (wanted, example, theory, words) = db.snapshot(tx => {
-    example = cabinet.example(edit tx, objects.named(edit tx, subject.object))
-    (asked.look_up(edit tx), example, cabinet.standing_theory(edit tx), Wording.load(edit tx))
+  (wanted, loaded) = db.snapshot(tx => {
+    object = objects.named(edit tx, subject.object)
+    (asked.look_up(edit tx), OneObject.load(edit tx, object))
   })
 
-  (fit, sentences) =
-    effort.reason(request, budget => judge(words, theory, example, wanted, edit budget))
-  reply.send(request, Explained { object: example.name, fit }, sentences)
+  (fit, sentences) = effort.reason(request, budget => judge(loaded, wanted, edit budget))
+  reply.send(request, Explained { object: loaded.object.name, fit }, sentences)
 }
 
-fn judge(
-  words: Wording,
-  theory: Theory,
-  example: Example,
-  wanted: Description,
-  edit budget: Budget,
-) -> (Fit, List<Text>) {
+fn judge(loaded: OneObject, wanted: Description, edit budget: Budget) -> (Fit, List<Text>) {
+  OneObject { example, theory, words, .. } = loaded
   known = example.knowledge(theory, edit budget)
   fit = known.fit(wanted, edit budget)
   answer = match fit {
