@@ -3,7 +3,7 @@ import ./cabinet { Example }
 import ./logic/budget { Budget }
 import ./logic/deduction { Deduction, Grounds, Step, takes_for_granted }
 import ./logic/knowledge { Description, fits, is_possible }
-import ./logic/theory { Statement, Theory, World }
+import ./logic/theory { Statement, Theory, World, is_true }
 import ./logic/withdrawal { follows }
 import ./wording { Wording, series }
 
@@ -27,6 +27,8 @@ pub fn why(
 
   grounds = Grounds { facts: example.facts }
   supposed = Grounds { ..grounds, assumed: Description.of([goal.opposite()]) }
+  prove every world: World { fits(world, supposed.assumed) != is_true(world, goal) }
+
   found = deduction.derive(theory, grounds, goal, edit budget)
     else deduction.refute(theory, supposed, edit budget)
     else panic("it's known to follow")
