@@ -6,10 +6,16 @@ import server/db { Tx }
 import ./access { Editor, Suggestions }
 import ./names
 
-// These are the fields of a suggested fact or theorem that name each kind of thing.
-pub table Kind | fields: List<Text> {
-  object       | ["object"]
-  property     | ["property", "premises", "lacks", "conclusion"]
+// These are all the fields of a suggestion that hold a name. A fact or a theorem has its mentions
+// of each kind of thing in `mentioned_in`, which follow a rename. A new object or property has its
+// name and its words in `introduced_in`, which don't.
+pub table Kind | mentioned_in: List<Text>                        | introduced_in: List<Text> {
+  object       | ["object"]                                      | ["name"]
+  property     | ["property", "premises", "lacks", "conclusion"] | ["name", "affirmed", "denied"]
+}
+
+pub fn all_fields() -> List<Text> {
+  Kind.all.flat_map(kind => kind.mentioned_in + kind.introduced_in)
 }
 
 pub fn follow_rename(editor: Editor, edit tx: Tx, kind: Kind, from: Str, to: Str) {
@@ -17,7 +23,7 @@ pub fn follow_rename(editor: Editor, edit tx: Tx, kind: Kind, from: Str, to: Str
 
   editor.hold_back_suggesters(edit tx)
   key = names.key(from)
-  respell(edit tx, waiting(editor), kind.fields, name => {
+  respell(edit tx, waiting(editor), kind.mentioned_in, name => {
     if names.key(name) == key { to } else { none }
   })
 }
@@ -48,14 +54,21 @@ pub fn respell(
     if new_name(name) is some(new) { changes[name] = new }
   }
 
+  // `changes` is sent as one JSON object, in which `->` and `->>` look up a name's new spelling,
+  // and give null if it has none. Each field of an entry is rebuilt from that: a list name by name
+  // and in order, and anything else as a whole. `||` then lays those fields over the entry, and
+  // leaves its others as they are. Only the suggestions that have a name to change are written.
   tx.execute("""
     update {suggestions} set entry = entry || (
-      select jsonb_object_agg(field.key, case jsonb_typeof(field.value)
-        when 'array' then to_jsonb(array(
-          select coalesce(given.changes ->> name, name)
-          from jsonb_array_elements_text(field.value) with ordinality as listed (name, place)
-          order by place))
-        else coalesce(given.changes -> (suggestion.entry ->> field.key), field.value) end)
+      select jsonb_object_agg(
+        field.key,
+        case jsonb_typeof(field.value)
+          when 'array' then to_jsonb(array(
+            select coalesce(given.changes ->> name, name)
+            from jsonb_array_elements_text(field.value) with ordinality as listed (name, place)
+            order by place))
+          else coalesce(given.changes -> (suggestion.entry ->> field.key), field.value)
+        end)
       from jsonb_each(suggestion.entry) field, (select {AsText(changes)}::jsonb as changes) given
       where field.key = any({fields}))
     where number in (

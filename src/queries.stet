@@ -25,14 +25,14 @@ pub fn require_known_keys(writes: Bool, pattern: Str, target: Str) {
     if keys.has(param.name) { continue }
 
     taken: Text = if keys.is_empty() { "none" } else { "{series(keys)}, in lower case" }
-    fail reply.refuse(:unknown_query, "This route does not take {mention(param.name)}.", [
+    fail reply.refuse(:unknown_query, "This route does not take {describe_key(param.name)}.", [
       "It takes {taken}.",
     ])
   }
 }
 
 // A key is left escaped if it could break the line, or has a character that wouldn't be heard.
-fn mention(key: Str) -> Text {
+fn describe_key(key: Str) -> Text {
   if key.is_empty() { return "a query key that is empty" }
   is_plain = key == names.tidy(key)
     and not key.chars.any(c => c.is_unsafe_to_print() or unicode.is_default_ignorable(c))
