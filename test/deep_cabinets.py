@@ -1,22 +1,18 @@
 #!/usr/bin/env python3
 """Runs the built program on the longest chain and the deepest cases that the limits allow."""
-from service import call, running, send, sql
-
-
-def record(path, **body):
-    status, reply, _ = send("POST", path, body)
-    assert status == 201, (path, body, reply)
+from service import call, running, sql
 
 
 def begin(theorems):
     """Each theorem is its premises, what it lacks, its conclusion and whether that holds."""
     sql("truncate property, object, theorem, premise, fact restart identity")
     for n in range(1000):
-        record("/properties", name=f"p{n}")
-    record("/objects", name="X")
+        call(201, "POST", "/properties", {"name": f"p{n}"})
+    call(201, "POST", "/objects", {"name": "X"})
     for has, lacks, conclusion, holds in theorems:
-        record("/theorems", premises=names(has), lacks=names(lacks), conclusion=f"p{conclusion}", holds=holds)
-    record("/facts", object="X", property="p0", holds=True)
+        body = {"premises": names(has), "lacks": names(lacks), "conclusion": f"p{conclusion}", "holds": holds}
+        call(201, "POST", "/theorems", body)
+    call(201, "POST", "/facts", {"object": "X", "property": "p0", "holds": True})
 
 
 def names(numbers):

@@ -5,9 +5,8 @@ Its theorems are drawn, with three premises each, and half of what they mention 
 shapes that were tried, that takes the longest for each unit of work.
 """
 import random
-import threading
 
-from service import call, running, send, sql
+from service import call, post_ahead_of_withdrawal, running, sql
 
 
 def fill(rng):
@@ -26,24 +25,18 @@ def fill(rng):
         """)
 
 
-def expect_giving_up(method, path, body=None, **query):
-    status, reply, seconds = send(method, path, body, **query)
-    print(f"{seconds:6.2f} s  {status} {method} {path}", flush=True)
-    assert (status, reply.get("code")) == (422, "too_hard"), reply["sentences"][0]
+def expect_giving_up(reply):
+    assert reply["code"] == "too_hard"
     assert reply["sentences"] == ["The cabinet gave up, because that takes more work than it allows."]
-    assert seconds < 20
 
 
 with running():
     fill(random.Random(1))
-    expect_giving_up("GET", "/search", has="1", lacks="2")
+    expect_giving_up(call(422, "GET", "/search", within=20, has="1", lacks="2"))
 
-    # This withdrawal has to wait for the new theorem's turn to end.
-    withdrawal = threading.Timer(1, call, [200, "DELETE", "/theorems/1"])
-    withdrawal.start()
-    expect_giving_up("POST", "/theorems", {"premises": ["1"], "lacks": ["2"], "conclusion": "3"})
-    withdrawal.join()
+    theorem = {"premises": ["1"], "lacks": ["2"], "conclusion": "3"}
+    expect_giving_up(post_ahead_of_withdrawal(422, "/theorems", theorem, withdrawn="/theorems/1"))
 
-    expect_giving_up("POST", "/theorems/1/restore")
+    expect_giving_up(call(422, "POST", "/theorems/1/restore", within=20))
     assert [each["number"] for each in call(200, "GET", "/theorems", limit=1)["items"]] == [2]
     call(404, "GET", "/theorems/5000")

@@ -1,15 +1,11 @@
 #!/usr/bin/env python3
 """Checks that nothing in some ordinary collections is too hard, or takes over two seconds."""
 import random
+from functools import partial
 
-from service import running, send, sql
+from service import call, running, sql
 
-
-def request(method, path, body=None, **query):
-    status, reply, seconds = send(method, path, body, **query)
-    assert status in (200, 201) or reply.get("code") == "contradiction", (path, body, query, reply)
-    assert seconds < 2, (path, body, query, seconds)
-    return reply
+request = partial(call, (200, 201, "contradiction"), within=2)
 
 
 def record_names(path, names):

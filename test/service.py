@@ -7,6 +7,7 @@ import time
 import urllib.error
 import urllib.parse
 import urllib.request
+from concurrent.futures import ThreadPoolExecutor
 
 TOKEN = "the-owners-token-for-this-script"
 
@@ -28,10 +29,30 @@ def send(method, path, body=None, **query):
     return response.status, json.loads(text), time.monotonic() - started
 
 
-def call(expected, method, path, body=None, **query):
+def call(expected, method, path, body=None, within=None, **query):
+    """Returns the reply's JSON, once it has checked that it came within that many seconds.
+
+    `expected` is its status or its code, or a tuple of those that are allowed.
+    """
     status, reply, seconds = send(method, path, body, **query)
-    print(f"{seconds:6.2f} s  {status} {method} {path}", flush=True)
-    assert status == expected, (status, str(reply)[:300])
+    if seconds >= 0.1:
+        print(f"{seconds:6.2f} s  {status} {method} {path}", flush=True)
+
+    allowed = expected if isinstance(expected, tuple) else (expected,)
+    assert status in allowed or reply.get("code") in allowed, (path, body, query, status, str(reply)[:300])
+    assert within is None or seconds < within, (path, body, query, seconds)
+    return reply
+
+
+def post_ahead_of_withdrawal(expected, path, body, withdrawn):
+    """Sends an entry that has 20 seconds to be answered, and a withdrawal that has to wait behind it."""
+    with ThreadPoolExecutor() as pool:
+        entry = pool.submit(call, expected, "POST", path, body, within=20)
+        time.sleep(0.1)
+        call(200, "DELETE", withdrawn)
+        reply = entry.result()
+
+    assert call(200, "GET", withdrawn)["withdrawn_by"] == "the owner"
     return reply
 
 

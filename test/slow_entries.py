@@ -5,10 +5,8 @@ Each of p1 to p989 implies the next, and 4,001 more theorems mention nine of tho
 absence, so nothing here takes cases. hard_cabinet.py has entries that do.
 """
 import random
-from concurrent.futures import ThreadPoolExecutor
-from time import sleep
 
-from service import call, running, send, sql
+from service import call, post_ahead_of_withdrawal, running, sql
 
 
 def fill(rng):
@@ -28,20 +26,6 @@ def fill(rng):
         """)
 
 
-def ahead_of_withdrawal(fact, path, body=None):
-    """Sends an entry, and withdraws a fact just behind it. Returns the entry's status or code."""
-    with ThreadPoolExecutor() as pool:
-        entry = pool.submit(send, "POST", path, body)
-        sleep(0.1)
-        call(200, "DELETE", f"/facts/{fact}")
-        status, reply, seconds = entry.result()
-
-    print(f"{seconds:6.2f} s  {status} POST {path}", flush=True)
-    assert seconds < 20
-    assert call(200, "GET", f"/facts/{fact}")["withdrawn_by"] == "the owner"
-    return reply.get("code", status)
-
-
 def suggest(kind, entry):
     return f"/suggestions/{call(201, 'POST', '/suggestions', {'kind': kind} | entry)['number']}/accept"
 
@@ -58,7 +42,7 @@ def with_absences():
         """)
     ways = [("/theorems", theorem), ("/theorems/4991/restore", None), (suggest("theorem", theorem), None)]
     for fact, (path, body) in enumerate(ways, start=1):
-        assert ahead_of_withdrawal(fact, path, body) == "too_hard"
+        post_ahead_of_withdrawal("too_hard", path, body, withdrawn=f"/facts/{fact}")
     assert call(200, "GET", "/theorems", after=4990)["items"] == []
 
 
@@ -66,8 +50,9 @@ def without_absences():
     # The cabinet may not give up on these. Every object now has the whole chain, and the theorem's
     # conclusion meets the last premise of all 4,001.
     sql("update fact set property_id = 1, holds = true")
-    assert ahead_of_withdrawal(4, "/theorems", {"premises": FIRST_TEN, "conclusion": "p999"}) == 201
-    assert ahead_of_withdrawal(5, "/facts", {"object": "6", "property": "p1000", "holds": False}) == "contradiction"
+    post_ahead_of_withdrawal(201, "/theorems", {"premises": FIRST_TEN, "conclusion": "p999"}, withdrawn="/facts/4")
+    refuted = {"object": "6", "property": "p1000", "holds": False}
+    post_ahead_of_withdrawal("contradiction", "/facts", refuted, withdrawn="/facts/5")
 
 
 with running():
