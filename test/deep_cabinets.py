@@ -1,17 +1,18 @@
 #!/usr/bin/env python3
 """Runs the built program on the longest chain and the deepest cases that the limits allow."""
-from service import call, running, sql
+import cabinet
+from cabinet import Theorem
+from service import call, running
 
 
 def begin(theorems):
-    """Each theorem is its premises, what it lacks, its conclusion and whether that holds."""
-    sql("truncate property, object, theorem, premise, fact restart identity")
+    cabinet.empty()
     for n in range(1000):
         call(201, "POST", "/properties", {"name": f"p{n}"})
     call(201, "POST", "/objects", {"name": "X"})
-    for has, lacks, conclusion, holds in theorems:
-        body = {"premises": names(has), "lacks": names(lacks), "conclusion": f"p{conclusion}", "holds": holds}
-        call(201, "POST", "/theorems", body)
+    for each in theorems:
+        body = {"premises": names(each.has), "lacks": names(each.lacks), "conclusion": f"p{each.conclusion}"}
+        call(201, "POST", "/theorems", body | {"holds": each.holds})
     call(201, "POST", "/facts", {"object": "X", "property": "p0", "holds": True})
 
 
@@ -24,7 +25,7 @@ def ask(status, n):
 
 
 def longest_chain():
-    begin(([n], [], n + 1, True) for n in range(999))
+    begin(Theorem([n], [], n + 1) for n in range(999))
     expected = ["Yes, X is p999.", "1. By fact 1, X is p0."] + [
         f"{n + 1}. By theorem {n} applied to step {n}, since X is p{n - 1}, it is p{n}." for n in range(1, 1000)
     ]
@@ -38,7 +39,7 @@ def chain_of_splits():
     begin(
         theorem
         for n in range(0, 997, 2)
-        for theorem in [([n, n + 1], [], n + 2, True), ([n], [n + 1], n + 2, True)]
+        for theorem in [Theorem([n, n + 1], [], n + 2), Theorem([n], [n + 1], n + 2)]
     )
     assert ask(200, 100)["verdict"] == "has"
     assert ask(422, 998)["code"] == "too_hard"
@@ -46,7 +47,7 @@ def chain_of_splits():
 
 def deepest_cases():
     # Finding a way for X to be takes a case for each of these 908 absences, one inside another.
-    begin(([], range(n + 1, min(n + 11, 1000)), n, True) for n in range(1, 1000, 11))
+    begin(Theorem([], range(n + 1, min(n + 11, 1000)), n) for n in range(1, 1000, 11))
     assert ask(200, 999)["verdict"] == "unknown"
 
 

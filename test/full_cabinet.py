@@ -5,26 +5,9 @@ Properties 15 to 964 form one chain. Each link has five or six theorems, with te
 link before it, and nine of properties 1 to 14, which every object has. Even objects have the start
 of the chain, and odd ones lack its end. Every name has 100 characters.
 """
-from service import call, running, sql
-
-# This leaves room for one more entry of each kind.
-FILL = """
-insert into property (name, name_key, description)
-  select name, name, repeat('d', 2000) from generate_series(1, 999) n, lpad(n::text, 100, '0') name;
-insert into object (name, name_key, description)
-  select name, name, repeat('d', 2000) from generate_series(1, 1999) n, lpad(n::text, 100, '0') name;
-insert into theorem (conclusion_id, source, recorded_by)
-  select 16 + n % 949, '', 1 from generate_series(0, 4998) n;
-insert into premise
-  select number, conclusion_id - 1 from theorem
-  union all select number, (number - 1) / 949 + n from theorem, generate_series(1, 9) n;
-insert into fact (object_id, property_id, holds, source, recorded_by)
-  select object.id, property.id, property.id <= 15, '', 1 from object, property
-  where property.id not between 15 and 964
-    or property.id = case when object.id % 2 = 0 then 15 else 964 end
-    or (object.id = 1999 and property.id between 915 and 963);
-analyze property, object, theorem, premise, fact;
-"""
+import cabinet
+from cabinet import Theorem
+from service import call, running
 
 
 def name(number):
@@ -33,6 +16,28 @@ def name(number):
 
 def names(first, count=10):
     return [name(number) for number in range(first, first + count)]
+
+
+def known_of(number):
+    """Returns the properties that an object has a fact about. It has those up to 15, and lacks the rest."""
+    known = [*range(1, 15), 15 if number % 2 == 0 else 964, *range(965, 1000)]
+    return known + list(range(915, 964)) if number == 1999 else known
+
+
+def link(n):
+    turn, place = divmod(n, 949)
+    return Theorem([15 + place, *range(turn + 1, turn + 10)], [], 16 + place)
+
+
+def fill():
+    """Leaves room for one more entry of each kind."""
+    cabinet.fill(
+        properties=names(1, 999),
+        objects=names(1, 1999),
+        theorems=[link(n) for n in range(4999)],
+        facts=[(number, each, each <= 15) for number in range(1, 2000) for each in known_of(number)],
+        description="d" * 2000,
+    )
 
 
 def reach_the_limits():
@@ -130,7 +135,7 @@ def withdraw():
 
 
 with running():
-    sql(FILL)
+    fill()
     reach_the_limits()
     contradict_at_the_limits()
     ask_questions()

@@ -6,23 +6,20 @@ shapes that were tried, that takes the longest for each unit of work.
 """
 import random
 
-from service import call, post_ahead_of_withdrawal, running, sql
+import cabinet
+from cabinet import Theorem
+from service import call, post_ahead_of_withdrawal, running
+
+
+def draw_theorem(rng):
+    conclusion, *premises = rng.sample(range(1, 1001), 4)
+    holds = rng.random() < 0.5
+    lacks = [each for each in premises if rng.random() < 0.5]
+    return Theorem([each for each in premises if each not in lacks], lacks, conclusion, holds)
 
 
 def fill(rng):
-    conclusions, premises = [], []
-    for number in range(1, 5000):
-        conclusion, *others = rng.sample(range(1, 1001), 4)
-        conclusions.append(f"({conclusion}, {rng.random() < 0.5}, '', 1)")
-        premises += [f"({number}, {each}, {rng.random() < 0.5})" for each in others]
-
-    sql(f"""
-        insert into property (name, name_key, description) select n, n, '' from generate_series(1, 1000) n;
-        insert into object (name, name_key, description) select n, n, '' from generate_series(1, 2000) n;
-        insert into theorem (conclusion_id, holds, source, recorded_by) values {", ".join(conclusions)};
-        insert into premise (theorem_number, property_id, is_absence) values {", ".join(premises)};
-        analyze property, object, theorem, premise;
-        """)
+    cabinet.fill(properties=range(1, 1001), objects=range(1, 2001), theorems=[draw_theorem(rng) for _ in range(4999)])
 
 
 def expect_giving_up(reply):

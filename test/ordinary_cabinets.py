@@ -3,7 +3,8 @@
 import random
 from functools import partial
 
-from service import call, running, sql
+import cabinet
+from service import call, running
 
 request = partial(call, (200, 201, "contradiction"), within=2)
 
@@ -49,7 +50,7 @@ def unrelated_pairs(come_first):
     assert request("GET", "/object", name="X")["sentences"][0].endswith("with 204 undecided.")
     lost = request("GET", f"/theorems/{needed}/dependents")["items"]
     assert lost == [{"object": "X", "has": ["locally connected"], "lacks": []}]
-    sql("truncate property, object, theorem, premise, fact restart identity")
+    cabinet.empty()
 
 
 def drawn_cabinet(rng):
@@ -85,7 +86,7 @@ def drawn_cabinet(rng):
 def accented_names():
     # Each new property's words are compared with all of the others', within a request's CPU time.
     record_names("/properties", [f"{n:04} weakly Lindelöf and σ-compact" for n in range(1000)])
-    sql("truncate property, object, theorem, premise, fact restart identity")
+    cabinet.empty()
 
 
 with running():

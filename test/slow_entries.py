@@ -6,24 +6,21 @@ absence, so nothing here takes cases. hard_cabinet.py has entries that do.
 """
 import random
 
+import cabinet
+from cabinet import Theorem
 from service import call, post_ahead_of_withdrawal, running, sql
 
 
 def fill(rng):
-    premises = [f"({n}, {n})" for n in range(1, 990)]
-    for number in range(990, 4991):
-        premises += [f"({number}, {each})" for each in [999] + rng.sample(range(1, 990), 9)]
-
-    sql(f"""
-        insert into property (name, name_key, description) select 'p' || n, 'p' || n, '' from generate_series(1, 1000) n;
-        insert into object (name, name_key, description) select n, n, '' from generate_series(1, 2000) n;
-        insert into theorem (conclusion_id, source, recorded_by)
-          select case when n < 990 then n + 1 else 1000 end, '', 1 from generate_series(1, 4990) n;
-        insert into premise values {", ".join(premises)};
-        insert into fact (object_id, property_id, holds, source, recorded_by)
-          select n, 990, false, '', 1 from generate_series(1, 2000) n;
-        analyze property, object, theorem, premise, fact;
-        """)
+    chain = [Theorem([n], [], n + 1) for n in range(1, 990)]
+    drawn = [Theorem([999] + rng.sample(range(1, 990), 9), [], 1000) for _ in range(4001)]
+    to_restore = Theorem([], range(1, 11), 997, is_withdrawn=True)
+    cabinet.fill(
+        properties=[f"p{n}" for n in range(1, 1001)],
+        objects=range(1, 2001),
+        theorems=chain + drawn + [to_restore],
+        facts=[(n, 990, False) for n in range(1, 2001)],
+    )
 
 
 def suggest(kind, entry):
@@ -36,10 +33,6 @@ FIRST_TEN = [f"p{n}" for n in range(1, 11)]
 def with_absences():
     # Every object has to be taken along the whole chain for each of the ten.
     theorem = {"lacks": FIRST_TEN, "conclusion": "p998"}
-    sql("""
-        insert into theorem (conclusion_id, source, recorded_by, withdrawn_by) values (997, '', 1, 1);
-        insert into premise select 4991, n, true from generate_series(1, 10) n;
-        """)
     ways = [("/theorems", theorem), ("/theorems/4991/restore", None), (suggest("theorem", theorem), None)]
     for fact, (path, body) in enumerate(ways, start=1):
         post_ahead_of_withdrawal("too_hard", path, body, withdrawn=f"/facts/{fact}")
