@@ -54,23 +54,20 @@ pub data Recorded is Row {
   withdrawn_by: Text?,
 }
 
-fn recorded(edit tx: Tx, numbers: [Int]) -> List<Recorded> {
-  chosen = access.theorems().where("number = any({numbers})")
-  tx.all<Recorded>("""
+fn recorded(chosen: sql.Rows<Theorems>) -> sql.Rows<Recorded> {
+  """
     select said.*, source, recorder.name as recorded_by, withdrawer.name as withdrawn_by
-    from {rows(chosen)} said join {chosen} using (number)
+    from {rows(chosen)} said join {access.theorems()} using (number)
     join {access.account_names()} recorder on recorder.id = theorem.recorded_by
     left join {access.account_names()} withdrawer on withdrawer.id = theorem.withdrawn_by
-    order by number
-    """)
+    """
 }
 
 pub fn numbered(edit tx: Tx, number: Int) -> Recorded {
-  recorded(edit tx, [number]).first()
+  chosen = access.theorems().where("number = {number}")
+  tx.one<Recorded>("select * from {recorded(chosen)} found")
     else fail reply.refuse(:not_found, "There is no theorem {number}.")
 }
-
-data Listed is Row { number: Int }
 
 // Returns the standing theorems that come after a number, or just those that mention a property.
 pub fn page(edit tx: Tx, after: Size, about: Int?, wanted: PageRequest) -> Page<Recorded> {
@@ -82,8 +79,11 @@ pub fn page(edit tx: Tx, after: Size, about: Int?, wanted: PageRequest) -> Page<
       """)
   }
 
-  found = tx.page<Listed>(listed, "number", wanted)
-  Page { items: recorded(edit tx, found.items.map(each => each.number)), next: found.next }
+  // One more than the page holds is enough to tell whether it has a next.
+  chosen = access.theorems().where(
+    "number = any(array(select number from {listed} order by number limit {wanted.limit + 1}))"
+  )
+  tx.page<Recorded>(recorded(chosen), "number", wanted)
 }
 
 pub fn insert(
