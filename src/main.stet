@@ -1,5 +1,5 @@
 // A Cabinet of Counterexamples: an HTTP service that finds mathematical objects by their
-// properties. NOTES.md lists the rules that must always hold, and README.md what checks each.
+// properties. NOTES.md lists the rules that must always hold, and README.md what's proved.
 
 import cores
 import keys
